@@ -1,0 +1,25 @@
+# Notes
+
+## Open questions
+SPEC.md is a brief, so these were decided here. The owner may want them otherwise.
+
+- **Which features are there?** Two, over a store of numbers. `format` leaves data behind, and
+  `overflow` only changes what an entry means.
+- **Can members join or leave?** No. So a member that has never declared blocks every change of
+  level until it comes back.
+- **What if a node is rolled back after it declared?** A planned change of release goes through the
+  log first, so it can't race with an activation. A forced one can: the leader goes by what's
+  recorded, and the node then stops.
+- **Is acknowledging an entry a vote?** Yes. A node that can't support an entry's levels doesn't
+  count toward committing it.
+- **Does a stopped node stay stopped after a downgrade?** No. The log still holds entries that it
+  can't interpret, so it skips them by taking a copy of the leader's store.
+
+## Rules that must always hold
+1. A level never switches on unless every member's recorded declaration allows it.
+2. A downgrade never goes through while a stored record needs the higher level, and converting a
+   record never changes its value.
+3. An entry means the same on every node: what it means under the levels in force at its position.
+4. A node that can't support those levels doesn't vote, lead or apply.
+5. Whatever crashes, and whatever the network does, a committed entry is never lost or changed.
+6. A node whose release is only changed by plan is never left unable to run.
