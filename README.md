@@ -1,0 +1,3 @@
+# rollout
+
+Simulates a cluster that agrees through its log on when features may switch on or off.
