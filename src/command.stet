@@ -1,0 +1,38 @@
+// What an entry of the log can say. Every release can store and forward any of these, and can read
+// the changes of level. Only the meaning of the others depends on the levels in force.
+import ./features { Feature, Level, Levels, Support }
+import ./record { Value }
+
+// Members are numbered from 0, and shown from n1.
+pub type Member = Size
+
+// What a member tells the cluster about its software. A member gives each new declaration a higher
+// serial, so that one which was delayed in the network can't replace a later one.
+pub data Declaration {
+  serial: Size,
+  running: Support,
+  planned: Support? = none,  // The software that it's about to change to.
+}
+
+pub fn Declaration.allows(self, feature: Feature, level: Level) -> Bool {
+  if @planned is some(planned) and not planned.allows(feature, level) { return false }
+  @running.allows(feature, level)
+}
+
+pub type Command =
+  | open_term  // A new leader's first entry, by which it commits those of earlier terms.
+  | declare(member: Member, declaration: Declaration)
+  | activate(feature: Feature, level: Level)
+  | downgrade(feature: Feature, level: Level)
+  | put(key: Text, value: Value)
+  | add(key: Text, amount: Value)
+  | delete(key: Text)
+  | convert(format: Level, key: Text?)  // With no key, it converts every record.
+
+// The levels in force after this command, given those that were in force before it.
+pub fn Command.levels_after(self, before: Levels) -> Levels {
+  match self {
+    :activate(feature, level) | :downgrade(feature, level) => before.changed(feature, level)
+    :open_term | :declare(_, _) | :put(_, _) | :add(_, _) | :delete(_) | :convert(_, _) => before
+  }
+}

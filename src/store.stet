@@ -1,0 +1,189 @@
+// The replicated state: what the log adds up to at one position. Applying an entry depends on
+// nothing but this state, and so not on which release applies it.
+import ./command { Command, Declaration, Member }
+import ./features { Feature, Level, Levels }
+import ./record { Record, Value, max_value }
+
+// The first entry of the log is at position 1, and 0 is before it.
+pub type Position = Size
+
+pub data Recorded { declaration: Declaration, position: Position }
+
+pub type Store {
+  pub readonly position: Position = 0,
+  pub readonly levels: Levels,
+  pub readonly declarations: List<Recorded?>,  // One for each member.
+  pub readonly records: Map<Text, Record> = Map(),
+}
+  // Software that supports the levels in force can read every record.
+  claim every _, record in @records { record.format() <= @levels.format }
+
+pub fn Store.new(member_count: Size, levels: Levels) -> Store {
+  claim result.position == 0
+
+  Store { levels, declarations: List.filled(member_count, none) }
+}
+
+pub type Refusal =
+  | not_higher(in_force: Level)
+  | not_lower(in_force: Level)
+  | blocked(members: List<Objection>, keys: List<Text>)
+  | stale_declaration
+
+// A member whose recorded declaration doesn't allow a level, or who has none.
+pub data Objection { member: Member, recorded: Recorded? }
+
+spec fn Store.is_agreed(self, feature: Feature, level: Level) -> Bool {
+  every recorded in @declarations {
+    recorded is some(known)
+      and known.declaration.running.allows(feature, level)
+      and if known.declaration.planned is some(planned) { planned.allows(feature, level) }
+  }
+}
+
+spec fn Store.is_needed_above(self, feature: Feature, level: Level) -> Bool {
+  feature == :format and any _, record in @records { record.format() > level }
+}
+
+fn Store.objections(self, feature: Feature, level: Level) -> List<Objection> {
+  claim result.is_empty() == @is_agreed(feature, level)
+
+  var objections = List<Objection>()
+  for member, recorded in @declarations {
+    if recorded is some(known) and known.declaration.allows(feature, level) { continue }
+    objections.push(Objection { member, recorded })
+  }
+
+  objections
+}
+
+// The keys of the records that software at this level couldn't read.
+fn Store.keys_above(self, feature: Feature, level: Level) -> List<Text> {
+  claim result.is_empty() == not @is_needed_above(feature, level)
+
+  match feature {
+    :format =>
+      @records.filter_map((key, record) => if record.format() > level { key } else { none })
+    :overflow => []
+  }
+}
+
+fn blocked_by(take members: List<Objection>, take keys: List<Text>) -> Refusal? {
+  if members.is_empty() and keys.is_empty() { none } else { :blocked(members, keys) }
+}
+
+// Why this command can't be the next entry of the log, if it can't.
+pub fn Store.refusal(self, command: Command) -> Refusal? {
+  claim if command is :activate(feature, level) {
+    (result is none) == (level > @levels.level(feature) and @is_agreed(feature, level))
+  }
+
+  claim if command is :downgrade(feature, level) {
+    (result is none)
+      == (level < @levels.level(feature)
+        and @is_agreed(feature, level)
+        and not @is_needed_above(feature, level))
+  }
+
+  match command {
+    :activate(feature, level) => {
+      in_force = @levels.level(feature)
+      if level <= in_force { return :not_higher(in_force) }
+      blocked_by(@objections(feature, level), [])
+    }
+    :downgrade(feature, level) => {
+      in_force = @levels.level(feature)
+      if level >= in_force { return :not_lower(in_force) }
+      blocked_by(@objections(feature, level), @keys_above(feature, level))
+    }
+    :declare(member, declaration) => {
+      if @declarations[member] is some(known) and known.declaration.serial >= declaration.serial {
+        return :stale_declaration
+      }
+
+      none
+    }
+    :open_term | :put(_, _) | :add(_, _) | :delete(_) | :convert(_, _) => none
+  }
+}
+
+pub fn Store.value(self, key: Str) -> Value? { @records.get(key)?.value() }
+
+fn sum(value: Value, amount: Value, overflow: Level) -> Value {
+  total = value + amount
+  if overflow == 1 { total % (max_value + 1) } else { min(total, max_value) }
+}
+
+fn converted(record: Record, format: Level) -> Record {
+  claim result.value() == record.value()
+  claim result.format() == min(record.format(), format)
+
+  if record.format() > format { Record(record.value(), format) } else { record }
+}
+
+// Applies the entry at the next position, under the levels in force there. A leader only appends
+// what `refusal` lets through, and every node checks that again here.
+pub fn Store.apply(edit self, command: Command) {
+  require @refusal(command) is none
+  claim @position == old @position + 1
+  claim @levels == command.levels_after(old @levels)
+
+  // No level changes, in either direction, without every member's recorded consent.
+  claim every feature: Feature {
+    @levels.level(feature) == (old @levels).level(feature)
+      or (old self).is_agreed(feature, @levels.level(feature))
+  }
+
+  // A write uses the format in force, and `add` the rule for overflow that's in force.
+  claim if command is :put(key, value) {
+    @records.get(key) is some(record)
+      and record.value() == value
+      and record.format() == old @levels.format
+  }
+
+  claim if command is :add(key, amount) {
+    spec total = ((old self).value(key) else 0) + amount
+    @records.get(key) is some(record)
+      and record.format() == old @levels.format
+      and record.value()
+        == if total <= 65535 {
+          total
+        } else if old @levels.overflow == 1 {
+          total - 65536
+        } else {
+          65535
+        }
+  }
+
+  // Only a write changes a value, and only that of its own key. A conversion or a downgrade
+  // doesn't.
+  claim every key: Text { writes(command, key) or @value(key) == (old self).value(key) }
+  claim if command is :convert(format, none) { not @is_needed_above(:format, format) }
+
+  @position += 1
+  match command {
+    :open_term => {}
+    :declare(member, declaration) => @declarations[member] = Recorded {
+      declaration,
+      position: @position,
+    }
+    :activate(_, _) | :downgrade(_, _) => @levels = command.levels_after(@levels)
+    :put(key, value) => @records[key] = Record(value, @levels.format)
+    :add(key, amount) => {
+      value = @records.get(key)?.value() else 0
+      @records[key] = Record(sum(value, amount, @levels.overflow), @levels.format)
+    }
+    :delete(key) => @records.swap_remove(key)
+    :convert(format, some(key)) => {
+      if edit @records.get(key) is some(record) { record = converted(record, format) }
+    }
+    :convert(format, none) => for _, edit record in @records { record = converted(record, format) }
+  }
+}
+
+spec fn writes(command: Command, key: Text) -> Bool {
+  match command {
+    :put(written, _) | :add(written, _) | :delete(written) => written == key
+    else => false
+  }
+}
