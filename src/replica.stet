@@ -1,0 +1,128 @@
+// One node's copy of the log and of the store, and the release that works on them. All of it is on
+// disk, so it survives a crash and a change of release.
+import ./command { Command }
+import ./features { Levels, Release }
+import ./store { Position, Store }
+
+pub type Term = Size
+pub data Entry { term: Term, command: Command }
+
+pub type Replica {
+  pub readonly release: Release,
+  pub readonly log: List<Entry> = [],
+  pub readonly committed: Position = 0,
+  pub readonly store: Store,
+  pub readonly skipped_to: Position = 0,  // Where it last took a copy of a leader's store.
+}
+  claim @store.position <= @committed <= @log.size
+
+pub fn Replica.new(release: Release, take store: Store) -> Replica {
+  require store.position == 0
+
+  Replica { release, store }
+}
+
+pub fn Replica.term_at(self, position: Position) -> Term {
+  if position == 0 { 0 } else { @log[position - 1].term }
+}
+
+pub fn Replica.last_term(self) -> Term { @term_at(@log.size) }
+
+// The levels in force after the entry at `position`, given the store at an earlier position.
+pub spec fn levels_at(store: Store, log: [Entry], position: Int) -> Levels {
+  decreases position
+
+  if position <= store.position or position > log.size { return store.levels }
+  log[position - 1].command.levels_after(levels_at(store, log, position - 1))
+}
+
+// Whether the release supports the levels at every position from its store's up to `end`.
+pub spec fn Replica.supports_through(self, end: Int) -> Bool {
+  every position in @store.position..=end {
+    @release.support.covers(levels_at(@store, @log, position))
+  }
+}
+
+// Levels that a release doesn't support, and the position at which they're in force.
+pub data Obstacle { position: Position, levels: Levels }
+
+// The first position, from the store's own onward, whose levels this release doesn't support.
+pub fn Replica.obstacle(self) -> Obstacle? {
+  claim (result is none) == @supports_through(@log.size)
+  claim if result is some(found) {
+    @store.position <= found.position <= @log.size and @supports_through(found.position - 1)
+  }
+
+  var levels = @store.levels, position = @store.position
+  while @release.support.covers(levels) {
+    invariant @store.position <= position <= @log.size
+    invariant levels == levels_at(@store, @log, position) and @supports_through(position - 1)
+
+    if position == @log.size { return none }
+    levels = @log[position].command.levels_after(levels)
+    position += 1
+  }
+
+  Obstacle { position, levels }
+}
+
+pub fn Replica.is_stopped(self) -> Bool {
+  claim result == not @supports_through(@log.size)
+
+  @obstacle() is not none
+}
+
+// What the store will be if the whole log commits. A leader judges each request against this.
+pub fn Replica.final_store(self) -> Store {
+  require not @is_stopped()
+
+  var store = copy @store
+  for entry in @log[@store.position..] {
+    store.apply(entry.command)  // allow(slow-guard): it only loops for a change of level
+  }
+
+  store
+}
+
+pub fn Replica.append(edit self, take entry: Entry) {
+  claim @log == old @log + [entry]
+  claim @committed == old @committed
+
+  @log.push(entry)
+}
+
+// Marks the log as committed up to `position`, and applies as much as this release can.
+pub fn Replica.commit(edit self, position: Position) {
+  require position <= @log.size
+  claim @committed == max(old @committed, position)
+  claim @log == old @log
+
+  // It applies only what it supports, and each entry leaves the levels that the log gives there.
+  claim @store.position == old @store.position or (old self).supports_through(@store.position)
+  claim @store.levels == levels_at(old @store, @log, @store.position)
+
+  // It stops short only where it has to.
+  claim @store.position == @committed or not (old self).supports_through(@store.position + 1)
+
+  @committed = max(@committed, position)
+  support = @release.support
+  while @store.position < @committed {
+    invariant old @store.position <= @store.position <= @committed
+    invariant @store.levels == levels_at(old @store, @log, @store.position)
+    invariant @store.position == old @store.position or (old self).supports_through(@store.position)
+
+    command = @log[@store.position].command
+    if not support.covers(@store.levels) { return }
+    if not support.covers(command.levels_after(@store.levels)) { return }
+    @store.apply(command)  // allow(slow-guard): it only loops for a change of level
+  }
+}
+
+// Newer software may be able to apply what the last release stopped at.
+pub fn Replica.change_release(edit self, release: Release) {
+  claim @release == release
+  claim @log == old @log and @committed == old @committed
+
+  @release = release
+  @commit(@committed)
+}
