@@ -126,3 +126,95 @@ pub fn Replica.change_release(edit self, release: Release) {
   @release = release
   @commit(@committed)
 }
+
+// A stretch of a leader's log, for a follower.
+pub data Batch {
+  after: Position,
+  after_term: Term,
+  entries: List<Entry>,
+  committed: Position,
+  store: Store? = none,  // For a follower that has stopped, but supports the leader's levels now.
+}
+
+pub fn Replica.batch(self, after: Position, max_entries: Size) -> Batch {
+  Batch {
+    after,
+    after_term: @term_at(after),
+    entries: copy @log[after..].first_items(max_entries),
+    committed: @committed,
+  }
+}
+
+// Takes in a leader's batch, and returns the position up to which the leader may count on this
+// replica. That's none if the batch doesn't continue this log.
+//
+// An entry beyond this release's levels is stored only once it's committed. So an activation can't
+// commit without a majority that really supports it, even if their declarations are out of date.
+pub fn Replica.accept(edit self, batch: Batch) -> Position? {
+  claim (old @log)[..old @committed].is_prefix_of(@log) and @committed >= old @committed
+  claim @release == old @release
+  claim if result is some(end) {
+    end <= @log.size and (end <= @committed or @supports_through(end))
+  }
+
+  if batch.after > @log.size or @term_at(batch.after) != batch.after_term { return none }
+
+  end = batch.after + batch.entries.size
+  already_held = @merge(batch.after, batch.entries)
+  @commit(min(batch.committed, end))
+  if batch.store is some(store) { @skip_to(store) }
+
+  // What it held before has to stay, since an earlier release may have acknowledged it.
+  vouched = @vouched()
+  @forget_after(max(vouched, already_held))
+  min(vouched, end)
+}
+
+// Puts the entries in the log, in place of any that they conflict with. Returns how much of the log
+// is as it was.
+fn Replica.merge(edit self, after: Position, entries: [Entry]) -> Position {
+  require after <= @log.size
+  claim (old @log)[..@committed].is_prefix_of(@log) and @committed == old @committed
+  claim @release == old @release
+
+  for index, entry in entries {
+    kept = after + index
+    if kept < @log.size and @log[kept].term == entry.term { continue }
+    @forget_after(kept)
+    @log.extend(entries[index..])
+    return kept
+  }
+
+  @log.size
+}
+
+fn Replica.forget_after(edit self, position: Position) {
+  require position >= @committed  // Elections make sure that no leader asks for more.
+  claim every end in 0..=@log.size {
+    if (old self).supports_through(end) { @supports_through(end) }
+  }
+
+  @log.truncate(position)
+}
+
+// The end of the entries that are either committed already, or supported by this release.
+fn Replica.vouched(self) -> Position {
+  claim @committed <= result <= @log.size
+  claim result == @committed or @supports_through(result)
+
+  if @obstacle() is some(obstacle) { max(obstacle.position - 1, @committed) } else { @log.size }
+}
+
+// After a downgrade the log still has entries that an old release can't interpret. It gets past
+// them by taking the leader's store, which it can read.
+fn Replica.skip_to(edit self, store: Store) {
+  claim identical(self, old self) or @release.support.covers(store.levels)
+  claim @log == old @log and @committed == old @committed and @release == old @release
+
+  if not @is_stopped() or not @release.support.covers(store.levels) { return }
+  if not (@store.position < store.position <= @committed) { return }
+
+  @store = store
+  @skipped_to = store.position
+  @commit(@committed)
+}

@@ -40,3 +40,57 @@ test "a release that's rolled back under its own store applies nothing, not even
   expect replica.store.position == 2
   expect replica.obstacle()?.position == 2
 }
+
+test "a batch that doesn't continue the log is turned down" {
+  leader = replica_of(:v2, entries(upgrade, term: 2), committed: 1)
+  var follower = replica_of(:v2, entries([:put("x", 1)]), committed: 1)
+  expect follower.accept(leader.batch(each(2, 3), 9)) is none
+}
+
+test "a conflicting tail is replaced, but a delayed batch takes nothing away" {
+  leader = replica_of(:v2, entries(upgrade, term: 2), committed: 3)
+  var follower = replica_of(:v2, entries([:put("x", 1)]), committed: 1)
+  expect follower.accept(leader.batch(1, 9)) == 4
+  expect follower.accept(leader.batch(0, 2)) == 2
+  expect follower.log == leader.log
+  expect follower.store == leader.store
+}
+
+test "an old release declines an activation until it's committed, and then stops" {
+  var leader = replica_of(:v2, entries(upgrade), committed: 2)
+  var follower = replica_of(:v1, [], committed: 0)
+  expect follower.accept(leader.batch(0, 9)) == 2
+  expect follower.log.size == 2 and not follower.is_stopped()
+
+  leader.commit(3)
+  expect follower.accept(leader.batch(2, 9)) == 3
+  expect follower.store.position == 2 and follower.is_stopped()
+}
+
+test "a rollback keeps what was acknowledged, and goes on if a new leader replaces that" {
+  leader = replica_of(:v2, entries(upgrade), committed: 2)
+  var follower = copy leader
+  follower.change_release(:v1)
+  expect follower.accept(leader.batch(0, 9)) == 2
+  expect follower.log == leader.log and follower.is_stopped()
+
+  expect follower.accept(Batch {
+    after: 2,
+    after_term: 1,
+    entries: [Entry { term: 2, command: :open_term }],
+    committed: 2,
+  }) == 3
+
+  expect not follower.is_stopped()
+}
+
+test "a stopped replica skips to the leader's store, but only to one that it can read" {
+  var leader = replica_of(:v2, entries(upgrade + [:convert(1, none), :downgrade(:format, 1)]), 5)
+  var follower = replica_of(:v1, [], committed: 0)
+  _ = follower.accept(Batch { ..leader.batch(0, 9), store: leader.store })
+  expect follower.store.position == 2
+
+  leader.commit(6)
+  expect follower.accept(Batch { ..leader.batch(5, 9), store: leader.store }) == 6
+  expect follower.store == leader.store and not follower.is_stopped()
+}
