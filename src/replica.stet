@@ -72,6 +72,19 @@ pub fn Replica.is_stopped(self) -> Bool {
   @obstacle() is not none
 }
 
+// The levels that will be in force if the whole log commits.
+pub fn Replica.final_levels(self) -> Levels {
+  claim result == levels_at(@store, @log, @log.size)
+
+  var levels = @store.levels
+  for position in @store.position..@log.size {
+    invariant levels == levels_at(@store, @log, position)
+    levels = @log[position].command.levels_after(levels)
+  }
+
+  levels
+}
+
 // What the store will be if the whole log commits. A leader judges each request against this.
 pub fn Replica.final_store(self) -> Store {
   require not @is_stopped()

@@ -1,0 +1,142 @@
+// The rules that each node follows: Raft, with feature levels. A node uses no clock and no network.
+// It's given ticks and messages, and returns the messages to send once its state is on disk.
+import ./command { Member }
+import ./features { Release }
+import ./message { Ballot, Body, Message }
+import ./replica { Replica, Term }
+import ./store { Store }
+
+// How long a node waits to hear from a leader before it may stand for election.
+const election_ticks = 15
+
+type Role = follower | candidate(voters: Set<Member>) | leader
+
+pub type Node {
+  pub readonly id: Member,
+  pub readonly member_count: Size,
+  // These are on disk.
+  pub readonly replica: Replica,
+  pub readonly term: Term = 0,
+  pub readonly voted_for: Member? = none,
+  // A crash loses these.
+  role: Role = :follower,
+  quiet_ticks: Size = 0,
+}
+
+pub fn Node.new(id: Member, release: Release, store: Store) -> Node {
+  Node { id, member_count: store.declarations.size, replica: Replica(release, store) }
+}
+
+pub fn Node.is_leader(self) -> Bool { @role is :leader }
+
+// Starts again from what's on disk.
+pub fn Node.restart(edit self) {
+  claim keeps_promises(old self, self)
+
+  @role = :follower
+  @quiet_ticks = 0
+}
+
+// A node never goes back a term, votes twice in one, or loses an entry that it knows is committed.
+spec fn keeps_promises(before: Node, after: Node) -> Bool {
+  after.term >= before.term
+    and (after.term > before.term
+      or before.voted_for is none
+      or after.voted_for == before.voted_for)
+    and after.replica.committed >= before.replica.committed
+    and before.replica.log[..before.replica.committed].is_prefix_of(after.replica.log)
+}
+
+spec fn Node.supports_log(self) -> Bool { @replica.supports_through(@replica.log.size) }
+
+fn Node.message(self, to: Member, take body: Body) -> Message {
+  Message { from: @id, to, term: @term, body }
+}
+
+// `is_turn` should be true at random, now and then, so that nodes seldom stand at the same time.
+pub fn Node.tick(edit self, is_turn: Bool) -> List<Message> {
+  claim keeps_promises(old self, self)
+  claim (old self).supports_log() or result.is_empty()
+
+  if @is_leader() { return [] }
+
+  @quiet_ticks += 1
+  if @quiet_ticks >= election_ticks and is_turn { @stand() } else { [] }
+}
+
+// Stands for election, unless it has stopped.
+pub fn Node.stand(edit self) -> List<Message> {
+  claim keeps_promises(old self, self)
+  claim (old self).supports_log() or (identical(self, old self) and result.is_empty())
+
+  if @replica.is_stopped() { return [] }
+
+  @term += 1
+  @voted_for = @id
+  @role = :candidate(Set())
+  @quiet_ticks = 0
+  ballot = Ballot {
+    last_position: @replica.log.size,
+    last_term: @replica.last_term(),
+    levels: @replica.final_levels(),
+  }
+
+  @count_vote(@id)
+  var ballots = List<Message>()
+  for member in 0..@member_count {
+    if member != @id { ballots.push(@message(member, :ballot(ballot))) }
+  }
+
+  ballots
+}
+
+// Handles a message, and returns the reply, if there's one.
+pub fn Node.receive(edit self, message: Message) -> Message? {
+  claim keeps_promises(old self, self)
+
+  // It votes only if it supports the levels in its own log, and those that the candidate's ends in.
+  claim if result is some(reply) and reply.body is :vote {
+    @supports_log()
+      and message.body is :ballot(ballot)
+      and @replica.release.support.covers(ballot.levels)
+      and (ballot.last_term > @replica.last_term()
+        or (ballot.last_term == @replica.last_term() and ballot.last_position >= @replica.log.size))
+      and reply.term == @term
+      and @voted_for == reply.to
+  }
+
+  if message.term > @term {
+    @term = message.term
+    @voted_for = none
+    @role = :follower
+  }
+
+  if message.term < @term { return none }
+
+  match message.body {
+    :ballot(ballot) => {
+      if not @may_vote(message.from, ballot) { return none }
+      @voted_for = message.from
+      @quiet_ticks = 0
+      @message(message.from, :vote)
+    }
+    :vote => {
+      @count_vote(message.from)
+      none
+    }
+  }
+}
+
+fn Node.may_vote(self, candidate: Member, ballot: Ballot) -> Bool {
+  (@voted_for is none or @voted_for == candidate)
+    and (ballot.last_term, ballot.last_position) >= (@replica.last_term(), @replica.log.size)
+    and @replica.release.support.covers(ballot.levels)
+    and not @replica.is_stopped()
+}
+
+fn Node.count_vote(edit self, voter: Member) {
+  if edit @role is :candidate(voters) {
+    voters.add(voter)
+    if voters.size * 2 > @member_count { @role = :leader }
+  }
+}
