@@ -1,7 +1,7 @@
 // What nodes send each other. The network may lose, delay, reorder or repeat any of it.
-import ./command { Member }
+import ./command { Declaration, Member }
 import ./features { Levels }
-import ./replica { Term }
+import ./replica { Batch, Term }
 import ./store { Position }
 
 pub data Message { from: Member, to: Member, term: Term, body: Body }
@@ -9,6 +9,22 @@ pub data Message { from: Member, to: Member, term: Term, body: Body }
 pub type Body =
   | ballot(Ballot)  // A candidate asks for a vote.
   | vote
+  | batch(Batch)
+  | receipt(Receipt)
 
 // Where a candidate's log ends, and the levels in force there.
 pub data Ballot { last_position: Position, last_term: Term, levels: Levels }
+
+// A follower's answer to a batch. Each one repeats its declaration, so that a lost one does no
+// harm.
+pub data Receipt {
+  matched: Position?,  // This is none if the batch didn't continue its log.
+  committed: Position,
+  standing: Standing,
+  declaration: Declaration,
+}
+
+pub type Standing =
+  | keeping_up
+  | declining  // It doesn't support the levels of an entry that isn't committed yet.
+  | stopped

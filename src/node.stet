@@ -1,15 +1,16 @@
 // The rules that each node follows: Raft, with feature levels. A node uses no clock and no network.
 // It's given ticks and messages, and returns the messages to send once its state is on disk.
-import ./command { Member }
+import ./command { Command, Declaration, Member }
 import ./features { Release }
-import ./message { Ballot, Body, Message }
-import ./replica { Replica, Term }
-import ./store { Store }
+import ./leadership { Leadership, keeps_committed }
+import ./message { Ballot, Body, Message, Receipt, Standing }
+import ./replica { Batch, Replica, Term }
+import ./store { Position, Store }
 
 // How long a node waits to hear from a leader before it may stand for election.
 const election_ticks = 15
 
-type Role = follower | candidate(voters: Set<Member>) | leader
+type Role = follower | candidate(voters: Set<Member>) | leader(Leadership)
 
 pub type Node {
   pub readonly id: Member,
@@ -18,6 +19,7 @@ pub type Node {
   pub readonly replica: Replica,
   pub readonly term: Term = 0,
   pub readonly voted_for: Member? = none,
+  serial: Size = 1,  // That of its declaration.
   // A crash loses these.
   role: Role = :follower,
   quiet_ticks: Size = 0,
@@ -27,7 +29,11 @@ pub fn Node.new(id: Member, release: Release, store: Store) -> Node {
   Node { id, member_count: store.declarations.size, replica: Replica(release, store) }
 }
 
-pub fn Node.is_leader(self) -> Bool { @role is :leader }
+pub fn Node.is_leader(self) -> Bool { @role is :leader(_) }
+
+pub fn Node.declaration(self) -> Declaration {
+  Declaration { serial: @serial, running: @replica.release.support }
+}
 
 // Starts again from what's on disk.
 pub fn Node.restart(edit self) {
@@ -37,14 +43,22 @@ pub fn Node.restart(edit self) {
   @quiet_ticks = 0
 }
 
+// Replaces the software at once, without asking the cluster.
+pub fn Node.force(edit self, release: Release) {
+  claim keeps_promises(old self, self)
+
+  @replica.change_release(release)
+  @serial += 1
+  @restart()
+}
+
 // A node never goes back a term, votes twice in one, or loses an entry that it knows is committed.
 spec fn keeps_promises(before: Node, after: Node) -> Bool {
   after.term >= before.term
     and (after.term > before.term
       or before.voted_for is none
       or after.voted_for == before.voted_for)
-    and after.replica.committed >= before.replica.committed
-    and before.replica.log[..before.replica.committed].is_prefix_of(after.replica.log)
+    and keeps_committed(before.replica, after.replica)
 }
 
 spec fn Node.supports_log(self) -> Bool { @replica.supports_through(@replica.log.size) }
@@ -56,12 +70,42 @@ fn Node.message(self, to: Member, take body: Body) -> Message {
 // `is_turn` should be true at random, now and then, so that nodes seldom stand at the same time.
 pub fn Node.tick(edit self, is_turn: Bool) -> List<Message> {
   claim keeps_promises(old self, self)
-  claim (old self).supports_log() or result.is_empty()
+  claim (old self).supports_log() or every sent in result { sent.body is :batch(_) }
 
-  if @is_leader() { return [] }
+  if edit @role is :leader(leadership) {
+    is_due = leadership.tick()
+    if leadership.has_majority() {
+      return if is_due { @heartbeats() } else { [] }
+    }
+
+    @restart()
+    return []
+  }
 
   @quiet_ticks += 1
   if @quiet_ticks >= election_ticks and is_turn { @stand() } else { [] }
+}
+
+fn Node.heartbeats(self) -> List<Message> {
+  claim every sent in result { sent.body is :batch(_) }
+
+  :leader(leadership) = @role else return []
+  var batches = List<Message>()
+  for member in 0..@member_count {
+    if member != @id {
+      batches.push(@message(member, :batch(leadership.batch_for(member, @replica))))
+    }
+  }
+
+  batches
+}
+
+// Has a leader append a command. It returns the position, or fails with the store's refusal.
+pub fn Node.propose(edit self, command: Command) -> Position {
+  claim keeps_promises(old self, self)
+
+  if edit @role is :leader(leadership) { return leadership.propose(command, edit @replica) }
+  panic("only a leader takes requests")
 }
 
 // Stands for election, unless it has stopped.
@@ -94,6 +138,13 @@ pub fn Node.stand(edit self) -> List<Message> {
 pub fn Node.receive(edit self, message: Message) -> Message? {
   claim keeps_promises(old self, self)
 
+  // It acknowledges an entry that isn't committed yet only if it supports the levels up to there.
+  claim if result is some(reply)
+      and reply.body is :receipt(receipt)
+      and receipt.matched is some(end) {
+    end <= @replica.committed or @replica.supports_through(end)
+  }
+
   // It votes only if it supports the levels in its own log, and those that the candidate's ends in.
   claim if result is some(reply) and reply.body is :vote {
     @supports_log()
@@ -111,7 +162,11 @@ pub fn Node.receive(edit self, message: Message) -> Message? {
     @role = :follower
   }
 
-  if message.term < @term { return none }
+  if message.term < @term {
+    // This tells a deposed leader the term.
+    if message.body is :batch(_) { return @receipt(message.from, none, is_declining: false) }
+    return none
+  }
 
   match message.body {
     :ballot(ballot) => {
@@ -124,7 +179,57 @@ pub fn Node.receive(edit self, message: Message) -> Message? {
       @count_vote(message.from)
       none
     }
+    :batch(batch) => @follow(message.from, batch)
+    :receipt(receipt) => @hear(message.from, receipt)
   }
+}
+
+fn Node.follow(edit self, leader: Member, batch: Batch) -> Message {
+  claim keeps_promises(old self, self)
+  claim result.body is :receipt(receipt)
+    and if receipt.matched is some(end) {
+      end <= @replica.committed or @replica.supports_through(end)
+    }
+
+  @role = :follower
+  @quiet_ticks = 0
+  matched = @replica.accept(batch)
+  @receipt(
+    leader,
+    matched,
+    is_declining: matched is some(end) and end < batch.after + batch.entries.size,
+  )
+}
+
+fn Node.receipt(self, to: Member, matched: Position?, is_declining: Bool) -> Message {
+  standing: Standing = if @replica.is_stopped() {
+    :stopped
+  } else if is_declining {
+    :declining
+  } else {
+    :keeping_up
+  }
+
+  receipt = Receipt {
+    matched,
+    committed: @replica.committed,
+    standing,
+    declaration: @declaration(),
+  }
+
+  @message(to, :receipt(receipt))
+}
+
+fn Node.hear(edit self, follower: Member, receipt: Receipt) -> Message? {
+  claim keeps_promises(old self, self)
+  claim if result is some(reply) { reply.body is :batch(_) }
+
+  if edit @role is :leader(leadership) and leadership.hear(follower, receipt, edit @replica) {
+    batch = leadership.batch_for(follower, @replica)
+    return @message(follower, :batch(batch))
+  }
+
+  none
 }
 
 fn Node.may_vote(self, candidate: Member, ballot: Ballot) -> Bool {
@@ -137,6 +242,8 @@ fn Node.may_vote(self, candidate: Member, ballot: Ballot) -> Bool {
 fn Node.count_vote(edit self, voter: Member) {
   if edit @role is :candidate(voters) {
     voters.add(voter)
-    if voters.size * 2 > @member_count { @role = :leader }
+    if voters.size * 2 > @member_count {
+      @role = :leader(Leadership.begin(@id, @term, @declaration(), edit @replica))
+    }
   }
 }

@@ -50,3 +50,91 @@ test "a node that doesn't support the levels neither votes nor stands" {
   expect not nodes.any(node => node.is_leader())
   expect nodes[1].voted_for is none
 }
+
+// Lets time pass for the leader alone, so that nobody else stands.
+fn lead(edit nodes: List<Node>, leader: Member, reachable: [Member] = [0, 1, 2], ticks: Size = 20) {
+  for _ in 0..ticks {
+    batches = nodes[leader].tick(false)
+    deliver(edit nodes, batches, reachable)
+  }
+}
+
+fn led_by_first(releases: [Release]) -> List<Node> {
+  var nodes = nodes_of(releases)
+  elect(edit nodes, 0)
+  lead(edit nodes, 0)
+  nodes
+}
+
+test "an activation is refused until the last member's upgrade is recorded" {
+  var nodes = led_by_first([:v2, :v2, :v1])
+  nodes[2].force(:v2)
+  expect nodes[0].propose(:activate(:format, 2)) fails :blocked([_], [])
+
+  lead(edit nodes, 0)
+  _ = nodes[0].propose(:activate(:format, 2))
+  lead(edit nodes, 0)
+  expect nodes.all(node => node.replica.store.levels.format == 2)
+}
+
+test "a downgrade is refused because of a write that isn't committed yet" {
+  var nodes = led_by_first([:v2, :v2, :v2])
+  _ = nodes[0].propose(:activate(:format, 2))
+  _ = nodes[0].propose(:put("a", 1))
+  expect nodes[0].propose(:downgrade(:format, 1)) fails :blocked([], ["a"])
+}
+
+test "a node that lacks a committed entry can't be elected" {
+  var nodes = led_by_first([:v1, :v1, :v1])
+  _ = nodes[0].propose(:put("a", 1))
+  lead(edit nodes, 0, reachable: [0, 1])
+  elect(edit nodes, 2)
+  expect not nodes[2].is_leader()
+}
+
+test "an activation that a majority can't run never commits, and they elect another leader" {
+  var nodes = led_by_first([:v2, :v2, :v2])
+  nodes[1].force(:v1)
+  nodes[2].force(:v1)
+  position = nodes[0].propose(:activate(:format, 2))
+  lead(edit nodes, 0, ticks: 50)
+  expect nodes[0].replica.committed < position and not nodes[0].is_leader()
+
+  elect(edit nodes, 0)
+  expect not nodes[0].is_leader()
+
+  elect(edit nodes, 1)
+  lead(edit nodes, 1)
+  expect nodes.all(node => node.replica.log[position - 1].command == :open_term)
+}
+
+test "a stopped node's acknowledgements commit nothing, and a downgrade brings it back" {
+  var nodes = led_by_first([:v2, :v2, :v2])
+  _ = nodes[0].propose(:activate(:format, 2))
+  lead(edit nodes, 0)
+  nodes[2].force(:v1)
+  position = nodes[0].propose(:downgrade(:format, 1))
+  lead(edit nodes, 0, reachable: [0, 2])
+  expect nodes[0].replica.committed < position and nodes[2].replica.is_stopped()
+
+  lead(edit nodes, 0)
+  expect not nodes[2].replica.is_stopped()
+  expect nodes[2].replica.store == nodes[0].replica.store
+}
+
+// This is figure 8 of the Raft paper. The old entries fill whole batches, so they arrive without
+// the new leader's own.
+test "entries of an earlier term don't commit just because a majority has them" {
+  var nodes = led_by_first([:v1, :v1, :v1])
+  committed = nodes[0].replica.committed
+  for _ in 0..100 { _ = nodes[0].propose(:add("a", 1)) }
+  elect(edit nodes, 0)
+
+  var message = nodes[0].tick(false)[0]
+  for _ in 0..4 {
+    message = nodes[message.to].receive(message) else panic("each has a reply")
+  }
+
+  expect nodes[1].replica.log.size > committed
+  expect nodes[0].replica.committed == committed
+}

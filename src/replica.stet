@@ -79,6 +79,7 @@ pub fn Replica.final_levels(self) -> Levels {
   var levels = @store.levels
   for position in @store.position..@log.size {
     invariant levels == levels_at(@store, @log, position)
+
     levels = @log[position].command.levels_after(levels)
   }
 

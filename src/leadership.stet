@@ -1,0 +1,157 @@
+// What a node keeps and does only while it leads: it judges requests, sends out its log, and
+// commits what a majority has.
+import ./command { Command, Declaration, Member }
+import ./features { Support }
+import ./message { Receipt }
+import ./replica { Batch, Entry, Replica, Term }
+import ./store { Position, Store }
+
+const heartbeat_ticks = 5
+const max_batch_entries = 64
+
+// How long a leader goes on without a majority that takes its entries.
+const patience_ticks = 40
+
+type Progress {
+  matched: Position = 0,  // The member has acknowledged the log up to here.
+  send_after: Position,
+  quiet_ticks: Size = 0,          // Since it last kept up.
+  stopped_with: Support? = none,  // Its software, while it has stopped.
+}
+
+pub type Leadership {
+  leader: Member,
+  term: Term,
+  // The store at the end of the log, committed or not. An entry can only commit after all of those
+  // before it, so this is the store that the next entry will meet, whoever leads by then.
+  final_store: Store,
+  members: List<Progress>,  // The leader is one of them.
+  ticks_to_heartbeat: Size = 0,
+}
+
+// The committed part of the log only grows.
+pub spec fn keeps_committed(before: Replica, after: Replica) -> Bool {
+  after.committed >= before.committed and before.log[..before.committed].is_prefix_of(after.log)
+}
+
+// The leader's own declaration goes in first, so that it can't activate what it doesn't support.
+pub fn Leadership.begin(
+  leader: Member,
+  term: Term,
+  declaration: Declaration,
+  edit replica: Replica,
+) -> Leadership {
+  claim keeps_committed(old replica, replica)
+
+  members = List.filled(replica.store.declarations.size, Progress { send_after: replica.log.size })
+  var leadership = Leadership { leader, term, final_store: replica.final_store(), members }
+  leadership.append(:open_term, edit replica)
+  leadership.record(leader, declaration, edit replica)
+  leadership
+}
+
+// Appends the command and returns its position, or fails with the store's refusal.
+pub fn Leadership.propose(edit self, command: Command, edit replica: Replica) -> Position {
+  claim keeps_committed(old replica, replica)
+  claim succeeds == ((old @final_store).refusal(command) is none)
+  claim if fails { identical(replica, old replica) }
+  claim if succeeds {
+    replica.log == old replica.log + [Entry { term: @term, command }]
+  }
+
+  if @final_store.refusal(command) is some(refusal) { fail refusal }
+  @append(command, edit replica)
+  replica.log.size
+}
+
+// Puts a member's declaration in the log, unless that one or a later one is there already.
+pub fn Leadership.record(
+  edit self,
+  member: Member,
+  declaration: Declaration,
+  edit replica: Replica,
+) {
+  claim keeps_committed(old replica, replica)
+
+  command: Command = :declare(member, declaration)
+  if @final_store.refusal(command) is none { @append(command, edit replica) }
+}
+
+fn Leadership.append(edit self, command: Command, edit replica: Replica) {
+  @final_store.apply(command)  // allow(slow-guard): it only loops for a change of level
+  replica.append(Entry { term: @term, command })
+  @members[@leader].matched = replica.log.size
+  @ticks_to_heartbeat = 0
+  @advance_commit(edit replica)
+}
+
+fn Leadership.advance_commit(self, edit replica: Replica) {
+  claim replica.log == old replica.log and replica.committed >= old replica.committed
+
+  // An entry of an earlier term may still be replaced, even if a majority has it.
+  claim if replica.committed > old replica.committed {
+    replica.term_at(replica.committed) == @term
+      and @members.count(member => member.matched >= replica.committed) * 2 > @members.size
+  }
+
+  best = @members
+    .filter_map(member => if @is_on_majority(member.matched) { member.matched } else { none })
+    .max()
+  if best is some(position) and replica.term_at(position) == @term { replica.commit(position) }
+}
+
+fn Leadership.is_on_majority(self, position: Position) -> Bool {
+  @members.count(member => member.matched >= position) * 2 > @members.size
+}
+
+// Returns whether a heartbeat is due.
+pub fn Leadership.tick(edit self) -> Bool {
+  for member, edit progress in @members {
+    if member != @leader { progress.quiet_ticks += 1 }
+  }
+
+  is_due = @ticks_to_heartbeat == 0
+  @ticks_to_heartbeat = if is_due { heartbeat_ticks - 1 } else { @ticks_to_heartbeat - 1 }
+  is_due
+}
+
+// Members that decline its entries count as missing. Otherwise a leader whose activation can never
+// commit would keep them from electing another.
+pub fn Leadership.has_majority(self) -> Bool {
+  @members.count(member => member.quiet_ticks < patience_ticks) * 2 > @members.size
+}
+
+pub fn Leadership.batch_for(self, member: Member, replica: Replica) -> Batch {
+  progress = @members[member]
+  var batch = replica.batch(progress.send_after, max_batch_entries)
+  is_up_to_store = batch.after + batch.entries.size >= replica.store.position
+  if progress.stopped_with is some(support) and support.covers(replica.store.levels) {
+    if is_up_to_store { batch.store = replica.store }
+  }
+
+  batch
+}
+
+// Returns whether there's something new to send to that member at once.
+pub fn Leadership.hear(edit self, member: Member, receipt: Receipt, edit replica: Replica) -> Bool {
+  claim keeps_committed(old replica, replica)
+
+  edit progress = @members[member]
+  before = copy progress
+  if receipt.standing is :keeping_up { progress.quiet_ticks = 0 }
+  progress.stopped_with = if receipt.standing is :stopped {
+    receipt.declaration.running
+  } else {
+    none
+  }
+
+  if receipt.matched is some(matched) { progress.matched = max(progress.matched, matched) }
+
+  // What a member has committed is sure to match, so that's where to go back to.
+  send_after = max(progress.matched, receipt.matched else receipt.committed)
+  progress.send_after = send_after
+
+  if send_after > before.matched { @advance_commit(edit replica) }
+  @record(member, receipt.declaration, edit replica)
+  send_after != before.send_after and send_after < replica.log.size
+}
