@@ -1,7 +1,7 @@
 // The rules that each node follows: Raft, with feature levels. A node uses no clock and no network.
 // It's given ticks and messages, and returns the messages to send once its state is on disk.
 import ./command { Command, Declaration, Member }
-import ./features { Release }
+import ./features { Levels, Release }
 import ./leadership { Leadership, keeps_committed }
 import ./message { Ballot, Body, Message, Receipt, Standing }
 import ./replica { Batch, Replica, Term }
@@ -19,7 +19,8 @@ pub type Node {
   pub readonly replica: Replica,
   pub readonly term: Term = 0,
   pub readonly voted_for: Member? = none,
-  serial: Size = 1,  // That of its declaration.
+  pub readonly plan: Release? = none,  // The release that it has been asked to change to.
+  serial: Size = 1,                    // That of its declaration.
   // A crash loses these.
   role: Role = :follower,
   quiet_ticks: Size = 0,
@@ -32,7 +33,7 @@ pub fn Node.new(id: Member, release: Release, store: Store) -> Node {
 pub fn Node.is_leader(self) -> Bool { @role is :leader(_) }
 
 pub fn Node.declaration(self) -> Declaration {
-  Declaration { serial: @serial, running: @replica.release.support }
+  Declaration { serial: @serial, running: @replica.release.support, planned: @plan?.support }
 }
 
 // Starts again from what's on disk.
@@ -47,9 +48,61 @@ pub fn Node.restart(edit self) {
 pub fn Node.force(edit self, release: Release) {
   claim keeps_promises(old self, self)
 
-  @replica.change_release(release)
-  @serial += 1
   @restart()
+  @replica.change_release(release)
+  @declare(none)
+}
+
+// Begins a safe change of release. The node first tells the cluster, through the log, and
+// `settle_plan` makes the change once that's committed.
+pub fn Node.install(edit self, release: Release) {
+  claim keeps_promises(old self, self)
+  claim @replica.release == old @replica.release
+
+  @declare(release)
+}
+
+fn Node.declare(edit self, plan: Release?) {
+  claim keeps_promises(old self, self)
+  claim @replica.release == old @replica.release
+
+  @plan = plan
+  @serial += 1
+  declaration = @declaration()
+  if edit @role is :leader(leadership) { leadership.record(@id, declaration, edit @replica) }
+}
+
+pub type Verdict = installed(Release) | refused(release: Release, in_force: Levels)
+
+// Carries out or drops the plan, if the time has come. Call it after anything else that a node
+// does.
+//
+// From the position of its declaration onward, no level can change to one that the planned release
+// lacks. So if that release supports the levels now, it supports all that are on their way.
+pub fn Node.settle_plan(edit self) -> Verdict? {
+  claim keeps_promises(old self, self)
+  claim if @replica.release != old @replica.release and (old self).supports_log() {
+    @replica.release.support.covers(old @replica.store.levels)
+      and (old @replica.store.declarations)[old @id] is some(recorded)
+      and recorded.declaration.planned == @replica.release.support
+  }
+
+  release = try @plan
+
+  // A node that has stopped would never apply its declaration, and has nothing to lose.
+  if not @replica.is_stopped() {
+    recorded = try @replica.store.declarations[@id]
+    if recorded.declaration != @declaration() { return none }
+
+    in_force = @replica.store.levels
+    if not release.support.covers(in_force) {
+      @declare(none)
+      return :refused(release, in_force)
+    }
+  }
+
+  @force(release)
+  :installed(release)
 }
 
 // A node never goes back a term, votes twice in one, or loses an entry that it knows is committed.

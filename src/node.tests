@@ -1,5 +1,3 @@
-import ./features { Levels }
-
 fn nodes_of(releases: [Release]) -> List<Node> {
   store = Store(releases.size, Levels {})
   List.filled_by(releases.size, id => Node(id, releases[id], store))
@@ -137,4 +135,35 @@ test "entries of an earlier term don't commit just because a majority has them" 
 
   expect nodes[1].replica.log.size > committed
   expect nodes[0].replica.committed == committed
+}
+
+test "a planned rollback waits for its declaration, which then holds back an activation" {
+  var nodes = led_by_first([:v2, :v2, :v2])
+  member = each(0, 2)
+  nodes[member].install(:v1)
+  expect nodes[member].settle_plan() is none
+
+  lead(edit nodes, 0)
+  expect nodes[0].propose(:activate(:format, 2)) fails :blocked([_], [])
+  expect nodes[member].settle_plan() == :installed(:v1)
+  expect nodes[member].replica.release == :v1
+}
+
+test "a planned rollback is refused if an activation reaches the log first" {
+  var nodes = led_by_first([:v2, :v2, :v2])
+  nodes[2].install(:v1)
+  _ = nodes[0].propose(:activate(:format, 2))
+  lead(edit nodes, 0)
+  expect nodes[2].settle_plan() == :refused(:v1, Levels { format: 2 })
+  expect nodes[2].replica.release == :v2
+
+  // It withdraws the plan, which would otherwise go on blocking activations.
+  lead(edit nodes, 0)
+  _ = nodes[0].propose(:activate(:overflow, 2))
+}
+
+test "a stopped node installs a release at once" {
+  var nodes = nodes_of([:v4])
+  nodes[0].install(:v3)
+  expect nodes[0].settle_plan() == :installed(:v3)
 }
