@@ -1,0 +1,93 @@
+// Runs several nodes on the simulated network, a tick at a time.
+import random
+import ./command { Command, Member }
+import ./features { Levels, Release }
+import ./message { Message }
+import ./network { Network, Time }
+import ./node { Node }
+import ./step { Step }
+import ./store { Store }
+
+// How long a request waits for there to be a leader.
+const leader_wait_ticks = 200
+
+// A node that has waited long enough stands for election on one tick in this many.
+const ticks_per_turn = 10
+
+pub type Cluster {
+  pub readonly nodes: List<Node>,
+  pub readonly down: Set<Member> = Set(),
+  pub readonly now: Time = 0,
+  network: Network,
+  rng: random.Rng,
+}
+
+pub fn Cluster.new(releases: [Release], levels: Levels, seed: Int) -> Cluster {
+  store = Store(releases.size, levels)
+  Cluster {
+    nodes: List.filled_by(releases.size, member => Node(member, releases[member], store)),
+    network: Network(random.stream(seed, 0)),
+    rng: random.stream(seed, 1),
+  }
+}
+
+// A leader that has been cut off may not know yet that it's been replaced. Requests go to the
+// latest.
+pub fn Cluster.leader(self) -> Member? {
+  latest = try @nodes.max_by(node => (node.is_leader(), node.term))
+  if latest.is_leader() { latest.id } else { none }
+}
+
+pub fn Cluster.perform(edit self, step: Step) {
+  match step {
+    :request(command) => @request(command)
+    :install(member, release) => @nodes[member].install(release)
+    :force(member, release) => @nodes[member].force(release)
+    :crash(member) => {
+      @nodes[member].restart()
+      @down.add(member)
+    }
+    :start(member) => @down.swap_remove(member)
+    :elect(member) => if not @down.has(member) {
+      ballots = @nodes[member].stand()
+      @finish_turn(member, ballots)
+    }
+    :partition(members) => @network.partition(members)
+    :heal => @network.partition([])
+    :network(weather) => @network.set_weather(weather)
+    :wait(ticks) => for _ in 0..ticks { @tick() }
+  }
+}
+
+fn Cluster.request(edit self, command: Command) {
+  leader = @wait_for_leader() else return
+  _ = @nodes[leader].propose(command) catch _ { return }
+  @finish_turn(leader, [])
+}
+
+fn Cluster.wait_for_leader(edit self) -> Member? {
+  deadline = @now + leader_wait_ticks
+  while @leader() is none and @now < deadline { @tick() }
+  @leader()
+}
+
+fn Cluster.tick(edit self) {
+  @now += 1
+  for message in @network.arrivals(@now) {
+    if @down.has(message.to) { continue }
+    reply = @nodes[message.to].receive(message)
+    @finish_turn(message.to, if reply is some(sent) { [sent] } else { [] })
+  }
+
+  for member in 0..@nodes.size {
+    if @down.has(member) { continue }
+    sent = @nodes[member].tick(@rng.below(ticks_per_turn) == 0)
+    @finish_turn(member, sent)
+  }
+}
+
+// This follows each thing that a running node does.
+fn Cluster.finish_turn(edit self, member: Member, take sent: List<Message>) {
+  for message in take sent { @network.send(message, @now) }
+  _ = @nodes[member].settle_plan()
+}

@@ -1,0 +1,16 @@
+// What an operator, or bad luck, can do to a cluster.
+import ./command { Command, Member }
+import ./features { Release }
+import ./network { Time, Weather }
+
+pub type Step =
+  | request(Command)  // It goes to the leader.
+  | install(member: Member, release: Release)
+  | force(member: Member, release: Release)
+  | crash(Member)
+  | start(Member)
+  | elect(Member)
+  | partition(List<Member>)
+  | heal
+  | network(Weather)
+  | wait(Time)
