@@ -5,6 +5,8 @@ import ./features { Levels, Release }
 import ./message { Message }
 import ./network { Network, Time }
 import ./node { Node }
+import ./observer { Event, Observer, Request }
+import ./replica { Entry }
 import ./step { Step }
 import ./store { Store }
 
@@ -18,6 +20,7 @@ pub type Cluster {
   pub readonly nodes: List<Node>,
   pub readonly down: Set<Member> = Set(),
   pub readonly now: Time = 0,
+  pub readonly observer: Observer,
   network: Network,
   rng: random.Rng,
 }
@@ -26,6 +29,7 @@ pub fn Cluster.new(releases: [Release], levels: Levels, seed: Int) -> Cluster {
   store = Store(releases.size, levels)
   Cluster {
     nodes: List.filled_by(releases.size, member => Node(member, releases[member], store)),
+    observer: Observer(store),
     network: Network(random.stream(seed, 0)),
     rng: random.stream(seed, 1),
   }
@@ -42,7 +46,10 @@ pub fn Cluster.perform(edit self, step: Step) {
   match step {
     :request(command) => @request(command)
     :install(member, release) => @nodes[member].install(release)
-    :force(member, release) => @nodes[member].force(release)
+    :force(member, release) => {
+      @nodes[member].force(release)
+      @observer.look(@now, @nodes[member])
+    }
     :crash(member) => {
       @nodes[member].restart()
       @down.add(member)
@@ -59,9 +66,29 @@ pub fn Cluster.perform(edit self, step: Step) {
   }
 }
 
+// Ends the run, and notes what's left open.
+pub fn Cluster.finish(edit self) {
+  @observer.finish(@now)
+  for node in @nodes {
+    if node.plan is some(release) { @observer.note(@now, :still_planned(node.id, release)) }
+  }
+}
+
+pub fn Cluster.take_events(edit self) -> List<(Time, Event)> { @observer.take_events() }
+
 fn Cluster.request(edit self, command: Command) {
-  leader = @wait_for_leader() else return
-  _ = @nodes[leader].propose(command) catch _ { return }
+  leader = @wait_for_leader() else {
+    stopped = @nodes.filter_map(node => if node.replica.is_stopped() { node.id } else { none })
+    @observer.note(@now, :unsent(command, @down.keys().sorted(), stopped))
+    return
+  }
+
+  position = @nodes[leader].propose(command) catch refusal {
+    @observer.note(@now, :refused(leader, command, refusal))
+    return
+  }
+
+  @observer.follow(Request { position, entry: Entry { term: @nodes[leader].term, command } })
   @finish_turn(leader, [])
 }
 
@@ -81,7 +108,9 @@ fn Cluster.tick(edit self) {
 
   for member in 0..@nodes.size {
     if @down.has(member) { continue }
+    was_leader = @nodes[member].is_leader()
     sent = @nodes[member].tick(@rng.below(ticks_per_turn) == 0)
+    if was_leader and not @nodes[member].is_leader() { @observer.note(@now, :resigned(member)) }
     @finish_turn(member, sent)
   }
 }
@@ -89,5 +118,9 @@ fn Cluster.tick(edit self) {
 // This follows each thing that a running node does.
 fn Cluster.finish_turn(edit self, member: Member, take sent: List<Message>) {
   for message in take sent { @network.send(message, @now) }
-  _ = @nodes[member].settle_plan()
+  @observer.look(@now, @nodes[member])
+  if @nodes[member].settle_plan() is some(verdict) {
+    @observer.note(@now, :settled(member, verdict))
+    @observer.look(@now, @nodes[member])
+  }
 }

@@ -43,3 +43,42 @@ test "a node that slept through an activation gives each entry its own meaning" 
   store = after([:v2, :v2, :v2], steps, seed).nodes[2].replica.store
   expect (store.value("a"), store.value("b")) == (9, 65535)
 }
+
+// Runs the steps with no time between them, on three nodes of v2 that n1 leads.
+fn events_of(steps: [Step], seed: Int) -> List<Event> {
+  var cluster = Cluster([:v2, :v2, :v2], Levels {}, seed)
+  cluster.perform(:elect(0))
+  cluster.perform(:wait(100))
+  _ = cluster.take_events()
+  for step in steps { cluster.perform(step) }
+  cluster.finish()
+  cluster.take_events().map(((_, event)) => event)
+}
+
+test "an activation on a leader that's cut off is undecided, until the others move on" (seed: u8) {
+  steps: List<Step> = [:partition([0]), :request(:activate(:format, 2))]
+  expect events_of(steps + [:wait(10)], seed) is [:undecided(_)]
+
+  events = events_of(steps + [:wait(200), :heal, :wait(200)], seed)
+  expect events.has(:resigned(0))
+  expect events.count(event => event is :lost(_)) == 1
+  expect not events.any(event => event is :undecided(_) | :committed(_, :activate(_, _), _))
+}
+
+test "an activation that reached the others commits after its leader crashes" (seed: u8) {
+  events = events_of([:request(:activate(:format, 2)), :wait(2), :crash(0), :wait(200)], seed)
+  expect events.count(event => event is :committed(_, :activate(_, _), _)) == 1
+  expect not events.any(event => event is :undecided(_) | :lost(_))
+}
+
+test "with a majority stopped or down there's no leader to ask" (seed: u8) {
+  steps: List<Step> = [
+    :request(:activate(:format, 2)),
+    :wait(100),
+    :force(0, :v1),
+    :crash(1),
+    :request(:put("a", 1)),
+  ]
+
+  expect events_of(steps, seed).last() == :unsent(:put("a", 1), [1], [0])
+}

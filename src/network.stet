@@ -9,15 +9,15 @@ pub type Time = Size
 pub const ms_per_tick = 10
 
 pub table Weather | loss_percent: Int | repeat_percent: Int | max_delay_ticks: Int {
-  calm   | 0  | 0  | 1
-  lossy  | 10 | 5  | 4
-  stormy | 30 | 10 | 15
+  calm            | 0                 | 0                   | 1
+  lossy           | 10                | 5                   | 4
+  stormy          | 30                | 10                  | 15
 }
 
 pub type Network {
   rng: random.Rng,
   weather: Weather = :calm,
-  cut_off: Set<Member> = Set(),  // These reach each other, and none of the rest.
+  cut_off: Set<Member> = Set(),                 // These reach each other, and none of the rest.
   in_flight: Map<Time, List<Message>> = Map(),  // By when they arrive.
 }
 

@@ -1,0 +1,126 @@
+// Watches the nodes from outside, and notes what's worth telling. No node ever reads from it.
+import ./command { Command, Member }
+import ./features { Feature, Level, Levels, Release }
+import ./network { Time }
+import ./node { Node, Verdict }
+import ./record { Record }
+import ./replica { Entry, Obstacle, Term }
+import ./store { Position, Recorded, Refusal, Store }
+
+pub type Event =
+  | elected(member: Member, term: Term)
+  | resigned(Member)
+  | committed(position: Position, command: Command, effect: Effect)
+  | refused(leader: Member, command: Command, refusal: Refusal)
+  | unsent(command: Command, down: List<Member>, stopped: List<Member>)
+  | lost(Request)
+  | undecided(Request)
+  | stopped(member: Member, release: Release, obstacle: Obstacle)
+  | resumed(member: Member, position: Position, has_skipped: Bool)
+  | settled(member: Member, verdict: Verdict)
+  | still_planned(member: Member, release: Release)
+
+// What a committed entry did.
+pub type Effect =
+  | nothing
+  | changed_level(feature: Feature, from: Level, to: Level, declarations: List<Recorded?>)
+  | wrote(record: Record, levels: Levels)
+  | converted(count: Size)
+
+// A command that a leader has appended.
+pub data Request { position: Position, entry: Entry }
+
+// A node as it was last seen.
+type Seen { led_term: Term = 0, is_stopped: Bool = false, skipped_to: Position = 0 }
+
+pub type Observer {
+  pub readonly log: List<Entry> = [],  // All that any node has committed.
+  pub readonly store: Store,           // What that adds up to.
+  waiting: List<Request> = [],
+  seen: List<Seen>,
+  events: List<(Time, Event)> = [],
+}
+
+pub fn Observer.new(store: Store) -> Observer {
+  Observer { store, seen: List.filled(store.declarations.size, Seen {}) }
+}
+
+pub fn Observer.note(edit self, now: Time, take event: Event) { @events.push((now, event)) }
+
+pub fn Observer.take_events(edit self) -> List<(Time, Event)> { replace(edit @events, []) }
+
+pub fn Observer.follow(edit self, take request: Request) { @waiting.push(request) }
+
+// Notes the requests whose fate is still open.
+pub fn Observer.finish(edit self, now: Time) {
+  for request in replace(edit @waiting, []) { @note(now, :undecided(request)) }
+}
+
+pub fn Observer.look(edit self, now: Time, node: Node) {
+  before = @seen[node.id]
+  if node.is_leader() and node.term > before.led_term {
+    @seen[node.id].led_term = node.term
+    @note(now, :elected(node.id, node.term))
+  }
+
+  replica = node.replica
+  if replica.committed > @log.size {
+    for entry in replica.log[@log.size..replica.committed] { @commit(now, entry) }
+    @settle_requests(now)
+  }
+
+  obstacle = replica.obstacle()
+  if obstacle is some(found) and not before.is_stopped {
+    @note(now, :stopped(node.id, replica.release, found))
+  }
+
+  if obstacle is none and before.is_stopped {
+    has_skipped = replica.skipped_to > before.skipped_to
+    @note(now, :resumed(node.id, replica.store.position, has_skipped))
+  }
+
+  @seen[node.id].is_stopped = obstacle is not none
+  @seen[node.id].skipped_to = replica.skipped_to
+}
+
+fn Observer.commit(edit self, now: Time, entry: Entry) {
+  effect = apply(edit @store, entry.command)
+  @log.push(entry)
+  @note(now, :committed(@log.size, entry.command, effect))
+}
+
+fn apply(edit store: Store, command: Command) -> Effect {
+  levels = store.levels
+  convertible = match command {
+    :convert(format, none) => store.records.count((_, record) => record.format() > format)
+    :convert(format, some(key)) => if store.records.get(key) is some(record)
+        and record.format() > format {
+      1
+    } else {
+      0
+    }
+    else => 0
+  }
+
+  store.apply(command)  // allow(slow-guard): it only loops for a change of level
+  match command {
+    :open_term | :declare(_, _) | :delete(_) => :nothing
+    :activate(feature, level) | :downgrade(feature, level) =>
+      :changed_level(feature, levels.level(feature), level, store.declarations)
+    :put(key, _) | :add(key, _) => :wrote(store.records[key], levels)
+    :convert(_, _) => :converted(convertible)
+  }
+}
+
+fn Observer.settle_requests(edit self, now: Time) {
+  for request in take replace(edit @waiting, []) {
+    if request.position <= @log.size {
+      if @log[request.position - 1].term != request.entry.term { @note(now, :lost(request)) }
+    } else if @log[@log.size - 1].term > request.entry.term {
+      // Terms never fall along a log, so there's no place left for it.
+      @note(now, :lost(request))
+    } else {
+      @waiting.push(request)
+    }
+  }
+}
