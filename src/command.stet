@@ -6,6 +6,8 @@ import ./record { Value }
 // Members are numbered from 0, and shown from n1.
 pub type Member = Size
 
+pub fn name(member: Member) -> Text { "n{member + 1}" }
+
 // What a member tells the cluster about its software. A member gives each new declaration a higher
 // serial, so that one which was delayed in the network can't replace a later one.
 pub data Declaration {
@@ -17,6 +19,12 @@ pub data Declaration {
 pub fn Declaration.allows(self, feature: Feature, level: Level) -> Bool {
   if @planned is some(planned) and not planned.allows(feature, level) { return false }
   @running.allows(feature, level)
+}
+
+pub Declaration is Shown {
+  fn text(self) -> Text {
+    if @planned is some(planned) { "{@running}, changing to {planned}" } else { "{@running}" }
+  }
 }
 
 pub type Command =
@@ -34,5 +42,22 @@ pub fn Command.levels_after(self, before: Levels) -> Levels {
   match self {
     :activate(feature, level) | :downgrade(feature, level) => before.changed(feature, level)
     :open_term | :declare(_, _) | :put(_, _) | :add(_, _) | :delete(_) | :convert(_, _) => before
+  }
+}
+
+// A request is shown as it's written in a scenario.
+pub Command is Shown {
+  fn text(self) -> Text {
+    match self {
+      :open_term => "a new term begins"
+      :declare(member, declaration) => "{name(member)} declares {declaration}"
+      :activate(feature, level) => "activate {feature.name} {level}"
+      :downgrade(feature, level) => "downgrade {feature.name} {level}"
+      :put(key, value) => "put {key} {value}"
+      :add(key, amount) => "add {key} {amount}"
+      :delete(key) => "delete {key}"
+      :convert(format, some(key)) => "convert {format} {key}"
+      :convert(format, none) => "convert {format}"
+    }
   }
 }
