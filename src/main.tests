@@ -1,8 +1,44 @@
 // These tests run the real main on a simulated machine.
-import server/scenarios { run_command }
+import server/scenarios { CommandResult, run_command }
+
+fn with_tool(scene: fn()) { scenarios.run(main, autostart: false, scene) }
 
 test "releases lists what each release supports" with scenarios {
-  scenarios.run(main, autostart: false, () => {
+  with_tool(() => {
     expect run_command("releases").stdout.contains("v4 supports format 2-3, overflow 2\n")
+  })
+}
+
+test "run prints each line of a scenario, and then what came of it" with scenarios {
+  transcript = """
+    > cluster v1 v2
+       0.20s  n1 leads term 1
+       0.22s  #2 n1 declares format 1, overflow 1
+       0.24s  #3 n2 declares format 1-2, overflow 1-2
+    > activate format 2
+       1.00s  n1 REFUSES activate format 2
+                - n1 declared format 1 at #2
+
+    """
+
+  with_tool(() => {
+    expect run_command("run -", input: "cluster v1 v2\nactivate format 2")
+      == CommandResult { stdout: transcript }
+  })
+}
+
+test "a scenario with a mistake isn't played at all" with scenarios {
+  with_tool(() => {
+    expect run_command("run -", input: "cluster v1\nput a 1\nconvert 9")
+      == CommandResult { exit_code: 2, stderr: "rollout: line 3: a level is 1, 2 or 3\n" }
+    expect run_command("run x")
+      == CommandResult { exit_code: 2, stderr: "rollout: \"x\": no such file or folder\n" }
+  })
+}
+
+test "a key can't send control characters to the terminal" with scenarios {
+  with_tool(() => {
+    printed = run_command("run -", input: "cluster v1\nput a\u{1b}b 1").stdout
+    expect printed.contains("stored 1") and not printed.contains("\u{1b}")
   })
 }

@@ -10,7 +10,7 @@ pub data Scenario { releases: List<Release>, levels: Levels, lines: List<Line> }
 // A hurried line ends in &, and the next one follows it at once.
 pub data Line { step: Step, is_hurried: Bool = false }
 
-pub table Problem | message: Str {
+pub table Problem | message: LogLine {
   no_cluster      | "a scenario begins with its nodes' releases, as in `cluster v1 v1 v2`"
   no_common_level | "these releases have no levels in common, so they can't form a cluster"
   unknown_step    | "this isn't a step, or it has too few or too many words"
@@ -144,6 +144,9 @@ fn step_text(step: Step) -> Text {
     :partition(members) => "partition {members.map(name).join(" ")}"
     :heal => "heal"
     :network(weather) => "network {weather.name}"
-    :wait(ticks) => "wait {ticks * ms_per_tick}ms"
+    :wait(ticks) => {
+      ms = ticks * ms_per_tick
+      if ms % 1000 == 0 { "wait {ms / 1000}s" } else { "wait {ms}ms" }
+    }
   }
 }

@@ -1,0 +1,110 @@
+// Puts events in words. Each explanation is a headline, and then a line for each reason.
+import ./command { Command, Member, name }
+import ./features { Feature, Level, Levels, Release }
+import ./observer { Effect, Event }
+import ./store { Position, Recorded, Refusal }
+
+// A refusal counts all the records in its way, and names this many.
+const max_keys_named = 5
+
+pub fn explain(event: Event) -> List<Text> {
+  match event {
+    :elected(member, term) => ["{name(member)} leads term {term}"]
+    :resigned(member) => ["{name(member)} steps down: no majority takes its entries"]
+    :committed(position, command, effect) => commit_lines(position, command, effect)
+    :refused(leader, command, refusal) =>
+      ["{name(leader)} REFUSES {command}"] + refusal_reasons(command, refusal)
+    :unsent(command, down, stopped) =>
+      ["NOT SENT: {command} found no leader"] + listed("down", down) + listed("stopped", stopped)
+    :lost(request) => [
+      "LOST: {request.entry.command} was replaced at #{request.position} by another leader's log",
+    ]
+    :undecided(request) => [
+      "UNDECIDED: {request.entry.command} is at #{request.position}, and hasn't committed",
+    ]
+    :stopped(member, release, obstacle) => {
+      headline = "{name(member)} STOPS voting and applying at #{obstacle.position}"
+      [headline] + shortfalls(release, obstacle.levels)
+    }
+    :resumed(member, position, false) => ["{name(member)} RESUMES, and has applied #{position}"]
+    :resumed(member, position, true) => [
+      "{name(member)} RESUMES, from a copy of the leader's store at #{position}",
+    ]
+    :settled(member, :installed(release)) => ["{name(member)} restarts on {release.name}"]
+    :settled(member, :refused(release, in_force)) =>
+      ["{name(member)} REFUSES to install {release.name}"] + shortfalls(release, in_force)
+    :still_planned(member, release) => [
+      "UNDECIDED: {name(member)} is waiting to install {release.name}",
+    ]
+  }
+}
+
+fn listed(label: Str, members: [Member]) -> List<Text> {
+  if members.is_empty() { [] } else { ["{label}: {members.map(name).join(", ")}"] }
+}
+
+fn commit_lines(position: Position, command: Command, effect: Effect) -> List<Text> {
+  headline = "#{position} {command}"
+  match effect {
+    :nothing => if command is :open_term { [] } else { [headline] }
+    :converted(count) => ["{headline}: rewrote {count.with_noun("record", "records")}"]
+    :wrote(record, levels) => {
+      rule = if command is :add(_, _) { " under overflow {levels.overflow}" } else { "" }
+      ["{headline}: stored {record.value()} in format {record.format()}{rule}"]
+    }
+    :changed_level(feature, from, to, declarations) => {
+      verb = if to > from { "ACTIVATED" } else { "DOWNGRADED" }
+      var lines: List<Text> = ["#{position} {verb} {feature.name} {from} -> {to}"]
+      for member, recorded in declarations { lines.push(declared(member, recorded, feature)) }
+      if to < from {
+        lines.push("no record needs a level above {feature.name} {to}")
+      }
+
+      lines
+    }
+  }
+}
+
+pub fn refusal_reasons(command: Command, refusal: Refusal) -> List<Text> {
+  (:activate(feature, level) | :downgrade(feature, level)) = command else {
+    panic("only a change of level is refused to an operator")
+  }
+
+  match refusal {
+    :not_higher(in_force) | :not_lower(in_force) if in_force == level => [
+      "{feature.name} {level} is in force already",
+    ]
+    :not_higher(in_force) => ["{feature.name} {in_force} is in force, so that's a downgrade"]
+    :not_lower(in_force) => ["{feature.name} {in_force} is in force, so that's an activation"]
+    :blocked(members, keys) => members.map(
+      objection => declared(objection.member, objection.recorded, feature)
+    ) + unconverted(keys, level)
+    :stale_declaration => panic("a change of level isn't a declaration")
+  }
+}
+
+fn declared(member: Member, recorded: Recorded?, feature: Feature) -> Text {
+  known = recorded else return "{name(member)} has declared nothing yet"
+  running = known.declaration.running.span(feature)
+  line = "{name(member)} declared {feature.name} {running} at #{known.position}"
+  planned = known.declaration.planned else return line
+  "{line}, and is changing to a release with {planned.span(feature)}"
+}
+
+fn unconverted(keys: [Text], format: Level) -> List<Text> {
+  if keys.is_empty() { return [] }
+
+  named = keys.sorted().first_items(max_keys_named).join(", ")
+  more = if keys.size > max_keys_named { ", ..." } else { "" }
+  subject = keys.size.with_noun("record needs", "records need")
+  ["{subject} a level above format {format} ({named}{more}): try `convert {format}`"]
+}
+
+fn shortfalls(release: Release, levels: Levels) -> List<Text> {
+  Feature.all
+    .filter(feature => not release.support.allows(feature, levels.level(feature)))
+    .map(feature => {
+      span = release.support.span(feature)
+      "the log is at {feature.name} {levels.level(feature)}, and {release.name} supports {span}"
+    })
+}

@@ -1,0 +1,48 @@
+// Plays a scenario on a simulated cluster, and tells what happens.
+import ./cluster { Cluster }
+import ./explain { explain }
+import ./network { Time, ms_per_tick }
+import ./observer { Event }
+import ./scenario { Line, Scenario }
+
+// How long the cluster runs after a line, unless that's hurried.
+const pause_ticks = 100
+
+pub type News = began(Line) | happened(time: Time, event: Event)
+
+// Passes each line to `tell` before it's played, and then the events that followed.
+pub fn play(scenario: Scenario, seed: Int, tell: fn(News)) -> Cluster {
+  var cluster = Cluster(scenario.releases, scenario.levels, seed)
+  cluster.perform(:wait(pause_ticks))
+  tell_events(edit cluster, tell)
+  for line in scenario.lines {
+    tell(:began(line))
+    cluster.perform(line.step)
+    if not line.is_hurried and line.step is not :wait(_) { cluster.perform(:wait(pause_ticks)) }
+    tell_events(edit cluster, tell)
+  }
+
+  cluster.finish()
+  tell_events(edit cluster, tell)
+  cluster
+}
+
+fn tell_events(edit cluster: Cluster, tell: fn(News)) {
+  for (time, event) in cluster.take_events() { tell(:happened(time, event)) }
+}
+
+// Plays the scenario, and passes each line of its transcript to `print`.
+pub fn narrate(scenario: Scenario, seed: Int, print: fn(Str)) {
+  print("> {scenario.heading()}")
+  _ = play(scenario, seed, news => match news {
+    :began(line) => print("> {line}")
+    :happened(time, event) => for index, text in explain(event) {
+      print(if index == 0 { "{clock(time).pad_start(8)}  {text}" } else { "            - {text}" })
+    }
+  })
+}
+
+fn clock(time: Time) -> Text {
+  ms = time * ms_per_tick
+  "{ms / 1000}.{(ms % 1000 / 10).zero_pad(2)}s"
+}

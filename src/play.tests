@@ -1,0 +1,86 @@
+import ./scenario { parse }
+
+const upgrade: [u8] = embed "../scenarios/upgrade.txt"
+const forced_rollback: [u8] = embed "../scenarios/forced-rollback.txt"
+const lost_activation: [u8] = embed "../scenarios/lost-activation.txt"
+const replay: [u8] = embed "../scenarios/replay.txt"
+
+// Expects the transcript to have these phrases in this order.
+fn expect_told(scenario: [u8], seed: Int, phrases: [Str]) {
+  var transcript = ""
+  narrate(parse(scenario.utf8_lossy()), seed, line => transcript.add("{line}\n"))
+  var rest = transcript[..]
+  for phrase in phrases {
+    rest = rest.cut_text(phrase).1 else panic("no \"{phrase}\" in its place in:\n{transcript}")
+  }
+}
+
+test "the upgrade example" {
+  expect_told(upgrade, each(1..=20), [
+    "REFUSES activate format 2\n",
+    "- n3 declared format 1 at #",
+    "ACTIVATED format 1 -> 2\n",
+    "- n3 declared format 1-2 at #",
+    "put pears 7: stored 7 in format 2\n",
+    "n3 REFUSES to install v1\n",
+    "- the log is at format 2, and v1 supports 1\n",
+    "REFUSES downgrade format 1\n",
+    "- 1 record needs a level above format 1 (pears): try `convert 1`\n",
+    "convert 1: rewrote 1 record\n",
+    "DOWNGRADED format 2 -> 1\n",
+    "n3 restarts on v1\n",
+  ])
+}
+
+test "the example of a forced rollback" {
+  expect_told(forced_rollback, each(1..=20), [
+    "ACTIVATED format 1 -> 2\n",
+    "n3 STOPS voting and applying at #",
+    "n1 steps down",
+    "> start n2\n",
+    "put pears 7: stored 7 in format 2\n",
+    "convert 1: rewrote 2 records\n",
+    "DOWNGRADED format 2 -> 1\n",
+    "n3 RESUMES, from a copy of the leader's store",
+  ])
+}
+
+test "the example of a lost activation" {
+  expect_told(lost_activation, seed: each(1..=20), phrases: [
+    "n1 steps down",
+    "LOST: activate overflow 2",
+    "REFUSES activate overflow 2\n",
+  ])
+}
+
+test "the example of a replay" {
+  expect_told(replay, each(1..=20), [
+    "add before 10: stored 9 in format 1 under overflow 1\n",
+    "add after 10: stored 65535 in format 1 under overflow 2\n",
+    "n3 leads",
+    "DOWNGRADED overflow 2 -> 1\n",
+  ])
+}
+
+test "a refusal gives every reason at once" {
+  puts = ["g", "f", "e", "d", "c", "b", "a"].map(key => "put {key} 1\n").join("")
+  upgraded = "cluster v3 v3 v3\nactivate format 2\nactivate overflow 2\ninstall n2 v4\n"
+  expect_told("{upgraded}{puts}downgrade format 1", 1, [
+    "REFUSES downgrade format 1\n",
+    "- n2 declared format 2-3 at #",
+    "- 7 records need a level above format 1 (a, b, c, d, e, ...)",
+  ])
+}
+
+test "a request that makes no sense, or has nowhere to go, is explained too" {
+  (scenario, phrase) = each(
+    ("cluster v2\nactivate format 1", "- format 1 is in force already\n"),
+    ("cluster v2\ndowngrade format 2", "- format 1 is in force, so that's an activation\n"),
+    ("cluster v4\nactivate format 1", "- format 2 is in force, so that's a downgrade\n"),
+    ("cluster v2\ncrash n1\nput a 1", "NOT SENT: put a 1 found no leader\n"),
+    ("cluster v2\ncrash n1\ninstall n1 v3", "UNDECIDED: n1 is waiting to install v3\n"),
+    ("cluster v2 v2\nput a 1 &", "UNDECIDED: put a 1 is at #4, and hasn't committed\n"),
+  )
+
+  expect_told(scenario, 1, [phrase])
+}
