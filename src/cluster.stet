@@ -1,5 +1,7 @@
-// Runs several nodes on the simulated network, a tick at a time.
+// Runs several nodes on the simulated network, a tick at a time. Whatever runs them fails with a
+// Violation as soon as the audit sees a rule broken.
 import random
+import ./audit { Audit }
 import ./command { Command, Member }
 import ./features { Levels, Release }
 import ./message { Message }
@@ -21,6 +23,7 @@ pub type Cluster {
   pub readonly down: Set<Member> = Set(),
   pub readonly now: Time = 0,
   pub readonly observer: Observer,
+  audit: Audit,
   network: Network,
   rng: random.Rng,
 }
@@ -30,6 +33,7 @@ pub fn Cluster.new(releases: [Release], levels: Levels, seed: Int) -> Cluster {
   Cluster {
     nodes: List.filled_by(releases.size, member => Node(member, releases[member], store)),
     observer: Observer(store),
+    audit: Audit(releases.size, levels),
     network: Network(random.stream(seed, 0)),
     rng: random.stream(seed, 1),
   }
@@ -48,7 +52,8 @@ pub fn Cluster.perform(edit self, step: Step) {
     :install(member, release) => @nodes[member].install(release)
     :force(member, release) => {
       @nodes[member].force(release)
-      @observer.look(@now, @nodes[member])
+      @audit.note_forced(member)
+      @inspect(member, [])
     }
     :crash(member) => {
       @nodes[member].restart()
@@ -68,6 +73,7 @@ pub fn Cluster.perform(edit self, step: Step) {
 
 // Ends the run, and notes what's left open.
 pub fn Cluster.finish(edit self) {
+  @audit.finish(@nodes)
   @observer.finish(@now)
   for node in @nodes {
     if node.plan is some(release) { @observer.note(@now, :still_planned(node.id, release)) }
@@ -117,10 +123,15 @@ fn Cluster.tick(edit self) {
 
 // This follows each thing that a running node does.
 fn Cluster.finish_turn(edit self, member: Member, take sent: List<Message>) {
+  @inspect(member, sent)
   for message in take sent { @network.send(message, @now) }
-  @observer.look(@now, @nodes[member])
   if @nodes[member].settle_plan() is some(verdict) {
     @observer.note(@now, :settled(member, verdict))
-    @observer.look(@now, @nodes[member])
+    @inspect(member, [])
   }
+}
+
+fn Cluster.inspect(edit self, member: Member, sent: [Message]) {
+  @audit.check(@nodes, member, sent)
+  @observer.look(@now, @nodes[member])
 }

@@ -17,6 +17,7 @@ data Run {
 Action is cli.Cli
 Run is cli.Cli
 
+const rule_broken: u8 = 1
 const bad_input: u8 = 2
 
 // A scenario's keys may hold anything.
@@ -32,7 +33,11 @@ fn run(file: cli.FileOrDash, options: Run) -> u8 {
     return io.report(bad_input, "rollout: line {mistake.line_number}: {mistake.problem.message}")
   }
 
-  narrate(parsed, options.seed, print)
+  narrate(parsed, options.seed, print) catch violation {
+    print("RULE BROKEN: {violation}")
+    return rule_broken
+  }
+
   0
 }
 

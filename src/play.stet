@@ -13,9 +13,18 @@ pub type News = began(Line) | happened(time: Time, event: Event)
 // Passes each line to `tell` before it's played, and then the events that followed.
 pub fn play(scenario: Scenario, seed: Int, tell: fn(News)) -> Cluster {
   var cluster = Cluster(scenario.releases, scenario.levels, seed)
+  play_lines(edit cluster, scenario.lines, tell) catch violation {
+    tell_events(edit cluster, tell)
+    fail violation
+  }
+
+  cluster
+}
+
+fn play_lines(edit cluster: Cluster, lines: [Line], tell: fn(News)) {
   cluster.perform(:wait(pause_ticks))
   tell_events(edit cluster, tell)
-  for line in scenario.lines {
+  for line in lines {
     tell(:began(line))
     cluster.perform(line.step)
     if not line.is_hurried and line.step is not :wait(_) { cluster.perform(:wait(pause_ticks)) }
@@ -24,7 +33,6 @@ pub fn play(scenario: Scenario, seed: Int, tell: fn(News)) -> Cluster {
 
   cluster.finish()
   tell_events(edit cluster, tell)
-  cluster
 }
 
 fn tell_events(edit cluster: Cluster, tell: fn(News)) {

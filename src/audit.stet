@@ -1,0 +1,157 @@
+// Checks the rules of NOTES.md across the whole cluster, after each thing that a node does.
+import ./command { Command, Member, name }
+import ./features { Levels }
+import ./message { Message }
+import ./model { Cell, Model }
+import ./node { Node }
+import ./replica { Entry, Replica, Term }
+import ./store { Position, Store }
+
+pub table Rule | broken: Str {
+  consent      | "changed a level without every member's consent"
+  readable     | "downgraded while a record needed the higher level"
+  same_meaning | "has a store that isn't what the log adds up to"
+  stops        | "voted, led or applied under levels that it doesn't support"
+  one_log      | "lost or contradicted a committed entry, or committed one without a majority"
+  one_leader   | "leads a term that another node has led"
+  keeps_going  | "stopped, though its release was never forced"
+}
+
+pub data Violation { member: Member, rule: Rule }
+
+pub Violation is Shown {
+  fn text(self) -> Text { "{name(@member)} {@rule.broken}" }
+}
+
+// How far a node has been checked.
+type Checked { model: Model, committed: Position = 0, was_forced: Bool = false }
+
+pub type Audit {
+  log: List<Entry> = [],  // All that any node has committed.
+  latest: Model,          // What that adds up to.
+  leaders: Map<Term, Member> = Map(),
+  checked: List<Checked>,
+}
+
+pub fn Audit.new(member_count: Size, levels: Levels) -> Audit {
+  model = Model { format: levels.format, overflow: levels.overflow }
+  Audit { latest: model, checked: List.filled(member_count, Checked { model }) }
+}
+
+pub fn Audit.note_forced(edit self, member: Member) { @checked[member].was_forced = true }
+
+// Checks a node that has just acted, and the messages that it sent.
+pub fn Audit.check(edit self, nodes: [Node], member: Member, sent: [Message]) {
+  {
+    @check_commits(nodes, member)
+    @check_applied(nodes[member])
+    @check_role(nodes[member], sent)
+  } catch rule {
+    fail Violation { member, rule }
+  }
+}
+
+// Checks what would be too slow to check at every turn.
+pub fn Audit.finish(self, nodes: [Node]) {
+  for member, node in nodes {
+    replica = node.replica
+    if replica.log[..replica.committed] != @log[..replica.committed] {
+      fail Violation { member, rule: :one_log }
+    }
+
+    if not has_same_records(replica.store, @checked[member].model) {
+      fail Violation { member, rule: :same_meaning }
+    }
+  }
+}
+
+fn Audit.check_commits(edit self, nodes: [Node], member: Member) {
+  replica = nodes[member].replica
+  if replica.committed < @checked[member].committed { fail Rule.one_log }
+
+  for index in @checked[member].committed..replica.committed {
+    entry = replica.log[index]
+    if index == @log.size {
+      holders = nodes.count(node => node.replica.log.get(index) == entry)
+      if holders * 2 <= nodes.size { fail Rule.one_log }
+      @commit(entry)
+    }
+
+    if entry != @log[index] { fail Rule.one_log }
+  }
+
+  @checked[member].committed = replica.committed
+}
+
+fn Audit.commit(edit self, entry: Entry) {
+  if entry.command is :activate(feature, level) | :downgrade(feature, level) {
+    for member in 0..@checked.size {
+      if not @latest.has_consent(member, feature, level) { fail Rule.consent }
+    }
+
+    if feature == :format and @latest.cells.any((_, cell) => cell.format > level) {
+      fail Rule.readable
+    }
+  }
+
+  @latest.play(entry.command)
+  @log.push(entry)
+}
+
+fn Audit.check_applied(edit self, node: Node) {
+  replica = node.replica
+  store = replica.store
+  edit model = @checked[node.id].model
+  if store.position < model.position { fail Rule.one_log }
+
+  entries = @log[model.position..store.position]
+  has_skipped = replica.skipped_to > model.position
+  for entry in entries {
+    could_run = model.can_run_on(replica.release.support)
+    model.play(entry.command)
+    can_run = model.can_run_on(replica.release.support)
+    if model.position > replica.skipped_to and not (could_run and can_run) { fail Rule.stops }
+  }
+
+  is_same = (store.levels.format, store.levels.overflow) == (model.format, model.overflow)
+    and if has_skipped {
+      has_same_records(store, model)
+    } else {
+      entries.all(entry => has_same_effect(store, model, entry.command))
+    }
+
+  if not is_same { fail Rule.same_meaning }
+}
+
+fn Audit.check_role(edit self, node: Node, sent: [Message]) {
+  if node.is_leader() and @leaders.get_or_insert(node.term, node.id) != node.id {
+    fail Rule.one_leader
+  }
+
+  checked = @checked[node.id]
+  is_up_to_date = checked.model.position == checked.committed
+  if is_up_to_date and checked.model.can_run_on(node.replica.release.support) { return }
+
+  if not checked.was_forced { fail Rule.keeps_going }
+  if node.is_leader() or sent.any(message => message.body is not :receipt(_)) { fail Rule.stops }
+}
+
+// Compares just the records that this command could have changed.
+fn has_same_effect(store: Store, model: Model, command: Command) -> Bool {
+  match command {
+    :put(key, _) | :add(key, _) | :delete(key) | :convert(_, some(key)) =>
+      has_same_record(store, model, key)
+    :convert(_, none) => has_same_records(store, model)
+    :open_term | :declare(_, _) | :activate(_, _) | :downgrade(_, _) => true
+  }
+}
+
+fn has_same_records(store: Store, model: Model) -> Bool {
+  store.records.size == model.cells.size
+    and model.cells.all((key, _) => has_same_record(store, model, key))
+}
+
+fn has_same_record(store: Store, model: Model, key: Str) -> Bool {
+  record = store.records.get(key) else return not model.cells.has(key)
+  model.cells.get(key) == Cell { value: record.value(), format: record.format() }
+}
