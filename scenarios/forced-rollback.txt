@@ -6,6 +6,7 @@ force n3 v1
 activate format 2    # This commits, since the log says that n3 supports it.
 put apples 5
 start n3             # It stops at the activation.
+status
 crash n2 &
 put pears 7          # n3 doesn't count, so this has no majority until n2 is back.
 start n2

@@ -68,6 +68,7 @@ pub fn Cluster.perform(edit self, step: Step) {
     :heal => @network.partition([])
     :network(weather) => @network.set_weather(weather)
     :wait(ticks) => for _ in 0..ticks { @tick() }
+    :status => {}
   }
 }
 

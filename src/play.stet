@@ -4,6 +4,7 @@ import ./explain { explain }
 import ./network { Time, ms_per_tick }
 import ./observer { Event }
 import ./scenario { Line, Scenario }
+import ./status { status }
 
 // How long the cluster runs after a line, unless that's hurried.
 const pause_ticks = 100
@@ -11,7 +12,7 @@ const pause_ticks = 100
 pub type News = began(Line) | happened(time: Time, event: Event)
 
 // Passes each line to `tell` before it's played, and then the events that followed.
-pub fn play(scenario: Scenario, seed: Int, tell: fn(News)) -> Cluster {
+pub fn play(scenario: Scenario, seed: Int, tell: fn(News, Cluster)) -> Cluster {
   var cluster = Cluster(scenario.releases, scenario.levels, seed)
   play_lines(edit cluster, scenario.lines, tell) catch violation {
     tell_events(edit cluster, tell)
@@ -21,13 +22,13 @@ pub fn play(scenario: Scenario, seed: Int, tell: fn(News)) -> Cluster {
   cluster
 }
 
-fn play_lines(edit cluster: Cluster, lines: [Line], tell: fn(News)) {
+fn play_lines(edit cluster: Cluster, lines: [Line], tell: fn(News, Cluster)) {
   cluster.perform(:wait(pause_ticks))
   tell_events(edit cluster, tell)
   for line in lines {
-    tell(:began(line))
+    tell(:began(line), cluster)
     cluster.perform(line.step)
-    if not line.is_hurried and line.step is not :wait(_) { cluster.perform(:wait(pause_ticks)) }
+    if has_pause(line) { cluster.perform(:wait(pause_ticks)) }
     tell_events(edit cluster, tell)
   }
 
@@ -35,15 +36,22 @@ fn play_lines(edit cluster: Cluster, lines: [Line], tell: fn(News)) {
   tell_events(edit cluster, tell)
 }
 
-fn tell_events(edit cluster: Cluster, tell: fn(News)) {
-  for (time, event) in cluster.take_events() { tell(:happened(time, event)) }
+fn has_pause(line: Line) -> Bool { not line.is_hurried and line.step is not :wait(_) | :status }
+
+fn tell_events(edit cluster: Cluster, tell: fn(News, Cluster)) {
+  for (time, event) in cluster.take_events() { tell(:happened(time, event), cluster) }
 }
 
 // Plays the scenario, and passes each line of its transcript to `print`.
 pub fn narrate(scenario: Scenario, seed: Int, print: fn(Str)) {
   print("> {scenario.heading()}")
-  _ = play(scenario, seed, news => match news {
-    :began(line) => print("> {line}")
+  _ = play(scenario, seed, (news, cluster) => match news {
+    :began(line) => {
+      print("> {line}")
+      if line.step is :status {
+        for text in status(cluster) { print("          {text}") }
+      }
+    }
     :happened(time, event) => for index, text in explain(event) {
       print(if index == 0 { "{clock(time).pad_start(8)}  {text}" } else { "            - {text}" })
     }

@@ -22,6 +22,7 @@ test "the upgrade example" {
     "ACTIVATED format 1 -> 2\n",
     "- n3 declared format 1-2 at #",
     "put pears 7: stored 7 in format 2\n",
+    "downgrade format 1 is blocked\n",
     "n3 REFUSES to install v1\n",
     "- the log is at format 2, and v1 supports 1\n",
     "REFUSES downgrade format 1\n",
@@ -46,7 +47,7 @@ test "the example of a forced rollback" {
 }
 
 test "the example of a lost activation" {
-  expect_told(lost_activation, seed: each(1..=20), phrases: [
+  expect_told(lost_activation, each(1..=20), [
     "n1 steps down",
     "LOST: activate overflow 2",
     "REFUSES activate overflow 2\n",
@@ -57,7 +58,7 @@ test "the example of a replay" {
   expect_told(replay, each(1..=20), [
     "add before 10: stored 9 in format 1 under overflow 1\n",
     "add after 10: stored 65535 in format 1 under overflow 2\n",
-    "n3 leads",
+    "n3    v2       follower  2     #10  #10      format 1, overflow 2\n",
     "DOWNGRADED overflow 2 -> 1\n",
   ])
 }

@@ -66,6 +66,7 @@ fn parse_step(words: [Str], member_count: Size) -> Step {
     ["elect", node] => :elect(parse_node(node, member_count))
     ["partition", _, ..] => :partition(words[1..].map(node => parse_node(node, member_count)))
     ["heal"] => :heal
+    ["status"] => :status
     ["network", weather] => :network(Weather.from_name(weather) else fail Problem.bad_weather)
     ["wait", time] => :wait(parse_time(time) else fail Problem.bad_time)
     else => :request(parse_request(words))
@@ -143,6 +144,7 @@ fn step_text(step: Step) -> Text {
     :elect(member) => "elect {name(member)}"
     :partition(members) => "partition {members.map(name).join(" ")}"
     :heal => "heal"
+    :status => "status"
     :network(weather) => "network {weather.name}"
     :wait(ticks) => {
       ms = ticks * ms_per_tick

@@ -7,6 +7,7 @@ const every_step = """
   elect n1
   partition n1 n3
   heal
+  status
   network lossy
   wait 30ms
   activate format 3

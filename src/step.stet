@@ -14,3 +14,4 @@ pub type Step =
   | heal
   | network(Weather)
   | wait(Time)
+  | status  // This only looks.
