@@ -42,3 +42,19 @@ test "a key can't send control characters to the terminal" with scenarios {
     expect printed.contains("stored 1") and not printed.contains("\u{1b}")
   })
 }
+
+test "chaos sums up its runs, and prints a scenario that run can play" with scenarios {
+  with_tool(() => {
+    summary = run_command("chaos --runs 2 --steps 20")
+    expect summary.exit_code == 0
+    expect summary.stdout.ends_with("Every rule held, and the cluster recovered, in 2 runs.\n")
+
+    scenario = run_command("chaos --print --seed 7 --steps 20").stdout
+    expect run_command("run - --seed 7", input: scenario).stdout.contains("record last = 1")
+  })
+}
+
+test "chaos refuses options that it can't use" with scenarios {
+  options = each("--nodes 0", "--runs 0", "--seed 4294967295 --runs 2")
+  with_tool(() => { expect run_command("chaos {options}").exit_code == 2 })
+}

@@ -124,7 +124,7 @@ pub fn Scenario.heading(self) -> Text {
   "cluster {@releases.map(release => release.name).join(" ")}"
 }
 
-Scenario is Shown {
+pub Scenario is Shown {
   fn text(self) -> Text { ([@heading()] + @lines.map(line => "{line}")).join("\n") }
 }
 

@@ -1,0 +1,124 @@
+// Makes up scenarios full of upgrades, rollbacks and faults, and plays them under the audit.
+import random
+import ./command { Command }
+import ./features { Feature, Level, Levels, Release }
+import ./network { Weather }
+import ./observer { Event }
+import ./play { play }
+import ./record { max_value }
+import ./scenario { Line, Scenario }
+import ./step { Step }
+
+pub data Shape { member_count: Size, step_count: Size, may_force: Bool } where member_count >= 1
+
+// Each scenario ends by writing this, once everything has been mended.
+const last_key = "last"
+
+pub fn generate(shape: Shape, seed: Int) -> Scenario {
+  var rng = random.stream(seed, 2), lines = List<Line>()
+  releases = List.filled_by(shape.member_count, _ => pick(edit rng, [Release.v1, :v2, :v3]))
+  while lines.size < shape.step_count {
+    // Steps a few ticks apart are what make races.
+    match rng.below(3) {
+      0 => lines.push(Line { step: random_step(edit rng, shape) })
+      1 => lines.push(Line { step: random_step(edit rng, shape), is_hurried: true })
+      else => {
+        lines.push(Line { step: random_step(edit rng, shape), is_hurried: true })
+        lines.push(Line { step: :wait(rng.between(1, 12)) })
+      }
+    }
+  }
+
+  Scenario { releases, levels: Levels {}, lines: lines + recovery(shape) }
+}
+
+// v3 supports every level, so with it no node has a reason to stay stopped.
+fn recovery(shape: Shape) -> List<Line> {
+  var steps: List<Step> = [:heal, :network(:calm)]
+  for member in 0..shape.member_count { steps.extend([:start(member), :install(member, :v3)]) }
+  steps.extend([:wait(500), :request(:put(last_key, 1)), :status])
+  steps.map(step => Line { step })
+}
+
+fn pick<T: Copy>(edit rng: random.Rng, choices: [T]) -> T { choices[rng.below(choices.size)] }
+
+// Mending is likelier than breaking, and new releases than old, so that levels do get to change.
+fn random_step(edit rng: random.Rng, shape: Shape) -> Step {
+  member = rng.below(shape.member_count)
+  release = pick(edit rng, [Release.v1, :v2, :v2, :v3, :v3, :v3, :v3, :v4])
+  match rng.below(100) {
+    0..=54 => :request(random_request(edit rng))
+    55..=66 => :install(member, release)
+    67..=72 => if shape.may_force { :force(member, release) } else { :install(member, release) }
+    73..=75 => :crash(member)
+    76..=85 => :start(member)
+    86..=88 => :elect(member)
+    89..=91 => {
+      other = rng.below(shape.member_count)
+      :partition(if other == member { [member] } else { [member, other] })
+    }
+    92..=96 => :heal
+    else => :network(pick(edit rng, Weather.all))
+  }
+}
+
+fn random_request(edit rng: random.Rng) -> Command {
+  key = pick(edit rng, ["a", "b", "c"])
+  (feature, top): (Feature, Level) =
+    pick(edit rng, [(Feature.format, 3), (:format, 3), (:overflow, 2)])
+  match rng.below(12) {
+    0..=2 => :activate(feature, rng.between(2, top))
+    3..=5 => :downgrade(feature, rng.between(1, top - 1))
+    6 => :put(key, rng.between(0, max_value))
+    7..=8 => :add(key, rng.between(0, max_value))
+    9 => :delete(key)
+    10 => :convert(rng.between(1, 2), key)
+    else => :convert(rng.between(1, 2), none)
+  }
+}
+
+// These show whether the runs got far enough to test anything.
+pub table Outcome   | label: Str {
+  activated         | "activations"
+  downgraded        | "downgrades"
+  refused_by_member | "changes refused for a declaration"
+  refused_by_record | "downgrades refused for a record"
+  lost              | "requests lost in a change of leader"
+  installed         | "releases installed"
+  not_installed     | "releases refused"
+  stopped           | "nodes stopped"
+  skipped           | "nodes resumed from a copy of the store"
+}
+
+fn outcome_of(event: Event) -> Outcome? {
+  match event {
+    :committed(_, :activate(_, _), _) => :activated
+    :committed(_, :downgrade(_, _), _) => :downgraded
+    :refused(_, _, :blocked(_, [])) => :refused_by_member
+    :refused(_, _, :blocked(_, _)) => :refused_by_record
+    :lost(_) => :lost
+    :settled(_, :installed(_)) => :installed
+    :settled(_, :refused(_, _)) => :not_installed
+    :stopped(_, _, _) => :stopped
+    :resumed(_, _, true) => :skipped
+    else => none
+  }
+}
+
+// The cluster kept the rules, but didn't get going again once all was mended.
+pub data NoRecovery {}
+
+pub NoRecovery is Shown {
+  fn text(self) -> Text { "the cluster didn't recover" }
+}
+
+// Plays the scenario of this seed, and adds what happened to the counts.
+pub fn try_seed(shape: Shape, seed: Int, edit counts: Map<Outcome, Int>) {
+  cluster = play(generate(shape, seed), seed, (news, _) => {
+    if news is :happened(_, event) and outcome_of(event) is some(outcome) {
+      counts.increment(outcome)
+    }
+  })
+
+  if not cluster.nodes.all(node => node.replica.store.records.has(last_key)) { fail NoRecovery {} }
+}

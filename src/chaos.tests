@@ -1,0 +1,28 @@
+import ./scenario { parse }
+
+fn counts_of(shape: Shape, seeds: Size) -> Map<Outcome, Int> {
+  var counts = Map<Outcome, Int>()
+  for seed in 0..seeds { try_seed(shape, seed, edit counts) }
+  counts
+}
+
+test "random runs keep the rules, and reach every outcome" {
+  counts = counts_of(Shape { member_count: each(3, 5), step_count: 200, may_force: true }, 10)
+  expect Outcome.all.filter(outcome => not counts.has(outcome)) == []
+}
+
+test "without force no node ever stops, though levels go up and down" {
+  counts = counts_of(Shape { member_count: 3, step_count: 200, may_force: false }, 10)
+  expect counts.has(:activated) and counts.has(:downgraded)
+  expect not counts.has(:stopped)
+}
+
+test "a cluster of any size keeps the rules, and recovers" (seed: u32, may_force: Bool) {
+  var counts = Map<Outcome, Int>()
+  try_seed(Shape { member_count: 1 + Int(seed) % 5, step_count: 40, may_force }, seed, edit counts)
+}
+
+test "a generated scenario reads back the same, so that it can be replayed" (seed: u32) {
+  scenario = generate(Shape { member_count: 3, step_count: 50, may_force: true }, seed)
+  expect parse("{scenario}") == scenario
+}
