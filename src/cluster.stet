@@ -49,7 +49,10 @@ pub fn Cluster.leader(self) -> Member? {
 pub fn Cluster.perform(edit self, step: Step) {
   match step {
     :request(command) => @request(command)
-    :install(member, release) => @nodes[member].install(release)
+    :install(member, release) => {
+      @nodes[member].install(release)
+      if not @down.has(member) { @finish_turn(member, []) }
+    }
     :force(member, release) => {
       @nodes[member].force(release)
       @audit.note_forced(member)

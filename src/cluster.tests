@@ -82,3 +82,11 @@ test "with a majority stopped or down there's no leader to ask" (seed: u8) {
 
   expect events_of(steps, seed).last() == :unsent(:put("a", 1), [1], [0])
 }
+
+// The audit once missed that commit, and later blamed it on the forced release.
+test "a lone leader's plan commits, and is carried out, in the same turn" {
+  var cluster = after([:v3], [:request(:activate(:format, 3))], 1)
+  cluster.perform(:install(0, :v4))
+  expect cluster.nodes[0].plan is none
+  cluster.perform(:force(0, :v2))
+}
