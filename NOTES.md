@@ -7,8 +7,8 @@ SPEC.md is a brief, so these were decided here. The owner may want them otherwis
   `overflow` only changes what an entry means.
 - **Can members join or leave?** No. So a member that has never declared blocks every change of
   level until it comes back.
-- **What if a node is rolled back after it declared?** A planned change of release goes through the
-  log first, so it can't race with an activation. A forced one can: the leader goes by what's
+- **What if a node is rolled back after it declared?** A planned change that gives up any level goes
+  through the log first, so it can't race with an activation. A forced one can: the leader goes by what's
   recorded, and the node then stops.
 - **Is acknowledging an entry a vote?** Yes. A node that can't support an entry's levels doesn't
   count toward committing it.

@@ -90,3 +90,15 @@ test "a lone leader's plan commits, and is carried out, in the same turn" {
   expect cluster.nodes[0].plan is none
   cluster.perform(:force(0, :v2))
 }
+
+// n1 has the longer log, so n2 can't lead, and n2 can't vote for levels that it doesn't support.
+test "an upgrade needs no leader, since it may be what lets the cluster elect one" (seed: u8) {
+  var cluster = after([:v2, :v2], [:elect(0)], seed)
+  steps: List<Step> = [:force(1, :v1), :request(:activate(:format, 2)), :wait(300)]
+  for step in steps { cluster.perform(step) }
+  expect cluster.leader() is none
+
+  cluster.perform(:install(1, :v2))
+  cluster.perform(:wait(300))
+  expect cluster.nodes.all(node => node.replica.store.levels.format == 2)
+}

@@ -63,6 +63,18 @@ pub fn Support.covers(self, levels: Levels) -> Bool {
   Feature.all.all(feature => @allows(feature, levels.level(feature)))
 }
 
+// Whether this supports every level that `other` does.
+pub fn Support.includes(self, other: Support) -> Bool {
+  claim if result {
+    every levels: Levels { not other.covers(levels) or @covers(levels) }
+  }
+
+  Feature.all.all(feature => {
+    @span(feature).low <= other.span(feature).low
+      and other.span(feature).high <= @span(feature).high
+  })
+}
+
 Support is Shown {
   fn text(self) -> Text { "format {@format}, overflow {@overflow}" }
 }

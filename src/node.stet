@@ -53,8 +53,8 @@ pub fn Node.force(edit self, release: Release) {
   @declare(none)
 }
 
-// Begins a safe change of release. The node first tells the cluster, through the log, and
-// `settle_plan` makes the change once that's committed.
+// Begins a safe change of release. The node tells the cluster through the log, and `settle_plan`
+// makes the change when it's safe.
 pub fn Node.install(edit self, release: Release) {
   claim keeps_promises(old self, self)
   claim @replica.release == old @replica.release
@@ -82,15 +82,17 @@ pub type Verdict = installed(Release) | refused(release: Release, in_force: Leve
 pub fn Node.settle_plan(edit self) -> Verdict? {
   claim keeps_promises(old self, self)
   claim if @replica.release != old @replica.release and (old self).supports_log() {
-    @replica.release.support.covers(old @replica.store.levels)
-      and (old @replica.store.declarations)[old @id] is some(recorded)
-      and recorded.declaration.planned == @replica.release.support
+    @replica.release.support.includes(old @replica.release.support)
+      or (@replica.release.support.covers(old @replica.store.levels)
+        and (old @replica.store.declarations)[old @id] is some(recorded)
+        and recorded.declaration.planned == @replica.release.support)
   }
 
   release = try @plan
 
-  // A node that has stopped would never apply its declaration, and has nothing to lose.
-  if not @replica.is_stopped() {
+  // A node that gives up no level, or has stopped already, has nothing to lose. It mustn't wait for
+  // the log, since the cluster may be unable to commit anything until this node is upgraded.
+  if not release.support.includes(@replica.release.support) and not @replica.is_stopped() {
     recorded = try @replica.store.declarations[@id]
     if recorded.declaration != @declaration() { return none }
 

@@ -79,7 +79,7 @@ test "a request that makes no sense, or has nowhere to go, is explained too" {
     ("cluster v2\ndowngrade format 2", "- format 1 is in force, so that's an activation\n"),
     ("cluster v4\nactivate format 1", "- format 2 is in force, so that's a downgrade\n"),
     ("cluster v2\ncrash n1\nput a 1", "NOT SENT: put a 1 found no leader\n"),
-    ("cluster v2\ncrash n1\ninstall n1 v3", "UNDECIDED: n1 is waiting to install v3\n"),
+    ("cluster v2\ncrash n1\ninstall n1 v1", "UNDECIDED: n1 is waiting to install v1\n"),
     ("cluster v2 v2\nput a 1 &", "UNDECIDED: put a 1 is at #4, and hasn't committed\n"),
   )
 
