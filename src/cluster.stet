@@ -7,7 +7,7 @@ import ./features { Levels, Release }
 import ./message { Message }
 import ./network { Network, Time }
 import ./node { Node }
-import ./observer { Event, Observer, Request }
+import ./observer { Event, Observer, Request, Standstill }
 import ./replica { Entry }
 import ./step { Step }
 import ./store { Store }
@@ -88,8 +88,7 @@ pub fn Cluster.take_events(edit self) -> List<(Time, Event)> { @observer.take_ev
 
 fn Cluster.request(edit self, command: Command) {
   leader = @wait_for_leader() else {
-    stopped = @nodes.filter_map(node => if node.replica.is_stopped() { node.id } else { none })
-    @observer.note(@now, :unsent(command, @down.keys().sorted(), stopped))
+    @observer.note(@now, :unsent(command, @standstill()))
     return
   }
 
@@ -106,6 +105,26 @@ fn Cluster.wait_for_leader(edit self) -> Member? {
   deadline = @now + leader_wait_ticks
   while @leader() is none and @now < deadline { @tick() }
   @leader()
+}
+
+fn Cluster.standstill(self) -> Standstill {
+  latest = @nodes.max_by(node => (node.replica.last_term(), node.replica.log.size)) else {
+    panic("a cluster has a node")
+  }
+
+  levels = latest.replica.final_levels()
+  var standstill = Standstill { cut_off: @network.cut_off.keys().sorted() }
+  for node in @nodes {
+    if @down.has(node.id) {
+      standstill.down.push(node.id)
+    } else if node.replica.is_stopped() {
+      standstill.stopped.push(node.id)
+    } else if not node.replica.release.support.covers(levels) {
+      standstill.outdated.push(node.id)
+    }
+  }
+
+  standstill
 }
 
 fn Cluster.tick(edit self) {

@@ -80,7 +80,8 @@ test "with a majority stopped or down there's no leader to ask" (seed: u8) {
     :request(:put("a", 1)),
   ]
 
-  expect events_of(steps, seed).last() == :unsent(:put("a", 1), [1], [0])
+  expect events_of(steps, seed).last()
+    == :unsent(:put("a", 1), Standstill { down: [1], stopped: [0] })
 }
 
 // The audit once missed that commit, and later blamed it on the forced release.

@@ -1,7 +1,7 @@
 // Puts events in words. Each explanation is a headline, and then a line for each reason.
 import ./command { Command, Member, name }
 import ./features { Feature, Level, Levels, Release }
-import ./observer { Effect, Event }
+import ./observer { Effect, Event, Standstill }
 import ./store { Position, Recorded, Refusal }
 
 // A refusal counts all the records in its way, and names this many.
@@ -14,8 +14,8 @@ pub fn explain(event: Event) -> List<Text> {
     :committed(position, command, effect) => commit_lines(position, command, effect)
     :refused(leader, command, refusal) =>
       ["{name(leader)} REFUSES {command}"] + refusal_reasons(command, refusal)
-    :unsent(command, down, stopped) =>
-      ["NOT SENT: {command} found no leader"] + listed("down", down) + listed("stopped", stopped)
+    :unsent(command, standstill) =>
+      ["NOT SENT: {command} found no leader"] + standstill_reasons(standstill)
     :lost(request) => [
       "LOST: {request.entry.command} was replaced at #{request.position} by another leader's log",
     ]
@@ -37,6 +37,13 @@ pub fn explain(event: Event) -> List<Text> {
       "UNDECIDED: {name(member)} is waiting to install {release.name}",
     ]
   }
+}
+
+fn standstill_reasons(standstill: Standstill) -> List<Text> {
+  listed("down", standstill.down)
+    + listed("cut off from the rest", standstill.cut_off)
+    + listed("stopped", standstill.stopped)
+    + listed("unable to run the levels that the latest log ends in", standstill.outdated)
 }
 
 fn listed(label: Str, members: [Member]) -> List<Text> {

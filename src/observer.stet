@@ -12,13 +12,21 @@ pub type Event =
   | resigned(Member)
   | committed(position: Position, command: Command, effect: Effect)
   | refused(leader: Member, command: Command, refusal: Refusal)
-  | unsent(command: Command, down: List<Member>, stopped: List<Member>)
+  | unsent(command: Command, standstill: Standstill)
   | lost(Request)
   | undecided(Request)
   | stopped(member: Member, release: Release, obstacle: Obstacle)
   | resumed(member: Member, position: Position, has_skipped: Bool)
   | settled(member: Member, verdict: Verdict)
   | still_planned(member: Member, release: Release)
+
+// What may be keeping a cluster from electing a leader.
+pub data Standstill {
+  down: List<Member> = [],
+  cut_off: List<Member> = [],
+  stopped: List<Member> = [],
+  outdated: List<Member> = [],  // These haven't stopped, but can't vote for the latest log.
+}
 
 // What a committed entry did.
 pub type Effect =

@@ -79,6 +79,8 @@ test "a request that makes no sense, or has nowhere to go, is explained too" {
     ("cluster v2\ndowngrade format 2", "- format 1 is in force, so that's an activation\n"),
     ("cluster v4\nactivate format 1", "- format 2 is in force, so that's a downgrade\n"),
     ("cluster v2\ncrash n1\nput a 1", "NOT SENT: put a 1 found no leader\n"),
+    ("cluster v2 v2\npartition n2\nput a 1", "- cut off from the rest: n2\n"),
+    ("cluster v2 v2\nelect n1\nforce n2 v1 &\nactivate format 2\nput a 1", "log ends in: n2\n"),
     ("cluster v2\ncrash n1\ninstall n1 v1", "UNDECIDED: n1 is waiting to install v1\n"),
     ("cluster v2 v2\nput a 1 &", "UNDECIDED: put a 1 is at #4, and hasn't committed\n"),
   )
