@@ -39,6 +39,13 @@ pub type Command =
 
 // The levels in force after this command, given those that were in force before it.
 pub fn Command.levels_after(self, before: Levels) -> Levels {
+  claim every other: Feature {
+    result.level(other) == match self {
+      :activate(feature, level) | :downgrade(feature, level) if feature == other => level
+      else => before.level(other)
+    }
+  }
+
   match self {
     :activate(feature, level) | :downgrade(feature, level) => before.changed(feature, level)
     :open_term | :declare(_, _) | :put(_, _) | :add(_, _) | :delete(_) | :convert(_, _) => before

@@ -171,6 +171,9 @@ pub fn Replica.accept(edit self, batch: Batch) -> Position? {
     end <= @log.size and (end <= @committed or @supports_through(end))
   }
 
+  // It commits nothing beyond the batch, since its own entries there may not be the leader's.
+  claim @committed <= max(old @committed, min(batch.committed, batch.after + batch.entries.size))
+
   if batch.after > @log.size or @term_at(batch.after) != batch.after_term { return none }
 
   end = batch.after + batch.entries.size

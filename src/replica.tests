@@ -94,3 +94,10 @@ test "a stopped replica skips to the leader's store, but only to one that it can
   expect follower.accept(Batch { ..leader.batch(5, 9), store: leader.store }) == 6
   expect follower.store == leader.store and not follower.is_stopped()
 }
+
+test "a short batch doesn't commit the stale entries beyond it" {
+  leader = replica_of(:v2, entries(upgrade, term: 2), committed: 4)
+  var follower = replica_of(:v2, entries([:put("x", 1)]), committed: 0)
+  expect follower.accept(leader.batch(0, 1)) == 1
+  expect follower.committed == 1
+}

@@ -134,6 +134,18 @@ pub fn Store.apply(edit self, command: Command) {
       or (old self).is_agreed(feature, @levels.level(feature))
   }
 
+  // A member's recorded declaration changes only to a later one of its own.
+  claim @declarations.size == old @declarations.size
+  claim every member in 0..@declarations.size {
+    spec before = (old @declarations)[member]
+    if command is :declare(declarer, declaration) and declarer == member {
+      @declarations[member]?.declaration == declaration
+        and if before is some(known) { declaration.serial > known.declaration.serial }
+    } else {
+      @declarations[member] == before
+    }
+  }
+
   // A write uses the format in force, and `add` the rule for overflow that's in force.
   claim if command is :put(key, value) {
     @records.get(key) is some(record)
