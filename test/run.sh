@@ -21,5 +21,21 @@ expect_text() {
 expect_exit 0 "$PROGRAM" releases
 expect_text out 'v2 supports format 1-2'
 
+printf 'cluster v2 v2 v1\nactivate format 2\ninstall n3 v2\nactivate format 2\n' > scenario
+expect_exit 0 "$PROGRAM" run scenario
+expect_text out 'REFUSES activate format 2'
+expect_text out 'ACTIVATED format 1 -> 2'
+
+# The same seed tells the same story, and another seed a different one.
+"$PROGRAM" chaos --print > scenario
+"$PROGRAM" run scenario --seed 5 > first
+"$PROGRAM" run - --seed 5 < scenario | cmp - first
+"$PROGRAM" run scenario --seed 6 > second
+if cmp -s first second; then echo 'the seed made no difference'; exit 1; fi
+
+printf 'cluster v1\n\377\n' > scenario
+expect_exit 2 "$PROGRAM" run scenario
+expect_text err "isn't UTF-8"
+
 expect_exit 0 "$PROGRAM" --help
 expect_text out usage
