@@ -121,11 +121,12 @@ pub fn Leadership.has_majority(self) -> Bool {
   @members.count(member => member.quiet_ticks < patience_ticks) * 2 > @members.size
 }
 
-pub fn Leadership.batch_for(self, member: Member, replica: Replica) -> Batch {
-  progress = @members[member]
+// A copy of the store is large, so a member gets at most one each time that it says it has stopped.
+pub fn Leadership.batch_for(edit self, member: Member, replica: Replica) -> Batch {
+  edit progress = @members[member]
   var batch = replica.batch(progress.send_after, max_batch_entries)
   is_up_to_store = batch.after + batch.entries.size >= replica.store.position
-  if progress.stopped_with is some(support) and support.covers(replica.store.levels) {
+  if progress.stopped_with.take() is some(support) and support.covers(replica.store.levels) {
     if is_up_to_store { batch.store = replica.store }
   }
 

@@ -141,14 +141,15 @@ pub fn Node.tick(edit self, is_turn: Bool) -> List<Message> {
   if @quiet_ticks >= election_ticks and is_turn { @stand() } else { [] }
 }
 
-fn Node.heartbeats(self) -> List<Message> {
+fn Node.heartbeats(edit self) -> List<Message> {
+  claim keeps_promises(old self, self)
   claim every sent in result { sent.body is :batch(_) }
 
-  :leader(leadership) = @role else return []
   var batches = List<Message>()
   for member in 0..@member_count {
-    if member != @id {
-      batches.push(@message(member, :batch(leadership.batch_for(member, @replica))))
+    if member != @id and edit @role is :leader(leadership) {
+      batch = leadership.batch_for(member, @replica)
+      batches.push(@message(member, :batch(batch)))
     }
   }
 

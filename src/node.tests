@@ -167,3 +167,16 @@ test "a stopped node installs a release at once" {
   nodes[0].install(:v3)
   expect nodes[0].settle_plan() == :installed(:v3)
 }
+
+test "a stopped node that goes silent isn't sent the store again and again" {
+  var nodes = led_by_first([:v2, :v2, :v2])
+  _ = nodes[0].propose(:activate(:format, 2))
+  lead(edit nodes, 0)
+  nodes[2].force(:v1)
+  lead(edit nodes, 0)
+  _ = nodes[0].propose(:downgrade(:format, 1))
+  lead(edit nodes, 0, reachable: [0, 1])
+  for _ in 0..10 {
+    expect nodes[0].tick(false).all(sent => sent.body is :batch(batch) and batch.store is none)
+  }
+}
