@@ -23,3 +23,23 @@ SPEC.md is a brief, so these were decided here. The owner may want them otherwis
 4. A node that can't support those levels doesn't vote, lead or apply.
 5. Whatever crashes, and whatever the network does, a committed entry is never lost or changed.
 6. A node whose release is only changed by plan is never left unable to run.
+
+## Other rules
+- A cluster starts at the lowest levels that all of its releases support, and is refused if they
+  have none in common. It runs for a second before the first step.
+- A change of level may skip levels. Declarations have to allow a downgrade too, and only the
+  feature that changes is looked at.
+- A release can read, and convert to, any format below its highest, even one that it can't run under.
+- A leader judges a request by its whole log, committed or not. `status` goes by what's committed.
+- A write always uses the format in force, so one that follows a conversion blocks the downgrade
+  again.
+- `add` counts a missing record as 0. Deleting or converting a missing record does nothing.
+- A request goes to the leader of the latest term, and waits up to 2 seconds for there to be one. It
+  isn't sent again if it's lost.
+- A stopped node still stores committed entries, and still declares its levels.
+- A node also stops if it's forced onto a release that can't support an uncommitted entry in its
+  log. It resumes if a leader replaces that entry.
+- A node doesn't vote for a candidate whose log ends in levels that it can't support. So forced
+  rollbacks can leave a cluster with no leader until those nodes are upgraded again.
+- `install` takes effect at once if the node has stopped or gives up no level. On a node that's down
+  it waits for `start`. A later `install` or `force` replaces one that's waiting.
