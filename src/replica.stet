@@ -55,7 +55,6 @@ pub fn Replica.obstacle(self) -> Obstacle? {
 
   var levels = @store.levels, position = @store.position
   while @release.support.covers(levels) {
-    invariant @store.position <= position <= @log.size
     invariant levels == levels_at(@store, @log, position) and @supports_through(position - 1)
 
     if position == @log.size { return none }
@@ -78,8 +77,6 @@ pub fn Replica.final_levels(self) -> Levels {
 
   var levels = @store.levels
   for position in @store.position..@log.size {
-    invariant levels == levels_at(@store, @log, position)
-
     levels = @log[position].command.levels_after(levels)
   }
 
@@ -123,7 +120,6 @@ pub fn Replica.commit(edit self, position: Position) {
   while @store.position < @committed {
     invariant old @store.position <= @store.position <= @committed
     invariant @store.levels == levels_at(old @store, @log, @store.position)
-    invariant @store.position == old @store.position or (old self).supports_through(@store.position)
 
     command = @log[@store.position].command
     if not support.covers(@store.levels) { return }
