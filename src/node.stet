@@ -193,6 +193,7 @@ pub fn Node.stand(edit self) -> List<Message> {
 // Handles a message, and returns the reply, if there's one.
 pub fn Node.receive(edit self, message: Message) -> Message? {
   claim keeps_promises(old self, self)
+  claim if result is some(reply) { reply.body is not :ballot(_) }
 
   // It acknowledges an entry that isn't committed yet only if it supports the levels up to there.
   claim if result is some(reply)
