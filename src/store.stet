@@ -2,6 +2,7 @@
 // nothing but this state, and so not on which release applies it.
 import ./command { Command, Declaration, Member }
 import ./features { Feature, Level, Levels }
+import ./meaning { Content, content_after }
 import ./record { Record, Value, max_value }
 
 // The first entry of the log is at position 1, and 0 is before it.
@@ -109,6 +110,11 @@ pub fn Store.refusal(self, command: Command) -> Refusal? {
 
 pub fn Store.value(self, key: Str) -> Value? { @records.get(key)?.value() }
 
+pub spec fn Store.content(self, key: Text) -> Content? {
+  record = try @records.get(key)
+  Content { value: record.value(), format: record.format() }
+}
+
 fn sum(value: Value, amount: Value, overflow: Level) -> Value {
   total = value + amount
   if overflow == 1 { total % (max_value + 1) } else { min(total, max_value) }
@@ -146,25 +152,9 @@ pub fn Store.apply(edit self, command: Command) {
     }
   }
 
-  // A write uses the format in force, and `add` the rule for overflow that's in force.
-  claim if command is :put(key, value) {
-    @records.get(key) is some(record)
-      and record.value() == value
-      and record.format() == old @levels.format
-  }
-
-  claim if command is :add(key, amount) {
-    spec total = ((old self).value(key) else 0) + amount
-    @records.get(key) is some(record)
-      and record.format() == old @levels.format
-      and record.value()
-        == if total <= 65535 {
-          total
-        } else if old @levels.overflow == 1 {
-          total - 65536
-        } else {
-          65535
-        }
+  // Each record ends up as the command means it to, in both its value and its format.
+  claim every key: Text {
+    @content(key) == content_after(command, old @levels, key, (old self).content(key))
   }
 
   // Only a write changes a value, and only that of its own key. A conversion or a downgrade

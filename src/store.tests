@@ -68,3 +68,26 @@ test "the same add wraps around before the activation, and stays at the top afte
   expect (store.value("a"), store.value("b")) == (1, 65535)
   expect store.refusal(:downgrade(:overflow, 1)) is none
 }
+
+// The records, in the order of their keys, each with its value and its format.
+fn Store.listing(self) -> List<(Text, Int, Int)> {
+  @records.map((key, record) => (key, Int(record.value()), Int(record.format()))).sorted()
+}
+
+test "an entry changes just the record that it names, and a conversion never raises a format" {
+  var store = store_of([:v3], [:put("a", 1), :activate(:format, 3), :put("b", 2), :put("c", 3)])
+  (command, listing): (Command, List<(Text, Int, Int)>) = each(
+    (:delete("b"), [("a", 1, 1), ("c", 3, 3)]),
+    (:convert(2, "b"), [("a", 1, 1), ("b", 2, 2), ("c", 3, 3)]),
+    (:convert(2, "a"), [("a", 1, 1), ("b", 2, 3), ("c", 3, 3)]),
+    (:convert(2, none), [("a", 1, 1), ("b", 2, 2), ("c", 3, 2)]),
+    (:add("b", 5), [("a", 1, 1), ("b", 7, 3), ("c", 3, 3)]),
+    (:add("d", 5), [("a", 1, 1), ("b", 2, 3), ("c", 3, 3), ("d", 5, 3)]),
+    (:delete("d"), [("a", 1, 1), ("b", 2, 3), ("c", 3, 3)]),
+    (:convert(1, "d"), [("a", 1, 1), ("b", 2, 3), ("c", 3, 3)]),
+    (:activate(:overflow, 2), [("a", 1, 1), ("b", 2, 3), ("c", 3, 3)]),
+  )
+
+  store.apply(command)
+  expect store.listing() == listing
+}

@@ -1,0 +1,30 @@
+// What an entry means for one record. Only claims use this, and it mentions no release: the answer
+// depends on nothing but the entry and the levels in force at its position.
+import ./command { Command }
+import ./features { Levels }
+
+// What a record holds, whatever its bytes are.
+pub spec data Content { value: Int, format: Int }
+
+// The record at `key` after this command, given what it was before. It's none if there's no record.
+pub spec fn content_after(
+  command: Command,
+  levels: Levels,
+  key: Text,
+  before: Content?,
+) -> Content? {
+  match command {
+    :put(named, value) if named == key => Content { value, format: levels.format }
+    :add(named, amount) if named == key => {
+      total = (before?.value else 0) + amount
+      past_the_top = if levels.overflow == 1 { total - 65536 } else { 65535 }
+      Content { value: if total <= 65535 { total } else { past_the_top }, format: levels.format }
+    }
+    :delete(named) if named == key => none
+    :convert(format, named) if named is none or named == key => {
+      held = try before
+      Content { value: held.value, format: min(held.format, format) }
+    }
+    else => before
+  }
+}
