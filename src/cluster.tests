@@ -103,3 +103,28 @@ test "an upgrade needs no leader, since it may be what lets the cluster elect on
   cluster.perform(:wait(300))
   expect cluster.nodes.all(node => node.replica.store.levels.format == 2)
 }
+
+// `chaos` spreads its steps over many keys and nodes, and so seldom has one node's plans race.
+const racing_steps: List<Step> = [
+  :install(2, :v1),
+  :install(2, :v1),
+  :install(2, :v2),
+  :install(2, :v4),
+  :request(:activate(:format, 2)),
+  :request(:downgrade(:format, 1)),
+  :partition([2]),
+  :heal,
+]
+
+test "however its plans race with changes of level, a node never stops" {
+  var rng = random.new(each(0..4))
+  for seed in 0..500 {
+    var steps = List<Step>()
+    for _ in 0..20 {
+      steps.extend([racing_steps[rng.below(racing_steps.size)], :wait(rng.below(8))])
+    }
+
+    events = events_of(steps + [:heal, :wait(50)], seed)
+    expect not events.any(event => event is :stopped(_, _, _))
+  }
+}

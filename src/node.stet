@@ -25,6 +25,14 @@ pub type Node {
   role: Role = :follower,
   quiet_ticks: Size = 0,
 }
+  // No two of its declarations share a serial, and a later one has a higher one.
+  claim every method {
+    @declaration() == (old self).declaration() or @serial > old @serial
+  }
+
+  // No message, tick or crash changes its release, or its plan.
+  claim every method except [force, settle_plan] { @replica.release == old @replica.release }
+  claim every method except [force, settle_plan, install, declare] { @plan == old @plan }
 
 pub fn Node.new(id: Member, release: Release, store: Store) -> Node {
   Node { id, member_count: store.declarations.size, replica: Replica(release, store) }
@@ -47,6 +55,7 @@ pub fn Node.restart(edit self) {
 // Replaces the software at once, without asking the cluster.
 pub fn Node.force(edit self, release: Release) {
   claim keeps_promises(old self, self)
+  claim @replica.release == release and @plan is none
 
   @restart()
   @replica.change_release(release)
@@ -57,14 +66,14 @@ pub fn Node.force(edit self, release: Release) {
 // makes the change when it's safe.
 pub fn Node.install(edit self, release: Release) {
   claim keeps_promises(old self, self)
-  claim @replica.release == old @replica.release
+  claim @plan == release
 
   @declare(release)
 }
 
 fn Node.declare(edit self, plan: Release?) {
   claim keeps_promises(old self, self)
-  claim @replica.release == old @replica.release
+  claim @plan == plan and @serial > old @serial
 
   @plan = plan
   @serial += 1
@@ -81,12 +90,9 @@ pub type Verdict = installed(Release) | refused(release: Release, in_force: Leve
 // lacks. So if that release supports the levels now, it supports all that are on their way.
 pub fn Node.settle_plan(edit self) -> Verdict? {
   claim keeps_promises(old self, self)
-  claim if @replica.release != old @replica.release and (old self).supports_log() {
-    @replica.release.support.includes(old @replica.release.support)
-      or (@replica.release.support.covers(old @replica.store.levels)
-        and (old @replica.store.declarations)[old @id] is some(recorded)
-        and recorded.declaration.planned == @replica.release.support)
-  }
+  claim if result is none { identical(self, old self) } else { @plan is none }
+  claim @replica.release == if result is some(:installed(new)) { new } else { old @replica.release }
+  claim result == (old self).verdict_due()
 
   release = try @plan
 
@@ -105,6 +111,20 @@ pub fn Node.settle_plan(edit self) -> Verdict? {
 
   @force(release)
   :installed(release)
+}
+
+// Only the node's latest declaration will do. After an earlier one, even for the same release, it
+// may have declared something else that let an activation through.
+spec fn Node.verdict_due(self) -> Verdict? {
+  release = try @plan
+  running = @replica.release.support
+  if release.support.includes(running) or not @supports_log() { return :installed(release) }
+
+  latest = Declaration { serial: @serial, running, planned: release.support }
+  if @replica.store.declarations[@id]?.declaration != latest { return none }
+
+  levels = @replica.store.levels
+  if release.support.covers(levels) { :installed(release) } else { :refused(release, levels) }
 }
 
 // A node never goes back a term, votes twice in one, or loses an entry that it knows is committed.

@@ -87,3 +87,19 @@ test "a request that makes no sense, or has nowhere to go, is explained too" {
 
   expect_told(scenario, 1, [phrase])
 }
+
+test "a plan that was withdrawn doesn't count for a later one, though the release is the same" {
+  scenario = """
+    cluster v2 v2 v2
+    install n3 v1 &
+    wait 20ms
+    install n3 v2 &
+    wait 40ms
+    partition n3
+    activate format 2
+    install n3 v1
+    heal
+    """
+
+  expect_told(scenario, 1, ["ACTIVATED format 1 -> 2\n", "> heal\n", "n3 REFUSES to install v1\n"])
+}
