@@ -213,7 +213,17 @@ pub fn Node.stand(edit self) -> List<Message> {
 // Handles a message, and returns the reply, if there's one.
 pub fn Node.receive(edit self, message: Message) -> Message? {
   claim keeps_promises(old self, self)
-  claim if result is some(reply) { reply.body is not :ballot(_) }
+  claim @term == max(old @term, message.term)
+  claim if result is some(reply) {
+    reply.body is not :ballot(_)
+      and (reply.from, reply.to, reply.term) == (@id, message.from, @term)
+  }
+
+  // A message from an earlier term changes nothing, and earns no vote or acknowledgement.
+  claim if message.term < old @term {
+    identical(self, old self)
+      and if result is some(reply) { reply.body is :receipt(receipt) and receipt.matched is none }
+  }
 
   // It acknowledges an entry that isn't committed yet only if it supports the levels up to there.
   claim if result is some(reply)

@@ -180,3 +180,40 @@ test "a stopped node that goes silent isn't sent the store again and again" {
     expect nodes[0].tick(false).all(sent => sent.body is :batch(batch) and batch.store is none)
   }
 }
+
+// n2 acknowledges n1's entries of term 1. By the time n1 hears that, n3 has had them replaced, and
+// n1 leads again with other entries at those positions.
+test "a receipt from an earlier term doesn't count toward a commit" {
+  var nodes = led_by_first([:v1, :v1, :v1, :v1, :v1])
+  for _ in 0..5 { _ = nodes[0].propose(:put("a", 1)) }
+  batch = nodes[0].tick(false)[0]
+  late_receipt = nodes[1].receive(batch) else panic("a batch has a reply")
+
+  everyone: List<Member> = [0, 1, 2, 3, 4]
+  elect(edit nodes, 2, everyone)
+  lead(edit nodes, 2, everyone)
+  elect(edit nodes, 0, everyone)
+  position = nodes[0].propose(:put("a", 2))
+  lead(edit nodes, 0, reachable: [0, 3])
+  expect late_receipt.body is :receipt(receipt) and receipt.matched == position
+
+  deliver(edit nodes, [late_receipt], reachable: [0])
+  expect nodes[0].is_leader() and nodes[0].replica.committed < position
+}
+
+test "a vote from an earlier term doesn't count" {
+  var nodes = nodes_of([:v1, :v1, :v1])
+  ballot = nodes[0].stand()[0]
+  late_vote = nodes[1].receive(ballot) else panic("it votes")
+  _ = nodes[0].stand()
+  deliver(edit nodes, [late_vote])
+  expect not nodes[0].is_leader()
+}
+
+test "a deposed leader's batch isn't taken, and the answer makes it step down" {
+  var nodes = led_by_first([:v1, :v1, :v1])
+  elect(edit nodes, 1, reachable: [1, 2])
+  position = nodes[0].propose(:put("a", 1))
+  lead(edit nodes, 0, reachable: [0, 2])
+  expect nodes[2].replica.log.size < position and not nodes[0].is_leader()
+}
