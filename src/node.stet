@@ -25,6 +25,12 @@ pub type Node {
   role: Role = :follower,
   quiet_ticks: Size = 0,
 }
+  claim every method { keeps_promises(old self, self) }
+  claim every method { @id == old @id and @member_count == old @member_count }
+
+  // Only standing, or a vote, brings it any closer to leading.
+  claim every method except [stand, tick, receive, count_vote] { gains_no_ground(old self, self) }
+
   // No two of its declarations share a serial, and a later one has a higher one.
   claim every method {
     @declaration() == (old self).declaration() or @serial > old @serial
@@ -46,15 +52,12 @@ pub fn Node.declaration(self) -> Declaration {
 
 // Starts again from what's on disk.
 pub fn Node.restart(edit self) {
-  claim keeps_promises(old self, self)
-
   @role = :follower
   @quiet_ticks = 0
 }
 
 // Replaces the software at once, without asking the cluster.
 pub fn Node.force(edit self, release: Release) {
-  claim keeps_promises(old self, self)
   claim @replica.release == release and @plan is none
 
   @restart()
@@ -65,14 +68,12 @@ pub fn Node.force(edit self, release: Release) {
 // Begins a safe change of release. The node tells the cluster through the log, and `settle_plan`
 // makes the change when it's safe.
 pub fn Node.install(edit self, release: Release) {
-  claim keeps_promises(old self, self)
   claim @plan == release
 
   @declare(release)
 }
 
 fn Node.declare(edit self, plan: Release?) {
-  claim keeps_promises(old self, self)
   claim @plan == plan and @serial > old @serial
 
   @plan = plan
@@ -89,7 +90,6 @@ pub type Verdict = installed(Release) | refused(release: Release, in_force: Leve
 // From the position of its declaration onward, no level can change to one that the planned release
 // lacks. So if that release supports the levels now, it supports all that are on their way.
 pub fn Node.settle_plan(edit self) -> Verdict? {
-  claim keeps_promises(old self, self)
   claim if result is none { identical(self, old self) } else { @plan is none }
   claim @replica.release == if result is some(:installed(new)) { new } else { old @replica.release }
   claim result == (old self).verdict_due()
@@ -136,6 +136,41 @@ spec fn keeps_promises(before: Node, after: Node) -> Bool {
     and keeps_committed(before.replica, after.replica)
 }
 
+// It keeps its term and its role, with the votes that it has counted, or else it's a follower.
+spec fn gains_no_ground(before: Node, after: Node) -> Bool {
+  match after.role {
+    :follower => true
+    :candidate(_) => after.term == before.term and identical(after.role, before.role)
+    :leader(_) => after.term == before.term and before.is_leader()
+  }
+}
+
+// It has counted this vote, once, and leads exactly if that makes a majority.
+spec fn counts_vote(before: Node, after: Node, voter: Member) -> Bool {
+  :candidate(earlier) = before.role else return gains_no_ground(before, after)
+  count = earlier.size + if earlier.has(voter) { 0 } else { 1 }
+  after.term == before.term
+    and if count * 2 > before.member_count {
+      after.is_leader()
+    } else {
+      after.role is :candidate(voters) and every member: Member {
+        voters.has(member) == (member == voter or earlier.has(member))
+      }
+    }
+}
+
+// It has begun a new term, in which it has only its own vote.
+spec fn stands_anew(before: Node, after: Node) -> Bool {
+  after.term == before.term + 1
+    and after.voted_for == after.id
+    and if after.member_count <= 1 {
+      after.is_leader()
+    } else {
+      after.role is :candidate(voters)
+        and every member: Member { voters.has(member) == (member == after.id) }
+    }
+}
+
 spec fn Node.supports_log(self) -> Bool { @replica.supports_through(@replica.log.size) }
 
 fn Node.message(self, to: Member, take body: Body) -> Message {
@@ -144,7 +179,7 @@ fn Node.message(self, to: Member, take body: Body) -> Message {
 
 // `is_turn` should be true at random, now and then, so that nodes seldom stand at the same time.
 pub fn Node.tick(edit self, is_turn: Bool) -> List<Message> {
-  claim keeps_promises(old self, self)
+  claim gains_no_ground(old self, self) or stands_anew(old self, self)
   claim (old self).supports_log() or every sent in result { sent.body is :batch(_) }
 
   if edit @role is :leader(leadership) {
@@ -162,7 +197,6 @@ pub fn Node.tick(edit self, is_turn: Bool) -> List<Message> {
 }
 
 fn Node.heartbeats(edit self) -> List<Message> {
-  claim keeps_promises(old self, self)
   claim every sent in result { sent.body is :batch(_) }
 
   var batches = List<Message>()
@@ -178,16 +212,17 @@ fn Node.heartbeats(edit self) -> List<Message> {
 
 // Has a leader append a command. It returns the position, or fails with the store's refusal.
 pub fn Node.propose(edit self, command: Command) -> Position {
-  claim keeps_promises(old self, self)
-
   if edit @role is :leader(leadership) { return leadership.propose(command, edit @replica) }
   panic("only a leader takes requests")
 }
 
 // Stands for election, unless it has stopped.
 pub fn Node.stand(edit self) -> List<Message> {
-  claim keeps_promises(old self, self)
-  claim (old self).supports_log() or (identical(self, old self) and result.is_empty())
+  claim if (old self).supports_log() {
+    stands_anew(old self, self)
+  } else {
+    identical(self, old self) and result.is_empty()
+  }
 
   if @replica.is_stopped() { return [] }
 
@@ -212,7 +247,6 @@ pub fn Node.stand(edit self) -> List<Message> {
 
 // Handles a message, and returns the reply, if there's one.
 pub fn Node.receive(edit self, message: Message) -> Message? {
-  claim keeps_promises(old self, self)
   claim @term == max(old @term, message.term)
   claim if result is some(reply) {
     reply.body is not :ballot(_)
@@ -223,6 +257,12 @@ pub fn Node.receive(edit self, message: Message) -> Message? {
   claim if message.term < old @term {
     identical(self, old self)
       and if result is some(reply) { reply.body is :receipt(receipt) and receipt.matched is none }
+  }
+
+  claim if message.body is :vote and message.term == old @term {
+    counts_vote(old self, self, message.from)
+  } else {
+    gains_no_ground(old self, self)
   }
 
   // It acknowledges an entry that isn't committed yet only if it supports the levels up to there.
@@ -272,7 +312,6 @@ pub fn Node.receive(edit self, message: Message) -> Message? {
 }
 
 fn Node.follow(edit self, leader: Member, batch: Batch) -> Message {
-  claim keeps_promises(old self, self)
   claim result.body is :receipt(receipt)
     and if receipt.matched is some(end) {
       end <= @replica.committed or @replica.supports_through(end)
@@ -308,7 +347,6 @@ fn Node.receipt(self, to: Member, matched: Position?, is_declining: Bool) -> Mes
 }
 
 fn Node.hear(edit self, follower: Member, receipt: Receipt) -> Message? {
-  claim keeps_promises(old self, self)
   claim if result is some(reply) { reply.body is :batch(_) }
 
   if edit @role is :leader(leadership) and leadership.hear(follower, receipt, edit @replica) {
@@ -327,6 +365,8 @@ fn Node.may_vote(self, candidate: Member, ballot: Ballot) -> Bool {
 }
 
 fn Node.count_vote(edit self, voter: Member) {
+  claim counts_vote(old self, self, voter)
+
   if edit @role is :candidate(voters) {
     voters.add(voter)
     if voters.size * 2 > @member_count {
