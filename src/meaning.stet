@@ -1,6 +1,6 @@
-// What an entry means for one record. Only claims use this, and it mentions no release: the answer
-// depends on nothing but the entry and the levels in force at its position.
-import ./command { Command }
+// What an entry means for one record, or for one member's declaration. Only claims use this, and it
+// mentions no release: all that matters is the entry and the levels in force at its position.
+import ./command { Command, Declaration }
 import ./features { Levels }
 
 // What a record holds, whatever its bytes are.
@@ -26,5 +26,13 @@ pub spec fn content_after(
       Content { value: held.value, format: min(held.format, format) }
     }
     else => before
+  }
+}
+
+pub spec fn declaration_after(command: Command, member: Int, before: Declaration?) -> Declaration? {
+  if command is :declare(declarer, declaration) and declarer == member {
+    declaration
+  } else {
+    before
   }
 }

@@ -1,7 +1,8 @@
 // One node's copy of the log and of the store, and the release that works on them. All of it is on
 // disk, so it survives a crash and a change of release.
-import ./command { Command }
+import ./command { Command, Declaration }
 import ./features { Levels, Release }
+import ./meaning { Content, content_after, declaration_after }
 import ./store { Position, Store }
 
 pub type Term = Size
@@ -34,6 +35,39 @@ pub spec fn levels_at(store: Store, log: [Entry], position: Int) -> Levels {
 
   if position <= store.position or position > log.size { return store.levels }
   log[position - 1].command.levels_after(levels_at(store, log, position - 1))
+}
+
+// The same for one record. Each entry is read under the levels in force at its own position.
+pub spec fn content_at(store: Store, log: [Entry], position: Int, key: Text) -> Content? {
+  decreases position
+
+  if position <= store.position or position > log.size { return store.content(key) }
+  before = content_at(store, log, position - 1, key)
+  content_after(log[position - 1].command, levels_at(store, log, position - 1), key, before)
+}
+
+pub spec fn declared_at(store: Store, log: [Entry], position: Int, member: Int) -> Declaration? {
+  decreases position
+
+  if position <= store.position or position > log.size { return store.declared(member) }
+  declaration_after(
+    log[position - 1].command,
+    member,
+    declared_at(store, log, position - 1, member),
+  )
+}
+
+// Whether `later` is what the log makes of `store`, by the position that `later` has reached.
+pub spec fn adds_up_to(store: Store, log: [Entry], later: Store) -> Bool {
+  store.position <= later.position <= log.size
+    and later.levels == levels_at(store, log, later.position)
+    and later.declarations.size == store.declarations.size
+    and (every member: Int {
+      later.declared(member) == declared_at(store, log, later.position, member)
+    })
+    and every key: Text {
+      later.content(key) == content_at(store, log, later.position, key)
+    }
 }
 
 // Whether the release supports the levels at every position from its store's up to `end`.
@@ -86,9 +120,12 @@ pub fn Replica.final_levels(self) -> Levels {
 // What the store will be if the whole log commits. A leader judges each request against this.
 pub fn Replica.final_store(self) -> Store {
   require not @is_stopped()
+  claim result.position == @log.size and adds_up_to(@store, @log, result)
 
   var store = copy @store
-  for entry in @log[@store.position..] {
+  for done, entry in @log[@store.position..] {
+    invariant store.position == @store.position + done and adds_up_to(@store, @log, store)
+
     store.apply(entry.command)  // allow(slow-guard): it only loops for a change of level
   }
 
@@ -108,9 +145,9 @@ pub fn Replica.commit(edit self, position: Position) {
   claim @committed == max(old @committed, position)
   claim @log == old @log
 
-  // It applies only what it supports, and each entry leaves the levels that the log gives there.
+  // It applies only what it supports, and gets what the log adds up to, whatever its release.
   claim @store.position == old @store.position or (old self).supports_through(@store.position)
-  claim @store.levels == levels_at(old @store, @log, @store.position)
+  claim adds_up_to(old @store, @log, @store)
 
   // It stops short only where it has to.
   claim @store.position == @committed or not (old self).supports_through(@store.position + 1)
@@ -119,7 +156,7 @@ pub fn Replica.commit(edit self, position: Position) {
   support = @release.support
   while @store.position < @committed {
     invariant old @store.position <= @store.position <= @committed
-    invariant @store.levels == levels_at(old @store, @log, @store.position)
+    invariant adds_up_to(old @store, @log, @store)
 
     command = @log[@store.position].command
     if not support.covers(@store.levels) { return }

@@ -115,6 +115,10 @@ pub spec fn Store.content(self, key: Text) -> Content? {
   Content { value: record.value(), format: record.format() }
 }
 
+pub spec fn Store.declared(self, member: Int) -> Declaration? {
+  (try @declarations.get(member))?.declaration
+}
+
 fn sum(value: Value, amount: Value, overflow: Level) -> Value {
   total = value + amount
   if overflow == 1 { total % (max_value + 1) } else { min(total, max_value) }
