@@ -3,7 +3,9 @@
 import ./command { Command, Declaration, Member }
 import ./features { Support }
 import ./message { Receipt }
-import ./replica { Batch, Entry, Replica, Term }
+import ./replica {
+  Batch, Entry, Replica, Term, appending_keeps_the_past, applying_keeps_the_future,
+}
 import ./store { Position, Store }
 
 const heartbeat_ticks = 5
@@ -34,6 +36,9 @@ pub spec fn keeps_committed(before: Replica, after: Replica) -> Bool {
   after.committed >= before.committed and before.log[..before.committed].is_prefix_of(after.log)
 }
 
+// What's true of a leader and its replica between any two steps.
+pub spec fn Leadership.fits(self, replica: Replica) -> Bool { replica.ends_in(@final_store) }
+
 // The leader's own declaration goes in first, so that it can't activate what it doesn't support.
 pub fn Leadership.begin(
   leader: Member,
@@ -41,6 +46,7 @@ pub fn Leadership.begin(
   declaration: Declaration,
   edit replica: Replica,
 ) -> Leadership {
+  claim result.fits(replica)
   claim keeps_committed(old replica, replica)
 
   members = List.filled(replica.store.declarations.size, Progress { send_after: replica.log.size })
@@ -52,6 +58,8 @@ pub fn Leadership.begin(
 
 // Appends the command and returns its position, or fails with the store's refusal.
 pub fn Leadership.propose(edit self, command: Command, edit replica: Replica) -> Position {
+  proved require @fits(replica)
+  claim @fits(replica)
   claim keeps_committed(old replica, replica)
   claim succeeds == ((old @final_store).refusal(command) is none)
   claim if fails { identical(replica, old replica) }
@@ -71,6 +79,8 @@ pub fn Leadership.record(
   declaration: Declaration,
   edit replica: Replica,
 ) {
+  proved require @fits(replica)
+  claim @fits(replica)
   claim keeps_committed(old replica, replica)
 
   command: Command = :declare(member, declaration)
@@ -78,14 +88,25 @@ pub fn Leadership.record(
 }
 
 fn Leadership.append(edit self, command: Command, edit replica: Replica) {
+  proved require @fits(replica)
+  claim @fits(replica)
+
   @final_store.apply(command)  // allow(slow-guard): it only loops for a change of level
   replica.append(Entry { term: @term, command })
+  proof appending_keeps_the_past(
+    replica.store,
+    old replica.log,
+    Entry { term: @term, command },
+    old replica.log.size,
+  )
   @members[@leader].matched = replica.log.size
   @ticks_to_heartbeat = 0
   @advance_commit(edit replica)
 }
 
 fn Leadership.advance_commit(self, edit replica: Replica) {
+  proved require @fits(replica)
+  claim @fits(replica)
   claim replica.log == old replica.log and replica.committed >= old replica.committed
 
   // An entry of an earlier term may still be replaced, even if a majority has it.
@@ -97,7 +118,10 @@ fn Leadership.advance_commit(self, edit replica: Replica) {
   best = @members
     .filter_map(member => if @is_on_majority(member.matched) { member.matched } else { none })
     .max()
-  if best is some(position) and replica.term_at(position) == @term { replica.commit(position) }
+  if best is some(position) and replica.term_at(position) == @term {
+    replica.commit(position)
+    proof applying_keeps_the_future(old replica.store, replica.log, replica.store, replica.log.size)
+  }
 }
 
 fn Leadership.is_on_majority(self, position: Position) -> Bool {
@@ -135,6 +159,8 @@ pub fn Leadership.batch_for(edit self, member: Member, replica: Replica) -> Batc
 
 // Returns whether there's something new to send to that member at once.
 pub fn Leadership.hear(edit self, member: Member, receipt: Receipt, edit replica: Replica) -> Bool {
+  proved require @fits(replica)
+  claim @fits(replica)
   claim keeps_committed(old replica, replica)
 
   edit progress = @members[member]

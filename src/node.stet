@@ -25,6 +25,7 @@ pub type Node {
   role: Role = :follower,
   quiet_ticks: Size = 0,
 }
+  claim if @role is :leader(leadership) { leadership.fits(@replica) }
   claim every method { keeps_promises(old self, self) }
   claim every method { @id == old @id and @member_count == old @member_count }
 

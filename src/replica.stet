@@ -1,5 +1,7 @@
 // One node's copy of the log and of the store, and the release that works on them. All of it is on
 // disk, so it survives a crash and a change of release.
+part proofs/replica
+
 import ./command { Command, Declaration }
 import ./features { Levels, Release }
 import ./meaning { Content, content_after, declaration_after }
@@ -70,6 +72,11 @@ pub spec fn adds_up_to(store: Store, log: [Entry], later: Store) -> Bool {
     }
 }
 
+// Whether this is what the store will be if the whole log commits.
+pub spec fn Replica.ends_in(self, store: Store) -> Bool {
+  store.position == @log.size and adds_up_to(@store, @log, store)
+}
+
 // Whether the release supports the levels at every position from its store's up to `end`.
 pub spec fn Replica.supports_through(self, end: Int) -> Bool {
   every position in @store.position..=end {
@@ -120,7 +127,7 @@ pub fn Replica.final_levels(self) -> Levels {
 // What the store will be if the whole log commits. A leader judges each request against this.
 pub fn Replica.final_store(self) -> Store {
   require not @is_stopped()
-  claim result.position == @log.size and adds_up_to(@store, @log, result)
+  claim @ends_in(result)
 
   var store = copy @store
   for done, entry in @log[@store.position..] {
