@@ -4,7 +4,7 @@ import ./command { Command, Declaration, Member }
 import ./features { Support }
 import ./message { Receipt }
 import ./replica {
-  Batch, Entry, Replica, Term, appending_keeps_the_past, applying_keeps_the_future,
+  Batch, Entry, Replica, Term, appending_keeps_the_past, applying_keeps_the_future, may_follow,
 }
 import ./store { Position, Store }
 
@@ -23,7 +23,7 @@ type Progress {
 
 pub type Leadership {
   leader: Member,
-  term: Term,
+  pub readonly term: Term,
   // The store at the end of the log, committed or not. An entry can only commit after all of those
   // before it, so this is the store that the next entry will meet, whoever leads by then.
   final_store: Store,
@@ -61,10 +61,10 @@ pub fn Leadership.propose(edit self, command: Command, edit replica: Replica) ->
   proved require @fits(replica)
   claim @fits(replica)
   claim keeps_committed(old replica, replica)
-  claim succeeds == ((old @final_store).refusal(command) is none)
+  claim succeeds == may_follow(old replica.store, old replica.log, old replica.log.size, command)
   claim if fails { identical(replica, old replica) }
   claim if succeeds {
-    replica.log == old replica.log + [Entry { term: @term, command }]
+    replica.log == old replica.log + [Entry { term: @term, command }] and result == replica.log.size
   }
 
   if @final_store.refusal(command) is some(refusal) { fail refusal }

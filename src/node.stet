@@ -4,7 +4,7 @@ import ./command { Command, Declaration, Member }
 import ./features { Levels, Release }
 import ./leadership { Leadership, keeps_committed }
 import ./message { Ballot, Body, Message, Receipt, Standing }
-import ./replica { Batch, Replica, Term }
+import ./replica { Batch, Entry, Replica, Term, may_follow }
 import ./store { Position, Store }
 
 // How long a node waits to hear from a leader before it may stand for election.
@@ -25,7 +25,7 @@ pub type Node {
   role: Role = :follower,
   quiet_ticks: Size = 0,
 }
-  claim if @role is :leader(leadership) { leadership.fits(@replica) }
+  claim if @role is :leader(leadership) { leadership.fits(@replica) and leadership.term == @term }
   claim every method { keeps_promises(old self, self) }
   claim every method { @id == old @id and @member_count == old @member_count }
 
@@ -213,6 +213,13 @@ fn Node.heartbeats(edit self) -> List<Message> {
 
 // Has a leader append a command. It returns the position, or fails with the store's refusal.
 pub fn Node.propose(edit self, command: Command) -> Position {
+  spec log = old @replica.log
+  claim succeeds == may_follow(old @replica.store, log, log.size, command)
+  claim if fails { identical(self, old self) }
+  claim if succeeds {
+    @replica.log == log + [Entry { term: @term, command }] and result == @replica.log.size
+  }
+
   if edit @role is :leader(leadership) { return leadership.propose(command, edit @replica) }
   panic("only a leader takes requests")
 }

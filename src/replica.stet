@@ -3,7 +3,7 @@
 part proofs/replica
 
 import ./command { Command, Declaration }
-import ./features { Levels, Release }
+import ./features { Feature, Level, Levels, Release }
 import ./meaning { Content, content_after, declaration_after }
 import ./store { Position, Store }
 
@@ -75,6 +75,42 @@ pub spec fn adds_up_to(store: Store, log: [Entry], later: Store) -> Bool {
 // Whether this is what the store will be if the whole log commits.
 pub spec fn Replica.ends_in(self, store: Store) -> Bool {
   store.position == @log.size and adds_up_to(@store, @log, store)
+}
+
+// Whether the rules let this command come after the entry at `position`.
+pub spec fn may_follow(store: Store, log: [Entry], position: Int, command: Command) -> Bool {
+  levels = levels_at(store, log, position)
+  match command {
+    :activate(feature, level) =>
+      level > levels.level(feature) and is_agreed_at(store, log, position, feature, level)
+    :downgrade(feature, level) => level < levels.level(feature)
+      and is_agreed_at(store, log, position, feature, level)
+      and (feature != :format or is_readable_at(store, log, position, level))
+    :declare(member, declaration) => if declared_at(store, log, position, member) is some(known) {
+      known.serial < declaration.serial
+    }
+    else => true
+  }
+}
+
+spec fn is_agreed_at(
+  store: Store,
+  log: [Entry],
+  position: Int,
+  feature: Feature,
+  level: Level,
+) -> Bool {
+  every member in 0..store.declarations.size {
+    declared_at(store, log, position, member) is some(declaration)
+      and declaration.running.allows(feature, level)
+      and if declaration.planned is some(planned) { planned.allows(feature, level) }
+  }
+}
+
+spec fn is_readable_at(store: Store, log: [Entry], position: Int, format: Level) -> Bool {
+  every key: Text {
+    if content_at(store, log, position, key) is some(content) { content.format <= format }
+  }
 }
 
 // Whether the release supports the levels at every position from its store's up to `end`.

@@ -86,6 +86,12 @@ pub fn Store.refusal(self, command: Command) -> Refusal? {
         and not @is_needed_above(feature, level))
   }
 
+  claim if command is :declare(member, declaration) {
+    (result is none) == if @declared(member) is some(known) { known.serial < declaration.serial }
+  }
+
+  claim command is :activate(_, _) | :downgrade(_, _) | :declare(_, _) or result is none
+
   match command {
     :activate(feature, level) => {
       in_force = @levels.level(feature)
