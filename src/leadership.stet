@@ -2,10 +2,9 @@
 // commits what a majority has.
 import ./command { Command, Declaration, Member }
 import ./features { Support }
+import ./history { appending_keeps_the_past, applying_keeps_the_future, may_follow }
 import ./message { Receipt }
-import ./replica {
-  Batch, Entry, Replica, Term, appending_keeps_the_past, applying_keeps_the_future, may_follow,
-}
+import ./replica { Batch, Entry, Replica, Term }
 import ./store { Position, Store }
 
 const heartbeat_ticks = 5

@@ -2,9 +2,10 @@
 // It's given ticks and messages, and returns the messages to send once its state is on disk.
 import ./command { Command, Declaration, Member }
 import ./features { Levels, Release }
+import ./history { may_follow }
 import ./leadership { Leadership, keeps_committed }
 import ./message { Ballot, Body, Message, Receipt, Standing }
-import ./replica { Batch, Entry, Replica, Term, may_follow }
+import ./replica { Batch, Entry, Replica, Term }
 import ./store { Position, Store }
 
 // How long a node waits to hear from a leader before it may stand for election.

@@ -1,5 +1,5 @@
 // Why a leader's store at the end of the log stays right while the log grows and commits.
-part of replica
+part of history
 
 // Whether two stores, each with its own log, come to the same thing at this position.
 spec fn agree_at(

@@ -1,0 +1,85 @@
+// What a log adds up to at each position, and what may come next. Only claims use this.
+part proofs/history
+
+import ./command { Command, Declaration }
+import ./features { Feature, Level, Levels }
+import ./meaning { Content, content_after, declaration_after }
+import ./replica { Entry }
+import ./store { Store }
+
+// The levels in force after the entry at `position`, given the store at an earlier position.
+pub spec fn levels_at(store: Store, log: [Entry], position: Int) -> Levels {
+  decreases position
+
+  if position <= store.position or position > log.size { return store.levels }
+  log[position - 1].command.levels_after(levels_at(store, log, position - 1))
+}
+
+// The same for one record. Each entry is read under the levels in force at its own position.
+pub spec fn content_at(store: Store, log: [Entry], position: Int, key: Text) -> Content? {
+  decreases position
+
+  if position <= store.position or position > log.size { return store.content(key) }
+  before = content_at(store, log, position - 1, key)
+  content_after(log[position - 1].command, levels_at(store, log, position - 1), key, before)
+}
+
+pub spec fn declared_at(store: Store, log: [Entry], position: Int, member: Int) -> Declaration? {
+  decreases position
+
+  if position <= store.position or position > log.size { return store.declared(member) }
+  declaration_after(
+    log[position - 1].command,
+    member,
+    declared_at(store, log, position - 1, member),
+  )
+}
+
+// Whether `later` is what the log makes of `store`, by the position that `later` has reached.
+pub spec fn adds_up_to(store: Store, log: [Entry], later: Store) -> Bool {
+  store.position <= later.position <= log.size
+    and later.levels == levels_at(store, log, later.position)
+    and later.declarations.size == store.declarations.size
+    and (every member: Int {
+      later.declared(member) == declared_at(store, log, later.position, member)
+    })
+    and every key: Text {
+      later.content(key) == content_at(store, log, later.position, key)
+    }
+}
+
+// Whether the rules let this command come after the entry at `position`.
+pub spec fn may_follow(store: Store, log: [Entry], position: Int, command: Command) -> Bool {
+  levels = levels_at(store, log, position)
+  match command {
+    :activate(feature, level) =>
+      level > levels.level(feature) and is_agreed_at(store, log, position, feature, level)
+    :downgrade(feature, level) => level < levels.level(feature)
+      and is_agreed_at(store, log, position, feature, level)
+      and (feature != :format or is_readable_at(store, log, position, level))
+    :declare(member, declaration) => if declared_at(store, log, position, member) is some(known) {
+      known.serial < declaration.serial
+    }
+    else => true
+  }
+}
+
+spec fn is_agreed_at(
+  store: Store,
+  log: [Entry],
+  position: Int,
+  feature: Feature,
+  level: Level,
+) -> Bool {
+  every member in 0..store.declarations.size {
+    declared_at(store, log, position, member) is some(declaration)
+      and declaration.running.allows(feature, level)
+      and if declaration.planned is some(planned) { planned.allows(feature, level) }
+  }
+}
+
+spec fn is_readable_at(store: Store, log: [Entry], position: Int, format: Level) -> Bool {
+  every key: Text {
+    if content_at(store, log, position, key) is some(content) { content.format <= format }
+  }
+}
