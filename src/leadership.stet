@@ -21,7 +21,7 @@ type Progress {
 }
 
 pub type Leadership {
-  leader: Member,
+  pub readonly leader: Member,
   pub readonly term: Term,
   // The store at the end of the log, committed or not. An entry can only commit after all of those
   // before it, so this is the store that the next entry will meet, whoever leads by then.
@@ -29,14 +29,37 @@ pub type Leadership {
   members: List<Progress>,  // The leader is one of them.
   ticks_to_heartbeat: Size = 0,
 }
-
-// The committed part of the log only grows.
-pub spec fn keeps_committed(before: Replica, after: Replica) -> Bool {
-  after.committed >= before.committed and before.log[..before.committed].is_prefix_of(after.log)
-}
+  // Only a member's receipt counts as its acknowledgement.
+  claim every method except [hear] {
+    every member: Int {
+      member == @leader or @acknowledged(member) == (old self).acknowledged(member)
+    }
+  }
 
 // What's true of a leader and its replica between any two steps.
-pub spec fn Leadership.fits(self, replica: Replica) -> Bool { replica.ends_in(@final_store) }
+pub spec fn Leadership.fits(self, replica: Replica) -> Bool {
+  replica.ends_in(@final_store)
+    and @members.size == replica.store.declarations.size
+    and @acknowledged(@leader) <= replica.log.size
+}
+
+// How much of the log it counts this member as having.
+pub spec fn Leadership.acknowledged(self, member: Int) -> Int {
+  @members.get(member)?.matched else 0
+}
+
+// A leader only adds to its log. It commits up to an entry of its own term that a majority has
+// acknowledged, since one of an earlier term may still be replaced even if a majority has it.
+pub spec fn Leadership.accounts_for(self, before: Replica, after: Replica) -> Bool {
+  after.release == before.release
+    and before.log.is_prefix_of(after.log)
+    and (every index in before.log.size..after.log.size { after.log[index].term == @term })
+    and after.committed >= before.committed
+    and if after.committed > before.committed {
+      after.term_at(after.committed) == @term
+        and @members.count(member => member.matched >= after.committed) * 2 > @members.size
+    }
+}
 
 // The leader's own declaration goes in first, so that it can't activate what it doesn't support.
 pub fn Leadership.begin(
@@ -45,8 +68,9 @@ pub fn Leadership.begin(
   declaration: Declaration,
   edit replica: Replica,
 ) -> Leadership {
-  claim result.fits(replica)
-  claim keeps_committed(old replica, replica)
+  claim result.fits(replica) and result.accounts_for(old replica, replica)
+  claim result.leader == leader and result.term == term
+  claim every member: Int { member == leader or result.acknowledged(member) == 0 }
 
   members = List.filled(replica.store.declarations.size, Progress { send_after: replica.log.size })
   var leadership = Leadership { leader, term, final_store: replica.final_store(), members }
@@ -58,8 +82,7 @@ pub fn Leadership.begin(
 // Appends the command and returns its position, or fails with the store's refusal.
 pub fn Leadership.propose(edit self, command: Command, edit replica: Replica) -> Position {
   proved require @fits(replica)
-  claim @fits(replica)
-  claim keeps_committed(old replica, replica)
+  claim @fits(replica) and @accounts_for(old replica, replica)
   claim succeeds == may_follow(old replica.store, old replica.log, old replica.log.size, command)
   claim if fails { identical(replica, old replica) }
   claim if succeeds {
@@ -79,8 +102,7 @@ pub fn Leadership.record(
   edit replica: Replica,
 ) {
   proved require @fits(replica)
-  claim @fits(replica)
-  claim keeps_committed(old replica, replica)
+  claim @fits(replica) and @accounts_for(old replica, replica)
 
   command: Command = :declare(member, declaration)
   if @final_store.refusal(command) is none { @append(command, edit replica) }
@@ -88,7 +110,7 @@ pub fn Leadership.record(
 
 fn Leadership.append(edit self, command: Command, edit replica: Replica) {
   proved require @fits(replica)
-  claim @fits(replica)
+  claim @fits(replica) and @accounts_for(old replica, replica)
 
   @final_store.apply(command)  // allow(slow-guard): it only loops for a change of level
   replica.append(Entry { term: @term, command })
@@ -105,14 +127,8 @@ fn Leadership.append(edit self, command: Command, edit replica: Replica) {
 
 fn Leadership.advance_commit(self, edit replica: Replica) {
   proved require @fits(replica)
-  claim @fits(replica)
-  claim replica.log == old replica.log and replica.committed >= old replica.committed
-
-  // An entry of an earlier term may still be replaced, even if a majority has it.
-  claim if replica.committed > old replica.committed {
-    replica.term_at(replica.committed) == @term
-      and @members.count(member => member.matched >= replica.committed) * 2 > @members.size
-  }
+  claim @fits(replica) and @accounts_for(old replica, replica)
+  claim replica.log == old replica.log
 
   best = @members
     .filter_map(member => if @is_on_majority(member.matched) { member.matched } else { none })
@@ -158,9 +174,13 @@ pub fn Leadership.batch_for(edit self, member: Member, replica: Replica) -> Batc
 
 // Returns whether there's something new to send to that member at once.
 pub fn Leadership.hear(edit self, member: Member, receipt: Receipt, edit replica: Replica) -> Bool {
+  require member != @leader
   proved require @fits(replica)
-  claim @fits(replica)
-  claim keeps_committed(old replica, replica)
+  claim @fits(replica) and @accounts_for(old replica, replica)
+  claim @acknowledged(member) == max((old self).acknowledged(member), receipt.matched else 0)
+  claim every other: Int {
+    other == member or other == @leader or @acknowledged(other) == (old self).acknowledged(other)
+  }
 
   edit progress = @members[member]
   before = copy progress

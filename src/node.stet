@@ -3,7 +3,7 @@
 import ./command { Command, Declaration, Member }
 import ./features { Levels, Release }
 import ./history { may_follow }
-import ./leadership { Leadership, keeps_committed }
+import ./leadership { Leadership }
 import ./message { Ballot, Body, Message, Receipt, Standing }
 import ./replica { Batch, Entry, Replica, Term }
 import ./store { Position, Store }
@@ -26,12 +26,20 @@ pub type Node {
   role: Role = :follower,
   quiet_ticks: Size = 0,
 }
-  claim if @role is :leader(leadership) { leadership.fits(@replica) and leadership.term == @term }
+  claim @replica.store.declarations.size == @member_count
+  claim if @role is :leader(leadership) {
+    leadership.fits(@replica) and leadership.leader == @id and leadership.term == @term
+  }
+
   claim every method { keeps_promises(old self, self) }
   claim every method { @id == old @id and @member_count == old @member_count }
 
   // Only standing, or a vote, brings it any closer to leading.
   claim every method except [stand, tick, receive, count_vote] { gains_no_ground(old self, self) }
+
+  // Only a batch changes a follower's log, and only a receipt adds to a leader's tally.
+  claim every method except [receive, follow] { changes_log_only_by_leading(old self, self) }
+  claim every method except [receive, hear] { tallies(old self, self, @id, 0) }
 
   // No two of its declarations share a serial, and a later one has a higher one.
   claim every method {
@@ -135,7 +143,8 @@ spec fn keeps_promises(before: Node, after: Node) -> Bool {
     and (after.term > before.term
       or before.voted_for is none
       or after.voted_for == before.voted_for)
-    and keeps_committed(before.replica, after.replica)
+    and after.replica.committed >= before.replica.committed
+    and before.replica.log[..before.replica.committed].is_prefix_of(after.replica.log)
 }
 
 // It keeps its term and its role, with the votes that it has counted, or else it's a follower.
@@ -171,6 +180,31 @@ spec fn stands_anew(before: Node, after: Node) -> Bool {
       after.role is :candidate(voters)
         and every member: Member { voters.has(member) == (member == after.id) }
     }
+}
+
+spec fn changes_log_only_by_leading(before: Node, after: Node) -> Bool {
+  if after.role is :leader(leadership) {
+    leadership.accounts_for(before.replica, after.replica)
+  } else {
+    after.replica.log == before.replica.log and after.replica.committed == before.replica.committed
+  }
+}
+
+// A leader counts each other member as having just what it had acknowledged before in this term,
+// and `sender` as having the log up to `matched` too.
+spec fn tallies(before: Node, after: Node, sender: Member, matched: Position) -> Bool {
+  :leader(leadership) = after.role else return true
+  every member: Member {
+    spec earlier = if before.role is :leader(led) and before.term == after.term {
+      led.acknowledged(member)
+    } else {
+      0
+    }
+
+    member == after.id
+      or leadership.acknowledged(member)
+        == if member == sender { max(earlier, matched) } else { earlier }
+  }
 }
 
 spec fn Node.supports_log(self) -> Bool { @replica.supports_through(@replica.log.size) }
@@ -274,6 +308,13 @@ pub fn Node.receive(edit self, message: Message) -> Message? {
     gains_no_ground(old self, self)
   }
 
+  claim message.body is :batch(_) or changes_log_only_by_leading(old self, self)
+  claim if message.body is :receipt(receipt) and message.term == old @term {
+    tallies(old self, self, message.from, receipt.matched else 0)
+  } else {
+    tallies(old self, self, @id, 0)
+  }
+
   // It acknowledges an entry that isn't committed yet only if it supports the levels up to there.
   claim if result is some(reply)
       and reply.body is :receipt(receipt)
@@ -356,6 +397,7 @@ fn Node.receipt(self, to: Member, matched: Position?, is_declining: Bool) -> Mes
 }
 
 fn Node.hear(edit self, follower: Member, receipt: Receipt) -> Message? {
+  claim tallies(old self, self, follower, receipt.matched else 0)
   claim if result is some(reply) { reply.body is :batch(_) }
 
   if edit @role is :leader(leadership) and leadership.hear(follower, receipt, edit @replica) {

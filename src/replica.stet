@@ -16,6 +16,7 @@ pub type Replica {
   pub readonly skipped_to: Position = 0,  // Where it last took a copy of a leader's store.
 }
   claim @store.position <= @committed <= @log.size
+  claim every method { @store.declarations.size == old @store.declarations.size }
 
 pub fn Replica.new(release: Release, take store: Store) -> Replica {
   require store.position == 0
@@ -222,6 +223,7 @@ fn Replica.vouched(self) -> Position {
 // After a downgrade the log still has entries that an old release can't interpret. It gets past
 // them by taking the leader's store, which it can read.
 fn Replica.skip_to(edit self, store: Store) {
+  require store.declarations.size == @store.declarations.size  // Members never join or leave.
   claim identical(self, old self) or @release.support.covers(store.levels)
   claim @log == old @log and @committed == old @committed and @release == old @release
 
