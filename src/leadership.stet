@@ -39,8 +39,14 @@ pub type Leadership {
 // What's true of a leader and its replica between any two steps.
 pub spec fn Leadership.fits(self, replica: Replica) -> Bool {
   replica.ends_in(@final_store)
+    and replica.supports_through(replica.log.size)
     and @members.size == replica.store.declarations.size
     and @acknowledged(@leader) <= replica.log.size
+}
+
+// The log says what the leader runs, so no level that it can't support is allowed.
+pub spec fn Leadership.has_declared(self, replica: Replica) -> Bool {
+  @final_store.declared(@leader)?.running == replica.release.support
 }
 
 // How much of the log it counts this member as having.
@@ -68,12 +74,20 @@ pub fn Leadership.begin(
   declaration: Declaration,
   edit replica: Replica,
 ) -> Leadership {
-  claim result.fits(replica) and result.accounts_for(old replica, replica)
+  proved require declaration.running == replica.release.support
+  proved require replica.supports_through(replica.log.size)
+  claim result.fits(replica) and result.has_declared(replica)
+  claim result.accounts_for(old replica, replica)
   claim result.leader == leader and result.term == term
   claim every member: Int { member == leader or result.acknowledged(member) == 0 }
 
   members = List.filled(replica.store.declarations.size, Progress { send_after: replica.log.size })
-  var leadership = Leadership { leader, term, final_store: replica.final_store(), members }
+  final_store = replica.final_store()
+  if final_store.declarations[leader]?.declaration is some(known) and known != declaration {
+    if known.serial >= declaration.serial { panic("only a member declares for itself") }
+  }
+
+  var leadership = Leadership { leader, term, final_store, members }
   leadership.append(:open_term, edit replica)
   leadership.record(leader, declaration, edit replica)
   leadership
@@ -81,7 +95,9 @@ pub fn Leadership.begin(
 
 // Appends the command and returns its position, or fails with the store's refusal.
 pub fn Leadership.propose(edit self, command: Command, edit replica: Replica) -> Position {
-  proved require @fits(replica)
+  require command is not :declare(_, _)  // Only a member declares for itself.
+  proved require @fits(replica) and @has_declared(replica)
+  claim @has_declared(replica)
   claim @fits(replica) and @accounts_for(old replica, replica)
   claim succeeds == may_follow(old replica.store, old replica.log, old replica.log.size, command)
   claim if fails { identical(replica, old replica) }
@@ -103,6 +119,12 @@ pub fn Leadership.record(
 ) {
   proved require @fits(replica)
   claim @fits(replica) and @accounts_for(old replica, replica)
+  claim every other: Int {
+    spec before = (old @final_store).declared(other)
+    spec is_news = other == member
+      and if before is some(known) { known.serial < declaration.serial }
+    @final_store.declared(other) == if is_news { declaration } else { before }
+  }
 
   command: Command = :declare(member, declaration)
   if @final_store.refusal(command) is none { @append(command, edit replica) }
@@ -110,6 +132,7 @@ pub fn Leadership.record(
 
 fn Leadership.append(edit self, command: Command, edit replica: Replica) {
   proved require @fits(replica)
+  proved require replica.release.support.covers(command.levels_after(@final_store.levels))
   claim @fits(replica) and @accounts_for(old replica, replica)
 
   @final_store.apply(command)  // allow(slow-guard): it only loops for a change of level
@@ -175,7 +198,8 @@ pub fn Leadership.batch_for(edit self, member: Member, replica: Replica) -> Batc
 // Returns whether there's something new to send to that member at once.
 pub fn Leadership.hear(edit self, member: Member, receipt: Receipt, edit replica: Replica) -> Bool {
   require member != @leader
-  proved require @fits(replica)
+  proved require @fits(replica) and @has_declared(replica)
+  claim @has_declared(replica)
   claim @fits(replica) and @accounts_for(old replica, replica)
   claim @acknowledged(member) == max((old self).acknowledged(member), receipt.matched else 0)
   claim every other: Int {

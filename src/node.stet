@@ -28,8 +28,14 @@ pub type Node {
 }
   claim @replica.store.declarations.size == @member_count
   claim if @role is :leader(leadership) {
-    leadership.fits(@replica) and leadership.leader == @id and leadership.term == @term
+    leadership.fits(@replica)
+      and leadership.has_declared(@replica)
+      and leadership.leader == @id
+      and leadership.term == @term
   }
+
+  // A node that has stopped neither leads nor stands.
+  claim @role is :follower or @supports_log()
 
   claim every method { keeps_promises(old self, self) }
   claim every method { @id == old @id and @member_count == old @member_count }
@@ -216,7 +222,7 @@ fn Node.message(self, to: Member, take body: Body) -> Message {
 // `is_turn` should be true at random, now and then, so that nodes seldom stand at the same time.
 pub fn Node.tick(edit self, is_turn: Bool) -> List<Message> {
   claim gains_no_ground(old self, self) or stands_anew(old self, self)
-  claim (old self).supports_log() or every sent in result { sent.body is :batch(_) }
+  claim (old self).supports_log() or result.is_empty()
 
   if edit @role is :leader(leadership) {
     is_due = leadership.tick()
@@ -291,6 +297,7 @@ pub fn Node.stand(edit self) -> List<Message> {
 // Handles a message, and returns the reply, if there's one.
 pub fn Node.receive(edit self, message: Message) -> Message? {
   claim @term == max(old @term, message.term)
+  claim if result is some(reply) { @supports_log() or reply.body is :receipt(_) }
   claim if result is some(reply) {
     reply.body is not :ballot(_)
       and (reply.from, reply.to, reply.term) == (@id, message.from, @term)

@@ -1,3 +1,6 @@
+import sim
+import tasks
+
 fn nodes_of(releases: [Release]) -> List<Node> {
   store = Store(releases.size, Levels {})
   List.filled_by(releases.size, id => Node(id, releases[id], store))
@@ -216,4 +219,39 @@ test "a deposed leader's batch isn't taken, and the answer makes it step down" {
   position = nodes[0].propose(:put("a", 1))
   lead(edit nodes, 0, reachable: [0, 2])
   expect nodes[2].replica.log.size < position and not nodes[0].is_leader()
+}
+
+test "a leader or a candidate that's forced below its log gives up, and then sends nothing" {
+  var nodes = led_by_first([:v2, :v2, :v2])
+  _ = nodes[0].propose(:activate(:format, 2))
+  ballots = if each(false, true) { nodes[0].stand() } else { [] }
+  votes = ballots.filter_map(ballot => nodes[ballot.to].receive(ballot))
+  nodes[0].force(:v1)
+  deliver(edit nodes, votes)
+  for _ in 0..2 * election_ticks { expect nodes[0].tick(true).is_empty() }
+  expect not nodes[0].is_leader()
+}
+
+test "a new leader goes by what it runs now, and not by what it had declared" {
+  var nodes = led_by_first([:v2, :v2, :v2])
+  nodes[1].force(:v1)
+  elect(edit nodes, 1)
+  expect nodes[1].propose(:activate(:format, 2)) fails :blocked([_], [])
+}
+
+test "nobody can declare in another member's name" {
+  sim.allow_panics(2)
+  forged = Declaration { serial: 9, running: Release.v2.support }
+  expect tasks.isolated(() => {
+    var nodes = led_by_first([:v2, :v2, :v1])
+    nodes[0].propose(:declare(2, forged))
+  }) fails tasks.StopReport { .. }
+
+  expect tasks.isolated(() => {
+    entries: List<Entry> = [Entry { term: 1, command: :declare(0, forged) }]
+    batch = Batch { after: 0, after_term: 0, entries, committed: 0 }
+    var lone = Node(0, :v1, Store(1, Levels {}))
+    _ = lone.receive(Message { from: 1, to: 0, term: 1, body: :batch(batch) })
+    lone.stand()
+  }) fails tasks.StopReport { .. }
 }
