@@ -157,6 +157,21 @@ pub fn Replica.batch(self, after: Position, max_entries: Size) -> Batch {
   }
 }
 
+// Each entry of `merged` comes from the log or from the same position in the batch. The log's own
+// entries stay, up to the first whose term conflicts with the batch's.
+pub spec fn is_merge_of(log: [Entry], after: Position, entries: [Entry], merged: [Entry]) -> Bool {
+  (every index, entry in merged {
+    log.get(index) == entry or entries.get(index - after) == entry
+  })
+    and every kept in 0..=log.size {
+      if every index in after..min(kept, after + entries.size) {
+        log[index].term == entries[index - after].term
+      } {
+        log[..kept].is_prefix_of(merged)
+      }
+    }
+}
+
 // Takes in a leader's batch, and returns the position up to which the leader may count on this
 // replica. That's none if the batch doesn't continue this log.
 //
@@ -167,6 +182,18 @@ pub fn Replica.accept(edit self, batch: Batch) -> Position? {
   claim @release == old @release
   claim if result is some(end) {
     end <= @log.size and (end <= @committed or @supports_through(end))
+  }
+
+  spec continues =
+    batch.after <= old @log.size and (old self).term_at(batch.after) == batch.after_term
+  claim if continues { result is not none } else { result is none and identical(self, old self) }
+  claim is_merge_of(old @log, batch.after, batch.entries, @log)
+
+  // It has all that it acknowledges.
+  claim if result is some(end) {
+    end <= batch.after + batch.entries.size and every index in batch.after..end {
+      @log[index].term == batch.entries[index - batch.after].term
+    }
   }
 
   // It commits nothing beyond the batch, since its own entries there may not be the leader's.
@@ -191,6 +218,9 @@ fn Replica.merge(edit self, after: Position, entries: [Entry]) -> Position {
   require after <= @log.size
   claim (old @log)[..@committed].is_prefix_of(@log) and @committed == old @committed
   claim @release == old @release
+  claim is_merge_of(old @log, after, entries, @log)
+  claim is_merge_of(old @log, after, entries, @log[..result])
+  claim every index, entry in entries { @log.get(after + index)?.term == entry.term }
 
   for index, entry in entries {
     kept = after + index
