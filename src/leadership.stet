@@ -185,6 +185,8 @@ pub fn Leadership.has_majority(self) -> Bool {
 
 // A copy of the store is large, so a member gets at most one each time that it says it has stopped.
 pub fn Leadership.batch_for(edit self, member: Member, replica: Replica) -> Batch {
+  claim replica.is_source_of(result)
+
   edit progress = @members[member]
   var batch = replica.batch(progress.send_after, max_batch_entries)
   is_up_to_store = batch.after + batch.entries.size >= replica.store.position

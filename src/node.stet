@@ -2,7 +2,7 @@
 // It's given ticks and messages, and returns the messages to send once its state is on disk.
 import ./command { Command, Declaration, Member }
 import ./features { Levels, Release }
-import ./history { may_follow }
+import ./history { levels_at, may_follow }
 import ./leadership { Leadership }
 import ./message { Ballot, Body, Message, Receipt, Standing }
 import ./replica { Batch, Entry, Replica, Term }
@@ -215,6 +215,21 @@ spec fn tallies(before: Node, after: Node, sender: Member, matched: Position) ->
 
 spec fn Node.supports_log(self) -> Bool { @replica.supports_through(@replica.log.size) }
 
+// Whether this node may send the message, and all that it says is true of the node.
+spec fn Node.stands_behind(self, message: Message) -> Bool {
+  message.from == @id and message.term == @term and match message.body {
+    :ballot(ballot) => @role is :candidate(_)
+      and ballot.last_position == @replica.log.size
+      and ballot.last_term == @replica.last_term()
+      and ballot.levels == levels_at(@replica.store, @replica.log, @replica.log.size)
+    :vote => @supports_log() and @voted_for == message.to
+    :batch(batch) => @is_leader() and @replica.is_source_of(batch)
+    :receipt(receipt) => receipt.committed == @replica.committed
+      and receipt.declaration == @declaration()
+      and (receipt.standing is :stopped) == not @supports_log()
+  }
+}
+
 fn Node.message(self, to: Member, take body: Body) -> Message {
   Message { from: @id, to, term: @term, body }
 }
@@ -223,6 +238,7 @@ fn Node.message(self, to: Member, take body: Body) -> Message {
 pub fn Node.tick(edit self, is_turn: Bool) -> List<Message> {
   claim gains_no_ground(old self, self) or stands_anew(old self, self)
   claim (old self).supports_log() or result.is_empty()
+  claim every sent in result { @stands_behind(sent) }
 
   if edit @role is :leader(leadership) {
     is_due = leadership.tick()
@@ -239,7 +255,7 @@ pub fn Node.tick(edit self, is_turn: Bool) -> List<Message> {
 }
 
 fn Node.heartbeats(edit self) -> List<Message> {
-  claim every sent in result { sent.body is :batch(_) }
+  claim every sent in result { sent.body is :batch(_) and @stands_behind(sent) }
 
   var batches = List<Message>()
   for member in 0..@member_count {
@@ -273,6 +289,8 @@ pub fn Node.stand(edit self) -> List<Message> {
     identical(self, old self) and result.is_empty()
   }
 
+  claim every sent in result { @stands_behind(sent) }
+
   if @replica.is_stopped() { return [] }
 
   @term += 1
@@ -299,8 +317,7 @@ pub fn Node.receive(edit self, message: Message) -> Message? {
   claim @term == max(old @term, message.term)
   claim if result is some(reply) { @supports_log() or reply.body is :receipt(_) }
   claim if result is some(reply) {
-    reply.body is not :ballot(_)
-      and (reply.from, reply.to, reply.term) == (@id, message.from, @term)
+    reply.body is not :ballot(_) and reply.to == message.from and @stands_behind(reply)
   }
 
   // A message from an earlier term changes nothing, and earns no vote or acknowledgement.
@@ -322,11 +339,14 @@ pub fn Node.receive(edit self, message: Message) -> Message? {
     tallies(old self, self, @id, 0)
   }
 
-  // It acknowledges an entry that isn't committed yet only if it supports the levels up to there.
+  // It acknowledges only entries that it holds. If they aren't committed yet, it also supports the
+  // levels up to there.
   claim if result is some(reply)
       and reply.body is :receipt(receipt)
       and receipt.matched is some(end) {
-    end <= @replica.committed or @replica.supports_through(end)
+    (end <= @replica.committed or @replica.supports_through(end))
+      and message.body is :batch(batch)
+      and @replica.holds(batch, end)
   }
 
   // It votes only if it supports the levels in its own log, and those that the candidate's ends in.
@@ -369,6 +389,7 @@ pub fn Node.receive(edit self, message: Message) -> Message? {
 }
 
 fn Node.follow(edit self, leader: Member, batch: Batch) -> Message {
+  claim @stands_behind(result)
   claim result.body is :receipt(receipt)
     and if receipt.matched is some(end) {
       end <= @replica.committed or @replica.supports_through(end)
@@ -405,7 +426,7 @@ fn Node.receipt(self, to: Member, matched: Position?, is_declining: Bool) -> Mes
 
 fn Node.hear(edit self, follower: Member, receipt: Receipt) -> Message? {
   claim tallies(old self, self, follower, receipt.matched else 0)
-  claim if result is some(reply) { reply.body is :batch(_) }
+  claim if result is some(reply) { reply.body is :batch(_) and @stands_behind(reply) }
 
   if edit @role is :leader(leadership) and leadership.hear(follower, receipt, edit @replica) {
     batch = leadership.batch_for(follower, @replica)

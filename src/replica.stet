@@ -148,6 +148,15 @@ pub data Batch {
   store: Store? = none,  // For a follower that has stopped, but supports the leader's levels now.
 }
 
+// Whether all that the batch says is true of this replica.
+pub spec fn Replica.is_source_of(self, batch: Batch) -> Bool {
+  batch.after <= @log.size
+    and batch.after_term == @term_at(batch.after)
+    and batch.entries.is_prefix_of(@log[batch.after..])
+    and batch.committed == @committed
+    and if batch.store is some(store) { identical(store, @store) }
+}
+
 pub fn Replica.batch(self, after: Position, max_entries: Size) -> Batch {
   Batch {
     after,
@@ -172,6 +181,16 @@ pub spec fn is_merge_of(log: [Entry], after: Position, entries: [Entry], merged:
     }
 }
 
+// Whether the log has the terms that the batch gives, up to `end`.
+pub spec fn Replica.holds(self, batch: Batch, end: Position) -> Bool {
+  end <= min(@log.size, batch.after + batch.entries.size)
+    and batch.after <= @log.size
+    and @term_at(batch.after) == batch.after_term
+    and every index in batch.after..end {
+      @log[index].term == batch.entries[index - batch.after].term
+    }
+}
+
 // Takes in a leader's batch, and returns the position up to which the leader may count on this
 // replica. That's none if the batch doesn't continue this log.
 //
@@ -189,12 +208,7 @@ pub fn Replica.accept(edit self, batch: Batch) -> Position? {
   claim if continues { result is not none } else { result is none and identical(self, old self) }
   claim is_merge_of(old @log, batch.after, batch.entries, @log)
 
-  // It has all that it acknowledges.
-  claim if result is some(end) {
-    end <= batch.after + batch.entries.size and every index in batch.after..end {
-      @log[index].term == batch.entries[index - batch.after].term
-    }
-  }
+  claim if result is some(end) { @holds(batch, end) }
 
   // It commits nothing beyond the batch, since its own entries there may not be the leader's.
   claim @committed <= max(old @committed, min(batch.committed, batch.after + batch.entries.size))
