@@ -80,6 +80,10 @@ pub fn Leadership.begin(
   claim result.accounts_for(old replica, replica)
   claim result.leader == leader and result.term == term
   claim every member: Int { member == leader or result.acknowledged(member) == 0 }
+  claim every index in old replica.log.size..replica.log.size {
+    replica.log[index].command is :open_term
+      or replica.log[index].command == :declare(leader, declaration)
+  }
 
   members = List.filled(replica.store.declarations.size, Progress { send_after: replica.log.size })
   final_store = replica.final_store()
@@ -119,6 +123,9 @@ pub fn Leadership.record(
 ) {
   proved require @fits(replica)
   claim @fits(replica) and @accounts_for(old replica, replica)
+  claim replica.log == old replica.log
+    or replica.log
+      == old replica.log + [Entry { term: @term, command: :declare(member, declaration) }]
   claim every other: Int {
     spec before = (old @final_store).declared(other)
     spec is_news = other == member
@@ -134,6 +141,7 @@ fn Leadership.append(edit self, command: Command, edit replica: Replica) {
   proved require @fits(replica)
   proved require replica.release.support.covers(command.levels_after(@final_store.levels))
   claim @fits(replica) and @accounts_for(old replica, replica)
+  claim replica.log == old replica.log + [Entry { term: @term, command }]
 
   @final_store.apply(command)  // allow(slow-guard): it only loops for a change of level
   replica.append(Entry { term: @term, command })
@@ -203,6 +211,10 @@ pub fn Leadership.hear(edit self, member: Member, receipt: Receipt, edit replica
   proved require @fits(replica) and @has_declared(replica)
   claim @has_declared(replica)
   claim @fits(replica) and @accounts_for(old replica, replica)
+  claim every index in old replica.log.size..replica.log.size {
+    replica.log[index].command == :declare(member, receipt.declaration)
+  }
+
   claim @acknowledged(member) == max((old self).acknowledged(member), receipt.matched else 0)
   claim every other: Int {
     other == member or other == @leader or @acknowledged(other) == (old self).acknowledged(other)

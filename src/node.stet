@@ -47,6 +47,11 @@ pub type Node {
   claim every method except [receive, follow] { changes_log_only_by_leading(old self, self) }
   claim every method except [receive, hear] { tallies(old self, self, @id, 0) }
 
+  // Unasked, a leader appends only the start of its term, and what members declare for themselves.
+  claim every method except [propose, receive, follow, hear] {
+    appends_only(old self, self, @id, @declaration())
+  }
+
   // No two of its declarations share a serial, and a later one has a higher one.
   claim every method {
     @declaration() == (old self).declaration() or @serial > old @serial
@@ -213,6 +218,14 @@ spec fn tallies(before: Node, after: Node, sender: Member, matched: Position) ->
   }
 }
 
+spec fn appends_only(before: Node, after: Node, sender: Member, declaration: Declaration) -> Bool {
+  every index in before.replica.log.size..after.replica.log.size {
+    after.replica.log[index].command is :open_term
+      or after.replica.log[index].command == :declare(after.id, after.declaration())
+      or after.replica.log[index].command == :declare(sender, declaration)
+  }
+}
+
 spec fn Node.supports_log(self) -> Bool { @replica.supports_through(@replica.log.size) }
 
 // Whether this node may send the message, and all that it says is true of the node.
@@ -333,6 +346,12 @@ pub fn Node.receive(edit self, message: Message) -> Message? {
   }
 
   claim message.body is :batch(_) or changes_log_only_by_leading(old self, self)
+  claim match message.body {
+    :receipt(receipt) => appends_only(old self, self, message.from, receipt.declaration)
+    :ballot(_) | :vote => appends_only(old self, self, @id, @declaration())
+    :batch(_) => true
+  }
+
   claim if message.body is :receipt(receipt) and message.term == old @term {
     tallies(old self, self, message.from, receipt.matched else 0)
   } else {
@@ -426,6 +445,7 @@ fn Node.receipt(self, to: Member, matched: Position?, is_declining: Bool) -> Mes
 
 fn Node.hear(edit self, follower: Member, receipt: Receipt) -> Message? {
   claim tallies(old self, self, follower, receipt.matched else 0)
+  claim appends_only(old self, self, follower, receipt.declaration)
   claim if result is some(reply) { reply.body is :batch(_) and @stands_behind(reply) }
 
   if edit @role is :leader(leadership) and leadership.hear(follower, receipt, edit @replica) {
