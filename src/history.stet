@@ -83,3 +83,17 @@ spec fn is_readable_at(store: Store, log: [Entry], position: Int, format: Level)
     if content_at(store, log, position, key) is some(content) { content.format <= format }
   }
 }
+
+// Whether each entry after the store's position keeps the rules.
+pub spec fn is_lawful(store: Store, log: [Entry]) -> Bool {
+  every index in store.position..log.size { may_follow(store, log, index, log[index].command) }
+}
+
+// Whether the log after the store's position has no declaration of this member beyond `serial`.
+pub spec fn has_none_after(store: Store, log: [Entry], member: Int, serial: Int) -> Bool {
+  every index in store.position..log.size {
+    if log[index].command is :declare(declarer, declaration) and declarer == member {
+      declaration.serial <= serial
+    }
+  }
+}

@@ -2,7 +2,7 @@
 // It's given ticks and messages, and returns the messages to send once its state is on disk.
 import ./command { Command, Declaration, Member }
 import ./features { Levels, Release }
-import ./history { levels_at, may_follow }
+import ./history { a_plan_bounds_the_levels, has_none_after, is_lawful, levels_at, may_follow }
 import ./leadership { Leadership }
 import ./message { Ballot, Body, Message, Receipt, Standing }
 import ./replica { Batch, Entry, Replica, Term }
@@ -115,6 +115,15 @@ pub fn Node.settle_plan(edit self) -> Verdict? {
   claim @replica.release == if result is some(:installed(new)) { new } else { old @replica.release }
   claim result == (old self).verdict_due()
 
+  // No plan stops a running node, if the leaders who wrote the rest of its log kept the rules.
+  spec store = old @replica.store
+  spec log = old @replica.log
+  claim if (old self).supports_log()
+      and is_lawful(store, log)
+      and has_none_after(store, log, @id, old @serial) {
+    @supports_log()
+  }
+
   release = try @plan
 
   // A node that gives up no level, or has stopped already, has nothing to lose. It mustn't wait for
@@ -128,6 +137,8 @@ pub fn Node.settle_plan(edit self) -> Verdict? {
       @declare(none)
       return :refused(release, in_force)
     }
+
+    proof a_plan_bounds_the_levels(store, log, @id, log.size)
   }
 
   @force(release)

@@ -2,7 +2,7 @@
 // disk, so it survives a crash and a change of release.
 import ./command { Command }
 import ./features { Levels, Release }
-import ./history { adds_up_to, levels_at }
+import ./history { adds_up_to, applying_keeps_the_future, levels_at }
 import ./store { Position, Store }
 
 pub type Term = Size
@@ -134,9 +134,15 @@ pub fn Replica.commit(edit self, position: Position) {
 pub fn Replica.change_release(edit self, release: Release) {
   claim @release == release
   claim @log == old @log and @committed == old @committed
+  claim if every position in old @store.position..=@log.size {
+    release.support.covers(levels_at(old @store, @log, position))
+  } {
+    @supports_through(@log.size)
+  }
 
   @release = release
   @commit(@committed)
+  proof applying_keeps_the_future(old @store, @log, @store, @log.size)
 }
 
 // A stretch of a leader's log, for a follower.

@@ -1,4 +1,4 @@
-// Why a leader's store at the end of the log stays right while the log grows and commits.
+// Facts about a log that take an induction over its positions.
 part of history
 
 // Whether two stores, each with its own log, come to the same thing at this position.
@@ -26,10 +26,26 @@ pub proof fn appending_keeps_the_past(store: Store, log: [Entry], entry: Entry, 
   if position > store.position { appending_keeps_the_past(store, log, entry, position - 1) }
 }
 
-pub proof fn applying_keeps_the_future(store: Store, log: [Entry], later: Store, position: Int) {
-  require adds_up_to(store, log, later), later.position <= position <= log.size
-  decreases position
-  claim agree_at(store, log, later, log, position)
+pub proof fn applying_keeps_the_future(store: Store, log: [Entry], later: Store, end: Int) {
+  require adds_up_to(store, log, later), later.position <= end <= log.size
+  decreases end
+  claim every position in later.position..=end { agree_at(store, log, later, log, position) }
 
-  if position > later.position { applying_keeps_the_future(store, log, later, position - 1) }
+  if end > later.position { applying_keeps_the_future(store, log, later, end - 1) }
+}
+
+// Once a member's plan is recorded, the levels stay within it until that member declares again.
+pub proof fn a_plan_bounds_the_levels(store: Store, log: [Entry], member: Int, end: Int) {
+  require store.position <= end <= log.size
+  decreases end
+  claim if store.declared(member) is some(declaration)
+      and declaration.planned is some(planned)
+      and planned.covers(store.levels)
+      and is_lawful(store, log)
+      and has_none_after(store, log, member, declaration.serial) {
+    declared_at(store, log, end, member) == declaration
+      and every position in store.position..=end { planned.covers(levels_at(store, log, position)) }
+  }
+
+  if end > store.position { a_plan_bounds_the_levels(store, log, member, end - 1) }
 }
