@@ -145,12 +145,7 @@ fn Leadership.append(edit self, command: Command, edit replica: Replica) {
 
   @final_store.apply(command)  // allow(slow-guard): it only loops for a change of level
   replica.append(Entry { term: @term, command })
-  proof appending_keeps_the_past(
-    replica.store,
-    old replica.log,
-    Entry { term: @term, command },
-    old replica.log.size,
-  )
+  proof appending_keeps_the_past(replica.store, old replica.log, replica.log, old replica.log.size)
   @members[@leader].matched = replica.log.size
   @ticks_to_heartbeat = 0
   @advance_commit(edit replica)

@@ -2,7 +2,7 @@
 // disk, so it survives a crash and a change of release.
 import ./command { Command }
 import ./features { Levels, Release }
-import ./history { adds_up_to, applying_keeps_the_future, levels_at }
+import ./history { adds_up_to, appending_keeps_the_past, applying_keeps_the_future, levels_at }
 import ./store { Position, Store }
 
 pub type Term = Size
@@ -17,6 +17,7 @@ pub type Replica {
 }
   claim @store.position <= @committed <= @log.size
   claim every method { @store.declarations.size == old @store.declarations.size }
+  claim every method except [accept, skip_to] { @has_applied_from(old @store) }
 
 pub fn Replica.new(release: Release, take store: Store) -> Replica {
   require store.position == 0
@@ -29,6 +30,16 @@ pub fn Replica.term_at(self, position: Position) -> Term {
 }
 
 pub fn Replica.last_term(self) -> Term { @term_at(@log.size) }
+
+// Whether its store is what its log makes of `start`, under levels that its release supports.
+pub spec fn Replica.has_applied_from(self, start: Store) -> Bool {
+  adds_up_to(start, @log, @store)
+    and if @store.position > start.position {
+      every position in start.position..=@store.position {
+        @release.support.covers(levels_at(start, @log, position))
+      }
+    }
+}
 
 // Whether this is what the store will be if the whole log commits.
 pub spec fn Replica.ends_in(self, store: Store) -> Bool {
@@ -215,6 +226,10 @@ pub fn Replica.accept(edit self, batch: Batch) -> Position? {
   claim is_merge_of(old @log, batch.after, batch.entries, @log)
 
   claim if result is some(end) { @holds(batch, end) }
+  claim @has_applied_from(old @store)
+    or (batch.store is some(store)
+      and @release.support.covers(store.levels)
+      and @has_applied_from(store))
 
   // It commits nothing beyond the batch, since its own entries there may not be the leader's.
   claim @committed <= max(old @committed, min(batch.committed, batch.after + batch.entries.size))
@@ -228,7 +243,10 @@ pub fn Replica.accept(edit self, batch: Batch) -> Position? {
 
   // What it held before has to stay, since an earlier release may have acknowledged it.
   vouched = @vouched()
+  spec longer = @log
   @forget_after(max(vouched, already_held))
+  proof appending_keeps_the_past(old @store, @log, longer, @log.size)
+  proof appending_keeps_the_past(batch.store else @store, @log, longer, @log.size)
   min(vouched, end)
 }
 
@@ -274,7 +292,8 @@ fn Replica.vouched(self) -> Position {
 // them by taking the leader's store, which it can read.
 fn Replica.skip_to(edit self, store: Store) {
   require store.declarations.size == @store.declarations.size  // Members never join or leave.
-  claim identical(self, old self) or @release.support.covers(store.levels)
+  claim identical(self, old self)
+    or (@release.support.covers(store.levels) and @has_applied_from(store))
   claim @log == old @log and @committed == old @committed and @release == old @release
 
   if not @is_stopped() or not @release.support.covers(store.levels) { return }

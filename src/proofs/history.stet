@@ -18,12 +18,12 @@ spec fn agree_at(
     }
 }
 
-pub proof fn appending_keeps_the_past(store: Store, log: [Entry], entry: Entry, position: Int) {
-  require position <= log.size
-  decreases position
-  claim agree_at(store, log, store, log + [entry], position)
+pub proof fn appending_keeps_the_past(store: Store, log: [Entry], longer: [Entry], end: Int) {
+  require log.is_prefix_of(longer), end <= log.size
+  decreases end
+  claim every position in store.position..=end { agree_at(store, log, store, longer, position) }
 
-  if position > store.position { appending_keeps_the_past(store, log, entry, position - 1) }
+  if end > store.position { appending_keeps_the_past(store, log, longer, end - 1) }
 }
 
 pub proof fn applying_keeps_the_future(store: Store, log: [Entry], later: Store, end: Int) {
