@@ -54,6 +54,10 @@ pub spec fn Leadership.acknowledged(self, member: Int) -> Int {
   @members.get(member)?.matched else 0
 }
 
+spec fn Leadership.backers(self, position: Int) -> Int {
+  @members.count(member => member.matched >= position)
+}
+
 // A leader only adds to its log. It commits up to an entry of its own term that a majority has
 // acknowledged, since one of an earlier term may still be replaced even if a majority has it.
 pub spec fn Leadership.accounts_for(self, before: Replica, after: Replica) -> Bool {
@@ -62,8 +66,7 @@ pub spec fn Leadership.accounts_for(self, before: Replica, after: Replica) -> Bo
     and (every index in before.log.size..after.log.size { after.log[index].term == @term })
     and after.committed >= before.committed
     and if after.committed > before.committed {
-      after.term_at(after.committed) == @term
-        and @members.count(member => member.matched >= after.committed) * 2 > @members.size
+      after.term_at(after.committed) == @term and @backers(after.committed) * 2 > @members.size
     }
 }
 
@@ -126,6 +129,7 @@ pub fn Leadership.record(
   claim replica.log == old replica.log
     or replica.log
       == old replica.log + [Entry { term: @term, command: :declare(member, declaration) }]
+  claim @backers(old replica.committed) >= (old self).backers(old replica.committed)
   claim every other: Int {
     spec before = (old @final_store).declared(other)
     spec is_news = other == member
@@ -142,6 +146,7 @@ fn Leadership.append(edit self, command: Command, edit replica: Replica) {
   proved require replica.release.support.covers(command.levels_after(@final_store.levels))
   claim @fits(replica) and @accounts_for(old replica, replica)
   claim replica.log == old replica.log + [Entry { term: @term, command }]
+  claim @backers(old replica.committed) >= (old self).backers(old replica.committed)
 
   @final_store.apply(command)  // allow(slow-guard): it only loops for a change of level
   replica.append(Entry { term: @term, command })
