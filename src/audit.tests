@@ -1,6 +1,6 @@
 // Real nodes keep the rules, so these tests show the audit nodes that don't belong together.
 import ./command { Declaration }
-import ./features { Release }
+import ./features { Feature, Release }
 
 // A node that has led a cluster of one, and committed these commands.
 fn lone_node(release: Release, commands: [Command]) -> Node {
@@ -58,4 +58,127 @@ test "a stopped node is caught if it wasn't forced, or if it votes" {
   audit.check([node], 0, [])
   vote = Message { from: 0, to: 0, term: 1, body: :vote }
   expect audit.check([node], 0, [vote]) fails Violation { rule: :stops, .. }
+}
+
+// This member of three has won the first term, by the vote of `voter`.
+fn elected(member: Member, voter: Member) -> Node {
+  var node = Node(member, :v1, Store(3, Levels {}))
+  _ = node.stand()
+  _ = node.receive(Message { from: voter, to: member, term: 1, body: :vote })
+  node
+}
+
+test "a second leader in one term is caught, even after the first has gone" {
+  var nodes = [elected(0, voter: 2), elected(1, voter: 2), Node(2, :v1, Store(3, Levels {}))]
+  var audit = Audit(3, Levels {})
+  audit.check(nodes, 0, [])
+  audit.check(nodes, 0, [])
+  nodes[0].restart()
+  expect audit.check(nodes, 1, []) fails Violation { member: 1, rule: :one_leader }
+}
+
+// The node is on v1 by the time that the audit sees it apply the activation, or the downgrade.
+test "a node that applies an entry beyond its levels is caught" {
+  var node = lone_node(:v2, [:activate(:overflow, 2)]), audit = Audit(1, Levels {})
+  audit.note_forced(0)
+  if each(false, true) {
+    audit.check([node], 0, [])
+    _ = node.propose(:downgrade(:overflow, 1))
+  }
+
+  node.force(:v1)
+  expect audit.check([node], 0, []) fails Violation { rule: :stops, .. }
+}
+
+// The audit is told that the cluster began at a format that v1 lacks.
+test "a stopped node is caught if it leads, or sends anything but a receipt" {
+  var audit = Audit(3, Levels { format: 2 })
+  audit.note_forced(0)
+  var node = elected(0, voter: 1)
+  expect audit.check_role(node, []) fails :stops
+
+  batch = node.tick(false)[0]
+  ballot = node.stand()[0]
+  receipt = node.receive(Message { ..batch, from: 1, to: 0 }) else panic("a batch has a reply")
+  audit.check_role(node, [receipt])
+  expect audit.check_role(node, [receipt, each(batch, ballot)]) fails :stops
+}
+
+test "forcing one node doesn't excuse another" {
+  var audit = Audit(3, Levels { format: 2 })
+  audit.note_forced(1)
+  expect audit.check_role(elected(0, voter: 1), []) fails :keeps_going
+}
+
+test "a node that doesn't apply what it has committed is caught" {
+  node = lone_node(:v1, [])
+  var audit = Audit(1, Levels {})
+  audit.check_commits([node], 0)
+  expect audit.check_role(node, []) fails :keeps_going
+}
+
+test "two nodes that commit different entries at one position are caught at once" {
+  nodes = [lone_node(:v1, [:put("a", 1)]), lone_node(:v1, [:put("a", 2)])]
+  var audit = Audit(2, Levels {})
+  audit.check([nodes[0], nodes[0]], 0, [])
+  expect audit.check_commits(nodes, 1) fails :one_log
+}
+
+test "a commit or a store that goes backward is caught" {
+  var audit = Audit(1, Levels {})
+  audit.check([lone_node(:v1, [:put("a", 1)])], 0, [])
+  expect audit.check_commits([lone_node(:v1, [])], 0) fails :one_log
+  expect audit.check_applied(lone_node(:v1, [])) fails :one_log
+}
+
+test "a change of level needs both the running release and the planned one, of every member" {
+  (old_release, new_release) = (Release.v1.support, Release.v2.support)
+  willing = Declaration { serial: 1, running: new_release }
+  unwilling = each(
+    Declaration { serial: 1, running: old_release },
+    Declaration { serial: 1, running: old_release, planned: new_release },
+    Declaration { serial: 1, running: new_release, planned: old_release },
+    Declaration { serial: 1, running: Release.v4.support },
+  )
+
+  (objector, feature) = (each(0, 1), each(Feature.all))
+  var audit = Audit(2, Levels {})
+  for member in 0..2 {
+    declaration = if member == objector { unwilling } else { willing }
+    audit.commit(Entry { term: 1, command: :declare(member, declaration) })
+  }
+
+  command: Command = if unwilling.running == Release.v4.support {
+    :downgrade(feature, 1)
+  } else {
+    :activate(feature, 2)
+  }
+
+  expect audit.commit(Entry { term: 1, command }) fails :consent
+}
+
+test "a store that differs from the log's in one level, value, format or key is caught" {
+  start: List<Command> = [:activate(:format, 2), :put("a", 1)]
+  logged: Command = each(
+    :put("a", 2),
+    :add("a", 1),
+    :delete("a"),
+    :convert(1, "a"),
+    :convert(1, none),
+    :put("b", 1),
+    :activate(:format, 3),
+    :activate(:overflow, 2),
+  )
+
+  var audit = Audit(1, Levels {})
+  audit.check_commits([lone_node(:v3, start + [logged])], 0)
+  expect audit.check_applied(lone_node(:v3, start + [:open_term])) fails :same_meaning
+}
+
+test "a record that no entry wrote is caught at the end of the run" {
+  var audit = Audit(1, Levels {})
+  node = lone_node(:v1, [:put("a", 1)])
+  audit.check([node], 0, [])
+  audit.checked[0].model.cells.clear()
+  expect audit.finish([node]) fails Violation { rule: :same_meaning, .. }
 }
