@@ -59,7 +59,7 @@ pub fn Audit.finish(self, nodes: [Node]) {
       fail Violation { member, rule: :one_log }
     }
 
-    if not has_same_records(replica.store, @checked[member].model) {
+    if not is_same_store(replica.store, @checked[member].model) {
       fail Violation { member, rule: :same_meaning }
     }
   }
@@ -115,7 +115,7 @@ fn Audit.check_applied(edit self, node: Node) {
 
   is_same = (store.levels.format, store.levels.overflow) == (model.format, model.overflow)
     and if has_skipped {
-      has_same_records(store, model)
+      is_same_store(store, model)
     } else {
       entries.all(entry => has_same_effect(store, model, entry.command))
     }
@@ -144,6 +144,14 @@ fn has_same_effect(store: Store, model: Model, command: Command) -> Bool {
     :convert(_, none) => has_same_records(store, model)
     :open_term | :declare(_, _) | :activate(_, _) | :downgrade(_, _) => true
   }
+}
+
+fn is_same_store(store: Store, model: Model) -> Bool {
+  for member, recorded in store.declarations {
+    if recorded?.declaration != model.declarations.get(member) { return false }
+  }
+
+  has_same_records(store, model)
 }
 
 fn has_same_records(store: Store, model: Model) -> Bool {

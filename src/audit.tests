@@ -1,6 +1,7 @@
 // Real nodes keep the rules, so these tests show the audit nodes that don't belong together.
 import ./command { Declaration }
 import ./features { Feature, Release }
+import ./replica { Batch }
 
 // A node that has led a cluster of one, and committed these commands.
 fn lone_node(release: Release, commands: [Command]) -> Node {
@@ -181,4 +182,42 @@ test "a record that no entry wrote is caught at the end of the run" {
   audit.check([node], 0, [])
   audit.checked[0].model.cells.clear()
   expect audit.finish([node]) fails Violation { rule: :same_meaning, .. }
+}
+
+// A node on v1 that has been sent the whole log of `leader`, with a copy of this store.
+fn resumed(leader: Node, store: Store) -> Node {
+  var node = Node(0, :v1, Store(1, Levels {}))
+  batch = Batch { ..leader.replica.batch(0, 99), store }
+  _ = node.receive(Message { from: 1, to: 0, term: 1, body: :batch(batch) })
+  node
+}
+
+const there_and_back: List<Command> = [:activate(:format, 2), :downgrade(:format, 1)]
+
+test "a copied store is caught if it has another value, record or declaration" {
+  leader = lone_node(:v2, there_and_back + [:put("a", 1), :open_term])
+  other = each(
+    lone_node(:v2, there_and_back + [:put("a", 2), :open_term]),
+    lone_node(:v2, there_and_back + [:put("a", 1), :put("b", 1)]),
+    lone_node(:v3, there_and_back + [:put("a", 1), :open_term]),
+  )
+
+  var audit = Audit(1, Levels {})
+  audit.check_commits([leader], 0)
+  var fresh = copy audit
+  fresh.check_applied(resumed(leader, leader.replica.store))
+  expect audit.check_applied(resumed(leader, other.replica.store)) fails :same_meaning
+}
+
+test "a copied store doesn't excuse what's applied after it" {
+  leader = lone_node(:v2, there_and_back)
+  var node = resumed(leader, leader.replica.store)
+  node.force(:v2)
+  _ = node.stand()
+  _ = node.propose(:activate(:format, 2))
+  node.force(:v1)
+
+  var audit = Audit(1, Levels {})
+  audit.check_commits([node], 0)
+  expect audit.check_applied(node) fails :stops
 }
