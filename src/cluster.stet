@@ -77,6 +77,8 @@ pub fn Cluster.perform(edit self, step: Step) {
 
 // Ends the run, and notes what's left open.
 pub fn Cluster.finish(edit self) {
+  claim if succeeds { Audit.finish returned _ }
+
   @audit.finish(@nodes)
   @observer.finish(@now)
   for node in @nodes {
@@ -130,22 +132,38 @@ fn Cluster.standstill(self) -> Standstill {
 fn Cluster.tick(edit self) {
   @now += 1
   for message in @network.arrivals(@now) {
-    if @down.has(message.to) { continue }
-    reply = @nodes[message.to].receive(message)
-    @finish_turn(message.to, if reply is some(sent) { [sent] } else { [] })
+    if not @down.has(message.to) { @deliver(message) }
   }
 
   for member in 0..@nodes.size {
-    if @down.has(member) { continue }
-    was_leader = @nodes[member].is_leader()
-    sent = @nodes[member].tick(@rng.below(ticks_per_turn) == 0)
-    if was_leader and not @nodes[member].is_leader() { @observer.note(@now, :resigned(member)) }
-    @finish_turn(member, sent)
+    if not @down.has(member) { @tick_node(member) }
   }
+}
+
+fn Cluster.deliver(edit self, message: Message) {
+  claim after Node.receive returned _ { Cluster.finish_turn(member: message.to) called }
+
+  reply = @nodes[message.to].receive(message)
+  @finish_turn(message.to, if reply is some(sent) { [sent] } else { [] })
+}
+
+fn Cluster.tick_node(edit self, member: Member) {
+  claim after Node.tick returned _ { Cluster.finish_turn(member: member) called }
+
+  was_leader = @nodes[member].is_leader()
+  sent = @nodes[member].tick(@rng.below(ticks_per_turn) == 0)
+  if was_leader and not @nodes[member].is_leader() { @observer.note(@now, :resigned(member)) }
+  @finish_turn(member, sent)
 }
 
 // This follows each thing that a running node does.
 fn Cluster.finish_turn(edit self, member: Member, take sent: List<Message>) {
+  claim if succeeds {
+    Cluster.inspect(member: member, sent: old sent) returned _ and Cluster.inspect never failed
+  }
+
+  claim after Node.settle_plan returned some(_) { Cluster.inspect(member: member) called }
+
   @inspect(member, sent)
   for message in take sent { @network.send(message, @now) }
   if @nodes[member].settle_plan() is some(verdict) {
@@ -155,6 +173,8 @@ fn Cluster.finish_turn(edit self, member: Member, take sent: List<Message>) {
 }
 
 fn Cluster.inspect(edit self, member: Member, sent: [Message]) {
+  claim if succeeds { Audit.check(member: member, sent: sent) returned _ }
+
   @audit.check(@nodes, member, sent)
   @observer.look(@now, @nodes[member])
 }

@@ -1,3 +1,5 @@
+import ./audit { Violation }
+
 // Gives the cluster two seconds before the steps, and after each of them.
 fn after(releases: [Release], steps: [Step], seed: Int) -> Cluster {
   var cluster = Cluster(releases, Levels {}, seed)
@@ -127,4 +129,59 @@ test "however its plans race with changes of level, a node never stops" {
     events = events_of(steps + [:heal, :wait(50)], seed)
     expect not events.any(event => event is :stopped(_, _, _))
   }
+}
+
+// Three nodes that n1 leads, under an audit that finds fault with whichever it's shown, because it
+// thinks that they began at another level.
+fn under_suspicion() -> Cluster {
+  var cluster = after([:v2, :v2, :v2], [:elect(0)], 1)
+  cluster.audit = Audit(3, Levels { overflow: 2 })
+  cluster
+}
+
+test "each step that has a node act shows that node to the audit, and fails if it objects" {
+  (step, member): (Step, Member) =
+    each((:request(:put("a", 1)), 0), (:install(1, :v3), 1), (:force(1, :v3), 1), (:elect(2), 2))
+
+  var cluster = under_suspicion()
+  expect cluster.perform(step) fails violation and violation.member == member
+}
+
+// Messages arrive before any node ticks, so n3 comes before n2 only if it gets one.
+test "so does time, whether the node gets a message or only ticks" {
+  var cluster = under_suspicion()
+  cluster.perform(:crash(0))
+  cluster.network = Network(random.new(1))
+  has_message = each(false, true)
+  if has_message {
+    cluster.network.send(Message { from: 0, to: 2, term: 0, body: :vote }, cluster.now)
+  }
+
+  expect cluster.perform(:wait(1)) fails violation
+    and violation.member == if has_message { 2 } else { 1 }
+}
+
+test "a request that waits for a leader is audited meanwhile" {
+  var cluster = under_suspicion()
+  cluster.perform(:crash(0))
+  expect cluster.perform(:request(:put("a", 1))) fails Violation { .. }
+}
+
+test "the audit sees what a node sends" {
+  var cluster = after([:v2, :v2, :v2], [:request(:activate(:format, 2)), :force(2, :v1)], 1)
+  vote = Message { from: 2, to: 0, term: cluster.nodes[2].term, body: :vote }
+  expect cluster.finish_turn(2, [vote]) fails Violation { member: 2, rule: :stops }
+}
+
+test "only a force excuses a node for stopping, and only that node" {
+  steps: List<Step> = [:request(:activate(:format, 2)), :force(1, :v3), :install(2, :v3)]
+  var cluster = after([:v2, :v2, :v2], steps + [:crash(2), :start(2), :elect(2)], 1)
+  cluster.nodes[2].force(:v1)
+  expect cluster.perform(:wait(1)) fails Violation { member: 2, rule: :keeps_going }
+}
+
+test "the end of a run is audited" {
+  var cluster = after([:v1], [:request(:put("a", 1))], 1)
+  cluster.nodes = after([:v1], [:request(:put("a", 2))], 1).nodes
+  expect cluster.finish() fails Violation { member: 0, rule: :one_log }
 }
