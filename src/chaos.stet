@@ -114,7 +114,11 @@ pub NoRecovery is Shown {
 
 // Plays the scenario of this seed, and adds what happened to the counts.
 pub fn try_seed(shape: Shape, seed: Int, edit counts: Map<Outcome, Int>) {
-  cluster = play(generate(shape, seed), seed, (news, _) => {
+  try_scenario(generate(shape, seed), seed, edit counts)
+}
+
+fn try_scenario(scenario: Scenario, seed: Int, edit counts: Map<Outcome, Int>) {
+  cluster = play(scenario, seed, (news, _) => {
     if news is :happened(_, event) and outcome_of(event) is some(outcome) {
       counts.increment(outcome)
     }

@@ -1,3 +1,4 @@
+import ./audit { Violation }
 import ./scenario { parse }
 
 fn counts_of(shape: Shape, seeds: Size) -> Map<Outcome, Int> {
@@ -25,4 +26,13 @@ test "a cluster of any size keeps the rules, and recovers" (seed: u32, may_force
 test "a generated scenario reads back the same, so that it can be replayed" (seed: u32) {
   scenario = generate(Shape { member_count: 3, step_count: 50, may_force: true }, seed)
   expect parse("{scenario}") == scenario
+}
+
+test "a run fails if a rule is broken, or if any one node misses the last write" {
+  var counts = Map<Outcome, Int>()
+  unrunnable = Scenario { releases: [:v1], levels: Levels { format: 2 }, lines: [] }
+  expect try_scenario(unrunnable, 1, edit counts) fails Violation { .. }
+
+  left_behind = parse("cluster v1 v1 v1\ncrash n{each(1..=3)}\nput {last_key} 1")
+  expect try_scenario(left_behind, 1, edit counts) fails NoRecovery {}
 }

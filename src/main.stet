@@ -38,6 +38,9 @@ const bad_input: u8 = 2
 fn print(line: Str) { Console.print(printf.replace_control_chars(line)) }
 
 fn run(file: cli.FileOrDash, options: Run) -> u8 {
+  claim (result == 0) == (narrate returned _)
+  claim (result == 1) == (narrate failed _)
+
   bytes = io.reader_or_stdin(file.path()).read_all() catch e {
     return io.report(bad_input, "rollout: {e}")
   }
@@ -56,6 +59,9 @@ fn run(file: cli.FileOrDash, options: Run) -> u8 {
 }
 
 fn run_chaos(options: Chaos) -> u8 {
+  claim result == if chaos.try_seed failed _ { 1 } else { 0 }
+  claim if result == 0 and not options.print { chaos.try_seed.calls.size == options.runs }
+
   shape = Shape {
     member_count: options.nodes,
     step_count: options.steps,

@@ -23,6 +23,9 @@ pub fn play(scenario: Scenario, seed: Int, tell: fn(News, Cluster)) -> Cluster {
 }
 
 fn play_lines(edit cluster: Cluster, lines: [Line], tell: fn(News, Cluster)) {
+  // A run passes only if the audit found nothing wrong, in any step or at the end.
+  claim if succeeds { Cluster.perform never failed and Cluster.finish returned _ }
+
   cluster.perform(:wait(pause_ticks))
   tell_events(edit cluster, tell)
   for line in lines {

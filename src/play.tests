@@ -1,3 +1,5 @@
+import ./audit { Violation }
+import ./features { Levels }
 import ./scenario { parse }
 
 const upgrade: [u8] = embed "../scenarios/upgrade.txt"
@@ -102,4 +104,10 @@ test "a plan that was withdrawn doesn't count for a later one, though the releas
     """
 
   expect_told(scenario, 1, ["ACTIVATED format 1 -> 2\n", "> heal\n", "n3 REFUSES to install v1\n"])
+}
+
+// The reader would refuse this cluster, since n2 can't run from the start.
+test "a broken rule ends the run, and is passed on" {
+  scenario = Scenario { releases: [:v2, :v1], levels: Levels { format: 2 }, lines: [] }
+  expect narrate(scenario, 1, _ => {}) fails Violation { member: 1, rule: :keeps_going }
 }
