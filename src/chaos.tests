@@ -36,3 +36,39 @@ test "a run fails if a rule is broken, or if any one node misses the last write"
   left_behind = parse("cluster v1 v1 v1\ncrash n{each(1..=3)}\nput {last_key} 1")
   expect try_scenario(left_behind, 1, edit counts) fails NoRecovery {}
 }
+
+// The runs above would go on passing if a kind of fault were left out.
+test "random scenarios have every kind of request, fault and change of release" {
+  // The steps that mend the cluster come after these.
+  lines = generate(Shape { member_count: 3, step_count: 3000, may_force: true }, 1).lines[..3000]
+  texts = lines.map(line => "{line}")
+  kinds = [
+    "activate format 2",
+    "activate format 3",
+    "activate overflow 2",
+    "downgrade format 1",
+    "downgrade format 2",
+    "downgrade overflow 1",
+    "put ",
+    "add ",
+    "delete ",
+    "convert 1 a",
+    "convert 2 &",
+    "crash ",
+    "start ",
+    "elect ",
+    "partition n1 &",
+    "partition n1 n",
+    "heal",
+    "network calm",
+    "network lossy",
+    "network stormy",
+    "wait ",
+  ]
+
+  expect kinds.filter(kind => not texts.any(text => text.starts_with(kind))) == []
+  for release in Release.all {
+    expect lines.any(line => line.step == :install(2, release))
+    expect lines.any(line => line.step == :force(2, release))
+  }
+}

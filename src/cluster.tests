@@ -1,4 +1,5 @@
 import ./audit { Violation }
+import ./network { Weather }
 
 // Gives the cluster two seconds before the steps, and after each of them.
 fn after(releases: [Release], steps: [Step], seed: Int) -> Cluster {
@@ -184,4 +185,44 @@ test "the end of a run is audited" {
   var cluster = after([:v1], [:request(:put("a", 1))], 1)
   cluster.nodes = after([:v1], [:request(:put("a", 2))], 1).nodes
   expect cluster.finish() fails Violation { member: 0, rule: :one_log }
+}
+
+// In how many of 20 runs a write commits within three ticks.
+fn quick_commits(weather: Weather) -> Int {
+  steps: List<Step> = [:network(weather), :request(:put("a", 1)), :wait(3)]
+  List
+    .filled_by(20, seed => events_of(steps, seed))
+    .count(events => events is [:committed(_, _, _)])
+}
+
+test "the weather reaches the network" {
+  expect quick_commits(:calm) == 20
+  expect quick_commits(:stormy) < 10
+}
+
+test "a node that's down does nothing, and installs a release only once it's started" {
+  var cluster = after([:v2, :v2, :v2], [:elect(0), :crash(2)], 1)
+  before = copy cluster.nodes[2]
+  steps: List<Step> = [:install(2, :v3), :elect(2), :request(:put("a", 1)), :wait(200)]
+  for step in steps { cluster.perform(step) }
+  expect (cluster.nodes[2].term, cluster.nodes[2].replica) == (before.term, before.replica)
+
+  cluster.perform(:start(2))
+  cluster.perform(:wait(1))
+  expect cluster.nodes[2].replica.release == :v3
+}
+
+test "a request goes to the leader of the latest term" {
+  (deposed, latest): (Member, Member) = each((0, 2), (2, 0))
+  var cluster = after([:v2, :v2, :v2], [:elect(deposed)], 1)
+  steps: List<Step> = [:partition([deposed]), :elect(latest), :wait(5)]
+  for step in steps { cluster.perform(step) }
+  expect cluster.nodes[deposed].is_leader() and cluster.leader() == latest
+}
+
+test "a request waits two seconds for a leader" {
+  var cluster = after([:v2], [:crash(0)], 1)
+  asked = cluster.now
+  cluster.perform(:request(:put("a", 1)))
+  expect cluster.now - asked == 200
 }

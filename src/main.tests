@@ -58,3 +58,17 @@ test "chaos refuses options that it can't use" with scenarios {
   options = each("--nodes 0", "--runs 0", "--seed 4294967295 --runs 2")
   with_tool(() => { expect run_command("chaos {options}").exit_code == 2 })
 }
+
+test "chaos plays another scenario in each run, and --no-force forces nothing" with scenarios {
+  with_tool(() => {
+    installed = ["--seed 1 --runs 1", "--seed 2 --runs 1", "--seed 1 --runs 2"].map(options => {
+      summary = run_command("chaos --steps 20 {options}").stdout
+      summary.cut_text("  releases installed").0.cut_last(' ').1?.to_int()
+        else panic("it's counted")
+    })
+
+    expect installed[0] != installed[1] and installed[2] == installed[0] + installed[1]
+    expect run_command("chaos --print").stdout.contains("force")
+    expect not run_command("chaos --print --no-force").stdout.contains("force")
+  })
+}
