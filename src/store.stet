@@ -35,10 +35,32 @@ pub type Refusal =
 pub data Objection { member: Member, recorded: Recorded? }
 
 spec fn Store.is_agreed(self, feature: Feature, level: Level) -> Bool {
-  every recorded in @declarations {
-    recorded is some(known)
-      and known.declaration.running.allows(feature, level)
-      and if known.declaration.planned is some(planned) { planned.allows(feature, level) }
+  every recorded in @declarations { consents(recorded, feature, level) }
+}
+
+spec fn consents(recorded: Recorded?, feature: Feature, level: Level) -> Bool {
+  recorded is some(known)
+    and known.declaration.running.allows(feature, level)
+    and if known.declaration.planned is some(planned) { planned.allows(feature, level) }
+}
+
+// Whether these are the members who hold the level back, each with what it has declared.
+spec fn Store.are_objectors(self, objections: [Objection], feature: Feature, level: Level) -> Bool {
+  (every objection in objections {
+    objection.member < @declarations.size
+      and objection.recorded == @declarations[objection.member]
+      and not consents(objection.recorded, feature, level)
+  })
+    and every member, recorded in @declarations {
+      consents(recorded, feature, level) or objections.has(Objection { member, recorded })
+    }
+}
+
+// Whether these are the keys of the records that need more than the level.
+spec fn Store.are_in_the_way(self, keys: [Text], feature: Feature, level: Level) -> Bool {
+  every key: Text {
+    keys.has(key)
+      == (feature == :format and @records.get(key) is some(record) and record.format() > level)
   }
 }
 
@@ -48,6 +70,7 @@ spec fn Store.is_needed_above(self, feature: Feature, level: Level) -> Bool {
 
 fn Store.objections(self, feature: Feature, level: Level) -> List<Objection> {
   claim result.is_empty() == @is_agreed(feature, level)
+  claim @are_objectors(result, feature, level)
 
   var objections = List<Objection>()
   for member, recorded in @declarations {
@@ -61,6 +84,7 @@ fn Store.objections(self, feature: Feature, level: Level) -> List<Objection> {
 // The keys of the records that software at this level couldn't read.
 fn Store.keys_above(self, feature: Feature, level: Level) -> List<Text> {
   claim result.is_empty() == not @is_needed_above(feature, level)
+  claim @are_in_the_way(result, feature, level)
 
   match feature {
     :format =>
@@ -91,6 +115,13 @@ pub fn Store.refusal(self, command: Command) -> Refusal? {
   }
 
   claim command is :activate(_, _) | :downgrade(_, _) | :declare(_, _) or result is none
+
+  // It blames all that's in the way, and nothing else.
+  claim if result is some(:blocked(members, keys)) {
+    command is :activate(feature, level) | :downgrade(feature, level)
+      and @are_objectors(members, feature, level)
+      and @are_in_the_way(keys, feature, level)
+  }
 
   match command {
     :activate(feature, level) => {
