@@ -89,6 +89,11 @@ pub table Release | support: Support {
 // The levels that a new cluster starts at: the lowest that all of its members support, if any.
 pub fn lowest_common_levels(releases: [Release]) -> Levels? {
   claim if result is some(levels) { releases.all(release => release.support.covers(levels)) }
+  claim every other: Levels {
+    if not releases.is_empty() and releases.all(release => release.support.covers(other)) {
+      result is some(levels) and levels.format <= other.format and levels.overflow <= other.overflow
+    }
+  }
 
   levels = Levels {
     format: try releases.map(release => release.support.format.low).max(),
