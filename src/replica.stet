@@ -17,6 +17,7 @@ pub type Replica {
 }
   claim @store.position <= @committed <= @log.size
   claim every method { @store.declarations.size == old @store.declarations.size }
+  claim every method { @store.position >= old @store.position }
   claim every method except [accept, skip_to] { @has_applied_from(old @store) }
 
 pub fn Replica.new(release: Release, take store: Store) -> Replica {
@@ -293,7 +294,9 @@ fn Replica.vouched(self) -> Position {
 fn Replica.skip_to(edit self, store: Store) {
   require store.declarations.size == @store.declarations.size  // Members never join or leave.
   claim identical(self, old self)
-    or (@release.support.covers(store.levels) and @has_applied_from(store))
+    or (not (old self).supports_through(@log.size)
+      and @release.support.covers(store.levels)
+      and @has_applied_from(store))
   claim @log == old @log and @committed == old @committed and @release == old @release
 
   if not @is_stopped() or not @release.support.covers(store.levels) { return }

@@ -101,3 +101,11 @@ test "a short batch doesn't commit the stale entries beyond it" {
   expect follower.accept(leader.batch(0, 1)) == 1
   expect follower.committed == 1
 }
+
+test "a delayed copy of the store doesn't take a stopped replica back, or past its commits" {
+  log = entries([:put("a", 1), :put("b", 1), :activate(:format, 2), :downgrade(:format, 1)])
+  var follower = replica_of(:v1, log[..4], committed: 4)
+  store = replica_of(:v2, log, committed: each(2, 5)).store
+  _ = follower.accept(Batch { ..follower.batch(4, 0), store })
+  expect follower.store.position == 3 and follower.is_stopped()
+}
