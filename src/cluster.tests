@@ -226,3 +226,9 @@ test "a request waits two seconds for a leader" {
   cluster.perform(:request(:put("a", 1)))
   expect cluster.now - asked == 200
 }
+
+test "a request is lost once a later term commits, even if the log ends before its position" {
+  puts = List.filled(5, Step.request(:put("a", 1)))
+  events = events_of([:partition([0])] + puts + [:wait(200)], 1)
+  expect events.count(event => event is :lost(_)) == 5
+}

@@ -255,3 +255,12 @@ test "nobody can declare in another member's name" {
     lone.stand()
   }) fails tasks.StopReport { .. }
 }
+
+test "a leader whose own plan is refused withdraws it, and so holds nothing back" {
+  var nodes = led_by_first([:v2, :v2, :v2])
+  _ = nodes[0].propose(:activate(:format, 2))
+  nodes[0].install(:v1)
+  lead(edit nodes, 0)
+  expect nodes[0].settle_plan() is some(:refused(:v1, _))
+  expect nodes[0].propose(:activate(:overflow, 2)) succeeds
+}

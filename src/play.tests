@@ -111,3 +111,20 @@ test "a broken rule ends the run, and is passed on" {
   scenario = Scenario { releases: [:v2, :v1], levels: Levels { format: 2 }, lines: [] }
   expect narrate(scenario, 1, _ => {}) fails Violation { member: 1, rule: :keeps_going }
 }
+
+test "a conversion counts only what it rewrote, and an upgrade resumes a stopped node" {
+  scenario = """
+    cluster v2 v2 v2
+    put a 1
+    activate format 2
+    convert 1 a
+    force n3 v1
+    install n3 v2
+    """
+
+  expect_told(scenario, 1, [
+    "convert 1 a: rewrote 0 records\n",
+    "n3 STOPS",
+    "n3 RESUMES, and has applied #",
+  ])
+}

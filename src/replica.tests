@@ -107,5 +107,5 @@ test "a delayed copy of the store doesn't take a stopped replica back, or past i
   var follower = replica_of(:v1, log[..4], committed: 4)
   store = replica_of(:v2, log, committed: each(2, 5)).store
   _ = follower.accept(Batch { ..follower.batch(4, 0), store })
-  expect follower.store.position == 3 and follower.is_stopped()
+  expect follower.store.position == 3 and follower.skipped_to == 0
 }
