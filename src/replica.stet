@@ -154,7 +154,6 @@ pub fn Replica.change_release(edit self, release: Release) {
 
   @release = release
   @commit(@committed)
-  proof applying_keeps_the_future(old @store, @log, @store, @log.size)
 }
 
 // A stretch of a leader's log, for a follower.
