@@ -5,7 +5,7 @@ import ./features { Levels, Release }
 import ./history { a_plan_bounds_the_levels, has_none_after, is_lawful, levels_at, may_follow }
 import ./leadership { Leadership }
 import ./message { Ballot, Body, Message, Receipt, Standing }
-import ./replica { Batch, Entry, Replica, Term }
+import ./replica { Batch, Entry, Replica, Term, is_merge_of }
 import ./store { Position, Store }
 
 // How long a node waits to hear from a leader before it may stand for election.
@@ -356,7 +356,14 @@ pub fn Node.receive(edit self, message: Message) -> Message? {
     gains_no_ground(old self, self)
   }
 
-  claim message.body is :batch(_) or changes_log_only_by_leading(old self, self)
+  claim if message.body is :batch(batch) {
+    is_merge_of(old @replica.log, batch.after, batch.entries, @replica.log)
+      and @replica.committed
+        <= max(old @replica.committed, min(batch.committed, batch.after + batch.entries.size))
+  } else {
+    changes_log_only_by_leading(old self, self)
+  }
+
   claim match message.body {
     :receipt(receipt) => appends_only(old self, self, message.from, receipt.declaration)
     :ballot(_) | :vote => appends_only(old self, self, @id, @declaration())

@@ -2,7 +2,7 @@
 // disk, so it survives a crash and a change of release.
 import ./command { Command }
 import ./features { Levels, Release }
-import ./history { adds_up_to, appending_keeps_the_past, applying_keeps_the_future, levels_at }
+import ./history { adds_up_to, appending_keeps_the_past, levels_at }
 import ./store { Position, Store }
 
 pub type Term = Size
