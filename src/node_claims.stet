@@ -1,0 +1,111 @@
+// The terms that a node's claims are stated in. None of this runs.
+part of node
+
+// Only the node's latest declaration will do. After an earlier one, even for the same release, it
+// may have declared something else that let an activation through.
+spec fn Node.verdict_due(self) -> Verdict? {
+  release = try @plan
+  running = @replica.release.support
+  if release.support.includes(running) or not @supports_log() { return :installed(release) }
+
+  latest = Declaration { serial: @serial, running, planned: release.support }
+  if @replica.store.declarations[@id]?.declaration != latest { return none }
+
+  levels = @replica.store.levels
+  if release.support.covers(levels) { :installed(release) } else { :refused(release, levels) }
+}
+
+// A node never goes back a term, votes twice in one, or loses an entry that it knows is committed.
+spec fn keeps_promises(before: Node, after: Node) -> Bool {
+  after.term >= before.term
+    and (after.term > before.term
+      or before.voted_for is none
+      or after.voted_for == before.voted_for)
+    and after.replica.committed >= before.replica.committed
+    and before.replica.log[..before.replica.committed].is_prefix_of(after.replica.log)
+}
+
+// It keeps its term and its role, with the votes that it has counted, or else it's a follower.
+spec fn gains_no_ground(before: Node, after: Node) -> Bool {
+  match after.role {
+    :follower => true
+    :candidate(_) => after.term == before.term and identical(after.role, before.role)
+    :leader(_) => after.term == before.term and before.is_leader()
+  }
+}
+
+// It has counted this vote, once, and leads exactly if that makes a majority.
+spec fn counts_vote(before: Node, after: Node, voter: Member) -> Bool {
+  :candidate(earlier) = before.role else return gains_no_ground(before, after)
+  count = earlier.size + if earlier.has(voter) { 0 } else { 1 }
+  after.term == before.term
+    and if count * 2 > before.member_count {
+      after.is_leader()
+    } else {
+      after.role is :candidate(voters) and every member: Member {
+        voters.has(member) == (member == voter or earlier.has(member))
+      }
+    }
+}
+
+// It has begun a new term, in which it has only its own vote.
+spec fn stands_anew(before: Node, after: Node) -> Bool {
+  after.term == before.term + 1
+    and after.voted_for == after.id
+    and if after.member_count <= 1 {
+      after.is_leader()
+    } else {
+      after.role is :candidate(voters)
+        and every member: Member { voters.has(member) == (member == after.id) }
+    }
+}
+
+spec fn changes_log_only_by_leading(before: Node, after: Node) -> Bool {
+  if after.role is :leader(leadership) {
+    leadership.accounts_for(before.replica, after.replica)
+  } else {
+    after.replica.log == before.replica.log and after.replica.committed == before.replica.committed
+  }
+}
+
+// A leader counts each other member as having just what it had acknowledged before in this term,
+// and `sender` as having the log up to `matched` too.
+spec fn tallies(before: Node, after: Node, sender: Member, matched: Position) -> Bool {
+  :leader(leadership) = after.role else return true
+  every member: Member {
+    spec earlier = if before.role is :leader(led) and before.term == after.term {
+      led.acknowledged(member)
+    } else {
+      0
+    }
+
+    member == after.id
+      or leadership.acknowledged(member)
+        == if member == sender { max(earlier, matched) } else { earlier }
+  }
+}
+
+spec fn appends_only(before: Node, after: Node, sender: Member, declaration: Declaration) -> Bool {
+  every index in before.replica.log.size..after.replica.log.size {
+    after.replica.log[index].command is :open_term
+      or after.replica.log[index].command == :declare(after.id, after.declaration())
+      or after.replica.log[index].command == :declare(sender, declaration)
+  }
+}
+
+spec fn Node.supports_log(self) -> Bool { @replica.supports_through(@replica.log.size) }
+
+// Whether this node may send the message, and all that it says is true of the node.
+spec fn Node.stands_behind(self, message: Message) -> Bool {
+  message.from == @id and message.term == @term and match message.body {
+    :ballot(ballot) => @role is :candidate(_)
+      and ballot.last_position == @replica.log.size
+      and ballot.last_term == @replica.last_term()
+      and ballot.levels == levels_at(@replica.store, @replica.log, @replica.log.size)
+    :vote => @supports_log() and @voted_for == message.to
+    :batch(batch) => @is_leader() and @replica.is_source_of(batch)
+    :receipt(receipt) => receipt.committed == @replica.committed
+      and receipt.declaration == @declaration()
+      and (receipt.standing is :stopped) == not @supports_log()
+  }
+}
