@@ -69,35 +69,60 @@ steps race.
 | `status` | Shows the nodes and the records, and which downgrades are safe. |
 
 ## What's proved, and what's tested
-The proofs are about one node at a time, for any state and any message.
+The proofs are about one node at a time, for any state that it can be in and any message. Each
+covers the calls that return, and so stops at the checks that are listed after them. The numbers are
+those of the rules in NOTES.md.
 
 **Proved**
-- A leader appends a requested activation exactly when it raises the level and every declaration
-  allows it. It appends a downgrade exactly when it lowers the level, every declaration allows it,
-  and no record needs more. It judges by its own copy of the store at the end of its log. That this
-  copy is right is only tested.
-- A store never holds a record above the format in force. A member's recorded declaration changes
-  only to a later one of its own.
-- `put` and `add` follow the levels in force in the store that they're applied to. No other key's
-  value changes, and no conversion or change of level alters any value.
-- Committing applies entries only as far as the node's release supports their levels, and no less.
-- A node that doesn't support the levels in its log sends no vote and doesn't stand for election.
-  None acknowledges an uncommitted entry beyond its levels.
-- A node never changes its vote within a term. A leader commits only up to an entry of its own term
-  that, by its tally, a majority has acknowledged.
+- *Changes of level (1, 2).* A leader appends a requested activation exactly when it raises the
+  level and every member's declaration allows it. It appends a downgrade exactly when it lowers the
+  level, every declaration allows it, and no record needs more. It judges by what its store and the
+  rest of its log add up to, and a refused request changes nothing. The store's refusal blames
+  exactly the members and records that are in the way.
+- *Declarations (1).* A leader appends a declaration only as its own, or as one that the member sent
+  it in this term. A recorded one changes only to a later one, and a node gives each new one a
+  higher serial.
+- *Meaning (2, 3).* Each entry leaves every record with the value and the format that the command
+  and the levels at its position give, whatever release applies it. No conversion or change of level
+  alters a value, and a store never holds a record above the format in force. A store moves only
+  forward, by applying its own log or by taking a copy whose levels its release supports.
+- *Stopping (4).* A node that doesn't support the levels in its log neither leads nor stands, and
+  sends nothing but receipts. Committing applies entries only as far as the release supports their
+  levels, and no less. No node acknowledges an uncommitted entry beyond its levels.
+- *Elections (5).* A node never changes its vote within a term, and votes only for a ballot whose
+  log is at least as recent as its own. It leads only once a majority has voted for it in that term.
+  A message from an earlier term changes nothing.
+- *The log (5).* A leader only adds to its log, and commits only up to an entry of its own term that
+  a majority has acknowledged in that term. A follower has an entry of the right term at each
+  position that it acknowledges, and drops entries only from a conflict onward. Ballots and batches
+  tell the truth about the sender's log and store.
+- *Plans (6).* A running node gives up a level by plan only once its latest declaration is committed
+  and the new release supports the levels in force. It can then run its whole log, provided that the
+  leaders who wrote the rest of it kept the rules and forged no declaration.
+- The starting levels that are worked out for some releases are the lowest that they have in common.
 
-**Checked on every call,** with a panic otherwise: a node never applies a change of level that its
-own store would refuse, and never drops an entry that it knows is committed.
+**Checked on every call,** with a panic otherwise. No scenario should be able to reach these.
+- A node never applies a change of level that its own store would refuse, and never drops an entry
+  that it knows is committed.
+- No request is a declaration, and what a new leader's log has in its name is its present
+  declaration or an earlier one. The proof that a stopped node never leads rests on these.
+- A leader gets no receipt from itself, and a copied store has the same number of members.
 
-**Only tested** is all that spans several nodes: that they agree on one log and one store, that a
-copied store is the right one, that a stopped node never leads, that a node which was never forced
-never stops, and that a mended cluster recovers. An audit checks all but the last during every run,
-against a separate model, and `chaos` checks the last too. The scenario reader, the network and the
-explanations are also only tested.
+**Only tested** is all that spans several nodes: that no term has two leaders, that the nodes agree
+on one log and one store, that a node which was never forced never stops, and that a mended cluster
+recovers. So is all progress, such as that a node does vote, acknowledge and commit when it may.
+
+An audit checks the first three during every run, against a separate model, and `chaos` checks
+recovery too. Tests show each of the audit's checks a node that breaks it, and see that `chaos` makes
+every kind of fault. It's proved that the two functions which tick a node and deliver to it go on to
+call the audit, and that `run` and `chaos` give exit code 1 if playing a scenario fails. That every
+step is audited, and that a violation is passed all the way up, is only tested. So are the scenario
+reader, the network, `status` and the wording of the explanations.
 
 A step's writes to disk are taken to be all or nothing, and nodes don't lie.
 
 ## The code
 A node's rules are in src/node.stet, leadership.stet, replica.stet and store.stet, which use no clock
-and no network. cluster.stet and network.stet simulate those, audit.stet and model.stet check the
-result, and observer.stet and explain.stet tell it.
+and no network. Their claims are stated in the terms of node_claims.stet, history.stet and
+meaning.stet. cluster.stet and network.stet simulate the clock and the network, audit.stet and
+model.stet check the result, and observer.stet and explain.stet tell it.
