@@ -128,3 +128,22 @@ test "a conversion counts only what it rewrote, and an upgrade resumes a stopped
     "n3 RESUMES, and has applied #",
   ])
 }
+
+test "a stopped node isn't rolled back onto a release that can't read its records" {
+  scenario = """
+    cluster v3 v3 v3
+    activate format 2
+    put a 1
+    activate format 3
+    force n3 v2
+    install n3 v1
+    downgrade format 2
+    """
+
+  expect_told(scenario, 1, [
+    "n3 REFUSES to install v1\n",
+    "- the log is at format 3, and v1 supports 1\n",
+    "DOWNGRADED format 3 -> 2\n",
+    "n3 RESUMES",
+  ])
+}
