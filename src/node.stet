@@ -126,6 +126,10 @@ pub fn Node.settle_plan(edit self) -> Verdict? {
     @supports_log()
   }
 
+  // Stopped or not, it never gives up a level for a release that can't run what's in force.
+  claim @replica.release.support.includes(old @replica.release.support)
+    or @replica.release.support.covers(levels_at(store, log, old @replica.committed))
+
   release = try @plan
 
   // A node that gives up no level, or has stopped already, has nothing to lose. It mustn't wait for
