@@ -41,5 +41,7 @@ SPEC.md is a brief, so these were decided here. The owner may want them otherwis
   log. It resumes if a leader replaces that entry.
 - A node doesn't vote for a candidate whose log ends in levels that it can't support. So forced
   rollbacks can leave a cluster with no leader until those nodes are upgraded again.
-- `install` takes effect at once if the node has stopped or gives up no level. On a node that's down
-  it waits for `start`. A later `install` or `force` replaces one that's waiting.
+- `install` takes effect at once if the node gives up no level. Otherwise the new release has to
+  support the levels that the node knows to be committed. A stopped node decides that at once.
+- On a node that's down, `install` waits for `start`. A later `install` or `force` replaces one
+  that's waiting.

@@ -114,7 +114,7 @@ fn Cluster.standstill(self) -> Standstill {
     panic("a cluster has a node")
   }
 
-  levels = latest.replica.final_levels()
+  levels = latest.replica.levels_after(latest.replica.log.size)
   var standstill = Standstill { cut_off: @network.cut_off.keys().sorted() }
   for node in @nodes {
     if @down.has(node.id) {

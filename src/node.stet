@@ -132,13 +132,13 @@ pub fn Node.settle_plan(edit self) -> Verdict? {
 
   release = try @plan
 
-  // A node that gives up no level, or has stopped already, has nothing to lose. It mustn't wait for
-  // the log, since the cluster may be unable to commit anything until this node is upgraded.
-  if not release.support.includes(@replica.release.support) and not @replica.is_stopped() {
-    recorded = try @replica.store.declarations[@id]
-    if recorded.declaration != @declaration() { return none }
+  // A node that gives up no level, or has stopped already, mustn't wait for the log, since the
+  // cluster may be unable to commit anything until this node has changed.
+  if not release.support.includes(@replica.release.support) {
+    is_recorded = @replica.store.declarations[@id]?.declaration == @declaration()
+    if not is_recorded and not @replica.is_stopped() { return none }
 
-    in_force = @replica.store.levels
+    in_force = @replica.levels_after(@replica.committed)
     if not release.support.covers(in_force) {
       @declare(none)
       return :refused(release, in_force)
@@ -221,7 +221,7 @@ pub fn Node.stand(edit self) -> List<Message> {
   ballot = Ballot {
     last_position: @replica.log.size,
     last_term: @replica.last_term(),
-    levels: @replica.final_levels(),
+    levels: @replica.levels_after(@replica.log.size),
   }
 
   @count_vote(@id)

@@ -264,3 +264,17 @@ test "a leader whose own plan is refused withdraws it, and so holds nothing back
   expect nodes[0].settle_plan() is some(:refused(:v1, _))
   expect nodes[0].propose(:activate(:overflow, 2)) succeeds
 }
+
+// Its own store is still at level 1, which v4 lacks, so it resumes from a copy.
+test "a stopped node judges a release by what's committed, and not by where it stopped" {
+  var nodes = led_by_first([:v2, :v2, :v2])
+  nodes[2].force(:v1)
+  _ = nodes[0].propose(:activate(:format, 2))
+  _ = nodes[0].propose(:activate(:overflow, 2))
+  lead(edit nodes, 0)
+  nodes[2].install(:v4)
+  expect nodes[2].settle_plan() == :installed(:v4)
+
+  lead(edit nodes, 0)
+  expect not nodes[2].replica.is_stopped()
+}

@@ -6,12 +6,12 @@ part of node
 spec fn Node.verdict_due(self) -> Verdict? {
   release = try @plan
   running = @replica.release.support
-  if release.support.includes(running) or not @supports_log() { return :installed(release) }
+  if release.support.includes(running) { return :installed(release) }
 
   latest = Declaration { serial: @serial, running, planned: release.support }
-  if @replica.store.declarations[@id]?.declaration != latest { return none }
+  if @supports_log() and @replica.store.declarations[@id]?.declaration != latest { return none }
 
-  levels = @replica.store.levels
+  levels = levels_at(@replica.store, @replica.log, @replica.committed)
   if release.support.covers(levels) { :installed(release) } else { :refused(release, levels) }
 }
 

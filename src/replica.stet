@@ -82,14 +82,13 @@ pub fn Replica.is_stopped(self) -> Bool {
   @obstacle() is not none
 }
 
-// The levels that will be in force if the whole log commits.
-pub fn Replica.final_levels(self) -> Levels {
-  claim result == levels_at(@store, @log, @log.size)
+// The levels in force once the log is committed up to `end`, whether or not it can apply that.
+pub fn Replica.levels_after(self, end: Position) -> Levels {
+  require @store.position <= end <= @log.size
+  claim result == levels_at(@store, @log, end)
 
   var levels = @store.levels
-  for position in @store.position..@log.size {
-    levels = @log[position].command.levels_after(levels)
-  }
+  for position in @store.position..end { levels = @log[position].command.levels_after(levels) }
 
   levels
 }
