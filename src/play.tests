@@ -147,3 +147,16 @@ test "a stopped node isn't rolled back onto a release that can't read its record
     "n3 RESUMES",
   ])
 }
+
+test "a node that's forced while it's down resumes only once it's started" {
+  scenario = """
+    cluster v2 v2 v2
+    activate format 2
+    force n3 v1
+    crash n3
+    force n3 v2
+    start n3
+    """
+
+  expect_told(scenario, 1, ["> start n3\n", "n3 RESUMES"])
+}
