@@ -1,4 +1,5 @@
 import ./audit { Violation }
+import ./chaos { Shape, generate }
 import ./network { Weather }
 
 // Gives the cluster two seconds before the steps, and after each of them.
@@ -231,4 +232,30 @@ test "a request is lost once a later term commits, even if the log ends before i
   puts = List.filled(5, Step.request(:put("a", 1)))
   events = events_of([:partition([0])] + puts + [:wait(200)], 1)
   expect events.count(event => event is :lost(_)) == 5
+}
+
+fn actor(event: Event) -> Member? {
+  match event {
+    :elected(member, _) | :resigned(member) | :refused(member, _, _) => member
+    :stopped(member, _, _) | :resumed(member, _, _) | :settled(member, _) => member
+    :committed(_, _, _) | :unsent(_, _) | :lost(_) | :undecided(_) | :still_planned(_, _) => none
+  }
+}
+
+test "no step moves the term, log or store of a node that's down, or tells of it acting" {
+  seed = each(0..10)
+  scenario = generate(Shape { member_count: 3, step_count: 400, may_force: true }, seed)
+  var cluster = Cluster(scenario.releases, scenario.levels, seed)
+  for line in scenario.lines {
+    sleepers = cluster.nodes.filter(node => cluster.down.has(node.id))
+    cluster.perform(line.step)
+    events = cluster.take_events()
+    for before in sleepers {
+      if line.step == :start(before.id) { continue }
+      node = cluster.nodes[before.id]
+      expect node.term == before.term and node.replica.log == before.replica.log
+      expect node.replica.store == before.replica.store
+      expect not events.any(((_, event)) => actor(event) == node.id)
+    }
+  }
 }
