@@ -43,5 +43,5 @@ SPEC.md is a brief, so these were decided here. The owner may want them otherwis
   rollbacks can leave a cluster with no leader until those nodes are upgraded again.
 - `install` takes effect at once if the node gives up no level. Otherwise the new release has to
   support the levels that the node knows to be committed. A stopped node decides that at once.
-- On a node that's down, `install` waits for `start`. A later `install` or `force` replaces one
-  that's waiting.
+- On a node that's down, `install` waits for `start`. `force` changes its release at once, but it
+  stops or resumes only at `start`. A later `install` or `force` replaces one that's waiting.

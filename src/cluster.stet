@@ -56,13 +56,13 @@ pub fn Cluster.perform(edit self, step: Step) {
     :force(member, release) => {
       @nodes[member].force(release)
       @audit.note_forced(member)
-      @inspect(member, [])
+      if not @down.has(member) { @start(member) }
     }
     :crash(member) => {
       @nodes[member].restart()
       @down.add(member)
     }
-    :start(member) => @down.swap_remove(member)
+    :start(member) => @start(member)
     :elect(member) => if not @down.has(member) {
       ballots = @nodes[member].stand()
       @finish_turn(member, ballots)
@@ -87,6 +87,12 @@ pub fn Cluster.finish(edit self) {
 }
 
 pub fn Cluster.take_events(edit self) -> List<(Time, Event)> { @observer.take_events() }
+
+fn Cluster.start(edit self, member: Member) {
+  @down.swap_remove(member)
+  @nodes[member].catch_up()
+  @inspect(member, [])
+}
 
 fn Cluster.request(edit self, command: Command) {
   leader = @wait_for_leader() else {

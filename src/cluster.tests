@@ -142,8 +142,13 @@ fn under_suspicion() -> Cluster {
 }
 
 test "each step that has a node act shows that node to the audit, and fails if it objects" {
-  (step, member): (Step, Member) =
-    each((:request(:put("a", 1)), 0), (:install(1, :v3), 1), (:force(1, :v3), 1), (:elect(2), 2))
+  (step, member): (Step, Member) = each(
+    (:request(:put("a", 1)), 0),
+    (:install(1, :v3), 1),
+    (:force(1, :v3), 1),
+    (:start(1), 1),
+    (:elect(2), 2),
+  )
 
   var cluster = under_suspicion()
   expect cluster.perform(step) fails violation and violation.member == member
@@ -258,4 +263,12 @@ test "no step moves the term, log or store of a node that's down, or tells of it
       expect not events.any(((_, event)) => actor(event) == node.id)
     }
   }
+}
+
+test "a stopped node catches up as soon as it runs a newer release, with no leader's help" {
+  stop: List<Step> = [:request(:activate(:format, 2)), :force(2, :v1), :request(:put("a", 1))]
+  upgrade: List<Step> =
+    each([:force(2, :v2)], [:install(2, :v2)], [:crash(2), :force(2, :v2), :start(2)])
+  cluster = after([:v2, :v2, :v2], stop + [:partition([2])] + upgrade, 1)
+  expect cluster.nodes[2].replica.store.value("a") == 1
 }

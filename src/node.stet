@@ -79,13 +79,18 @@ pub fn Node.restart(edit self) {
   @quiet_ticks = 0
 }
 
-// Replaces the software at once, without asking the cluster.
+// Replaces the software at once, without asking the cluster. Call `catch_up` when that first runs.
 pub fn Node.force(edit self, release: Release) {
   claim @replica.release == release and @plan is none
 
   @restart()
   @replica.change_release(release)
   @declare(none)
+}
+
+// Applies the committed entries that its last release stopped at. Only a follower can have any.
+pub fn Node.catch_up(edit self) {
+  if @role is :follower { @replica.catch_up() }
 }
 
 // Begins a safe change of release. The node tells the cluster through the log, and `settle_plan`
@@ -148,6 +153,7 @@ pub fn Node.settle_plan(edit self) -> Verdict? {
   }
 
   @force(release)
+  @catch_up()
   :installed(release)
 }
 

@@ -141,17 +141,17 @@ pub fn Replica.commit(edit self, position: Position) {
   }
 }
 
-// Newer software may be able to apply what the last release stopped at.
 pub fn Replica.change_release(edit self, release: Release) {
-  claim @release == release
-  claim @log == old @log and @committed == old @committed
-  claim if every position in old @store.position..=@log.size {
-    release.support.covers(levels_at(old @store, @log, position))
-  } {
-    @supports_through(@log.size)
-  }
+  claim identical(self, Replica { ..old self, release })
 
   @release = release
+}
+
+// Newer software may be able to apply what the last release stopped at.
+pub fn Replica.catch_up(edit self) {
+  claim @release == old @release and @log == old @log and @committed == old @committed
+  claim if (old self).supports_through(@log.size) { @supports_through(@log.size) }
+
   @commit(@committed)
 }
 

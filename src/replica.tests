@@ -27,6 +27,7 @@ test "an old release stops just before the activation, and a newer one goes on f
   expect replica.obstacle() == Obstacle { position: 3, levels: Levels { format: 2 } }
 
   replica.change_release(:v2)
+  replica.catch_up()
   expect not replica.is_stopped()
 
   // The first record keeps the format of its own position.
