@@ -160,3 +160,11 @@ test "a node that's forced while it's down resumes only once it's started" {
 
   expect_told(scenario, 1, ["> start n3\n", "n3 RESUMES"])
 }
+
+test "a refusal doesn't call a level in force while its activation may still be lost" {
+  expect_told("cluster v2 v2 v2\npartition n1 &\nactivate format 2 &\nactivate format 2", 1, [
+    "n1 REFUSES activate format 2\n",
+    "- format 2 is waiting to commit already\n",
+    "LOST: activate format 2",
+  ])
+}
