@@ -1,4 +1,5 @@
 import ./audit { Violation }
+import ./chaos { Shape, generate }
 import ./features { Levels }
 import ./scenario { parse }
 
@@ -167,4 +168,22 @@ test "a refusal doesn't call a level in force while its activation may still be 
     "- format 2 is waiting to commit already\n",
     "LOST: activate format 2",
   ])
+}
+
+test "whenever a transcript calls a level in force, that's the last one that it told of" {
+  seed = each(0..10)
+  scenario = generate(Shape { member_count: 3, step_count: 200, may_force: true }, seed)
+  var levels: Map<Text, Text> = Map.of_pairs([("format", "1"), ("overflow", "1")]), checked = 0
+  narrate(scenario, seed, line => {
+    match line.words().list() {
+      [_, _, "ACTIVATED" | "DOWNGRADED", feature, _, "->", level] => levels[feature] = level
+      ["-", feature, level, "is", "in", "force" | "force,", ..] => {
+        expect levels[feature] == level
+        checked += 1
+      }
+      else => {}
+    }
+  })
+
+  expect checked > 0
 }
