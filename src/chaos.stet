@@ -94,8 +94,8 @@ fn outcome_of(event: Event) -> Outcome? {
   match event {
     :committed(_, :activate(_, _), _) => :activated
     :committed(_, :downgrade(_, _), _) => :downgraded
-    :refused(_, _, :blocked(_, [])) => :refused_by_member
-    :refused(_, _, :blocked(_, _)) => :refused_by_record
+    :refused(_, _, :blocked(_, []), _) => :refused_by_member
+    :refused(_, _, :blocked(_, _), _) => :refused_by_record
     :lost(_) => :lost
     :settled(_, :installed(_)) => :installed
     :settled(_, :refused(_, _)) => :not_installed

@@ -101,7 +101,7 @@ fn Cluster.request(edit self, command: Command) {
   }
 
   position = @nodes[leader].propose(command) catch refusal {
-    @observer.note(@now, :refused(leader, command, refusal))
+    @observer.note(@now, :refused(leader, command, refusal, @observer.store.levels))
     return
   }
 

@@ -12,8 +12,8 @@ pub fn explain(event: Event) -> List<Text> {
     :elected(member, term) => ["{name(member)} leads term {term}"]
     :resigned(member) => ["{name(member)} steps down: no majority takes its entries"]
     :committed(position, command, effect) => commit_lines(position, command, effect)
-    :refused(leader, command, refusal) =>
-      ["{name(leader)} REFUSES {command}"] + refusal_reasons(command, refusal)
+    :refused(leader, command, refusal, in_force) =>
+      ["{name(leader)} REFUSES {command}"] + refusal_reasons(command, refusal, in_force)
     :unsent(command, standstill) =>
       ["NOT SENT: {command} found no leader"] + standstill_reasons(standstill)
     :lost(request) => [
@@ -72,21 +72,30 @@ fn commit_lines(position: Position, command: Command, effect: Effect) -> List<Te
   }
 }
 
-pub fn refusal_reasons(command: Command, refusal: Refusal) -> List<Text> {
+pub fn refusal_reasons(command: Command, refusal: Refusal, in_force: Levels) -> List<Text> {
   (:activate(feature, level) | :downgrade(feature, level)) = command else {
     panic("only a change of level is refused to an operator")
   }
 
   match refusal {
-    :not_higher(in_force) | :not_lower(in_force) if in_force == level => [
-      "{feature.name} {level} is in force already",
+    :not_higher(found) | :not_lower(found) if found == level => [
+      "{level_found(feature, found, in_force)} already",
     ]
-    :not_higher(in_force) => ["{feature.name} {in_force} is in force, so that's a downgrade"]
-    :not_lower(in_force) => ["{feature.name} {in_force} is in force, so that's an activation"]
+    :not_higher(found) => ["{level_found(feature, found, in_force)}, so that's a downgrade"]
+    :not_lower(found) => ["{level_found(feature, found, in_force)}, so that's an activation"]
     :blocked(members, keys) => members.map(
       objection => declared(objection.member, objection.recorded, feature)
     ) + unconverted(keys, level)
     :stale_declaration => panic("a change of level isn't a declaration")
+  }
+}
+
+// A leader judges by its own log, which may be ahead of what's committed, or else out of date.
+fn level_found(feature: Feature, level: Level, in_force: Levels) -> Text {
+  if level == in_force.level(feature) {
+    "{feature.name} {level} is in force"
+  } else {
+    "{feature.name} {level} isn't in force, but this leader's log ends in it"
   }
 }
 

@@ -8,7 +8,7 @@ test "a refusal explains a member that's about to roll back, and one that has ne
     Objection { member: 2, recorded: none },
   ]
 
-  expect refusal_reasons(:activate(:format, 2), :blocked(members, [])) == [
+  expect refusal_reasons(:activate(:format, 2), :blocked(members, []), Levels {}) == [
     "n1 declared format 1-2 at #5, and is changing to a release with 1",
     "n3 has declared nothing yet",
   ]

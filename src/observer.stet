@@ -11,7 +11,7 @@ pub type Event =
   | elected(member: Member, term: Term)
   | resigned(Member)
   | committed(position: Position, command: Command, effect: Effect)
-  | refused(leader: Member, command: Command, refusal: Refusal)
+  | refused(leader: Member, command: Command, refusal: Refusal, in_force: Levels)
   | unsent(command: Command, standstill: Standstill)
   | lost(Request)
   | undecided(Request)

@@ -165,7 +165,7 @@ test "a node that's forced while it's down resumes only once it's started" {
 test "a refusal doesn't call a level in force while its activation may still be lost" {
   expect_told("cluster v2 v2 v2\npartition n1 &\nactivate format 2 &\nactivate format 2", 1, [
     "n1 REFUSES activate format 2\n",
-    "- format 2 is waiting to commit already\n",
+    "- format 2 isn't in force, but this leader's log ends in it already\n",
     "LOST: activate format 2",
   ])
 }

@@ -57,7 +57,7 @@ fn downgrades(store: Store) -> List<Text> {
       command: Command = :downgrade(feature, level)
       if store.refusal(command) is some(refusal) {
         lines.push("{command} is blocked")
-        for reason in refusal_reasons(command, refusal) { lines.push("  - {reason}") }
+        for reason in refusal_reasons(command, refusal, store.levels) { lines.push("  - {reason}") }
       } else {
         lines.push("{command} is safe")
       }
