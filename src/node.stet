@@ -90,6 +90,8 @@ pub fn Node.force(edit self, release: Release) {
 
 // Applies the committed entries that its last release stopped at. Only a follower can have any.
 pub fn Node.catch_up(edit self) {
+  claim if (old self).supports_log() { @supports_log() }
+
   if @role is :follower { @replica.catch_up() }
 }
 
@@ -140,8 +142,9 @@ pub fn Node.settle_plan(edit self) -> Verdict? {
   // A node that gives up no level, or has stopped already, mustn't wait for the log, since the
   // cluster may be unable to commit anything until this node has changed.
   if not release.support.includes(@replica.release.support) {
-    is_recorded = @replica.store.declarations[@id]?.declaration == @declaration()
-    if not is_recorded and not @replica.is_stopped() { return none }
+    is_ready = @replica.store.declarations[@id]?.declaration == @declaration()
+      and @replica.store.position == @replica.committed
+    if not is_ready and not @replica.is_stopped() { return none }
 
     in_force = @replica.levels_after(@replica.committed)
     if not release.support.covers(in_force) {
