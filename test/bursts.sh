@@ -9,3 +9,32 @@ set -eu
   echo 'wait 100s'
 } | timeout 40 "$PROGRAM" run - > out
 test "$(grep -c 'stored 1' out)" = 200000
+
+# Every kind of request, of which the first downgrade is refused.
+mixed_burst() {
+  yes 'activate format 2 &
+put a 1 &
+add b 1 &
+downgrade format 1 &
+delete b &
+convert 1 a &
+convert 1 &
+downgrade format 1 &' | head -n "$((8 * $1))"
+}
+
+# These all commit.
+{
+  echo 'cluster v2 v2 v2'
+  mixed_burst 70000
+  echo 'wait 200s'
+} | timeout 40 "$PROGRAM" run - > out
+test "$(grep -c 'DOWNGRADED' out)" = 70000
+test "$(grep -c 'REFUSES' out)" = 70000
+
+# These are all lost.
+{
+  printf 'cluster v2 v2 v2\nelect n1\npartition n1 &\n'
+  mixed_burst 30000
+  printf 'wait 1s\nheal\n'
+} | timeout 40 "$PROGRAM" run - > out
+test "$(grep -c 'LOST' out)" = 210000
