@@ -7,7 +7,7 @@ import ./features { Levels, Release }
 import ./history { a_plan_bounds_the_levels, has_none_after, is_lawful, levels_at, may_follow }
 import ./leadership { Leadership }
 import ./message { Ballot, Body, Message, Receipt, Standing }
-import ./replica { Batch, Entry, Replica, Term, is_merge_of }
+import ./replica { Batch, Entry, Obstacle, Replica, Term, is_merge_of }
 import ./store { Position, Store }
 
 // How long a node waits to hear from a leader before it may stand for election.
@@ -68,6 +68,14 @@ pub fn Node.new(id: Member, release: Release, store: Store) -> Node {
 }
 
 pub fn Node.is_leader(self) -> Bool { @role is :leader(_) }
+
+// Why it has stopped, if it has. This doesn't search a leader's log, which may be far ahead of its
+// store.
+pub fn Node.obstacle(self) -> Obstacle? {
+  claim (result is none) == @supports_log()
+
+  if @role is :follower { @replica.obstacle() } else { none }
+}
 
 pub fn Node.declaration(self) -> Declaration {
   Declaration { serial: @serial, running: @replica.release.support, planned: @plan?.support }

@@ -42,9 +42,9 @@ pub data Request { position: Position, entry: Entry }
 type Seen { led_term: Term = 0, is_stopped: Bool = false, skipped_to: Position = 0 }
 
 pub type Observer {
-  pub readonly log: List<Entry> = [],  // All that any node has committed.
-  pub readonly store: Store,           // What that adds up to.
-  waiting: List<Request> = [],
+  pub readonly log: List<Entry> = [],          // All that any node has committed.
+  pub readonly store: Store,                   // What that adds up to.
+  waiting: Map<Term, Deque<Request>> = Map(),  // Each term's are in order of position.
   seen: List<Seen>,
   events: List<(Time, Event)> = [],
 }
@@ -57,11 +57,16 @@ pub fn Observer.note(edit self, now: Time, take event: Event) { @events.push((no
 
 pub fn Observer.take_events(edit self) -> List<(Time, Event)> { replace(edit @events, []) }
 
-pub fn Observer.follow(edit self, take request: Request) { @waiting.push(request) }
+pub fn Observer.follow(edit self, take request: Request) {
+  term = request.entry.term
+  @waiting.get_or_insert(term, Deque()).push_back(request)
+}
 
 // Notes the requests whose fate is still open.
 pub fn Observer.finish(edit self, now: Time) {
-  for request in replace(edit @waiting, []) { @note(now, :undecided(request)) }
+  for _, requests in replace(edit @waiting, Map()) {
+    for request in requests { @note(now, :undecided(request)) }
+  }
 }
 
 pub fn Observer.look(edit self, now: Time, node: Node) {
@@ -77,7 +82,7 @@ pub fn Observer.look(edit self, now: Time, node: Node) {
     @settle_requests(now)
   }
 
-  obstacle = replica.obstacle()
+  obstacle = node.obstacle()
   if obstacle is some(found) and not before.is_stopped {
     @note(now, :stopped(node.id, replica.release, found))
   }
@@ -120,15 +125,16 @@ fn apply(edit store: Store, command: Command) -> Effect {
   }
 }
 
+// Terms never fall along a log, so once a later one has committed, a term's requests are all
+// decided.
 fn Observer.settle_requests(edit self, now: Time) {
-  for request in take replace(edit @waiting, []) {
-    if request.position <= @log.size {
-      if @log[request.position - 1].term != request.entry.term { @note(now, :lost(request)) }
-    } else if @log[@log.size - 1].term > request.entry.term {
-      // Terms never fall along a log, so there's no place left for it.
-      @note(now, :lost(request))
-    } else {
-      @waiting.push(request)
+  last_term = @log[@log.size - 1].term
+  for term, edit requests in @waiting {
+    while requests.first() is some(first) and (first.position <= @log.size or term < last_term) {
+      if @log.get(first.position - 1)?.term != term { @events.push((now, :lost(first))) }
+      _ = requests.pop_front()
     }
   }
+
+  @waiting.retain((_, requests) => not requests.is_empty())
 }
