@@ -130,7 +130,10 @@ fn Audit.check_role(edit self, node: Node, sent: [Message]) {
 
   checked = @checked[node.id]
   is_up_to_date = checked.model.position == checked.committed
-  if is_up_to_date and checked.model.can_run_on(node.replica.release.support) { return }
+  can_run = is_up_to_date and checked.model.can_run_on(node.replica.release.support)
+
+  // The model has only what's committed, and a node can stop at a later entry too.
+  if can_run and node.obstacle() is none { return }
 
   if not checked.was_forced { fail Rule.keeps_going }
   if node.is_leader() or sent.any(message => message.body is not :receipt(_)) { fail Rule.stops }

@@ -221,3 +221,16 @@ test "a copied store doesn't excuse what's applied after it" {
   audit.check_commits([node], 0)
   expect audit.check_applied(node) fails :stops
 }
+
+test "a node that stops at an uncommitted entry is caught if it wasn't forced, or if it votes" {
+  var node = Node(0, :v2, Store(1, Levels {})), audit = Audit(1, Levels {})
+  batch = Batch { ..lone_node(:v2, [:activate(:format, 2)]).replica.batch(0, 9), committed: 0 }
+  _ = node.receive(Message { from: 1, to: 0, term: 1, body: :batch(batch) })
+  node.force(:v1)
+  expect audit.check([node], 0, []) fails Violation { rule: :keeps_going, .. }
+
+  audit.note_forced(0)
+  audit.check([node], 0, [])
+  vote = Message { from: 0, to: 0, term: 1, body: :vote }
+  expect audit.check([node], 0, [vote]) fails Violation { rule: :stops, .. }
+}
