@@ -69,6 +69,11 @@ pub fn Support.includes(self, other: Support) -> Bool {
     every levels: Levels { not other.covers(levels) or @covers(levels) }
   }
 
+  // It's false only if a level is really missing, so an upgrade never has to wait.
+  claim result
+    or not @covers(Levels { format: other.format.low, overflow: other.overflow.low })
+    or not @covers(Levels { format: other.format.high, overflow: other.overflow.high })
+
   Feature.all.all(feature => {
     @span(feature).low <= other.span(feature).low
       and other.span(feature).high <= @span(feature).high
