@@ -272,3 +272,13 @@ test "a stopped node catches up as soon as it runs a newer release, with no lead
   cluster = after([:v2, :v2, :v2], stop + [:partition([2])] + upgrade, 1)
   expect cluster.nodes[2].replica.store.value("a") == 1
 }
+
+test "a request is lost even if another leader commits the same command at its position" {
+  add: Step = :request(:add("a", 1))
+  depose: List<Step> = [:partition([0]), add, add, :elect(1), :wait(2)]
+
+  // n3 misses the first batch, so the new term's first entry commits together with the add.
+  events = events_of(depose + [:crash(2), add, :wait(2), :start(2), :wait(200)], 1)
+  expect events.count(event => event is :lost(_)) == 2
+  expect events.count(event => event is :committed(_, :add(_, _), _)) == 1
+}

@@ -278,3 +278,29 @@ test "a stopped node judges a release by what's committed, and not by where it s
   lead(edit nodes, 0)
   expect not nodes[2].replica.is_stopped()
 }
+
+test "a repeated ballot gets the vote again, in case the first was lost" {
+  var nodes = nodes_of([:v1, :v1, :v1])
+  ballot = nodes[0].stand()[0]
+  _ = nodes[1].receive(ballot)
+  deliver(edit nodes, [ballot])
+  expect nodes[0].is_leader()
+}
+
+test "a stopped node that's far behind is sent the store only once it can take it" {
+  var nodes = led_by_first([:v2, :v2, :v2])
+  _ = nodes[0].propose(:activate(:format, 2))
+  lead(edit nodes, 0)
+  nodes[2].force(:v1)
+  for _ in 0..200 { _ = nodes[0].propose(:delete("a")) }
+  _ = nodes[0].propose(:downgrade(:format, 1))
+  lead(edit nodes, 0, reachable: [0, 1])
+
+  var next: Message? = nodes[0].heartbeats()[1], copies = 0
+  while next is some(message) {
+    if message.body is :batch(batch) and batch.store is not none { copies += 1 }
+    next = nodes[message.to].receive(message)
+  }
+
+  expect copies == 1 and not nodes[2].replica.is_stopped()
+}

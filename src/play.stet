@@ -13,6 +13,9 @@ pub type News = began(Line) | happened(time: Time, event: Event)
 
 // Passes each line to `tell` before it's played, and then the events that followed.
 pub fn play(scenario: Scenario, seed: Int, tell: fn(News, Cluster)) -> Cluster {
+  // What led up to a broken rule is told too.
+  claim after play_lines failed _ { tell_events called }
+
   var cluster = Cluster(scenario.releases, scenario.levels, seed)
   play_lines(edit cluster, scenario.lines, tell) catch violation {
     tell_events(edit cluster, tell)
