@@ -77,7 +77,10 @@ fn run_chaos(options: Chaos) -> u8 {
   for seed in Int(options.seed)..Int(options.seed) + options.runs {
     chaos.try_seed(shape, seed, edit counts) catch problem {
       print("RULE BROKEN with seed {seed}: {problem}")
-      print("To see it, pass that seed to `chaos --print`, and to `run` with what that prints.")
+      print(
+        "To see it, repeat this command with `--print` and that seed, keeping the other options."
+      )
+      print("Then pass what it prints to `run`, with that seed too.")
       return rule_broken
     }
   }
