@@ -11,9 +11,17 @@ SPEC.md is a brief, so these were decided here. The owner may want them otherwis
   through the log first, so it can't race with an activation. A forced one can: the leader goes by what's
   recorded, and the node then stops.
 - **Is acknowledging an entry a vote?** Yes. A node that can't support an entry's levels doesn't
-  count toward committing it.
+  acknowledge it before it's committed. What it acknowledged before a forced rollback still counts.
 - **Does a stopped node stay stopped after a downgrade?** No. The log still holds entries that it
-  can't interpret, so it skips them by taking a copy of the leader's store.
+  can't interpret, so it skips them by taking a copy of the leader's store. That needs a leader,
+  so if its vote is needed to elect one, it stays stopped. Any node could be allowed to send the copy.
+- **May a stopped node be rolled back further?** Only by `force`, unless the release supports the
+  committed levels. The alternative is to let `install` do it, even over data that it can't read.
+- **May forced rollbacks stall a cluster?** Yes, even if every node supports the levels in force. If
+  each node that could win an election has an uncommitted activation that too few can run, nothing
+  commits until they're upgraded. Dropping it unasked isn't safe, as it may have committed unseen.
+- **Is there a largest run?** No. `--steps`, `--nodes` and `wait` are limited only by memory and time.
+  A million steps take about 300 MB, and time grows by the cube of the number of nodes.
 
 ## Rules that must always hold
 1. A level never switches on unless every member's recorded declaration allows it.

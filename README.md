@@ -28,7 +28,7 @@ that sleeps through one. The same `--seed` gives the same run, so you can watch 
     tmp/rollout chaos --seed 7 --print | tmp/rollout run - --seed 7
 
 It exits with 1 if a rule was broken, which would be a bug here, and with 2 for bad input. A refusal
-is neither.
+is neither. A panic, or output that can't be written, gives 101.
 
 ## How it works
 The nodes run Raft over a store of numbers. There are two features:
@@ -98,7 +98,8 @@ those of the rules in NOTES.md.
   tell the truth about the sender's log and store.
 - *Plans (6).* A running node gives up a level by plan only once its latest declaration is committed
   and the new release supports the levels in force. It can then run its whole log, provided that the
-  leaders who wrote the rest of it kept the rules and forged no declaration.
+  leaders who wrote the rest of it kept the rules and forged no declaration. A stopped node gives
+  one up by plan only if the new release supports the levels that it knows to be committed.
 - The starting levels that are worked out for some releases are the lowest that they have in common.
 
 **Checked on every call,** with a panic otherwise. No scenario should be able to reach these.
@@ -112,11 +113,13 @@ those of the rules in NOTES.md.
 on one log and one store, that a node which was never forced never stops, and that a mended cluster
 recovers. So is all progress, such as that a node does vote, acknowledge and commit when it may.
 
-An audit checks the first three during every run, against a separate model, and `chaos` checks
-recovery too. Tests show each of the audit's checks a node that breaks it, and see that `chaos` makes
-every kind of fault. It's proved that the two functions which tick a node and deliver to it go on to
-call the audit, and that `run` and `chaos` give exit code 1 if playing a scenario fails. That every
-step is audited, and that a violation is passed all the way up, is only tested. So are the scenario
+An audit checks the first three during every run, against a separate model of what's committed. It
+asks the node itself whether it has stopped at an uncommitted entry. `chaos` checks recovery too,
+but only once every node is on v3, which supports every level. Tests show each of the audit's checks
+a node that breaks it, and see that `chaos` makes every kind of fault. It's proved that the two
+functions which tick a node and deliver to it go on to call the audit, and that `run` and `chaos`
+give exit code 1 if playing a scenario fails. That every step is audited, that a violation is passed
+all the way up, and that a node does nothing while it's down, is only tested. So are the scenario
 reader, the network, `status` and the wording of the explanations.
 
 A step's writes to disk are taken to be all or nothing, and nodes don't lie.

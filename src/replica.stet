@@ -211,7 +211,8 @@ pub spec fn Replica.holds(self, batch: Batch, end: Position) -> Bool {
 // replica. That's none if the batch doesn't continue this log.
 //
 // An entry beyond this release's levels is stored only once it's committed. So an activation can't
-// commit without a majority that really supports it, even if their declarations are out of date.
+// commit unless a majority supported it as they took it, even if their declarations are out of
+// date.
 pub fn Replica.accept(edit self, batch: Batch) -> Position? {
   claim (old @log)[..old @committed].is_prefix_of(@log) and @committed >= old @committed
   claim @release == old @release
