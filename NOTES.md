@@ -1,27 +1,7 @@
 # Notes
 
 ## Open questions
-SPEC.md is a brief, so these were decided here. The owner may want them otherwise.
-
-- **Which features are there?** Two, over a store of numbers. `format` leaves data behind, and
-  `overflow` only changes what an entry means.
-- **Can members join or leave?** No. So a member that has never declared blocks every change of
-  level until it comes back.
-- **What if a node is rolled back after it declared?** A planned change that gives up any level goes
-  through the log first, so it can't race with an activation. A forced one can: the leader goes by what's
-  recorded, and the node then stops.
-- **Is acknowledging an entry a vote?** Yes. A node that can't support an entry's levels doesn't
-  acknowledge it before it's committed. What it acknowledged before a forced rollback still counts.
-- **Does a stopped node stay stopped after a downgrade?** No. The log still holds entries that it
-  can't interpret, so it skips them by taking a copy of the leader's store. That needs a leader,
-  so if its vote is needed to elect one, it stays stopped. Any node could be allowed to send the copy.
-- **May a stopped node be rolled back further?** Only by `force`, unless the release supports the
-  committed levels. The alternative is to let `install` do it, even over data that it can't read.
-- **May forced rollbacks stall a cluster?** Yes, even if every node supports the levels in force. If
-  each node that could win an election has an uncommitted activation that too few can run, nothing
-  commits until they're upgraded. Dropping it unasked isn't safe, as it may have committed unseen.
-- **Is there a largest run?** No. `--steps`, `--nodes` and `wait` are limited only by memory and time.
-  A million steps take about 300 MB, and time grows by the cube of the number of nodes.
+None.
 
 ## Rules that must always hold
 1. A level never switches on unless every member's recorded declaration allows it.
@@ -31,8 +11,31 @@ SPEC.md is a brief, so these were decided here. The owner may want them otherwis
 4. A node that can't support those levels doesn't vote, lead or apply.
 5. Whatever crashes, and whatever the network does, a committed entry is never lost or changed.
 6. A node whose release is only changed by plan is never left unable to run.
+7. On a calm network, no node stays stopped while it can reach a running node whose store would let
+   it resume.
+8. Taking a copy of a store, even a late or repeated one, never loses or changes a committed entry,
+   and never commits one that wasn't.
 
 ## Other rules
+- There are two features, over a store of numbers. `format` leaves data behind, and `overflow` only
+  changes what an entry means.
+- Members never join or leave. So one that has never declared blocks every change of level until it
+  comes back.
+- A planned change of release that gives up any level goes through the log first, so it can't race
+  with an activation. A forced one can: the leader goes by what's recorded, and the node then stops.
+- Acknowledging an entry is a vote. A node that can't support an entry's levels doesn't acknowledge
+  it before it's committed. What it acknowledged before a forced rollback still counts.
+- A stopped node skips the entries that it can't interpret by taking a copy of the store, from any
+  node that's up and hasn't stopped. The giver must have applied as far as the position where it
+  stopped, committed or not, and its own release must support the copy's levels. It then resumes,
+  unless a later entry in its log is beyond its release.
+- A stopped node is rolled back further only by `force`, unless the release supports the committed
+  levels.
+- Forced rollbacks may stall a cluster, even if every node supports the levels in force. If each
+  node that could win an election has an uncommitted activation that too few can run, nothing
+  commits until they're upgraded. Dropping it unasked isn't safe, as it may have committed unseen.
+- There's no largest run. `--steps`, `--nodes` and `wait` are limited only by memory and time. A
+  million steps take about 300 MB, and time grows by the cube of the number of nodes.
 - A cluster starts at the lowest levels that all of its releases support, and is refused if they
   have none in common. It runs for a second before the first step.
 - A change of level may skip levels. Declarations have to allow a downgrade too, and only the
