@@ -187,3 +187,65 @@ test "whenever a transcript calls a level in force, that's the last one that it 
 
   expect checked > 0
 }
+
+test "a stopped node resumes with no leader, however far behind it is, and helps to elect one" {
+  missed = each(0, 300)
+  stop = "cluster v2 v2 v2\nactivate format 2\nforce n3 v1\ncrash n3\n"
+  writes = "delete b &\n".repeat(missed)
+  expect_told("{stop}{writes}downgrade format 1\ncrash n1\nstart n3\nput a 1", 1, [
+    "> start n3\n",
+    "n3 RESUMES, from a copy of n2's store at #{7 + missed}\n",
+    "leads term",
+    "put a 1: stored 1 in format 1\n",
+  ])
+}
+
+test "so does one that stopped at an entry which it didn't know to be committed" {
+  scenario = """
+    cluster v2 v2 v2
+    activate format 2 &
+    wait 20ms
+    crash n3
+    force n3 v1
+    downgrade format 1
+    crash n1
+    start n3
+    put a 1
+    """
+
+  expect_told(scenario, 1, [
+    "n3 STOPS voting and applying at #5\n",
+    "n3 RESUMES, from a copy of n2's store at #6\n",
+    "put a 1: stored 1 in format 1\n",
+  ])
+}
+
+test "so does one that stopped at an entry which the others have replaced" {
+  scenario = """
+    cluster v2 v2 v2
+    partition n1 &
+    activate format 2 &
+    force n1 v1 &
+    elect n2
+    crash n2
+    heal
+    put a 1
+    """
+
+  expect_told(scenario, 1, [
+    "n1 STOPS voting and applying at #5\n",
+    "> heal\n",
+    "n1 RESUMES, from a copy of n3's store at #5\n",
+    "put a 1: stored 1 in format 1\n",
+  ])
+}
+
+test "a node that's down, cut off or stopped gives no copy until that's mended" {
+  (fault, mend) =
+    each(("crash n2", "start n2"), ("partition n2", "heal"), ("force n2 v4", "force n2 v2"))
+  stop = "cluster v2 v2 v2\nactivate format 2\nforce n3 v1\ncrash n3\ndowngrade format 1\n"
+  expect_told("{stop}crash n1\n{fault}\nstart n3\nwait 5s\n{mend}", 1, [
+    "> {mend}\n",
+    "n3 RESUMES, from a copy of n2's store at #7\n",
+  ])
+}
