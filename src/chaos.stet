@@ -8,6 +8,7 @@ import ./play { play }
 import ./record { max_value }
 import ./scenario { Line, Scenario }
 import ./step { Step }
+import ./watchdog { Watchdog, grace_ticks }
 
 pub data Shape { member_count: Size, step_count: Size, may_force: Bool } where member_count >= 1
 
@@ -32,9 +33,11 @@ pub fn generate(shape: Shape, seed: Int) -> Scenario {
   Scenario { releases, levels: Levels {}, lines: lines + recovery(shape) }
 }
 
-// v3 supports every level, so with it no node has a reason to stay stopped.
+// v3 supports every level, so with it no node has a reason to stay stopped. That would hide a stall
+// from the watchdog, so first the nodes get time as they are, within any partition and without it.
 fn recovery(shape: Shape) -> List<Line> {
-  var steps: List<Step> = [:heal, :network(:calm)]
+  grace: Step = :wait(grace_ticks(shape.member_count))
+  var steps: List<Step> = [:network(:calm), grace, :heal, grace]
   for member in 0..shape.member_count { steps.extend([:start(member), :install(member, :v3)]) }
   steps.extend([:wait(500), :request(:put(last_key, 1)), :status])
   steps.map(step => Line { step })
@@ -118,11 +121,12 @@ pub fn try_seed(shape: Shape, seed: Int, edit counts: Map<Outcome, Int>) {
 }
 
 fn try_scenario(scenario: Scenario, seed: Int, edit counts: Map<Outcome, Int>) {
-  cluster = play(scenario, seed, (news, _) => {
-    if news is :happened(_, event) and outcome_of(event) is some(outcome) {
-      counts.increment(outcome)
-    }
+  var watchdog = Watchdog()
+  cluster = play(scenario, seed, (news, so_far) => match news {
+    :began(_) => watchdog.look(so_far)
+    :happened(_, event) => if outcome_of(event) is some(outcome) { counts.increment(outcome) }
   })
 
+  if watchdog.first_stall is some(stall) { fail stall }
   if not cluster.nodes.all(node => node.replica.store.records.has(last_key)) { fail NoRecovery {} }
 }

@@ -72,3 +72,53 @@ test "random scenarios have every kind of request, fault and change of release" 
     expect lines.any(line => line.step == :force(2, release))
   }
 }
+
+// `generate` mends more than it breaks, and so seldom leaves a stopped node with no leader.
+fn stranding_step(edit rng: random.Rng, member_count: Size) -> Step {
+  member = rng.below(member_count)
+  steps: List<Step> = [
+    :request(:activate(:format, 2)),
+    :request(:downgrade(:format, 1)),
+    :request(:downgrade(:format, 1)),
+    :request(:put("a", member)),
+    :request(:convert(1, none)),
+    :force(member, :v1),
+    :force(member, :v2),
+    :crash(member),
+    :start(member),
+    :partition([member, rng.below(member_count)]),
+    :heal,
+    :network(pick(edit rng, Weather.all)),
+  ]
+
+  pick(edit rng, steps)
+}
+
+test "however rollbacks race with downgrades and faults, no node stays stopped beside a copy" {
+  shape = Shape { member_count: each(3..=5), step_count: 12, may_force: true }
+  var counts = Map<Outcome, Int>()
+  for seed in 0..100 {
+    var rng = random.new(seed)
+    var steps: List<Step> = [
+      :request(:activate(:format, 2)),
+      :wait(rng.below(10)),
+      :crash(0),
+      :force(0, :v1),
+    ]
+    for _ in 0..shape.step_count {
+      steps.extend([stranding_step(edit rng, shape.member_count), :wait(rng.below(40))])
+    }
+
+    lines = (steps + [:start(0)]).map(step => Line { step, is_hurried: true }) + recovery(shape)
+    releases = List.filled(shape.member_count, Release.v2)
+    try_scenario(Scenario { releases, levels: Levels {}, lines }, seed, edit counts)
+  }
+
+  expect counts.has(:skipped)
+}
+
+test "before a scenario starts or upgrades its nodes, it gives the watchdog time to see a stall" {
+  lines = generate(Shape { member_count: 3, step_count: 0, may_force: true }, 1).lines
+  expect lines[..5].map(line => "{line}")
+    == ["network calm", "wait 2060ms", "heal", "wait 2060ms", "start n1"]
+}

@@ -23,8 +23,8 @@ pub type Cluster {
   pub readonly down: Set<Member> = Set(),
   pub readonly now: Time = 0,
   pub readonly observer: Observer,
+  pub readonly network: Network,
   audit: Audit,
-  network: Network,
   rng: random.Rng,
 }
 

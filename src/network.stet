@@ -16,7 +16,7 @@ pub table Weather | loss_percent: Int | repeat_percent: Int | max_delay_ticks: I
 
 pub type Network {
   rng: random.Rng,
-  weather: Weather = :calm,
+  pub readonly weather: Weather = :calm,
   pub readonly cut_off: Set<Member> = Set(),    // These reach each other, and none of the rest.
   in_flight: Map<Time, List<Message>> = Map(),  // By when they arrive.
 }
