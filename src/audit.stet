@@ -136,7 +136,9 @@ fn Audit.check_role(edit self, node: Node, sent: [Message]) {
   if can_run and node.obstacle() is none { return }
 
   if not checked.was_forced { fail Rule.keeps_going }
-  if node.is_leader() or sent.any(message => message.body is not :receipt(_)) { fail Rule.stops }
+  if node.is_leader() or sent.any(message => message.body is not :receipt(_) | :plea(_)) {
+    fail Rule.stops
+  }
 }
 
 // Compares just the records that this command could have changed.

@@ -1,7 +1,7 @@
 // Real nodes keep the rules, so these tests show the audit nodes that don't belong together.
 import ./command { Declaration }
 import ./features { Feature, Release }
-import ./replica { Batch }
+import ./replica { Batch, Need, StoreCopy }
 
 // A node that has led a cluster of one, and committed these commands.
 fn lone_node(release: Release, commands: [Command]) -> Node {
@@ -92,7 +92,7 @@ test "a node that applies an entry beyond its levels is caught" {
 }
 
 // The audit is told that the cluster began at a format that v1 lacks.
-test "a stopped node is caught if it leads, or sends anything but a receipt" {
+test "a stopped node is caught if it leads, or sends anything but a receipt or a plea" {
   var audit = Audit(3, Levels { format: 2 })
   audit.note_forced(0)
   var node = elected(0, voter: 1)
@@ -101,8 +101,12 @@ test "a stopped node is caught if it leads, or sends anything but a receipt" {
   batch = node.tick(false)[0]
   ballot = node.stand()[0]
   receipt = node.receive(Message { ..batch, from: 1, to: 0 }) else panic("a batch has a reply")
-  audit.check_role(node, [receipt])
-  expect audit.check_role(node, [receipt, each(batch, ballot)]) fails :stops
+  need = Need { stopped_at: 0, support: Release.v1.support, committed: 0 }
+  audit.check_role(node, [receipt, Message { ..receipt, body: :plea(need) }])
+
+  given = StoreCopy { after: 0, entries: [], store: node.replica.store }
+  store_copy = Message { ..receipt, body: :store_copy(given, false) }
+  expect audit.check_role(node, [receipt, each(batch, ballot, store_copy)]) fails :stops
 }
 
 test "forcing one node doesn't excuse another" {

@@ -103,7 +103,7 @@ fn outcome_of(event: Event) -> Outcome? {
     :settled(_, :installed(_)) => :installed
     :settled(_, :refused(_, _)) => :not_installed
     :stopped(_, _, _) => :stopped
-    :resumed(_, _, true) => :skipped
+    :resumed(_, _, some(_)) => :skipped
     else => none
   }
 }

@@ -1,5 +1,6 @@
 import ./audit { Violation }
 import ./scenario { parse }
+import ./watchdog { Stall }
 
 fn counts_of(shape: Shape, seeds: Size) -> Map<Outcome, Int> {
   var counts = Map<Outcome, Int>()
@@ -121,4 +122,29 @@ test "before a scenario starts or upgrades its nodes, it gives the watchdog time
   lines = generate(Shape { member_count: 3, step_count: 0, may_force: true }, 1).lines
   expect lines[..5].map(line => "{line}")
     == ["network calm", "wait 2060ms", "heal", "wait 2060ms", "start n1"]
+}
+
+const stranded = """
+  cluster v2 v2 v2
+  activate format 2
+  force n3 v1
+  crash n3
+  downgrade format 1
+  crash n1
+  start n3 &
+
+  """
+
+test "a copy from a node that doesn't lead is counted too" {
+  var counts = Map<Outcome, Int>()
+  try_scenario(parse("{stranded}wait 1s\nstart n1\nput {last_key} 1"), 1, edit counts)
+  expect counts[:skipped] == 1
+}
+
+// n3 is restarted so often that it never gets to ask.
+test "a run fails if a node stayed stopped, even though the cluster recovers in the end" {
+  var counts = Map<Outcome, Int>()
+  restarts = "force n3 v1 &\nwait 100ms\n".repeat(30)
+  scenario = parse("{stranded}{restarts}start n1\ninstall n3 v3\nput {last_key} 1")
+  expect try_scenario(scenario, 1, edit counts) fails Stall { member: 2, position: 5, giver: 1 }
 }

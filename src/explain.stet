@@ -26,9 +26,12 @@ pub fn explain(event: Event) -> List<Text> {
       headline = "{name(member)} STOPS voting and applying at #{obstacle.position}"
       [headline] + shortfalls(release, obstacle.levels)
     }
-    :resumed(member, position, false) => ["{name(member)} RESUMES, and has applied #{position}"]
-    :resumed(member, position, true) => [
+    :resumed(member, position, none) => ["{name(member)} RESUMES, and has applied #{position}"]
+    :resumed(member, position, some(:leader)) => [
       "{name(member)} RESUMES, from a copy of the leader's store at #{position}",
+    ]
+    :resumed(member, position, some(:peer(giver))) => [
+      "{name(member)} RESUMES, from a copy of {name(giver)}'s store at #{position}",
     ]
     :settled(member, :installed(release)) => ["{name(member)} restarts on {release.name}"]
     :settled(member, :refused(release, in_force)) =>

@@ -1,7 +1,7 @@
 // What nodes send each other. The network may lose, delay, reorder or repeat any of it.
 import ./command { Declaration, Member }
 import ./features { Levels }
-import ./replica { Batch, Term }
+import ./replica { Batch, Need, StoreCopy, Term }
 import ./store { Position }
 
 pub data Message { from: Member, to: Member, term: Term, body: Body }
@@ -11,6 +11,8 @@ pub type Body =
   | vote
   | batch(Batch)
   | receipt(Receipt)
+  | plea(Need)  // A stopped node asks for a copy of the store.
+  | store_copy(given: StoreCopy, is_from_leader: Bool)
 
 // Where a candidate's log ends, and the levels in force there.
 pub data Ballot { last_position: Position, last_term: Term, levels: Levels }

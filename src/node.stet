@@ -7,13 +7,17 @@ import ./features { Levels, Release }
 import ./history { a_plan_bounds_the_levels, has_none_after, is_lawful, levels_at, may_follow }
 import ./leadership { Leadership }
 import ./message { Ballot, Body, Message, Receipt, Standing }
-import ./replica { Batch, Entry, Obstacle, Replica, Term, is_merge_of }
+import ./replica { Batch, Entry, Need, Obstacle, Replica, StoreCopy, Term, is_merge_of }
 import ./store { Position, Store }
 
-// How long a node waits to hear from a leader before it may stand for election.
+// How long a node waits to hear from a leader before it may stand for election, or, if it has
+// stopped, ask for a copy of the store.
 const election_ticks = 15
 
 type Role = follower | candidate(voters: Set<Member>) | leader(Leadership)
+
+// Whose store a node took a copy of.
+pub type Giver = leader | peer(Member)
 
 pub type Node {
   pub readonly id: Member,
@@ -27,6 +31,8 @@ pub type Node {
   // A crash loses these.
   role: Role = :follower,
   quiet_ticks: Size = 0,
+  next_to_ask: Member = 0,              // This is 0 between its rounds of pleas.
+  pub readonly giver: Giver = :leader,  // Who sent the last batch or copy that it took in.
 }
   claim @replica.store.declarations.size == @member_count
   claim if @role is :leader(leadership) {
@@ -45,12 +51,14 @@ pub type Node {
   // Only standing, or a vote, brings it any closer to leading.
   claim every method except [stand, tick, receive, count_vote] { gains_no_ground(old self, self) }
 
-  // Only a batch changes a follower's log, and only a receipt adds to a leader's tally.
-  claim every method except [receive, follow] { changes_log_only_by_leading(old self, self) }
+  // Only a batch or a copy changes a follower's log, and only a receipt adds to a leader's tally.
+  claim every method except [receive, follow, take_copy] {
+    changes_log_only_by_leading(old self, self)
+  }
   claim every method except [receive, hear] { tallies(old self, self, @id, 0) }
 
   // Unasked, a leader appends only the start of its term, and what members declare for themselves.
-  claim every method except [propose, receive, follow, hear] {
+  claim every method except [propose, receive, follow, take_copy, hear] {
     appends_only(old self, self, @id, @declaration())
   }
 
@@ -85,6 +93,7 @@ pub fn Node.declaration(self) -> Declaration {
 pub fn Node.restart(edit self) {
   @role = :follower
   @quiet_ticks = 0
+  @next_to_ask = 0
 }
 
 // Replaces the software at once, without asking the cluster. Call `catch_up` when that first runs.
@@ -175,7 +184,7 @@ fn Node.message(self, to: Member, take body: Body) -> Message {
 // `is_turn` should be true at random, now and then, so that nodes seldom stand at the same time.
 pub fn Node.tick(edit self, is_turn: Bool) -> List<Message> {
   claim gains_no_ground(old self, self) or stands_anew(old self, self)
-  claim (old self).supports_log() or result.is_empty()
+  claim (old self).supports_log() or every sent in result { sent.body is :plea(_) }
   claim every sent in result { @stands_behind(sent) }
 
   if edit @role is :leader(leadership) {
@@ -189,7 +198,24 @@ pub fn Node.tick(edit self, is_turn: Bool) -> List<Message> {
   }
 
   @quiet_ticks += 1
-  if @quiet_ticks >= election_ticks and is_turn { @stand() } else { [] }
+  is_quiet = @quiet_ticks >= election_ticks
+
+  // It finishes a round of pleas, so that leaders who come and go can't keep it from asking
+  // everyone.
+  if @role is :follower and (is_quiet or @next_to_ask > 0) and @replica.need() is some(need) {
+    return @plead(need)
+  }
+
+  @next_to_ask = 0
+  if is_quiet and is_turn { @stand() } else { [] }
+}
+
+// A copy of the store is large, so it asks one member at each tick, and rests after the last.
+fn Node.plead(edit self, need: Need) -> List<Message> {
+  member = @next_to_ask
+  @next_to_ask = (member + 1) % @member_count
+  if @next_to_ask == 0 { @quiet_ticks = 0 }
+  if member == @id { [] } else { [@message(member, :plea(need))] }
 }
 
 fn Node.heartbeats(edit self) -> List<Message> {
@@ -258,10 +284,16 @@ pub fn Node.receive(edit self, message: Message) -> Message? {
     reply.body is not :ballot(_) and reply.to == message.from and @stands_behind(reply)
   }
 
-  // A message from an earlier term changes nothing, and earns no vote or acknowledgement.
+  // A message from an earlier term earns no vote or acknowledgement. It changes nothing, unless it
+  // brings a stopped node a copy.
   claim if message.term < old @term {
     identical(self, old self)
-      and if result is some(reply) { reply.body is :receipt(receipt) and receipt.matched is none }
+      or (message.body is :store_copy(_, _) and not (old self).supports_log())
+  }
+
+  claim if message.term < old @term and result is some(reply) {
+    (reply.body is :receipt(receipt) and receipt.matched is none)
+      or (message.body is :plea(_) and reply.body is :store_copy(_, _))
   }
 
   claim if message.body is :vote and message.term == old @term {
@@ -274,6 +306,9 @@ pub fn Node.receive(edit self, message: Message) -> Message? {
     is_merge_of(old @replica.log, batch.after, batch.entries, @replica.log)
       and @replica.committed
         <= max(old @replica.committed, min(batch.committed, batch.after + batch.entries.size))
+  } else if message.body is :store_copy(given, _) {
+    is_merge_of(old @replica.log, given.after, given.entries, @replica.log)
+      and @replica.committed <= max(old @replica.committed, given.store.position)
   } else {
     changes_log_only_by_leading(old self, self)
   }
@@ -281,7 +316,8 @@ pub fn Node.receive(edit self, message: Message) -> Message? {
   claim match message.body {
     :receipt(receipt) => appends_only(old self, self, message.from, receipt.declaration)
     :ballot(_) | :vote => appends_only(old self, self, @id, @declaration())
-    :batch(_) => true
+    :plea(_) => @replica.log == old @replica.log
+    :batch(_) | :store_copy(_, _) => true
   }
 
   claim if message.body is :receipt(receipt) and message.term == old @term {
@@ -317,7 +353,8 @@ pub fn Node.receive(edit self, message: Message) -> Message? {
     @role = :follower
   }
 
-  if message.term < @term {
+  // What's committed is the same in every term, so a plea or a copy is never out of date.
+  if message.term < @term and message.body is not :plea(_) | :store_copy(_, _) {
     // This tells a deposed leader the term.
     if message.body is :batch(_) { return @receipt(message.from, none, is_declining: false) }
     return none
@@ -336,6 +373,18 @@ pub fn Node.receive(edit self, message: Message) -> Message? {
     }
     :batch(batch) => @follow(message.from, batch)
     :receipt(receipt) => @hear(message.from, receipt)
+    :plea(need) => @message(message.from, :store_copy(try @replica.copy_for(need), @is_leader()))
+    :store_copy(given, is_from_leader) => {
+      @take_copy(given, if is_from_leader { :leader } else { :peer(message.from) })
+      none
+    }
+  }
+}
+
+fn Node.take_copy(edit self, given: StoreCopy, giver: Giver) {
+  if @replica.take_copy(given) {
+    @giver = giver
+    @quiet_ticks = 0  // If there's a leader, it mustn't stand before it has had time to hear that.
   }
 }
 
@@ -347,8 +396,12 @@ fn Node.follow(edit self, leader: Member, batch: Batch) -> Message {
     }
 
   @role = :follower
-  @quiet_ticks = 0
+  @giver = :leader
   matched = @replica.accept(batch)
+
+  // A stopped node that's far behind will ask for a copy, and not wait for batch after batch.
+  if @replica.committed >= batch.committed or not @replica.is_stopped() { @quiet_ticks = 0 }
+
   @receipt(
     leader,
     matched,

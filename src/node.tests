@@ -221,14 +221,17 @@ test "a deposed leader's batch isn't taken, and the answer makes it step down" {
   expect nodes[2].replica.log.size < position and not nodes[0].is_leader()
 }
 
-test "a leader or a candidate that's forced below its log gives up, and then sends nothing" {
+test "a leader or a candidate that's forced below its log gives up, and then only pleads" {
   var nodes = led_by_first([:v2, :v2, :v2])
   _ = nodes[0].propose(:activate(:format, 2))
   ballots = if each(false, true) { nodes[0].stand() } else { [] }
   votes = ballots.filter_map(ballot => nodes[ballot.to].receive(ballot))
   nodes[0].force(:v1)
   deliver(edit nodes, votes)
-  for _ in 0..2 * election_ticks { expect nodes[0].tick(true).is_empty() }
+  for _ in 0..2 * election_ticks {
+    expect nodes[0].tick(true).all(sent => sent.body is :plea(_))
+  }
+
   expect not nodes[0].is_leader()
 }
 
@@ -303,4 +306,47 @@ test "a stopped node that's far behind is sent the store only once it can take i
   }
 
   expect copies == 1 and not nodes[2].replica.is_stopped()
+}
+
+// n3 has stopped at #5, and missed the downgrade at #6.
+fn with_third_stranded() -> List<Node> {
+  var nodes = led_by_first([:v2, :v2, :v2])
+  _ = nodes[0].propose(:activate(:format, 2))
+  lead(edit nodes, 0)
+  nodes[2].force(:v1)
+  _ = nodes[0].propose(:downgrade(:format, 1))
+  lead(edit nodes, 0, reachable: [0, 1])
+  nodes
+}
+
+fn sent_in(edit node: Node, ticks: Size) -> List<Message> {
+  var sent = List<Message>()
+  for _ in 0..ticks { sent.append(node.tick(true)) }
+  sent
+}
+
+test "a stopped node asks each member in turn, even if it hears of a leader, and then rests" {
+  var nodes = with_third_stranded()
+  expect sent_in(edit nodes[2], election_ticks).map(plea => plea.to) == [0]
+
+  batch = nodes[2].replica.batch(5, 0)
+  _ = nodes[2].receive(Message { from: 0, to: 2, term: 1, body: :batch(batch) })
+  expect sent_in(edit nodes[2], election_ticks).map(plea => plea.to) == [1]
+  expect sent_in(edit nodes[2], election_ticks).map(plea => plea.to) == [0, 1]
+}
+
+test "a plea and a copy count whatever their terms, and the taker then waits before it stands" {
+  var nodes = with_third_stranded()
+  plea = sent_in(edit nodes[2], election_ticks + 1)[1]
+  _ = nodes[1].stand()
+  late_copy = nodes[1].receive(plea) else panic("a candidate gives its store too")
+  elect(edit nodes, 1, reachable: [1, 2])
+  expect nodes[2].voted_for is none and plea.term < late_copy.term < nodes[2].term
+
+  deliver(edit nodes, [late_copy])
+  expect nodes[2].replica.store == nodes[1].replica.store
+  expect sent_in(edit nodes[2], election_ticks - 1).is_empty()
+
+  elect(edit nodes, 1, reachable: [1, 2])
+  expect nodes[1].is_leader()
 }

@@ -108,5 +108,12 @@ spec fn Node.stands_behind(self, message: Message) -> Bool {
     :receipt(receipt) => receipt.committed == @replica.committed
       and receipt.declaration == @declaration()
       and (receipt.standing is :stopped) == not @supports_log()
+    :plea(need) => not @supports_log()
+      and need.committed == @replica.committed
+      and need.support == @replica.release.support
+    :store_copy(given, is_from_leader) => @supports_log()
+      and is_from_leader == @is_leader()
+      and identical(given.store, @replica.store)
+      and given.entries == @replica.log[given.after..@replica.store.position]
   }
 }

@@ -2,7 +2,7 @@
 import ./command { Command, Member }
 import ./features { Feature, Level, Levels, Release }
 import ./network { Time }
-import ./node { Node, Verdict }
+import ./node { Giver, Node, Verdict }
 import ./record { Record }
 import ./replica { Entry, Obstacle, Term }
 import ./store { Position, Recorded, Refusal, Store }
@@ -16,7 +16,7 @@ pub type Event =
   | lost(Request)
   | undecided(Request)
   | stopped(member: Member, release: Release, obstacle: Obstacle)
-  | resumed(member: Member, position: Position, has_skipped: Bool)
+  | resumed(member: Member, position: Position, copied_from: Giver?)
   | settled(member: Member, verdict: Verdict)
   | still_planned(member: Member, release: Release)
 
@@ -88,8 +88,11 @@ pub fn Observer.look(edit self, now: Time, node: Node) {
   }
 
   if obstacle is none and before.is_stopped {
-    has_skipped = replica.skipped_to > before.skipped_to
-    @note(now, :resumed(node.id, replica.store.position, has_skipped))
+    if replica.skipped_to > before.skipped_to {
+      @note(now, :resumed(node.id, replica.skipped_to, node.giver))
+    } else {
+      @note(now, :resumed(node.id, replica.store.position, none))
+    }
   }
 
   @seen[node.id].is_stopped = obstacle is not none

@@ -249,3 +249,11 @@ test "a node that's down, cut off or stopped gives no copy until that's mended" 
     "n3 RESUMES, from a copy of n2's store at #7\n",
   ])
 }
+
+test "a leader answers a plea too, so a node that's far behind needn't wait for the whole log" {
+  stop = "cluster v2 v2 v2\nactivate format 2\nforce n3 v1\ncrash n3\n"
+  writes = "delete b &\n".repeat(2000)
+  expect_told("{stop}{writes}downgrade format 1\nstart n3 &\nwait 200ms", 1, [
+    "n3 RESUMES, from a copy of the leader's store at #2007\n",
+  ])
+}

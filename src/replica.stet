@@ -1,7 +1,7 @@
 // One node's copy of the log and of the store, and the release that works on them. All of it is on
 // disk, so it survives a crash and a change of release.
 import ./command { Command }
-import ./features { Levels, Release }
+import ./features { Levels, Release, Support }
 import ./history { adds_up_to, appending_keeps_the_past, levels_at }
 import ./store { Position, Store }
 
@@ -13,12 +13,12 @@ pub type Replica {
   pub readonly log: List<Entry> = [],
   pub readonly committed: Position = 0,
   pub readonly store: Store,
-  pub readonly skipped_to: Position = 0,  // Where it last took a copy of a leader's store.
+  pub readonly skipped_to: Position = 0,  // Where it last took a copy of another node's store.
 }
   claim @store.position <= @committed <= @log.size
   claim every method { @store.declarations.size == old @store.declarations.size }
   claim every method { @store.position >= old @store.position }
-  claim every method except [accept, skip_to] { @has_applied_from(old @store) }
+  claim every method except [accept, skip_to, take_copy] { @has_applied_from(old @store) }
 
 pub fn Replica.new(release: Release, take store: Store) -> Replica {
   require store.position == 0
@@ -304,4 +304,46 @@ fn Replica.skip_to(edit self, store: Store) {
   @store = store
   @skipped_to = store.position
   @commit(@committed)
+}
+
+// What a stopped replica needs of another's store.
+pub data Need { stopped_at: Position, support: Support, committed: Position }
+
+fn Need.is_met_by(self, store: Store) -> Bool {
+  store.position >= @stopped_at and @support.covers(store.levels)
+}
+
+// This is none unless it has stopped.
+pub fn Replica.need(self) -> Need? {
+  obstacle = try @obstacle()
+  Need { stopped_at: obstacle.position, support: @release.support, committed: @committed }
+}
+
+// A store, with the entries that lead up to it from what the taker had committed. The taker needs
+// those even if it can't interpret them, since it may have to pass them on as a leader.
+pub data StoreCopy { after: Position, entries: List<Entry>, store: Store }
+  where after + entries.size == store.position
+
+pub fn Replica.copy_for(self, need: Need) -> StoreCopy? {
+  if not need.is_met_by(@store) or @is_stopped() { return none }
+
+  after = min(need.committed, @store.position)
+  StoreCopy { after, entries: copy @log[after..@store.position], store: @store }
+}
+
+// Returns whether it took the copy. All that's in one is committed, so it doesn't matter who gave
+// it, or when.
+pub fn Replica.take_copy(edit self, given: StoreCopy) -> Bool {
+  require given.store.declarations.size == @store.declarations.size  // Members never join or leave.
+  require given.after <= @committed  // It asked for this, and never forgets a commit.
+
+  need = @need() else return false
+  if not need.is_met_by(given.store) { return false }
+
+  _ = @merge(given.after, given.entries)
+  @committed = max(@committed, given.store.position)
+  @store = given.store
+  @skipped_to = given.store.position
+  @commit(@committed)
+  true
 }

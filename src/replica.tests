@@ -110,3 +110,42 @@ test "a delayed copy of the store doesn't take a stopped replica back, or past i
   _ = follower.accept(Batch { ..follower.batch(4, 0), store })
   expect follower.store.position == 3 and follower.skipped_to == 0
 }
+
+const up_down_up: List<Command> = [
+  :activate(:format, 2),
+  :downgrade(:format, 1),
+  :put("a", 1),
+  :activate(:format, 2),
+]
+
+fn copy_at(log: [Entry], position: Position) -> StoreCopy {
+  StoreCopy { after: 0, entries: log[..position], store: replica_of(:v2, log, position).store }
+}
+
+test "a copy is given and taken only if it's readable, and reaches where the taker stopped" {
+  (log, position) = (entries(up_down_up), each(0..=5))
+  var taker = replica_of(:v1, log[..2], committed: each(1, 2))
+  need = taker.need() else panic("it has stopped")
+  is_fit = position is 3 | 4
+  expect (replica_of(:v2, log, committed: position).copy_for(need) is not none) == is_fit
+  expect taker.take_copy(copy_at(log, position)) == is_fit
+  expect taker.is_stopped() == not is_fit
+}
+
+test "the entries after a copy stay as they were, and one may stop the taker again" {
+  (log, committed) = (entries(up_down_up), each(1..=5))
+  var taker = replica_of(:v1, log, committed)
+  expect taker.take_copy(copy_at(log, 3))
+  expect taker.log == log and taker.committed == max(committed, 3)
+  expect taker.store.position == committed.clamp(3, 4) and taker.obstacle()?.position == 5
+}
+
+test "a late or repeated copy changes nothing, whether the taker has resumed or stopped again" {
+  log = entries(up_down_up)
+  var taker = replica_of(:v1, log[..each(2, 5)], committed: 2)
+  expect taker.take_copy(copy_at(log, 4))
+
+  before = copy taker
+  expect not taker.take_copy(copy_at(log, each(3, 4)))
+  expect taker == before
+}
