@@ -18,6 +18,14 @@ fn expect_told(scenario: [u8], seed: Int, phrases: [Str]) {
   }
 }
 
+// Plays the steps that the transcript shows, and expects exactly that transcript.
+fn expect_transcript(expected: Str) {
+  scenario = expected.lines().filter_map(line => line.strip_prefix("> ")).join("\n")
+  var told = List<Text>()
+  narrate(parse(scenario), 1, line => told.push(line))
+  expect told.join("\n") == expected
+}
+
 test "the upgrade example" {
   expect_told(upgrade, each(1..=20), [
     "REFUSES activate format 2\n",
@@ -256,4 +264,64 @@ test "a leader answers a plea too, so a node that's far behind needn't wait for 
   expect_told("{stop}{writes}downgrade format 1\nstart n3 &\nwait 200ms", 1, [
     "n3 RESUMES, from a copy of the leader's store at #2007\n",
   ])
+}
+
+test "a node stays stopped while the only store in reach is beyond its release" {
+  transcript = """
+    > cluster v2 v2 v2
+       0.19s  n1 leads term 1
+       0.21s  #2 n1 declares format 1-2, overflow 1-2
+       0.23s  #3 n2 declares format 1-2, overflow 1-2
+       0.23s  #4 n3 declares format 1-2, overflow 1-2
+    > activate format 2
+       1.03s  #5 ACTIVATED format 1 -> 2
+                - n1 declared format 1-2 at #2
+                - n2 declared format 1-2 at #3
+                - n3 declared format 1-2 at #4
+    > crash n1 &
+    > force n3 v1
+       2.00s  n3 STOPS voting and applying at #5
+                - the log is at format 2, and v1 supports 1
+    > wait 5s
+    > put a 1
+      10.00s  NOT SENT: put a 1 found no leader
+                - down: n1
+                - stopped: n3
+    """
+
+  expect_transcript(transcript)
+}
+
+test "it stays stopped after a downgrade that doesn't go far enough" {
+  transcript = """
+    > cluster v3 v3 v3
+       0.19s  n1 leads term 1
+       0.21s  #2 n1 declares format 1-3, overflow 1-2
+       0.23s  #3 n2 declares format 1-3, overflow 1-2
+       0.23s  #4 n3 declares format 1-3, overflow 1-2
+    > activate format 3
+       1.03s  #5 ACTIVATED format 1 -> 3
+                - n1 declared format 1-3 at #2
+                - n2 declared format 1-3 at #3
+                - n3 declared format 1-3 at #4
+    > crash n3
+    > force n3 v1
+    > downgrade format 2
+       4.03s  #6 DOWNGRADED format 3 -> 2
+                - n1 declared format 1-3 at #2
+                - n2 declared format 1-3 at #3
+                - n3 declared format 1-3 at #4
+                - no record needs a level above format 2
+    > crash n1 &
+    > start n3
+       5.00s  n3 STOPS voting and applying at #5
+                - the log is at format 3, and v1 supports 1
+    > wait 5s
+    > put a 1
+      13.00s  NOT SENT: put a 1 found no leader
+                - down: n1
+                - stopped: n3
+    """
+
+  expect_transcript(transcript)
 }
