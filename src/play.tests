@@ -325,3 +325,56 @@ test "it stays stopped after a downgrade that doesn't go far enough" {
 
   expect_transcript(transcript)
 }
+
+test "a node is a candidate until it wins" {
+  transcript = """
+    > cluster v2 v2 v2
+       0.19s  n1 leads term 1
+       0.21s  #2 n1 declares format 1-2, overflow 1-2
+       0.23s  #3 n2 declares format 1-2, overflow 1-2
+       0.23s  #4 n3 declares format 1-2, overflow 1-2
+    > elect n2 &
+    > status
+              node  release  state      term  log  applied  under
+              n1    v2       leader     1     #4   #4       format 1, overflow 1
+              n2    v2       candidate  2     #4   #4       format 1, overflow 1
+              n3    v2       follower   1     #4   #4       format 1, overflow 1
+              in force at #4: format 1, overflow 1
+    > wait 1s
+       1.02s  n2 leads term 2
+    > status
+              node  release  state     term  log  applied  under
+              n1    v2       follower  2     #5   #5       format 1, overflow 1
+              n2    v2       leader    2     #5   #5       format 1, overflow 1
+              n3    v2       follower  2     #5   #5       format 1, overflow 1
+              in force at #5: format 1, overflow 1
+    """
+
+  expect_transcript(transcript)
+}
+
+test "a node that's cut off is a candidate until it goes down" {
+  transcript = """
+    > cluster v2 v2 v2
+       0.19s  n1 leads term 1
+       0.21s  #2 n1 declares format 1-2, overflow 1-2
+       0.23s  #3 n2 declares format 1-2, overflow 1-2
+       0.23s  #4 n3 declares format 1-2, overflow 1-2
+    > partition n2
+    > status
+              node  release  state      term  log  applied  under
+              n1    v2       leader     1     #4   #4       format 1, overflow 1
+              n2    v2       candidate  4     #4   #4       format 1, overflow 1
+              n3    v2       follower   1     #4   #4       format 1, overflow 1
+              in force at #4: format 1, overflow 1
+    > crash n2
+    > status
+              node  release  state     term  log  applied  under
+              n1    v2       leader    1     #4   #4       format 1, overflow 1
+              n2    v2       down      4     #4   #4       format 1, overflow 1
+              n3    v2       follower  1     #4   #4       format 1, overflow 1
+              in force at #4: format 1, overflow 1
+    """
+
+  expect_transcript(transcript)
+}
