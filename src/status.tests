@@ -1,3 +1,5 @@
+import ./chaos { Shape, generate }
+import ./message { Message }
 import ./play { play }
 import ./scenario { parse }
 
@@ -30,4 +32,33 @@ test "status shows each node, each record, and which downgrades are safe" {
     """
 
   expect status(play(parse(scenario), 1, (_, _) => {})).join("\n") == expected
+}
+
+// Tells a node's state by what it does: a candidate is one that votes would make the leader.
+fn state_by_trial(take node: Node, is_down: Bool) -> Text {
+  if is_down { return "down" }
+  if node.replica.is_stopped() { return "stopped" }
+  if node.is_leader() { return "leader" }
+
+  for from in 0..node.member_count {
+    _ = node.receive(Message { from, to: node.id, term: node.term, body: :vote })
+  }
+
+  if node.is_leader() { "candidate" } else { "follower" }
+}
+
+test "at each step of a random scenario, every node acts as its state says" {
+  var seen = Set<Text>()
+  for seed in 0..5 {
+    scenario = generate(Shape { member_count: 3, step_count: 200, may_force: true }, seed)
+    _ = play(scenario, seed, (news, cluster) => if news is :began(_) {
+      for member, row in node_table(cluster)[1..] {
+        state = state_by_trial(cluster.nodes[member], cluster.down.has(member))
+        expect row.words().get(2) == state
+        seen.add(state)
+      }
+    })
+  }
+
+  expect seen.size == 5
 }
