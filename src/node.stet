@@ -76,6 +76,7 @@ pub fn Node.new(id: Member, release: Release, store: Store) -> Node {
 }
 
 pub fn Node.is_leader(self) -> Bool { @role is :leader(_) }
+pub fn Node.is_candidate(self) -> Bool { @role is :candidate(_) }
 
 // Why it has stopped, if it has. This doesn't search a leader's log, which may be far ahead of its
 // store.

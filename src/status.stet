@@ -29,6 +29,8 @@ fn node_row(node: Node, is_down: Bool) -> List<Text> {
     "stopped"
   } else if node.is_leader() {
     "leader"
+  } else if node.is_candidate() {
+    "candidate"
   } else {
     "follower"
   }

@@ -52,9 +52,10 @@ test "at each step of a random scenario, every node acts as its state says" {
   for seed in 0..5 {
     scenario = generate(Shape { member_count: 3, step_count: 200, may_force: true }, seed)
     _ = play(scenario, seed, (news, cluster) => if news is :began(_) {
-      for member, row in node_table(cluster)[1..] {
-        state = state_by_trial(cluster.nodes[member], cluster.down.has(member))
-        expect row.words().get(2) == state
+      for node in cluster.nodes {
+        is_down = cluster.down.has(node.id)
+        state = state_by_trial(node, is_down)
+        expect node_row(node, is_down)[2] == state
         seen.add(state)
       }
     })
