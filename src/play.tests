@@ -378,3 +378,39 @@ test "a node that's cut off is a candidate until it goes down" {
 
   expect_transcript(transcript)
 }
+
+test "a partition that names every node isn't blamed for an outage" {
+  transcript = """
+    > cluster v2 v2 v2
+       0.19s  n1 leads term 1
+       0.21s  #2 n1 declares format 1-2, overflow 1-2
+       0.23s  #3 n2 declares format 1-2, overflow 1-2
+       0.23s  #4 n3 declares format 1-2, overflow 1-2
+    > partition n3 n1 n2
+    > crash n1 &
+    > crash n2
+    > put a 1
+       5.00s  NOT SENT: put a 1 found no leader
+                - down: n1, n2
+    """
+
+  expect_transcript(transcript)
+}
+
+test "a partition that names a node twice, and leaves one out, is blamed" {
+  transcript = """
+    > cluster v2 v2 v2
+       0.19s  n1 leads term 1
+       0.21s  #2 n1 declares format 1-2, overflow 1-2
+       0.23s  #3 n2 declares format 1-2, overflow 1-2
+       0.23s  #4 n3 declares format 1-2, overflow 1-2
+    > partition n1 n2 n1 &
+    > crash n1
+    > put a 1
+       4.00s  NOT SENT: put a 1 found no leader
+                - down: n1
+                - cut off from the rest: n1, n2
+    """
+
+  expect_transcript(transcript)
+}
