@@ -282,3 +282,23 @@ test "a request is lost even if another leader commits the same command at its p
   expect events.count(event => event is :lost(_)) == 2
   expect events.count(event => event is :committed(_, :add(_, _), _)) == 1
 }
+
+fn drops_any_message(take network: Network, member_count: Size) -> Bool {
+  for from in 0..member_count {
+    for to in 0..member_count { network.send(Message { from, to, term: 0, body: :vote }, 0) }
+  }
+
+  network.arrivals(1).size < member_count * member_count
+}
+
+test "a partition replaces the last, and is blamed exactly if it keeps two nodes apart" {
+  size = each(1..=3)
+  members = List.filled_by(each(1..=4), _ => Member(each(0..size)))
+  var cluster = Cluster(List.filled(size, Release.v1), Levels {}, 1)
+  cluster.perform(:partition([0]))
+  cluster.perform(:partition(members))
+
+  is_split = drops_any_message(cluster.network, size)
+  expect is_split == cluster.nodes.any(node => not members.has(node.id))
+  expect cluster.standstill().cut_off == if is_split { Set.of(members).keys().sorted() } else { [] }
+}
