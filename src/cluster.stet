@@ -67,7 +67,10 @@ pub fn Cluster.perform(edit self, step: Step) {
       ballots = @nodes[member].stand()
       @finish_turn(member, ballots)
     }
-    :partition(members) => @network.partition(members)
+    :partition(members) => {
+      is_everyone = Set.of(members).size == @nodes.size
+      @network.partition(if is_everyone { [] } else { members })
+    }
     :heal => @network.partition([])
     :network(weather) => @network.set_weather(weather)
     :wait(ticks) => for _ in 0..ticks { @tick() }
