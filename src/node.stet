@@ -7,7 +7,7 @@ import ./features { Levels, Release }
 import ./history { a_plan_bounds_the_levels, has_none_after, is_lawful, levels_at, may_follow }
 import ./leadership { Leadership }
 import ./message { Ballot, Body, Message, Receipt, Standing }
-import ./replica { Batch, Entry, Need, Obstacle, Replica, StoreCopy, Term, is_merge_of }
+import ./replica { Batch, Entry, Need, Obstacle, Replica, StoreCopy, Term, has_taken, is_merge_of }
 import ./store { Position, Store }
 
 // How long a node waits to hear from a leader before it may stand for election, or, if it has
@@ -308,8 +308,11 @@ pub fn Node.receive(edit self, message: Message) -> Message? {
       and @replica.committed
         <= max(old @replica.committed, min(batch.committed, batch.after + batch.entries.size))
   } else if message.body is :store_copy(given, _) {
-    is_merge_of(old @replica.log, given.after, given.entries, @replica.log)
-      and @replica.committed <= max(old @replica.committed, given.store.position)
+    if (old @replica).can_use(given.store) {
+      has_taken(old @replica, given, @replica)
+    } else {
+      identical(@replica, old @replica)
+    }
   } else {
     changes_log_only_by_leading(old self, self)
   }
@@ -325,6 +328,14 @@ pub fn Node.receive(edit self, message: Message) -> Message? {
     tallies(old self, self, message.from, receipt.matched else 0)
   } else {
     tallies(old self, self, @id, 0)
+  }
+
+  // Whatever its role or term, a running node gives its store to one that can use it.
+  claim if message.body is :plea(need) {
+    (result is some(reply) and reply.body is :store_copy(_, _))
+      == (@supports_log()
+        and @replica.store.position >= need.stopped_at
+        and need.support.covers(@replica.store.levels))
   }
 
   // It acknowledges only entries that it holds. If they aren't committed yet, it also supports the

@@ -108,7 +108,7 @@ spec fn Node.stands_behind(self, message: Message) -> Bool {
     :receipt(receipt) => receipt.committed == @replica.committed
       and receipt.declaration == @declaration()
       and (receipt.standing is :stopped) == not @supports_log()
-    :plea(need) => not @supports_log()
+    :plea(need) => @replica.stops_at(need.stopped_at)
       and need.committed == @replica.committed
       and need.support == @replica.release.support
     :store_copy(given, is_from_leader) => @supports_log()

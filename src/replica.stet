@@ -2,7 +2,7 @@
 // disk, so it survives a crash and a change of release.
 import ./command { Command }
 import ./features { Levels, Release, Support }
-import ./history { adds_up_to, appending_keeps_the_past, levels_at }
+import ./history { adds_up_to, appending_keeps_the_past, applying_keeps_the_future, levels_at }
 import ./store { Position, Store }
 
 pub type Term = Size
@@ -54,6 +54,10 @@ pub spec fn Replica.supports_through(self, end: Int) -> Bool {
   }
 }
 
+pub spec fn Replica.stops_at(self, position: Int) -> Bool {
+  @supports_through(position - 1) and not @supports_through(position)
+}
+
 // Levels that a release doesn't support, and the position at which they're in force.
 pub data Obstacle { position: Position, levels: Levels }
 
@@ -61,7 +65,7 @@ pub data Obstacle { position: Position, levels: Levels }
 pub fn Replica.obstacle(self) -> Obstacle? {
   claim (result is none) == @supports_through(@log.size)
   claim if result is some(found) {
-    @store.position <= found.position <= @log.size and @supports_through(found.position - 1)
+    @store.position <= found.position <= @log.size and @stops_at(found.position)
   }
 
   var levels = @store.levels, position = @store.position
@@ -313,8 +317,12 @@ fn Need.is_met_by(self, store: Store) -> Bool {
   store.position >= @stopped_at and @support.covers(store.levels)
 }
 
-// This is none unless it has stopped.
 pub fn Replica.need(self) -> Need? {
+  claim (result is none) == @supports_through(@log.size)
+  claim if result is some(need) {
+    @stops_at(need.stopped_at) and need.support == @release.support and need.committed == @committed
+  }
+
   obstacle = try @obstacle()
   Need { stopped_at: obstacle.position, support: @release.support, committed: @committed }
 }
@@ -331,11 +339,37 @@ pub fn Replica.copy_for(self, need: Need) -> StoreCopy? {
   StoreCopy { after, entries: copy @log[after..@store.position], store: @store }
 }
 
+// Whether it has stopped by that store's position, and supports that store's levels.
+pub spec fn Replica.can_use(self, store: Store) -> Bool {
+  not @supports_through(min(store.position, @log.size)) and @release.support.covers(store.levels)
+}
+
+// It goes on from the copy's store, and has committed up to there, and nothing more.
+pub spec fn has_taken(before: Replica, given: StoreCopy, after: Replica) -> Bool {
+  after.has_applied_from(given.store)
+    and after.skipped_to == given.store.position
+    and after.committed == max(before.committed, given.store.position)
+    and is_merge_of(before.log, given.after, given.entries, after.log)
+    and every index, entry in given.entries {
+      after.log.get(given.after + index)?.term == entry.term
+    }
+}
+
 // Returns whether it took the copy. All that's in one is committed, so it doesn't matter who gave
 // it, or when.
 pub fn Replica.take_copy(edit self, given: StoreCopy) -> Bool {
   require given.store.declarations.size == @store.declarations.size  // Members never join or leave.
   require given.after <= @committed  // It asked for this, and never forgets a commit.
+  claim result == (old self).can_use(given.store)
+  claim if result { has_taken(old self, given, self) } else { identical(self, old self) }
+  claim (old @log)[..old @committed].is_prefix_of(@log) and @release == old @release
+
+  // It resumes, unless a later entry is beyond its release.
+  claim if result {
+    @supports_through(@log.size) == every position in given.store.position..=@log.size {
+      @release.support.covers(levels_at(given.store, @log, position))
+    }
+  }
 
   need = @need() else return false
   if not need.is_met_by(given.store) { return false }
@@ -345,5 +379,6 @@ pub fn Replica.take_copy(edit self, given: StoreCopy) -> Bool {
   @store = given.store
   @skipped_to = given.store.position
   @commit(@committed)
+  proof applying_keeps_the_future(given.store, @log, @store, @log.size)
   true
 }
