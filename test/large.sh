@@ -12,6 +12,26 @@ grep -q '50,000 records need a level above format 1' out
 grep -q 'n3 RESUMES, from a copy' out
 test "$(grep -c 'record key.*in format 1$' out)" = 50000
 
+# Of this many nodes, just under half stop and miss this many writes. Then the leader crashes, so
+# that the next one needs all of their votes.
+resume_without_leader() {
+  stopped=$(seq "$(($1 / 2 + 2))" "$1")
+  {
+    echo "cluster $(yes v2 | head -n "$1" | tr '\n' ' ')"
+    printf 'elect n1\nactivate format 2\n'
+    for node in $stopped; do printf 'force n%s v1 &\ncrash n%s &\n' "$node" "$node"; done
+    seq "$2" | sed 's/.*/put key& 1 \&/'
+    printf 'convert 1 &\ndowngrade format 1\nwait 20s\ncrash n1\n'
+    for node in $stopped; do echo "start n$node &"; done
+    echo 'put a 1'
+  } | "$PROGRAM" run - > out
+  test "$(grep -c 'RESUMES, from a copy of n' out)" = "$(($1 / 2))"
+  grep -q 'put a 1: stored 1 in format 1' out
+}
+
+resume_without_leader 3 50000
+resume_without_leader 101 1000
+
 for nodes in 1 2 3 4 5; do
   "$PROGRAM" chaos --nodes "$nodes" --runs 1000
 done
