@@ -26,9 +26,11 @@ None.
 - Acknowledging an entry is a vote. A node that can't support an entry's levels doesn't acknowledge
   it before it's committed. What it acknowledged before a forced rollback still counts.
 - A stopped node skips the entries that it can't interpret by taking a copy of the store, from any
-  node that's up and hasn't stopped. The giver must have applied as far as the position where it
-  stopped, committed or not, and its own release must support the copy's levels. It then resumes,
-  unless a later entry in its log is beyond its release.
+  node that's up and hasn't stopped. It takes one that reaches the position where it stopped,
+  committed or not, if its release supports the copy's levels. It then resumes, unless a later
+  entry in its log is beyond its release.
+- A stopped node asks for a copy once it has gone 150 ms without a leader that brings it up to date.
+  It asks one member every 10 ms, from n1 up, and then waits 150 ms again.
 - A stopped node is rolled back further only by `force`, unless the release supports the committed
   levels.
 - Forced rollbacks may stall a cluster, even if every node supports the levels in force. If each
@@ -49,7 +51,7 @@ None.
   isn't sent again if it's lost.
 - A stopped node still stores committed entries, and still declares its levels.
 - A node also stops if it's forced onto a release that can't support an uncommitted entry in its
-  log. It resumes if a leader replaces that entry.
+  log. It resumes if a leader replaces that entry, or from a copy as above.
 - A node doesn't vote for a candidate whose log ends in levels that it can't support. So forced
   rollbacks can leave a cluster with no leader until those nodes are upgraded again.
 - `install` takes effect at once if the node gives up no level. Otherwise the new release has to

@@ -47,6 +47,8 @@ Release v1 supports only level 1 of each, v2 adds level 2, v3 adds format 3, and
   reaches the log first and blocks the activation, or the activation does and the plan is refused.
 - A forced release skips that. If it can't support the log's levels, the node stops voting and
   applying, until it's upgraded or the cluster downgrades.
+- After a downgrade, a stopped node resumes from a copy of the store. If no leader sends it one, it
+  asks the other nodes in turn, and any that's running may answer.
 
 ## Scenarios
 A scenario has one step on each line, and `#` begins a comment. The cluster runs for a simulated
@@ -63,10 +65,10 @@ steps race.
 | `force NODE RELEASE` | Does so at once, safe or not. |
 | `crash NODE`, `start NODE` | Stops a node, which keeps only its disk, or starts it again. |
 | `elect NODE` | Has a node stand for election now. It may lose. |
-| `partition NODE...`, `heal` | Cuts these nodes off from the rest, or joins them again. |
+| `partition NODE...`, `heal` | Cuts these nodes off from the rest, or joins them again. Naming every node acts as `heal`. |
 | `network calm`, `network lossy`, `network stormy` | Sets how much is lost, repeated and delayed. |
 | `wait 2s`, `wait 30ms` | Lets time pass. |
-| `status` | Shows the nodes and the records, and which downgrades are safe. |
+| `status` | Shows each node as leader, candidate, follower, stopped or down, the records, and which downgrades are safe. |
 
 ## What's proved, and what's tested
 The proofs are about one node at a time, for any state that it can be in and any message. Each
@@ -87,11 +89,17 @@ those of the rules in NOTES.md.
   alters a value, and a store never holds a record above the format in force. A store moves only
   forward, by applying its own log or by taking a copy whose levels its release supports.
 - *Stopping (4).* A node that doesn't support the levels in its log neither leads nor stands, and
-  sends nothing but receipts. Committing applies entries only as far as the release supports their
-  levels, and no less. No node acknowledges an uncommitted entry beyond its levels.
+  sends nothing but receipts and pleas for a copy. Committing applies entries only as far as the
+  release supports their levels, and no less. No node acknowledges an uncommitted entry beyond its
+  levels.
+- *Copies (7, 8).* A node answers a plea exactly when it hasn't stopped, has applied as far as where
+  the asker stopped, and is at levels that the asker supports. The answer has only its store and
+  committed entries. A node takes such a copy, from any term, exactly when it has stopped at or
+  before the copy's position and supports its levels. It keeps every entry that it knew was
+  committed, commits nothing new beyond the copy, and resumes unless a later entry is beyond it.
 - *Elections (5).* A node never changes its vote within a term, and votes only for a ballot whose
   log is at least as recent as its own. It leads only once a majority has voted for it in that term.
-  A message from an earlier term changes nothing.
+  A message from an earlier term changes nothing, unless it brings a stopped node a copy.
 - *The log (5).* A leader only adds to its log, and commits only up to an entry of its own term that
   a majority has acknowledged in that term. A follower has an entry of the right term at each
   position that it acknowledges, and drops entries only from a conflict onward. Ballots and batches
@@ -108,24 +116,31 @@ those of the rules in NOTES.md.
 - No request is a declaration, and what a new leader's log has in its name is its present
   declaration or an earlier one. The proof that a stopped node never leads rests on these.
 - A leader gets no receipt from itself, and a copied store has the same number of members.
+- The entries that answer a plea end at the copied store, and leave no gap after what the asker has
+  committed.
 
 **Only tested** is all that spans several nodes: that no term has two leaders, that the nodes agree
-on one log and one store, that a node which was never forced never stops, and that a mended cluster
-recovers. So is all progress, such as that a node does vote, acknowledge and commit when it may.
+on one log and one store, that a node which was never forced never stops, that none stays stopped
+with a copy in reach, and that a mended cluster recovers. So is all other progress, such as that a
+node does vote, acknowledge, commit and ask for a copy when it may.
 
 An audit checks the first three during every run, against a separate model of what's committed. It
-asks the node itself whether it has stopped at an uncommitted entry. `chaos` checks recovery too,
-but only once every node is on v3, which supports every level. Tests show each of the audit's checks
-a node that breaks it, and see that `chaos` makes every kind of fault. It's proved that the two
-functions which tick a node and deliver to it go on to call the audit, and that `run` and `chaos`
-give exit code 1 if playing a scenario fails. That every step is audited, that a violation is passed
-all the way up, and that a node does nothing while it's down, is only tested. So are the scenario
-reader, the network, `status` and the wording of the explanations.
+asks the node itself whether it has stopped at an uncommitted entry. Only `chaos` checks the last
+two. It fails if a node on a calm network stays stopped with a copy in reach for 2 seconds, plus
+20 ms for each node. It waits that long before it heals the last partition, and again before it
+starts or upgrades the nodes. Then it puts them all on v3, which supports every level, and checks
+recovery.
+
+Tests show each of these checks a node that breaks it, and see that `chaos` makes every kind of
+fault. It's proved that the two functions which tick a node and deliver to it go on to call the
+audit, and that `run` and `chaos` give exit code 1 if playing a scenario fails. That every step is
+audited, that a violation is passed all the way up, and that a node does nothing while it's down, is
+only tested. So are the scenario reader, the network, `status` and the wording of the explanations.
 
 A step's writes to disk are taken to be all or nothing, and nodes don't lie.
 
 ## The code
 A node's rules are in src/node.stet, leadership.stet, replica.stet and store.stet, which use no clock
 and no network. Their claims are stated in the terms of node_claims.stet, history.stet and
-meaning.stet. cluster.stet and network.stet simulate the clock and the network, audit.stet and
-model.stet check the result, and observer.stet and explain.stet tell it.
+meaning.stet. cluster.stet and network.stet simulate the clock and the network, audit.stet,
+model.stet and watchdog.stet check the result, and observer.stet and explain.stet tell it.
