@@ -2,7 +2,7 @@
 // disk, so it survives a crash and a change of release.
 import ./command { Command }
 import ./features { Levels, Release, Support }
-import ./history { adds_up_to, appending_keeps_the_past, applying_keeps_the_future, levels_at }
+import ./history { adds_up_to, appending_keeps_the_past, levels_at }
 import ./store { Position, Store }
 
 pub type Term = Size
@@ -379,6 +379,5 @@ pub fn Replica.take_copy(edit self, given: StoreCopy) -> Bool {
   @store = given.store
   @skipped_to = given.store.position
   @commit(@committed)
-  proof applying_keeps_the_future(given.store, @log, @store, @log.size)
   true
 }
