@@ -4,23 +4,49 @@
 None.
 
 ## Rules that must always hold
-1. A level never switches on unless every member's recorded declaration allows it.
+1. A level changes only with the recorded consent of exactly those who are members at that position.
 2. A downgrade never goes through while a stored record needs the higher level, and converting a
    record never changes its value.
 3. An entry means the same on every node: what it means under the levels in force at its position.
 4. A node that can't support those levels doesn't vote, lead or apply.
-5. Whatever crashes, and whatever the network does, a committed entry is never lost or changed.
-6. A node whose release is only changed by plan is never left unable to run.
+5. Through any joins, removals, crashes and faults of the network, no term has two leaders, and a
+   committed entry is never lost or changed.
+6. A member whose release is only changed by plan is never left unable to run, however its join
+   races with a change of level.
 7. On a calm network, no node stays stopped while it can reach a running node whose store would let
    it resume.
 8. Taking a copy of a store, even a late or repeated one, never loses or changes a committed entry,
    and never commits one that wasn't.
+9. Once every member's log leaves out a node that was removed, or whose join failed, that node can't
+   unseat their leader.
 
 ## Other rules
 - There are two features, over a store of numbers. `format` leaves data behind, and `overflow` only
   changes what an entry means.
-- Members never join or leave. So one that has never declared blocks every change of level until it
-  comes back.
+- A member that has never declared blocks every change of level until it comes back, or is removed.
+- A join or a removal is one entry. From that entry on, majorities and consent are those of the new
+  members. An earlier entry commits with a majority of the old ones, or together with the change.
+- A join or a removal waits its 2 seconds for a leader that has committed an entry of its own term.
+  It's refused for the first of these: another change hasn't committed; the release lacks a level
+  that's in force, or later in the leader's log; the node isn't a member; it's the last member; the
+  rest have no majority that has kept up in the last 400 ms. A member that has never answered this
+  leader hasn't kept up.
+- A join isn't refused for want of a majority. If the new members have none, as when a lone member's
+  partner crashes, nothing commits until they do.
+- A new node is sent the log at once, with a copy of the store in case it can't interpret it. Until
+  it has caught up, it's shown as a follower, and an `install` that gives up a level waits. If it's
+  forced onto a release that can't run the log, it STOPS once its join has committed.
+- A leader that removes itself takes requests until that commits, and then steps down. A change to a
+  level that it can't run waits for the next leader. Until it knows that its removal has committed,
+  it may stand again, since the rest may need its log, but its own vote doesn't count.
+- A node that isn't a member may never learn so. Its declarations aren't recorded, so an `install`
+  that gives up a level stays UNDECIDED, unless it has stopped. It prints no STOPS or RESUMES.
+- A node that's behind may not know that a candidate has joined. It votes for one that its log leaves
+  out only after a majority have said that they would, which takes 20 ms longer.
+- NOT SENT blames only members, including any whose join or removal is undecided. It blames a
+  partition only if that keeps two of them apart. `status` goes by the committed members.
+- `chaos` makes a few dozen joins and removals at most, however long the run, since each node that it
+  starts takes time from then on.
 - A planned change of release that gives up any level goes through the log first, so it can't race
   with an activation. A forced one can: the leader goes by what's recorded, and the node then stops.
 - Acknowledging an entry is a vote. A node that can't support an entry's levels doesn't acknowledge
@@ -30,7 +56,8 @@ None.
   committed or not, if its release supports the copy's levels. It then resumes, unless a later
   entry in its log is beyond its release.
 - A stopped node asks for a copy once it has gone 150 ms without a leader that brings it up to date.
-  It asks one member every 10 ms, from n1 up, and then waits 150 ms again.
+  It asks one node every 10 ms, member or not, from n1 up, and then waits 150 ms again. Every node
+  has the address of each one that has been started.
 - A stopped node is rolled back further only by `force`, unless the release supports the committed
   levels.
 - Forced rollbacks may stall a cluster, even if every node supports the levels in force. If each
