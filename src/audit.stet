@@ -34,7 +34,8 @@ pub type Audit {
 }
 
 pub fn Audit.new(member_count: Size, levels: Levels) -> Audit {
-  model = Model { format: levels.format, overflow: levels.overflow }
+  members = Set.of(List.filled_by(member_count, member => Member(member)))
+  model = Model { format: levels.format, overflow: levels.overflow, members }
   Audit { latest: model, checked: List.filled(member_count, Checked { model }) }
 }
 
@@ -85,7 +86,7 @@ fn Audit.check_commits(edit self, nodes: [Node], member: Member) {
 
 fn Audit.commit(edit self, entry: Entry) {
   if entry.command is :activate(feature, level) | :downgrade(feature, level) {
-    for member in 0..@checked.size {
+    for member in @latest.members {
       if not @latest.has_consent(member, feature, level) { fail Rule.consent }
     }
 
@@ -141,12 +142,13 @@ fn Audit.check_role(edit self, node: Node, sent: [Message]) {
   }
 }
 
-// Compares just the records that this command could have changed.
+// Compares just the records or the members that this command could have changed.
 fn has_same_effect(store: Store, model: Model, command: Command) -> Bool {
   match command {
     :put(key, _) | :add(key, _) | :delete(key) | :convert(_, some(key)) =>
       has_same_record(store, model, key)
     :convert(_, none) => has_same_records(store, model)
+    :remove(_) => has_same_members(store, model)
     :open_term | :declare(_, _) | :activate(_, _) | :downgrade(_, _) => true
   }
 }
@@ -156,7 +158,11 @@ fn is_same_store(store: Store, model: Model) -> Bool {
     if recorded?.declaration != model.declarations.get(member) { return false }
   }
 
-  has_same_records(store, model)
+  has_same_members(store, model) and has_same_records(store, model)
+}
+
+fn has_same_members(store: Store, model: Model) -> Bool {
+  store.members == model.members.keys().sorted()
 }
 
 fn has_same_records(store: Store, model: Model) -> Bool {

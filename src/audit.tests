@@ -238,3 +238,18 @@ test "a node that stops at an uncommitted entry is caught if it wasn't forced, o
   vote = Message { from: 0, to: 0, term: 1, body: :vote }
   expect audit.check([node], 0, [vote]) fails Violation { rule: :stops, .. }
 }
+
+test "a change of level needs the consent of those who are members by then" {
+  var audit = Audit(3, Levels {})
+  audit.commit(Entry {
+    term: 1,
+    command: :declare(0, Declaration { serial: 1, running: Release.v2.support }),
+  })
+
+  audit.commit(Entry { term: 1, command: :remove(1) })
+  activation = Entry { term: 1, command: :activate(:format, 2) }
+  expect audit.commit(activation) fails :consent
+
+  audit.commit(Entry { term: 1, command: :remove(2) })
+  expect audit.commit(activation) succeeds
+}

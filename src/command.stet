@@ -1,9 +1,11 @@
 // What an entry of the log can say. Every release can store and forward any of these, and can read
-// the changes of level. Only the meaning of the others depends on the levels in force.
+// the changes of level and of members. Only the meaning of the others depends on the levels in
+// force.
 import ./features { Feature, Level, Levels, Support }
+import ./meaning { members_after }
 import ./record { Value }
 
-// Members are numbered from 0, and shown from n1.
+// Nodes are numbered from 0, and shown from n1. No number is used twice.
 pub type Member = Size
 
 pub fn name(member: Member) -> Text { "n{member + 1}" }
@@ -30,6 +32,7 @@ pub Declaration is Shown {
 pub type Command =
   | open_term  // A new leader's first entry, by which it commits those of earlier terms.
   | declare(member: Member, declaration: Declaration)
+  | remove(member: Member)
   | activate(feature: Feature, level: Level)
   | downgrade(feature: Feature, level: Level)
   | put(key: Text, value: Value)
@@ -48,8 +51,18 @@ pub fn Command.levels_after(self, before: Levels) -> Levels {
 
   match self {
     :activate(feature, level) | :downgrade(feature, level) => before.changed(feature, level)
-    :open_term | :declare(_, _) | :put(_, _) | :add(_, _) | :delete(_) | :convert(_, _) => before
+    :open_term | :declare(_, _) | :remove(_) => before
+    :put(_, _) | :add(_, _) | :delete(_) | :convert(_, _) => before
   }
+}
+
+pub fn Command.changes_members(self) -> Bool { self is :remove(_) }
+
+// Makes the members before this command into those after it.
+pub fn Command.change_members(self, edit members: List<Member>) {
+  claim members == members_after(self, old members)
+
+  if self is :remove(leaver) { members.retain(member => member != leaver) }
 }
 
 // A request is shown as it's written in a scenario.
@@ -58,6 +71,7 @@ pub Command is Shown {
     match self {
       :open_term => "a new term begins"
       :declare(member, declaration) => "{name(member)} declares {declaration}"
+      :remove(member) => "remove {name(member)}"
       :activate(feature, level) => "activate {feature.name} {level}"
       :downgrade(feature, level) => "downgrade {feature.name} {level}"
       :put(key, value) => "put {key} {value}"

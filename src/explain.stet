@@ -62,10 +62,11 @@ fn commit_lines(position: Position, command: Command, effect: Effect) -> List<Te
       rule = if command is :add(_, _) { " under overflow {levels.overflow}" } else { "" }
       ["{headline}: stored {record.value()} in format {record.format()}{rule}"]
     }
-    :changed_level(feature, from, to, declarations) => {
+    :changed_members(members) => ["#{position} {change_made(command)}"] + listed("members", members)
+    :changed_level(feature, from, to, consents) => {
       verb = if to > from { "ACTIVATED" } else { "DOWNGRADED" }
       var lines: List<Text> = ["#{position} {verb} {feature.name} {from} -> {to}"]
-      for member, recorded in declarations { lines.push(declared(member, recorded, feature)) }
+      for (member, recorded) in consents { lines.push(declared(member, recorded, feature)) }
       if to < from {
         lines.push("no record needs a level above {feature.name} {to}")
       }
@@ -75,11 +76,30 @@ fn commit_lines(position: Position, command: Command, effect: Effect) -> List<Te
   }
 }
 
-pub fn refusal_reasons(command: Command, refusal: Refusal, in_force: Levels) -> List<Text> {
-  (:activate(feature, level) | :downgrade(feature, level)) = command else {
-    panic("only a change of level is refused to an operator")
+fn change_made(command: Command) -> Text {
+  match command {
+    :remove(member) => "REMOVED {name(member)}"
+    else => panic("nothing else changes the members")
   }
+}
 
+pub fn refusal_reasons(command: Command, refusal: Refusal, in_force: Levels) -> List<Text> {
+  match command {
+    :activate(feature, level) | :downgrade(feature, level) =>
+      level_reasons(feature, level, refusal, in_force)
+    else => member_reasons(refusal)
+  }
+}
+
+fn member_reasons(refusal: Refusal) -> List<Text> {
+  match refusal {
+    :not_member(member) => ["{name(member)} isn't a member"]
+    :last_member(member) => ["{name(member)} is the last member"]
+    else => panic("only a change of level or of members is refused to an operator")
+  }
+}
+
+fn level_reasons(feature: Feature, level: Level, refusal: Refusal, in_force: Levels) -> List<Text> {
   match refusal {
     :not_higher(found) | :not_lower(found) if found == level => [
       "{level_found(feature, found, in_force)} already",
@@ -89,7 +109,7 @@ pub fn refusal_reasons(command: Command, refusal: Refusal, in_force: Levels) -> 
     :blocked(members, keys) => members.map(
       objection => declared(objection.member, objection.recorded, feature)
     ) + unconverted(keys, level)
-    :stale_declaration => panic("a change of level isn't a declaration")
+    else => panic("a change of level isn't refused for that")
   }
 }
 

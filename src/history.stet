@@ -1,9 +1,9 @@
 // What a log adds up to at each position, and what may come next. Only claims use this.
 part proofs/history
 
-import ./command { Command, Declaration }
+import ./command { Command, Declaration, Member }
 import ./features { Feature, Level, Levels }
-import ./meaning { Content, content_after, declaration_after }
+import ./meaning { Content, content_after, declaration_after, members_after }
 import ./replica { Entry }
 import ./store { Store }
 
@@ -35,11 +35,18 @@ pub spec fn declared_at(store: Store, log: [Entry], position: Int, member: Int) 
   )
 }
 
+pub spec fn members_at(store: Store, log: [Entry], position: Int) -> [Member] {
+  decreases position
+
+  if position <= store.position or position > log.size { return store.members }
+  members_after(log[position - 1].command, members_at(store, log, position - 1))
+}
+
 // Whether `later` is what the log makes of `store`, by the position that `later` has reached.
 pub spec fn adds_up_to(store: Store, log: [Entry], later: Store) -> Bool {
   store.position <= later.position <= log.size
     and later.levels == levels_at(store, log, later.position)
-    and later.declarations.size == store.declarations.size
+    and later.members == members_at(store, log, later.position)
     and (every member: Int {
       later.declared(member) == declared_at(store, log, later.position, member)
     })
@@ -51,15 +58,18 @@ pub spec fn adds_up_to(store: Store, log: [Entry], later: Store) -> Bool {
 // Whether the rules let this command come after the entry at `position`.
 pub spec fn may_follow(store: Store, log: [Entry], position: Int, command: Command) -> Bool {
   levels = levels_at(store, log, position)
+  members = members_at(store, log, position)
   match command {
     :activate(feature, level) =>
       level > levels.level(feature) and is_agreed_at(store, log, position, feature, level)
     :downgrade(feature, level) => level < levels.level(feature)
       and is_agreed_at(store, log, position, feature, level)
       and (feature != :format or is_readable_at(store, log, position, level))
-    :declare(member, declaration) => if declared_at(store, log, position, member) is some(known) {
-      known.serial < declaration.serial
-    }
+    :declare(member, declaration) => members.has(member)
+      and if declared_at(store, log, position, member) is some(known) {
+        known.serial < declaration.serial
+      }
+    :remove(member) => members.has(member) and members.size > 1
     else => true
   }
 }
@@ -71,7 +81,7 @@ spec fn is_agreed_at(
   feature: Feature,
   level: Level,
 ) -> Bool {
-  every member in 0..store.declarations.size {
+  every member in members_at(store, log, position) {
     declared_at(store, log, position, member) is some(declaration)
       and declaration.running.allows(feature, level)
       and if declaration.planned is some(planned) { planned.allows(feature, level) }

@@ -1,6 +1,7 @@
-// What an entry means for one record, or for one member's declaration. Only claims use this, and it
-// mentions no release: all that matters is the entry and the levels in force at its position.
-import ./command { Command, Declaration }
+// What an entry means for one record, for one declaration, or for the members. Only claims use
+// this, and it mentions no release: all that matters is the entry and the levels in force at its
+// position.
+import ./command { Command, Declaration, Member }
 import ./features { Levels }
 
 // What a record holds, whatever its bytes are.
@@ -34,5 +35,12 @@ pub spec fn declaration_after(command: Command, member: Int, before: Declaration
     declaration
   } else {
     before
+  }
+}
+
+pub spec fn members_after(command: Command, before: [Member]) -> [Member] {
+  match command {
+    :remove(leaver) => before.filter(member => member != leaver)
+    else => before
   }
 }

@@ -9,6 +9,7 @@ pub data Model {
   position: Int = 0,
   format: Int,
   overflow: Int,
+  members: Set<Member>,
   declarations: Map<Member, Declaration> = Map(),
   cells: Map<Text, Cell> = Map(),
 }
@@ -18,6 +19,7 @@ pub fn Model.play(edit self, command: Command) {
   match command {
     :open_term => {}
     :declare(member, declaration) => @declarations[member] = declaration
+    :remove(member) => @members.swap_remove(member)
     :activate(:format, level) | :downgrade(:format, level) => @format = level
     :activate(:overflow, level) | :downgrade(:overflow, level) => @overflow = level
     :put(key, value) => @cells[key] = Cell { value, format: @format }

@@ -31,7 +31,8 @@ pub data Standstill {
 // What a committed entry did.
 pub type Effect =
   | nothing
-  | changed_level(feature: Feature, from: Level, to: Level, declarations: List<Recorded?>)
+  | changed_level(feature: Feature, from: Level, to: Level, consents: List<(Member, Recorded?)>)
+  | changed_members(members: List<Member>)
   | wrote(record: Record, levels: Levels)
   | converted(count: Size)
 
@@ -121,8 +122,11 @@ fn apply(edit store: Store, command: Command) -> Effect {
   store.apply(command)  // allow(slow-guard): it only loops for a change of level
   match command {
     :open_term | :declare(_, _) | :delete(_) => :nothing
-    :activate(feature, level) | :downgrade(feature, level) =>
-      :changed_level(feature, levels.level(feature), level, store.declarations)
+    :remove(_) => :changed_members(store.members)
+    :activate(feature, level) | :downgrade(feature, level) => {
+      consents = store.members.map(member => (member, store.declarations[member]))
+      :changed_level(feature, levels.level(feature), level, consents)
+    }
     :put(key, _) | :add(key, _) => :wrote(store.records[key], levels)
     :convert(_, _) => :converted(convertible)
   }

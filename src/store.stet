@@ -2,7 +2,7 @@
 // nothing but this state, and so not on which release applies it.
 import ./command { Command, Declaration, Member }
 import ./features { Feature, Level, Levels }
-import ./meaning { Content, content_after }
+import ./meaning { Content, content_after, members_after }
 import ./record { Record, Value, max_value }
 
 // The first entry of the log is at position 1, and 0 is before it.
@@ -13,16 +13,25 @@ pub data Recorded { declaration: Declaration, position: Position }
 pub type Store {
   pub readonly position: Position = 0,
   pub readonly levels: Levels,
-  pub readonly declarations: List<Recorded?>,  // One for each member.
+  pub readonly members: List<Member>,
+  pub readonly declarations: List<Recorded?>,  // By number. Only a member's counts.
   pub readonly records: Map<Text, Record> = Map(),
 }
   // Software that supports the levels in force can read every record.
   claim every _, record in @records { record.format() <= @levels.format }
 
+  // The members are in order of number, so none is counted twice.
+  claim every later in 0..@members.size {
+    every earlier in 0..later { @members[earlier] < @members[later] }
+  }
+
+  claim every member in @members { member < @declarations.size }
+
 pub fn Store.new(member_count: Size, levels: Levels) -> Store {
   claim result.position == 0
 
-  Store { levels, declarations: List.filled(member_count, none) }
+  members = List.filled_by(member_count, member => Member(member))
+  Store { levels, members, declarations: List.filled(member_count, none) }
 }
 
 pub type Refusal =
@@ -30,12 +39,14 @@ pub type Refusal =
   | not_lower(in_force: Level)
   | blocked(members: List<Objection>, keys: List<Text>)
   | stale_declaration
+  | not_member(Member)
+  | last_member(Member)
 
 // A member whose recorded declaration doesn't allow a level, or who has none.
 pub data Objection { member: Member, recorded: Recorded? }
 
 spec fn Store.is_agreed(self, feature: Feature, level: Level) -> Bool {
-  every recorded in @declarations { consents(recorded, feature, level) }
+  every member in @members { consents(@declarations[member], feature, level) }
 }
 
 spec fn consents(recorded: Recorded?, feature: Feature, level: Level) -> Bool {
@@ -47,11 +58,12 @@ spec fn consents(recorded: Recorded?, feature: Feature, level: Level) -> Bool {
 // Whether these are the members who hold the level back, each with what it has declared.
 spec fn Store.are_objectors(self, objections: [Objection], feature: Feature, level: Level) -> Bool {
   (every objection in objections {
-    objection.member < @declarations.size
+    @members.has(objection.member)
       and objection.recorded == @declarations[objection.member]
       and not consents(objection.recorded, feature, level)
   })
-    and every member, recorded in @declarations {
+    and every member in @members {
+      spec recorded = @declarations[member]
       consents(recorded, feature, level) or objections.has(Objection { member, recorded })
     }
 }
@@ -73,7 +85,8 @@ fn Store.objections(self, feature: Feature, level: Level) -> List<Objection> {
   claim @are_objectors(result, feature, level)
 
   var objections = List<Objection>()
-  for member, recorded in @declarations {
+  for member in @members {
+    recorded = @declarations[member]
     if recorded is some(known) and known.declaration.allows(feature, level) { continue }
     objections.push(Objection { member, recorded })
   }
@@ -111,10 +124,17 @@ pub fn Store.refusal(self, command: Command) -> Refusal? {
   }
 
   claim if command is :declare(member, declaration) {
-    (result is none) == if @declared(member) is some(known) { known.serial < declaration.serial }
+    (result is none)
+      == (@members.has(member)
+        and if @declared(member) is some(known) { known.serial < declaration.serial })
   }
 
-  claim command is :activate(_, _) | :downgrade(_, _) | :declare(_, _) or result is none
+  claim if command is :remove(member) {
+    (result is none) == (@members.has(member) and @members.size > 1)
+  }
+
+  claim command is :activate(_, _) | :downgrade(_, _) | :declare(_, _) | :remove(_)
+    or result is none
 
   // It blames all that's in the way, and nothing else.
   claim if result is some(:blocked(members, keys)) {
@@ -135,11 +155,16 @@ pub fn Store.refusal(self, command: Command) -> Refusal? {
       blocked_by(@objections(feature, level), @keys_above(feature, level))
     }
     :declare(member, declaration) => {
+      if not @members.has(member) { return :not_member(member) }
       if @declarations[member] is some(known) and known.declaration.serial >= declaration.serial {
         return :stale_declaration
       }
 
       none
+    }
+    :remove(member) => {
+      if not @members.has(member) { return :not_member(member) }
+      if @members.size == 1 { :last_member(member) } else { none }
     }
     :open_term | :put(_, _) | :add(_, _) | :delete(_) | :convert(_, _) => none
   }
@@ -174,6 +199,7 @@ pub fn Store.apply(edit self, command: Command) {
   require @refusal(command) is none
   claim @position == old @position + 1
   claim @levels == command.levels_after(old @levels)
+  claim @members == members_after(command, old @members)
 
   // No level changes, in either direction, without every member's recorded consent.
   claim every feature: Feature {
@@ -210,6 +236,7 @@ pub fn Store.apply(edit self, command: Command) {
       declaration,
       position: @position,
     }
+    :remove(_) => command.change_members(edit @members)
     :activate(_, _) | :downgrade(_, _) => @levels = command.levels_after(@levels)
     :put(key, value) => @records[key] = Record(value, @levels.format)
     :add(key, amount) => {

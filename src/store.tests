@@ -91,3 +91,16 @@ test "an entry changes just the record that it names, and a conversion never rai
   store.apply(command)
   expect store.listing() == listing
 }
+
+test "a removed member's consent isn't needed, and it can't declare or be removed again" {
+  var store = store_of([:v2, :v1, :v2])
+  expect store.refusal(:activate(:format, 2)) is some(:blocked([_], []))
+
+  store.apply(:remove(1))
+  expect store.members == [0, 2] and store.refusal(:activate(:format, 2)) is none
+  expect store.refusal(each(:remove(1), :declare(1, declared(:v2, serial: 2)))) == :not_member(1)
+}
+
+test "the last member can't be removed" {
+  expect store_of([:v1, :v1], [:remove(0)]).refusal(:remove(1)) == :last_member(1)
+}

@@ -10,6 +10,7 @@ spec fn agree_at(
   position: Int,
 ) -> Bool {
   levels_at(store, log, position) == levels_at(other, other_log, position)
+    and members_at(store, log, position) == members_at(other, other_log, position)
     and (every member: Int {
       declared_at(store, log, position, member) == declared_at(other, other_log, position, member)
     })
