@@ -70,15 +70,16 @@ fn Audit.check_commits(edit self, nodes: [Node], member: Member) {
   replica = nodes[member].replica
   if replica.committed < @checked[member].committed { fail Rule.one_log }
 
+  known = @log.size
   for index in @checked[member].committed..replica.committed {
-    entry = replica.log[index]
-    if index == @log.size {
-      holders = nodes.count(node => node.replica.log.get(index) == entry)
-      if holders * 2 <= nodes.size { fail Rule.one_log }
-      @commit(entry)
-    }
+    if index == @log.size { @commit(replica.log[index]) }
+    if replica.log[index] != @log[index] { fail Rule.one_log }
+  }
 
-    if entry != @log[index] { fail Rule.one_log }
+  // What commits together with a change of members needs a majority of the new ones.
+  for index in known..@log.size {
+    holders = @latest.members.count(holder => nodes[holder].replica.log.get(index) == @log[index])
+    if holders * 2 <= @latest.members.size { fail Rule.one_log }
   }
 
   @checked[member].committed = replica.committed

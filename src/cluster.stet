@@ -98,7 +98,7 @@ fn Cluster.start(edit self, member: Member) {
 }
 
 fn Cluster.request(edit self, command: Command) {
-  leader = @wait_for_leader() else {
+  leader = @wait_for_leader(command) else {
     @observer.note(@now, :unsent(command, @standstill()))
     return
   }
@@ -112,10 +112,13 @@ fn Cluster.request(edit self, command: Command) {
   @finish_turn(leader, [])
 }
 
-fn Cluster.wait_for_leader(edit self) -> Member? {
+fn Cluster.wait_for_leader(edit self, command: Command) -> Member? {
   deadline = @now + leader_wait_ticks
-  while @leader() is none and @now < deadline { @tick() }
-  @leader()
+  loop {
+    if @leader() is some(leader) and @nodes[leader].is_ready_for(command) { return leader }
+    if @now >= deadline { return none }
+    @tick()
+  }
 }
 
 fn Cluster.standstill(self) -> Standstill {

@@ -302,3 +302,22 @@ test "a partition replaces the last, and is blamed exactly if it keeps two nodes
   expect is_split == cluster.nodes.any(node => not members.has(node.id))
   expect cluster.standstill().cut_off == if is_split { Set.of(members).keys().sorted() } else { [] }
 }
+
+test "a member that has never declared can be removed, and then blocks nothing" (seed: u8) {
+  var cluster = Cluster([:v2, :v2, :v1], Levels {}, seed)
+  steps: List<Step> = [:crash(2), :request(:remove(2)), :request(:activate(:format, 2)), :wait(10)]
+  for step in steps { cluster.perform(step) }
+  store = cluster.observer.store
+  expect store.declarations[2] is none and store.members == [0, 1] and store.levels.format == 2
+}
+
+test "a change of members waits two seconds for a leader that has committed" {
+  var cluster = after([:v2, :v2], [:elect(0)], 1)
+  steps: List<Step> = [:elect(1), :wait(2), :crash(0)]
+  for step in steps { cluster.perform(step) }
+  expect cluster.leader() == 1
+
+  asked = cluster.now
+  cluster.perform(:request(:remove(0)))
+  expect cluster.now - asked == 200 and cluster.take_events().last()?.1 is some(:unsent(_, _))
+}

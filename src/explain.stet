@@ -49,8 +49,10 @@ fn standstill_reasons(standstill: Standstill) -> List<Text> {
     + listed("unable to run the levels that the latest log ends in", standstill.outdated)
 }
 
-fn listed(label: Str, members: [Member]) -> List<Text> {
-  if members.is_empty() { [] } else { ["{label}: {members.map(name).join(", ")}"] }
+fn names(members: [Member]) -> Text { members.map(name).join(", ") }
+
+pub fn listed(label: Str, members: [Member]) -> List<Text> {
+  if members.is_empty() { [] } else { ["{label}: {names(members)}"] }
 }
 
 fn commit_lines(position: Position, command: Command, effect: Effect) -> List<Text> {
@@ -93,8 +95,10 @@ pub fn refusal_reasons(command: Command, refusal: Refusal, in_force: Levels) -> 
 
 fn member_reasons(refusal: Refusal) -> List<Text> {
   match refusal {
+    :change_pending(position) => ["the change of members at #{position} hasn't committed"]
     :not_member(member) => ["{name(member)} isn't a member"]
     :last_member(member) => ["{name(member)} is the last member"]
+    :no_majority(missing) => ["the rest have no majority without {names(missing)}"]
     else => panic("only a change of level or of members is refused to an operator")
   }
 }

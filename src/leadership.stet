@@ -5,7 +5,7 @@ import ./features { Support }
 import ./history { appending_keeps_the_past, applying_keeps_the_future, may_follow }
 import ./message { Receipt }
 import ./replica { Batch, Entry, Replica, Term }
-import ./store { Position, Store }
+import ./store { Position, Refusal, Store }
 
 const heartbeat_ticks = 5
 const max_batch_entries = 64
@@ -17,8 +17,12 @@ type Progress {
   matched: Position = 0,  // The member has acknowledged the log up to here.
   send_after: Position,
   quiet_ticks: Size = 0,          // Since it last kept up.
+  has_kept_up: Bool = false,      // Whether it ever has, in this term.
   stopped_with: Support? = none,  // Its software, while it has stopped.
 }
+
+// A change of members that this leader has appended.
+data Change { position: Position, former_members: List<Member> }
 
 pub type Leadership {
   pub readonly leader: Member,
@@ -26,7 +30,9 @@ pub type Leadership {
   // The store at the end of the log, committed or not. An entry can only commit after all of those
   // before it, so this is the store that the next entry will meet, whoever leads by then.
   final_store: Store,
-  members: List<Progress>,  // The leader is one of them.
+  opened_at: Position,       // Its first entry.
+  change: Change? = none,    // Its latest.
+  progress: List<Progress>,  // By number. Only a member's counts.
   ticks_to_heartbeat: Size = 0,
 }
   // Only a member's receipt counts as its acknowledgement.
@@ -40,7 +46,7 @@ pub type Leadership {
 pub spec fn Leadership.fits(self, replica: Replica) -> Bool {
   replica.ends_in(@final_store)
     and replica.supports_through(replica.log.size)
-    and @members.size == replica.store.declarations.size
+    and @progress.size == @final_store.declarations.size
     and @acknowledged(@leader) <= replica.log.size
 }
 
@@ -51,22 +57,25 @@ pub spec fn Leadership.has_declared(self, replica: Replica) -> Bool {
 
 // How much of the log it counts this member as having.
 pub spec fn Leadership.acknowledged(self, member: Int) -> Int {
-  @members.get(member)?.matched else 0
+  @progress.get(member)?.matched else 0
 }
 
-spec fn Leadership.backers(self, position: Int) -> Int {
-  @members.count(member => member.matched >= position)
+spec fn Leadership.is_backed(self, position: Int, members: [Member]) -> Bool {
+  members.count(member => @acknowledged(member) >= position) * 2 > members.size
 }
 
-// A leader only adds to its log. It commits up to an entry of its own term that a majority has
-// acknowledged, since one of an earlier term may still be replaced even if a majority has it.
+// A leader only adds to its log. It commits up to an entry of its own term that a majority of the
+// members at that position has acknowledged, since one of an earlier term may still be replaced
+// even if a majority has it.
 pub spec fn Leadership.accounts_for(self, before: Replica, after: Replica) -> Bool {
   after.release == before.release
     and before.log.is_prefix_of(after.log)
     and (every index in before.log.size..after.log.size { after.log[index].term == @term })
     and after.committed >= before.committed
     and if after.committed > before.committed {
-      after.term_at(after.committed) == @term and @backers(after.committed) * 2 > @members.size
+      after.term_at(after.committed) == @term
+        and after.store.position == after.committed
+        and @is_backed(after.committed, after.store.members)
     }
 }
 
@@ -88,21 +97,58 @@ pub fn Leadership.begin(
       or replica.log[index].command == :declare(leader, declaration)
   }
 
-  members = List.filled(replica.store.declarations.size, Progress { send_after: replica.log.size })
   final_store = replica.final_store()
+  progress = List.filled(final_store.declarations.size, Progress { send_after: replica.log.size })
   if final_store.declarations[leader]?.declaration is some(known) and known != declaration {
     if known.serial >= declaration.serial { panic("only a member declares for itself") }
   }
 
-  var leadership = Leadership { leader, term, final_store, members }
+  var leadership = Leadership {
+    leader,
+    term,
+    final_store,
+    opened_at: replica.log.size + 1,
+    progress,
+  }
+
   leadership.append(:open_term, edit replica)
   leadership.record(leader, declaration, edit replica)
   leadership
 }
 
-// Appends the command and returns its position, or fails with the store's refusal.
+// The members at the end of the log.
+pub fn Leadership.members(self) -> [Member] { @final_store.members }
+
+// Whether it can judge this request yet. Until an entry of its own has committed, an earlier
+// leader's change of members may still win, and the majorities of two such changes needn't overlap.
+pub fn Leadership.is_ready_for(self, command: Command, replica: Replica) -> Bool {
+  not command.changes_members() or replica.committed >= @opened_at
+}
+
+fn Leadership.refusal(self, command: Command, replica: Replica) -> Refusal? {
+  if command.changes_members() and @change is some(change) and change.position > replica.committed {
+    return :change_pending(change.position)
+  }
+
+  if @final_store.refusal(command) is some(refusal) { return refusal }
+  if command is :remove(leaver) {
+    rest = @members().filter(member => member != leaver)
+    missing = rest.filter(member => not @is_keeping_up(member))
+    if missing.size * 2 >= rest.size { return :no_majority(missing) }
+  }
+
+  none
+}
+
+fn Leadership.is_keeping_up(self, member: Member) -> Bool {
+  progress = @progress[member]
+  member == @leader or (progress.has_kept_up and progress.quiet_ticks < patience_ticks)
+}
+
+// Appends the command and returns its position, or fails with the refusal.
 pub fn Leadership.propose(edit self, command: Command, edit replica: Replica) -> Position {
   require command is not :declare(_, _)  // Only a member declares for itself.
+  require @is_ready_for(command, replica)
   proved require @fits(replica) and @has_declared(replica)
   claim @has_declared(replica)
   claim @fits(replica) and @accounts_for(old replica, replica)
@@ -112,7 +158,7 @@ pub fn Leadership.propose(edit self, command: Command, edit replica: Replica) ->
     replica.log == old replica.log + [Entry { term: @term, command }] and result == replica.log.size
   }
 
-  if @final_store.refusal(command) is some(refusal) { fail refusal }
+  if @refusal(command, replica) is some(refusal) { fail refusal }
   @append(command, edit replica)
   replica.log.size
 }
@@ -129,10 +175,11 @@ pub fn Leadership.record(
   claim replica.log == old replica.log
     or replica.log
       == old replica.log + [Entry { term: @term, command: :declare(member, declaration) }]
-  claim @backers(old replica.committed) >= (old self).backers(old replica.committed)
+  claim every other: Int { @acknowledged(other) >= (old self).acknowledged(other) }
   claim every other: Int {
     spec before = (old @final_store).declared(other)
     spec is_news = other == member
+      and (old @final_store).members.has(member)
       and if before is some(known) { known.serial < declaration.serial }
     @final_store.declared(other) == if is_news { declaration } else { before }
   }
@@ -146,12 +193,16 @@ fn Leadership.append(edit self, command: Command, edit replica: Replica) {
   proved require replica.release.support.covers(command.levels_after(@final_store.levels))
   claim @fits(replica) and @accounts_for(old replica, replica)
   claim replica.log == old replica.log + [Entry { term: @term, command }]
-  claim @backers(old replica.committed) >= (old self).backers(old replica.committed)
+  claim every other: Int { @acknowledged(other) >= (old self).acknowledged(other) }
+
+  if command.changes_members() {
+    @change = Change { position: replica.log.size + 1, former_members: @members() }
+  }
 
   @final_store.apply(command)  // allow(slow-guard): it only loops for a change of level
   replica.append(Entry { term: @term, command })
   proof appending_keeps_the_past(replica.store, old replica.log, replica.log, old replica.log.size)
-  @members[@leader].matched = replica.log.size
+  @progress[@leader].matched = replica.log.size
   @ticks_to_heartbeat = 0
   @advance_commit(edit replica)
 }
@@ -161,22 +212,36 @@ fn Leadership.advance_commit(self, edit replica: Replica) {
   claim @fits(replica) and @accounts_for(old replica, replica)
   claim replica.log == old replica.log
 
-  best = @members
-    .filter_map(member => if @is_on_majority(member.matched) { member.matched } else { none })
-    .max()
-  if best is some(position) and replica.term_at(position) == @term {
+  var position = @held_by_majority(@members())
+  if @change is some(change) and position < change.position {
+    position = min(@held_by_majority(change.former_members), change.position - 1)
+  }
+
+  if position >= @opened_at {
     replica.commit(position)
     proof applying_keeps_the_future(old replica.store, replica.log, replica.store, replica.log.size)
   }
 }
 
-fn Leadership.is_on_majority(self, position: Position) -> Bool {
-  @members.count(member => member.matched >= position) * 2 > @members.size
+// How much of the log a majority of these members has.
+fn Leadership.held_by_majority(self, members: [Member]) -> Position {
+  claim result == 0 or @is_backed(result, members)
+
+  var best: Position = 0
+  for candidate in members {
+    position = @progress[candidate].matched
+    if position > best
+        and members.count(member => @progress[member].matched >= position) * 2 > members.size {
+      best = position
+    }
+  }
+
+  best
 }
 
 // Returns whether a heartbeat is due.
 pub fn Leadership.tick(edit self) -> Bool {
-  for member, edit progress in @members {
+  for member, edit progress in @progress {
     if member != @leader { progress.quiet_ticks += 1 }
   }
 
@@ -188,14 +253,15 @@ pub fn Leadership.tick(edit self) -> Bool {
 // Members that decline its entries count as missing. Otherwise a leader whose activation can never
 // commit would keep them from electing another.
 pub fn Leadership.has_majority(self) -> Bool {
-  @members.count(member => member.quiet_ticks < patience_ticks) * 2 > @members.size
+  members = @members()
+  members.count(member => @progress[member].quiet_ticks < patience_ticks) * 2 > members.size
 }
 
 // A copy of the store is large, so a member gets at most one each time that it says it has stopped.
 pub fn Leadership.batch_for(edit self, member: Member, replica: Replica) -> Batch {
   claim replica.is_source_of(result)
 
-  edit progress = @members[member]
+  edit progress = @progress[member]
   var batch = replica.batch(progress.send_after, max_batch_entries)
   is_up_to_store = batch.after + batch.entries.size >= replica.store.position
   if progress.stopped_with.take() is some(support) and support.covers(replica.store.levels) {
@@ -220,9 +286,13 @@ pub fn Leadership.hear(edit self, member: Member, receipt: Receipt, edit replica
     other == member or other == @leader or @acknowledged(other) == (old self).acknowledged(other)
   }
 
-  edit progress = @members[member]
+  edit progress = @progress[member]
   before = copy progress
-  if receipt.standing is :keeping_up { progress.quiet_ticks = 0 }
+  if receipt.standing is :keeping_up {
+    progress.quiet_ticks = 0
+    progress.has_kept_up = true
+  }
+
   progress.stopped_with = if receipt.standing is :stopped {
     receipt.declaration.running
   } else {
@@ -237,5 +307,5 @@ pub fn Leadership.hear(edit self, member: Member, receipt: Receipt, edit replica
 
   if send_after > before.matched { @advance_commit(edit replica) }
   @record(member, receipt.declaration, edit replica)
-  send_after != before.send_after and send_after < replica.log.size
+  send_after != before.send_after and send_after < replica.log.size and @members().has(member)
 }

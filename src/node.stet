@@ -4,7 +4,9 @@ part node_claims
 
 import ./command { Command, Declaration, Member }
 import ./features { Levels, Release }
-import ./history { a_plan_bounds_the_levels, has_none_after, is_lawful, levels_at, may_follow }
+import ./history {
+  a_plan_bounds_the_levels, has_none_after, is_lawful, levels_at, may_follow, members_at,
+}
 import ./leadership { Leadership }
 import ./message { Ballot, Body, Message, Receipt, Standing }
 import ./replica { Batch, Entry, Need, Obstacle, Replica, StoreCopy, Term, has_taken, is_merge_of }
@@ -21,7 +23,6 @@ pub type Giver = leader | peer(Member)
 
 pub type Node {
   pub readonly id: Member,
-  pub readonly member_count: Size,
   // These are on disk.
   pub readonly replica: Replica,
   pub readonly term: Term = 0,
@@ -34,7 +35,6 @@ pub type Node {
   next_to_ask: Member = 0,              // This is 0 between its rounds of pleas.
   pub readonly giver: Giver = :leader,  // Who sent the last batch or copy that it took in.
 }
-  claim @replica.store.declarations.size == @member_count
   claim if @role is :leader(leadership) {
     leadership.fits(@replica)
       and leadership.has_declared(@replica)
@@ -46,7 +46,7 @@ pub type Node {
   claim @role is :follower or @supports_log()
 
   claim every method { keeps_promises(old self, self) }
-  claim every method { @id == old @id and @member_count == old @member_count }
+  claim every method { @id == old @id }
 
   // Only standing, or a vote, brings it any closer to leading.
   claim every method except [stand, tick, receive, count_vote] { gains_no_ground(old self, self) }
@@ -72,11 +72,18 @@ pub type Node {
   claim every method except [force, settle_plan, install, declare] { @plan == old @plan }
 
 pub fn Node.new(id: Member, release: Release, store: Store) -> Node {
-  Node { id, member_count: store.declarations.size, replica: Replica(release, store) }
+  Node { id, replica: Replica(release, store) }
 }
 
 pub fn Node.is_leader(self) -> Bool { @role is :leader(_) }
 pub fn Node.is_candidate(self) -> Bool { @role is :candidate(_) }
+
+// The members at the end of its log, which a leader needn't search either.
+pub fn Node.members(self) -> List<Member> {
+  claim result == members_at(@replica.store, @replica.log, @replica.log.size)
+
+  if @role is :leader(leadership) { leadership.members() } else { @replica.members() }
+}
 
 // Why it has stopped, if it has. This doesn't search a leader's log, which may be far ahead of its
 // store.
@@ -214,7 +221,7 @@ pub fn Node.tick(edit self, is_turn: Bool) -> List<Message> {
 // A copy of the store is large, so it asks one member at each tick, and rests after the last.
 fn Node.plead(edit self, need: Need) -> List<Message> {
   member = @next_to_ask
-  @next_to_ask = (member + 1) % @member_count
+  @next_to_ask = (member + 1) % @replica.store.declarations.size
   if @next_to_ask == 0 { @quiet_ticks = 0 }
   if member == @id { [] } else { [@message(member, :plea(need))] }
 }
@@ -223,7 +230,7 @@ fn Node.heartbeats(edit self) -> List<Message> {
   claim every sent in result { sent.body is :batch(_) and @stands_behind(sent) }
 
   var batches = List<Message>()
-  for member in 0..@member_count {
+  for member in @members() {
     if member != @id and edit @role is :leader(leadership) {
       batch = leadership.batch_for(member, @replica)
       batches.push(@message(member, :batch(batch)))
@@ -233,7 +240,12 @@ fn Node.heartbeats(edit self) -> List<Message> {
   batches
 }
 
-// Has a leader append a command. It returns the position, or fails with the store's refusal.
+pub fn Node.is_ready_for(self, command: Command) -> Bool {
+  @role is :leader(leadership) and leadership.is_ready_for(command, @replica)
+}
+
+// Has a leader append a command that it's ready for. It returns the position, or fails with the
+// refusal.
 pub fn Node.propose(edit self, command: Command) -> Position {
   spec log = old @replica.log
   claim succeeds == may_follow(old @replica.store, log, log.size, command)
@@ -270,7 +282,7 @@ pub fn Node.stand(edit self) -> List<Message> {
 
   @count_vote(@id)
   var ballots = List<Message>()
-  for member in 0..@member_count {
+  for member in @members() {
     if member != @id { ballots.push(@message(member, :ballot(ballot))) }
   }
 
@@ -464,8 +476,9 @@ fn Node.count_vote(edit self, voter: Member) {
   claim counts_vote(old self, self, voter)
 
   if edit @role is :candidate(voters) {
-    voters.add(voter)
-    if voters.size * 2 > @member_count {
+    members = @replica.members()
+    if members.has(voter) { voters.add(voter) }
+    if voters.size * 2 > members.size {
       @role = :leader(Leadership.begin(@id, @term, @declaration(), edit @replica))
     }
   }

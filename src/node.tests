@@ -350,3 +350,51 @@ test "a plea and a copy count whatever their terms, and the taker then waits bef
   elect(edit nodes, 1, reachable: [1, 2])
   expect nodes[1].is_leader()
 }
+
+test "a new leader is ready for a change of members only once its own entry has committed" {
+  var nodes = led_by_first([:v1, :v1, :v1])
+  elect(edit nodes, 1)
+  expect nodes[1].is_ready_for(:put("a", 1)) and not nodes[1].is_ready_for(:remove(2))
+
+  lead(edit nodes, 1)
+  expect nodes[1].is_ready_for(:remove(2))
+}
+
+test "a removal doesn't count on a member that this leader has never heard from" {
+  var nodes = led_by_first([:v1, :v1, :v1])
+  elect(edit nodes, 1, reachable: [1, 2])
+  lead(edit nodes, 1, reachable: [1, 2], ticks: 1)
+  expect nodes[1].propose(:remove(2)) fails :no_majority([0])
+  expect nodes[1].propose(:remove(0)) succeeds
+}
+
+test "a removal counts on a member for 400 ms after it last kept up" {
+  var nodes = led_by_first([:v1, :v1, :v1])
+  _ = nodes[0].propose(:put("a", 1))
+  lead(edit nodes, 0, ticks: 1)
+  lead(edit nodes, 0, reachable: [0, 1], ticks: 39)
+  var earlier = copy nodes[0]
+  lead(edit nodes, 0, reachable: [0, 1], ticks: 1)
+  expect earlier.propose(:remove(1)) succeeds
+  expect nodes[0].propose(:remove(1)) fails :no_majority([2])
+}
+
+test "the member that's being removed has no say in that, but has in what came before" {
+  var nodes = led_by_first([:v1, :v1, :v1])
+  write = nodes[0].propose(:put("a", 1))
+  batches = nodes[0].tick(false)
+  removal = nodes[0].propose(:remove(2))
+  deliver(edit nodes, batches, reachable: [0, 2])
+  expect nodes[0].replica.committed == write and nodes[2].replica.log.size == write
+
+  lead(edit nodes, 0, reachable: [0, 1])
+  expect nodes[0].replica.committed == removal
+}
+
+test "a removed member's vote doesn't count" {
+  var nodes = led_by_first([:v1, :v1, :v1])
+  _ = nodes[0].propose(:remove(2))
+  expect nodes[0].stand().map(ballot => ballot.to) == [1]
+  _ = nodes[0].receive(Message { from: 2, to: 0, term: nodes[0].term, body: :vote })
+  expect not nodes[0].is_leader()
+}

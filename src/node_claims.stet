@@ -35,29 +35,31 @@ spec fn gains_no_ground(before: Node, after: Node) -> Bool {
   }
 }
 
-// It has counted this vote, once, and leads exactly if that makes a majority.
+// It has counted this vote, once, if it's a member's, and leads exactly if that makes a majority.
 spec fn counts_vote(before: Node, after: Node, voter: Member) -> Bool {
   :candidate(earlier) = before.role else return gains_no_ground(before, after)
-  count = earlier.size + if earlier.has(voter) { 0 } else { 1 }
+  is_new = before.electorate().has(voter) and not earlier.has(voter)
+  count = earlier.size + if is_new { 1 } else { 0 }
   after.term == before.term
-    and if count * 2 > before.member_count {
+    and if count * 2 > before.electorate().size {
       after.is_leader()
     } else {
       after.role is :candidate(voters) and every member: Member {
-        voters.has(member) == (member == voter or earlier.has(member))
+        voters.has(member) == ((is_new and member == voter) or earlier.has(member))
       }
     }
 }
 
-// It has begun a new term, in which it has only its own vote.
+// It has begun a new term, in which it has only its own vote, and that only if it's a member.
 spec fn stands_anew(before: Node, after: Node) -> Bool {
   after.term == before.term + 1
     and after.voted_for == after.id
-    and if after.member_count <= 1 {
+    and if before.electorate().has(after.id) and before.electorate().size == 1 {
       after.is_leader()
     } else {
-      after.role is :candidate(voters)
-        and every member: Member { voters.has(member) == (member == after.id) }
+      after.role is :candidate(voters) and every member: Member {
+        voters.has(member) == (member == after.id and before.electorate().has(member))
+      }
     }
 }
 
@@ -92,6 +94,10 @@ spec fn appends_only(before: Node, after: Node, sender: Member, declaration: Dec
       or after.replica.log[index].command == :declare(after.id, after.declaration())
       or after.replica.log[index].command == :declare(sender, declaration)
   }
+}
+
+spec fn Node.electorate(self) -> [Member] {
+  members_at(@replica.store, @replica.log, @replica.log.size)
 }
 
 spec fn Node.supports_log(self) -> Bool { @replica.supports_through(@replica.log.size) }

@@ -414,3 +414,55 @@ test "a partition that names a node twice, and leaves one out, is blamed" {
 
   expect_transcript(transcript)
 }
+
+test "removing the dead members restores the margin that they took" {
+  transcript = """
+    > cluster v2 v2 v2 v2 v2
+       0.19s  n4 leads term 1
+       0.21s  #2 n4 declares format 1-2, overflow 1-2
+       0.23s  #3 n1 declares format 1-2, overflow 1-2
+       0.23s  #4 n2 declares format 1-2, overflow 1-2
+       0.23s  #5 n3 declares format 1-2, overflow 1-2
+       0.23s  #6 n5 declares format 1-2, overflow 1-2
+    > crash n1 &
+    > crash n2
+    > remove n5
+       2.00s  n4 REFUSES remove n5
+                - the rest have no majority without n1, n2
+    > remove n1
+       3.03s  #7 REMOVED n1
+                - members: n2, n3, n4, n5
+    > remove n2
+       4.03s  #8 REMOVED n2
+                - members: n3, n4, n5
+    > crash n3
+    > put a 1
+       6.03s  #9 put a 1: stored 1 in format 1
+    """
+
+  expect_transcript(transcript)
+}
+
+test "the last member stays" {
+  transcript = """
+    > cluster v2
+       0.35s  n1 leads term 1
+       0.35s  #2 n1 declares format 1-2, overflow 1-2
+    > remove n1
+       1.00s  n1 REFUSES remove n1
+                - n1 is the last member
+    """
+
+  expect_transcript(transcript)
+}
+
+test "a member can be removed whether it's running, down or stopped" {
+  steps = each("", "crash n3\n", "activate format 2\nforce n3 v1\n")
+  expect_told("cluster v2 v2 v2\n{steps}remove n3\nstatus", 1, [
+    "REMOVED n3\n", "not members: n3\n",
+  ])
+}
+
+test "a removal that leaves only the leader commits at once" {
+  expect_told("cluster v2 v2\nremove n2", 1, ["1.00s  #4 REMOVED n2\n", "- members: n1\n"])
+}

@@ -1,8 +1,8 @@
 // One node's copy of the log and of the store, and the release that works on them. All of it is on
 // disk, so it survives a crash and a change of release.
-import ./command { Command }
+import ./command { Command, Member }
 import ./features { Levels, Release, Support }
-import ./history { adds_up_to, appending_keeps_the_past, levels_at }
+import ./history { adds_up_to, appending_keeps_the_past, levels_at, members_at }
 import ./store { Position, Store }
 
 pub type Term = Size
@@ -95,6 +95,20 @@ pub fn Replica.levels_after(self, end: Position) -> Levels {
   for position in @store.position..end { levels = @log[position].command.levels_after(levels) }
 
   levels
+}
+
+// A change of members counts as soon as it's in the log, committed or not.
+pub fn Replica.members(self) -> List<Member> {
+  claim result == members_at(@store, @log, @log.size)
+
+  var members = copy @store.members
+  for position in @store.position..@log.size {
+    invariant members == members_at(@store, @log, position)
+
+    @log[position].command.change_members(edit members)
+  }
+
+  members
 }
 
 // What the store will be if the whole log commits. A leader judges each request against this.

@@ -61,6 +61,7 @@ fn parse_step(words: [Str], member_count: Size) -> Step {
   match words {
     ["install", node, release] => :install(parse_node(node, member_count), parse_release(release))
     ["force", node, release] => :force(parse_node(node, member_count), parse_release(release))
+    ["remove", node] => :request(:remove(parse_node(node, member_count)))
     ["crash", node] => :crash(parse_node(node, member_count))
     ["start", node] => :start(parse_node(node, member_count))
     ["elect", node] => :elect(parse_node(node, member_count))

@@ -2,6 +2,7 @@ const every_step = """
   cluster v1 v2 v3
   install n1 v2
   force n3 v4 &
+  remove n3
   crash n2
   start n2
   elect n1

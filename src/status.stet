@@ -2,14 +2,16 @@
 import unicode
 import ./cluster { Cluster }
 import ./command { Command, name }
-import ./explain { refusal_reasons }
+import ./explain { listed, refusal_reasons }
 import ./features { Feature }
 import ./node { Node }
 import ./store { Store }
 
 pub fn status(cluster: Cluster) -> List<Text> {
   store = cluster.observer.store
+  others = cluster.nodes.map(node => node.id).filter(id => not store.members.has(id))
   node_table(cluster)
+    + listed("not members", others)
     + ["in force at #{store.position}: {store.levels}"]
     + store.records.keys().sorted().map(key => record_line(store, key))
     + downgrades(store)
@@ -17,7 +19,9 @@ pub fn status(cluster: Cluster) -> List<Text> {
 
 fn node_table(cluster: Cluster) -> List<Text> {
   heading: List<Text> = ["node", "release", "state", "term", "log", "applied", "under"]
-  rows = cluster.nodes.map(node => node_row(node, is_down: cluster.down.has(node.id)))
+  rows = cluster.observer.store.members.map(
+    id => node_row(cluster.nodes[id], is_down: cluster.down.has(id))
+  )
   unicode.format_table([heading] + rows, []).lines().map(line => "{line}")
 }
 

@@ -40,7 +40,7 @@ fn state_by_trial(take node: Node, is_down: Bool) -> Text {
   if node.replica.is_stopped() { return "stopped" }
   if node.is_leader() { return "leader" }
 
-  for from in 0..node.member_count {
+  for from in node.members() {
     _ = node.receive(Message { from, to: node.id, term: node.term, body: :vote })
   }
 

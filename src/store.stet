@@ -41,6 +41,9 @@ pub type Refusal =
   | stale_declaration
   | not_member(Member)
   | last_member(Member)
+  // Only a leader can tell these.
+  | change_pending(Position)
+  | no_majority(missing: List<Member>)
 
 // A member whose recorded declaration doesn't allow a level, or who has none.
 pub data Objection { member: Member, recorded: Recorded? }
