@@ -178,6 +178,7 @@ fn Cluster.finish_turn(edit self, member: Member, take sent: List<Message>) {
 
   @inspect(member, sent)
   for message in take sent { @network.send(message, @now) }
+  if @nodes[member].retire() { @observer.note(@now, :retired(member)) }
   if @nodes[member].settle_plan() is some(verdict) {
     @observer.note(@now, :settled(member, verdict))
     @inspect(member, [])

@@ -241,7 +241,7 @@ test "a request is lost once a later term commits, even if the log ends before i
 
 fn actor(event: Event) -> Member? {
   match event {
-    :elected(member, _) | :resigned(member) | :refused(member, _, _, _) => member
+    :elected(member, _) | :resigned(member) | :retired(member) | :refused(member, _, _, _) => member
     :stopped(member, _, _) | :resumed(member, _, _) | :settled(member, _) => member
     :committed(_, _, _) | :unsent(_, _) | :lost(_) | :undecided(_) | :still_planned(_, _) => none
   }

@@ -11,6 +11,7 @@ pub fn explain(event: Event) -> List<Text> {
   match event {
     :elected(member, term) => ["{name(member)} leads term {term}"]
     :resigned(member) => ["{name(member)} steps down: no majority takes its entries"]
+    :retired(member) => ["{name(member)} steps down: it has been removed"]
     :committed(position, command, effect) => commit_lines(position, command, effect)
     :refused(leader, command, refusal, in_force) =>
       ["{name(leader)} REFUSES {command}"] + refusal_reasons(command, refusal, in_force)

@@ -107,3 +107,8 @@ pub spec fn has_none_after(store: Store, log: [Entry], member: Int, serial: Int)
     }
   }
 }
+
+pub spec fn stays_member(store: Store, log: [Entry], member: Member) -> Bool {
+  store.members.has(member)
+    and every index in store.position..log.size { log[index].command != :remove(member) }
+}

@@ -50,9 +50,12 @@ pub spec fn Leadership.fits(self, replica: Replica) -> Bool {
     and @acknowledged(@leader) <= replica.log.size
 }
 
-// The log says what the leader runs, so no level that it can't support is allowed.
+// While the leader is a member, the log says what it runs, so no level that it can't support is
+// allowed.
 pub spec fn Leadership.has_declared(self, replica: Replica) -> Bool {
-  @final_store.declared(@leader)?.running == replica.release.support
+  if @final_store.members.has(@leader) {
+    @final_store.declared(@leader)?.running == replica.release.support
+  }
 }
 
 // How much of the log it counts this member as having.
@@ -119,10 +122,15 @@ pub fn Leadership.begin(
 // The members at the end of the log.
 pub fn Leadership.members(self) -> [Member] { @final_store.members }
 
-// Whether it can judge this request yet. Until an entry of its own has committed, an earlier
-// leader's change of members may still win, and the majorities of two such changes needn't overlap.
+// A request that it isn't ready for has to wait, for this leader or the next.
 pub fn Leadership.is_ready_for(self, command: Command, replica: Replica) -> Bool {
-  not command.changes_members() or replica.committed >= @opened_at
+  // Until an entry of its own has committed, an earlier leader's change of members may still win,
+  // and the majorities of two such changes needn't overlap.
+  if command.changes_members() { return replica.committed >= @opened_at }
+
+  // A leader that's removing itself has no say in the levels, but can't lead beyond its own.
+  replica.release.support.covers(command.levels_after(@final_store.levels))
+    or @final_store.refusal(command) is not none
 }
 
 fn Leadership.refusal(self, command: Command, replica: Replica) -> Refusal? {

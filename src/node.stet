@@ -6,6 +6,7 @@ import ./command { Command, Declaration, Member }
 import ./features { Levels, Release }
 import ./history {
   a_plan_bounds_the_levels, has_none_after, is_lawful, levels_at, may_follow, members_at,
+  stays_member,
 }
 import ./leadership { Leadership }
 import ./message { Ballot, Body, Message, Receipt, Standing }
@@ -85,6 +86,9 @@ pub fn Node.members(self) -> List<Member> {
   if @role is :leader(leadership) { leadership.members() } else { @replica.members() }
 }
 
+// Whether it's a member, as far as it knows, or its removal may not have committed.
+fn Node.belongs(self) -> Bool { @replica.store.members.has(@id) or @members().has(@id) }
+
 // Why it has stopped, if it has. This doesn't search a leader's log, which may be far ahead of its
 // store.
 pub fn Node.obstacle(self) -> Obstacle? {
@@ -102,6 +106,17 @@ pub fn Node.restart(edit self) {
   @role = :follower
   @quiet_ticks = 0
   @next_to_ask = 0
+}
+
+// Has a leader step down once its own removal has committed, and returns whether it did. Call it
+// after anything else that a node does.
+pub fn Node.retire(edit self) -> Bool {
+  claim result == ((old self).is_leader() and not (old self).belongs())
+  claim if result { @role is :follower } else { identical(self, old self) }
+
+  if not @is_leader() or @belongs() { return false }
+  @restart()
+  true
 }
 
 // Replaces the software at once, without asking the cluster. Call `catch_up` when that first runs.
@@ -143,7 +158,8 @@ pub type Verdict = installed(Release) | refused(release: Release, in_force: Leve
 // does.
 //
 // From the position of its declaration onward, no level can change to one that the planned release
-// lacks. So if that release supports the levels now, it supports all that are on their way.
+// lacks, while it's a member. So if that release supports the levels now, it supports all that are
+// on their way.
 pub fn Node.settle_plan(edit self) -> Verdict? {
   claim if result is none { identical(self, old self) } else { @plan is none }
   claim @replica.release == if result is some(:installed(new)) { new } else { old @replica.release }
@@ -169,6 +185,7 @@ pub fn Node.settle_plan(edit self) -> Verdict? {
   if not release.support.includes(@replica.release.support) {
     is_ready = @replica.store.declarations[@id]?.declaration == @declaration()
       and @replica.store.position == @replica.committed
+      and @replica.is_staying(@id)
     if not is_ready and not @replica.is_stopped() { return none }
 
     in_force = @replica.levels_after(@replica.committed)
@@ -258,9 +275,10 @@ pub fn Node.propose(edit self, command: Command) -> Position {
   panic("only a leader takes requests")
 }
 
-// Stands for election, unless it has stopped.
+// Stands for election, unless it has stopped or doesn't belong. One whose removal is undecided does
+// stand, since its log may be the only one that the rest would vote for.
 pub fn Node.stand(edit self) -> List<Message> {
-  claim if (old self).supports_log() {
+  claim if (old self).supports_log() and (old self).belongs() {
     stands_anew(old self, self)
   } else {
     identical(self, old self) and result.is_empty()
@@ -268,7 +286,7 @@ pub fn Node.stand(edit self) -> List<Message> {
 
   claim every sent in result { @stands_behind(sent) }
 
-  if @replica.is_stopped() { return [] }
+  if @replica.is_stopped() or not @belongs() { return [] }
 
   @term += 1
   @voted_for = @id

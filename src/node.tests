@@ -398,3 +398,25 @@ test "a removed member's vote doesn't count" {
   _ = nodes[0].receive(Message { from: 2, to: 0, term: nodes[0].term, body: :vote })
   expect not nodes[0].is_leader()
 }
+
+test "a leader doesn't count itself toward its own removal" {
+  var nodes = led_by_first([:v1, :v1, :v1])
+  position = nodes[0].propose(:remove(0))
+  lead(edit nodes, 0, reachable: [0, 1])
+  expect nodes[0].replica.committed < position and not nodes[0].retire()
+
+  lead(edit nodes, 0)
+  expect nodes[0].retire() and nodes[0].stand().is_empty()
+}
+
+// Its plan doesn't hold back an activation that follows its removal.
+test "a departing leader doesn't roll back under what it has appended since" {
+  var nodes = led_by_first([:v2, :v2, :v2])
+  nodes[0].install(:v1)
+  batches = nodes[0].tick(false)
+  _ = nodes[0].propose(:remove(0))
+  _ = nodes[0].propose(:activate(:format, 2))
+  deliver(edit nodes, batches)
+  expect nodes[0].replica.store.declarations[0]?.declaration == nodes[0].declaration()
+  expect nodes[0].settle_plan() is none
+}

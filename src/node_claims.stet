@@ -11,6 +11,7 @@ spec fn Node.verdict_due(self) -> Verdict? {
   latest = Declaration { serial: @serial, running, planned: release.support }
   if @supports_log() and @replica.store.declarations[@id]?.declaration != latest { return none }
   if @supports_log() and @replica.store.position < @replica.committed { return none }
+  if @supports_log() and not stays_member(@replica.store, @replica.log, @id) { return none }
 
   levels = levels_at(@replica.store, @replica.log, @replica.committed)
   if release.support.covers(levels) { :installed(release) } else { :refused(release, levels) }

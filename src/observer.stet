@@ -10,6 +10,7 @@ import ./store { Position, Recorded, Refusal, Store }
 pub type Event =
   | elected(member: Member, term: Term)
   | resigned(Member)
+  | retired(Member)
   | committed(position: Position, command: Command, effect: Effect)
   | refused(leader: Member, command: Command, refusal: Refusal, in_force: Levels)
   | unsent(command: Command, standstill: Standstill)

@@ -466,3 +466,51 @@ test "a member can be removed whether it's running, down or stopped" {
 test "a removal that leaves only the leader commits at once" {
   expect_told("cluster v2 v2\nremove n2", 1, ["1.00s  #4 REMOVED n2\n", "- members: n1\n"])
 }
+
+test "a leader that removes itself steps down once that commits, and the rest elect another" {
+  releases = each("v2 v2", "v2 v2 v2")
+  expect_told(
+    "cluster {releases}\nelect n1\nremove n1 &\nput a 1\nelect n1\nput b 2",
+    each(1..=5),
+    [
+      "2.03s  #",
+      "REMOVED n1\n",
+      "2.03s  #",
+      "put a 1: stored 1",
+      "2.03s  n1 steps down: it has been removed\n",
+      "leads term",
+      "> elect n1\n> put b 2\n",
+      "put b 2: stored 2",
+    ],
+  )
+}
+
+test "a level that a departing leader can't run is activated by the next one" {
+  expect_told("cluster v1 v2 v2\nelect n1\nremove n1 &\nactivate format 2", each(1..=5), [
+    "n1 steps down: it has been removed\n",
+    "leads term",
+    "ACTIVATED format 1 -> 2\n            - n2 declared",
+  ])
+}
+
+test "a departing leader refuses a level at once if another member lacks it" {
+  expect_told("cluster v1 v1 v2\nremove n1 &\nactivate format 2", 1, [
+    "1.00s  n1 REFUSES activate format 2\n            - n2 declared format 1 at #3\n   1.03s",
+  ])
+}
+
+// n2 needs n1's vote, and can't have it, since n1's log is longer.
+test "a leader that crashes with the only copy of its removal is elected again, to commit it" {
+  expect_told(
+    "cluster v2 v2\nelect n1\nremove n1 &\ncrash n1\nstart n1\nwait 3s\nput a 1",
+    each(1..=5),
+    [
+      "> start n1\n",
+      "n1 leads term",
+      "REMOVED n1\n",
+      "n1 steps down: it has been removed\n",
+      "n2 leads term",
+      "put a 1: stored 1",
+    ],
+  )
+}

@@ -2,7 +2,7 @@
 // disk, so it survives a crash and a change of release.
 import ./command { Command, Member }
 import ./features { Levels, Release, Support }
-import ./history { adds_up_to, appending_keeps_the_past, levels_at, members_at }
+import ./history { adds_up_to, appending_keeps_the_past, levels_at, members_at, stays_member }
 import ./store { Position, Store }
 
 pub type Term = Size
@@ -109,6 +109,14 @@ pub fn Replica.members(self) -> List<Member> {
   }
 
   members
+}
+
+// Whether this is a member of its store, and no later entry removes it.
+pub fn Replica.is_staying(self, member: Member) -> Bool {
+  claim result == stays_member(@store, @log, member)
+
+  @store.members.has(member)
+    and not @log[@store.position..].any(entry => entry.command == :remove(member))
 }
 
 // What the store will be if the whole log commits. A leader judges each request against this.

@@ -35,16 +35,19 @@ pub proof fn applying_keeps_the_future(store: Store, log: [Entry], later: Store,
   if end > later.position { applying_keeps_the_future(store, log, later, end - 1) }
 }
 
-// Once a member's plan is recorded, the levels stay within it until that member declares again.
-pub proof fn a_plan_bounds_the_levels(store: Store, log: [Entry], member: Int, end: Int) {
+// Once a member's plan is recorded, the levels stay within it until that member declares again, or
+// is removed.
+pub proof fn a_plan_bounds_the_levels(store: Store, log: [Entry], member: Member, end: Int) {
   require store.position <= end <= log.size
   decreases end
   claim if store.declared(member) is some(declaration)
       and declaration.planned is some(planned)
       and planned.covers(store.levels)
       and is_lawful(store, log)
+      and stays_member(store, log, member)
       and has_none_after(store, log, member, declaration.serial) {
     declared_at(store, log, end, member) == declaration
+      and members_at(store, log, end).has(member)
       and every position in store.position..=end { planned.covers(levels_at(store, log, position)) }
   }
 
