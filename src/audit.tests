@@ -105,7 +105,7 @@ test "a stopped node is caught if it leads, or sends anything but a receipt or a
   audit.check_role(node, [receipt, Message { ..receipt, body: :plea(need) }])
 
   given = StoreCopy { after: 0, entries: [], store: node.replica.store }
-  store_copy = Message { ..receipt, body: :store_copy(given, false) }
+  store_copy = Message { ..receipt, body: :store_copy(given, false, 0) }
   expect audit.check_role(node, [receipt, each(batch, ballot, store_copy)]) fails :stops
 }
 

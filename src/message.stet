@@ -12,7 +12,7 @@ pub type Body =
   | batch(Batch)
   | receipt(Receipt)
   | plea(Need)  // A stopped node asks for a copy of the store.
-  | store_copy(given: StoreCopy, is_from_leader: Bool)
+  | store_copy(given: StoreCopy, is_from_leader: Bool, leader_term: Term)
 
 // Where a candidate's log ends, and the levels in force there.
 pub data Ballot { last_position: Position, last_term: Term, levels: Levels }

@@ -29,6 +29,7 @@ pub type Node {
   pub readonly term: Term = 0,
   pub readonly voted_for: Member? = none,
   pub readonly plan: Release? = none,  // The release that it has been asked to change to.
+  leader_term: Term = 0,               // The latest term that it knows to have had a leader.
   serial: Size = 1,                    // That of its declaration.
   // A crash loses these.
   role: Role = :follower,
@@ -309,7 +310,7 @@ pub fn Node.stand(edit self) -> List<Message> {
 
 // Handles a message, and returns the reply, if there's one.
 pub fn Node.receive(edit self, message: Message) -> Message? {
-  claim @term == max(old @term, message.term)
+  claim @term == max(old @term, (old self).term_told_by(message))
   claim if result is some(reply) { @supports_log() or reply.body is :receipt(_) }
   claim if result is some(reply) {
     reply.body is not :ballot(_) and reply.to == message.from and @stands_behind(reply)
@@ -319,12 +320,12 @@ pub fn Node.receive(edit self, message: Message) -> Message? {
   // brings a stopped node a copy.
   claim if message.term < old @term {
     identical(self, old self)
-      or (message.body is :store_copy(_, _) and not (old self).supports_log())
+      or (message.body is :store_copy(_, _, _) and not (old self).supports_log())
   }
 
   claim if message.term < old @term and result is some(reply) {
     (reply.body is :receipt(receipt) and receipt.matched is none)
-      or (message.body is :plea(_) and reply.body is :store_copy(_, _))
+      or (message.body is :plea(_) and reply.body is :store_copy(_, _, _))
   }
 
   claim if message.body is :vote and message.term == old @term {
@@ -337,7 +338,7 @@ pub fn Node.receive(edit self, message: Message) -> Message? {
     is_merge_of(old @replica.log, batch.after, batch.entries, @replica.log)
       and @replica.committed
         <= max(old @replica.committed, min(batch.committed, batch.after + batch.entries.size))
-  } else if message.body is :store_copy(given, _) {
+  } else if message.body is :store_copy(given, _, _) {
     if (old @replica).can_use(given.store) {
       has_taken(old @replica, given, @replica)
     } else {
@@ -351,7 +352,7 @@ pub fn Node.receive(edit self, message: Message) -> Message? {
     :receipt(receipt) => appends_only(old self, self, message.from, receipt.declaration)
     :ballot(_) | :vote => appends_only(old self, self, @id, @declaration())
     :plea(_) => @replica.log == old @replica.log
-    :batch(_) | :store_copy(_, _) => true
+    :batch(_) | :store_copy(_, _, _) => true
   }
 
   claim if message.body is :receipt(receipt) and message.term == old @term {
@@ -362,7 +363,7 @@ pub fn Node.receive(edit self, message: Message) -> Message? {
 
   // Whatever its role or term, a running node gives its store to one that can use it.
   claim if message.body is :plea(need) {
-    (result is some(reply) and reply.body is :store_copy(_, _))
+    (result is some(reply) and reply.body is :store_copy(_, _, _))
       == (@supports_log()
         and @replica.store.position >= need.stopped_at
         and need.support.covers(@replica.store.levels))
@@ -389,14 +390,14 @@ pub fn Node.receive(edit self, message: Message) -> Message? {
       and @voted_for == reply.to
   }
 
-  if message.term > @term {
-    @term = message.term
+  if message.term > @term and @term_told_by(message) > @term {
+    @term = @term_told_by(message)
     @voted_for = none
     @role = :follower
   }
 
   // What's committed is the same in every term, so a plea or a copy is never out of date.
-  if message.term < @term and message.body is not :plea(_) | :store_copy(_, _) {
+  if message.term != @term and message.body is not :plea(_) | :store_copy(_, _, _) {
     // This tells a deposed leader the term.
     if message.body is :batch(_) { return @receipt(message.from, none, is_declining: false) }
     return none
@@ -415,16 +416,30 @@ pub fn Node.receive(edit self, message: Message) -> Message? {
     }
     :batch(batch) => @follow(message.from, batch)
     :receipt(receipt) => @hear(message.from, receipt)
-    :plea(need) => @message(message.from, :store_copy(try @replica.copy_for(need), @is_leader()))
-    :store_copy(given, is_from_leader) => {
-      @take_copy(given, if is_from_leader { :leader } else { :peer(message.from) })
+    :plea(need) =>
+      @message(message.from, :store_copy(try @replica.copy_for(need), @is_leader(), @leader_term))
+    :store_copy(given, is_from_leader, leader_term) => {
+      @take_copy(given, if is_from_leader { :leader } else { :peer(message.from) }, leader_term)
       none
     }
   }
 }
 
-fn Node.take_copy(edit self, given: StoreCopy, giver: Giver) {
+// A node that has been removed may never learn so, and stand again and again. Its terms mustn't
+// reach the members, or they'd unseat the leader. Nor may they come by way of a node that's
+// joining.
+fn Node.term_told_by(self, message: Message) -> Term {
+  if message.body is :batch(_) or (@belongs() and @members().has(message.from)) {
+    return message.term
+  }
+
+  // This much it has to know, or a deposed leader could still overwrite what the copy commits.
+  if message.body is :store_copy(_, _, leader_term) { leader_term } else { 0 }
+}
+
+fn Node.take_copy(edit self, given: StoreCopy, giver: Giver, leader_term: Term) {
   if @replica.take_copy(given) {
+    @leader_term = max(@leader_term, leader_term)
     @giver = giver
     @quiet_ticks = 0  // If there's a leader, it mustn't stand before it has had time to hear that.
   }
@@ -438,6 +453,7 @@ fn Node.follow(edit self, leader: Member, batch: Batch) -> Message {
     }
 
   @role = :follower
+  @leader_term = @term
   @giver = :leader
   matched = @replica.accept(batch)
 
@@ -497,6 +513,7 @@ fn Node.count_vote(edit self, voter: Member) {
     members = @replica.members()
     if members.has(voter) { voters.add(voter) }
     if voters.size * 2 > members.size {
+      @leader_term = @term
       @role = :leader(Leadership.begin(@id, @term, @declaration(), edit @replica))
     }
   }

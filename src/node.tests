@@ -420,3 +420,47 @@ test "a departing leader doesn't roll back under what it has appended since" {
   expect nodes[0].replica.store.declarations[0]?.declaration == nodes[0].declaration()
   expect nodes[0].settle_plan() is none
 }
+
+// n2 was never sent its own removal, and has stood again and again.
+fn with_second_removed() -> List<Node> {
+  var nodes = led_by_first([:v2, :v2, :v2])
+  _ = nodes[0].propose(:remove(1))
+  lead(edit nodes, 0)
+  for _ in 0..5 { _ = nodes[1].stand() }
+  nodes
+}
+
+test "no ballot, receipt, plea or copy from a removed node gives a member its term" {
+  var nodes = with_second_removed()
+  member = each(0, 2)
+  need = Need { stopped_at: 4, support: Release.v1.support, committed: 3 }
+  to_removed = Message { from: member, to: 1, term: 1, body: :plea(need) }
+  given = nodes[1].receive(to_removed) else panic("it gives its store")
+  receipt = nodes[1].receipt(member, none, is_declining: false)
+  plea = nodes[1].message(member, :plea(need))
+  ballots = nodes[1].stand()
+  deliver(edit nodes, ballots + [given, receipt, plea])
+  expect nodes[0].is_leader() and nodes[member].term == 1
+}
+
+// n2 has committed other entries in term 2, and has stood since. n1 still leads term 1.
+test "a copy from a node that the log leaves out still fences off a deposed leader" {
+  var nodes = led_by_first([:v2, :v2, :v2, :v2, :v2])
+  everyone: List<Member> = [0, 1, 2, 3, 4]
+  lead(edit nodes, 0, everyone)
+  _ = nodes[0].propose(:activate(:format, 2))
+  _ = nodes[0].propose(:remove(1))
+  late_batch = nodes[0].tick(false)[2]
+  deliver(edit nodes, [late_batch], reachable: [4])
+  nodes[4].force(:v1)
+  elect(edit nodes, 1, reachable: [1, 2, 3])
+  lead(edit nodes, 1, reachable: [1, 2, 3])
+  _ = nodes[1].stand()
+
+  pleas = sent_in(edit nodes[4], election_ticks + 1)
+  deliver(edit nodes, pleas, reachable: [1, 4])
+  expect nodes[4].replica.store == nodes[1].replica.store and nodes[4].term == 2
+
+  deliver(edit nodes, [late_batch], everyone)
+  expect nodes[4].replica.log == nodes[1].replica.log and not nodes[0].is_leader()
+}

@@ -118,7 +118,8 @@ spec fn Node.stands_behind(self, message: Message) -> Bool {
     :plea(need) => @replica.stops_at(need.stopped_at)
       and need.committed == @replica.committed
       and need.support == @replica.release.support
-    :store_copy(given, is_from_leader) => @supports_log()
+    :store_copy(given, is_from_leader, leader_term) => @supports_log()
+      and leader_term == @leader_term
       and is_from_leader == @is_leader()
       and identical(given.store, @replica.store)
       and given.entries == @replica.log[given.after..@replica.store.position]

@@ -514,3 +514,35 @@ test "a leader that crashes with the only copy of its removal is elected again, 
     ],
   )
 }
+
+test "a removed node that's never told so doesn't unseat the leader" {
+  transcript = """
+    > cluster v2 v2 v1
+       0.19s  n1 leads term 1
+       0.21s  #2 n1 declares format 1-2, overflow 1-2
+       0.23s  #3 n2 declares format 1-2, overflow 1-2
+       0.23s  #4 n3 declares format 1, overflow 1
+    > partition n3
+    > remove n3
+       2.03s  #5 REMOVED n3
+                - members: n1, n2
+    > activate overflow 2
+       3.03s  #6 ACTIVATED overflow 1 -> 2
+                - n1 declared overflow 1-2 at #2
+                - n2 declared overflow 1-2 at #3
+    > heal
+    > elect n3
+    > put a 1
+       6.03s  #7 put a 1: stored 1 in format 1
+    > status
+              node  release  state     term  log  applied  under
+              n1    v2       leader    1     #7   #7       format 1, overflow 2
+              n2    v2       follower  1     #7   #7       format 1, overflow 2
+              not members: n3
+              in force at #7: format 1, overflow 2
+              record a = 1, in format 1
+              downgrade overflow 1 is safe
+    """
+
+  expect_transcript(transcript)
+}
