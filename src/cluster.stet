@@ -122,13 +122,21 @@ fn Cluster.wait_for_leader(edit self, command: Command) -> Member? {
 }
 
 fn Cluster.standstill(self) -> Standstill {
-  latest = @nodes.max_by(node => (node.replica.last_term(), node.replica.log.size)) else {
-    panic("a cluster has a node")
+  committed = @observer.store.members
+  holder = committed.max_by(
+    id => (@nodes[id].replica.last_term(), @nodes[id].replica.log.size)
+  ) else {
+    panic("a cluster has a member")
   }
 
+  // While a change is undecided, an election may need the old members or the new ones.
+  latest = @nodes[holder]
+  members = Set.of(committed + latest.members()).keys().sorted()
+  cut_off = members.filter(id => @network.cut_off.has(id))
   levels = latest.replica.levels_after(latest.replica.log.size)
-  var standstill = Standstill { cut_off: @network.cut_off.keys().sorted() }
-  for node in @nodes {
+  var standstill = Standstill { cut_off: if cut_off == members { [] } else { cut_off } }
+  for id in members {
+    node = @nodes[id]
     if @down.has(node.id) {
       standstill.down.push(node.id)
     } else if node.replica.is_stopped() {

@@ -40,7 +40,7 @@ pub type Effect =
 // A command that a leader has appended.
 pub data Request { position: Position, entry: Entry }
 
-// A node as it was last seen.
+// A node as it was last seen, or last told of.
 type Seen { led_term: Term = 0, is_stopped: Bool = false, skipped_to: Position = 0 }
 
 pub type Observer {
@@ -85,11 +85,13 @@ pub fn Observer.look(edit self, now: Time, node: Node) {
   }
 
   obstacle = node.obstacle()
-  if obstacle is some(found) and not before.is_stopped {
+  if obstacle is some(found) and not before.is_stopped and @store.members.has(node.id) {
+    @seen[node.id].is_stopped = true
     @note(now, :stopped(node.id, replica.release, found))
   }
 
-  if obstacle is none and before.is_stopped {
+  if obstacle is none and before.is_stopped and @store.members.has(node.id) {
+    @seen[node.id].is_stopped = false
     if replica.skipped_to > before.skipped_to {
       @note(now, :resumed(node.id, replica.skipped_to, node.giver))
     } else {
@@ -97,7 +99,6 @@ pub fn Observer.look(edit self, now: Time, node: Node) {
     }
   }
 
-  @seen[node.id].is_stopped = obstacle is not none
   @seen[node.id].skipped_to = replica.skipped_to
 }
 

@@ -546,3 +546,28 @@ test "a removed node that's never told so doesn't unseat the leader" {
 
   expect_transcript(transcript)
 }
+
+fn transcript_of(scenario: Str, seed: Int = 1) -> Text {
+  var transcript = ""
+  narrate(parse(scenario), seed, line => transcript.add("{line}\n"))
+  transcript
+}
+
+test "a removed node takes every step, but nothing is told of its declarations, or its stopping" {
+  removal = "cluster v2 v2 v2\nactivate format 2\nremove n3\n"
+  steps = "force n3 v1\ncrash n3\nstart n3\ninstall n3 v3\nelect n3\npartition n3\n"
+  expect transcript_of("{removal}{steps}").ends_with(
+    "> force n3 v1\n> crash n3\n> start n3\n> install n3 v3\n   6.00s  n3 restarts on v3\n> elect n3\n> partition n3\n"
+  )
+}
+
+test "nor of its resuming, if it had stopped as a member" {
+  told = transcript_of("cluster v2 v2 v2\nactivate format 2\nforce n3 v1\nremove n3\nforce n3 v2")
+  expect told.contains("n3 STOPS") and told.ends_with("> force n3 v2\n")
+}
+
+test "a removed node isn't blamed for an outage, and nor is a partition that only cuts it off" {
+  fault = each("crash n3", "force n3 v1", "partition n3", "partition n1 n2")
+  told = transcript_of("cluster v2 v2 v2\nactivate format 2\nremove n3\n{fault}\ncrash n1\nput a 1")
+  expect told.ends_with("found no leader\n            - down: n1\n")
+}

@@ -1,4 +1,4 @@
-// Checks that, on a calm network, no node stays stopped while it can reach a running node whose
+// Checks that, on a calm network, no member stays stopped while it can reach a running node whose
 // store would let it resume. It must not ask a node whether it would give or take a copy.
 import ./cluster { Cluster }
 import ./command { Member, name }
@@ -14,8 +14,8 @@ pub Stall is Shown {
   }
 }
 
-// How long a node may take to get a copy. It may have to ask each member in turn.
-pub fn grace_ticks(member_count: Size) -> Time { 200 + 2 * member_count }
+// How long a node may take to get a copy. It may have to ask each node in turn.
+pub fn grace_ticks(node_count: Size) -> Time { 200 + 2 * node_count }
 
 pub type Watchdog {
   // When each node was first seen stopped at that position, with a copy in reach ever since.
@@ -30,7 +30,8 @@ pub fn Watchdog.look(edit self, cluster: Cluster) {
   earlier = replace(edit @waiting, Map())
   if cluster.network.weather != :calm { return }
 
-  for node in cluster.nodes {
+  for member in cluster.observer.store.members {
+    node = cluster.nodes[member]
     if cluster.down.has(node.id) { continue }
     position = node.obstacle()?.position else continue
     giver = find_giver(cluster, node, position) else continue

@@ -38,3 +38,10 @@ test "a partition is no excuse if the giver is on the same side" {
   together = "partition n2 n3 &"
   expect stall_in([just_started(0, together), just_started(5000, together)]) is not none
 }
+
+test "a node that has been removed may stay stopped" {
+  removal =
+    "cluster v2 v2 v2\nactivate format 2\nforce n3 v1\nremove n3\ncrash n3\ndowngrade format 1\n"
+  moments = [0, 5].map(wait => play(parse("{removal}wait {wait}s\nstart n3 &"), 1, (_, _) => {}))
+  expect moments[1].nodes[2].replica.is_stopped() and stall_in(moments) is none
+}
