@@ -28,6 +28,7 @@ type Checked { model: Model, committed: Position = 0, was_forced: Bool = false }
 
 pub type Audit {
   log: List<Entry> = [],  // All that any node has committed.
+  first: Model,           // What every node starts from.
   latest: Model,          // What that adds up to.
   leaders: Map<Term, Member> = Map(),
   checked: List<Checked>,
@@ -36,8 +37,10 @@ pub type Audit {
 pub fn Audit.new(member_count: Size, levels: Levels) -> Audit {
   members = Set.of(List.filled_by(member_count, member => Member(member)))
   model = Model { format: levels.format, overflow: levels.overflow, members }
-  Audit { latest: model, checked: List.filled(member_count, Checked { model }) }
+  Audit { first: model, latest: model, checked: List.filled(member_count, Checked { model }) }
 }
+
+pub fn Audit.note_new_node(edit self) { @checked.push(Checked { model: @first }) }
 
 pub fn Audit.note_forced(edit self, member: Member) { @checked[member].was_forced = true }
 
@@ -149,7 +152,7 @@ fn has_same_effect(store: Store, model: Model, command: Command) -> Bool {
     :put(key, _) | :add(key, _) | :delete(key) | :convert(_, some(key)) =>
       has_same_record(store, model, key)
     :convert(_, none) => has_same_records(store, model)
-    :remove(_) => has_same_members(store, model)
+    :join(_, _) | :remove(_) => has_same_members(store, model)
     :open_term | :declare(_, _) | :activate(_, _) | :downgrade(_, _) => true
   }
 }

@@ -24,6 +24,7 @@ pub type Cluster {
   pub readonly now: Time = 0,
   pub readonly observer: Observer,
   pub readonly network: Network,
+  first_store: Store,  // What every node starts from, whenever that is.
   audit: Audit,
   rng: random.Rng,
 }
@@ -33,6 +34,7 @@ pub fn Cluster.new(releases: [Release], levels: Levels, seed: Int) -> Cluster {
   Cluster {
     nodes: List.filled_by(releases.size, member => Node(member, releases[member], store)),
     observer: Observer(store),
+    first_store: store,
     audit: Audit(releases.size, levels),
     network: Network(random.stream(seed, 0)),
     rng: random.stream(seed, 1),
@@ -97,7 +99,16 @@ fn Cluster.start(edit self, member: Member) {
   @inspect(member, [])
 }
 
+fn Cluster.add_node(edit self, member: Member, release: Release) {
+  require member == @nodes.size
+
+  @nodes.push(Node(member, release, @first_store))
+  @audit.note_new_node()
+  @observer.note_new_node()
+}
+
 fn Cluster.request(edit self, command: Command) {
+  if command is :join(member, release) { @add_node(member, release) }
   leader = @wait_for_leader(command) else {
     @observer.note(@now, :unsent(command, @standstill()))
     return

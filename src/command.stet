@@ -1,7 +1,7 @@
 // What an entry of the log can say. Every release can store and forward any of these, and can read
 // the changes of level and of members. Only the meaning of the others depends on the levels in
 // force.
-import ./features { Feature, Level, Levels, Support }
+import ./features { Feature, Level, Levels, Release, Support }
 import ./meaning { members_after }
 import ./record { Value }
 
@@ -32,6 +32,7 @@ pub Declaration is Shown {
 pub type Command =
   | open_term  // A new leader's first entry, by which it commits those of earlier terms.
   | declare(member: Member, declaration: Declaration)
+  | join(member: Member, release: Release)  // This is the member's first declaration too.
   | remove(member: Member)
   | activate(feature: Feature, level: Level)
   | downgrade(feature: Feature, level: Level)
@@ -51,17 +52,18 @@ pub fn Command.levels_after(self, before: Levels) -> Levels {
 
   match self {
     :activate(feature, level) | :downgrade(feature, level) => before.changed(feature, level)
-    :open_term | :declare(_, _) | :remove(_) => before
+    :open_term | :declare(_, _) | :join(_, _) | :remove(_) => before
     :put(_, _) | :add(_, _) | :delete(_) | :convert(_, _) => before
   }
 }
 
-pub fn Command.changes_members(self) -> Bool { self is :remove(_) }
+pub fn Command.changes_members(self) -> Bool { self is :join(_, _) | :remove(_) }
 
 // Makes the members before this command into those after it.
 pub fn Command.change_members(self, edit members: List<Member>) {
   claim members == members_after(self, old members)
 
+  if self is :join(joiner, _) { members.push(joiner) }
   if self is :remove(leaver) { members.retain(member => member != leaver) }
 }
 
@@ -71,6 +73,7 @@ pub Command is Shown {
     match self {
       :open_term => "a new term begins"
       :declare(member, declaration) => "{name(member)} declares {declaration}"
+      :join(member, release) => "join {name(member)} {release.name}"
       :remove(member) => "remove {name(member)}"
       :activate(feature, level) => "activate {feature.name} {level}"
       :downgrade(feature, level) => "downgrade {feature.name} {level}"

@@ -81,6 +81,7 @@ fn commit_lines(position: Position, command: Command, effect: Effect) -> List<Te
 
 fn change_made(command: Command) -> Text {
   match command {
+    :join(member, release) => "JOINED {name(member)} on {release.name}"
     :remove(member) => "REMOVED {name(member)}"
     else => panic("nothing else changes the members")
   }
@@ -90,6 +91,7 @@ pub fn refusal_reasons(command: Command, refusal: Refusal, in_force: Levels) -> 
   match command {
     :activate(feature, level) | :downgrade(feature, level) =>
       level_reasons(feature, level, refusal, in_force)
+    :join(_, release) if refusal is :unsupported(levels) => shortfalls(release, levels)
     else => member_reasons(refusal)
   }
 }

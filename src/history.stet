@@ -69,6 +69,7 @@ pub spec fn may_follow(store: Store, log: [Entry], position: Int, command: Comma
       and if declared_at(store, log, position, member) is some(known) {
         known.serial < declaration.serial
       }
+    :join(member, release) => not members.has(member) and release.support.covers(levels)
     :remove(member) => members.has(member) and members.size > 1
     else => true
   }

@@ -138,6 +138,11 @@ fn Leadership.refusal(self, command: Command, replica: Replica) -> Refusal? {
     return :change_pending(change.position)
   }
 
+  // A joiner may have to go on from the store as it is now.
+  if command is :join(_, release) and replica.obstacle_for(release.support) is some(obstacle) {
+    return :unsupported(obstacle.levels)
+  }
+
   if @final_store.refusal(command) is some(refusal) { return refusal }
   if command is :remove(leaver) {
     rest = @members().filter(member => member != leaver)
@@ -208,6 +213,7 @@ fn Leadership.append(edit self, command: Command, edit replica: Replica) {
   }
 
   @final_store.apply(command)  // allow(slow-guard): it only loops for a change of level
+  @progress.grow_to(@final_store.declarations.size, Progress { send_after: 0 })
   replica.append(Entry { term: @term, command })
   proof appending_keeps_the_past(replica.store, old replica.log, replica.log, old replica.log.size)
   @progress[@leader].matched = replica.log.size

@@ -36,6 +36,16 @@ test "a scenario with a mistake isn't played at all" with scenarios {
   })
 }
 
+test "a name isn't used twice, even after a removal" with scenarios {
+  with_tool(() => {
+    expect run_command("run -", input: "cluster v2 v2 v2\njoin n4 v2\nremove n4\njoin n4 v2\n")
+      == CommandResult {
+        exit_code: 2,
+        stderr: "rollout: line 4: a node that joins takes the next name that hasn't been used\n",
+      }
+  })
+}
+
 test "a key can't send control characters to the terminal" with scenarios {
   with_tool(() => {
     printed = run_command("run -", input: "cluster v1\nput a\u{1b}b 1").stdout

@@ -31,15 +31,19 @@ pub spec fn content_after(
 }
 
 pub spec fn declaration_after(command: Command, member: Int, before: Declaration?) -> Declaration? {
-  if command is :declare(declarer, declaration) and declarer == member {
-    declaration
-  } else {
-    before
+  match command {
+    :declare(declarer, declaration) if declarer == member => declaration
+    :join(joiner, release) if joiner == member => Declaration {
+      serial: 1,
+      running: release.support,
+    }
+    else => before
   }
 }
 
 pub spec fn members_after(command: Command, before: [Member]) -> [Member] {
   match command {
+    :join(joiner, _) => before + [joiner]
     :remove(leaver) => before.filter(member => member != leaver)
     else => before
   }

@@ -19,6 +19,10 @@ pub fn Model.play(edit self, command: Command) {
   match command {
     :open_term => {}
     :declare(member, declaration) => @declarations[member] = declaration
+    :join(member, release) => {
+      @members.add(member)
+      @declarations[member] = Declaration { serial: 1, running: release.support }
+    }
     :remove(member) => @members.swap_remove(member)
     :activate(:format, level) | :downgrade(:format, level) => @format = level
     :activate(:overflow, level) | :downgrade(:overflow, level) => @overflow = level

@@ -55,6 +55,8 @@ pub fn Observer.new(store: Store) -> Observer {
   Observer { store, seen: List.filled(store.declarations.size, Seen {}) }
 }
 
+pub fn Observer.note_new_node(edit self) { @seen.push(Seen {}) }
+
 pub fn Observer.note(edit self, now: Time, take event: Event) { @events.push((now, event)) }
 
 pub fn Observer.take_events(edit self) -> List<(Time, Event)> { replace(edit @events, []) }
@@ -124,7 +126,7 @@ fn apply(edit store: Store, command: Command) -> Effect {
   store.apply(command)  // allow(slow-guard): it only loops for a change of level
   match command {
     :open_term | :declare(_, _) | :delete(_) => :nothing
-    :remove(_) => :changed_members(store.members)
+    :join(_, _) | :remove(_) => :changed_members(store.members)
     :activate(feature, level) | :downgrade(feature, level) => {
       consents = store.members.map(member => (member, store.declarations[member]))
       :changed_level(feature, levels.level(feature), level, consents)

@@ -571,3 +571,124 @@ test "a removed node isn't blamed for an outage, and nor is a partition that onl
   told = transcript_of("cluster v2 v2 v2\nactivate format 2\nremove n3\n{fault}\ncrash n1\nput a 1")
   expect told.ends_with("found no leader\n            - down: n1\n")
 }
+
+test "a dead node that blocks an activation is replaced" {
+  transcript = """
+    > cluster v2 v2 v1
+       0.19s  n1 leads term 1
+       0.21s  #2 n1 declares format 1-2, overflow 1-2
+       0.23s  #3 n2 declares format 1-2, overflow 1-2
+       0.23s  #4 n3 declares format 1, overflow 1
+    > crash n3
+    > activate format 2
+       2.00s  n1 REFUSES activate format 2
+                - n3 declared format 1 at #4
+    > remove n3
+       3.03s  #5 REMOVED n3
+                - members: n1, n2
+    > join n4 v2
+       4.03s  #6 JOINED n4 on v2
+                - members: n1, n2, n4
+    > activate format 2
+       5.03s  #7 ACTIVATED format 1 -> 2
+                - n1 declared format 1-2 at #2
+                - n2 declared format 1-2 at #3
+                - n4 declared format 1-2 at #6
+    > put a 1
+       6.03s  #8 put a 1: stored 1 in format 2
+    > status
+              node  release  state     term  log  applied  under
+              n1    v2       leader    1     #8   #8       format 2, overflow 1
+              n2    v2       follower  1     #8   #8       format 2, overflow 1
+              n4    v2       follower  1     #8   #8       format 2, overflow 1
+              not members: n3
+              in force at #8: format 2, overflow 1
+              record a = 1, in format 2
+              downgrade format 1 is blocked
+                - 1 record needs a level above format 1 (a): try `convert 1`
+    """
+
+  expect_transcript(transcript)
+}
+
+test "of a join and an activation that race, the first one wins" {
+  transcript = """
+    > cluster v2 v2 v2
+       0.19s  n1 leads term 1
+       0.21s  #2 n1 declares format 1-2, overflow 1-2
+       0.23s  #3 n2 declares format 1-2, overflow 1-2
+       0.23s  #4 n3 declares format 1-2, overflow 1-2
+    > join n4 v1 &
+    > activate format 2
+       1.00s  n1 REFUSES activate format 2
+                - n4 declared format 1 at #5
+       1.03s  #5 JOINED n4 on v1
+                - members: n1, n2, n3, n4
+    > remove n4
+       2.03s  #6 REMOVED n4
+                - members: n1, n2, n3
+    > activate format 2 &
+    > join n5 v1
+       3.00s  n1 REFUSES join n5 v1
+                - the log is at format 2, and v1 supports 1
+       3.03s  #7 ACTIVATED format 1 -> 2
+                - n1 declared format 1-2 at #2
+                - n2 declared format 1-2 at #3
+                - n3 declared format 1-2 at #4
+    > status
+              node  release  state     term  log  applied  under
+              n1    v2       leader    1     #7   #7       format 2, overflow 1
+              n2    v2       follower  1     #7   #7       format 2, overflow 1
+              n3    v2       follower  1     #7   #7       format 2, overflow 1
+              not members: n4, n5
+              in force at #7: format 2, overflow 1
+              downgrade format 1 is safe
+    """
+
+  expect_transcript(transcript)
+}
+
+test "a change of members is refused for the first reason that applies" {
+  transcript = """
+    > cluster v2 v2 v2
+       0.19s  n1 leads term 1
+       0.21s  #2 n1 declares format 1-2, overflow 1-2
+       0.23s  #3 n2 declares format 1-2, overflow 1-2
+       0.23s  #4 n3 declares format 1-2, overflow 1-2
+    > crash n3
+    > remove n2
+       2.00s  n1 REFUSES remove n2
+                - the rest have no majority without n3
+    > remove n1
+       3.00s  n1 REFUSES remove n1
+                - the rest have no majority without n3
+    > remove n3 &
+    > join n4 v2
+       4.00s  n1 REFUSES join n4 v2
+                - the change of members at #5 hasn't committed
+       4.03s  #5 REMOVED n3
+                - members: n1, n2
+    > remove n3
+       5.00s  n1 REFUSES remove n3
+                - n3 isn't a member
+    > remove n4
+       6.00s  n1 REFUSES remove n4
+                - n4 isn't a member
+    > crash n1
+    > put a 1
+      10.00s  NOT SENT: put a 1 found no leader
+                - down: n1
+    """
+
+  expect_transcript(transcript)
+}
+
+test "a joiner has to support every level from the one in force to the end of the leader's log" {
+  (steps, reason) = each(
+    ("activate format 2 &\ndowngrade format 1 &\njoin n4 v1", "format 2, and v1 supports 1"),
+    ("activate overflow 2 &\nactivate format 2 &\njoin n4 v1", "overflow 2, and v1 supports 1"),
+  )
+
+  expect_told("cluster v2 v2 v2\n{steps}", 1, ["\n            - the log is at {reason}\n   "])
+  expect transcript_of("cluster v2 v2 v2\n{steps}").count("the log is at") == 1
+}

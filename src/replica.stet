@@ -16,7 +16,6 @@ pub type Replica {
   pub readonly skipped_to: Position = 0,  // Where it last took a copy of another node's store.
 }
   claim @store.position <= @committed <= @log.size
-  claim every method { @store.declarations.size == old @store.declarations.size }
   claim every method { @store.position >= old @store.position }
   claim every method except [accept, skip_to, take_copy] { @has_applied_from(old @store) }
 
@@ -54,6 +53,11 @@ pub spec fn Replica.supports_through(self, end: Int) -> Bool {
   }
 }
 
+// The same for any software.
+pub spec fn Replica.suits(self, support: Support, end: Int) -> Bool {
+  every position in @store.position..=end { support.covers(levels_at(@store, @log, position)) }
+}
+
 pub spec fn Replica.stops_at(self, position: Int) -> Bool {
   @supports_through(position - 1) and not @supports_through(position)
 }
@@ -68,9 +72,22 @@ pub fn Replica.obstacle(self) -> Obstacle? {
     @store.position <= found.position <= @log.size and @stops_at(found.position)
   }
 
+  @obstacle_for(@release.support)
+}
+
+// The same for any software.
+pub fn Replica.obstacle_for(self, support: Support) -> Obstacle? {
+  claim (result is none) == @suits(support, @log.size)
+  claim if result is some(found) {
+    @store.position <= found.position <= @log.size
+      and @suits(support, found.position - 1)
+      and found.levels == levels_at(@store, @log, found.position)
+      and not support.covers(found.levels)
+  }
+
   var levels = @store.levels, position = @store.position
-  while @release.support.covers(levels) {
-    invariant levels == levels_at(@store, @log, position) and @supports_through(position - 1)
+  while support.covers(levels) {
+    invariant levels == levels_at(@store, @log, position) and @suits(support, position - 1)
 
     if position == @log.size { return none }
     levels = @log[position].command.levels_after(levels)
@@ -317,7 +334,6 @@ fn Replica.vouched(self) -> Position {
 // After a downgrade the log still has entries that an old release can't interpret. It gets past
 // them by taking the leader's store, which it can read.
 fn Replica.skip_to(edit self, store: Store) {
-  require store.declarations.size == @store.declarations.size  // Members never join or leave.
   claim identical(self, old self)
     or (not (old self).supports_through(@log.size)
       and @release.support.covers(store.levels)
@@ -380,7 +396,6 @@ pub spec fn has_taken(before: Replica, given: StoreCopy, after: Replica) -> Bool
 // Returns whether it took the copy. All that's in one is committed, so it doesn't matter who gave
 // it, or when.
 pub fn Replica.take_copy(edit self, given: StoreCopy) -> Bool {
-  require given.store.declarations.size == @store.declarations.size  // Members never join or leave.
   require given.after <= @committed  // It asked for this, and never forgets a commit.
   claim result == (old self).can_use(given.store)
   claim if result { has_taken(old self, given, self) } else { identical(self, old self) }

@@ -16,6 +16,7 @@ pub table Problem | message: LogLine {
   unknown_step    | "this isn't a step, or it has too few or too many words"
   bad_release     | "a release is v1, v2, v3 or v4"
   bad_node        | "the cluster has no such node: they're named n1, n2 and so on"
+  bad_joiner      | "a node that joins takes the next name that hasn't been used"
   bad_feature     | "a feature is format or overflow"
   bad_level       | "a level is 1, 2 or 3"
   bad_value       | "a value is a whole number from 0 to 65535"
@@ -26,15 +27,19 @@ pub table Problem | message: LogLine {
 pub data Mistake { line_number: Int, problem: Problem }
 
 pub fn parse(text: Str) -> Scenario {
-  var scenario: Scenario? = none
+  var scenario: Scenario? = none, node_count: Size = 0
   for index, line in text.lines() {
     words = line.cut('#').0.words().list()
     if words.is_empty() { continue }
     {
       if edit scenario is some(begun) {
-        begun.lines.push(parse_line(words, begun.releases.size))
+        parsed = parse_line(words, node_count)
+        if parsed.step is :request(:join(_, _)) { node_count += 1 }
+        begun.lines.push(parsed)
       } else {
-        scenario = parse_cluster(words)
+        begun = parse_cluster(words)
+        node_count = begun.releases.size
+        scenario = begun
       }
     } catch problem {
       fail Mistake { line_number: index + 1, problem }
@@ -51,21 +56,23 @@ fn parse_cluster(words: [Str]) -> Scenario {
   Scenario { releases, levels, lines: [] }
 }
 
-fn parse_line(words: [Str], member_count: Size) -> Line {
+fn parse_line(words: [Str], node_count: Size) -> Line {
   is_hurried = words.last() == "&"
-  step = parse_step(if is_hurried { words[..words.size - 1] } else { words }, member_count)
+  step = parse_step(if is_hurried { words[..words.size - 1] } else { words }, node_count)
   Line { step, is_hurried }
 }
 
-fn parse_step(words: [Str], member_count: Size) -> Step {
+fn parse_step(words: [Str], node_count: Size) -> Step {
   match words {
-    ["install", node, release] => :install(parse_node(node, member_count), parse_release(release))
-    ["force", node, release] => :force(parse_node(node, member_count), parse_release(release))
-    ["remove", node] => :request(:remove(parse_node(node, member_count)))
-    ["crash", node] => :crash(parse_node(node, member_count))
-    ["start", node] => :start(parse_node(node, member_count))
-    ["elect", node] => :elect(parse_node(node, member_count))
-    ["partition", _, ..] => :partition(words[1..].map(node => parse_node(node, member_count)))
+    ["install", node, release] => :install(parse_node(node, node_count), parse_release(release))
+    ["force", node, release] => :force(parse_node(node, node_count), parse_release(release))
+    ["join", node, release] =>
+      :request(:join(parse_joiner(node, node_count), parse_release(release)))
+    ["remove", node] => :request(:remove(parse_node(node, node_count)))
+    ["crash", node] => :crash(parse_node(node, node_count))
+    ["start", node] => :start(parse_node(node, node_count))
+    ["elect", node] => :elect(parse_node(node, node_count))
+    ["partition", _, ..] => :partition(words[1..].map(node => parse_node(node, node_count)))
     ["heal"] => :heal
     ["status"] => :status
     ["network", weather] => :network(Weather.from_name(weather) else fail Problem.bad_weather)
@@ -100,13 +107,21 @@ fn parse_value(word: Str) -> Value {
   Value.of(number) else fail Problem.bad_value
 }
 
-fn parse_node(word: Str, member_count: Size) -> Member {
-  claim if succeeds { result < member_count }
+fn parse_node(word: Str, node_count: Size) -> Member {
+  claim if succeeds { result < node_count }
 
   digits = word.strip_prefix("n") else fail Problem.bad_node
   number = Size.of(digits.parse_digits(10) else fail Problem.bad_node) else fail Problem.bad_node
-  if not (1 <= number <= member_count) { fail Problem.bad_node }
+  if not (1 <= number <= node_count) { fail Problem.bad_node }
   number - 1
+}
+
+fn parse_joiner(word: Str, node_count: Size) -> Member {
+  claim if succeeds { result == node_count }
+
+  joiner = parse_node(word, node_count + 1) catch _ { fail Problem.bad_joiner }
+  if joiner < node_count { fail Problem.bad_joiner }
+  joiner
 }
 
 fn parse_time(word: Str) -> Time? {

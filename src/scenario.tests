@@ -2,7 +2,8 @@ const every_step = """
   cluster v1 v2 v3
   install n1 v2
   force n3 v4 &
-  remove n3
+  join n4 v2
+  remove n4
   crash n2
   start n2
   elect n1
@@ -58,4 +59,12 @@ test "a damaged scenario is refused, or else reads back the same" (position: u16
   bytes[Int(position) % bytes.size] = byte
   scenario = parse(bytes.utf8_lossy()) catch _ { return }
   expect parse("{scenario}") == scenario
+}
+
+test "a joiner takes the next name, and has none until then" {
+  expect problem_in("join {each("n1", "n2", "n4", "n0", "3")} v1") == :bad_joiner
+  expect problem_in("{each("remove", "crash", "partition n1")} n3") == :bad_node
+  expect problem_in("join n3 v5") == :bad_release
+  expect problem_in(each("join n3", "remove")) == :unknown_step
+  expect parse("cluster v1\njoin n2 v4\njoin n3 v1 &\nremove n2\ncrash n3").lines.size == 4
 }

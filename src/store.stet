@@ -2,7 +2,7 @@
 // nothing but this state, and so not on which release applies it.
 import ./command { Command, Declaration, Member }
 import ./features { Feature, Level, Levels }
-import ./meaning { Content, content_after, members_after }
+import ./meaning { Content, content_after, declaration_after, members_after }
 import ./record { Record, Value, max_value }
 
 // The first entry of the log is at position 1, and 0 is before it.
@@ -39,6 +39,7 @@ pub type Refusal =
   | not_lower(in_force: Level)
   | blocked(members: List<Objection>, keys: List<Text>)
   | stale_declaration
+  | unsupported(Levels)
   | not_member(Member)
   | last_member(Member)
   // Only a leader can tell these.
@@ -113,8 +114,12 @@ fn blocked_by(take members: List<Objection>, take keys: List<Text>) -> Refusal? 
   if members.is_empty() and keys.is_empty() { none } else { :blocked(members, keys) }
 }
 
+// Whether this node, or a later one, has been a member by now.
+pub fn Store.has_numbered(self, member: Member) -> Bool { member < @declarations.size }
+
 // Why this command can't be the next entry of the log, if it can't.
 pub fn Store.refusal(self, command: Command) -> Refusal? {
+  require if command is :join(member, _) { not @has_numbered(member) }
   claim if command is :activate(feature, level) {
     (result is none) == (level > @levels.level(feature) and @is_agreed(feature, level))
   }
@@ -132,11 +137,12 @@ pub fn Store.refusal(self, command: Command) -> Refusal? {
         and if @declared(member) is some(known) { known.serial < declaration.serial })
   }
 
+  claim if command is :join(_, release) { (result is none) == release.support.covers(@levels) }
   claim if command is :remove(member) {
     (result is none) == (@members.has(member) and @members.size > 1)
   }
 
-  claim command is :activate(_, _) | :downgrade(_, _) | :declare(_, _) | :remove(_)
+  claim command is :activate(_, _) | :downgrade(_, _) | :declare(_, _) | :join(_, _) | :remove(_)
     or result is none
 
   // It blames all that's in the way, and nothing else.
@@ -165,6 +171,7 @@ pub fn Store.refusal(self, command: Command) -> Refusal? {
 
       none
     }
+    :join(_, release) => if release.support.covers(@levels) { none } else { :unsupported(@levels) }
     :remove(member) => {
       if not @members.has(member) { return :not_member(member) }
       if @members.size == 1 { :last_member(member) } else { none }
@@ -211,8 +218,13 @@ pub fn Store.apply(edit self, command: Command) {
   }
 
   // A member's recorded declaration changes only to a later one of its own.
-  claim @declarations.size == old @declarations.size
-  claim every member in 0..@declarations.size {
+  claim @declarations.size
+    == if command is :join(joiner, _) { joiner + 1 } else { old @declarations.size }
+  claim every member: Int {
+    @declared(member) == declaration_after(command, member, (old self).declared(member))
+  }
+
+  claim every member in 0..old @declarations.size {
     spec before = (old @declarations)[member]
     if command is :declare(declarer, declaration) and declarer == member {
       @declarations[member]?.declaration == declaration
@@ -238,6 +250,12 @@ pub fn Store.apply(edit self, command: Command) {
     :declare(member, declaration) => @declarations[member] = Recorded {
       declaration,
       position: @position,
+    }
+    :join(member, release) => {
+      declaration = Declaration { serial: 1, running: release.support }
+      @declarations.grow_to(member + 1, none)
+      @declarations[member] = Recorded { declaration, position: @position }
+      command.change_members(edit @members)
     }
     :remove(_) => command.change_members(edit @members)
     :activate(_, _) | :downgrade(_, _) => @levels = command.levels_after(@levels)
