@@ -140,10 +140,18 @@ fn Audit.check_role(edit self, node: Node, sent: [Message]) {
   // The model has only what's committed, and a node can stop at a later entry too.
   if can_run and node.obstacle() is none { return }
 
-  if not checked.was_forced { fail Rule.keeps_going }
+  if not checked.was_forced and not @is_catching_up(node) { fail Rule.keeps_going }
   if node.is_leader() or sent.any(message => message.body is not :receipt(_) | :plea(_)) {
     fail Rule.stops
   }
+}
+
+// A joiner needn't be able to run what came before its time, but as a member it has to support
+// what's in force.
+fn Audit.is_catching_up(self, node: Node) -> Bool {
+  not @first.members.has(node.id)
+    and not @checked[node.id].model.declarations.has(node.id)
+    and (not @latest.members.has(node.id) or @latest.can_run_on(node.replica.release.support))
 }
 
 // Compares just the records or the members that this command could have changed.

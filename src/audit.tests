@@ -1,6 +1,6 @@
 // Real nodes keep the rules, so these tests show the audit nodes that don't belong together.
 import ./command { Declaration }
-import ./features { Feature, Release }
+import ./features { Feature, Level, Release }
 import ./replica { Batch, Need, StoreCopy }
 
 // A node that has led a cluster of one, and committed these commands.
@@ -98,7 +98,7 @@ test "a stopped node is caught if it leads, or sends anything but a receipt or a
   var node = elected(0, voter: 1)
   expect audit.check_role(node, []) fails :stops
 
-  batch = node.tick(false)[0]
+  batch = node.tick(false, 3)[0]
   ballot = node.stand()[0]
   receipt = node.receive(Message { ..batch, from: 1, to: 0 }) else panic("a batch has a reply")
   need = Need { stopped_at: 0, support: Release.v1.support, committed: 0 }
@@ -252,4 +252,27 @@ test "a change of level needs the consent of those who are members by then" {
 
   audit.commit(Entry { term: 1, command: :remove(2) })
   expect audit.commit(activation) succeeds
+}
+
+// The join of n2 has committed with both features at this level. n2 runs v4, and has an empty log.
+fn check_joiner(level: Level, sent: [Message]) {
+  var audit = Audit(1, Levels {})
+  audit.note_new_node()
+  audit.commit(Entry {
+    term: 1,
+    command: :declare(0, Declaration { serial: 1, running: Release.v3.support }),
+  })
+
+  for feature in Feature.all {
+    audit.commit(Entry { term: 1, command: :activate(feature, level) })
+  }
+
+  audit.commit(Entry { term: 1, command: :join(1, :v4) })
+  audit.check_role(Node(1, :v4, Store(1, Levels {})), sent)
+}
+
+test "a joiner may be stopped before its time, if it can run what's in force and doesn't vote" {
+  expect check_joiner(2, []) succeeds
+  expect check_joiner(1, []) fails :keeps_going
+  expect check_joiner(2, [Message { from: 1, to: 0, term: 1, body: :vote }]) fails :stops
 }

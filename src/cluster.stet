@@ -150,7 +150,7 @@ fn Cluster.standstill(self) -> Standstill {
     node = @nodes[id]
     if @down.has(node.id) {
       standstill.down.push(node.id)
-    } else if node.replica.is_stopped() {
+    } else if node.is_stranded() {
       standstill.stopped.push(node.id)
     } else if not node.replica.release.support.covers(levels) {
       standstill.outdated.push(node.id)
@@ -182,7 +182,7 @@ fn Cluster.tick_node(edit self, member: Member) {
   claim after Node.tick returned _ { Cluster.finish_turn(member: member) called }
 
   was_leader = @nodes[member].is_leader()
-  sent = @nodes[member].tick(@rng.below(ticks_per_turn) == 0)
+  sent = @nodes[member].tick(@rng.below(ticks_per_turn) == 0, @nodes.size)
   if was_leader and not @nodes[member].is_leader() { @observer.note(@now, :resigned(member)) }
   @finish_turn(member, sent)
 }

@@ -16,8 +16,9 @@ const patience_ticks = 40
 type Progress {
   matched: Position = 0,  // The member has acknowledged the log up to here.
   send_after: Position,
-  quiet_ticks: Size = 0,          // Since it last kept up.
-  has_kept_up: Bool = false,      // Whether it ever has, in this term.
+  quiet_ticks: Size = 0,      // Since it last kept up.
+  has_kept_up: Bool = false,  // Whether it ever has, in this term.
+  is_joining: Bool = false,
   stopped_with: Support? = none,  // Its software, while it has stopped.
 }
 
@@ -213,7 +214,12 @@ fn Leadership.append(edit self, command: Command, edit replica: Replica) {
   }
 
   @final_store.apply(command)  // allow(slow-guard): it only loops for a change of level
-  @progress.grow_to(@final_store.declarations.size, Progress { send_after: 0 })
+  if command is :join(member, release) {
+    // It may be stopped from the start, and to wait until it says so would hold up the join.
+    joiner = Progress { send_after: 0, is_joining: true, stopped_with: release.support }
+    @progress.grow_to(member + 1, joiner)
+  }
+
   replica.append(Entry { term: @term, command })
   proof appending_keeps_the_past(replica.store, old replica.log, replica.log, old replica.log.size)
   @progress[@leader].matched = replica.log.size
@@ -272,11 +278,18 @@ pub fn Leadership.has_majority(self) -> Bool {
 }
 
 // A copy of the store is large, so a member gets at most one each time that it says it has stopped.
+// In the same way, one that's joining gets all that it missed in a single batch.
 pub fn Leadership.batch_for(edit self, member: Member, replica: Replica) -> Batch {
   claim replica.is_source_of(result)
 
   edit progress = @progress[member]
-  var batch = replica.batch(progress.send_after, max_batch_entries)
+  var max_entries: Size = max_batch_entries
+  if replace(edit progress.is_joining, false) {
+    caught_up = max(replica.committed, @change?.position else 0)
+    max_entries += max(caught_up - progress.send_after, 0)
+  }
+
+  var batch = replica.batch(progress.send_after, max_entries)
   is_up_to_store = batch.after + batch.entries.size >= replica.store.position
   if progress.stopped_with.take() is some(support) and support.covers(replica.store.levels) {
     if is_up_to_store { batch.store = replica.store }
@@ -307,6 +320,7 @@ pub fn Leadership.hear(edit self, member: Member, receipt: Receipt, edit replica
     progress.has_kept_up = true
   }
 
+  progress.is_joining = receipt.is_joining
   progress.stopped_with = if receipt.standing is :stopped {
     receipt.declaration.running
   } else {

@@ -23,6 +23,7 @@ pub data Receipt {
   matched: Position?,  // This is none if the batch didn't continue its log.
   committed: Position,
   standing: Standing,
+  is_joining: Bool,  // Its store hasn't reached its own join.
   declaration: Declaration,
 }
 

@@ -98,6 +98,17 @@ pub fn Node.obstacle(self) -> Obstacle? {
   if @role is :follower { @replica.obstacle() } else { none }
 }
 
+// Whether it can't run, and that's not just because it's new. A joiner may be unable to interpret
+// entries from before its time, and then does no more than a stopped node until it has a copy.
+pub fn Node.is_stranded(self) -> Bool {
+  claim result == (not @supports_log() and not @is_catching_up())
+
+  @obstacle() is not none
+    and (@replica.store.has_numbered(@id)
+      or (@members().has(@id)
+        and not @replica.release.support.covers(@replica.levels_after(@replica.log.size))))
+}
+
 pub fn Node.declaration(self) -> Declaration {
   Declaration { serial: @serial, running: @replica.release.support, planned: @plan?.support }
 }
@@ -182,12 +193,14 @@ pub fn Node.settle_plan(edit self) -> Verdict? {
   release = try @plan
 
   // A node that gives up no level, or has stopped already, mustn't wait for the log, since the
-  // cluster may be unable to commit anything until this node has changed.
+  // cluster may be unable to commit anything until this node has changed. One that's catching up
+  // does wait, since it may not know the levels yet.
   if not release.support.includes(@replica.release.support) {
-    is_ready = @replica.store.declarations[@id]?.declaration == @declaration()
+    is_ready = @replica.store.has_numbered(@id)
+      and @replica.store.declarations[@id]?.declaration == @declaration()
       and @replica.store.position == @replica.committed
       and @replica.is_staying(@id)
-    if not is_ready and not @replica.is_stopped() { return none }
+    if not is_ready and not @is_stranded() { return none }
 
     in_force = @replica.levels_after(@replica.committed)
     if not release.support.covers(in_force) {
@@ -208,7 +221,8 @@ fn Node.message(self, to: Member, take body: Body) -> Message {
 }
 
 // `is_turn` should be true at random, now and then, so that nodes seldom stand at the same time.
-pub fn Node.tick(edit self, is_turn: Bool) -> List<Message> {
+// It has the addresses of `node_count` nodes, which needn't all be members.
+pub fn Node.tick(edit self, is_turn: Bool, node_count: Size) -> List<Message> {
   claim gains_no_ground(old self, self) or stands_anew(old self, self)
   claim (old self).supports_log() or every sent in result { sent.body is :plea(_) }
   claim every sent in result { @stands_behind(sent) }
@@ -229,17 +243,18 @@ pub fn Node.tick(edit self, is_turn: Bool) -> List<Message> {
   // It finishes a round of pleas, so that leaders who come and go can't keep it from asking
   // everyone.
   if @role is :follower and (is_quiet or @next_to_ask > 0) and @replica.need() is some(need) {
-    return @plead(need)
+    return @plead(need, node_count)
   }
 
   @next_to_ask = 0
   if is_quiet and is_turn { @stand() } else { [] }
 }
 
-// A copy of the store is large, so it asks one member at each tick, and rests after the last.
-fn Node.plead(edit self, need: Need) -> List<Message> {
+// A copy of the store is large, so it asks one node at each tick, and rests after the last. It asks
+// them all, since its log may be too old to say who the members are.
+fn Node.plead(edit self, need: Need, node_count: Size) -> List<Message> {
   member = @next_to_ask
-  @next_to_ask = (member + 1) % @replica.store.declarations.size
+  @next_to_ask = (member + 1) % node_count
   if @next_to_ask == 0 { @quiet_ticks = 0 }
   if member == @id { [] } else { [@message(member, :plea(need))] }
 }
@@ -480,6 +495,7 @@ fn Node.receipt(self, to: Member, matched: Position?, is_declining: Bool) -> Mes
     matched,
     committed: @replica.committed,
     standing,
+    is_joining: not @replica.store.has_numbered(@id),
     declaration: @declaration(),
   }
 

@@ -23,9 +23,9 @@ fn elect(edit nodes: List<Node>, candidate: Member, reachable: [Member] = [0, 1,
 
 test "a node stands only after a quiet spell, and then on its turn" {
   var nodes = nodes_of([:v1, :v1, :v1])
-  for _ in 1..election_ticks { expect nodes[0].tick(true).is_empty() }
-  expect nodes[0].tick(false).is_empty()
-  expect nodes[0].tick(true).map(message => message.to) == [1, 2]
+  for _ in 1..election_ticks { expect nodes[0].tick(true, nodes.size).is_empty() }
+  expect nodes[0].tick(false, nodes.size).is_empty()
+  expect nodes[0].tick(true, nodes.size).map(message => message.to) == [1, 2]
 }
 
 test "of two candidates in one term only one wins, even if the voter restarts in between" {
@@ -55,7 +55,7 @@ test "a node that doesn't support the levels neither votes nor stands" {
 // Lets time pass for the leader alone, so that nobody else stands.
 fn lead(edit nodes: List<Node>, leader: Member, reachable: [Member] = [0, 1, 2], ticks: Size = 20) {
   for _ in 0..ticks {
-    batches = nodes[leader].tick(false)
+    batches = nodes[leader].tick(false, nodes.size)
     deliver(edit nodes, batches, reachable)
   }
 }
@@ -131,7 +131,7 @@ test "entries of an earlier term don't commit just because a majority has them" 
   for _ in 0..100 { _ = nodes[0].propose(:add("a", 1)) }
   elect(edit nodes, 0)
 
-  var message = nodes[0].tick(false)[0]
+  var message = nodes[0].tick(false, nodes.size)[0]
   for _ in 0..4 {
     message = nodes[message.to].receive(message) else panic("each has a reply")
   }
@@ -180,7 +180,8 @@ test "a stopped node that goes silent isn't sent the store again and again" {
   _ = nodes[0].propose(:downgrade(:format, 1))
   lead(edit nodes, 0, reachable: [0, 1])
   for _ in 0..10 {
-    expect nodes[0].tick(false).all(sent => sent.body is :batch(batch) and batch.store is none)
+    expect nodes[0].tick(false, nodes.size)
+      .all(sent => sent.body is :batch(batch) and batch.store is none)
   }
 }
 
@@ -189,7 +190,7 @@ test "a stopped node that goes silent isn't sent the store again and again" {
 test "a receipt from an earlier term doesn't count toward a commit" {
   var nodes = led_by_first([:v1, :v1, :v1, :v1, :v1])
   for _ in 0..5 { _ = nodes[0].propose(:put("a", 1)) }
-  batch = nodes[0].tick(false)[0]
+  batch = nodes[0].tick(false, nodes.size)[0]
   late_receipt = nodes[1].receive(batch) else panic("a batch has a reply")
 
   everyone: List<Member> = [0, 1, 2, 3, 4]
@@ -229,7 +230,7 @@ test "a leader or a candidate that's forced below its log gives up, and then onl
   nodes[0].force(:v1)
   deliver(edit nodes, votes)
   for _ in 0..2 * election_ticks {
-    expect nodes[0].tick(true).all(sent => sent.body is :plea(_))
+    expect nodes[0].tick(true, nodes.size).all(sent => sent.body is :plea(_))
   }
 
   expect not nodes[0].is_leader()
@@ -319,9 +320,9 @@ fn with_third_stranded() -> List<Node> {
   nodes
 }
 
-fn sent_in(edit node: Node, ticks: Size) -> List<Message> {
+fn sent_in(edit node: Node, ticks: Size, node_count: Size = 3) -> List<Message> {
   var sent = List<Message>()
-  for _ in 0..ticks { sent.append(node.tick(true)) }
+  for _ in 0..ticks { sent.append(node.tick(true, node_count)) }
   sent
 }
 
@@ -382,7 +383,7 @@ test "a removal counts on a member for 400 ms after it last kept up" {
 test "the member that's being removed has no say in that, but has in what came before" {
   var nodes = led_by_first([:v1, :v1, :v1])
   write = nodes[0].propose(:put("a", 1))
-  batches = nodes[0].tick(false)
+  batches = nodes[0].tick(false, nodes.size)
   removal = nodes[0].propose(:remove(2))
   deliver(edit nodes, batches, reachable: [0, 2])
   expect nodes[0].replica.committed == write and nodes[2].replica.log.size == write
@@ -413,7 +414,7 @@ test "a leader doesn't count itself toward its own removal" {
 test "a departing leader doesn't roll back under what it has appended since" {
   var nodes = led_by_first([:v2, :v2, :v2])
   nodes[0].install(:v1)
-  batches = nodes[0].tick(false)
+  batches = nodes[0].tick(false, nodes.size)
   _ = nodes[0].propose(:remove(0))
   _ = nodes[0].propose(:activate(:format, 2))
   deliver(edit nodes, batches)
@@ -450,14 +451,14 @@ test "a copy from a node that the log leaves out still fences off a deposed lead
   lead(edit nodes, 0, everyone)
   _ = nodes[0].propose(:activate(:format, 2))
   _ = nodes[0].propose(:remove(1))
-  late_batch = nodes[0].tick(false)[2]
+  late_batch = nodes[0].tick(false, nodes.size)[2]
   deliver(edit nodes, [late_batch], reachable: [4])
   nodes[4].force(:v1)
   elect(edit nodes, 1, reachable: [1, 2, 3])
   lead(edit nodes, 1, reachable: [1, 2, 3])
   _ = nodes[1].stand()
 
-  pleas = sent_in(edit nodes[4], election_ticks + 1)
+  pleas = sent_in(edit nodes[4], election_ticks + 1, nodes.size)
   deliver(edit nodes, pleas, reachable: [1, 4])
   expect nodes[4].replica.store == nodes[1].replica.store and nodes[4].term == 2
 

@@ -9,9 +9,11 @@ spec fn Node.verdict_due(self) -> Verdict? {
   if release.support.includes(running) { return :installed(release) }
 
   latest = Declaration { serial: @serial, running, planned: release.support }
-  if @supports_log() and @replica.store.declarations[@id]?.declaration != latest { return none }
-  if @supports_log() and @replica.store.position < @replica.committed { return none }
-  if @supports_log() and not stays_member(@replica.store, @replica.log, @id) { return none }
+  if @supports_log() or @is_catching_up() {
+    if @replica.store.declared(@id) != latest { return none }
+    if @replica.store.position < @replica.committed { return none }
+    if not stays_member(@replica.store, @replica.log, @id) { return none }
+  }
 
   levels = levels_at(@replica.store, @replica.log, @replica.committed)
   if release.support.covers(levels) { :installed(release) } else { :refused(release, levels) }
@@ -102,6 +104,14 @@ spec fn Node.electorate(self) -> [Member] {
 }
 
 spec fn Node.supports_log(self) -> Bool { @replica.supports_through(@replica.log.size) }
+
+// Its store is from before its join, and nothing says that it can't run the levels since.
+spec fn Node.is_catching_up(self) -> Bool {
+  @id >= @replica.store.declarations.size
+    and if @electorate().has(@id) {
+      @replica.release.support.covers(levels_at(@replica.store, @replica.log, @replica.log.size))
+    }
+}
 
 // Whether this node may send the message, and all that it says is true of the node.
 spec fn Node.stands_behind(self, message: Message) -> Bool {

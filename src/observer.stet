@@ -87,7 +87,10 @@ pub fn Observer.look(edit self, now: Time, node: Node) {
   }
 
   obstacle = node.obstacle()
-  if obstacle is some(found) and not before.is_stopped and @store.members.has(node.id) {
+  if obstacle is some(found)
+      and not before.is_stopped
+      and @store.members.has(node.id)
+      and node.is_stranded() {
     @seen[node.id].is_stopped = true
     @note(now, :stopped(node.id, replica.release, found))
   }

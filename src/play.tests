@@ -687,8 +687,92 @@ test "a joiner has to support every level from the one in force to the end of th
   (steps, reason) = each(
     ("activate format 2 &\ndowngrade format 1 &\njoin n4 v1", "format 2, and v1 supports 1"),
     ("activate overflow 2 &\nactivate format 2 &\njoin n4 v1", "overflow 2, and v1 supports 1"),
+    ("activate overflow 2\nactivate format 2 &\njoin n4 v4", "format 1, and v4 supports 2-3"),
   )
 
   expect_told("cluster v2 v2 v2\n{steps}", 1, ["\n            - the log is at {reason}\n   "])
   expect transcript_of("cluster v2 v2 v2\n{steps}").count("the log is at") == 1
+}
+
+test "v4 joins a cluster that began at level 1, and catches up without a word" {
+  transcript = """
+    > cluster v3 v3 v3
+       0.19s  n1 leads term 1
+       0.21s  #2 n1 declares format 1-3, overflow 1-2
+       0.23s  #3 n2 declares format 1-3, overflow 1-2
+       0.23s  #4 n3 declares format 1-3, overflow 1-2
+    > put a 65535
+       1.03s  #5 put a 65535: stored 65535 in format 1
+    > join n4 v4
+       2.00s  n1 REFUSES join n4 v4
+                - the log is at format 1, and v4 supports 2-3
+                - the log is at overflow 1, and v4 supports 2
+    > activate format 2
+       3.03s  #6 ACTIVATED format 1 -> 2
+                - n1 declared format 1-3 at #2
+                - n2 declared format 1-3 at #3
+                - n3 declared format 1-3 at #4
+    > activate overflow 2
+       4.03s  #7 ACTIVATED overflow 1 -> 2
+                - n1 declared overflow 1-2 at #2
+                - n2 declared overflow 1-2 at #3
+                - n3 declared overflow 1-2 at #4
+    > join n5 v4
+       5.03s  #8 JOINED n5 on v4
+                - members: n1, n2, n3, n5
+    > crash n3
+    > add a 1
+       7.03s  #9 add a 1: stored 65535 in format 2 under overflow 2
+    > downgrade overflow 1
+       8.00s  n1 REFUSES downgrade overflow 1
+                - n5 declared overflow 2 at #8
+    """
+
+  expect_transcript(transcript)
+}
+
+const at_level_2 = "cluster v3 v3 v3\nactivate format 2\nactivate overflow 2\n"
+
+test "a join that needs the joiner commits as quickly as a write, however long the log is" {
+  (release, writes) = (each("v2", "v4"), each(0, 500))
+  puts = "put a 1 &\n".repeat(writes)
+  expect_told("{at_level_2}{puts}crash n3\njoin n4 {release} &\nput b 2", 1, [
+    "> put b 2\n   4.03s  #{7 + writes} JOINED n4 on {release}\n",
+    "4.03s  #{8 + writes} put b 2",
+  ])
+}
+
+test "a joiner that misses its first batch is a follower, and catches up at once later" {
+  puts = "put a 1 &\n".repeat(500)
+  steps = "join n4 v4 &\npartition n4\nstatus\nheal &\nwait 100ms\nstatus"
+  told = transcript_of("{at_level_2}{puts}wait 1s\n{steps}")
+  expect told.contains("n4    v4       follower  0     #0    #0       format 1, overflow 1\n")
+  expect told.contains("n4    v4       follower  1     #507  #507     format 2, overflow 2\n")
+  expect not told.contains("STOPS") and not told.contains("RESUMES")
+}
+
+test "a joiner doesn't judge a rollback by the levels that its empty store is at" {
+  expect_told("{at_level_2}join n4 {each("v2", "v4")} &\ninstall n4 v1", 1, [
+    "JOINED n4",
+    "n4 REFUSES to install v1\n",
+  ])
+}
+
+test "a joiner that's forced below the log stops and resumes as any member does" {
+  expect_told(
+    "cluster v2 v2 v2\nactivate format 2\njoin n4 v2 &\nforce n4 v1\ndowngrade format 1",
+    1,
+    [
+      "#6 JOINED n4 on v2\n",
+      "n4 STOPS voting and applying at #5\n",
+      "DOWNGRADED",
+      "n4 RESUMES, from a copy of the leader's store",
+    ],
+  )
+}
+
+test "a joiner is blamed for an outage while its join is undecided, but not once that has failed" {
+  expect transcript_of("cluster v2\njoin n2 v2 &\ncrash n2\nput a 1").contains("- down: n2\n")
+  expect transcript_of("cluster v2\njoin n2 v4\ncrash n1\nput a 1")
+    .ends_with("leader\n            - down: n1\n")
 }

@@ -29,7 +29,7 @@ fn node_row(node: Node, is_down: Bool) -> List<Text> {
   replica = node.replica
   state = if is_down {
     "down"
-  } else if replica.is_stopped() {
+  } else if node.is_stranded() {
     "stopped"
   } else if node.is_leader() {
     "leader"
