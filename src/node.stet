@@ -33,6 +33,7 @@ pub type Node {
   serial: Size = 1,                    // That of its declaration.
   // A crash loses these.
   role: Role = :follower,
+  pledges: Set<Member> = Set(),  // While it stands, those who are waiting for a backed ballot.
   quiet_ticks: Size = 0,
   next_to_ask: Member = 0,              // This is 0 between its rounds of pleas.
   pub readonly giver: Giver = :leader,  // Who sent the last batch or copy that it took in.
@@ -247,7 +248,28 @@ pub fn Node.tick(edit self, is_turn: Bool, node_count: Size) -> List<Message> {
   }
 
   @next_to_ask = 0
+  if @is_backed() { return @call_in_pledges() }
   if is_quiet and is_turn { @stand() } else { [] }
+}
+
+fn Node.is_backed(self) -> Bool {
+  @role is :candidate(voters)
+    and not @pledges.is_empty()
+    and @members().count(member => voters.has(member) or @pledges.has(member)) * 2 > @members().size
+}
+
+fn Node.call_in_pledges(edit self) -> List<Message> {
+  ballot = Ballot { ..@ballot(), is_backed: true }
+  pledges = replace(edit @pledges, Set())
+  pledges.map(member => @message(member, :ballot(ballot)))
+}
+
+fn Node.ballot(self) -> Ballot {
+  Ballot {
+    last_position: @replica.log.size,
+    last_term: @replica.last_term(),
+    levels: @replica.levels_after(@replica.log.size),
+  }
 }
 
 // A copy of the store is large, so it asks one node at each tick, and rests after the last. It asks
@@ -307,13 +329,9 @@ pub fn Node.stand(edit self) -> List<Message> {
   @term += 1
   @voted_for = @id
   @role = :candidate(Set())
+  @pledges.clear()
   @quiet_ticks = 0
-  ballot = Ballot {
-    last_position: @replica.log.size,
-    last_term: @replica.last_term(),
-    levels: @replica.levels_after(@replica.log.size),
-  }
-
+  ballot = @ballot()
   @count_vote(@id)
   var ballots = List<Message>()
   for member in @members() {
@@ -340,6 +358,7 @@ pub fn Node.receive(edit self, message: Message) -> Message? {
 
   claim if message.term < old @term and result is some(reply) {
     (reply.body is :receipt(receipt) and receipt.matched is none)
+      or (message.body is :ballot(_) and reply.body is :pledge)
       or (message.body is :plea(_) and reply.body is :store_copy(_, _, _))
   }
 
@@ -366,7 +385,7 @@ pub fn Node.receive(edit self, message: Message) -> Message? {
   claim match message.body {
     :receipt(receipt) => appends_only(old self, self, message.from, receipt.declaration)
     :ballot(_) | :vote => appends_only(old self, self, @id, @declaration())
-    :plea(_) => @replica.log == old @replica.log
+    :pledge | :plea(_) => @replica.log == old @replica.log
     :batch(_) | :store_copy(_, _, _) => true
   }
 
@@ -405,6 +424,13 @@ pub fn Node.receive(edit self, message: Message) -> Message? {
       and @voted_for == reply.to
   }
 
+  if message.body is :ballot(ballot) and not @heeds(message) {
+    if not @would_follow(ballot) { return none }
+
+    // If its own term is the later one, the candidate may have no other way to learn of it.
+    return Message { ..@message(message.from, :pledge), term: max(@term, message.term) }
+  }
+
   if message.term > @term and @term_told_by(message) > @term {
     @term = @term_told_by(message)
     @voted_for = none
@@ -429,6 +455,10 @@ pub fn Node.receive(edit self, message: Message) -> Message? {
       @count_vote(message.from)
       none
     }
+    :pledge => {
+      @pledges.add(message.from)
+      none
+    }
     :batch(batch) => @follow(message.from, batch)
     :receipt(receipt) => @hear(message.from, receipt)
     :plea(need) =>
@@ -443,10 +473,19 @@ pub fn Node.receive(edit self, message: Message) -> Message? {
 // A node that has been removed may never learn so, and stand again and again. Its terms mustn't
 // reach the members, or they'd unseat the leader. Nor may they come by way of a node that's
 // joining.
-fn Node.term_told_by(self, message: Message) -> Term {
-  if message.body is :batch(_) or (@belongs() and @members().has(message.from)) {
-    return message.term
+//
+// But a candidate that its log leaves out may have joined since, and need its vote. Pledges tell
+// the two apart, since no majority backs a node once the log has committed without it.
+fn Node.heeds(self, message: Message) -> Bool {
+  match message.body {
+    :batch(_) => true
+    :ballot(ballot) if ballot.is_backed => @would_follow(ballot)
+    else => @belongs() and @members().has(message.from)
   }
+}
+
+fn Node.term_told_by(self, message: Message) -> Term {
+  if @heeds(message) { return message.term }
 
   // This much it has to know, or a deposed leader could still overwrite what the copy commits.
   if message.body is :store_copy(_, _, leader_term) { leader_term } else { 0 }
@@ -516,8 +555,11 @@ fn Node.hear(edit self, follower: Member, receipt: Receipt) -> Message? {
 }
 
 fn Node.may_vote(self, candidate: Member, ballot: Ballot) -> Bool {
-  (@voted_for is none or @voted_for == candidate)
-    and (ballot.last_term, ballot.last_position) >= (@replica.last_term(), @replica.log.size)
+  (@voted_for is none or @voted_for == candidate) and @would_follow(ballot)
+}
+
+fn Node.would_follow(self, ballot: Ballot) -> Bool {
+  (ballot.last_term, ballot.last_position) >= (@replica.last_term(), @replica.log.size)
     and @replica.release.support.covers(ballot.levels)
     and not @replica.is_stopped()
 }

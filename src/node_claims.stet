@@ -115,23 +115,26 @@ spec fn Node.is_catching_up(self) -> Bool {
 
 // Whether this node may send the message, and all that it says is true of the node.
 spec fn Node.stands_behind(self, message: Message) -> Bool {
-  message.from == @id and message.term == @term and match message.body {
-    :ballot(ballot) => @role is :candidate(_)
-      and ballot.last_position == @replica.log.size
-      and ballot.last_term == @replica.last_term()
-      and ballot.levels == levels_at(@replica.store, @replica.log, @replica.log.size)
-    :vote => @supports_log() and @voted_for == message.to
-    :batch(batch) => @is_leader() and @replica.is_source_of(batch)
-    :receipt(receipt) => receipt.committed == @replica.committed
-      and receipt.declaration == @declaration()
-      and (receipt.standing is :stopped) == not @supports_log()
-    :plea(need) => @replica.stops_at(need.stopped_at)
-      and need.committed == @replica.committed
-      and need.support == @replica.release.support
-    :store_copy(given, is_from_leader, leader_term) => @supports_log()
-      and leader_term == @leader_term
-      and is_from_leader == @is_leader()
-      and identical(given.store, @replica.store)
-      and given.entries == @replica.log[given.after..@replica.store.position]
-  }
+  message.from == @id
+    and (message.term == @term or (message.body is :pledge and message.term > @term))
+    and match message.body {
+      :ballot(ballot) => @role is :candidate(_)
+        and ballot.last_position == @replica.log.size
+        and ballot.last_term == @replica.last_term()
+        and ballot.levels == levels_at(@replica.store, @replica.log, @replica.log.size)
+      :vote => @supports_log() and @voted_for == message.to
+      :pledge => @supports_log()
+      :batch(batch) => @is_leader() and @replica.is_source_of(batch)
+      :receipt(receipt) => receipt.committed == @replica.committed
+        and receipt.declaration == @declaration()
+        and (receipt.standing is :stopped) == not @supports_log()
+      :plea(need) => @replica.stops_at(need.stopped_at)
+        and need.committed == @replica.committed
+        and need.support == @replica.release.support
+      :store_copy(given, is_from_leader, leader_term) => @supports_log()
+        and leader_term == @leader_term
+        and is_from_leader == @is_leader()
+        and identical(given.store, @replica.store)
+        and given.entries == @replica.log[given.after..@replica.store.position]
+    }
 }

@@ -776,3 +776,43 @@ test "a joiner is blamed for an outage while its join is undecided, but not once
   expect transcript_of("cluster v2\njoin n2 v4\ncrash n1\nput a 1")
     .ends_with("leader\n            - down: n1\n")
 }
+
+test "a joiner that can't vote yet gets a copy with no leader, though the first members are gone" {
+  replaced = "cluster v2\nactivate format 2\nactivate overflow 2\njoin n2 v2\nremove n1\ncrash n1\n"
+  told = transcript_of("{replaced}join n3 v4 &\ncrash n2 &\nstart n2\nwait 5s\nput a 1")
+  expect told.contains("put a 1: stored 1") and not told.contains("STOPS")
+}
+
+test "a member that missed the joins still helps to elect a joiner, whatever its own term" {
+  absence = each("crash n3", "partition n3\nwait 20s")
+  joins = "join n4 v2\njoin n5 v2\ncrash n1 &\ncrash n2"
+  expect_told(
+    "cluster v2 v2 v2\n{absence}\n{joins}\nstart n3 &\nheal\nwait 2s\nput a 1",
+    each(1..=10),
+    [
+      "JOINED n5",
+      "> heal\n",
+      "put a 1: stored 1",
+    ],
+  )
+}
+
+// To n5, which was down all along, n6's log is the later one.
+test "a node that isn't a member can't unseat the leader by way of one that's behind" {
+  departure = each(
+    "join n6 v2\npartition n6\nremove n6",
+    "join n6 v2 &\npartition n1 n6\nwait 2s\npartition n6",
+  )
+
+  start = "cluster v2 v2 v2 v2 v2\nelect n1\ncrash n5\n"
+  meeting = "wait 5s\npartition n5 n6\nstart n5 &\nelect n6 &\nwait 100ms\nheal\nelect n6\nstatus"
+  told = transcript_of("{start}{departure}\n{meeting}", each(1..=10))
+  ending = told.cut_text("> start n5").1 else panic("each step is told")
+  expect ending.contains("not members: n6\n") and not ending.contains("leads term")
+}
+
+test "nor by way of a joiner whose log is still empty" {
+  steps = "join n4 v2 &\ncrash n4\npartition n3 n4 &\nremove n3\nstart n4\nwait 5s\nheal\nstatus"
+  told = transcript_of("cluster v2 v2 v2\n{steps}")
+  expect told.contains("REMOVED n3") and told.count("leads term") == 1
+}
