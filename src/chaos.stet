@@ -1,6 +1,7 @@
-// Makes up scenarios full of upgrades, rollbacks and faults, and plays them under the audit.
+// Makes up scenarios full of upgrades, rollbacks, changes of members and faults, and plays them
+// under the audit.
 import random
-import ./command { Command }
+import ./command { Command, Member }
 import ./features { Feature, Level, Levels, Release }
 import ./network { Weather }
 import ./observer { Event }
@@ -15,40 +16,81 @@ pub data Shape { member_count: Size, step_count: Size, may_force: Bool } where m
 // Each scenario ends by writing this, once everything has been mended.
 const last_key = "last"
 
+// One step in this many joins or removes a node. Each node takes time for the rest of the run,
+// member or not, so a long run has just this many changes, spread over it.
+const steps_per_change = 16
+const changes_per_long_run = 24
+
+// A scenario is made up before it's played, so it doesn't know which changes will be refused.
+type Roll { node_count: Size, likely_members: List<Member> }
+
 pub fn generate(shape: Shape, seed: Int) -> Scenario {
   var rng = random.stream(seed, 2), lines = List<Line>()
   releases = List.filled_by(shape.member_count, _ => pick(edit rng, [Release.v1, :v2, :v3]))
+  var roll = Roll {
+    node_count: releases.size,
+    likely_members: List.filled_by(releases.size, id => Member(id)),
+  }
+
   while lines.size < shape.step_count {
+    step = if rng.below(max(steps_per_change, shape.step_count / changes_per_long_run)) == 0 {
+      Step.request(roll.random_change(edit rng, shape))
+    } else {
+      random_step(edit rng, shape, roll)
+    }
+
     // Steps a few ticks apart are what make races.
     match rng.below(3) {
-      0 => lines.push(Line { step: random_step(edit rng, shape) })
-      1 => lines.push(Line { step: random_step(edit rng, shape), is_hurried: true })
+      0 => lines.push(Line { step })
+      1 => lines.push(Line { step, is_hurried: true })
       else => {
-        lines.push(Line { step: random_step(edit rng, shape), is_hurried: true })
+        lines.push(Line { step, is_hurried: true })
         lines.push(Line { step: :wait(rng.between(1, 12)) })
       }
     }
   }
 
-  Scenario { releases, levels: Levels {}, lines: lines + recovery(shape) }
+  Scenario { releases, levels: Levels {}, lines: lines + recovery(roll.node_count) }
 }
 
 // v3 supports every level, so with it no node has a reason to stay stopped. That would hide a stall
 // from the watchdog, so first the nodes get time as they are, within any partition and without it.
-fn recovery(shape: Shape) -> List<Line> {
-  grace: Step = :wait(grace_ticks(shape.member_count))
+fn recovery(node_count: Size) -> List<Line> {
+  grace: Step = :wait(grace_ticks(node_count))
   var steps: List<Step> = [:network(:calm), grace, :heal, grace]
-  for member in 0..shape.member_count { steps.extend([:start(member), :install(member, :v3)]) }
+  for member in 0..node_count { steps.extend([:start(member), :install(member, :v3)]) }
   steps.extend([:wait(500), :request(:put(last_key, 1)), :status])
   steps.map(step => Line { step })
 }
 
 fn pick<T: Copy>(edit rng: random.Rng, choices: [T]) -> T { choices[rng.below(choices.size)] }
 
-// Mending is likelier than breaking, and new releases than old, so that levels do get to change.
-fn random_step(edit rng: random.Rng, shape: Shape) -> Step {
-  member = rng.below(shape.member_count)
-  release = pick(edit rng, [Release.v1, :v2, :v2, :v3, :v3, :v3, :v3, :v4])
+fn Roll.random_node(self, edit rng: random.Rng) -> Member {
+  if rng.below(3) == 0 { rng.below(@node_count) } else { pick(edit rng, @likely_members) }
+}
+
+// This keeps a cluster at about the size that it began with.
+fn Roll.random_change(edit self, edit rng: random.Rng, shape: Shape) -> Command {
+  if @likely_members.size + rng.below(4) < shape.member_count + 3 {
+    @likely_members.push(@node_count)
+    @node_count += 1
+    return :join(@node_count - 1, random_release(edit rng))
+  }
+
+  leaver = @random_node(edit rng)
+  if @likely_members != [leaver] { @likely_members.retain(member => member != leaver) }
+  :remove(leaver)
+}
+
+// New releases are likelier than old ones, so that levels do get to change.
+fn random_release(edit rng: random.Rng) -> Release {
+  pick(edit rng, [Release.v1, :v2, :v2, :v3, :v3, :v3, :v3, :v4])
+}
+
+// For the same reason, mending is likelier than breaking.
+fn random_step(edit rng: random.Rng, shape: Shape, roll: Roll) -> Step {
+  member = roll.random_node(edit rng)
+  release = random_release(edit rng)
   match rng.below(100) {
     0..=54 => :request(random_request(edit rng))
     55..=66 => :install(member, release)
@@ -57,7 +99,7 @@ fn random_step(edit rng: random.Rng, shape: Shape) -> Step {
     76..=85 => :start(member)
     86..=88 => :elect(member)
     89..=91 => {
-      other = rng.below(shape.member_count)
+      other = roll.random_node(edit rng)
       :partition(if other == member { [member] } else { [member, other] })
     }
     92..=96 => :heal
@@ -91,12 +133,16 @@ pub table Outcome   | label: Str {
   not_installed     | "releases refused"
   stopped           | "nodes stopped"
   skipped           | "nodes resumed from a copy of the store"
+  joined            | "members joined"
+  removed           | "members removed"
 }
 
 fn outcome_of(event: Event) -> Outcome? {
   match event {
     :committed(_, :activate(_, _), _) => :activated
     :committed(_, :downgrade(_, _), _) => :downgraded
+    :committed(_, :join(_, _), _) => :joined
+    :committed(_, :remove(_), _) => :removed
     :refused(_, _, :blocked(_, []), _) => :refused_by_member
     :refused(_, _, :blocked(_, _), _) => :refused_by_record
     :lost(_) => :lost
@@ -128,5 +174,7 @@ fn try_scenario(scenario: Scenario, seed: Int, edit counts: Map<Outcome, Int>) {
   })
 
   if watchdog.first_stall is some(stall) { fail stall }
-  if not cluster.nodes.all(node => node.replica.store.records.has(last_key)) { fail NoRecovery {} }
+  for member in cluster.observer.store.members {
+    if not cluster.nodes[member].replica.store.records.has(last_key) { fail NoRecovery {} }
+  }
 }

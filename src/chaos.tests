@@ -38,6 +38,16 @@ test "a run fails if a rule is broken, or if any one node misses the last write"
   expect try_scenario(left_behind, 1, edit counts) fails NoRecovery {}
 }
 
+test "a joiner has to get the last write, and a node that isn't a member needn't" {
+  var counts = Map<Outcome, Int>()
+  (grown, write) = ("cluster v1 v1 v1\njoin n4 v1\ncrash n4\n", "put {last_key} 1")
+  expect try_scenario(parse("{grown}{write}"), 1, edit counts) fails NoRecovery {}
+
+  counts.clear()
+  try_scenario(parse("{grown}remove n4\njoin n5 v4\nremove n5\n{write}"), 1, edit counts)
+  expect (counts[:joined], counts[:removed]) == (1, 1)
+}
+
 // The runs above would go on passing if a kind of fault were left out.
 test "random scenarios have every kind of request, fault and change of release" {
   // The steps that mend the cluster come after these.
@@ -55,11 +65,11 @@ test "random scenarios have every kind of request, fault and change of release" 
     "delete ",
     "convert 1 a",
     "convert 2 &",
+    "join n4 ",
+    "remove ",
     "crash ",
     "start ",
     "elect ",
-    "partition n1 &",
-    "partition n1 n",
     "heal",
     "network calm",
     "network lossy",
@@ -68,6 +78,8 @@ test "random scenarios have every kind of request, fault and change of release" 
   ]
 
   expect kinds.filter(kind => not texts.any(text => text.starts_with(kind))) == []
+  expect lines.any(line => line.step is :partition([_]))
+  expect lines.any(line => line.step is :partition([_, _]))
   for release in Release.all {
     expect lines.any(line => line.step == :install(2, release))
     expect lines.any(line => line.step == :force(2, release))
@@ -110,7 +122,8 @@ test "however rollbacks race with downgrades and faults, no node stays stopped b
       steps.extend([stranding_step(edit rng, shape.member_count), :wait(rng.below(40))])
     }
 
-    lines = (steps + [:start(0)]).map(step => Line { step, is_hurried: true }) + recovery(shape)
+    lines = (steps + [:start(0)]).map(step => Line { step, is_hurried: true })
+      + recovery(shape.member_count)
     releases = List.filled(shape.member_count, Release.v2)
     try_scenario(Scenario { releases, levels: Levels {}, lines }, seed, edit counts)
   }

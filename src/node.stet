@@ -309,7 +309,11 @@ pub fn Node.propose(edit self, command: Command) -> Position {
     @replica.log == log + [Entry { term: @term, command }] and result == @replica.log.size
   }
 
-  if edit @role is :leader(leadership) { return leadership.propose(command, edit @replica) }
+  if edit @role is :leader(leadership) {
+    // allow(slow-guard): it only loops beyond its levels
+    return leadership.propose(command, edit @replica)
+  }
+
   panic("only a leader takes requests")
 }
 

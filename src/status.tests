@@ -37,7 +37,7 @@ test "status shows each node, each record, and which downgrades are safe" {
 // Tells a node's state by what it does: a candidate is one that votes would make the leader.
 fn state_by_trial(take node: Node, is_down: Bool) -> Text {
   if is_down { return "down" }
-  if node.replica.is_stopped() { return "stopped" }
+  if node.replica.is_stopped() and node.is_stranded() { return "stopped" }
   if node.is_leader() { return "leader" }
 
   for from in node.members() {

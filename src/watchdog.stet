@@ -4,6 +4,7 @@ import ./cluster { Cluster }
 import ./command { Member, name }
 import ./network { Time }
 import ./node { Node }
+import ./replica { Replica }
 import ./store { Position }
 
 pub data Stall { member: Member, position: Position, giver: Member }
@@ -50,5 +51,14 @@ fn find_giver(cluster: Cluster, stopped: Node, position: Position) -> Member? {
       and node.replica.store.position >= position
       and stopped.replica.release.support.covers(node.replica.store.levels)
       and node.obstacle() is none
+      and (cluster.observer.store.members.has(node.id)
+        or not is_outdated(node.replica, stopped.replica))
   })
+}
+
+// A node that isn't a member keeps the store that it left with. That's no help once the log has
+// gone on to levels that would stop the taker again.
+fn is_outdated(giver: Replica, taker: Replica) -> Bool {
+  giver.store.position <= taker.committed
+    and not taker.release.support.covers(taker.levels_after(taker.committed))
 }

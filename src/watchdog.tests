@@ -45,3 +45,13 @@ test "a node that has been removed may stay stopped" {
   moments = [0, 5].map(wait => play(parse("{removal}wait {wait}s\nstart n3 &"), 1, (_, _) => {}))
   expect moments[1].nodes[2].replica.is_stopped() and stall_in(moments) is none
 }
+
+test "a removed node's store counts, unless the taker would only stop again" {
+  is_raised_again = each(false, true)
+  stop = "cluster v2 v2 v2\nactivate format 2\ncrash n3\nforce n3 v1\ndowngrade format 1\n"
+  missed = "{stop}join n4 v2\nremove n2\n{if is_raised_again { "activate format 2" } else { "" }}\n"
+  start = if is_raised_again { "start n3" } else { "crash n1\ncrash n4\nstart n3 &" }
+  moments = [0, 5].map(wait => play(parse("{missed}wait {wait}s\n{start}"), 1, (_, _) => {}))
+  expect moments[1].nodes[2].replica.is_stopped()
+  expect stall_in(moments)?.giver == if is_raised_again { none } else { 1 }
+}
