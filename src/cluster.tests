@@ -1,5 +1,6 @@
 import ./audit { Violation }
 import ./chaos { Shape, generate }
+import ./features { Feature }
 import ./network { Weather }
 
 // Gives the cluster two seconds before the steps, and after each of them.
@@ -320,4 +321,102 @@ test "a change of members waits two seconds for a leader that has committed" {
   asked = cluster.now
   cluster.perform(:request(:remove(0)))
   expect cluster.now - asked == 200 and cluster.take_events().last()?.1 is some(:unsent(_, _))
+}
+
+// `chaos` has few changes of members, and can't see who the members are. This has one in every few
+// steps, and aims at the leader.
+fn churning_step(edit rng: random.Rng, cluster: Cluster) -> Step {
+  members = cluster.observer.store.members
+  member = members[rng.below(members.size)]
+  (anyone, leader) = (rng.below(cluster.nodes.size), cluster.leader() else member)
+  release = Release.all[rng.below(4)]
+  feature = Feature.all[rng.below(2)]
+  steps: List<Step> = [
+    :request(:join(cluster.nodes.size, release)),
+    :request(:join(cluster.nodes.size, :v3)),
+    :request(:remove(member)),
+    :request(:remove(leader)),
+    :request(:activate(feature, 2)),
+    :request(:downgrade(feature, 1)),
+    :install(cluster.nodes.size - 1, release),
+    :install(member, release),
+    :elect(anyone),
+    :crash(leader),
+    :crash(cluster.nodes.size - 1),
+    :start(anyone),
+    :start(member),
+    :start(member),
+    :partition([leader, anyone]),
+    :heal,
+    :heal,
+    :network(Weather.all[rng.below(3)]),
+  ]
+
+  steps[rng.below(steps.size)]
+}
+
+// The network is calm and whole again, but some nodes may be down.
+fn churned(seed: Int) -> Cluster {
+  var rng = random.new(seed), cluster = after(List.filled(1 + seed % 5, Release.v2), [], seed)
+  for _ in 0..40 {
+    cluster.perform(churning_step(edit rng, cluster))
+    cluster.perform(:wait(rng.below(if rng.below(4) == 0 { 60 } else { 4 })))
+  }
+
+  cluster.perform(:network(:calm))
+  cluster.perform(:heal)
+  cluster
+}
+
+test "however changes of members race, no node stops, and no outsider unseats the leader" {
+  first = each(0..4) * 100
+  for seed in first..first + 100 {
+    var cluster = churned(seed)
+    for id in 0..cluster.nodes.size { cluster.perform(:start(id)) }
+    cluster.perform(:wait(600))
+    expect not cluster.take_events().any(((_, event)) => event is :stopped(_, _, _))
+
+    members = copy cluster.observer.store.members
+    for id in 0..cluster.nodes.size {
+      if not members.has(id) { cluster.perform(:elect(id)) }
+    }
+
+    cluster.perform(:request(:put("a", 1)))
+    cluster.perform(:wait(100))
+    cluster.finish()
+    expect cluster.take_events()
+      .all(((_, event)) => event is :committed(_, _, _) | :still_planned(_, _))
+    expect members.all(id => cluster.nodes[id].replica.store.value("a") == 1)
+  }
+}
+
+// An undecided change needs a majority of the old members and of the new, so those are left out.
+test "after that, any bare majority of the members can go on alone" {
+  first = each(0..4) * 100
+  var tried = 0
+  for seed in first..first + 100 {
+    var cluster = churned(seed), rng = random.new(seed)
+    settled = cluster.observer.log.size
+    var members = copy cluster.observer.store.members
+    if cluster.nodes.any(
+      node => node.replica.log.size > settled
+        or node.replica.last_term() > cluster.observer.log[settled - 1].term
+    ) {
+      continue
+    }
+
+    rng.shuffle(edit members)
+    members.truncate(members.size / 2 + 1)
+    for id in 0..cluster.nodes.size {
+      cluster.perform(if members.has(id) { :start(id) } else { :crash(id) })
+    }
+
+    cluster.perform(:wait(600))
+    cluster.perform(:request(:put("a", 1)))
+    cluster.perform(:wait(10))
+    expect cluster.observer.store.value("a") == 1
+    tried += 1
+  }
+
+  expect tried > 10
 }
