@@ -368,9 +368,14 @@ fn churned(seed: Int) -> Cluster {
   cluster
 }
 
-test "however changes of members race, no node stops, and no outsider unseats the leader" {
+// With each of the last three, a node that couldn't win once kept its term ahead of one that could.
+fn churn_seeds() -> List<Int> {
   first = each(0..4) * 100
-  for seed in first..first + 100 {
+  List.filled_by(100, index => first + index) + [3304, 24844, 51831]
+}
+
+test "however changes of members race, no node stops, and no outsider unseats the leader" {
+  for seed in churn_seeds() {
     var cluster = churned(seed)
     for id in 0..cluster.nodes.size { cluster.perform(:start(id)) }
     cluster.perform(:wait(600))
@@ -392,9 +397,8 @@ test "however changes of members race, no node stops, and no outsider unseats th
 
 // An undecided change needs a majority of the old members and of the new, so those are left out.
 test "after that, any bare majority of the members can go on alone" {
-  first = each(0..4) * 100
   var tried = 0
-  for seed in first..first + 100 {
+  for seed in churn_seeds() {
     var cluster = churned(seed), rng = random.new(seed)
     settled = cluster.observer.log.size
     var members = copy cluster.observer.store.members

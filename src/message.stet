@@ -9,17 +9,18 @@ pub data Message { from: Member, to: Member, term: Term, body: Body }
 pub type Body =
   | ballot(Ballot)  // A candidate asks for a vote.
   | vote
-  | pledge  // The sender would vote, but its log leaves out the candidate, or itself.
+  | pledge  // The sender would vote, but they differ on the members, and it can't take the term.
   | batch(Batch)
   | receipt(Receipt)
   | plea(Need)  // A stopped node asks for a copy of the store.
   | store_copy(given: StoreCopy, is_from_leader: Bool, leader_term: Term)
 
-// Where a candidate's log ends, and the levels in force there.
+// Where a candidate's log ends, and the levels and members there.
 pub data Ballot {
   last_position: Position,
   last_term: Term,
   levels: Levels,
+  members: Frozen<List<Member>>,
   is_backed: Bool = false,  // A majority has voted or pledged.
 }
 

@@ -269,6 +269,7 @@ fn Node.ballot(self) -> Ballot {
     last_position: @replica.log.size,
     last_term: @replica.last_term(),
     levels: @replica.levels_after(@replica.log.size),
+    members: Frozen.of(@members()),
   }
 }
 
@@ -428,10 +429,9 @@ pub fn Node.receive(edit self, message: Message) -> Message? {
       and @voted_for == reply.to
   }
 
-  if message.body is :ballot(ballot) and not @heeds(message) {
+  if message.body is :ballot(ballot) and @is_out_of_step(message, ballot) {
     if not @would_follow(ballot) { return none }
-
-    // If its own term is the later one, the candidate may have no other way to learn of it.
+    if message.term >= @term { @quiet_ticks = 0 }
     return Message { ..@message(message.from, :pledge), term: max(@term, message.term) }
   }
 
@@ -439,6 +439,9 @@ pub fn Node.receive(edit self, message: Message) -> Message? {
     @term = @term_told_by(message)
     @voted_for = none
     @role = :follower
+
+    // It has to try again before a node that it can't hear raises the term once more.
+    if message.body is :pledge { @quiet_ticks = election_ticks }
   }
 
   // What's committed is the same in every term, so a plea or a copy is never out of date.
@@ -486,6 +489,12 @@ fn Node.heeds(self, message: Message) -> Bool {
     :ballot(ballot) if ballot.is_backed => @would_follow(ballot)
     else => @belongs() and @members().has(message.from)
   }
+}
+
+// Nodes that differ on the members heed different terms, so a candidate may have no way to learn
+// that its own is out of date, except from a pledge.
+fn Node.is_out_of_step(self, message: Message, ballot: Ballot) -> Bool {
+  not @heeds(message) or (message.term < @term and ballot.members != Frozen.of(@members()))
 }
 
 fn Node.term_told_by(self, message: Message) -> Term {

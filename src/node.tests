@@ -465,3 +465,32 @@ test "a copy from a node that the log leaves out still fences off a deposed lead
   deliver(edit nodes, [late_batch], everyone)
   expect nodes[4].replica.log == nodes[1].replica.log and not nodes[0].is_leader()
 }
+
+// n1 has removed itself, but only n2 has that. n3 still takes n1's terms, and n2 doesn't.
+test "a candidate whose term is out of date learns so from a pledge, and stands again at once" {
+  var nodes = led_by_first([:v1, :v1, :v1])
+  _ = nodes[0].propose(:remove(0))
+  lead(edit nodes, 0, reachable: [0, 1])
+  for _ in 0..5 { elect(edit nodes, 0, reachable: [2]) }
+  elect(edit nodes, 1)
+  expect nodes[1].term == nodes[2].term and not nodes[1].is_leader()
+
+  ballots = nodes[1].tick(true, nodes.size)
+  deliver(edit nodes, ballots)
+  expect nodes[1].is_leader()
+}
+
+test "a pledge gives away no term or vote, and is called in only once a majority backs the ballot" {
+  var nodes = led_by_first([:v1, :v1, :v1])
+  nodes.push(Node(3, :v1, Store(3, Levels {})))
+  _ = nodes[0].propose(:join(3, :v1))
+  lead(edit nodes, 0, reachable: [0, 3])
+  ballots = nodes[3].stand()
+  deliver(edit nodes, ballots, reachable: [1, 3])
+  expect nodes[1].term == 1 and nodes[3].tick(false, nodes.size).is_empty()
+
+  deliver(edit nodes, ballots, reachable: [2, 3])
+  backed = nodes[3].tick(false, nodes.size)
+  deliver(edit nodes, backed, reachable: [1, 2, 3])
+  expect nodes[3].is_leader()
+}
