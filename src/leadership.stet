@@ -123,6 +123,28 @@ pub fn Leadership.begin(
 // The members at the end of the log.
 pub fn Leadership.members(self) -> [Member] { @final_store.members }
 
+// Those it sends batches to. A node that's being removed is one until that commits, or else it
+// might stand for election meanwhile, and so undo it.
+pub fn Leadership.audience(self, replica: Replica) -> [Member] {
+  if @change is some(change)
+      and change.position > replica.committed
+      and change.former_members.size > @members().size {
+    return change.former_members
+  }
+
+  @members()
+}
+
+// Where the log ends for this node. One that's being removed isn't sent its removal, so that its
+// log is never as recent as the members', and none of them will vote for it.
+fn Leadership.end_for(self, member: Member, replica: Replica) -> Position {
+  if @change is some(change) and not @members().has(member) {
+    change.position - 1
+  } else {
+    replica.log.size
+  }
+}
+
 // A request that it isn't ready for has to wait, for this leader or the next.
 pub fn Leadership.is_ready_for(self, command: Command, replica: Replica) -> Bool {
   // Until an entry of its own has committed, an earlier leader's change of members may still win,
@@ -282,6 +304,7 @@ pub fn Leadership.has_majority(self) -> Bool {
 pub fn Leadership.batch_for(edit self, member: Member, replica: Replica) -> Batch {
   claim replica.is_source_of(result)
 
+  end = @end_for(member, replica)
   edit progress = @progress[member]
   var max_entries: Size = max_batch_entries
   if replace(edit progress.is_joining, false) {
@@ -289,7 +312,7 @@ pub fn Leadership.batch_for(edit self, member: Member, replica: Replica) -> Batc
     max_entries += max(caught_up - progress.send_after, 0)
   }
 
-  var batch = replica.batch(progress.send_after, max_entries)
+  var batch = replica.batch(progress.send_after, min(max_entries, end - progress.send_after))
   is_up_to_store = batch.after + batch.entries.size >= replica.store.position
   if progress.stopped_with.take() is some(support) and support.covers(replica.store.levels) {
     if is_up_to_store { batch.store = replica.store }
@@ -335,5 +358,7 @@ pub fn Leadership.hear(edit self, member: Member, receipt: Receipt, edit replica
 
   if send_after > before.matched { @advance_commit(edit replica) }
   @record(member, receipt.declaration, edit replica)
-  send_after != before.send_after and send_after < replica.log.size and @members().has(member)
+  send_after != before.send_after
+    and send_after < @end_for(member, replica)
+    and @audience(replica).has(member)
 }

@@ -285,8 +285,10 @@ fn Node.plead(edit self, need: Need, node_count: Size) -> List<Message> {
 fn Node.heartbeats(edit self) -> List<Message> {
   claim every sent in result { sent.body is :batch(_) and @stands_behind(sent) }
 
+  :leader(led) = @role else return []
+  audience = copy led.audience(@replica)
   var batches = List<Message>()
-  for member in @members() {
+  for member in audience {
     if member != @id and edit @role is :leader(leadership) {
       batch = leadership.batch_for(member, @replica)
       batches.push(@message(member, :batch(batch)))

@@ -451,7 +451,7 @@ test "a copy from a node that the log leaves out still fences off a deposed lead
   lead(edit nodes, 0, everyone)
   _ = nodes[0].propose(:activate(:format, 2))
   _ = nodes[0].propose(:remove(1))
-  late_batch = nodes[0].tick(false, nodes.size)[2]
+  late_batch = nodes[0].tick(false, nodes.size)[3]
   deliver(edit nodes, [late_batch], reachable: [4])
   nodes[4].force(:v1)
   elect(edit nodes, 1, reachable: [1, 2, 3])

@@ -463,6 +463,12 @@ test "a member can be removed whether it's running, down or stopped" {
   ])
 }
 
+test "a running node doesn't unseat the leader while its removal waits behind other entries" {
+  puts = "put a 1 &\n".repeat(2000)
+  told = transcript_of("cluster v2 v2 v2\n{puts}remove n3\nelect n3", each(1..=3))
+  expect told.contains("#2005 REMOVED n3") and told.count("leads term") == 1
+}
+
 test "a removal that leaves only the leader commits at once" {
   expect_told("cluster v2 v2\nremove n2", 1, ["1.00s  #4 REMOVED n2\n", "- members: n1\n"])
 }
