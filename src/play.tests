@@ -6,6 +6,7 @@ import ./scenario { parse }
 const upgrade: [u8] = embed "../scenarios/upgrade.txt"
 const forced_rollback: [u8] = embed "../scenarios/forced-rollback.txt"
 const lost_activation: [u8] = embed "../scenarios/lost-activation.txt"
+const replace_node: [u8] = embed "../scenarios/replace.txt"
 const replay: [u8] = embed "../scenarios/replay.txt"
 
 // Expects the transcript to have these phrases in this order.
@@ -71,6 +72,19 @@ test "the example of a replay" {
     "add after 10: stored 65535 in format 1 under overflow 2\n",
     "n3    v2       follower  2     #10  #10      format 1, overflow 2\n",
     "DOWNGRADED overflow 2 -> 1\n",
+  ])
+}
+
+test "the example of replacing a dead node" {
+  expect_told(replace_node, each(1..=20), [
+    "REFUSES activate format 2\n",
+    "- n3 declared format 1 at #",
+    "REMOVED n3\n",
+    "JOINED n4 on v2\n",
+    "ACTIVATED format 1 -> 2\n",
+    "REFUSES join n5 v1\n",
+    "not members: n3, n5\n",
+    "record apples = 5, in format 1\n",
   ])
 }
 
@@ -821,4 +835,53 @@ test "nor by way of a joiner whose log is still empty" {
   steps = "join n4 v2 &\ncrash n4\npartition n3 n4 &\nremove n3\nstart n4\nwait 5s\nheal\nstatus"
   told = transcript_of("cluster v2 v2 v2\n{steps}")
   expect told.contains("REMOVED n3") and told.count("leads term") == 1
+}
+
+test "a cluster grows from one member to three, and then outlives the first" {
+  expect_told("cluster v2\nput a 1\njoin n2 v2\njoin n3 v2\ncrash n1\nadd a 1", each(1..=20), [
+    "JOINED n2 on v2\n",
+    "JOINED n3 on v2\n",
+    "- members: n1, n2, n3\n",
+    "add a 1: stored 2",
+  ])
+}
+
+test "every first member is replaced, the leader included, and no record is lost" {
+  var scenario = "{at_level_2}elect n1\n"
+  for number in 1..=3 {
+    scenario.add("put key{number} {number}\njoin n{number + 3} v4\nremove n{number}\n")
+    scenario.add(each("", "crash n{number}\n"))
+  }
+
+  told = transcript_of("{scenario}add key1 10\nstatus", each(1..=5))
+  expect told.contains("n1 steps down: it has been removed\n") and not told.contains("STOPS")
+  expect told.contains("- members: n4, n5, n6\n") and told.contains("not members: n1, n2, n3\n")
+  expect ["key1 = 11,", "key2 = 2,", "key3 = 3,"].all(record => told.contains("record {record}"))
+}
+
+test "nodes are listed in order of number" {
+  joins = List.filled_by(9, index => "join n{index + 3} {if index == 0 { "v4" } else { "v1" }}\n")
+  told = transcript_of("cluster v1 v1\n{joins.join("")}remove n10\nremove n2\nstatus")
+  expect told.contains("- members: n1, n4, n5, n6, n7, n8, n9, n11\n")
+  expect told.contains("not members: n2, n3, n10\n")
+}
+
+test "a join that's lost with its leader, or never sent, leaves the node outside" {
+  expect_told("cluster v2 v2 v2\npartition n1 &\njoin n4 v2 &\ncrash n4\nheal\nstatus", 1, [
+    "LOST: join n4 v2 was replaced at #5",
+    "not members: n4\n",
+  ])
+
+  expect_told("cluster v2\ncrash n1\njoin n2 v2\nstart n1\njoin n3 v2", 1, [
+    "4.00s  NOT SENT: join n2 v2 found no leader\n",
+    "- members: n1, n3\n",
+  ])
+}
+
+test "a write from before a join commits with a majority of the old members" {
+  expect_told("cluster v2 v2 v2\ncrash n3\nput a 1 &\njoin n4 v2 &\ncrash n4", 1, [
+    "2.03s  #5 put a 1",
+    "n1 steps down: no majority",
+    "UNDECIDED: join n4 v2 is at #6",
+  ])
 }

@@ -38,3 +38,14 @@ test "$(grep -c 'REFUSES' out)" = 70000
   printf 'wait 1s\nheal\n'
 } | timeout 40 "$PROGRAM" run - > out
 test "$(grep -c 'LOST' out)" = 210000
+
+# A refused change of members doesn't search the log.
+{
+  echo 'cluster v2 v2 v2'
+  seq 100000 | sed 's/.*/put a 1 \&/'
+  echo 'remove n3 &'
+  seq 100000 | sed 's/.*/put a 1 \&\nremove n2 \&/'
+  echo 'wait 100s'
+} | timeout 40 "$PROGRAM" run - > out
+test "$(grep -c "at #100005 hasn't committed" out)" = 100000
+test "$(grep -c 'stored 1' out)" = 200000

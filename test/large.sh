@@ -32,6 +32,18 @@ resume_without_leader() {
 resume_without_leader 3 50000
 resume_without_leader 101 1000
 
+# Each member is replaced again and again, by a release that can't interpret the first entries.
+{
+  printf 'cluster v3 v3 v3\nactivate format 2\nactivate overflow 2\n'
+  seq 50000 | sed 's/.*/put key& 1 \&/'
+  echo 'wait 20s'
+  for node in $(seq 30); do printf 'join n%s v4\nremove n%s\n' "$((node + 3))" "$node"; done
+  printf 'put a 1\nstatus\n'
+} | "$PROGRAM" run - > out
+grep -q 'members: n31, n32, n33$' out
+test "$(grep -c 'record .* = 1, in format 2$' out)" = 50001
+test "$(grep -c 'STOPS\|RESUMES\|REFUSES' out)" = 0
+
 for nodes in 1 2 3 4 5; do
   "$PROGRAM" chaos --nodes "$nodes" --runs 1000
 done
