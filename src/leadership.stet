@@ -22,9 +22,6 @@ type Progress {
   stopped_with: Support? = none,  // Its software, while it has stopped.
 }
 
-// A change of members that this leader has appended.
-data Change { position: Position, former_members: List<Member> }
-
 pub type Leadership {
   pub readonly leader: Member,
   pub readonly term: Term,
@@ -32,7 +29,7 @@ pub type Leadership {
   // before it, so this is the store that the next entry will meet, whoever leads by then.
   final_store: Store,
   opened_at: Position,       // Its first entry.
-  change: Change? = none,    // Its latest.
+  changed_at: Position = 0,  // Its latest change of members, if it has made one.
   progress: List<Progress>,  // By number. Only a member's counts.
   ticks_to_heartbeat: Size = 0,
 }
@@ -126,23 +123,18 @@ pub fn Leadership.members(self) -> [Member] { @final_store.members }
 // Those it sends batches to. A node that's being removed is one until that commits, or else it
 // might stand for election meanwhile, and so undo it.
 pub fn Leadership.audience(self, replica: Replica) -> [Member] {
-  if @change is some(change)
-      and change.position > replica.committed
-      and change.former_members.size > @members().size {
-    return change.former_members
+  former = replica.store.members[..]
+  if @changed_at > replica.committed and former.size > @members().size {
+    former
+  } else {
+    @members()
   }
-
-  @members()
 }
 
 // Where the log ends for this node. One that's being removed isn't sent its removal, so that its
 // log is never as recent as the members', and none of them will vote for it.
 fn Leadership.end_for(self, member: Member, replica: Replica) -> Position {
-  if @change is some(change) and not @members().has(member) {
-    change.position - 1
-  } else {
-    replica.log.size
-  }
+  if @changed_at > 0 and not @members().has(member) { @changed_at - 1 } else { replica.log.size }
 }
 
 // A request that it isn't ready for has to wait, for this leader or the next.
@@ -157,8 +149,8 @@ pub fn Leadership.is_ready_for(self, command: Command, replica: Replica) -> Bool
 }
 
 fn Leadership.refusal(self, command: Command, replica: Replica) -> Refusal? {
-  if command.changes_members() and @change is some(change) and change.position > replica.committed {
-    return :change_pending(change.position)
+  if command.changes_members() and @changed_at > replica.committed {
+    return :change_pending(@changed_at)
   }
 
   // A joiner may have to go on from the store as it is now.
@@ -231,10 +223,7 @@ fn Leadership.append(edit self, command: Command, edit replica: Replica) {
   claim replica.log == old replica.log + [Entry { term: @term, command }]
   claim every other: Int { @acknowledged(other) >= (old self).acknowledged(other) }
 
-  if command.changes_members() {
-    @change = Change { position: replica.log.size + 1, former_members: @members() }
-  }
-
+  if command.changes_members() { @changed_at = replica.log.size + 1 }
   @final_store.apply(command)  // allow(slow-guard): it only loops for a change of level
   if command is :join(member, release) {
     // It may be stopped from the start, and to wait until it says so would hold up the join.
@@ -255,8 +244,9 @@ fn Leadership.advance_commit(self, edit replica: Replica) {
   claim replica.log == old replica.log
 
   var position = @held_by_majority(@members())
-  if @change is some(change) and position < change.position {
-    position = min(@held_by_majority(change.former_members), change.position - 1)
+  if position < @changed_at {
+    // The entries before a change can commit without it.
+    position = min(@held_by_majority(replica.store.members), @changed_at - 1)
   }
 
   if position >= @opened_at {
@@ -308,7 +298,7 @@ pub fn Leadership.batch_for(edit self, member: Member, replica: Replica) -> Batc
   edit progress = @progress[member]
   var max_entries: Size = max_batch_entries
   if replace(edit progress.is_joining, false) {
-    caught_up = max(replica.committed, @change?.position else 0)
+    caught_up = max(replica.committed, @changed_at)
     max_entries += max(caught_up - progress.send_after, 0)
   }
 
