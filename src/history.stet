@@ -113,3 +113,10 @@ pub spec fn stays_member(store: Store, log: [Entry], member: Member) -> Bool {
   store.members.has(member)
     and every index in store.position..log.size { log[index].command != :remove(member) }
 }
+
+// Whether no entry after `start`, up to `end`, is a join or a removal.
+pub spec fn keeps_members(log: [Entry], start: Int, end: Int) -> Bool {
+  every index in max(start, 0)..min(end, log.size) {
+    log[index].command is not :join(_, _) | :remove(_)
+  }
+}

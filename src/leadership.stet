@@ -2,7 +2,10 @@
 // commits what a majority has.
 import ./command { Command, Declaration, Member }
 import ./features { Support }
-import ./history { appending_keeps_the_past, applying_keeps_the_future, may_follow }
+import ./history {
+  appending_keeps_the_past, applying_keeps_the_future, keeps_members, may_follow,
+  only_a_change_moves_the_members,
+}
 import ./message { Receipt }
 import ./replica { Batch, Entry, Replica, Term }
 import ./store { Position, Refusal, Store }
@@ -45,7 +48,43 @@ pub spec fn Leadership.fits(self, replica: Replica) -> Bool {
   replica.ends_in(@final_store)
     and replica.supports_through(replica.log.size)
     and @progress.size == @final_store.declarations.size
+    and @leader < @progress.size
     and @acknowledged(@leader) <= replica.log.size
+    and 1 <= @opened_at <= replica.log.size + 1
+    and (every index in @opened_at - 1..replica.log.size { replica.log[index].term == @term })
+    and (replica.committed < @opened_at or replica.store.position == replica.committed)
+    and @tracks_changes(replica)
+}
+
+// It changes the members one at a time, and only once an entry of its own has committed.
+spec fn Leadership.tracks_changes(self, replica: Replica) -> Bool {
+  keeps_members(replica.log, max(@opened_at - 1, @changed_at), replica.log.size)
+    and if @changed_at > 0 {
+      replica.committed >= @opened_at
+        and @changed_at <= replica.log.size
+        and replica.log[@changed_at - 1].command is :join(_, _) | :remove(_)
+        and keeps_members(replica.log, replica.committed, @changed_at - 1)
+    }
+}
+
+// What a join or a removal needs, beyond what any store can check.
+pub spec fn Leadership.may_change(self, command: Command, replica: Replica) -> Bool {
+  is_settled = keeps_members(replica.log, replica.committed, replica.log.size)
+  match command {
+    :join(_, release) => is_settled and replica.suits(release.support, replica.log.size)
+    :remove(leaver) => {
+      rest = @final_store.members.filter(member => member != leaver)
+      is_settled and rest.count(member => not @has_heard_from(member)) * 2 < rest.size
+    }
+    else => true
+  }
+}
+
+spec fn Leadership.has_heard_from(self, member: Member) -> Bool {
+  member == @leader
+    or (@progress.get(member) is some(progress)
+      and progress.has_kept_up
+      and progress.quiet_ticks < 40)
 }
 
 // While the leader is a member, the log says what it runs, so no level that it can't support is
@@ -149,6 +188,12 @@ pub fn Leadership.is_ready_for(self, command: Command, replica: Replica) -> Bool
 }
 
 fn Leadership.refusal(self, command: Command, replica: Replica) -> Refusal? {
+  proved require @fits(replica)
+  proved require if command.changes_members() { replica.committed >= @opened_at }
+  claim (result is none)
+    == (@may_change(command, replica)
+      and may_follow(replica.store, replica.log, replica.log.size, command))
+
   if command.changes_members() and @changed_at > replica.committed {
     return :change_pending(@changed_at)
   }
@@ -162,6 +207,7 @@ fn Leadership.refusal(self, command: Command, replica: Replica) -> Refusal? {
   if command is :remove(leaver) {
     rest = @members().filter(member => member != leaver)
     missing = rest.filter(member => not @is_keeping_up(member))
+    prove missing.size == rest.count(member => not @has_heard_from(member))
     if missing.size * 2 >= rest.size { return :no_majority(missing) }
   }
 
@@ -169,6 +215,8 @@ fn Leadership.refusal(self, command: Command, replica: Replica) -> Refusal? {
 }
 
 fn Leadership.is_keeping_up(self, member: Member) -> Bool {
+  claim result == @has_heard_from(member)
+
   progress = @progress[member]
   member == @leader or (progress.has_kept_up and progress.quiet_ticks < patience_ticks)
 }
@@ -180,7 +228,13 @@ pub fn Leadership.propose(edit self, command: Command, edit replica: Replica) ->
   proved require @fits(replica) and @has_declared(replica)
   claim @has_declared(replica)
   claim @fits(replica) and @accounts_for(old replica, replica)
-  claim succeeds == may_follow(old replica.store, old replica.log, old replica.log.size, command)
+  claim succeeds
+    == (may_follow(old replica.store, old replica.log, old replica.log.size, command)
+      and (old self).may_change(command, old replica))
+  claim if command is :join(_, _) | :remove(_) {
+    (old replica).term_at(old replica.committed) == @term
+  }
+
   claim if fails { identical(replica, old replica) }
   claim if succeeds {
     replica.log == old replica.log + [Entry { term: @term, command }] and result == replica.log.size
@@ -219,6 +273,7 @@ pub fn Leadership.record(
 fn Leadership.append(edit self, command: Command, edit replica: Replica) {
   proved require @fits(replica)
   proved require replica.release.support.covers(command.levels_after(@final_store.levels))
+  proved require if command.changes_members() { max(@opened_at, @changed_at) <= replica.committed }
   claim @fits(replica) and @accounts_for(old replica, replica)
   claim replica.log == old replica.log + [Entry { term: @term, command }]
   claim every other: Int { @acknowledged(other) >= (old self).acknowledged(other) }
@@ -250,6 +305,8 @@ fn Leadership.advance_commit(self, edit replica: Replica) {
   }
 
   if position >= @opened_at {
+    proof only_a_change_moves_the_members(replica.store, replica.log, position, replica.log.size)
+    proof only_a_change_moves_the_members(replica.store, replica.log, replica.committed, position)
     replica.commit(position)
     proof applying_keeps_the_future(old replica.store, replica.log, replica.store, replica.log.size)
   }
@@ -293,6 +350,9 @@ pub fn Leadership.has_majority(self) -> Bool {
 // In the same way, one that's joining gets all that it missed in a single batch.
 pub fn Leadership.batch_for(edit self, member: Member, replica: Replica) -> Batch {
   claim replica.is_source_of(result)
+  claim if @changed_at > 0 and not @members().has(member) {
+    result.after + result.entries.size < @changed_at
+  }
 
   end = @end_for(member, replica)
   edit progress = @progress[member]

@@ -227,6 +227,13 @@ pub fn Node.tick(edit self, is_turn: Bool, node_count: Size) -> List<Message> {
   claim gains_no_ground(old self, self) or stands_anew(old self, self)
   claim (old self).supports_log() or every sent in result { sent.body is :plea(_) }
   claim every sent in result { @stands_behind(sent) }
+  claim every sent in result {
+    if sent.body is :ballot(ballot) and ballot.is_backed {
+      @role is :candidate(voters)
+        and @electorate().count(member => voters.has(member) or (old @pledges).has(member)) * 2
+          > @electorate().size
+    }
+  }
 
   if edit @role is :leader(leadership) {
     is_due = leadership.tick()
@@ -306,7 +313,12 @@ pub fn Node.is_ready_for(self, command: Command) -> Bool {
 // refusal.
 pub fn Node.propose(edit self, command: Command) -> Position {
   spec log = old @replica.log
-  claim succeeds == may_follow(old @replica.store, log, log.size, command)
+  claim succeeds
+    == (may_follow(old @replica.store, log, log.size, command) and (old self).may_change(command))
+  claim if command is :join(_, _) | :remove(_) {
+    (old @replica).term_at(old @replica.committed) == @term
+  }
+
   claim if fails { identical(self, old self) }
   claim if succeeds {
     @replica.log == log + [Entry { term: @term, command }] and result == @replica.log.size
@@ -330,6 +342,7 @@ pub fn Node.stand(edit self) -> List<Message> {
   }
 
   claim every sent in result { @stands_behind(sent) }
+  claim every sent in result { sent.body is :ballot(ballot) and not ballot.is_backed }
 
   if @replica.is_stopped() or not @belongs() { return [] }
 
@@ -350,7 +363,28 @@ pub fn Node.stand(edit self) -> List<Message> {
 
 // Handles a message, and returns the reply, if there's one.
 pub fn Node.receive(edit self, message: Message) -> Message? {
-  claim @term == max(old @term, (old self).term_told_by(message))
+  claim @term
+    == if message.term > old @term {
+      max(old @term, (old self).term_due(message))
+    } else {
+      old @term
+    }
+
+  // An outsider moves it to another term only by leading, with a majority's backing, or by telling
+  // it of one that has had a leader.
+  claim if not (old self).electorate().has(message.from) and @term > old @term {
+    message.body is :batch(_)
+      or (message.body is :ballot(ballot) and ballot.is_backed)
+      or (message.body is :store_copy(_, _, leader_term) and @term == leader_term)
+  }
+
+  claim if result is some(reply) and reply.body is :pledge {
+    message.body is :ballot(ballot)
+      and (old self).could_vote_for(ballot)
+      and @term == old @term
+      and @voted_for == old @voted_for
+  }
+
   claim if result is some(reply) { @supports_log() or reply.body is :receipt(_) }
   claim if result is some(reply) {
     reply.body is not :ballot(_) and reply.to == message.from and @stands_behind(reply)
@@ -442,7 +476,7 @@ pub fn Node.receive(edit self, message: Message) -> Message? {
     @voted_for = none
     @role = :follower
 
-    // It has to try again before a node that it can't hear raises the term once more.
+    // It has to try again before a node that it doesn't heed raises the term once more.
     if message.body is :pledge { @quiet_ticks = election_ticks }
   }
 

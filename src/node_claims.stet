@@ -105,6 +105,29 @@ spec fn Node.electorate(self) -> [Member] {
 
 spec fn Node.supports_log(self) -> Bool { @replica.supports_through(@replica.log.size) }
 
+spec fn Node.may_change(self, command: Command) -> Bool {
+  @role is :leader(leadership) and leadership.may_change(command, @replica)
+}
+
+spec fn Node.could_vote_for(self, ballot: Ballot) -> Bool {
+  @supports_log()
+    and @replica.release.support.covers(ballot.levels)
+    and (ballot.last_term > @replica.last_term()
+      or (ballot.last_term == @replica.last_term() and ballot.last_position >= @replica.log.size))
+}
+
+// The term that it has to move up to, on getting this message.
+spec fn Node.term_due(self, message: Message) -> Int {
+  are_members =
+    @electorate().has(message.from) and (@electorate().has(@id) or @replica.store.members.has(@id))
+  match message.body {
+    :batch(_) => message.term
+    :ballot(ballot) if ballot.is_backed => if @could_vote_for(ballot) { message.term } else { 0 }
+    :store_copy(_, _, leader_term) if not are_members => leader_term
+    else => if are_members { message.term } else { 0 }
+  }
+}
+
 // Its store is from before its join, and nothing says that it can't run the levels since.
 spec fn Node.is_catching_up(self) -> Bool {
   @id >= @replica.store.declarations.size
@@ -121,6 +144,7 @@ spec fn Node.stands_behind(self, message: Message) -> Bool {
       :ballot(ballot) => @role is :candidate(_)
         and ballot.last_position == @replica.log.size
         and ballot.last_term == @replica.last_term()
+        and ballot.members == Frozen.of(@electorate())
         and ballot.levels == levels_at(@replica.store, @replica.log, @replica.log.size)
       :vote => @supports_log() and @voted_for == message.to
       :pledge => @supports_log()

@@ -35,6 +35,15 @@ pub proof fn applying_keeps_the_future(store: Store, log: [Entry], later: Store,
   if end > later.position { applying_keeps_the_future(store, log, later, end - 1) }
 }
 
+pub proof fn only_a_change_moves_the_members(store: Store, log: [Entry], start: Int, end: Int) {
+  decreases end
+  claim if store.position <= start <= end <= log.size and keeps_members(log, start, end) {
+    members_at(store, log, end) == members_at(store, log, start)
+  }
+
+  if end > max(start, 0) { only_a_change_moves_the_members(store, log, start, end - 1) }
+}
+
 // Once a member's plan is recorded, the levels stay within it until that member declares again, or
 // is removed.
 pub proof fn a_plan_bounds_the_levels(store: Store, log: [Entry], member: Member, end: Int) {
