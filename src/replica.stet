@@ -119,11 +119,7 @@ pub fn Replica.members(self) -> List<Member> {
   claim result == members_at(@store, @log, @log.size)
 
   var members = copy @store.members
-  for position in @store.position..@log.size {
-    invariant members == members_at(@store, @log, position)
-
-    @log[position].command.change_members(edit members)
-  }
+  for position in @store.position..@log.size { @log[position].command.change_members(edit members) }
 
   members
 }
