@@ -21,7 +21,7 @@ type Count = u32 where it >= 1
 data Chaos {
   seed: u32 = 1,      // the first scenario's seed
   runs: Count = 100,  // how many scenarios to play
-  nodes: Count = 3,   // how many nodes each has
+  nodes: Count = 3,   // how many nodes each starts with
   steps: u32 = 200,   // about how many steps each has
   no_force: Bool,     // change releases only by plan
   print: Bool,        // print the first scenario, and play nothing

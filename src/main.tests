@@ -57,6 +57,8 @@ test "chaos sums up its runs, and prints a scenario that run can play" with scen
   with_tool(() => {
     summary = run_command("chaos --runs 2 --steps 20")
     expect summary.exit_code == 0
+    expect summary.stdout.contains("  members joined\n")
+      and summary.stdout.contains("  members removed\n")
     expect summary.stdout.ends_with("Every rule held, and the cluster recovered, in 2 runs.\n")
 
     scenario = run_command("chaos --print --seed 7 --steps 20").stdout

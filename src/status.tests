@@ -34,10 +34,21 @@ test "status shows each node, each record, and which downgrades are safe" {
   expect status(play(parse(scenario), 1, (_, _) => {})).join("\n") == expected
 }
 
+// Its store has never had it as a member, and its log doesn't go on to make it one that can't run.
+fn awaits_first_copy(node: Node) -> Bool {
+  replica = node.replica
+  node.id >= replica.store.declarations.size
+    and (not replica.members().has(node.id)
+      or replica.release.support.covers(replica.levels_after(replica.log.size)))
+}
+
 // Tells a node's state by what it does: a candidate is one that votes would make the leader.
 fn state_by_trial(take node: Node, is_down: Bool) -> Text {
   if is_down { return "down" }
-  if node.replica.is_stopped() and node.is_stranded() { return "stopped" }
+  if node.replica.is_stopped() {
+    return if awaits_first_copy(node) { "follower" } else { "stopped" }
+  }
+
   if node.is_leader() { return "leader" }
 
   for from in node.members() {
