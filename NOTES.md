@@ -39,14 +39,16 @@ None.
 - A leader that removes itself takes requests until that commits, and then steps down. A change to a
   level that it can't run waits for the next leader. Until it knows that its removal has committed,
   it may stand again, since the rest may need its log, but its own vote doesn't count.
+- A node that's being removed still hears from the leader until that commits, but isn't sent its
+  removal.
 - A node that isn't a member may never learn so. Its declarations aren't recorded, so an `install`
   that gives up a level stays UNDECIDED, unless it has stopped. It prints no STOPS or RESUMES.
-- A node that's behind may not know that a candidate has joined. It votes for one that its log leaves
-  out only after a majority have said that they would, which takes 20 ms longer.
+- A node that's behind may not know that a candidate has joined. It votes for one that its log
+  leaves out only after a majority have said that they would, which takes 20 ms longer.
 - NOT SENT blames only members, including any whose join or removal is undecided. It blames a
   partition only if that keeps two of them apart. `status` goes by the committed members.
-- `chaos` makes a few dozen joins and removals at most, however long the run, since each node that it
-  starts takes time from then on.
+- `chaos` asks for a join or a removal in one step of 16, but only about two dozen times in a long
+  run, since each node that it starts takes time from then on.
 - A planned change of release that gives up any level goes through the log first, so it can't race
   with an activation. A forced one can: the leader goes by what's recorded, and the node then stops.
 - Acknowledging an entry is a vote. A node that can't support an entry's levels doesn't acknowledge
@@ -64,12 +66,14 @@ None.
   node that could win an election has an uncommitted activation that too few can run, nothing
   commits until they're upgraded. Dropping it unasked isn't safe, as it may have committed unseen.
 - There's no largest run. `--steps`, `--nodes` and `wait` are limited only by memory and time. A
-  million steps take about 300 MB, and time grows by the cube of the number of nodes.
+  million steps take about 300 MB, and time grows by the cube of the number of nodes, members or
+  not.
 - A cluster starts at the lowest levels that all of its releases support, and is refused if they
   have none in common. It runs for a second before the first step.
 - A change of level may skip levels. Declarations have to allow a downgrade too, and only the
   feature that changes is looked at.
-- A release can read, and convert to, any format below its highest, even one that it can't run under.
+- A release can read, and convert to, any format below its highest, even one that it can't run
+  under.
 - A leader judges a request by its whole log, committed or not. `status` goes by what's committed.
 - A write always uses the format in force, so one that follows a conversion blocks the downgrade
   again.

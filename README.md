@@ -22,8 +22,9 @@ Part of what the first one prints:
                 - n2 declared format 1-2 at #9
                 - n3 declared format 1-2 at #10
 
-`#11` is a position in the log. scenarios/ also has a forced rollback, a lost activation and a node
-that sleeps through one. The same `--seed` gives the same run, so you can watch a random one:
+`#11` is a position in the log. scenarios/ also has a forced rollback, a lost activation, a node
+that sleeps through one and a dead node that's replaced. The same `--seed` gives the same run, so
+you can watch a random one:
 
     tmp/rollout chaos --seed 7 --print | tmp/rollout run - --seed 7
 
@@ -41,7 +42,7 @@ The nodes run Raft over a store of numbers. There are two features:
 Release v1 supports only level 1 of each, v2 adds level 2, v3 adds format 3, and v4 drops level 1.
 
 - Each node declares its levels, and the leader records that in the log.
-- The leader appends a change of level only if every recorded declaration allows it. For a
+- The leader appends a change of level only if every member's recorded declaration allows it. For a
   downgrade, no record may need the higher level either.
 - Before a node installs a release that gives up a level, it records that plan. So either the plan
   reaches the log first and blocks the activation, or the activation does and the plan is refused.
@@ -49,6 +50,12 @@ Release v1 supports only level 1 of each, v2 adds level 2, v3 adds format 3, and
   applying, until it's upgraded or the cluster downgrades.
 - After a downgrade, a stopped node resumes from a copy of the store. If no leader sends it one, it
   asks the other nodes in turn, and any that's running may answer.
+- Members join and leave one at a time, each by one entry. From that entry on, majorities and
+  consent are those of the new members. A join is also the first declaration, so either it reaches
+  the log first and blocks an activation, or the activation does and the join is refused.
+- A node that isn't a member may never learn so, and the members ignore its terms. One that's behind
+  can't tell it from a node that has joined since, so it only pledges its vote, and gives that once
+  a majority has voted or pledged.
 
 ## Scenarios
 A scenario has one step on each line, and `#` begins a comment. The cluster runs for a simulated
@@ -61,6 +68,8 @@ steps race.
 | `activate FEATURE LEVEL`, `downgrade FEATURE LEVEL` | Asks the leader to raise or lower a level. |
 | `put KEY N`, `add KEY N`, `delete KEY` | Changes a record. N is from 0 to 65535. |
 | `convert LEVEL`, `convert LEVEL KEY` | Rewrites all the newer records, or one, in that format. |
+| `join NODE RELEASE` | Starts an empty node under the next unused name, and asks that it become a member. |
+| `remove NODE` | Asks that a node, in any state, no longer be a member. The other steps still take its name. |
 | `install NODE RELEASE` | Upgrades or rolls back a node, if and when that's safe. |
 | `force NODE RELEASE` | Does so at once, safe or not. |
 | `crash NODE`, `start NODE` | Stops a node, which keeps only its disk, or starts it again. |
@@ -68,7 +77,7 @@ steps race.
 | `partition NODE...`, `heal` | Cuts these nodes off from the rest, or joins them again. Naming every node acts as `heal`. |
 | `network calm`, `network lossy`, `network stormy` | Sets how much is lost, repeated and delayed. |
 | `wait 2s`, `wait 30ms` | Lets time pass. |
-| `status` | Shows each node as leader, candidate, follower, stopped or down, the records, and which downgrades are safe. |
+| `status` | Shows each member as leader, candidate, follower, stopped or down, the nodes that aren't members, the records, and which downgrades are safe. |
 
 ## What's proved, and what's tested
 The proofs are about one node at a time, for any state that it can be in and any message. Each
@@ -80,10 +89,16 @@ those of the rules in NOTES.md.
   level and every member's declaration allows it. It appends a downgrade exactly when it lowers the
   level, every declaration allows it, and no record needs more. It judges by what its store and the
   rest of its log add up to, and a refused request changes nothing. The store's refusal blames
-  exactly the members and records that are in the way.
-- *Declarations (1).* A leader appends a declaration only as its own, or as one that the member sent
-  it in this term. A recorded one changes only to a later one, and a node gives each new one a
-  higher serial.
+  exactly the members and records that are in the way. The members are those at that position.
+- *Changes of members (5, 6).* A leader appends a join exactly when no other change is uncommitted
+  and the release supports every level from the leader's store to the end of its log. It appends a
+  removal exactly when no other change is uncommitted, the node is a member but not the last, and it
+  counts a majority of the rest as keeping up. Either way, an entry of its own term has committed.
+  Only these entries change the members. Which reason a refusal gives, and how the leader times the
+  400 ms, are only tested.
+- *Declarations (1).* A leader appends a declaration only as its own, as one that the member sent it
+  in this term, or as part of a join. A store takes one only from a member. A recorded one changes
+  only to a later one, and a node gives each new one a higher serial.
 - *Meaning (2, 3).* Each entry leaves every record with the value and the format that the command
   and the levels at its position give, whatever release applies it. No conversion or change of level
   alters a value, and a store never holds a record above the format in force. A store moves only
@@ -98,16 +113,22 @@ those of the rules in NOTES.md.
   before the copy's position and supports its levels. It keeps every entry that it knew was
   committed, commits nothing new beyond the copy, and resumes unless a later entry is beyond it.
 - *Elections (5).* A node never changes its vote within a term, and votes only for a ballot whose
-  log is at least as recent as its own. It leads only once a majority has voted for it in that term.
-  A message from an earlier term changes nothing, unless it brings a stopped node a copy.
+  log is at least as recent as its own. It leads only once a majority of the members at the end of
+  its log has voted for it in that term. A message from an earlier term changes nothing, unless it
+  brings a stopped node a copy.
+- *Outsiders (9).* A node takes a later term from one that its log leaves out only with a batch,
+  with a backed ballot whose log is at least as recent as its own, or as the term that a copy says
+  had a leader. A candidate calls its ballot backed only if it counts a majority of votes and
+  pledges, and a pledge changes no term or vote.
 - *The log (5).* A leader only adds to its log, and commits only up to an entry of its own term that
-  a majority has acknowledged in that term. A follower has an entry of the right term at each
-  position that it acknowledges, and drops entries only from a conflict onward. Ballots and batches
-  tell the truth about the sender's log and store.
+  a majority of the members at that position has acknowledged in that term. A follower has an entry
+  of the right term at each position that it acknowledges, and drops entries only from a conflict
+  onward. Ballots and batches tell the truth about the sender's log and store.
 - *Plans (6).* A running node gives up a level by plan only once its latest declaration is committed
   and the new release supports the levels in force. It can then run its whole log, provided that the
   leaders who wrote the rest of it kept the rules and forged no declaration. A stopped node gives
-  one up by plan only if the new release supports the levels that it knows to be committed.
+  one up by plan only if the new release supports the levels that it knows to be committed. A joiner
+  that's catching up gives up none.
 - The starting levels that are worked out for some releases are the lowest that they have in common.
 
 **Checked on every call,** with a panic otherwise. No scenario should be able to reach these.
@@ -115,21 +136,24 @@ those of the rules in NOTES.md.
   that it knows is committed.
 - No request is a declaration, and what a new leader's log has in its name is its present
   declaration or an earlier one. The proof that a stopped node never leads rests on these.
-- A leader gets no receipt from itself, and a copied store has the same number of members.
+- A leader gets no receipt from itself, and no node joins under a name that has been a member's.
+- A leader is given no change of members before an entry of its own term has committed. While it's
+  removing itself, it's given no change of level that it would append and can't run.
 - The entries that answer a plea end at the copied store, and leave no gap after what the asker has
   committed.
 
 **Only tested** is all that spans several nodes: that no term has two leaders, that the nodes agree
-on one log and one store, that a node which was never forced never stops, that none stays stopped
-with a copy in reach, and that a mended cluster recovers. So is all other progress, such as that a
-node does vote, acknowledge, commit and ask for a copy when it may.
+on one log and one store, that a node which was never forced never stops once it has caught up, that
+no member stays stopped with a copy in reach, and that a mended cluster recovers. So is that an
+outsider never finds the backing to unseat a leader, and all other progress, such as that a node
+does vote, acknowledge, commit, catch up and ask for a copy when it may.
 
 An audit checks the first three during every run, against a separate model of what's committed. It
-asks the node itself whether it has stopped at an uncommitted entry. Only `chaos` checks the last
-two. It fails if a node on a calm network stays stopped with a copy in reach for 2 seconds, plus
+asks the node itself whether it has stopped at an uncommitted entry. Only `chaos` checks the next
+two. It fails if a member on a calm network stays stopped with a copy in reach for 2 seconds, plus
 20 ms for each node. It waits that long before it heals the last partition, and again before it
 starts or upgrades the nodes. Then it puts them all on v3, which supports every level, and checks
-recovery.
+that the members recover.
 
 Tests show each of these checks a node that breaks it, and see that `chaos` makes every kind of
 fault. It's proved that the two functions which tick a node and deliver to it go on to call the
@@ -140,7 +164,7 @@ only tested. So are the scenario reader, the network, `status` and the wording o
 A step's writes to disk are taken to be all or nothing, and nodes don't lie.
 
 ## The code
-A node's rules are in src/node.stet, leadership.stet, replica.stet and store.stet, which use no clock
-and no network. Their claims are stated in the terms of node_claims.stet, history.stet and
+A node's rules are in src/node.stet, leadership.stet, replica.stet and store.stet, which use no
+clock and no network. Their claims are stated in the terms of node_claims.stet, history.stet and
 meaning.stet. cluster.stet and network.stet simulate the clock and the network, audit.stet,
 model.stet and watchdog.stet check the result, and observer.stet and explain.stet tell it.
