@@ -66,7 +66,7 @@ None.
   node that could win an election has an uncommitted activation that too few can run, nothing
   commits until they're upgraded. Dropping it unasked isn't safe, as it may have committed unseen.
 - There's no largest run. `--steps`, `--nodes` and `wait` are limited only by memory and time. A
-  million steps take about 300 MB, and time grows by the cube of the number of nodes, members or
+  million steps take about 500 MB, and time grows by the cube of the number of nodes, members or
   not.
 - A cluster starts at the lowest levels that all of its releases support, and is refused if they
   have none in common. It runs for a second before the first step.
