@@ -19,6 +19,8 @@ None.
    and never commits one that wasn't.
 9. Once every member's log leaves out a node that was removed, or whose join failed, that node can't
    unseat their leader.
+10. A node that has come back under its name is judged by its new join and what it declares after
+    that, never by what it declared before.
 
 ## Other rules
 - There are two features, over a store of numbers. `format` leaves data behind, and `overflow` only
@@ -27,10 +29,18 @@ None.
 - A join or a removal is one entry. From that entry on, majorities and consent are those of the new
   members. An earlier entry commits with a majority of the old ones, or together with the change.
 - A join or a removal waits its 2 seconds for a leader that has committed an entry of its own term.
-  It's refused for the first of these: another change hasn't committed; the release lacks a level
-  that's in force, or later in the leader's log; the node isn't a member; it's the last member; the
-  rest have no majority that has kept up in the last 400 ms. A member that has never answered this
-  leader hasn't kept up.
+  It's refused for the first of these: another change hasn't committed; the joiner is already a
+  member; its release lacks a level that's in force, or later in the leader's log; the node to
+  remove isn't a member; it's the last member; the rest have no majority that has kept up in the
+  last 400 ms. A member that has never answered this leader hasn't kept up.
+- A join under a used name wipes that node when the leader accepts it, even if the join is then
+  LOST. The node starts empty, running, not cut off, with no `install` waiting, and with no STOPS or
+  RESUMES. If the join is refused or NOT SENT, the node is left as it was.
+- A node that has come back doesn't stand in for the one that it was. To a node whose log is from
+  before its return, the old one is a member that never answers, and the new one is an outsider.
+- A join under a used name isn't given to a leader of an earlier term than the one that last
+  accepted that name, since that leader could wipe a member, against rule 5. It waits its 2 seconds
+  for another.
 - A join isn't refused for want of a majority. If the new members have none, as when a lone member's
   partner crashes, nothing commits until they do.
 - A new node is sent the log at once, with a copy of the store in case it can't interpret it. Until
