@@ -160,7 +160,7 @@ fn has_same_effect(store: Store, model: Model, command: Command) -> Bool {
     :put(key, _) | :add(key, _) | :delete(key) | :convert(_, some(key)) =>
       has_same_record(store, model, key)
     :convert(_, none) => has_same_records(store, model)
-    :join(_, _) | :remove(_) => has_same_members(store, model)
+    :join(_, _, _) | :remove(_) => has_same_members(store, model)
     :open_term | :declare(_, _) | :activate(_, _) | :downgrade(_, _) => true
   }
 }

@@ -267,7 +267,7 @@ fn check_joiner(level: Level, sent: [Message]) {
     audit.commit(Entry { term: 1, command: :activate(feature, level) })
   }
 
-  audit.commit(Entry { term: 1, command: :join(1, :v4) })
+  audit.commit(Entry { term: 1, command: :join(1, :v4, 0) })
   audit.check_role(Node(1, :v4, Store(1, Levels {})), sent)
 }
 

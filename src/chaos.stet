@@ -34,7 +34,7 @@ pub fn generate(shape: Shape, seed: Int) -> Scenario {
 
   while lines.size < shape.step_count {
     step = if rng.below(max(steps_per_change, shape.step_count / changes_per_long_run)) == 0 {
-      Step.request(roll.random_change(edit rng, shape))
+      roll.random_change(edit rng, shape)
     } else {
       random_step(edit rng, shape, roll)
     }
@@ -70,7 +70,7 @@ fn Roll.random_node(self, edit rng: random.Rng) -> Member {
 }
 
 // This keeps a cluster at about the size that it began with.
-fn Roll.random_change(edit self, edit rng: random.Rng, shape: Shape) -> Command {
+fn Roll.random_change(edit self, edit rng: random.Rng, shape: Shape) -> Step {
   if @likely_members.size + rng.below(4) < shape.member_count + 3 {
     @likely_members.push(@node_count)
     @node_count += 1
@@ -79,7 +79,7 @@ fn Roll.random_change(edit self, edit rng: random.Rng, shape: Shape) -> Command 
 
   leaver = @random_node(edit rng)
   if @likely_members != [leaver] { @likely_members.retain(member => member != leaver) }
-  :remove(leaver)
+  :request(:remove(leaver))
 }
 
 // New releases are likelier than old ones, so that levels do get to change.
@@ -141,7 +141,7 @@ fn outcome_of(event: Event) -> Outcome? {
   match event {
     :committed(_, :activate(_, _), _) => :activated
     :committed(_, :downgrade(_, _), _) => :downgraded
-    :committed(_, :join(_, _), _) => :joined
+    :committed(_, :join(_, _, _), _) => :joined
     :committed(_, :remove(_), _) => :removed
     :refused(_, _, :blocked(_, []), _) => :refused_by_member
     :refused(_, _, :blocked(_, _), _) => :refused_by_record

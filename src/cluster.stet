@@ -51,6 +51,10 @@ pub fn Cluster.leader(self) -> Member? {
 pub fn Cluster.perform(edit self, step: Step) {
   match step {
     :request(command) => @request(command)
+    :join(member, release) => {
+      @add_node(member, release)
+      @request(:join(member, release, 0))
+    }
     :install(member, release) => {
       @nodes[member].install(release)
       if not @down.has(member) { @finish_turn(member, []) }
@@ -108,7 +112,6 @@ fn Cluster.add_node(edit self, member: Member, release: Release) {
 }
 
 fn Cluster.request(edit self, command: Command) {
-  if command is :join(member, release) { @add_node(member, release) }
   leader = @wait_for_leader(command) else {
     @observer.note(@now, :unsent(command, @standstill()))
     return

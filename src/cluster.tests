@@ -332,8 +332,8 @@ fn churning_step(edit rng: random.Rng, cluster: Cluster) -> Step {
   release = Release.all[rng.below(4)]
   feature = Feature.all[rng.below(2)]
   steps: List<Step> = [
-    :request(:join(cluster.nodes.size, release)),
-    :request(:join(cluster.nodes.size, :v3)),
+    :join(cluster.nodes.size, release),
+    :join(cluster.nodes.size, :v3),
     :request(:remove(member)),
     :request(:remove(leader)),
     :request(:activate(feature, 2)),

@@ -2,13 +2,21 @@
 // the changes of level and of members. Only the meaning of the others depends on the levels in
 // force.
 import ./features { Feature, Level, Levels, Release, Support }
-import ./meaning { members_after }
+import ./meaning { life_after, members_after }
 import ./record { Value }
 
-// Nodes are numbered from 0, and shown from n1. No number is used twice.
+// Nodes are numbered from 0, and shown from n1.
 pub type Member = Size
 
 pub fn name(member: Member) -> Text { "n{member + 1}" }
+
+// How many times a node has been wiped, to join again under its name.
+pub type Life = Size
+
+// The life in which each name last joined. That's 0 for one that never has.
+pub data Lives { by_number: List<Life> = [] }
+
+pub fn Lives.get(self, member: Int) -> Life { @by_number.get(member) else 0 }
 
 // What a member tells the cluster about its software. A member gives each new declaration a higher
 // serial, so that one which was delayed in the network can't replace a later one.
@@ -32,7 +40,7 @@ pub Declaration is Shown {
 pub type Command =
   | open_term  // A new leader's first entry, by which it commits those of earlier terms.
   | declare(member: Member, declaration: Declaration)
-  | join(member: Member, release: Release)  // This is the member's first declaration too.
+  | join(member: Member, release: Release, life: Life)  // This is its first declaration too.
   | remove(member: Member)
   | activate(feature: Feature, level: Level)
   | downgrade(feature: Feature, level: Level)
@@ -52,19 +60,34 @@ pub fn Command.levels_after(self, before: Levels) -> Levels {
 
   match self {
     :activate(feature, level) | :downgrade(feature, level) => before.changed(feature, level)
-    :open_term | :declare(_, _) | :join(_, _) | :remove(_) => before
+    :open_term | :declare(_, _) | :join(_, _, _) | :remove(_) => before
     :put(_, _) | :add(_, _) | :delete(_) | :convert(_, _) => before
   }
 }
 
-pub fn Command.changes_members(self) -> Bool { self is :join(_, _) | :remove(_) }
+pub fn Command.changes_members(self) -> Bool { self is :join(_, _, _) | :remove(_) }
 
 // Makes the members before this command into those after it.
 pub fn Command.change_members(self, edit members: List<Member>) {
   claim members == members_after(self, old members)
 
-  if self is :join(joiner, _) { members.push(joiner) }
+  if self is :join(joiner, _, _) {
+    members.insert(members.find_where(member => member > joiner) else members.size, joiner)
+  }
+
   if self is :remove(leaver) { members.retain(member => member != leaver) }
+}
+
+// The same for their lives.
+pub fn Command.change_lives(self, edit lives: Lives) {
+  claim every member: Int {
+    lives.get(member) == life_after(self, member, (old lives).get(member))
+  }
+
+  if self is :join(joiner, _, life) {
+    lives.by_number.grow_to(joiner + 1, 0)
+    lives.by_number[joiner] = life
+  }
 }
 
 // A request is shown as it's written in a scenario.
@@ -73,7 +96,7 @@ pub Command is Shown {
     match self {
       :open_term => "a new term begins"
       :declare(member, declaration) => "{name(member)} declares {declaration}"
-      :join(member, release) => "join {name(member)} {release.name}"
+      :join(member, release, _) => "join {name(member)} {release.name}"
       :remove(member) => "remove {name(member)}"
       :activate(feature, level) => "activate {feature.name} {level}"
       :downgrade(feature, level) => "downgrade {feature.name} {level}"

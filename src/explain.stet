@@ -81,7 +81,7 @@ fn commit_lines(position: Position, command: Command, effect: Effect) -> List<Te
 
 fn change_made(command: Command) -> Text {
   match command {
-    :join(member, release) => "JOINED {name(member)} on {release.name}"
+    :join(member, release, _) => "JOINED {name(member)} on {release.name}"
     :remove(member) => "REMOVED {name(member)}"
     else => panic("nothing else changes the members")
   }
@@ -91,7 +91,7 @@ pub fn refusal_reasons(command: Command, refusal: Refusal, in_force: Levels) -> 
   match command {
     :activate(feature, level) | :downgrade(feature, level) =>
       level_reasons(feature, level, refusal, in_force)
-    :join(_, release) if refusal is :unsupported(levels) => shortfalls(release, levels)
+    :join(_, release, _) if refusal is :unsupported(levels) => shortfalls(release, levels)
     else => member_reasons(refusal)
   }
 }
@@ -99,6 +99,7 @@ pub fn refusal_reasons(command: Command, refusal: Refusal, in_force: Levels) -> 
 fn member_reasons(refusal: Refusal) -> List<Text> {
   match refusal {
     :change_pending(position) => ["the change of members at #{position} hasn't committed"]
+    :already_member(member) => ["{name(member)} is already a member"]
     :not_member(member) => ["{name(member)} isn't a member"]
     :last_member(member) => ["{name(member)} is the last member"]
     :no_majority(missing) => ["the rest have no majority without {names(missing)}"]

@@ -3,7 +3,7 @@ part proofs/history
 
 import ./command { Command, Declaration, Member }
 import ./features { Feature, Level, Levels }
-import ./meaning { Content, content_after, declaration_after, members_after }
+import ./meaning { Content, content_after, declaration_after, life_after, members_after }
 import ./replica { Entry }
 import ./store { Store }
 
@@ -42,6 +42,13 @@ pub spec fn members_at(store: Store, log: [Entry], position: Int) -> [Member] {
   members_after(log[position - 1].command, members_at(store, log, position - 1))
 }
 
+pub spec fn life_at(store: Store, log: [Entry], position: Int, member: Int) -> Int {
+  decreases position
+
+  if position <= store.position or position > log.size { return store.lives.get(member) }
+  life_after(log[position - 1].command, member, life_at(store, log, position - 1, member))
+}
+
 // Whether `later` is what the log makes of `store`, by the position that `later` has reached.
 pub spec fn adds_up_to(store: Store, log: [Entry], later: Store) -> Bool {
   store.position <= later.position <= log.size
@@ -49,6 +56,9 @@ pub spec fn adds_up_to(store: Store, log: [Entry], later: Store) -> Bool {
     and later.members == members_at(store, log, later.position)
     and (every member: Int {
       later.declared(member) == declared_at(store, log, later.position, member)
+    })
+    and (every member: Int {
+      later.lives.get(member) == life_at(store, log, later.position, member)
     })
     and every key: Text {
       later.content(key) == content_at(store, log, later.position, key)
@@ -69,7 +79,7 @@ pub spec fn may_follow(store: Store, log: [Entry], position: Int, command: Comma
       and if declared_at(store, log, position, member) is some(known) {
         known.serial < declaration.serial
       }
-    :join(member, release) => not members.has(member) and release.support.covers(levels)
+    :join(member, release, _) => not members.has(member) and release.support.covers(levels)
     :remove(member) => members.has(member) and members.size > 1
     else => true
   }
@@ -117,6 +127,6 @@ pub spec fn stays_member(store: Store, log: [Entry], member: Member) -> Bool {
 // Whether no entry after `start`, up to `end`, is a join or a removal.
 pub spec fn keeps_members(log: [Entry], start: Int, end: Int) -> Bool {
   every index in max(start, 0)..min(end, log.size) {
-    log[index].command is not :join(_, _) | :remove(_)
+    log[index].command is not :join(_, _, _) | :remove(_)
   }
 }

@@ -62,7 +62,7 @@ spec fn Leadership.tracks_changes(self, replica: Replica) -> Bool {
     and if @changed_at > 0 {
       replica.committed >= @opened_at
         and @changed_at <= replica.log.size
-        and replica.log[@changed_at - 1].command is :join(_, _) | :remove(_)
+        and replica.log[@changed_at - 1].command is :join(_, _, _) | :remove(_)
         and keeps_members(replica.log, replica.committed, @changed_at - 1)
     }
 }
@@ -71,7 +71,7 @@ spec fn Leadership.tracks_changes(self, replica: Replica) -> Bool {
 pub spec fn Leadership.may_change(self, command: Command, replica: Replica) -> Bool {
   is_settled = keeps_members(replica.log, replica.committed, replica.log.size)
   match command {
-    :join(_, release) => is_settled and replica.suits(release.support, replica.log.size)
+    :join(_, release, _) => is_settled and replica.suits(release.support, replica.log.size)
     :remove(leaver) => {
       rest = @final_store.members.filter(member => member != leaver)
       is_settled and rest.count(member => not @has_heard_from(member)) * 2 < rest.size
@@ -199,7 +199,9 @@ fn Leadership.refusal(self, command: Command, replica: Replica) -> Refusal? {
   }
 
   // A joiner may have to go on from the store as it is now.
-  if command is :join(_, release) and replica.obstacle_for(release.support) is some(obstacle) {
+  if command is :join(joiner, release, _)
+      and not @members().has(joiner)
+      and replica.obstacle_for(release.support) is some(obstacle) {
     return :unsupported(obstacle.levels)
   }
 
@@ -231,7 +233,7 @@ pub fn Leadership.propose(edit self, command: Command, edit replica: Replica) ->
   claim succeeds
     == (may_follow(old replica.store, old replica.log, old replica.log.size, command)
       and (old self).may_change(command, old replica))
-  claim if command is :join(_, _) | :remove(_) {
+  claim if command is :join(_, _, _) | :remove(_) {
     (old replica).term_at(old replica.committed) == @term
   }
 
@@ -280,7 +282,7 @@ fn Leadership.append(edit self, command: Command, edit replica: Replica) {
 
   if command.changes_members() { @changed_at = replica.log.size + 1 }
   @final_store.apply(command)  // allow(slow-guard): it only loops for a change of level
-  if command is :join(member, release) {
+  if command is :join(member, release, _) {
     // It may be stopped from the start, and to wait until it says so would hold up the join.
     joiner = Progress { send_after: 0, is_joining: true, stopped_with: release.support }
     @progress.grow_to(member + 1, joiner)

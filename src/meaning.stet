@@ -33,7 +33,7 @@ pub spec fn content_after(
 pub spec fn declaration_after(command: Command, member: Int, before: Declaration?) -> Declaration? {
   match command {
     :declare(declarer, declaration) if declarer == member => declaration
-    :join(joiner, release) if joiner == member => Declaration {
+    :join(joiner, release, _) if joiner == member => Declaration {
       serial: 1,
       running: release.support,
     }
@@ -43,8 +43,15 @@ pub spec fn declaration_after(command: Command, member: Int, before: Declaration
 
 pub spec fn members_after(command: Command, before: [Member]) -> [Member] {
   match command {
-    :join(joiner, _) => before + [joiner]
+    :join(joiner, _, _) => {
+      place = before.find_where(member => member > joiner) else before.size
+      before[..place] + [joiner] + before[place..]
+    }
     :remove(leaver) => before.filter(member => member != leaver)
     else => before
   }
+}
+
+pub spec fn life_after(command: Command, member: Int, before: Int) -> Int {
+  if command is :join(joiner, _, life) and joiner == member { life } else { before }
 }

@@ -1,6 +1,6 @@
 // What a log should add up to, written from the rules alone. The audit compares every node with it,
 // so it must call nothing of the store's.
-import ./command { Command, Declaration, Member }
+import ./command { Command, Declaration, Life, Member }
 import ./features { Feature, Support }
 
 pub data Cell { value: Int, format: Int }
@@ -11,6 +11,7 @@ pub data Model {
   overflow: Int,
   members: Set<Member>,
   declarations: Map<Member, Declaration> = Map(),
+  lives: Map<Member, Life> = Map(),  // Of those that have joined.
   cells: Map<Text, Cell> = Map(),
 }
 
@@ -19,8 +20,9 @@ pub fn Model.play(edit self, command: Command) {
   match command {
     :open_term => {}
     :declare(member, declaration) => @declarations[member] = declaration
-    :join(member, release) => {
+    :join(member, release, life) => {
       @members.add(member)
+      @lives[member] = life
       @declarations[member] = Declaration { serial: 1, running: release.support }
     }
     :remove(member) => @members.swap_remove(member)

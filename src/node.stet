@@ -105,7 +105,7 @@ pub fn Node.is_stranded(self) -> Bool {
   claim result == (not @supports_log() and not @is_catching_up())
 
   @obstacle() is not none
-    and (@replica.store.has_numbered(@id)
+    and (@replica.store.has_numbered(@id, 0)
       or (@members().has(@id)
         and not @replica.release.support.covers(@replica.levels_after(@replica.log.size))))
 }
@@ -197,7 +197,7 @@ pub fn Node.settle_plan(edit self) -> Verdict? {
   // cluster may be unable to commit anything until this node has changed. One that's catching up
   // does wait, since it may not know the levels yet.
   if not release.support.includes(@replica.release.support) {
-    is_ready = @replica.store.has_numbered(@id)
+    is_ready = @replica.store.has_numbered(@id, 0)
       and @replica.store.declarations[@id]?.declaration == @declaration()
       and @replica.store.position == @replica.committed
       and @replica.is_staying(@id)
@@ -315,7 +315,7 @@ pub fn Node.propose(edit self, command: Command) -> Position {
   spec log = old @replica.log
   claim succeeds
     == (may_follow(old @replica.store, log, log.size, command) and (old self).may_change(command))
-  claim if command is :join(_, _) | :remove(_) {
+  claim if command is :join(_, _, _) | :remove(_) {
     (old @replica).term_at(old @replica.committed) == @term
   }
 
@@ -583,7 +583,7 @@ fn Node.receipt(self, to: Member, matched: Position?, is_declining: Bool) -> Mes
     matched,
     committed: @replica.committed,
     standing,
-    is_joining: not @replica.store.has_numbered(@id),
+    is_joining: not @replica.store.has_numbered(@id, 0),
     declaration: @declaration(),
   }
 

@@ -483,7 +483,7 @@ test "a candidate whose term is out of date learns so from a pledge, and stands 
 test "a pledge gives away no term or vote, and is called in only once a majority backs the ballot" {
   var nodes = led_by_first([:v1, :v1, :v1])
   nodes.push(Node(3, :v1, Store(3, Levels {})))
-  _ = nodes[0].propose(:join(3, :v1))
+  _ = nodes[0].propose(:join(3, :v1, 0))
   lead(edit nodes, 0, reachable: [0, 3])
   ballots = nodes[3].stand()
   deliver(edit nodes, ballots, reachable: [1, 3])
@@ -493,4 +493,15 @@ test "a pledge gives away no term or vote, and is called in only once a majority
   backed = nodes[3].tick(false, nodes.size)
   deliver(edit nodes, backed, reachable: [1, 2, 3])
   expect nodes[3].is_leader()
+}
+
+test "a member's join is refused as that, after an uncommitted change and before its levels" {
+  var nodes = led_by_first([:v2, :v2, :v2])
+  expect nodes[0].propose(:join(each(0, 1), each(:v2, :v4), 1)) fails :already_member(_)
+
+  _ = nodes[0].propose(:remove(2))
+  expect nodes[0].propose(:join(each(1, 2), :v4, 1)) fails :change_pending(5)
+
+  lead(edit nodes, 0)
+  expect nodes[0].propose(:join(2, :v4, 1)) fails :unsupported(_)
 }

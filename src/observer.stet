@@ -129,7 +129,7 @@ fn apply(edit store: Store, command: Command) -> Effect {
   store.apply(command)  // allow(slow-guard): it only loops for a change of level
   match command {
     :open_term | :declare(_, _) | :delete(_) => :nothing
-    :join(_, _) | :remove(_) => :changed_members(store.members)
+    :join(_, _, _) | :remove(_) => :changed_members(store.members)
     :activate(feature, level) | :downgrade(feature, level) => {
       consents = store.members.map(member => (member, store.declarations[member]))
       :changed_level(feature, levels.level(feature), level, consents)

@@ -34,7 +34,7 @@ pub fn parse(text: Str) -> Scenario {
     {
       if edit scenario is some(begun) {
         parsed = parse_line(words, node_count)
-        if parsed.step is :request(:join(_, _)) { node_count += 1 }
+        if parsed.step is :join(_, _) { node_count += 1 }
         begun.lines.push(parsed)
       } else {
         begun = parse_cluster(words)
@@ -66,8 +66,7 @@ fn parse_step(words: [Str], node_count: Size) -> Step {
   match words {
     ["install", node, release] => :install(parse_node(node, node_count), parse_release(release))
     ["force", node, release] => :force(parse_node(node, node_count), parse_release(release))
-    ["join", node, release] =>
-      :request(:join(parse_joiner(node, node_count), parse_release(release)))
+    ["join", node, release] => :join(parse_joiner(node, node_count), parse_release(release))
     ["remove", node] => :request(:remove(parse_node(node, node_count)))
     ["crash", node] => :crash(parse_node(node, node_count))
     ["start", node] => :start(parse_node(node, node_count))
@@ -153,6 +152,7 @@ pub Line is Shown {
 fn step_text(step: Step) -> Text {
   match step {
     :request(command) => "{command}"
+    :join(member, release) => "join {name(member)} {release.name}"
     :install(member, release) => "install {name(member)} {release.name}"
     :force(member, release) => "force {name(member)} {release.name}"
     :crash(member) => "crash {name(member)}"

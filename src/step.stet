@@ -4,7 +4,8 @@ import ./features { Release }
 import ./network { Time, Weather }
 
 pub type Step =
-  | request(Command)  // It goes to the leader.
+  | request(Command)                        // It goes to the leader.
+  | join(member: Member, release: Release)  // It starts the node, and makes the request.
   | install(member: Member, release: Release)
   | force(member: Member, release: Release)
   | crash(Member)

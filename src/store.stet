@@ -1,8 +1,8 @@
 // The replicated state: what the log adds up to at one position. Applying an entry depends on
 // nothing but this state, and so not on which release applies it.
-import ./command { Command, Declaration, Member }
+import ./command { Command, Declaration, Life, Lives, Member }
 import ./features { Feature, Level, Levels }
-import ./meaning { Content, content_after, declaration_after, members_after }
+import ./meaning { Content, content_after, declaration_after, life_after, members_after }
 import ./record { Record, Value, max_value }
 
 // The first entry of the log is at position 1, and 0 is before it.
@@ -15,6 +15,7 @@ pub type Store {
   pub readonly levels: Levels,
   pub readonly members: List<Member>,
   pub readonly declarations: List<Recorded?>,  // By number. Only a member's counts.
+  pub readonly lives: Lives = Lives {},
   pub readonly records: Map<Text, Record> = Map(),
 }
   // Software that supports the levels in force can read every record.
@@ -40,6 +41,7 @@ pub type Refusal =
   | blocked(members: List<Objection>, keys: List<Text>)
   | stale_declaration
   | unsupported(Levels)
+  | already_member(Member)
   | not_member(Member)
   | last_member(Member)
   // Only a leader can tell these.
@@ -114,12 +116,17 @@ fn blocked_by(take members: List<Objection>, take keys: List<Text>) -> Refusal? 
   if members.is_empty() and keys.is_empty() { none } else { :blocked(members, keys) }
 }
 
-// Whether this node, or a later one, has been a member by now.
-pub fn Store.has_numbered(self, member: Member) -> Bool { member < @declarations.size }
+// Whether this node in this life, or a later one, has been a member by now.
+pub fn Store.has_numbered(self, member: Member, life: Life) -> Bool {
+  member < @declarations.size and life <= @lives.get(member)
+}
 
 // Why this command can't be the next entry of the log, if it can't.
 pub fn Store.refusal(self, command: Command) -> Refusal? {
-  require if command is :join(member, _) { not @has_numbered(member) }
+  require if command is :join(member, _, life) {
+    @members.has(member) or not @has_numbered(member, life)
+  }
+
   claim if command is :activate(feature, level) {
     (result is none) == (level > @levels.level(feature) and @is_agreed(feature, level))
   }
@@ -137,12 +144,15 @@ pub fn Store.refusal(self, command: Command) -> Refusal? {
         and if @declared(member) is some(known) { known.serial < declaration.serial })
   }
 
-  claim if command is :join(_, release) { (result is none) == release.support.covers(@levels) }
+  claim if command is :join(member, release, _) {
+    (result is none) == (not @members.has(member) and release.support.covers(@levels))
+  }
+
   claim if command is :remove(member) {
     (result is none) == (@members.has(member) and @members.size > 1)
   }
 
-  claim command is :activate(_, _) | :downgrade(_, _) | :declare(_, _) | :join(_, _) | :remove(_)
+  claim command is :activate(_, _) | :downgrade(_, _) | :declare(_, _) | :join(_, _, _) | :remove(_)
     or result is none
 
   // It blames all that's in the way, and nothing else.
@@ -171,7 +181,10 @@ pub fn Store.refusal(self, command: Command) -> Refusal? {
 
       none
     }
-    :join(_, release) => if release.support.covers(@levels) { none } else { :unsupported(@levels) }
+    :join(member, release, _) => {
+      if @members.has(member) { return :already_member(member) }
+      if release.support.covers(@levels) { none } else { :unsupported(@levels) }
+    }
     :remove(member) => {
       if not @members.has(member) { return :not_member(member) }
       if @members.size == 1 { :last_member(member) } else { none }
@@ -210,6 +223,9 @@ pub fn Store.apply(edit self, command: Command) {
   claim @position == old @position + 1
   claim @levels == command.levels_after(old @levels)
   claim @members == members_after(command, old @members)
+  claim every member: Int {
+    @lives.get(member) == life_after(command, member, (old @lives).get(member))
+  }
 
   // No level changes, in either direction, without every member's recorded consent.
   claim every feature: Feature {
@@ -217,9 +233,10 @@ pub fn Store.apply(edit self, command: Command) {
       or (old self).is_agreed(feature, @levels.level(feature))
   }
 
-  // A member's recorded declaration changes only to a later one of its own.
+  // A member's recorded declaration changes only to a later one of its own. Nothing is left of it
+  // once that name has left, and joined again.
   claim @declarations.size
-    == if command is :join(joiner, _) { joiner + 1 } else { old @declarations.size }
+    == max(old @declarations.size, if command is :join(joiner, _, _) { joiner + 1 } else { 0 })
   claim every member: Int {
     @declared(member) == declaration_after(command, member, (old self).declared(member))
   }
@@ -229,6 +246,13 @@ pub fn Store.apply(edit self, command: Command) {
     if command is :declare(declarer, declaration) and declarer == member {
       @declarations[member]?.declaration == declaration
         and if before is some(known) { declaration.serial > known.declaration.serial }
+    } else if command is :join(joiner, release, life) and joiner == member {
+      not (old @members).has(member)
+        and life > (old @lives).get(member)
+        and @declarations[member] == Recorded {
+          declaration: Declaration { serial: 1, running: release.support },
+          position: @position,
+        }
     } else {
       @declarations[member] == before
     }
@@ -251,11 +275,12 @@ pub fn Store.apply(edit self, command: Command) {
       declaration,
       position: @position,
     }
-    :join(member, release) => {
+    :join(member, release, _) => {
       declaration = Declaration { serial: 1, running: release.support }
       @declarations.grow_to(member + 1, none)
       @declarations[member] = Recorded { declaration, position: @position }
       command.change_members(edit @members)
+      command.change_lives(edit @lives)
     }
     :remove(_) => command.change_members(edit @members)
     :activate(_, _) | :downgrade(_, _) => @levels = command.levels_after(@levels)

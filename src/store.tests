@@ -104,3 +104,16 @@ test "a removed member's consent isn't needed, and it can't declare or be remove
 test "the last member can't be removed" {
   expect store_of([:v1, :v1], [:remove(0)]).refusal(:remove(1)) == :last_member(1)
 }
+
+test "a name that joins again keeps its place in the order, and nothing that it had declared" {
+  var store = store_of([:v2, :v2, :v2], [:declare(1, declared(:v3, serial: 9)), :remove(1)])
+  store.apply(:join(1, :v1, 1))
+  expect store.members == [0, 1, 2] and store.lives.get(1) == 1
+  expect store.refusal(:activate(:format, 2)) == :blocked(
+    [Objection { member: 1, recorded: Recorded { declaration: declared(:v1), position: 6 } }],
+    [],
+  )
+
+  store.apply(:declare(1, declared(:v2, serial: 2)))
+  expect store.refusal(:activate(:format, 2)) is none
+}

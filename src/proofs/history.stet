@@ -14,6 +14,9 @@ spec fn agree_at(
     and (every member: Int {
       declared_at(store, log, position, member) == declared_at(other, other_log, position, member)
     })
+    and (every member: Int {
+      life_at(store, log, position, member) == life_at(other, other_log, position, member)
+    })
     and every key: Text {
       content_at(store, log, position, key) == content_at(other, other_log, position, key)
     }
