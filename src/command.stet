@@ -13,6 +13,10 @@ pub fn name(member: Member) -> Text { "n{member + 1}" }
 // How many times a node has been wiped, to join again under its name.
 pub type Life = Size
 
+// A node that has been wiped has forgotten its votes and its log, so it must never be taken for the
+// one that it was.
+pub data Identity { member: Member, life: Life }
+
 // The life in which each name last joined. That's 0 for one that never has.
 pub data Lives { by_number: List<Life> = [] }
 

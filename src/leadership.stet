@@ -1,11 +1,12 @@
 // What a node keeps and does only while it leads: it judges requests, sends out its log, and
 // commits what a majority has.
-import ./command { Command, Declaration, Member }
+import ./command { Command, Declaration, Life, Member }
 import ./features { Support }
 import ./history {
   appending_keeps_the_past, applying_keeps_the_future, keeps_members, may_follow,
   only_a_change_moves_the_members,
 }
+import ./meaning { is_join_of }
 import ./message { Receipt }
 import ./replica { Batch, Entry, Replica, Term }
 import ./store { Position, Refusal, Store }
@@ -37,7 +38,7 @@ pub type Leadership {
   ticks_to_heartbeat: Size = 0,
 }
   // Only a member's receipt counts as its acknowledgement.
-  claim every method except [hear] {
+  claim every method except [hear, propose, append] {
     every member: Int {
       member == @leader or @acknowledged(member) == (old self).acknowledged(member)
     }
@@ -159,6 +160,8 @@ pub fn Leadership.begin(
 // The members at the end of the log.
 pub fn Leadership.members(self) -> [Member] { @final_store.members }
 
+pub fn Leadership.life_of(self, member: Member) -> Life { @final_store.lives.get(member) }
+
 // Those it sends batches to. A node that's being removed is one until that commits, or else it
 // might stand for election meanwhile, and so undo it.
 pub fn Leadership.audience(self, replica: Replica) -> [Member] {
@@ -237,12 +240,27 @@ pub fn Leadership.propose(edit self, command: Command, edit replica: Replica) ->
     (old replica).term_at(old replica.committed) == @term
   }
 
+  // What a name had acknowledged before it joined again counts for nothing.
+  claim every member: Int {
+    member == @leader
+      or @acknowledged(member)
+        == if succeeds and is_join_of(command, member) {
+          0
+        } else {
+          (old self).acknowledged(member)
+        }
+  }
+
   claim if fails { identical(replica, old replica) }
   claim if succeeds {
     replica.log == old replica.log + [Entry { term: @term, command }] and result == replica.log.size
   }
 
   if @refusal(command, replica) is some(refusal) { fail refusal }
+  if command is :join(joiner, _, _) and joiner == @leader {
+    panic("a leader steps down as soon as its removal commits")
+  }
+
   @append(command, edit replica)
   replica.log.size
 }
@@ -278,7 +296,12 @@ fn Leadership.append(edit self, command: Command, edit replica: Replica) {
   proved require if command.changes_members() { max(@opened_at, @changed_at) <= replica.committed }
   claim @fits(replica) and @accounts_for(old replica, replica)
   claim replica.log == old replica.log + [Entry { term: @term, command }]
-  claim every other: Int { @acknowledged(other) >= (old self).acknowledged(other) }
+  claim @acknowledged(@leader) >= (old self).acknowledged(@leader)
+  claim every member: Int {
+    member == @leader
+      or @acknowledged(member)
+        == if is_join_of(command, member) { 0 } else { (old self).acknowledged(member) }
+  }
 
   if command.changes_members() { @changed_at = replica.log.size + 1 }
   @final_store.apply(command)  // allow(slow-guard): it only loops for a change of level
@@ -286,6 +309,7 @@ fn Leadership.append(edit self, command: Command, edit replica: Replica) {
     // It may be stopped from the start, and to wait until it says so would hold up the join.
     joiner = Progress { send_after: 0, is_joining: true, stopped_with: release.support }
     @progress.grow_to(member + 1, joiner)
+    @progress[member] = joiner
   }
 
   replica.append(Entry { term: @term, command })

@@ -55,3 +55,7 @@ pub spec fn members_after(command: Command, before: [Member]) -> [Member] {
 pub spec fn life_after(command: Command, member: Int, before: Int) -> Int {
   if command is :join(joiner, _, life) and joiner == member { life } else { before }
 }
+
+pub spec fn is_join_of(command: Command, member: Int) -> Bool {
+  command is :join(joiner, _, _) and joiner == member
+}

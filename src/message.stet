@@ -1,10 +1,19 @@
 // What nodes send each other. The network may lose, delay, reorder or repeat any of it.
-import ./command { Declaration, Member }
+import ./command { Declaration, Identity, Life, Member }
 import ./features { Levels }
 import ./replica { Batch, Need, StoreCopy, Term }
 import ./store { Position }
 
-pub data Message { from: Member, to: Member, term: Term, body: Body }
+pub data Message {
+  from: Member,
+  from_life: Life = 0,
+  to: Member,
+  to_life: Life = 0,  // This means nothing in a plea, which is for whoever has the name.
+  term: Term,
+  body: Body,
+}
+
+pub fn Message.sender(self) -> Identity { Identity { member: @from, life: @from_life } }
 
 pub type Body =
   | ballot(Ballot)  // A candidate asks for a vote.

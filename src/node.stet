@@ -2,13 +2,14 @@
 // It's given ticks and messages, and returns the messages to send once its state is on disk.
 part node_claims
 
-import ./command { Command, Declaration, Member }
+import ./command { Command, Declaration, Identity, Life, Member }
 import ./features { Levels, Release }
 import ./history {
-  a_plan_bounds_the_levels, has_none_after, is_lawful, levels_at, may_follow, members_at,
+  a_plan_bounds_the_levels, has_none_after, is_lawful, levels_at, life_at, may_follow, members_at,
   stays_member,
 }
 import ./leadership { Leadership }
+import ./meaning { is_join_of }
 import ./message { Ballot, Body, Message, Receipt, Standing }
 import ./replica { Batch, Entry, Need, Obstacle, Replica, StoreCopy, Term, has_taken, is_merge_of }
 import ./store { Position, Store }
@@ -24,10 +25,11 @@ pub type Giver = leader | peer(Member)
 
 pub type Node {
   pub readonly id: Member,
+  pub readonly life: Life,
   // These are on disk.
   pub readonly replica: Replica,
   pub readonly term: Term = 0,
-  pub readonly voted_for: Member? = none,
+  pub readonly voted_for: Identity? = none,
   pub readonly plan: Release? = none,  // The release that it has been asked to change to.
   leader_term: Term = 0,               // The latest term that it knows to have had a leader.
   serial: Size = 1,                    // That of its declaration.
@@ -49,7 +51,7 @@ pub type Node {
   claim @role is :follower or @supports_log()
 
   claim every method { keeps_promises(old self, self) }
-  claim every method { @id == old @id }
+  claim every method { @id == old @id and @life == old @life }
 
   // Only standing, or a vote, brings it any closer to leading.
   claim every method except [stand, tick, receive, count_vote] { gains_no_ground(old self, self) }
@@ -58,7 +60,7 @@ pub type Node {
   claim every method except [receive, follow, take_copy] {
     changes_log_only_by_leading(old self, self)
   }
-  claim every method except [receive, hear] { tallies(old self, self, @id, 0) }
+  claim every method except [receive, hear, propose] { tallies(old self, self, @id, 0) }
 
   // Unasked, a leader appends only the start of its term, and what members declare for themselves.
   claim every method except [propose, receive, follow, take_copy, hear] {
@@ -74,9 +76,11 @@ pub type Node {
   claim every method except [force, settle_plan] { @replica.release == old @replica.release }
   claim every method except [force, settle_plan, install, declare] { @plan == old @plan }
 
-pub fn Node.new(id: Member, release: Release, store: Store) -> Node {
-  Node { id, replica: Replica(release, store) }
+pub fn Node.new(id: Member, release: Release, store: Store, life: Life = 0) -> Node {
+  Node { id, life, replica: Replica(release, store) }
 }
+
+pub fn Node.identity(self) -> Identity { Identity { member: @id, life: @life } }
 
 pub fn Node.is_leader(self) -> Bool { @role is :leader(_) }
 pub fn Node.is_candidate(self) -> Bool { @role is :candidate(_) }
@@ -88,8 +92,27 @@ pub fn Node.members(self) -> List<Member> {
   if @role is :leader(leadership) { leadership.members() } else { @replica.members() }
 }
 
+// Whether this is the node that its log means by that name.
+fn Node.knows(self, other: Identity) -> Bool {
+  claim result == (other.life == @life_known(other.member))
+
+  other.life
+    == if @role is :leader(leadership) {
+      leadership.life_of(other.member)
+    } else {
+      @replica.lives().get(other.member)
+    }
+}
+
+fn Node.has_member(self, other: Identity) -> Bool { @members().has(other.member) and @knows(other) }
+
 // Whether it's a member, as far as it knows, or its removal may not have committed.
-fn Node.belongs(self) -> Bool { @replica.store.members.has(@id) or @members().has(@id) }
+fn Node.belongs(self) -> Bool {
+  (@replica.store.members.has(@id) or @members().has(@id)) and @knows(@identity())
+}
+
+// Whether its store has reached its own join.
+fn Node.has_joined(self) -> Bool { @replica.store.has_numbered(@id, @life) }
 
 // Why it has stopped, if it has. This doesn't search a leader's log, which may be far ahead of its
 // store.
@@ -105,8 +128,8 @@ pub fn Node.is_stranded(self) -> Bool {
   claim result == (not @supports_log() and not @is_catching_up())
 
   @obstacle() is not none
-    and (@replica.store.has_numbered(@id, 0)
-      or (@members().has(@id)
+    and (@has_joined()
+      or (@has_member(@identity())
         and not @replica.release.support.covers(@replica.levels_after(@replica.log.size))))
 }
 
@@ -197,7 +220,7 @@ pub fn Node.settle_plan(edit self) -> Verdict? {
   // cluster may be unable to commit anything until this node has changed. One that's catching up
   // does wait, since it may not know the levels yet.
   if not release.support.includes(@replica.release.support) {
-    is_ready = @replica.store.has_numbered(@id, 0)
+    is_ready = @has_joined()
       and @replica.store.declarations[@id]?.declaration == @declaration()
       and @replica.store.position == @replica.committed
       and @replica.is_staying(@id)
@@ -217,8 +240,8 @@ pub fn Node.settle_plan(edit self) -> Verdict? {
   :installed(release)
 }
 
-fn Node.message(self, to: Member, take body: Body) -> Message {
-  Message { from: @id, to, term: @term, body }
+fn Node.message(self, to: Identity, take body: Body) -> Message {
+  Message { from: @id, from_life: @life, to: to.member, to_life: to.life, term: @term, body }
 }
 
 // `is_turn` should be true at random, now and then, so that nodes seldom stand at the same time.
@@ -268,7 +291,8 @@ fn Node.is_backed(self) -> Bool {
 fn Node.call_in_pledges(edit self) -> List<Message> {
   ballot = Ballot { ..@ballot(), is_backed: true }
   pledges = replace(edit @pledges, Set())
-  pledges.map(member => @message(member, :ballot(ballot)))
+  lives = @replica.lives()
+  pledges.map(member => @message(Identity { member, life: lives.get(member) }, :ballot(ballot)))
 }
 
 fn Node.ballot(self) -> Ballot {
@@ -286,7 +310,7 @@ fn Node.plead(edit self, need: Need, node_count: Size) -> List<Message> {
   member = @next_to_ask
   @next_to_ask = (member + 1) % node_count
   if @next_to_ask == 0 { @quiet_ticks = 0 }
-  if member == @id { [] } else { [@message(member, :plea(need))] }
+  if member == @id { [] } else { [@message(Identity { member, life: 0 }, :plea(need))] }
 }
 
 fn Node.heartbeats(edit self) -> List<Message> {
@@ -298,7 +322,8 @@ fn Node.heartbeats(edit self) -> List<Message> {
   for member in audience {
     if member != @id and edit @role is :leader(leadership) {
       batch = leadership.batch_for(member, @replica)
-      batches.push(@message(member, :batch(batch)))
+      follower = Identity { member, life: leadership.life_of(member) }
+      batches.push(@message(follower, :batch(batch)))
     }
   }
 
@@ -317,6 +342,13 @@ pub fn Node.propose(edit self, command: Command) -> Position {
     == (may_follow(old @replica.store, log, log.size, command) and (old self).may_change(command))
   claim if command is :join(_, _, _) | :remove(_) {
     (old @replica).term_at(old @replica.committed) == @term
+  }
+
+  // It counts a joiner as having nothing, whatever that name had acknowledged before.
+  claim every member: Member {
+    member == @id
+      or @tally(member)
+        == if succeeds and is_join_of(command, member) { 0 } else { (old self).tally(member) }
   }
 
   claim if fails { identical(self, old self) }
@@ -347,15 +379,17 @@ pub fn Node.stand(edit self) -> List<Message> {
   if @replica.is_stopped() or not @belongs() { return [] }
 
   @term += 1
-  @voted_for = @id
+  @voted_for = @identity()
   @role = :candidate(Set())
   @pledges.clear()
   @quiet_ticks = 0
   ballot = @ballot()
   @count_vote(@id)
+  lives = @replica.lives()
   var ballots = List<Message>()
   for member in @members() {
-    if member != @id { ballots.push(@message(member, :ballot(ballot))) }
+    voter = Identity { member, life: lives.get(member) }
+    if member != @id { ballots.push(@message(voter, :ballot(ballot))) }
   }
 
   ballots
@@ -363,8 +397,16 @@ pub fn Node.stand(edit self) -> List<Message> {
 
 // Handles a message, and returns the reply, if there's one.
 pub fn Node.receive(edit self, message: Message) -> Message? {
+  // What was meant for another life of its name changes nothing, and gets no answer.
+  spec is_for_it = message.to_life == old @life or message.body is :plea(_)
+  claim is_for_it or (identical(self, old self) and result is none)
+
+  // An answer counts only in its own term, and from the life that the log gives the sender's name.
+  spec is_known = message.from_life == (old self).life_known(message.from)
+  spec counts = is_for_it and is_known and message.term == old @term
+
   claim @term
-    == if message.term > old @term {
+    == if is_for_it and message.term > old @term {
       max(old @term, (old self).term_due(message))
     } else {
       old @term
@@ -372,7 +414,7 @@ pub fn Node.receive(edit self, message: Message) -> Message? {
 
   // An outsider moves it to another term only by leading, with a majority's backing, or by telling
   // it of one that has had a leader.
-  claim if not (old self).electorate().has(message.from) and @term > old @term {
+  claim if not ((old self).electorate().has(message.from) and is_known) and @term > old @term {
     message.body is :batch(_)
       or (message.body is :ballot(ballot) and ballot.is_backed)
       or (message.body is :store_copy(_, _, leader_term) and @term == leader_term)
@@ -387,7 +429,10 @@ pub fn Node.receive(edit self, message: Message) -> Message? {
 
   claim if result is some(reply) { @supports_log() or reply.body is :receipt(_) }
   claim if result is some(reply) {
-    reply.body is not :ballot(_) and reply.to == message.from and @stands_behind(reply)
+    reply.body is not :ballot(_)
+      and reply.to == message.from
+      and reply.to_life == message.from_life
+      and @stands_behind(reply)
   }
 
   // A message from an earlier term earns no vote or acknowledgement. It changes nothing, unless it
@@ -403,7 +448,7 @@ pub fn Node.receive(edit self, message: Message) -> Message? {
       or (message.body is :plea(_) and reply.body is :store_copy(_, _, _))
   }
 
-  claim if message.body is :vote and message.term == old @term {
+  claim if message.body is :vote and counts {
     counts_vote(old self, self, message.from)
   } else {
     gains_no_ground(old self, self)
@@ -414,7 +459,7 @@ pub fn Node.receive(edit self, message: Message) -> Message? {
       and @replica.committed
         <= max(old @replica.committed, min(batch.committed, batch.after + batch.entries.size))
   } else if message.body is :store_copy(given, _, _) {
-    if (old @replica).can_use(given.store) {
+    if is_for_it and (old @replica).can_use(given.store) {
       has_taken(old @replica, given, @replica)
     } else {
       identical(@replica, old @replica)
@@ -424,13 +469,13 @@ pub fn Node.receive(edit self, message: Message) -> Message? {
   }
 
   claim match message.body {
-    :receipt(receipt) => appends_only(old self, self, message.from, receipt.declaration)
+    :receipt(receipt) if counts => appends_only(old self, self, message.from, receipt.declaration)
     :ballot(_) | :vote => appends_only(old self, self, @id, @declaration())
-    :pledge | :plea(_) => @replica.log == old @replica.log
+    :receipt(_) | :pledge | :plea(_) => @replica.log == old @replica.log
     :batch(_) | :store_copy(_, _, _) => true
   }
 
-  claim if message.body is :receipt(receipt) and message.term == old @term {
+  claim if message.body is :receipt(receipt) and counts {
     tallies(old self, self, message.from, receipt.matched else 0)
   } else {
     tallies(old self, self, @id, 0)
@@ -462,13 +507,16 @@ pub fn Node.receive(edit self, message: Message) -> Message? {
       and (ballot.last_term > @replica.last_term()
         or (ballot.last_term == @replica.last_term() and ballot.last_position >= @replica.log.size))
       and reply.term == @term
-      and @voted_for == reply.to
+      and @voted_for == message.sender()
   }
 
+  if message.to_life != @life and message.body is not :plea(_) { return none }
+
+  sender = message.sender()
   if message.body is :ballot(ballot) and @is_out_of_step(message, ballot) {
     if not @would_follow(ballot) { return none }
     if message.term >= @term { @quiet_ticks = 0 }
-    return Message { ..@message(message.from, :pledge), term: max(@term, message.term) }
+    return Message { ..@message(sender, :pledge), term: max(@term, message.term) }
   }
 
   if message.term > @term and @term_told_by(message) > @term {
@@ -483,16 +531,18 @@ pub fn Node.receive(edit self, message: Message) -> Message? {
   // What's committed is the same in every term, so a plea or a copy is never out of date.
   if message.term != @term and message.body is not :plea(_) | :store_copy(_, _, _) {
     // This tells a deposed leader the term.
-    if message.body is :batch(_) { return @receipt(message.from, none, is_declining: false) }
+    if message.body is :batch(_) { return @receipt(sender, none, is_declining: false) }
     return none
   }
 
+  if message.body is :vote | :pledge | :receipt(_) and not @knows(sender) { return none }
+
   match message.body {
     :ballot(ballot) => {
-      if not @may_vote(message.from, ballot) { return none }
-      @voted_for = message.from
+      if not @may_vote(sender, ballot) { return none }
+      @voted_for = sender
       @quiet_ticks = 0
-      @message(message.from, :vote)
+      @message(sender, :vote)
     }
     :vote => {
       @count_vote(message.from)
@@ -502,10 +552,10 @@ pub fn Node.receive(edit self, message: Message) -> Message? {
       @pledges.add(message.from)
       none
     }
-    :batch(batch) => @follow(message.from, batch)
-    :receipt(receipt) => @hear(message.from, receipt)
+    :batch(batch) => @follow(sender, batch)
+    :receipt(receipt) => @hear(sender, receipt)
     :plea(need) =>
-      @message(message.from, :store_copy(try @replica.copy_for(need), @is_leader(), @leader_term))
+      @message(sender, :store_copy(try @replica.copy_for(need), @is_leader(), @leader_term))
     :store_copy(given, is_from_leader, leader_term) => {
       @take_copy(given, if is_from_leader { :leader } else { :peer(message.from) }, leader_term)
       none
@@ -523,7 +573,7 @@ fn Node.heeds(self, message: Message) -> Bool {
   match message.body {
     :batch(_) => true
     :ballot(ballot) if ballot.is_backed => @would_follow(ballot)
-    else => @belongs() and @members().has(message.from)
+    else => @belongs() and @has_member(message.sender())
   }
 }
 
@@ -548,7 +598,7 @@ fn Node.take_copy(edit self, given: StoreCopy, giver: Giver, leader_term: Term) 
   }
 }
 
-fn Node.follow(edit self, leader: Member, batch: Batch) -> Message {
+fn Node.follow(edit self, leader: Identity, batch: Batch) -> Message {
   claim @stands_behind(result)
   claim result.body is :receipt(receipt)
     and if receipt.matched is some(end) {
@@ -570,7 +620,7 @@ fn Node.follow(edit self, leader: Member, batch: Batch) -> Message {
   )
 }
 
-fn Node.receipt(self, to: Member, matched: Position?, is_declining: Bool) -> Message {
+fn Node.receipt(self, to: Identity, matched: Position?, is_declining: Bool) -> Message {
   standing: Standing = if @replica.is_stopped() {
     :stopped
   } else if is_declining {
@@ -583,27 +633,29 @@ fn Node.receipt(self, to: Member, matched: Position?, is_declining: Bool) -> Mes
     matched,
     committed: @replica.committed,
     standing,
-    is_joining: not @replica.store.has_numbered(@id, 0),
+    is_joining: not @has_joined(),
     declaration: @declaration(),
   }
 
   @message(to, :receipt(receipt))
 }
 
-fn Node.hear(edit self, follower: Member, receipt: Receipt) -> Message? {
-  claim tallies(old self, self, follower, receipt.matched else 0)
-  claim appends_only(old self, self, follower, receipt.declaration)
+fn Node.hear(edit self, follower: Identity, receipt: Receipt) -> Message? {
+  proved require @knows(follower)
+  claim tallies(old self, self, follower.member, receipt.matched else 0)
+  claim appends_only(old self, self, follower.member, receipt.declaration)
   claim if result is some(reply) { reply.body is :batch(_) and @stands_behind(reply) }
 
-  if edit @role is :leader(leadership) and leadership.hear(follower, receipt, edit @replica) {
-    batch = leadership.batch_for(follower, @replica)
+  if edit @role is :leader(leadership)
+      and leadership.hear(follower.member, receipt, edit @replica) {
+    batch = leadership.batch_for(follower.member, @replica)
     return @message(follower, :batch(batch))
   }
 
   none
 }
 
-fn Node.may_vote(self, candidate: Member, ballot: Ballot) -> Bool {
+fn Node.may_vote(self, candidate: Identity, ballot: Ballot) -> Bool {
   (@voted_for is none or @voted_for == candidate) and @would_follow(ballot)
 }
 

@@ -437,8 +437,8 @@ test "no ballot, receipt, plea or copy from a removed node gives a member its te
   need = Need { stopped_at: 4, support: Release.v1.support, committed: 3 }
   to_removed = Message { from: member, to: 1, term: 1, body: :plea(need) }
   given = nodes[1].receive(to_removed) else panic("it gives its store")
-  receipt = nodes[1].receipt(member, none, is_declining: false)
-  plea = nodes[1].message(member, :plea(need))
+  receipt = nodes[1].receipt(nodes[member].identity(), none, is_declining: false)
+  plea = nodes[1].message(nodes[member].identity(), :plea(need))
   ballots = nodes[1].stand()
   deliver(edit nodes, ballots + [given, receipt, plea])
   expect nodes[0].is_leader() and nodes[member].term == 1
@@ -504,4 +504,90 @@ test "a member's join is refused as that, after an uncommitted change and before
 
   lead(edit nodes, 0)
   expect nodes[0].propose(:join(2, :v4, 1)) fails :unsupported(_)
+}
+
+// The first node leads, and has this one wiped to join again.
+fn bring_back(edit nodes: List<Node>, member: Member, release: Release) {
+  life = nodes[member].life + 1
+  _ = nodes[0].propose(:join(member, release, life))
+  nodes[member] = Node(member, release, Store(3, Levels {}), life)
+}
+
+test "a late receipt from a node's last life neither declares nor acknowledges for it" {
+  var nodes = led_by_first([:v2, :v2, :v2])
+  for _ in 0..5 { nodes[2].force(:v3) }
+  batch = nodes[0].heartbeats()[1]
+  late_receipt = nodes[2].receive(batch) else panic("a batch has a reply")
+  _ = nodes[0].propose(:remove(2))
+  lead(edit nodes, 0)
+  bring_back(edit nodes, 2, :v1)
+  deliver(edit nodes, [late_receipt])
+  expect nodes[0].propose(:activate(:format, 2)) fails :blocked([_], [])
+
+  lead(edit nodes, 0, ticks: 1)
+  expect nodes[2].replica.log == nodes[0].replica.log
+}
+
+test "a late ballot from a node's last life doesn't unseat the leader" {
+  var nodes = with_second_removed()
+  ballots = nodes[1].stand()
+  bring_back(edit nodes, 1, :v2)
+  lead(edit nodes, 0, ticks: each(0, 20))
+  deliver(edit nodes, ballots)
+  expect nodes[0].is_leader() and nodes.all(node => node.term <= 1)
+}
+
+// n2 has missed all of this, and takes itself and n3 for a majority.
+test "a node that has come back doesn't help to elect one that only knows its last life" {
+  var nodes = led_by_first([:v2, :v2, :v2])
+  nodes.push(Node(3, :v2, Store(3, Levels {})))
+  _ = nodes[0].propose(:join(3, :v2, 0))
+  lead(edit nodes, 0, reachable: [0, 2, 3])
+  _ = nodes[0].propose(:remove(2))
+  lead(edit nodes, 0, reachable: [0, 2, 3])
+  bring_back(edit nodes, 2, :v2)
+  for _ in 0..3 {
+    elect(edit nodes, 1, reachable: [1, 2])
+    lead(edit nodes, 1, reachable: [1, 2])
+  }
+
+  vote = Message { from: 2, from_life: 1, to: 1, term: nodes[1].term, body: :vote }
+  deliver(edit nodes, [vote])
+  expect not nodes[1].is_leader() and nodes[2].term == 0
+}
+
+test "an empty node doesn't stand as the first member that it once was" {
+  var node = Node(0, :v2, Store(each(1, 3), Levels {}), life: 1)
+  expect sent_in(edit node, 100).is_empty() and node.stand().is_empty() and node.term == 0
+}
+
+test "a vote for a node's last life isn't a vote for its next, even in the same term" {
+  var nodes = nodes_of([:v1, :v1, :v1])
+  ballot = nodes[0].stand()[0]
+  _ = nodes[1].receive(ballot)
+  :ballot(asked) = ballot.body else panic("a candidate sends ballots")
+  again = Message { ..ballot, from_life: 1, body: :ballot(Ballot { ..asked, is_backed: true }) }
+  expect nodes[1].receive(again) is none
+}
+
+test "a copy that a node asked for in its last life isn't taken in the next" {
+  var nodes = with_third_stranded()
+  plea = sent_in(edit nodes[2], election_ticks)[0]
+  late_copy = nodes[0].receive(plea) else panic("it gives its store")
+  var wiped = Node(2, :v1, Store(3, Levels { format: 2 }), life: 1)
+  expect wiped.receive(late_copy) is none and wiped.replica.log.is_empty()
+}
+
+test "a stopped node gets a copy from one whose return it has missed" {
+  var nodes = with_third_stranded()
+  _ = nodes[0].propose(:join(3, :v2, 0))
+  nodes.push(Node(3, :v2, Store(3, Levels {})))
+  lead(edit nodes, 0, reachable: [0, 1, 3])
+  _ = nodes[0].propose(:remove(1))
+  lead(edit nodes, 0, reachable: [0, 1, 3])
+  bring_back(edit nodes, 1, :v2)
+  lead(edit nodes, 0, reachable: [0, 1, 3])
+  pleas = sent_in(edit nodes[2], election_ticks + 1)
+  deliver(edit nodes, pleas, reachable: [1, 2])
+  expect nodes[2].replica.store == nodes[0].replica.store
 }

@@ -10,6 +10,7 @@ spec fn Node.verdict_due(self) -> Verdict? {
 
   latest = Declaration { serial: @serial, running, planned: release.support }
   if @supports_log() or @is_catching_up() {
+    if @replica.store.lives.get(@id) < @life { return none }
     if @replica.store.declared(@id) != latest { return none }
     if @replica.store.position < @replica.committed { return none }
     if not stays_member(@replica.store, @replica.log, @id) { return none }
@@ -56,7 +57,7 @@ spec fn counts_vote(before: Node, after: Node, voter: Member) -> Bool {
 // It has begun a new term, in which it has only its own vote, and that only if it's a member.
 spec fn stands_anew(before: Node, after: Node) -> Bool {
   after.term == before.term + 1
-    and after.voted_for == after.id
+    and after.voted_for == after.identity()
     and if before.electorate().has(after.id) and before.electorate().size == 1 {
       after.is_leader()
     } else {
@@ -91,6 +92,10 @@ spec fn tallies(before: Node, after: Node, sender: Member, matched: Position) ->
   }
 }
 
+spec fn Node.tally(self, member: Member) -> Int {
+  if @role is :leader(leadership) { leadership.acknowledged(member) } else { 0 }
+}
+
 spec fn appends_only(before: Node, after: Node, sender: Member, declaration: Declaration) -> Bool {
   every index in before.replica.log.size..after.replica.log.size {
     after.replica.log[index].command is :open_term
@@ -101,6 +106,10 @@ spec fn appends_only(before: Node, after: Node, sender: Member, declaration: Dec
 
 spec fn Node.electorate(self) -> [Member] {
   members_at(@replica.store, @replica.log, @replica.log.size)
+}
+
+spec fn Node.life_known(self, member: Member) -> Int {
+  life_at(@replica.store, @replica.log, @replica.log.size, member)
 }
 
 spec fn Node.supports_log(self) -> Bool { @replica.supports_through(@replica.log.size) }
@@ -118,8 +127,10 @@ spec fn Node.could_vote_for(self, ballot: Ballot) -> Bool {
 
 // The term that it has to move up to, on getting this message.
 spec fn Node.term_due(self, message: Message) -> Int {
-  are_members =
-    @electorate().has(message.from) and (@electorate().has(@id) or @replica.store.members.has(@id))
+  are_members = @electorate().has(message.from)
+    and message.from_life == @life_known(message.from)
+    and (@electorate().has(@id) or @replica.store.members.has(@id))
+    and @life == @life_known(@id)
   match message.body {
     :batch(_) => message.term
     :ballot(ballot) if ballot.is_backed => if @could_vote_for(ballot) { message.term } else { 0 }
@@ -130,8 +141,8 @@ spec fn Node.term_due(self, message: Message) -> Int {
 
 // Its store is from before its join, and nothing says that it can't run the levels since.
 spec fn Node.is_catching_up(self) -> Bool {
-  @id >= @replica.store.declarations.size
-    and if @electorate().has(@id) {
+  (@id >= @replica.store.declarations.size or @life > @replica.store.lives.get(@id))
+    and if @electorate().has(@id) and @life == @life_known(@id) {
       @replica.release.support.covers(levels_at(@replica.store, @replica.log, @replica.log.size))
     }
 }
@@ -139,6 +150,8 @@ spec fn Node.is_catching_up(self) -> Bool {
 // Whether this node may send the message, and all that it says is true of the node.
 spec fn Node.stands_behind(self, message: Message) -> Bool {
   message.from == @id
+    and message.from_life == @life
+    and (message.body is not :ballot(_) | :batch(_) or message.to_life == @life_known(message.to))
     and (message.term == @term or (message.body is :pledge and message.term > @term))
     and match message.body {
       :ballot(ballot) => @role is :candidate(_)
@@ -146,7 +159,8 @@ spec fn Node.stands_behind(self, message: Message) -> Bool {
         and ballot.last_term == @replica.last_term()
         and ballot.members == Frozen.of(@electorate())
         and ballot.levels == levels_at(@replica.store, @replica.log, @replica.log.size)
-      :vote => @supports_log() and @voted_for == message.to
+      :vote => @supports_log()
+        and @voted_for == Identity { member: message.to, life: message.to_life }
       :pledge => @supports_log()
       :batch(batch) => @is_leader() and @replica.is_source_of(batch)
       :receipt(receipt) => receipt.committed == @replica.committed

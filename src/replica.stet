@@ -1,8 +1,10 @@
 // One node's copy of the log and of the store, and the release that works on them. All of it is on
 // disk, so it survives a crash and a change of release.
-import ./command { Command, Member }
+import ./command { Command, Lives, Member }
 import ./features { Levels, Release, Support }
-import ./history { adds_up_to, appending_keeps_the_past, levels_at, members_at, stays_member }
+import ./history {
+  adds_up_to, appending_keeps_the_past, levels_at, life_at, members_at, stays_member,
+}
 import ./store { Position, Store }
 
 pub type Term = Size
@@ -122,6 +124,22 @@ pub fn Replica.members(self) -> List<Member> {
   for position in @store.position..@log.size { @log[position].command.change_members(edit members) }
 
   members
+}
+
+// So does the life in which a name has joined.
+pub fn Replica.lives(self) -> Lives {
+  claim every member: Int {
+    result.get(member) == life_at(@store, @log, @log.size, member)
+  }
+
+  var lives = copy @store.lives
+  for position in @store.position..@log.size {
+    invariant every member: Int { lives.get(member) == life_at(@store, @log, position, member) }
+
+    @log[position].command.change_lives(edit lives)
+  }
+
+  lives
 }
 
 // Whether this is a member of its store, and no later entry removes it.
