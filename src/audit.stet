@@ -1,5 +1,5 @@
 // Checks the rules of NOTES.md across the whole cluster, after each thing that a node does.
-import ./command { Command, Member, name }
+import ./command { Command, Identity, Member, name }
 import ./features { Levels }
 import ./message { Message }
 import ./model { Cell, Model }
@@ -30,7 +30,7 @@ pub type Audit {
   log: List<Entry> = [],  // All that any node has committed.
   first: Model,           // What every node starts from.
   latest: Model,          // What that adds up to.
-  leaders: Map<Term, Member> = Map(),
+  leaders: Map<Term, Identity> = Map(),
   checked: List<Checked>,
 }
 
@@ -41,6 +41,12 @@ pub fn Audit.new(member_count: Size, levels: Levels) -> Audit {
 }
 
 pub fn Audit.note_new_node(edit self) { @checked.push(Checked { model: @first }) }
+
+// Checks a node for the last time, and then forgets all about it.
+pub fn Audit.note_wiped(edit self, node: Node) {
+  @check_whole(node.id, node.replica)
+  @checked[node.id] = Checked { model: @first }
+}
 
 pub fn Audit.note_forced(edit self, member: Member) { @checked[member].was_forced = true }
 
@@ -55,17 +61,18 @@ pub fn Audit.check(edit self, nodes: [Node], member: Member, sent: [Message]) {
   }
 }
 
-// Checks what would be too slow to check at every turn.
 pub fn Audit.finish(self, nodes: [Node]) {
-  for member, node in nodes {
-    replica = node.replica
-    if replica.log[..replica.committed] != @log[..replica.committed] {
-      fail Violation { member, rule: :one_log }
-    }
+  for member, node in nodes { @check_whole(member, node.replica) }
+}
 
-    if not is_same_store(replica.store, @checked[member].model) {
-      fail Violation { member, rule: :same_meaning }
-    }
+// Checks what would be too slow to check at every turn.
+fn Audit.check_whole(self, member: Member, replica: Replica) {
+  if replica.log[..replica.committed] != @log[..replica.committed] {
+    fail Violation { member, rule: :one_log }
+  }
+
+  if not is_same_store(replica.store, @checked[member].model) {
+    fail Violation { member, rule: :same_meaning }
   }
 }
 
@@ -129,7 +136,7 @@ fn Audit.check_applied(edit self, node: Node) {
 }
 
 fn Audit.check_role(edit self, node: Node, sent: [Message]) {
-  if node.is_leader() and @leaders.get_or_insert(node.term, node.id) != node.id {
+  if node.is_leader() and @leaders.get_or_insert(node.term, node.identity()) != node.identity() {
     fail Rule.one_leader
   }
 
@@ -149,8 +156,8 @@ fn Audit.check_role(edit self, node: Node, sent: [Message]) {
 // A joiner needn't be able to run what came before its time, but as a member it has to support
 // what's in force.
 fn Audit.is_catching_up(self, node: Node) -> Bool {
-  not @first.members.has(node.id)
-    and not @checked[node.id].model.declarations.has(node.id)
+  (node.life > 0 or not @first.members.has(node.id))
+    and @checked[node.id].model.lives.get(node.id) != node.life
     and (not @latest.members.has(node.id) or @latest.can_run_on(node.replica.release.support))
 }
 
@@ -175,6 +182,7 @@ fn is_same_store(store: Store, model: Model) -> Bool {
 
 fn has_same_members(store: Store, model: Model) -> Bool {
   store.members == model.members.keys().sorted()
+    and store.members.all(member => store.lives.get(member) == (model.lives.get(member) else 0))
 }
 
 fn has_same_records(store: Store, model: Model) -> Bool {

@@ -2,7 +2,7 @@
 // Violation as soon as the audit sees a rule broken.
 import random
 import ./audit { Audit }
-import ./command { Command, Member }
+import ./command { Command, Life, Member }
 import ./features { Levels, Release }
 import ./message { Message }
 import ./network { Network, Time }
@@ -51,10 +51,7 @@ pub fn Cluster.leader(self) -> Member? {
 pub fn Cluster.perform(edit self, step: Step) {
   match step {
     :request(command) => @request(command)
-    :join(member, release) => {
-      @add_node(member, release)
-      @request(:join(member, release, 0))
-    }
+    :join(member, release) => @join(member, release)
     :install(member, release) => {
       @nodes[member].install(release)
       if not @down.has(member) { @finish_turn(member, []) }
@@ -103,12 +100,27 @@ fn Cluster.start(edit self, member: Member) {
   @inspect(member, [])
 }
 
-fn Cluster.add_node(edit self, member: Member, release: Release) {
-  require member == @nodes.size
+// A new name is used up whatever comes of the request. A node that has the name already is left
+// alone until a leader accepts it.
+fn Cluster.join(edit self, member: Member, release: Release) {
+  require member <= @nodes.size
+
+  if member < @nodes.size {
+    return @request(:join(member, release, @nodes[member].life + 1))
+  }
 
   @nodes.push(Node(member, release, @first_store))
   @audit.note_new_node()
   @observer.note_new_node()
+  @request(:join(member, release, 0))
+}
+
+fn Cluster.wipe(edit self, member: Member, release: Release, life: Life) {
+  @audit.note_wiped(@nodes[member])
+  @observer.note_wiped(member)
+  @nodes[member] = Node(member, release, @first_store, life)
+  @down.swap_remove(member)
+  @network.reconnect(member)
 }
 
 fn Cluster.request(edit self, command: Command) {
@@ -122,6 +134,7 @@ fn Cluster.request(edit self, command: Command) {
     return
   }
 
+  if command is :join(member, release, life) and life > 0 { @wipe(member, release, life) }
   @observer.follow(Request { position, entry: Entry { term: @nodes[leader].term, command } })
   @finish_turn(leader, [])
 }

@@ -36,12 +36,12 @@ test "a scenario with a mistake isn't played at all" with scenarios {
   })
 }
 
-test "a name isn't used twice, even after a removal" with scenarios {
+test "a join can't skip a name" with scenarios {
   with_tool(() => {
-    expect run_command("run -", input: "cluster v2 v2 v2\njoin n4 v2\nremove n4\njoin n4 v2\n")
+    expect run_command("run -", input: "cluster v2 v2 v2\nremove n3\njoin n3 v2\njoin n5 v2\n")
       == CommandResult {
         exit_code: 2,
-        stderr: "rollout: line 4: a node that joins takes the next name that hasn't been used\n",
+        stderr: "rollout: line 4: a node that joins takes a name that has been used, or else the next one\n",
       }
   })
 }

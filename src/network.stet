@@ -28,6 +28,14 @@ pub fn Network.set_weather(edit self, weather: Weather) { @weather = weather }
 // Replaces any earlier partition. With no members, it heals the network.
 pub fn Network.partition(edit self, cut_off: [Member]) { @cut_off = Set.of(cut_off) }
 
+// Ends the partition for one node. What it sent while it was cut off still doesn't get out.
+pub fn Network.reconnect(edit self, member: Member) {
+  if not @cut_off.has(member) { return }
+
+  for _, edit messages in @in_flight { messages.retain(message => message.from != member) }
+  @cut_off.swap_remove(member)
+}
+
 pub fn Network.send(edit self, take message: Message, now: Time) {
   if @rng.below(100) < @weather.loss_percent { return }
   if @rng.below(100) < @weather.repeat_percent { @schedule(message, now) }

@@ -28,3 +28,15 @@ test "a partition drops only what crosses it" {
   expect delivered(:calm, to: 2, cut_off: [0, 1]).is_empty()
   expect delivered(:calm, to: 2, cut_off: [2]).is_empty()
 }
+
+test "a node that's reconnected gets through from then on, and the rest stay cut off" {
+  var network = Network(random.new(1))
+  network.partition([0, 1])
+  network.send(Message { from: 0, to: 2, term: 1, body: :vote }, 0)
+  network.reconnect(0)
+  for to in [1, 2] {
+    network.send(Message { from: 0, to, term: 2, body: :vote }, 0)
+  }
+
+  expect network.arrivals(1).map(message => (message.to, message.term)) == [(2, 2)]
+}

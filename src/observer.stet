@@ -57,6 +57,8 @@ pub fn Observer.new(store: Store) -> Observer {
 
 pub fn Observer.note_new_node(edit self) { @seen.push(Seen {}) }
 
+pub fn Observer.note_wiped(edit self, member: Member) { @seen[member] = Seen {} }
+
 pub fn Observer.note(edit self, now: Time, take event: Event) { @events.push((now, event)) }
 
 pub fn Observer.take_events(edit self) -> List<(Time, Event)> { replace(edit @events, []) }

@@ -16,7 +16,7 @@ pub table Problem | message: LogLine {
   unknown_step    | "this isn't a step, or it has too few or too many words"
   bad_release     | "a release is v1, v2, v3 or v4"
   bad_node        | "the cluster has no such node: they're named n1, n2 and so on"
-  bad_joiner      | "a node that joins takes the next name that hasn't been used"
+  bad_joiner      | "a node that joins takes a name that has been used, or else the next one"
   bad_feature     | "a feature is format or overflow"
   bad_level       | "a level is 1, 2 or 3"
   bad_value       | "a value is a whole number from 0 to 65535"
@@ -34,7 +34,7 @@ pub fn parse(text: Str) -> Scenario {
     {
       if edit scenario is some(begun) {
         parsed = parse_line(words, node_count)
-        if parsed.step is :join(_, _) { node_count += 1 }
+        if parsed.step is :join(joiner, _) and joiner == node_count { node_count += 1 }
         begun.lines.push(parsed)
       } else {
         begun = parse_cluster(words)
@@ -116,11 +116,9 @@ fn parse_node(word: Str, node_count: Size) -> Member {
 }
 
 fn parse_joiner(word: Str, node_count: Size) -> Member {
-  claim if succeeds { result == node_count }
+  claim if succeeds { result <= node_count }
 
-  joiner = parse_node(word, node_count + 1) catch _ { fail Problem.bad_joiner }
-  if joiner < node_count { fail Problem.bad_joiner }
-  joiner
+  parse_node(word, node_count + 1) catch _ { fail Problem.bad_joiner }
 }
 
 fn parse_time(word: Str) -> Time? {

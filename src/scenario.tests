@@ -61,10 +61,17 @@ test "a damaged scenario is refused, or else reads back the same" (position: u16
   expect parse("{scenario}") == scenario
 }
 
-test "a joiner takes the next name, and has none until then" {
-  expect problem_in("join {each("n1", "n2", "n4", "n0", "3")} v1") == :bad_joiner
+test "a joiner takes a used name or the next, and has none until then" {
+  expect problem_in("join {each("n4", "n0", "3")} v1") == :bad_joiner
+  expect problem_in("join {each("n1", "n2", "n3")} v1") is none
   expect problem_in("{each("remove", "crash", "partition n1")} n3") == :bad_node
   expect problem_in("join n3 v5") == :bad_release
   expect problem_in(each("join n3", "remove")) == :unknown_step
   expect parse("cluster v1\njoin n2 v4\njoin n3 v1 &\nremove n2\ncrash n3").lines.size == 4
+}
+
+test "a name that joins again doesn't use up another" {
+  expect parse(
+    "cluster v1\njoin n2 v1\njoin n2 v1\njoin n1 v1\n{each("join n4 v1", "crash n3")}"
+  ) fails Mistake { line_number: 5, .. }
 }
