@@ -36,11 +36,11 @@ None.
 - A join under a used name wipes that node when the leader accepts it, even if the join is then
   LOST. The node starts empty, running, not cut off, with no `install` waiting, and with no STOPS or
   RESUMES. If the join is refused or NOT SENT, the node is left as it was.
-- A node that has come back doesn't stand in for the one that it was. To a node whose log is from
-  before its return, the old one is a member that never answers, and the new one is an outsider.
-- A join under a used name isn't given to a leader of an earlier term than the one that last
-  accepted that name, since that leader could wipe a member, against rule 5. It waits its 2 seconds
-  for another.
+- A node that has come back doesn't stand in for the one that it was. To a node that missed its
+  removal, the old one is a member that never answers, and the new one is an outsider.
+- A leader can refuse a join under a used name, but can't accept it if a leader of a later term has
+  accepted that name. It could wipe a member, against rule 5. The join waits its 2 seconds for
+  another leader.
 - A join isn't refused for want of a majority. If the new members have none, as when a lone member's
   partner crashes, nothing commits until they do.
 - A new node is sent the log at once, with a copy of the store in case it can't interpret it. Until

@@ -14,6 +14,7 @@ pub table Rule | broken: Str {
   stops        | "voted, led or applied under levels that it doesn't support"
   one_log      | "lost or contradicted a committed entry, or committed one without a majority"
   one_leader   | "leads a term that another node has led"
+  not_wiped    | "was wiped, though it's a member"
   keeps_going  | "stopped, though its release was never forced"
 }
 
@@ -54,6 +55,7 @@ pub fn Audit.note_forced(edit self, member: Member) { @checked[member].was_force
 pub fn Audit.check(edit self, nodes: [Node], member: Member, sent: [Message]) {
   {
     @check_commits(nodes, member)
+    @check_life(nodes[member])
     @check_applied(nodes[member])
     @check_role(nodes[member], sent)
   } catch rule {
@@ -108,6 +110,12 @@ fn Audit.commit(edit self, entry: Entry) {
 
   @latest.play(entry.command)
   @log.push(entry)
+}
+
+fn Audit.check_life(self, node: Node) {
+  if node.life > 0 and @latest.members.has(node.id) and @latest.lives.get(node.id) != node.life {
+    fail Rule.not_wiped
+  }
 }
 
 fn Audit.check_applied(edit self, node: Node) {

@@ -276,3 +276,34 @@ test "a joiner may be stopped before its time, if it can run what's in force and
   expect check_joiner(1, []) fails :keeps_going
   expect check_joiner(2, [Message { from: 1, to: 0, term: 1, body: :vote }]) fails :stops
 }
+
+test "a member that has been wiped is caught, unless it has left or has joined again since" {
+  var audit = Audit(2, Levels {})
+  nodes = [Node(0, :v1, Store(2, Levels {})), Node(1, :v1, Store(2, Levels {}), life: 2)]
+  expect audit.check(nodes, 1, []) fails Violation { member: 1, rule: :not_wiped }
+
+  audit.commit(Entry { term: 1, command: :remove(1) })
+  expect audit.check(nodes, 1, []) succeeds
+
+  life = each(1, 2)
+  audit.commit(Entry { term: 1, command: :join(1, :v1, life) })
+  if life == 1 {
+    expect audit.check(nodes, 1, []) fails Violation { member: 1, rule: :not_wiped }
+  } else {
+    expect audit.check(nodes, 1, []) succeeds
+  }
+}
+
+test "a node is checked in full before it's wiped, and a force doesn't excuse its next life" {
+  var audit = Audit(1, Levels {})
+  var node = lone_node(:v2, [:activate(:format, 2), :put("a", 1)])
+  audit.check([node], 0, [])
+  audit.note_forced(0)
+  other = lone_node(:v2, [:activate(:format, 2), :put("a", 2)])
+  expect audit.note_wiped(other) fails Violation { rule: :one_log, .. }
+
+  audit.note_wiped(node)
+  node.force(:v1)
+  audit.check_commits([node], 0)
+  expect audit.check_role(node, []) fails :keeps_going
+}

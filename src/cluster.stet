@@ -8,7 +8,7 @@ import ./message { Message }
 import ./network { Network, Time }
 import ./node { Node }
 import ./observer { Event, Observer, Request, Standstill }
-import ./replica { Entry }
+import ./replica { Entry, Term }
 import ./step { Step }
 import ./store { Store }
 
@@ -24,7 +24,8 @@ pub type Cluster {
   pub readonly now: Time = 0,
   pub readonly observer: Observer,
   pub readonly network: Network,
-  first_store: Store,  // What every node starts from, whenever that is.
+  first_store: Store,                      // What every node starts from, whenever that is.
+  accepted_in: Map<Member, Term> = Map(),  // The term of each name's latest join.
   audit: Audit,
   rng: random.Rng,
 }
@@ -134,7 +135,11 @@ fn Cluster.request(edit self, command: Command) {
     return
   }
 
-  if command is :join(member, release, life) and life > 0 { @wipe(member, release, life) }
+  if command is :join(member, release, life) {
+    @accepted_in[member] = @nodes[leader].term
+    if life > 0 { @wipe(member, release, life) }
+  }
+
   @observer.follow(Request { position, entry: Entry { term: @nodes[leader].term, command } })
   @finish_turn(leader, [])
 }
@@ -142,10 +147,22 @@ fn Cluster.request(edit self, command: Command) {
 fn Cluster.wait_for_leader(edit self, command: Command) -> Member? {
   deadline = @now + leader_wait_ticks
   loop {
-    if @leader() is some(leader) and @nodes[leader].is_ready_for(command) { return leader }
+    if @leader() is some(leader) and @may_ask(@nodes[leader], command) { return leader }
     if @now >= deadline { return none }
     @tick()
   }
+}
+
+// A leader that has been replaced may not know that a node has joined since. It would accept that
+// name again, and so have a member wiped, which may hold the only copy of a committed entry.
+fn Cluster.may_ask(self, leader: Node, command: Command) -> Bool {
+  if command is :join(member, _, _)
+      and @accepted_in.get(member) is some(term)
+      and leader.term < term {
+    return leader.would_refuse(command)
+  }
+
+  leader.is_ready_for(command)
 }
 
 fn Cluster.standstill(self) -> Standstill {

@@ -1152,3 +1152,17 @@ test "a join that isn't sent leaves the node of that name down" {
 
   expect_transcript(transcript)
 }
+
+// n1 is cut off, and takes itself for the leader for 400 ms more. In that time n4 joins, and
+// becomes the only member.
+test "a deposed leader isn't asked to wipe a node that has joined without its knowing" {
+  first_try = each("", "join n4 v4\n")
+  var scenario = "cluster v2 v2 v2\n{first_try}partition n1 &\nelect n2 &\nwait 50ms\nput a 1 &\n"
+  for step in ["join n4 v2", "remove n1", "remove n3", "remove n2"] {
+    scenario.add("{step} &\nwait 40ms\n")
+  }
+
+  told = transcript_of("{scenario}crash n4 &\njoin n4 v4 &\njoin n4 v3\nstart n4\nadd a 1")
+  expect told.contains("- members: n4\n") and told.contains("n1 REFUSES join n4 v4\n")
+  expect told.contains("NOT SENT: join n4 v3") and told.contains("add a 1: stored 2")
+}
