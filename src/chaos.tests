@@ -161,3 +161,28 @@ test "a run fails if a node stayed stopped, even though the cluster recovers in 
   scenario = parse("{stranded}{restarts}start n1\ninstall n3 v3\nput {last_key} 1")
   expect try_scenario(scenario, 1, edit counts) fails Stall { member: 2, position: 5, giver: 1 }
 }
+
+// `generate` never uses a name twice, so this has a first member leave and come back now and then.
+fn with_returns(take scenario: Scenario, step_count: Size, seed: Int) -> Scenario {
+  var rng = random.new(seed)
+  for index in reverse 0..step_count by 10 {
+    member = rng.below(scenario.releases.size)
+    join = Line { step: :join(member, random_release(edit rng)), is_hurried: rng.below(2) == 0 }
+    scenario.lines.insert(index + rng.below(4), join)
+    scenario.lines.insert(index, Line { step: :request(:remove(member)) })
+  }
+
+  scenario
+}
+
+test "runs in which nodes come back keep the rules and recover, with force or without" {
+  shape = Shape { member_count: each(2, 3, 5), step_count: 100, may_force: each(false, true) }
+  var counts = Map<Outcome, Int>()
+  for seed in 0..20 {
+    scenario = with_returns(generate(shape, seed), shape.step_count, seed)
+    expect parse("{scenario}") == scenario
+    try_scenario(scenario, seed, edit counts)
+  }
+
+  expect counts[:joined] > 80 and counts.has(:stopped) == shape.may_force
+}

@@ -355,12 +355,42 @@ fn churning_step(edit rng: random.Rng, cluster: Cluster) -> Step {
   steps[rng.below(steps.size)]
 }
 
+// This prefers a name that's free to join again.
+fn returning_step(edit rng: random.Rng, cluster: Cluster) -> Step {
+  anyone = rng.below(cluster.nodes.size)
+  outsiders =
+    cluster.nodes.map(node => node.id).filter(id => not cluster.observer.store.members.has(id))
+  :join(
+    if rng.below(4) == 0 { anyone } else { rng.choice(outsiders) else anyone },
+    Release.all[rng.below(4)],
+  )
+}
+
+// What's recorded of each member is what the node of that name says now, or has said since it
+// began.
+fn are_declarations_their_own(cluster: Cluster) -> Bool {
+  store = cluster.observer.store
+  store.members.all(id => {
+    recorded = store.declarations[id]?.declaration else return true
+    latest = cluster.nodes[id].declaration()
+    recorded == latest or recorded.serial < latest.serial
+  })
+}
+
 // The network is calm and whole again, but some nodes may be down.
-fn churned(seed: Int) -> Cluster {
+fn churned(seed: Int, has_returns: Bool) -> Cluster {
   var rng = random.new(seed), cluster = after(List.filled(1 + seed % 5, Release.v2), [], seed)
   for _ in 0..40 {
-    cluster.perform(churning_step(edit rng, cluster))
+    cluster.perform(
+      if has_returns and rng.below(4) == 0 {
+        returning_step(edit rng, cluster)
+      } else {
+        churning_step(edit rng, cluster)
+      }
+    )
+
     cluster.perform(:wait(rng.below(if rng.below(4) == 0 { 60 } else { 4 })))
+    expect are_declarations_their_own(cluster)
   }
 
   cluster.perform(:network(:calm))
@@ -375,8 +405,11 @@ fn churn_seeds() -> List<Int> {
 }
 
 test "however changes of members race, no node stops, and no outsider unseats the leader" {
+  has_returns = each(false, true)
+  var returns = 0
   for seed in churn_seeds() {
-    var cluster = churned(seed)
+    var cluster = churned(seed, has_returns)
+    returns += cluster.nodes.sum(node => node.life)
     for id in 0..cluster.nodes.size { cluster.perform(:start(id)) }
     cluster.perform(:wait(600))
     expect not cluster.take_events().any(((_, event)) => event is :stopped(_, _, _))
@@ -393,13 +426,16 @@ test "however changes of members race, no node stops, and no outsider unseats th
       .all(((_, event)) => event is :committed(_, _, _) | :still_planned(_, _))
     expect members.all(id => cluster.nodes[id].replica.store.value("a") == 1)
   }
+
+  expect (returns > 100) == has_returns
 }
 
 // An undecided change needs a majority of the old members and of the new, so those are left out.
 test "after that, any bare majority of the members can go on alone" {
+  has_returns = each(false, true)
   var tried = 0
   for seed in churn_seeds() {
-    var cluster = churned(seed), rng = random.new(seed)
+    var cluster = churned(seed, has_returns), rng = random.new(seed)
     settled = cluster.observer.log.size
     var members = copy cluster.observer.store.members
     if cluster.nodes.any(
@@ -423,4 +459,46 @@ test "after that, any bare majority of the members can go on alone" {
   }
 
   expect tried > 10
+}
+
+// The old n3 is still at it, and has messages under way at one of these delays or another. With n2
+// down, the join needs the new n3.
+test "whatever the old node was doing, a return commits in three ticks, under the same leader" {
+  state: List<Step> = each(
+    [],
+    [:crash(2)],
+    [:force(2, :v1)],
+    [:install(2, :v4)],
+    [:partition([2])],
+    [:partition([2]), :wait(300), :heal],
+  )
+
+  (release, is_standing) = (each(Release.v2, :v4), each(false, true))
+  levels: List<Step> = [:request(:activate(:format, 2)), :request(:activate(:overflow, 2))]
+  var cluster = after([:v2, :v2, :v2], [:elect(0)] + levels + [:request(:remove(2))], 1)
+  for step in state { cluster.perform(step) }
+  for _ in 0..30 {
+    cluster.perform(:wait(1))
+    var trial = copy cluster
+    _ = trial.take_events()
+    if is_standing { trial.perform(:elect(2)) }
+    steps: List<Step> = [:join(2, release), :crash(1), :wait(3)]
+    for step in steps { trial.perform(step) }
+    expect trial.take_events() is [(_, :committed(_, :join(2, _, _), _))]
+
+    trial.perform(:wait(100))
+    trial.finish()
+    expect trial.take_events().is_empty() and trial.leader() == 0
+    expect trial.nodes[2].replica.store == trial.nodes[0].replica.store
+  }
+}
+
+// n5 missed the removal, and would take the old n3's term and pass it on.
+test "a ballot that a partition was holding back doesn't get out when its sender comes back" {
+  steps: List<Step> = [:elect(0), :crash(4), :partition([2]), :request(:remove(2))]
+  var cluster = after(List.filled(5, Release.v2), steps, 1)
+  term = cluster.nodes[0].term
+  race: List<Step> = [:start(4), :elect(2), :join(2, :v2), :wait(100)]
+  for step in race { cluster.perform(step) }
+  expect cluster.nodes.all(node => node.term == term) and cluster.observer.store.members.has(2)
 }
