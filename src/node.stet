@@ -384,8 +384,9 @@ pub fn Node.stand(edit self) -> List<Message> {
 
   if @replica.is_stopped() or not @belongs() { return [] }
 
+  identity = @identity()
   @term += 1
-  @voted_for = @identity()
+  @voted_for = identity
   @role = :candidate(Set())
   @pledges.clear()
   @quiet_ticks = 0
