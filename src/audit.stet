@@ -183,6 +183,7 @@ fn has_same_effect(store: Store, model: Model, command: Command) -> Bool {
 fn is_same_store(store: Store, model: Model) -> Bool {
   for member, recorded in store.declarations {
     if recorded?.declaration != model.declarations.get(member) { return false }
+    if store.lives.get(member) != (model.lives.get(member) else 0) { return false }
   }
 
   has_same_members(store, model) and has_same_records(store, model)
@@ -190,7 +191,6 @@ fn is_same_store(store: Store, model: Model) -> Bool {
 
 fn has_same_members(store: Store, model: Model) -> Bool {
   store.members == model.members.keys().sorted()
-    and store.members.all(member => store.lives.get(member) == (model.lives.get(member) else 0))
 }
 
 fn has_same_records(store: Store, model: Model) -> Bool {

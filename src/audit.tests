@@ -307,3 +307,11 @@ test "a node is checked in full before it's wiped, and a force doesn't excuse it
   audit.check_commits([node], 0)
   expect audit.check_role(node, []) fails :keeps_going
 }
+
+test "a store that has a member in the wrong life is caught at the end of the run" {
+  var audit = Audit(1, Levels {})
+  node = lone_node(:v1, [])
+  audit.check([node], 0, [])
+  audit.checked[0].model.lives[0] = 1
+  expect audit.finish([node]) fails Violation { rule: :same_meaning, .. }
+}
