@@ -6,6 +6,7 @@ import ./scenario { parse }
 const upgrade: [u8] = embed "../scenarios/upgrade.txt"
 const forced_rollback: [u8] = embed "../scenarios/forced-rollback.txt"
 const lost_activation: [u8] = embed "../scenarios/lost-activation.txt"
+const rejoin: [u8] = embed "../scenarios/rejoin.txt"
 const replace_node: [u8] = embed "../scenarios/replace.txt"
 const replay: [u8] = embed "../scenarios/replay.txt"
 
@@ -1165,4 +1166,36 @@ test "a deposed leader isn't asked to wipe a node that has joined without its kn
   told = transcript_of("{scenario}crash n4 &\njoin n4 v4 &\njoin n4 v3\nstart n4\nadd a 1")
   expect told.contains("- members: n4\n") and told.contains("n1 REFUSES join n4 v4\n")
   expect told.contains("NOT SENT: join n4 v3") and told.contains("add a 1: stored 2")
+}
+
+test "the rejoin example" {
+  expect_told(rejoin, each(1..=20), [
+    "n3 STOPS",
+    "- n3 is already a member\n",
+    "REMOVED n3\n",
+    "- the log is at format 2, and v1 supports 1\n",
+    "JOINED n3 on v2\n            - members: n1, n2, n3\n> status\n",
+    "n3    v2       follower",
+  ])
+}
+
+test "a node that had stopped before it came back is told of when it stops again" {
+  cycle = "force n3 v1\nremove n3\njoin n3 v2\n"
+  told = transcript_of("cluster v2 v2 v2\nactivate format 2\n{cycle}{cycle}")
+  expect told.count("n3 STOPS") == 2 and not told.contains("RESUMES")
+}
+
+// On its way through the log, the new n3 passes a plan of the old one's that's just like its own.
+test "a node that has come back doesn't install a release on the strength of its old plan" {
+  first_life = "cluster v2 v2 v2\ninstall n3 v1\nremove n3\nactivate format 2\n"
+  told = transcript_of("{first_life}join n3 v2 &\ninstall n3 v1")
+  expect told.count("n3 restarts on v1") == 1 and told.contains("n3 REFUSES to install v1\n")
+}
+
+test "a join that's lost has wiped the node all the same, and the name can join again" {
+  steps = "remove n3\ncrash n3\ninstall n3 v1\npartition n1 &\njoin n3 v3 &\ncrash n1\nheal"
+  told = transcript_of("cluster v2 v2 v2 v2\nelect n1\n{steps}\nstatus\n{each("", "join n3 v2")}")
+  expect told.contains("LOST: join n3 v3") and told.contains("not members: n3\n")
+  expect told.contains("JOINED n3 on v2") == told.contains("> join n3 v2")
+  expect not told.contains("waiting to install")
 }

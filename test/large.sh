@@ -44,6 +44,17 @@ grep -q 'members: n31, n32, n33$' out
 test "$(grep -c 'record .* = 1, in format 2$' out)" = 50001
 test "$(grep -c 'STOPS\|RESUMES\|REFUSES' out)" = 0
 
+# Each member in turn, the leader too, is wiped and comes back, 999 times in all.
+{
+  printf 'cluster v3 v3 v3\nactivate format 2\nactivate overflow 2\n'
+  seq 1000 | sed 's/.*/put key& 1 \&/'
+  for _ in $(seq 333); do printf 'remove n%s\njoin n%s v4\n' 1 1 2 2 3 3; done
+  printf 'put a 1\nstatus\n'
+} | "$PROGRAM" run - > out
+test "$(grep -c 'JOINED' out)" = 999
+test "$(grep -c 'record .* = 1, in format 2$' out)" = 1001
+test "$(grep -c 'STOPS\|RESUMES\|REFUSES\|not members' out)" = 0
+
 for nodes in 1 2 3 4 5; do
   "$PROGRAM" chaos --nodes "$nodes" --runs 1000
 done
