@@ -77,7 +77,7 @@ None.
   commits until they're upgraded. Dropping it unasked isn't safe, as it may have committed unseen.
 - There's no largest run. `--steps`, `--nodes` and `wait` are limited only by memory and time. A
   million steps take about 500 MB, and time grows by the cube of the number of nodes, members or
-  not.
+  not. A name counts once, however often it comes back, but each join is sent the whole log.
 - A cluster starts at the lowest levels that all of its releases support, and is refused if they
   have none in common. It runs for a second before the first step.
 - A change of level may skip levels. Declarations have to allow a downgrade too, and only the

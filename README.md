@@ -23,8 +23,8 @@ Part of what the first one prints:
                 - n3 declared format 1-2 at #10
 
 `#11` is a position in the log. scenarios/ also has a forced rollback, a lost activation, a node
-that sleeps through one and a dead node that's replaced. The same `--seed` gives the same run, so
-you can watch a random one:
+that sleeps through one, a dead node that's replaced and a broken one that's wiped and put back. The
+same `--seed` gives the same run, so you can watch a random one:
 
     tmp/rollout chaos --seed 7 --print | tmp/rollout run - --seed 7
 
@@ -56,6 +56,9 @@ Release v1 supports only level 1 of each, v2 adds level 2, v3 adds format 3, and
 - A node that isn't a member may never learn so, and the members ignore its terms. One that's behind
   can't tell it from a node that has joined since, so it only pledges its vote, and gives that once
   a majority has voted or pledged.
+- A node that joins again under its name has forgotten its votes and its log, so it begins a new
+  *life*. Its join records which, and each message says which life it's from and for. So nobody
+  takes it for the node that it was, and nothing that the old one said counts for it.
 
 ## Scenarios
 A scenario has one step on each line, and `#` begins a comment. The cluster runs for a simulated
@@ -68,7 +71,7 @@ steps race.
 | `activate FEATURE LEVEL`, `downgrade FEATURE LEVEL` | Asks the leader to raise or lower a level. |
 | `put KEY N`, `add KEY N`, `delete KEY` | Changes a record. N is from 0 to 65535. |
 | `convert LEVEL`, `convert LEVEL KEY` | Rewrites all the newer records, or one, in that format. |
-| `join NODE RELEASE` | Starts an empty node under the next unused name, and asks that it become a member. |
+| `join NODE RELEASE` | Starts an empty node under the next unused name, and asks that it become a member. Under a used name, that node is wiped and started afresh if the leader accepts. |
 | `remove NODE` | Asks that a node, in any state, no longer be a member. The other steps still take its name. |
 | `install NODE RELEASE` | Upgrades or rolls back a node, if and when that's safe. |
 | `force NODE RELEASE` | Does so at once, safe or not. |
@@ -90,15 +93,21 @@ those of the rules in NOTES.md.
   level, every declaration allows it, and no record needs more. It judges by what its store and the
   rest of its log add up to, and a refused request changes nothing. The store's refusal blames
   exactly the members and records that are in the way. The members are those at that position.
-- *Changes of members (5, 6).* A leader appends a join exactly when no other change is uncommitted
-  and the release supports every level from the leader's store to the end of its log. It appends a
-  removal exactly when no other change is uncommitted, the node is a member but not the last, and it
-  counts a majority of the rest as keeping up. Either way, an entry of its own term has committed.
-  Only these entries change the members. Which reason a refusal gives, and how the leader times the
-  400 ms, are only tested.
+- *Changes of members (5, 6).* A leader appends a join exactly when no other change is uncommitted,
+  the name isn't a member's, and the release supports every level from the leader's store to the end
+  of its log. It appends a removal exactly when no other change is uncommitted, the node is a member
+  but not the last, and it counts a majority of the rest as keeping up. Either way, an entry of its
+  own term has committed. Only these entries change the members, who stay in order of number. Which
+  reason a refusal gives, and how the leader times the 400 ms, are only tested.
 - *Declarations (1).* A leader appends a declaration only as its own, as one that the member sent it
   in this term, or as part of a join. A store takes one only from a member. A recorded one changes
-  only to a later one, and a node gives each new one a higher serial.
+  only to a later one, or by a new join, and a node gives each new one a higher serial.
+- *Coming back (5, 10).* A join replaces what that name had declared with the join's own release,
+  and the leader counts it as having acknowledged nothing. A vote, an acknowledgement or a
+  declaration counts only from the life that the receiver's log gives that name. A node ignores any
+  message for another life of its name, except a plea. It doesn't stand unless its log has its
+  present life, and doesn't act on a plan that it finds recorded from before its join. That the node
+  is wiped just when the leader accepts, and never while it's a member, is only tested.
 - *Meaning (2, 3).* Each entry leaves every record with the value and the format that the command
   and the levels at its position give, whatever release applies it. No conversion or change of level
   alters a value, and a store never holds a record above the format in force. A store moves only
@@ -109,17 +118,18 @@ those of the rules in NOTES.md.
   levels.
 - *Copies (7, 8).* A node answers a plea exactly when it hasn't stopped, has applied as far as where
   the asker stopped, and is at levels that the asker supports. The answer has only its store and
-  committed entries. A node takes such a copy, from any term, exactly when it has stopped at or
-  before the copy's position and supports its levels. It keeps every entry that it knew was
-  committed, commits nothing new beyond the copy, and resumes unless a later entry is beyond it.
+  committed entries. A node takes such a copy, from any term, exactly when it's for its present
+  life, and it has stopped at or before the copy's position and supports its levels. It keeps every
+  entry that it knew was committed, commits nothing new beyond the copy, and resumes unless a later
+  entry is beyond it.
 - *Elections (5).* A node never changes its vote within a term, and votes only for a ballot whose
   log is at least as recent as its own. It leads only once a majority of the members at the end of
   its log has voted for it in that term. A message from an earlier term changes nothing, unless it
   brings a stopped node a copy.
-- *Outsiders (9).* A node takes a later term from one that its log leaves out only with a batch,
-  with a backed ballot whose log is at least as recent as its own, or as the term that a copy says
-  had a leader. A candidate calls its ballot backed only if it counts a majority of votes and
-  pledges, and a pledge changes no term or vote.
+- *Outsiders (9).* A node takes a later term from one that its log leaves out, or has in another
+  life, only with a batch, with a backed ballot whose log is at least as recent as its own, or as
+  the term that a copy says had a leader. A candidate calls its ballot backed only if it counts a
+  majority of votes and pledges, and a pledge changes no term or vote.
 - *The log (5).* A leader only adds to its log, and commits only up to an entry of its own term that
   a majority of the members at that position has acknowledged in that term. A follower has an entry
   of the right term at each position that it acknowledges, and drops entries only from a conflict
@@ -136,7 +146,8 @@ those of the rules in NOTES.md.
   that it knows is committed.
 - No request is a declaration, and what a new leader's log has in its name is its present
   declaration or an earlier one. The proof that a stopped node never leads rests on these.
-- A leader gets no receipt from itself, and no node joins under a name that has been a member's.
+- A leader gets no receipt from itself, and never appends its own join. A name that has been a
+  member's joins again only in a later life.
 - A leader is given no change of members before an entry of its own term has committed. While it's
   removing itself, it's given no change of level that it would append and can't run.
 - The entries that answer a plea end at the copied store, and leave no gap after what the asker has
@@ -148,12 +159,13 @@ no member stays stopped with a copy in reach, and that a mended cluster recovers
 outsider never finds the backing to unseat a leader, and all other progress, such as that a node
 does vote, acknowledge, commit, catch up and ask for a copy when it may.
 
-An audit checks the first three during every run, against a separate model of what's committed. It
-asks the node itself whether it has stopped at an uncommitted entry. Only `chaos` checks the next
-two. It fails if a member on a calm network stays stopped with a copy in reach for 2 seconds, plus
-20 ms for each node. It waits that long before it heals the last partition, and again before it
-starts or upgrades the nodes. Then it puts them all on v3, which supports every level, and checks
-that the members recover.
+An audit checks the first three during every run, against a separate model of what's committed, and
+that no member has been wiped. It asks the node itself whether it has stopped at an uncommitted
+entry. Only `chaos` checks the next two. It fails if a member on a calm network stays stopped with a
+copy in reach for 2 seconds, plus 20 ms for each node. It waits that long before it heals the last
+partition, and again before it starts or upgrades the nodes. Then it puts them all on v3, which
+supports every level, and checks that the members recover. `chaos` never joins under a used name,
+so the tests add such joins to its scenarios.
 
 Tests show each of these checks a node that breaks it, and see that `chaos` makes every kind of
 fault. It's proved that the two functions which tick a node and deliver to it go on to call the
