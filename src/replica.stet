@@ -133,11 +133,7 @@ pub fn Replica.lives(self) -> Lives {
   }
 
   var lives = copy @store.lives
-  for position in @store.position..@log.size {
-    invariant every member: Int { lives.get(member) == life_at(@store, @log, position, member) }
-
-    @log[position].command.change_lives(edit lives)
-  }
+  for position in @store.position..@log.size { @log[position].command.change_lives(edit lives) }
 
   lives
 }
@@ -302,7 +298,6 @@ pub fn Replica.accept(edit self, batch: Batch) -> Position? {
   vouched = @vouched()
   spec longer = @log
   @forget_after(max(vouched, already_held))
-  proof appending_keeps_the_past(old @store, @log, longer, @log.size)
   proof appending_keeps_the_past(batch.store else @store, @log, longer, @log.size)
   min(vouched, end)
 }
