@@ -54,10 +54,12 @@ spec fn counts_vote(before: Node, after: Node, voter: Member) -> Bool {
     }
 }
 
-// It has begun a new term, in which it has only its own vote, and that only if it's a member.
+// It has begun a new term, in which it has only its own vote, and that only if it's a member. Its
+// log doesn't mean another life by its name.
 spec fn stands_anew(before: Node, after: Node) -> Bool {
   after.term == before.term + 1
     and after.voted_for == after.identity()
+    and before.life == before.life_known(before.id)
     and if before.electorate().has(after.id) and before.electorate().size == 1 {
       after.is_leader()
     } else {
