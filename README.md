@@ -83,75 +83,77 @@ steps race.
 | `status` | Shows each member as leader, candidate, follower, stopped or down, the nodes that aren't members, the records, and which downgrades are safe. |
 
 ## What's proved, and what's tested
-The proofs are about one node at a time, for any state that it can be in and any message. Each
-covers the calls that return, and so stops at the checks that are listed after them. The numbers are
-those of the rules in NOTES.md.
+The proofs are about one node at a time, for any state that it can be in and any message. They say
+what a node does if it doesn't panic. That it never panics isn't proved, and REVIEWS.md has a
+scenario in which one does. The numbers are those of the rules in NOTES.md.
 
 **Proved**
-- *Changes of level (1, 2).* A leader appends a requested activation exactly when it raises the
-  level and every member's declaration allows it. It appends a downgrade exactly when it lowers the
-  level, every declaration allows it, and no record needs more. It judges by what its store and the
-  rest of its log add up to, and a refused request changes nothing. The store's refusal blames
-  exactly the members and records that are in the way. The members are those at that position.
-- *Changes of members (5, 6).* A leader appends a join exactly when no other change is uncommitted,
-  the name isn't a member's, and the release supports every level from the leader's store to the end
-  of its log. It appends a removal exactly when no other change is uncommitted, the node is a member
-  but not the last, and it counts a majority of the rest as keeping up. Either way, an entry of its
-  own term has committed. Only these entries change the members, who stay in order of number. Which
-  reason a refusal gives, and how the leader times the 400 ms, are only tested.
-- *Declarations (1).* A leader appends a declaration only as its own, as one that the member sent it
-  in this term, or as part of a join. A store takes one only from a member. A recorded one changes
-  only to a later one, or by a new join, and a node gives each new one a higher serial.
-- *Coming back (5, 10).* A join replaces what that name had declared with the join's own release,
-  and the leader counts it as having acknowledged nothing. A vote, an acknowledgement or a
-  declaration counts only from the life that the receiver's log gives that name. A node ignores any
-  message for another life of its name, except a plea. It doesn't stand unless its log has its
-  present life, and doesn't act on a plan that it finds recorded from before its join. That the node
-  is wiped just when the leader accepts, and never while it's a member, is only tested.
+- *Changes of level (1, 2).* A leader accepts an activation exactly when it raises the level and
+  every member's declaration allows it. It accepts a downgrade exactly when it lowers the level,
+  every member's declaration allows it, and no record needs more. It goes by the members,
+  declarations and records at the end of its log. A refusal changes nothing, and one that blames
+  members or records has exactly those that are in the way.
+- *Changes of members (5, 6).* Only a join or a removal changes the members, who stay in order of
+  number. A leader accepts neither while another is uncommitted. Otherwise it accepts a join exactly
+  when the name isn't a member's, and the release supports the levels that the leader has applied
+  and all later ones in its log. It accepts a removal exactly when the node is a member but not the
+  last, and it counts a majority of the rest as keeping up. Which reason a refusal gives, and how
+  the leader times the 400 ms, are only tested.
+- *Declarations (1).* A leader records only its own declaration, one that a member sent it in this
+  term, or the one in a join. Only a member's later declaration, or a new join, replaces what's
+  recorded for it.
+- *Coming back (5, 10).* A join replaces what that name had declared, and the leader counts the name
+  as having acknowledged nothing. A vote, an acknowledgement or a declaration counts only from the
+  life that the receiver's log gives that name. A node ignores what was meant for another life of
+  its name, though it answers any request for a copy. It doesn't stand for election until its log
+  has its present life, and a plan that was recorded before its join doesn't let it change release.
+  The wipe is only tested: that it comes just when the leader accepts, never hits a member, and
+  always begins a life that the name hasn't had.
 - *Meaning (2, 3).* Each entry leaves every record with the value and the format that the command
   and the levels at its position give, whatever release applies it. No conversion or change of level
   alters a value, and a store never holds a record above the format in force. A store moves only
   forward, by applying its own log or by taking a copy whose levels its release supports.
-- *Stopping (4).* A node that doesn't support the levels in its log neither leads nor stands, and
-  sends nothing but receipts and pleas for a copy. Committing applies entries only as far as the
-  release supports their levels, and no less. No node acknowledges an uncommitted entry beyond its
-  levels.
-- *Copies (7, 8).* A node answers a plea exactly when it hasn't stopped, has applied as far as where
-  the asker stopped, and is at levels that the asker supports. The answer has only its store and
-  committed entries. A node takes such a copy, from any term, exactly when it's for its present
-  life, and it has stopped at or before the copy's position and supports its levels. It keeps every
-  entry that it knew was committed, commits nothing new beyond the copy, and resumes unless a later
-  entry is beyond it.
-- *Elections (5).* A node never changes its vote within a term, and votes only for a ballot whose
+- *Stopping (4).* A node that doesn't support the levels in its log doesn't lead, stand or vote. It
+  only answers a leader, and asks for a copy. A node applies committed entries as far as its release
+  supports their levels, and no further. It acknowledges no uncommitted entry beyond its levels.
+- *Copies (7, 8).* A node that's asked for a copy gives one exactly when it hasn't stopped, has
+  applied as far as where the asker stopped, and is at levels that the asker supports. The copy has
+  only its store and committed entries. A node takes a copy that's meant for it, however late,
+  exactly when it has stopped at or before the copy's position and supports the copy's levels. It
+  keeps every entry that it knew was committed, commits nothing new beyond the copy, and resumes
+  unless a later entry is beyond its release.
+- *Elections (5).* A node never changes its vote within a term, and votes only for a candidate whose
   log is at least as recent as its own. It leads only once a majority of the members at the end of
   its log has voted for it in that term. A message from an earlier term changes nothing, unless it
   brings a stopped node a copy.
-- *Outsiders (9).* A node takes a later term from one that its log leaves out, or has in another
-  life, only with a batch, with a backed ballot whose log is at least as recent as its own, or as
-  the term that a copy says had a leader. A candidate calls its ballot backed only if it counts a
-  majority of votes and pledges, and a pledge changes no term or vote.
+- *Outsiders (9).* To a node, an outsider is one that its log leaves out, or has in another life. An
+  outsider can move it to a later term in only three ways: by leading that term, by giving a copy
+  and saying that the term had a leader, or by standing with a log that's at least as recent and
+  saying that a majority backs it. A candidate says so only if it counts a majority of votes and
+  pledges. Which pledges it counts is only tested. Giving a pledge changes no term or vote.
 - *The log (5).* A leader only adds to its log, and commits only up to an entry of its own term that
   a majority of the members at that position has acknowledged in that term. A follower has an entry
   of the right term at each position that it acknowledges, and drops entries only from a conflict
-  onward. Ballots and batches tell the truth about the sender's log and store.
-- *Plans (6).* A running node gives up a level by plan only once its latest declaration is committed
-  and the new release supports the levels in force. It can then run its whole log, provided that the
-  leaders who wrote the rest of it kept the rules and forged no declaration. A stopped node gives
-  one up by plan only if the new release supports the levels that it knows to be committed. A joiner
-  that's catching up gives up none.
-- The starting levels that are worked out for some releases are the lowest that they have in common.
+  onward. Candidates and leaders tell the truth about their logs and stores.
+- *Planned rollbacks (6).* A running node gives up a level by `install` only once its latest
+  declaration is committed. It can then run its whole log, provided that the leaders who wrote that
+  kept the rules and forged no declaration. Running or stopped, it gives one up this way only for a
+  release that supports the levels that it knows to be committed. A joiner that's catching up gives
+  up none.
+- *Starting levels.* The levels that are worked out for a new cluster are the lowest that all of its
+  releases support.
 
 **Checked on every call,** with a panic otherwise. No scenario should be able to reach these.
 - A node never applies a change of level that its own store would refuse, and never drops an entry
   that it knows is committed.
 - No request is a declaration, and what a new leader's log has in its name is its present
   declaration or an earlier one. The proof that a stopped node never leads rests on these.
-- A leader gets no receipt from itself, and never appends its own join. A name that has been a
+- A leader gets no answer from itself, and never accepts its own join. A name that has been a
   member's joins again only in a later life.
 - A leader is given no change of members before an entry of its own term has committed. While it's
-  removing itself, it's given no change of level that it would append and can't run.
-- The entries that answer a plea end at the copied store, and leave no gap after what the asker has
-  committed.
+  removing itself, it's given no change of level that it would accept and can't run.
+- The entries that come with a copy end at the copied store, and leave no gap after what the asker
+  has committed.
 
 **Only tested** is all that spans several nodes: that no term has two leaders, that the nodes agree
 on one log and one store, that a node which was never forced never stops once it has caught up, that
@@ -167,11 +169,12 @@ partition, and again before it starts or upgrades the nodes. Then it puts them a
 supports every level, and checks that the members recover. `chaos` never joins under a used name,
 so the tests add such joins to its scenarios.
 
-Tests show each of these checks a node that breaks it, and see that `chaos` makes every kind of
-fault. It's proved that the two functions which tick a node and deliver to it go on to call the
-audit, and that `run` and `chaos` give exit code 1 if playing a scenario fails. That every step is
-audited, that a violation is passed all the way up, and that a node does nothing while it's down, is
-only tested. So are the scenario reader, the network, `status` and the wording of the explanations.
+Tests break each of these rules on purpose, to see that it's caught, and see that `chaos` makes
+every kind of fault. It's proved that the code which ticks a node, or delivers a message to it, goes
+on to call the audit, and that `run` and `chaos` give exit code 1 if playing a scenario fails. That
+every step is audited, that a broken rule always makes the scenario fail, and that a node does
+nothing while it's down, is only tested. So are the scenario reader, the network, which leader gets
+a request, `status` and the wording of the explanations.
 
 A step's writes to disk are taken to be all or nothing, and nodes don't lie.
 
