@@ -1199,3 +1199,27 @@ test "a join that's lost has wiped the node all the same, and the name can join 
   expect told.contains("JOINED n3 on v2") == told.contains("> join n3 v2")
   expect not told.contains("waiting to install")
 }
+
+// The storm holds back one of n1's first batches, and n4 answers it in the term that n1 leads now.
+test "the members carry on when a node whose join was lost answers a late batch" {
+  scenario = """
+    cluster v2 v2 v2
+    partition n2 n3 &
+    join n4 v2 &
+    wait 50ms
+    network stormy &
+    wait 10ms
+    network calm &
+    elect n2 &
+    wait 20ms
+    heal &
+    wait 30ms
+    elect n1 &
+    elect n4 &
+    elect n4
+    put a 1
+    status
+    """
+
+  expect_told(scenario, 1, ["LOST: join n4 v2", "put a 1: stored 1", "not members: n4\n"])
+}
