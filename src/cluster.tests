@@ -502,3 +502,38 @@ test "a ballot that a partition was holding back doesn't get out when its sender
   for step in race { cluster.perform(step) }
   expect cluster.nodes.all(node => node.term == term) and cluster.observer.store.members.has(2)
 }
+
+// Lets a tick pass, adds what arrives in it to `past`, and sends a few of those again.
+fn tick_with_echoes(edit cluster: Cluster, edit past: List<Message>, edit rng: random.Rng) {
+  var network = copy cluster.network
+  past.append(network.arrivals(cluster.now + 1))
+  for _ in 0..3 {
+    if rng.choice(past) is some(message) { cluster.network.send(message, cluster.now) }
+  }
+
+  cluster.perform(:wait(1))
+}
+
+// The network holds a message back for 150 ms at most, and so few are answered in a later term.
+test "whenever a message turns up again, and whoever has left by then, no node panics" {
+  first = each(0..4) * 50
+  for seed in first..first + 50 {
+    var rng = random.new(seed), past = List<Message>()
+    var cluster = after(List.filled(1 + seed % 5, Release.v2), [], seed)
+    for _ in 0..30 {
+      anyone = rng.below(cluster.nodes.size)
+      steps: List<Step> = match rng.below(8) {
+        0 => [:partition([cluster.leader() else anyone]), :join(cluster.nodes.size, :v3)]
+        1 => [:force(anyone, Release.all[rng.below(4)])]
+        2 => [returning_step(edit rng, cluster)]
+        3 => [:heal, :elect(anyone)]
+        else => [churning_step(edit rng, cluster)]
+      }
+
+      for step in steps { cluster.perform(step) }
+      for _ in 0..rng.below(20) { tick_with_echoes(edit cluster, edit past, edit rng) }
+    }
+
+    cluster.finish()
+  }
+}
