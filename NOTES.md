@@ -21,6 +21,7 @@ None.
    unseat their leader.
 10. A node that has come back under its name is judged by its new join and what it declares after
     that, never by what it declared before.
+11. No valid scenario makes `run` crash.
 
 ## Other rules
 - There are two features, over a store of numbers. `format` leaves data behind, and `overflow` only

@@ -84,8 +84,8 @@ steps race.
 
 ## What's proved, and what's tested
 The proofs are about one node at a time, for any state that it can be in and any message. They say
-what a node does if it doesn't panic. That it never panics isn't proved, and REVIEWS.md has a
-scenario in which one does. The numbers are those of the rules in NOTES.md.
+what a node does if it doesn't panic. That it never panics is only tested, with messages that turn
+up again at any later time. The numbers are those of the rules in NOTES.md.
 
 **Proved**
 - *Changes of level (1, 2).* A leader accepts an activation exactly when it raises the level and

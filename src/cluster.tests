@@ -534,6 +534,6 @@ test "whenever a message turns up again, and whoever has left by then, no node p
       for _ in 0..rng.below(20) { tick_with_echoes(edit cluster, edit past, edit rng) }
     }
 
-    cluster.finish()
+    expect cluster.finish() succeeds
   }
 }

@@ -101,6 +101,12 @@ pub spec fn Leadership.acknowledged(self, member: Int) -> Int {
   @progress.get(member)?.matched else 0
 }
 
+// How much of the log this receipt is good for. That's none if the log hasn't reached its sender's
+// number.
+pub spec fn Leadership.credit(self, sender: Member, receipt: Receipt) -> Position {
+  if sender < @final_store.declarations.size { receipt.matched else 0 } else { 0 }
+}
+
 spec fn Leadership.is_backed(self, position: Int, members: [Member]) -> Bool {
   members.count(member => @acknowledged(member) >= position) * 2 > members.size
 }
@@ -407,12 +413,14 @@ pub fn Leadership.hear(edit self, member: Member, receipt: Receipt, edit replica
     replica.log[index].command == :declare(member, receipt.declaration)
   }
 
-  claim @acknowledged(member) == max((old self).acknowledged(member), receipt.matched else 0)
+  claim @acknowledged(member)
+    == max((old self).acknowledged(member), (old self).credit(member, receipt))
   claim every other: Int {
     other == member or other == @leader or @acknowledged(other) == (old self).acknowledged(other)
   }
 
-  edit progress = @progress[member]
+  // A node whose join was lost may answer a batch of an earlier term, and this log never had it.
+  edit progress = @progress.get(member) else return false
   before = copy progress
   if receipt.standing is :keeping_up {
     progress.quiet_ticks = 0

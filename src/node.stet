@@ -483,7 +483,7 @@ pub fn Node.receive(edit self, message: Message) -> Message? {
   }
 
   claim if message.body is :receipt(receipt) and counts {
-    tallies(old self, self, message.from, receipt.matched else 0)
+    tallies(old self, self, message.from, (old self).credit(message.from, receipt))
   } else {
     tallies(old self, self, @id, 0)
   }
@@ -649,7 +649,7 @@ fn Node.receipt(self, to: Identity, matched: Position?, is_declining: Bool) -> M
 
 fn Node.hear(edit self, follower: Identity, receipt: Receipt) -> Message? {
   proved require @knows(follower)
-  claim tallies(old self, self, follower.member, receipt.matched else 0)
+  claim tallies(old self, self, follower.member, (old self).credit(follower.member, receipt))
   claim appends_only(old self, self, follower.member, receipt.declaration)
   claim if result is some(reply) { reply.body is :batch(_) and @stands_behind(reply) }
 

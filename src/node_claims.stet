@@ -98,6 +98,10 @@ spec fn Node.tally(self, member: Member) -> Int {
   if @role is :leader(leadership) { leadership.acknowledged(member) } else { 0 }
 }
 
+spec fn Node.credit(self, sender: Member, receipt: Receipt) -> Position {
+  if @role is :leader(leadership) { leadership.credit(sender, receipt) } else { 0 }
+}
+
 spec fn appends_only(before: Node, after: Node, sender: Member, declaration: Declaration) -> Bool {
   every index in before.replica.log.size..after.replica.log.size {
     after.replica.log[index].command is :open_term
