@@ -1223,3 +1223,104 @@ test "the members carry on when a node whose join was lost answers a late batch"
 
   expect_told(scenario, 1, ["LOST: join n4 v2", "put a 1: stored 1", "not members: n4\n"])
 }
+
+test "a leader that has been replaced doesn't refuse an activation for an old declaration" {
+  transcript = """
+    > cluster v2 v2 v2 v2 v1
+       0.19s  n4 leads term 1
+       0.21s  #2 n4 declares format 1-2, overflow 1-2
+       0.23s  #3 n1 declares format 1-2, overflow 1-2
+       0.23s  #4 n2 declares format 1-2, overflow 1-2
+       0.23s  #5 n3 declares format 1-2, overflow 1-2
+       0.23s  #6 n5 declares format 1, overflow 1
+    > partition n4 &
+    > elect n1 &
+    > wait 50ms
+       1.02s  n1 leads term 2
+    > remove n5 &
+    > wait 50ms
+       1.08s  #8 REMOVED n5
+                - members: n1, n2, n3, n4
+    > join n5 v2 &
+    > wait 50ms
+       1.13s  #9 JOINED n5 on v2
+                - members: n1, n2, n3, n4, n5
+    > crash n1 &
+    > activate format 2
+       1.37s  n4 steps down: no majority takes its entries
+       1.43s  n3 leads term 4
+       1.46s  #11 ACTIVATED format 1 -> 2
+                - n1 declared format 1-2 at #3
+                - n2 declared format 1-2 at #4
+                - n3 declared format 1-2 at #5
+                - n4 declared format 1-2 at #2
+                - n5 declared format 1-2 at #9
+    """
+
+  expect_transcript(transcript)
+}
+
+test "a request waits for the next leader, though the one before the last still leads" {
+  transcript = """
+    > cluster v2 v2 v2 v2 v2
+       0.19s  n4 leads term 1
+       0.21s  #2 n4 declares format 1-2, overflow 1-2
+       0.23s  #3 n1 declares format 1-2, overflow 1-2
+       0.23s  #4 n2 declares format 1-2, overflow 1-2
+       0.23s  #5 n3 declares format 1-2, overflow 1-2
+       0.23s  #6 n5 declares format 1-2, overflow 1-2
+    > partition n4 &
+    > elect n1 &
+    > wait 50ms
+       1.02s  n1 leads term 2
+    > crash n1 &
+    > put a 1
+       1.19s  n5 leads term 3
+       1.22s  #9 put a 1: stored 1 in format 1
+       1.37s  n4 steps down: no majority takes its entries
+    """
+
+  expect_transcript(transcript)
+}
+
+test "it isn't sent if there's no next leader" {
+  transcript = """
+    > cluster v2 v2 v2
+       0.19s  n1 leads term 1
+       0.21s  #2 n1 declares format 1-2, overflow 1-2
+       0.23s  #3 n2 declares format 1-2, overflow 1-2
+       0.23s  #4 n3 declares format 1-2, overflow 1-2
+    > partition n1 &
+    > elect n2 &
+    > wait 50ms
+       1.02s  n2 leads term 2
+    > crash n2 &
+    > put a 1
+       1.37s  n1 steps down: no majority takes its entries
+       3.05s  NOT SENT: put a 1 found no leader
+                - down: n2
+                - cut off from the rest: n1
+    """
+
+  expect_transcript(transcript)
+}
+
+test "a leader that's cut off takes requests until another has led" {
+  transcript = """
+    > cluster v2 v2 v1
+       0.19s  n1 leads term 1
+       0.21s  #2 n1 declares format 1-2, overflow 1-2
+       0.23s  #3 n2 declares format 1-2, overflow 1-2
+       0.23s  #4 n3 declares format 1, overflow 1
+    > partition n1 &
+    > activate format 2 &
+       1.00s  n1 REFUSES activate format 2
+                - n3 declared format 1 at #4
+    > put a 1
+       1.17s  n3 leads term 2
+       1.19s  LOST: put a 1 was replaced at #5 by another leader's log
+       1.37s  n1 steps down: no majority takes its entries
+    """
+
+  expect_transcript(transcript)
+}
