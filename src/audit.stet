@@ -14,6 +14,7 @@ pub table Rule | broken: Str {
   stops        | "voted, led or applied under levels that it doesn't support"
   one_log      | "lost or contradicted a committed entry, or committed one without a majority"
   one_leader   | "leads a term that another node has led"
+  not_replaced | "was given a request, though another node has led a later term"
   not_wiped    | "was wiped, though it's a member"
   keeps_going  | "stopped, though its release was never forced"
 }
@@ -32,6 +33,7 @@ pub type Audit {
   first: Model,           // What every node starts from.
   latest: Model,          // What that adds up to.
   leaders: Map<Term, Identity> = Map(),
+  last_led: Term = 0,  // The latest of those terms.
   checked: List<Checked>,
 }
 
@@ -61,6 +63,11 @@ pub fn Audit.check(edit self, nodes: [Node], member: Member, sent: [Message]) {
   } catch rule {
     fail Violation { member, rule }
   }
+}
+
+// Checks a leader that's about to accept or refuse a request.
+pub fn Audit.check_asked(self, leader: Node) {
+  if leader.term < @last_led { fail Violation { member: leader.id, rule: :not_replaced } }
 }
 
 pub fn Audit.finish(self, nodes: [Node]) {
@@ -144,8 +151,12 @@ fn Audit.check_applied(edit self, node: Node) {
 }
 
 fn Audit.check_role(edit self, node: Node, sent: [Message]) {
-  if node.is_leader() and @leaders.get_or_insert(node.term, node.identity()) != node.identity() {
-    fail Rule.one_leader
+  if node.is_leader() {
+    if @leaders.get_or_insert(node.term, node.identity()) != node.identity() {
+      fail Rule.one_leader
+    }
+
+    @last_led = max(@last_led, node.term)
   }
 
   checked = @checked[node.id]

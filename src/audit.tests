@@ -78,6 +78,22 @@ test "a second leader in one term is caught, even after the first has gone" {
   expect audit.check(nodes, 1, []) fails Violation { member: 1, rule: :one_leader }
 }
 
+test "a request to a leader is caught once another has led a later term, even if that has gone" {
+  var nodes = [elected(0, voter: 2), elected(1, voter: 2)], audit = Audit(3, Levels {})
+  audit.check(nodes, 0, [])
+  expect audit.check_asked(nodes[0]) succeeds
+
+  _ = nodes[1].stand()
+  _ = nodes[1].receive(Message { from: 2, to: 1, term: 2, body: :vote })
+  audit.check(nodes, 1, [])
+  expect audit.check_asked(nodes[1]) succeeds
+
+  nodes[1].restart()
+  audit.check(nodes, 1, [])
+  audit.check(nodes, 0, [])
+  expect audit.check_asked(nodes[0]) fails Violation { member: 0, rule: :not_replaced }
+}
+
 // The node is on v1 by the time that the audit sees it apply the activation, or the downgrade.
 test "a node that applies an entry beyond its levels is caught" {
   var node = lone_node(:v2, [:activate(:overflow, 2)]), audit = Audit(1, Levels {})

@@ -50,6 +50,8 @@ pub fn Cluster.leader(self) -> Member? {
 }
 
 pub fn Cluster.perform(edit self, step: Step) {
+  claim before Node.propose(asked, _) { Audit.check_asked(leader: asked) returned _ }
+
   match step {
     :request(command) => @request(command)
     :join(member, release) => @join(member, release)
@@ -130,6 +132,7 @@ fn Cluster.request(edit self, command: Command) {
     return
   }
 
+  @audit.check_asked(@nodes[leader])
   position = @nodes[leader].propose(command) catch refusal {
     @observer.note(@now, :refused(leader, command, refusal, @observer.store.levels))
     return

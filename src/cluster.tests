@@ -537,3 +537,31 @@ test "whenever a message turns up again, and whoever has left by then, no node p
     expect cluster.finish() succeeds
   }
 }
+
+test "however the latest leader goes, no request of any kind reaches the one that it replaced" {
+  departure: List<Step> = each(
+    [:crash(1)],
+    [:force(1, :v3)],
+    [:elect(1)],
+    [:request(:remove(1)), :wait(4)],
+    [:request(:remove(1)), :wait(4), :elect(2), :wait(5), :join(1, :v2), :crash(2)],
+  )
+
+  request: Step = each(
+    :request(:put("a", 1)),
+    :request(:activate(:format, 1)),
+    :request(:remove(3)),
+    :join(3, :v2),
+    :join(5, :v2),
+  )
+
+  var cluster = after(List.filled(5, Release.v2), [:elect(0)], 1)
+  replacement: List<Step> = [:partition([0]), :elect(1), :wait(5)]
+  for step in replacement + departure { cluster.perform(step) }
+  expect cluster.nodes[0].is_leader() and not cluster.nodes[1].is_leader()
+
+  log_size = cluster.nodes[0].replica.log.size
+  cluster.perform(request)
+  expect cluster.nodes[0].replica.log.size == log_size
+  expect not cluster.take_events().any(((_, event)) => event is :refused(0, _, _, _))
+}
