@@ -22,6 +22,7 @@ None.
 10. A node that has come back under its name is judged by its new join and what it declares after
     that, never by what it declared before.
 11. No valid scenario makes `run` crash.
+12. No request is accepted or refused by a leader once another has led a later term.
 
 ## Other rules
 - There are two features, over a store of numbers. `format` leaves data behind, and `overflow` only
@@ -39,9 +40,6 @@ None.
   RESUMES. If the join is refused or NOT SENT, the node is left as it was.
 - A node that has come back doesn't stand in for the one that it was. To a node that missed its
   removal, the old one is a member that never answers, and the new one is an outsider.
-- A leader can refuse a join under a used name, but can't accept it if a leader of a later term has
-  accepted that name. It could wipe a member, against rule 5. The join waits its 2 seconds for
-  another leader.
 - A join isn't refused for want of a majority. If the new members have none, as when a lone member's
   partner crashes, nothing commits until they do.
 - A new node is sent the log at once, with a copy of the store in case it can't interpret it. Until
@@ -89,8 +87,9 @@ None.
 - A write always uses the format in force, so one that follows a conversion blocks the downgrade
   again.
 - `add` counts a missing record as 0. Deleting or converting a missing record does nothing.
-- A request goes to the leader of the latest term, and waits up to 2 seconds for there to be one. It
-  isn't sent again if it's lost.
+- A request goes to the leader of the latest term that any node has led, even if it's cut off. If
+  that node has crashed, stepped down or been wiped, the request waits up to 2 seconds for the next
+  leader, and is otherwise NOT SENT. It isn't sent again if it's lost.
 - A stopped node still stores committed entries, and still declares its levels.
 - A node also stops if it's forced onto a release that can't support an uncommitted entry in its
   log. It resumes if a leader replaces that entry, or from a copy as above.

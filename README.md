@@ -161,9 +161,9 @@ no member stays stopped with a copy in reach, and that a mended cluster recovers
 outsider never finds the backing to unseat a leader, and all other progress, such as that a node
 does vote, acknowledge, commit, catch up and ask for a copy when it may.
 
-An audit checks the first three during every run, against a separate model of what's committed, and
-that no member has been wiped. It asks the node itself whether it has stopped at an uncommitted
-entry. Only `chaos` checks the next two. It fails if a member on a calm network stays stopped with a
+An audit checks the first three during every run, against a separate model of what's committed. It
+asks the node itself whether it has stopped at an uncommitted entry. It also checks that no member
+has been wiped, and that no leader gets a request once another has led a later term (12). Only `chaos` checks the next two. It fails if a member on a calm network stays stopped with a
 copy in reach for 2 seconds, plus 20 ms for each node. It waits that long before it heals the last
 partition, and again before it starts or upgrades the nodes. Then it puts them all on v3, which
 supports every level, and checks that the members recover. `chaos` never joins under a used name,

@@ -8,7 +8,7 @@ import ./message { Message }
 import ./network { Network, Time }
 import ./node { Node }
 import ./observer { Event, Observer, Request, Standstill }
-import ./replica { Entry, Term }
+import ./replica { Entry }
 import ./step { Step }
 import ./store { Store }
 
@@ -24,8 +24,7 @@ pub type Cluster {
   pub readonly now: Time = 0,
   pub readonly observer: Observer,
   pub readonly network: Network,
-  first_store: Store,                      // What every node starts from, whenever that is.
-  accepted_in: Map<Member, Term> = Map(),  // The term of each name's latest join.
+  first_store: Store,  // What every node starts from, whenever that is.
   audit: Audit,
   rng: random.Rng,
 }
@@ -42,11 +41,11 @@ pub fn Cluster.new(releases: [Release], levels: Levels, seed: Int) -> Cluster {
   }
 }
 
-// A leader that has been cut off may not know yet that it's been replaced. Requests go to the
-// latest.
+// A leader that has been cut off may not know yet that it's been replaced. It gets no requests,
+// even if no other node leads now. It would judge them by a log that's out of date, and might have
+// a member wiped that it doesn't know has joined.
 pub fn Cluster.leader(self) -> Member? {
-  latest = try @nodes.max_by(node => (node.is_leader(), node.term))
-  if latest.is_leader() { latest.id } else { none }
+  @nodes.find_where(node => node.is_leader() and node.term == @observer.last_led)
 }
 
 pub fn Cluster.perform(edit self, step: Step) {
@@ -138,10 +137,7 @@ fn Cluster.request(edit self, command: Command) {
     return
   }
 
-  if command is :join(member, release, life) {
-    @accepted_in[member] = @nodes[leader].term
-    if life > 0 { @wipe(member, release, life) }
-  }
+  if command is :join(member, release, life) and life > 0 { @wipe(member, release, life) }
 
   @observer.follow(Request { position, entry: Entry { term: @nodes[leader].term, command } })
   @finish_turn(leader, [])
@@ -150,22 +146,10 @@ fn Cluster.request(edit self, command: Command) {
 fn Cluster.wait_for_leader(edit self, command: Command) -> Member? {
   deadline = @now + leader_wait_ticks
   loop {
-    if @leader() is some(leader) and @may_ask(@nodes[leader], command) { return leader }
+    if @leader() is some(leader) and @nodes[leader].is_ready_for(command) { return leader }
     if @now >= deadline { return none }
     @tick()
   }
-}
-
-// A leader that has been replaced may not know that a node has joined since. It would accept that
-// name again, and so have a member wiped, which may hold the only copy of a committed entry.
-fn Cluster.may_ask(self, leader: Node, command: Command) -> Bool {
-  if command is :join(member, _, _)
-      and @accepted_in.get(member) is some(term)
-      and leader.term < term {
-    return leader.would_refuse(command)
-  }
-
-  leader.is_ready_for(command)
 }
 
 fn Cluster.standstill(self) -> Standstill {

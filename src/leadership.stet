@@ -196,7 +196,7 @@ pub fn Leadership.is_ready_for(self, command: Command, replica: Replica) -> Bool
     or @final_store.refusal(command) is not none
 }
 
-pub fn Leadership.refusal(self, command: Command, replica: Replica) -> Refusal? {
+fn Leadership.refusal(self, command: Command, replica: Replica) -> Refusal? {
   proved require @fits(replica)
   proved require if command.changes_members() { replica.committed >= @opened_at }
   claim (result is none)

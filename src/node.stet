@@ -334,12 +334,6 @@ pub fn Node.is_ready_for(self, command: Command) -> Bool {
   @role is :leader(leadership) and leadership.is_ready_for(command, @replica)
 }
 
-pub fn Node.would_refuse(self, command: Command) -> Bool {
-  @role is :leader(leadership)
-    and leadership.is_ready_for(command, @replica)
-    and leadership.refusal(command, @replica) is not none
-}
-
 // Has a leader append a command that it's ready for. It returns the position, or fails with the
 // refusal.
 pub fn Node.propose(edit self, command: Command) -> Position {

@@ -46,6 +46,7 @@ type Seen { led_term: Term = 0, is_stopped: Bool = false, skipped_to: Position =
 pub type Observer {
   pub readonly log: List<Entry> = [],          // All that any node has committed.
   pub readonly store: Store,                   // What that adds up to.
+  pub readonly last_led: Term = 0,             // The latest term that any node has led.
   waiting: Map<Term, Deque<Request>> = Map(),  // Each term's are in order of position.
   seen: List<Seen>,
   events: List<(Time, Event)> = [],
@@ -79,6 +80,7 @@ pub fn Observer.look(edit self, now: Time, node: Node) {
   before = @seen[node.id]
   if node.is_leader() and node.term > before.led_term {
     @seen[node.id].led_term = node.term
+    @last_led = max(@last_led, node.term)
     @note(now, :elected(node.id, node.term))
   }
 

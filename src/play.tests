@@ -1164,7 +1164,7 @@ test "a deposed leader isn't asked to wipe a node that has joined without its kn
   }
 
   told = transcript_of("{scenario}crash n4 &\njoin n4 v4 &\njoin n4 v3\nstart n4\nadd a 1")
-  expect told.contains("- members: n4\n") and told.contains("n1 REFUSES join n4 v4\n")
+  expect told.contains("- members: n4\n") and told.contains("NOT SENT: join n4 v4")
   expect told.contains("NOT SENT: join n4 v3") and told.contains("add a 1: stored 2")
 }
 
