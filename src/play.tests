@@ -1324,3 +1324,51 @@ test "a leader that's cut off takes requests until another has led" {
 
   expect_transcript(transcript)
 }
+
+test "NOT SENT names a joiner that can't run the levels in force" {
+  transcript = """
+    > cluster v2
+       0.35s  n1 leads term 1
+       0.35s  #2 n1 declares format 1-2, overflow 1-2
+    > activate format 2
+       1.00s  #3 ACTIVATED format 1 -> 2
+                - n1 declared format 1-2 at #2
+    > join n2 v2 &
+    > downgrade format 1 &
+    > force n2 v1
+       2.40s  n1 steps down: no majority takes its entries
+    > put a 1
+       5.00s  NOT SENT: put a 1 found no leader
+                - unable to run the levels in force: n2
+       6.00s  UNDECIDED: join n2 v2 is at #4, and hasn't committed
+       6.00s  UNDECIDED: downgrade format 1 is at #5, and hasn't committed
+    """
+
+  expect_transcript(transcript)
+}
+
+test "it does so after the other reasons" {
+  transcript = """
+    > cluster v2 v2
+       0.20s  n1 leads term 1
+       0.22s  #2 n1 declares format 1-2, overflow 1-2
+       0.24s  #3 n2 declares format 1-2, overflow 1-2
+    > activate format 2
+       1.03s  #4 ACTIVATED format 1 -> 2
+                - n1 declared format 1-2 at #2
+                - n2 declared format 1-2 at #3
+    > join n3 v2 &
+    > downgrade format 1 &
+    > force n3 v1 &
+    > crash n2
+       2.40s  n1 steps down: no majority takes its entries
+    > put a 1
+       5.00s  NOT SENT: put a 1 found no leader
+                - down: n2
+                - unable to run the levels in force: n3
+       6.00s  UNDECIDED: join n3 v2 is at #5, and hasn't committed
+       6.00s  UNDECIDED: downgrade format 1 is at #6, and hasn't committed
+    """
+
+  expect_transcript(transcript)
+}
