@@ -1,5 +1,7 @@
 import ./audit { Violation }
 import ./chaos { Shape, generate }
+import ./command { name }
+import ./explain { explain }
 import ./features { Feature }
 import ./network { Weather }
 
@@ -564,4 +566,53 @@ test "however the latest leader goes, no request of any kind reaches the one tha
   cluster.perform(request)
   expect cluster.nodes[0].replica.log.size == log_size
   expect not cluster.take_events().any(((_, event)) => event is :refused(0, _, _, _))
+}
+
+// What NOT SENT would say of this node, apart from its being cut off.
+fn reasons_naming(cluster: Cluster, member: Member) -> List<Text> {
+  explain(:unsent(:delete("a"), cluster.standstill())).filter(line => {
+    line.cut(':').1 is some(names)
+      and names.split(',').any(named => named.trim() == name(member))
+      and not line.starts_with("cut off")
+  })
+}
+
+// Whether NOT SENT would blame this node for being down.
+fn may_be_blamed(take cluster: Cluster, member: Member) -> Bool {
+  cluster.down.add(member)
+  cluster.standstill().down.has(member)
+}
+
+test "NOT SENT gives one reason for each node that it may blame, and that can't run what's in force" {
+  var unable = 0
+  for seed in 0..200 {
+    var rng = random.new(seed)
+    var cluster = after(List.filled(1 + seed % 4, Release.v2), [:request(:activate(:format, 2))], 1)
+    for _ in 0..12 {
+      anyone = rng.below(cluster.nodes.size)
+      steps: List<Step> = [
+        :force(anyone, Release.all[rng.below(4)]),
+        :force(cluster.nodes.size - 1, :v1),
+        :join(cluster.nodes.size, :v2),
+        :request(:downgrade(:format, 1)),
+        churning_step(edit rng, cluster),
+      ]
+
+      cluster.perform(steps[rng.below(steps.size)])
+      cluster.perform(:wait(rng.below(3)))
+      for node in cluster.nodes {
+        reasons = reasons_naming(cluster, node.id)
+        if not may_be_blamed(cluster, node.id) {
+          expect reasons == []
+        } else if node.replica.release.support.covers(cluster.observer.store.levels) {
+          expect reasons.size <= 1 and not reasons.any(reason => reason.contains("in force"))
+        } else {
+          expect reasons.size == 1
+          unable += 1
+        }
+      }
+    }
+  }
+
+  expect unable > 100
 }
