@@ -56,6 +56,8 @@ None.
   leaves out only after a majority have said that they would, which takes 20 ms longer.
 - NOT SENT blames only members, including any whose join or removal is undecided. It blames a
   partition only if that keeps two of them apart. `status` goes by the committed members.
+- NOT SENT's last reason names those whose release lacks a level that `status` shows in force,
+  unless they're already listed as down, stopped or unable to run. One that's cut off is in both.
 - `chaos` asks for a join or a removal in one step of 16, but only about two dozen times in a long
   run, since each node that it starts takes time from then on.
 - A planned change of release that gives up any level goes through the log first, so it can't race

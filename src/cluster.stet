@@ -174,6 +174,8 @@ fn Cluster.standstill(self) -> Standstill {
       standstill.stopped.push(node.id)
     } else if not node.replica.release.support.covers(levels) {
       standstill.outdated.push(node.id)
+    } else if not node.replica.release.support.covers(@observer.store.levels) {
+      standstill.unfit.push(node.id)
     }
   }
 

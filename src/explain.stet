@@ -48,6 +48,7 @@ fn standstill_reasons(standstill: Standstill) -> List<Text> {
     + listed("cut off from the rest", standstill.cut_off)
     + listed("stopped", standstill.stopped)
     + listed("unable to run the levels that the latest log ends in", standstill.outdated)
+    + listed("unable to run the levels in force", standstill.unfit)
 }
 
 fn names(members: [Member]) -> Text { members.map(name).join(", ") }

@@ -27,6 +27,7 @@ pub data Standstill {
   cut_off: List<Member> = [],
   stopped: List<Member> = [],
   outdated: List<Member> = [],  // These haven't stopped, but can't vote for the latest log.
+  unfit: List<Member> = [],     // Any others that are up, and lack a level that's in force.
 }
 
 // What a committed entry did.
