@@ -1372,3 +1372,51 @@ test "it does so after the other reasons" {
 
   expect_transcript(transcript)
 }
+
+test "a node whose join failed doesn't unseat a leader that has just been elected" {
+  transcript = """
+    > cluster v2 v2 v2 v2 v2
+       0.19s  n4 leads term 1
+       0.21s  #2 n4 declares format 1-2, overflow 1-2
+       0.23s  #3 n1 declares format 1-2, overflow 1-2
+       0.23s  #4 n2 declares format 1-2, overflow 1-2
+       0.23s  #5 n3 declares format 1-2, overflow 1-2
+       0.23s  #6 n5 declares format 1-2, overflow 1-2
+    > partition n1 n2 n3 n5 &
+    > join n6 v2 &
+    > wait 20ms
+    > crash n4 &
+    > heal &
+    > elect n1 &
+    > wait 10ms
+    > elect n6 &
+    > elect n6 &
+    > wait 10ms
+       1.04s  n1 leads term 2
+    > start n4 &
+    > crash n5 &
+    > wait 10ms
+    > start n5
+       1.06s  LOST: join n6 v2 was replaced at #7 by another leader's log
+    > put a 1
+       2.08s  #8 put a 1: stored 1 in format 1
+    > status
+              node  release  state     term  log  applied  under
+              n1    v2       leader    2     #8   #8       format 1, overflow 1
+              n2    v2       follower  2     #8   #8       format 1, overflow 1
+              n3    v2       follower  2     #8   #8       format 1, overflow 1
+              n4    v2       follower  2     #8   #8       format 1, overflow 1
+              n5    v2       follower  2     #8   #8       format 1, overflow 1
+              not members: n6
+              in force at #8: format 1, overflow 1
+              record a = 1, in format 1
+    """
+
+  expect_transcript(transcript)
+}
+
+test "nor does a leader that has removed itself" {
+  race = "remove n1 &\nwait 20ms\nelect n2 &\nelect n1 &\nelect n1\nstatus"
+  told = transcript_of("cluster v2 v2 v2\n{race}")
+  expect told.contains("n2    v2       leader    2 ") and told.count("leads term") == 2
+}
