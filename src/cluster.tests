@@ -4,6 +4,7 @@ import ./command { name }
 import ./explain { explain }
 import ./features { Feature }
 import ./network { Weather }
+import ./replica { Term }
 
 // Gives the cluster two seconds before the steps, and after each of them.
 fn after(releases: [Release], steps: [Step], seed: Int) -> Cluster {
@@ -615,4 +616,65 @@ test "NOT SENT gives one reason for each node that it may blame, and that can't 
   }
 
   expect unable > 100
+}
+
+// Returns a cluster that n2 can lead, and an outsider whose log is at least as recent as any that's
+// up. Either n1 has removed itself and restarted, or it has crashed with a join that only the
+// joiner has. In that case, all but n2 are this many writes behind.
+fn with_outsider(size: Size, is_joiner: Bool, behind: Size, seed: Int) -> (Cluster, Member) {
+  var cluster = after(List.filled(size, Release.v2), [:elect(0)], seed)
+  rest = List.filled_by(size - 2, index => Member(index + 2))
+  steps: List<Step> = if is_joiner {
+    [:partition(rest)]
+      + List.filled(behind, Step.request(:put("a", 1)))
+      + [:wait(behind / 32), :partition(rest + [1]), :join(size, :v2), :wait(2), :crash(0), :heal]
+  } else {
+    [:request(:remove(0)), :wait(2), :crash(0), :start(0)]
+  }
+
+  for step in steps { cluster.perform(step) }
+  (cluster, if is_joiner { size } else { 0 })
+}
+
+test "whenever an outsider stands, a leader that all the members have just voted for goes on" {
+  (size, (is_joiner, behind)) = (each(3..=5), each((false, 0), (true, 0), (true, 320)))
+  var kept = 0
+  for seed in 0..100 {
+    var (cluster, outsider) = with_outsider(size, is_joiner, behind, seed)
+    var rng = random.new(seed), led_term: Term? = none
+    elected_at = rng.below(3)
+    for tick in 0..30 {
+      var steps = List.filled(max(rng.below(6) - 3, 0), Step.elect(outsider))
+      if tick == elected_at { steps.insert(rng.below(steps.size + 1), :elect(1)) }
+
+      // A follower may be down for a tick, and so miss a batch.
+      steps.extend(cluster.down.filter(id => id > 0).map(id => Step.start(id)))
+      if led_term is not none and rng.below(3) == 0 { steps.push(:crash(rng.between(2, size - 1))) }
+      for step in steps + [:wait(1)] { cluster.perform(step) }
+
+      leader = cluster.nodes[1]
+      if led_term is some(term) { expect leader.is_leader() and leader.term == term }
+      if leader.is_leader() and tick <= elected_at + 1 { led_term = leader.term }
+    }
+
+    if led_term is not none { kept += 1 }
+  }
+
+  expect kept > 30
+}
+
+// n3 is down for the election, so it doesn't know of n2. The rest may miss n2's first batches.
+test "an outsider that stands later doesn't unseat a leader whose voters hear from it in time" {
+  (size, silence, stands_at) = (each(5, 6), each(0..=10), each(0..=12))
+  var (cluster, outsider) = with_outsider(size, is_joiner: false, behind: 0, seed: 1)
+  election: List<Step> = [:crash(2), :elect(1), :wait(2), :start(2), :partition([1])]
+  for step in election { cluster.perform(step) }
+  term = cluster.nodes[1].term
+  for tick in 0..30 {
+    if tick == silence { cluster.perform(:heal) }
+    for _ in 0..if tick == stands_at { 3 } else { 0 } { cluster.perform(:elect(outsider)) }
+    cluster.perform(:wait(1))
+  }
+
+  expect cluster.leader() == 1 and cluster.nodes[1].term == term
 }
