@@ -18,7 +18,7 @@ None.
 8. Taking a copy of a store, even a late or repeated one, never loses or changes a committed entry,
    and never commits one that wasn't.
 9. Once every member's log leaves out a node that was removed, or whose join failed, that node can't
-   unseat their leader.
+   unseat their leader, but for the limit that README.md gives.
 10. A node that has come back under its name is judged by its new join and what it declares after
     that, never by what it declared before.
 11. No valid scenario makes `run` crash.
@@ -54,6 +54,9 @@ None.
   that gives up a level stays UNDECIDED, unless it has stopped. It prints no STOPS or RESUMES.
 - A node that's behind may not know that a candidate has joined. It votes for one that its log
   leaves out only after a majority have said that they would, which takes 20 ms longer.
+- For 150 ms after a node has voted or heard from a leader, it puts off the ballot of an outsider
+  whose log ends before that term. A restart begins that time again. So a joiner can take that much
+  longer to be elected by members that missed its join.
 - NOT SENT blames only members, including any whose join or removal is undecided. It blames a
   partition only if that keeps two of them apart. `status` goes by the committed members.
 - NOT SENT's last reason names those whose release lacks a level that `status` shows in force,

@@ -55,7 +55,8 @@ Release v1 supports only level 1 of each, v2 adds level 2, v3 adds format 3, and
   the log first and blocks an activation, or the activation does and the join is refused.
 - A node that isn't a member may never learn so, and the members ignore its terms. One that's behind
   can't tell it from a node that has joined since, so it only pledges its vote, and gives that once
-  a majority has voted or pledged.
+  a majority has voted or pledged. If it has just voted for another node or heard from a leader, in
+  a term that the outsider's log hasn't reached, it puts the ballot off for 150 ms.
 - A node that joins again under its name has forgotten its votes and its log, so it begins a new
   *life*. Its join records which, and each message says which life it's from and for. So nobody
   takes it for the node that it was, and nothing that the old one said counts for it.
@@ -81,6 +82,13 @@ steps race.
 | `network calm`, `network lossy`, `network stormy` | Sets how much is lost, repeated and delayed. |
 | `wait 2s`, `wait 30ms` | Lets time pass. |
 | `status` | Shows each member as leader, candidate, follower, stopped or down, the nodes that aren't members, the records, and which downgrades are safe. |
+
+## Limits
+- A node that was removed, or whose join failed, can still cost the leader its term by an election
+  that it began before the leader won, or while some member's log still had it. That takes a member
+  who had already moved to its term, or who pledged to it and then neither voted for the leader nor
+  heard from it. A later election can do so only if members go 150 ms without hearing from the
+  leader, when they might have stood themselves. Either way, the members then elect a leader again.
 
 ## What's proved, and what's tested
 The proofs are about one node at a time, for any state that it can be in and any message. They say
@@ -130,7 +138,10 @@ up again at any later time. The numbers are those of the rules in NOTES.md.
   outsider can move it to a later term in only three ways: by leading that term, by giving a copy
   and saying that the term had a leader, or by standing with a log that's at least as recent and
   saying that a majority backs it. A candidate says so only if it counts a majority of votes and
-  pledges. Which pledges it counts is only tested. Giving a pledge changes no term or vote.
+  pledges. Which pledges it counts is only tested. Giving a pledge changes no term or vote. While a
+  node stands by a leader or a vote of its present term, an outsider whose log ends before that term
+  gets no answer to a ballot for a later one, and doesn't move it. That this lasts 150 ms, and that
+  the ballot is then answered, is only tested.
 - *The log (5).* A leader only adds to its log, and commits only up to an entry of its own term that
   a majority of the members at that position has acknowledged in that term. A follower has an entry
   of the right term at each position that it acknowledges, and drops entries only from a conflict

@@ -203,6 +203,7 @@ fn Cluster.deliver(edit self, message: Message) {
 fn Cluster.tick_node(edit self, member: Member) {
   claim after Node.tick returned _ { Cluster.finish_turn(member: member) called }
 
+  if @nodes[member].take_put_off() is some(ballot) { @deliver(ballot) }
   was_leader = @nodes[member].is_leader()
   sent = @nodes[member].tick(@rng.below(ticks_per_turn) == 0, @nodes.size)
   if was_leader and not @nodes[member].is_leader() { @observer.note(@now, :resigned(member)) }

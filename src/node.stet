@@ -15,7 +15,7 @@ import ./replica { Batch, Entry, Need, Obstacle, Replica, StoreCopy, Term, has_t
 import ./store { Position, Store }
 
 // How long a node waits to hear from a leader before it may stand for election, or, if it has
-// stopped, ask for a copy of the store.
+// stopped, ask for a copy of the store. It puts off an outsider's ballot for just as long.
 const election_ticks = 15
 
 type Role = follower | candidate(voters: Set<Member>) | leader(Leadership)
@@ -37,6 +37,8 @@ pub type Node {
   role: Role = :follower,
   pledges: Set<Member> = Set(),  // While it stands, those who are waiting for a backed ballot.
   quiet_ticks: Size = 0,
+  loyal_ticks: Size = 0,                // Since it started, voted or heard from a leader.
+  put_off: Message? = none,             // The latest ballot that it has put off.
   next_to_ask: Member = 0,              // This is 0 between its rounds of pleas.
   pub readonly giver: Giver = :leader,  // Who sent the last batch or copy that it took in.
 }
@@ -141,6 +143,8 @@ pub fn Node.declaration(self) -> Declaration {
 pub fn Node.restart(edit self) {
   @role = :follower
   @quiet_ticks = 0
+  @loyal_ticks = 0
+  @put_off = none
   @next_to_ask = 0
 }
 
@@ -269,6 +273,7 @@ pub fn Node.tick(edit self, is_turn: Bool, node_count: Size) -> List<Message> {
   }
 
   @quiet_ticks += 1
+  @loyal_ticks += 1
   is_quiet = @quiet_ticks >= election_ticks
 
   // It finishes a round of pleas, so that leaders who come and go can't keep it from asking
@@ -421,6 +426,9 @@ pub fn Node.receive(edit self, message: Message) -> Message? {
       or (message.body is :store_copy(_, _, leader_term) and @term == leader_term)
   }
 
+  // It gives an outsider no term, vote or pledge while it has a leader, or is waiting for one.
+  claim if (old self).is_spoken_for(message) { @term == old @term and result is none }
+
   claim if result is some(reply) and reply.body is :pledge {
     message.body is :ballot(ballot)
       and (old self).could_vote_for(ballot)
@@ -513,6 +521,11 @@ pub fn Node.receive(edit self, message: Message) -> Message? {
 
   if message.to_life != @life and message.body is not :plea(_) { return none }
 
+  if @is_loyal_against(message) {
+    @put_off = message
+    return none
+  }
+
   sender = message.sender()
   if message.body is :ballot(ballot) and @is_out_of_step(message, ballot) {
     if not @would_follow(ballot) { return none }
@@ -543,6 +556,7 @@ pub fn Node.receive(edit self, message: Message) -> Message? {
       if not @may_vote(sender, ballot) { return none }
       @voted_for = sender
       @quiet_ticks = 0
+      @loyal_ticks = 0
       @message(sender, :vote)
     }
     :vote => {
@@ -578,6 +592,25 @@ fn Node.heeds(self, message: Message) -> Bool {
   }
 }
 
+// An outsider's log is out of date as soon as a later term has a leader, but this node's own log
+// won't show that until it has that leader's first entry. Till then, it goes by whom it has just
+// followed or voted for.
+fn Node.is_loyal_against(self, message: Message) -> Bool {
+  :ballot(ballot) = message.body else return false
+  has_chosen = @leader_term == @term
+    or (@voted_for is some(chosen) and chosen != @identity() and chosen != message.sender())
+  has_chosen
+    and @loyal_ticks < election_ticks
+    and ballot.last_term < @term < message.term
+    and not (@belongs() and @has_member(message.sender()))
+}
+
+// Returns the ballot that it put off, once it has waited for a leader in vain. Pass that to
+// `receive` again, since it may be from a joiner that has to take over.
+pub fn Node.take_put_off(edit self) -> Message? {
+  if @loyal_ticks < election_ticks { none } else { @put_off.take() }
+}
+
 // Nodes that differ on the members heed different terms, so a candidate may have no way to learn
 // that its own is out of date, except from a pledge.
 fn Node.is_out_of_step(self, message: Message, ballot: Ballot) -> Bool {
@@ -608,6 +641,7 @@ fn Node.follow(edit self, leader: Identity, batch: Batch) -> Message {
 
   @role = :follower
   @leader_term = @term
+  @loyal_ticks = 0
   @giver = :leader
   matched = @replica.accept(batch)
 

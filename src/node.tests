@@ -495,6 +495,25 @@ test "a pledge gives away no term or vote, and is called in only once a majority
   expect nodes[3].is_leader()
 }
 
+// Only n1 and n4 have n4's join. n3 has just voted for n2, which hasn't heard that yet.
+test "a node that has just voted puts an outsider's ballot off for 150 ms, and then answers it" {
+  var nodes = led_by_first([:v1, :v1, :v1])
+  nodes.push(Node(3, :v1, Store(3, Levels {})))
+  _ = nodes[0].propose(:join(3, :v1, 0))
+  lead(edit nodes, 0, reachable: [0, 3])
+  elect(edit nodes, 1, reachable: [2])
+  _ = nodes[3].stand()
+  ballot = nodes[3].stand()[2]
+  expect nodes[2].receive(ballot) is none
+  for _ in 0..15 {
+    expect nodes[2].take_put_off() is none
+    _ = nodes[2].tick(false, nodes.size)
+  }
+
+  expect nodes[2].take_put_off() == ballot and nodes[2].take_put_off() is none
+  expect nodes[2].receive(ballot)?.body == :pledge
+}
+
 test "a member's join is refused as that, after an uncommitted change and before its levels" {
   var nodes = led_by_first([:v2, :v2, :v2])
   expect nodes[0].propose(:join(each(0, 1), each(:v2, :v4), 1)) fails :already_member(_)

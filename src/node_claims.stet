@@ -131,14 +131,32 @@ spec fn Node.could_vote_for(self, ballot: Ballot) -> Bool {
       or (ballot.last_term == @replica.last_term() and ballot.last_position >= @replica.log.size))
 }
 
-// The term that it has to move up to, on getting this message.
-spec fn Node.term_due(self, message: Message) -> Int {
-  are_members = @electorate().has(message.from)
+// Whether its log has both it and the sender, each in its present life.
+spec fn Node.is_fellow_of(self, message: Message) -> Bool {
+  @electorate().has(message.from)
     and message.from_life == @life_known(message.from)
     and (@electorate().has(@id) or @replica.store.members.has(@id))
     and @life == @life_known(@id)
+}
+
+// Whether this is an outsider's ballot for a later term, with a log from before this one, in which
+// the node has lately followed a leader or voted for a third node.
+spec fn Node.is_spoken_for(self, message: Message) -> Bool {
+  message.body is :ballot(ballot)
+    and not @is_fellow_of(message)
+    and ballot.last_term < @term
+    and message.term > @term
+    and @loyal_ticks < 15
+    and (@leader_term == @term
+      or (@voted_for is some(chosen) and chosen != @identity() and chosen != message.sender()))
+}
+
+// The term that it has to move up to, on getting this message.
+spec fn Node.term_due(self, message: Message) -> Int {
+  are_members = @is_fellow_of(message)
   match message.body {
     :batch(_) => message.term
+    :ballot(_) if @is_spoken_for(message) => 0
     :ballot(ballot) if ballot.is_backed => if @could_vote_for(ballot) { message.term } else { 0 }
     :store_copy(_, _, leader_term) if not are_members => leader_term
     else => if are_members { message.term } else { 0 }

@@ -818,6 +818,13 @@ test "a member that missed the joins still helps to elect a joiner, whatever its
   )
 }
 
+// n4 and n5 missed the joins, and keep voting for each other. A joiner needs both of them.
+test "so do two that missed them, without much delay" {
+  absence = "cluster v2 v2 v2 v2 v2\nelect n1\ncrash n4 &\ncrash n5\njoin n6 v2\njoin n7 v2\n"
+  swap = "crash n1 &\ncrash n2 &\ncrash n3\nstart n4 &\nstart n5 &\nwait 1s"
+  expect_told("{absence}{swap}", each(1..=50), ["> wait 1s\n", "leads term"])
+}
+
 // To n5, which was down all along, n6's log is the later one.
 test "a node that isn't a member can't unseat the leader by way of one that's behind" {
   departure = each(
