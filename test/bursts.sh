@@ -49,3 +49,18 @@ test "$(grep -c 'LOST' out)" = 210000
 } | timeout 40 "$PROGRAM" run - > out
 test "$(grep -c "at #100005 hasn't committed" out)" = 100000
 test "$(grep -c 'stored 1' out)" = 200000
+
+# The whole burst is still uncommitted when this step comes.
+for step in 'elect n1' 'join n4 v2'; do
+  {
+    echo 'cluster v2 v2 v2'
+    seq 500000 | sed 's/.*/put a 1 \&/'
+    printf '%s\nwait 200s\n' "$step"
+  } | timeout 40 "$PROGRAM" run - > out
+  test "$(grep -c 'stored 1' out)" = 500000
+done
+
+# Nothing commits for four hours, and each leader adds an entry.
+printf '%s\n' 'cluster v3 v3 v3 v3' 'force n3 v1 &' 'activate format 2 &' 'crash n2 &' \
+  'downgrade format 1 &' 'wait 14400s' | timeout 40 "$PROGRAM" run - > out
+test "$(grep -c 'UNDECIDED' out)" = 2
