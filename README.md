@@ -164,7 +164,7 @@ up again at any later time. The numbers are those of the rules in NOTES.md.
 - A leader is given no change of members before an entry of its own term has committed. While it's
   removing itself, it's given no change of level that it would accept and can't run.
 - The entries that come with a copy end at the copied store, and leave no gap after what the asker
-  has committed.
+  has committed. That store has the levels and the members that the taker's log gives it.
 
 **Only tested** is all that spans several nodes: that no term has two leaders, that the nodes agree
 on one log and one store, that a node which was never forced never stops once it has caught up, that
@@ -191,6 +191,6 @@ A step's writes to disk are taken to be all or nothing, and nodes don't lie.
 
 ## The code
 A node's rules are in src/node.stet, leadership.stet, replica.stet and store.stet, which use no
-clock and no network. Their claims are stated in the terms of node_claims.stet, history.stet and
+clock and no network. outline.stet keeps what they'd otherwise search the log for. Their claims are stated in the terms of node_claims.stet, history.stet and
 meaning.stet. cluster.stet and network.stet simulate the clock and the network, audit.stet,
 model.stet and watchdog.stet check the result, and observer.stet and explain.stet tell it.

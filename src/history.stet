@@ -4,6 +4,7 @@ part proofs/history
 import ./command { Command, Declaration, Member }
 import ./features { Feature, Level, Levels }
 import ./meaning { Content, content_after, declaration_after, life_after, members_after }
+import ./outline { Outline }
 import ./replica { Entry }
 import ./store { Store }
 
@@ -62,6 +63,16 @@ pub spec fn adds_up_to(store: Store, log: [Entry], later: Store) -> Bool {
     })
     and every key: Text {
       later.content(key) == content_at(store, log, later.position, key)
+    }
+}
+
+// Whether the outline begins as the store is, and follows the log entry by entry.
+pub spec fn is_outline_of(store: Store, log: [Entry], outline: Outline) -> Bool {
+  outline.start == store.position
+    and outline.stages.size == log.size + 1
+    and outline.stages[store.position].value.is_that_of(store)
+    and every index, entry in log {
+      outline.stages[index].value.leads_to(entry.command, outline.stages[index + 1].value)
     }
 }
 

@@ -1,6 +1,6 @@
 // What a node keeps and does only while it leads: it judges requests, sends out its log, and
 // commits what a majority has.
-import ./command { Command, Declaration, Life, Member }
+import ./command { Command, Declaration, Member }
 import ./features { Support }
 import ./history {
   appending_keeps_the_past, applying_keeps_the_future, keeps_members, may_follow,
@@ -164,9 +164,7 @@ pub fn Leadership.begin(
 }
 
 // The members at the end of the log.
-pub fn Leadership.members(self) -> [Member] { @final_store.members }
-
-pub fn Leadership.life_of(self, member: Member) -> Life { @final_store.lives.get(member) }
+fn Leadership.members(self) -> [Member] { @final_store.members }
 
 // Those it sends batches to. A node that's being removed is one until that commits, or else it
 // might stand for election meanwhile, and so undo it.
@@ -210,7 +208,7 @@ fn Leadership.refusal(self, command: Command, replica: Replica) -> Refusal? {
   // A joiner may have to go on from the store as it is now.
   if command is :join(joiner, release, _)
       and not @members().has(joiner)
-      and replica.obstacle_for(release.support) is some(obstacle) {
+      and replica.obstacle_for(release) is some(obstacle) {
     return :unsupported(obstacle.levels)
   }
 

@@ -87,23 +87,23 @@ pub fn Node.identity(self) -> Identity { Identity { member: @id, life: @life } }
 pub fn Node.is_leader(self) -> Bool { @role is :leader(_) }
 pub fn Node.is_candidate(self) -> Bool { @role is :candidate(_) }
 
-// The members at the end of its log, which a leader needn't search either.
-pub fn Node.members(self) -> List<Member> {
+// The members at the end of its log.
+pub fn Node.members(self) -> [Member] {
   claim result == members_at(@replica.store, @replica.log, @replica.log.size)
 
-  if @role is :leader(leadership) { leadership.members() } else { @replica.members() }
+  @replica.members()
 }
 
 // Whether this is the node that its log means by that name.
 fn Node.knows(self, other: Identity) -> Bool {
   claim result == (other.life == @life_known(other.member))
 
-  other.life
-    == if @role is :leader(leadership) {
-      leadership.life_of(other.member)
-    } else {
-      @replica.lives().get(other.member)
-    }
+  other.life == @replica.life_of(other.member)
+}
+
+// The node that its log means by this name.
+fn Node.named(self, member: Member) -> Identity {
+  Identity { member, life: @replica.life_of(member) }
 }
 
 fn Node.has_member(self, other: Identity) -> Bool { @members().has(other.member) and @knows(other) }
@@ -116,12 +116,11 @@ fn Node.belongs(self) -> Bool {
 // Whether its store has reached its own join.
 fn Node.has_joined(self) -> Bool { @replica.store.has_numbered(@id, @life) }
 
-// Why it has stopped, if it has. This doesn't search a leader's log, which may be far ahead of its
-// store.
+// Why it has stopped, if it has.
 pub fn Node.obstacle(self) -> Obstacle? {
   claim (result is none) == @supports_log()
 
-  if @role is :follower { @replica.obstacle() } else { none }
+  @replica.obstacle()
 }
 
 // Whether it can't run, and that's not just because it's new. A joiner may be unable to interpret
@@ -296,8 +295,7 @@ fn Node.is_backed(self) -> Bool {
 fn Node.call_in_pledges(edit self) -> List<Message> {
   ballot = Ballot { ..@ballot(), is_backed: true }
   pledges = replace(edit @pledges, Set())
-  lives = @replica.lives()
-  pledges.map(member => @message(Identity { member, life: lives.get(member) }, :ballot(ballot)))
+  pledges.map(member => @message(@named(member), :ballot(ballot)))
 }
 
 fn Node.ballot(self) -> Ballot {
@@ -305,7 +303,7 @@ fn Node.ballot(self) -> Ballot {
     last_position: @replica.log.size,
     last_term: @replica.last_term(),
     levels: @replica.levels_after(@replica.log.size),
-    members: Frozen.of(@members()),
+    members: Frozen.of(copy @members()),
   }
 }
 
@@ -327,8 +325,7 @@ fn Node.heartbeats(edit self) -> List<Message> {
   for member in audience {
     if member != @id and edit @role is :leader(leadership) {
       batch = leadership.batch_for(member, @replica)
-      follower = Identity { member, life: leadership.life_of(member) }
-      batches.push(@message(follower, :batch(batch)))
+      batches.push(@message(@named(member), :batch(batch)))
     }
   }
 
@@ -391,11 +388,9 @@ pub fn Node.stand(edit self) -> List<Message> {
   @quiet_ticks = 0
   ballot = @ballot()
   @count_vote(@id)
-  lives = @replica.lives()
   var ballots = List<Message>()
   for member in @members() {
-    voter = Identity { member, life: lives.get(member) }
-    if member != @id { ballots.push(@message(voter, :ballot(ballot))) }
+    if member != @id { ballots.push(@message(@named(member), :ballot(ballot))) }
   }
 
   ballots
@@ -614,7 +609,7 @@ pub fn Node.take_put_off(edit self) -> Message? {
 // Nodes that differ on the members heed different terms, so a candidate may have no way to learn
 // that its own is out of date, except from a pledge.
 fn Node.is_out_of_step(self, message: Message, ballot: Ballot) -> Bool {
-  not @heeds(message) or (message.term < @term and ballot.members != Frozen.of(@members()))
+  not @heeds(message) or (message.term < @term and ballot.members.value != @members())
 }
 
 fn Node.term_told_by(self, message: Message) -> Term {

@@ -1,10 +1,12 @@
 // One node's copy of the log and of the store, and the release that works on them. All of it is on
 // disk, so it survives a crash and a change of release.
-import ./command { Command, Lives, Member }
+import ./command { Command, Life, Member }
 import ./features { Levels, Release, Support }
 import ./history {
-  adds_up_to, appending_keeps_the_past, levels_at, life_at, members_at, stays_member,
+  adds_up_to, an_outline_is_true, appending_keeps_the_past, is_outline_of, levels_at, life_at,
+  members_at, only_a_removal_drops_a_member, stays_member,
 }
+import ./outline { Outline, Stage }
 import ./store { Position, Store }
 
 pub type Term = Size
@@ -16,15 +18,17 @@ pub type Replica {
   pub readonly committed: Position = 0,
   pub readonly store: Store,
   pub readonly skipped_to: Position = 0,  // Where it last took a copy of another node's store.
+  outline: Outline,
 }
   claim @store.position <= @committed <= @log.size
+  claim is_outline_of(@store, @log, @outline)
   claim every method { @store.position >= old @store.position }
   claim every method except [accept, skip_to, take_copy] { @has_applied_from(old @store) }
 
 pub fn Replica.new(release: Release, take store: Store) -> Replica {
   require store.position == 0
 
-  Replica { release, store }
+  Replica { release, outline: Outline(store), store }
 }
 
 pub fn Replica.term_at(self, position: Position) -> Term {
@@ -74,29 +78,22 @@ pub fn Replica.obstacle(self) -> Obstacle? {
     @store.position <= found.position <= @log.size and @stops_at(found.position)
   }
 
-  @obstacle_for(@release.support)
+  @obstacle_for(@release)
 }
 
-// The same for any software.
-pub fn Replica.obstacle_for(self, support: Support) -> Obstacle? {
-  claim (result is none) == @suits(support, @log.size)
+// The same for any release.
+pub fn Replica.obstacle_for(self, release: Release) -> Obstacle? {
+  claim (result is none) == @suits(release.support, @log.size)
   claim if result is some(found) {
     @store.position <= found.position <= @log.size
-      and @suits(support, found.position - 1)
+      and @suits(release.support, found.position - 1)
       and found.levels == levels_at(@store, @log, found.position)
-      and not support.covers(found.levels)
+      and not release.support.covers(found.levels)
   }
 
-  var levels = @store.levels, position = @store.position
-  while support.covers(levels) {
-    invariant levels == levels_at(@store, @log, position) and @suits(support, position - 1)
-
-    if position == @log.size { return none }
-    levels = @log[position].command.levels_after(levels)
-    position += 1
-  }
-
-  Obstacle { position, levels }
+  proof an_outline_is_true(@store, @log, @outline, @log.size)
+  position = try @outline.first_beyond(release)
+  Obstacle { position, levels: @outline.stages[position].levels }
 }
 
 pub fn Replica.is_stopped(self) -> Bool {
@@ -110,39 +107,34 @@ pub fn Replica.levels_after(self, end: Position) -> Levels {
   require @store.position <= end <= @log.size
   claim result == levels_at(@store, @log, end)
 
-  var levels = @store.levels
-  for position in @store.position..end { levels = @log[position].command.levels_after(levels) }
-
-  levels
+  proof an_outline_is_true(@store, @log, @outline, end)
+  @outline.stages[end].levels
 }
 
 // A change of members counts as soon as it's in the log, committed or not.
-pub fn Replica.members(self) -> List<Member> {
+pub fn Replica.members(self) -> [Member] {
   claim result == members_at(@store, @log, @log.size)
 
-  var members = copy @store.members
-  for position in @store.position..@log.size { @log[position].command.change_members(edit members) }
-
-  members
+  proof an_outline_is_true(@store, @log, @outline, @log.size)
+  @outline.last().members
 }
 
 // So does the life in which a name has joined.
-pub fn Replica.lives(self) -> Lives {
-  claim every member: Int {
-    result.get(member) == life_at(@store, @log, @log.size, member)
-  }
+pub fn Replica.life_of(self, member: Member) -> Life {
+  claim result == life_at(@store, @log, @log.size, member)
 
-  var lives = copy @store.lives
-  for position in @store.position..@log.size { @log[position].command.change_lives(edit lives) }
-
-  lives
+  proof an_outline_is_true(@store, @log, @outline, @log.size)
+  @outline.last().lives.get(member)
 }
 
 // Whether this is a member of its store, and no later entry removes it.
 pub fn Replica.is_staying(self, member: Member) -> Bool {
   claim result == stays_member(@store, @log, member)
 
+  // A node that's being removed asks at every tick, so it's answered without a search.
+  proof only_a_removal_drops_a_member(@store, @log, member, @log.size)
   @store.members.has(member)
+    and @members().has(member)
     and not @log[@store.position..].any(entry => entry.command == :remove(member))
 }
 
@@ -165,6 +157,7 @@ pub fn Replica.append(edit self, take entry: Entry) {
   claim @log == old @log + [entry]
   claim @committed == old @committed
 
+  @outline.push(entry.command)
   @log.push(entry)
 }
 
@@ -188,10 +181,12 @@ pub fn Replica.commit(edit self, position: Position) {
     invariant adds_up_to(old @store, @log, @store)
 
     command = @log[@store.position].command
-    if not support.covers(@store.levels) { return }
-    if not support.covers(command.levels_after(@store.levels)) { return }
+    if not support.covers(@store.levels) { break }
+    if not support.covers(command.levels_after(@store.levels)) { break }
     @store.apply(command)  // allow(slow-guard): it only loops for a change of level
   }
+
+  @outline.start_at(@store.position)
 }
 
 pub fn Replica.change_release(edit self, release: Release) {
@@ -316,11 +311,17 @@ fn Replica.merge(edit self, after: Position, entries: [Entry]) -> Position {
     kept = after + index
     if kept < @log.size and @log[kept].term == entry.term { continue }
     @forget_after(kept)
-    @log.extend(entries[index..])
+    @extend(entries[index..])
     return kept
   }
 
   @log.size
+}
+
+fn Replica.extend(edit self, entries: [Entry]) {
+  claim @log == old @log + entries
+
+  for entry in entries { @append(entry) }
 }
 
 fn Replica.forget_after(edit self, position: Position) {
@@ -330,6 +331,7 @@ fn Replica.forget_after(edit self, position: Position) {
   }
 
   @log.truncate(position)
+  @outline.forget_after(position)
 }
 
 // The end of the entries that are either committed already, or supported by this release.
@@ -352,8 +354,19 @@ fn Replica.skip_to(edit self, store: Store) {
   if not @is_stopped() or not @release.support.covers(store.levels) { return }
   if not (@store.position < store.position <= @committed) { return }
 
+  @go_on_from(store)
+}
+
+fn Replica.go_on_from(edit self, store: Store) {
+  proved require @store.position <= store.position <= @committed
+
+  if Stage.of(store) != @outline.stages[store.position].value {
+    panic("a copy has the levels and the members that the committed log gives it")
+  }
+
   @store = store
   @skipped_to = store.position
+  @outline.start_at(store.position)
   @commit(@committed)
 }
 
@@ -422,8 +435,6 @@ pub fn Replica.take_copy(edit self, given: StoreCopy) -> Bool {
 
   _ = @merge(given.after, given.entries)
   @committed = max(@committed, given.store.position)
-  @store = given.store
-  @skipped_to = given.store.position
-  @commit(@committed)
+  @go_on_from(given.store)
   true
 }

@@ -51,7 +51,7 @@ fn state_by_trial(take node: Node, is_down: Bool) -> Text {
 
   if node.is_leader() { return "leader" }
 
-  for from in node.members() {
+  for from in copy node.members() {
     _ = node.receive(Message { from, to: node.id, term: node.term, body: :vote })
   }
 

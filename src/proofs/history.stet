@@ -65,3 +65,25 @@ pub proof fn a_plan_bounds_the_levels(store: Store, log: [Entry], member: Member
 
   if end > store.position { a_plan_bounds_the_levels(store, log, member, end - 1) }
 }
+
+pub proof fn an_outline_is_true(store: Store, log: [Entry], outline: Outline, end: Int) {
+  require is_outline_of(store, log, outline), store.position <= end <= log.size
+  decreases end
+  claim every position in store.position..=end {
+    outline.stages[position].levels == levels_at(store, log, position)
+  }
+
+  claim outline.stages[end].members == members_at(store, log, end)
+  claim every member: Int {
+    outline.stages[end].lives.get(member) == life_at(store, log, end, member)
+  }
+
+  if end > store.position { an_outline_is_true(store, log, outline, end - 1) }
+}
+
+pub proof fn only_a_removal_drops_a_member(store: Store, log: [Entry], member: Member, end: Int) {
+  decreases end
+  claim if stays_member(store, log, member) { members_at(store, log, end).has(member) }
+
+  if end > store.position { only_a_removal_drops_a_member(store, log, member, end - 1) }
+}
