@@ -144,7 +144,7 @@ pub fn Leadership.begin(
       or replica.log[index].command == :declare(leader, declaration)
   }
 
-  final_store = replica.final_store()
+  final_store = replica.take_final_store()
   progress = List.filled(final_store.declarations.size, Progress { send_after: replica.log.size })
   if final_store.declarations[leader]?.declaration is some(known) and known != declaration {
     if known.serial >= declaration.serial { panic("only a member declares for itself") }
@@ -161,6 +161,14 @@ pub fn Leadership.begin(
   leadership.append(:open_term, edit replica)
   leadership.record(leader, declaration, edit replica)
   leadership
+}
+
+// In a stall, the same few nodes lead again and again, over a log that only grows.
+pub fn Leadership.end(take self, edit replica: Replica) {
+  proved require @fits(replica)
+  claim replica.is_same_as(old replica)
+
+  replica.keep_final_store(take @final_store)
 }
 
 // The members at the end of the log.

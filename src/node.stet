@@ -140,11 +140,17 @@ pub fn Node.declaration(self) -> Declaration {
 
 // Starts again from what's on disk.
 pub fn Node.restart(edit self) {
-  @role = :follower
+  @step_down()
   @quiet_ticks = 0
   @loyal_ticks = 0
   @put_off = none
   @next_to_ask = 0
+}
+
+fn Node.step_down(edit self) {
+  claim @role is :follower and @replica.is_same_as(old @replica)
+
+  if replace(edit @role, :follower) is :leader(leadership) { leadership.end(edit @replica) }
 }
 
 // Has a leader step down once its own removal has committed, and returns whether it did. Call it
@@ -381,6 +387,7 @@ pub fn Node.stand(edit self) -> List<Message> {
   if @replica.is_stopped() or not @belongs() { return [] }
 
   identity = @identity()
+  @step_down()
   @term += 1
   @voted_for = identity
   @role = :candidate(Set())
@@ -466,7 +473,7 @@ pub fn Node.receive(edit self, message: Message) -> Message? {
     if is_for_it and (old @replica).can_use(given.store) {
       has_taken(old @replica, given, @replica)
     } else {
-      identical(@replica, old @replica)
+      @replica.is_same_as(old @replica)
     }
   } else {
     changes_log_only_by_leading(old self, self)
@@ -529,9 +536,10 @@ pub fn Node.receive(edit self, message: Message) -> Message? {
   }
 
   if message.term > @term and @term_told_by(message) > @term {
-    @term = @term_told_by(message)
+    term = @term_told_by(message)
+    @step_down()
+    @term = term
     @voted_for = none
-    @role = :follower
 
     // It has to try again before a node that it doesn't heed raises the term once more.
     if message.body is :pledge { @quiet_ticks = election_ticks }

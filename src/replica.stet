@@ -3,8 +3,8 @@
 import ./command { Command, Life, Member }
 import ./features { Levels, Release, Support }
 import ./history {
-  adds_up_to, an_outline_is_true, appending_keeps_the_past, is_outline_of, levels_at, life_at,
-  members_at, only_a_removal_drops_a_member, stays_member,
+  adds_up_to, an_outline_is_true, appending_keeps_the_past, applying_keeps_the_future,
+  is_outline_of, levels_at, life_at, members_at, only_a_removal_drops_a_member, stays_member,
 }
 import ./outline { Outline, Stage }
 import ./store { Position, Store }
@@ -19,9 +19,13 @@ pub type Replica {
   pub readonly store: Store,
   pub readonly skipped_to: Position = 0,  // Where it last took a copy of another node's store.
   outline: Outline,
+  // A store further on in the log, kept from when it last led so that it needn't be worked out
+  // again.
+  foreseen: Store? = none,
 }
   claim @store.position <= @committed <= @log.size
   claim is_outline_of(@store, @log, @outline)
+  claim if @foreseen is some(later) { adds_up_to(@store, @log, later) }
   claim every method { @store.position >= old @store.position }
   claim every method except [accept, skip_to, take_copy] { @has_applied_from(old @store) }
 
@@ -138,19 +142,37 @@ pub fn Replica.is_staying(self, member: Member) -> Bool {
     and not @log[@store.position..].any(entry => entry.command == :remove(member))
 }
 
+// Whether it's the same as `other`, whatever each has kept from leading.
+pub spec fn Replica.is_same_as(self, other: Replica) -> Bool {
+  @release == other.release
+    and identical(@log, other.log)
+    and @committed == other.committed
+    and identical(@store, other.store)
+    and @skipped_to == other.skipped_to
+}
+
 // What the store will be if the whole log commits. A leader judges each request against this.
-pub fn Replica.final_store(self) -> Store {
+pub fn Replica.take_final_store(edit self) -> Store {
   require not @is_stopped()
-  claim @ends_in(result)
+  claim @ends_in(result) and @is_same_as(old self)
 
-  var store = copy @store
-  for done, entry in @log[@store.position..] {
-    invariant store.position == @store.position + done and adds_up_to(@store, @log, store)
+  var store = @foreseen.take() else copy @store
+  while store.position < @log.size {
+    invariant adds_up_to(@store, @log, store)
 
-    store.apply(entry.command)  // allow(slow-guard): it only loops for a change of level
+    // allow(slow-guard): it only loops for a change of level
+    store.apply(@log[store.position].command)
   }
 
   store
+}
+
+// Takes that back from a leader that steps down.
+pub fn Replica.keep_final_store(edit self, take store: Store) {
+  proved require @ends_in(store)
+  claim @is_same_as(old self)
+
+  @foreseen = store
 }
 
 pub fn Replica.append(edit self, take entry: Entry) {
@@ -159,6 +181,7 @@ pub fn Replica.append(edit self, take entry: Entry) {
 
   @outline.push(entry.command)
   @log.push(entry)
+  proof appending_keeps_the_past(@store, old @log, @log, old @log.size)
 }
 
 // Marks the log as committed up to `position`, and applies as much as this release can.
@@ -187,6 +210,8 @@ pub fn Replica.commit(edit self, position: Position) {
   }
 
   @outline.start_at(@store.position)
+  if @foreseen is some(later) and later.position < @store.position { @foreseen = none }
+  proof applying_keeps_the_future(old @store, @log, @store, @log.size)
 }
 
 pub fn Replica.change_release(edit self, release: Release) {
@@ -332,6 +357,8 @@ fn Replica.forget_after(edit self, position: Position) {
 
   @log.truncate(position)
   @outline.forget_after(position)
+  if @foreseen is some(later) and later.position > position { @foreseen = none }
+  proof appending_keeps_the_past(@store, @log, old @log, @log.size)
 }
 
 // The end of the entries that are either committed already, or supported by this release.
@@ -367,6 +394,7 @@ fn Replica.go_on_from(edit self, store: Store) {
   @store = store
   @skipped_to = store.position
   @outline.start_at(store.position)
+  @foreseen = none
   @commit(@committed)
 }
 

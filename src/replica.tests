@@ -16,9 +16,9 @@ fn replica_of(release: Release, log: [Entry], committed: Position) -> Replica {
 const upgrade: List<Command> = [:put("a", 1), :activate(:format, 2), :put("b", 2)]
 
 test "only committed entries are applied" {
-  replica = replica_of(:v2, entries(upgrade), committed: 2)
+  var replica = replica_of(:v2, entries(upgrade), committed: 2)
   expect replica.store.position == 2
-  expect replica.final_store().records["b"].format() == 2
+  expect replica.take_final_store().records["b"].format() == 2
 }
 
 test "an old release stops just before the activation, and a newer one goes on from there" {
