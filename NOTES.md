@@ -82,6 +82,9 @@ None.
 - There's no largest run. `--steps`, `--nodes` and `wait` are limited only by memory and time. A
   million steps take about 500 MB, and time grows by the cube of the number of nodes, members or
   not. A name counts once, however often it comes back, but each join is sent the whole log.
+- Time grows in step with the number of requests, and with the wait, however much is uncommitted.
+  But an election copies the winner's store, unless that has led since its log last lost an entry or
+  committed a new one. So a large store makes a long storm slower.
 - A cluster starts at the lowest levels that all of its releases support, and is refused if they
   have none in common. It runs for a second before the first step.
 - A change of level may skip levels. Declarations have to allow a downgrade too, and only the

@@ -20,9 +20,9 @@ const patience_ticks = 40
 type Progress {
   matched: Position = 0,  // The member has acknowledged the log up to here.
   send_after: Position,
-  quiet_ticks: Size = 0,      // Since it last kept up.
-  has_kept_up: Bool = false,  // Whether it ever has, in this term.
-  is_joining: Bool = false,
+  quiet_ticks: Size = 0,          // Since it last kept up.
+  has_kept_up: Bool = false,      // Whether it ever has, in this term.
+  joining_with: Support? = none,  // Its software, until it has reached its join.
   stopped_with: Support? = none,  // Its software, while it has stopped.
 }
 
@@ -319,7 +319,12 @@ fn Leadership.append(edit self, command: Command, edit replica: Replica) {
   @final_store.apply(command)  // allow(slow-guard): it only loops for a change of level
   if command is :join(member, release, _) {
     // It may be stopped from the start, and to wait until it says so would hold up the join.
-    joiner = Progress { send_after: 0, is_joining: true, stopped_with: release.support }
+    joiner = Progress {
+      send_after: 0,
+      joining_with: release.support,
+      stopped_with: release.support,
+    }
+
     @progress.grow_to(member + 1, joiner)
     @progress[member] = joiner
   }
@@ -385,7 +390,8 @@ pub fn Leadership.has_majority(self) -> Bool {
 }
 
 // A copy of the store is large, so a member gets at most one each time that it says it has stopped.
-// In the same way, one that's joining gets all that it missed in a single batch.
+// In the same way, one that's joining gets all that it missed in a single batch. That leaves out
+// what it would decline, or it would be sent all of that again and again.
 pub fn Leadership.batch_for(edit self, member: Member, replica: Replica) -> Batch {
   claim replica.is_source_of(result)
   claim if @changed_at > 0 and not @members().has(member) {
@@ -395,8 +401,8 @@ pub fn Leadership.batch_for(edit self, member: Member, replica: Replica) -> Batc
   end = @end_for(member, replica)
   edit progress = @progress[member]
   var max_entries: Size = max_batch_entries
-  if replace(edit progress.is_joining, false) {
-    caught_up = max(replica.committed, @changed_at)
+  if progress.joining_with.take() is some(support) {
+    caught_up = max(replica.committed, min(@changed_at, replica.reach_of(support)))
     max_entries += max(caught_up - progress.send_after, 0)
   }
 
@@ -433,7 +439,7 @@ pub fn Leadership.hear(edit self, member: Member, receipt: Receipt, edit replica
     progress.has_kept_up = true
   }
 
-  progress.is_joining = receipt.is_joining
+  progress.joining_with = if receipt.is_joining { receipt.declaration.running } else { none }
   progress.stopped_with = if receipt.standing is :stopped {
     receipt.declaration.running
   } else {

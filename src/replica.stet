@@ -100,6 +100,18 @@ pub fn Replica.obstacle_for(self, release: Release) -> Obstacle? {
   Obstacle { position, levels: @outline.stages[position].levels }
 }
 
+// How far software with this support can follow the log, going by the releases that it includes.
+pub fn Replica.reach_of(self, support: Support) -> Position {
+  var reach = @store.position
+  for release in Release.all {
+    if support.includes(release.support) {
+      reach = max(reach, @obstacle_for(release)?.position else @log.size)
+    }
+  }
+
+  reach
+}
+
 pub fn Replica.is_stopped(self) -> Bool {
   claim result == not @supports_through(@log.size)
 
