@@ -68,6 +68,8 @@ pub spec fn adds_up_to(store: Store, log: [Entry], later: Store) -> Bool {
 
 // Whether the outline begins as the store is, and follows the log entry by entry.
 pub spec fn is_outline_of(store: Store, log: [Entry], outline: Outline) -> Bool {
+  opaque
+
   outline.start == store.position
     and outline.stages.size == log.size + 1
     and outline.stages[store.position].value.is_that_of(store)

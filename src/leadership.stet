@@ -26,6 +26,23 @@ type Progress {
   stopped_with: Support? = none,  // Its software, while it has stopped.
 }
 
+fn Progress.note(edit self, receipt: Receipt) {
+  claim @matched == max(old @matched, receipt.matched else 0)
+
+  if receipt.standing is :keeping_up {
+    @quiet_ticks = 0
+    @has_kept_up = true
+  }
+
+  @joining_with = if receipt.is_joining { receipt.declaration.running } else { none }
+  @stopped_with = if receipt.standing is :stopped { receipt.declaration.running } else { none }
+
+  if receipt.matched is some(matched) { @matched = max(@matched, matched) }
+
+  // What a member has committed is sure to match, so that's where to go back to.
+  @send_after = max(@matched, receipt.matched else receipt.committed)
+}
+
 pub type Leadership {
   pub readonly leader: Member,
   pub readonly term: Term,
@@ -289,6 +306,11 @@ pub fn Leadership.record(
   claim replica.log == old replica.log
     or replica.log
       == old replica.log + [Entry { term: @term, command: :declare(member, declaration) }]
+  claim if replica.committed == old replica.committed {
+    replica.store.members == old replica.store.members
+  }
+
+  claim @final_store.members == old @final_store.members
   claim every other: Int { @acknowledged(other) >= (old self).acknowledged(other) }
   claim every other: Int {
     spec before = (old @final_store).declared(other)
@@ -308,6 +330,10 @@ fn Leadership.append(edit self, command: Command, edit replica: Replica) {
   proved require if command.changes_members() { max(@opened_at, @changed_at) <= replica.committed }
   claim @fits(replica) and @accounts_for(old replica, replica)
   claim replica.log == old replica.log + [Entry { term: @term, command }]
+  claim if replica.committed == old replica.committed {
+    replica.store.members == old replica.store.members
+  }
+
   claim @acknowledged(@leader) >= (old self).acknowledged(@leader)
   claim every member: Int {
     member == @leader
@@ -340,6 +366,9 @@ fn Leadership.advance_commit(self, edit replica: Replica) {
   proved require @fits(replica)
   claim @fits(replica) and @accounts_for(old replica, replica)
   claim replica.log == old replica.log
+  claim if replica.committed == old replica.committed {
+    replica.store.members == old replica.store.members
+  }
 
   var position = @held_by_majority(@members())
   if position < @changed_at {
@@ -434,26 +463,16 @@ pub fn Leadership.hear(edit self, member: Member, receipt: Receipt, edit replica
   // A node whose join was lost may answer a batch of an earlier term, and this log never had it.
   edit progress = @progress.get(member) else return false
   before = copy progress
-  if receipt.standing is :keeping_up {
-    progress.quiet_ticks = 0
-    progress.has_kept_up = true
-  }
-
-  progress.joining_with = if receipt.is_joining { receipt.declaration.running } else { none }
-  progress.stopped_with = if receipt.standing is :stopped {
-    receipt.declaration.running
-  } else {
-    none
-  }
-
-  if receipt.matched is some(matched) { progress.matched = max(progress.matched, matched) }
-
-  // What a member has committed is sure to match, so that's where to go back to.
-  send_after = max(progress.matched, receipt.matched else receipt.committed)
-  progress.send_after = send_after
-
+  progress.note(receipt)
+  send_after = progress.send_after
   if send_after > before.matched { @advance_commit(edit replica) }
+  prove @accounts_for(old replica, replica) and @has_declared(replica)
+  spec (led, held) = (self, replica)
   @record(member, receipt.declaration, edit replica)
+  prove @has_declared(replica)
+  prove held.store.members.count(holder => led.acknowledged(holder) >= held.committed)
+    <= held.store.members.count(holder => @acknowledged(holder) >= held.committed)
+  prove @accounts_for(old replica, replica)
   send_after != before.send_after
     and send_after < @end_for(member, replica)
     and @audience(replica).has(member)

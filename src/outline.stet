@@ -56,13 +56,49 @@ spec fn is_end(stages: [Frozen<Stage>], start: Int, release: Release, end: Int) 
     and (end == stages.size or not release.support.covers(stages[end].levels))
 }
 
+// Whether the release supports the levels from `start` up to `end`, where there are any.
+spec fn is_clear(stages: [Frozen<Stage>], start: Int, release: Release, end: Int) -> Bool {
+  every position in start..min(end, stages.size) { release.support.covers(stages[position].levels) }
+}
+
 // Each end moves on from where it was, so that a position is looked at only once for each release.
 fn move_on(edit ends: List<Position>, stages: [Frozen<Stage>], start: Position) {
-  for release in Release.all {
-    edit end = ends[Int(release)]
-    end = end.clamp(start, stages.size)
-    while end < stages.size and release.support.covers(stages[end].levels) { end += 1 }
+  proved require start < stages.size and ends.size == Release.all.size
+  proved require every release: Release { is_clear(stages, start, release, ends[Int(release)]) }
+  claim ends.size == Release.all.size
+  claim every release: Release { is_end(stages, start, release, ends[Int(release)]) }
+
+  for index, release in Release.all {
+    invariant ends.size == Release.all.size
+    invariant every other: Release {
+      if Int(other) < index {
+        is_end(stages, start, other, ends[Int(other)])
+      } else {
+        ends[Int(other)] == (old ends)[Int(other)]
+      }
+    }
+
+    ends[index] = end_from(stages, start, release, ends[index])
   }
+}
+
+fn end_from(
+  stages: [Frozen<Stage>],
+  start: Position,
+  release: Release,
+  known: Position,
+) -> Position {
+  proved require start < stages.size and is_clear(stages, start, release, known)
+  claim is_end(stages, start, release, result)
+
+  var end = known.clamp(start, stages.size)
+  while end < stages.size and release.support.covers(stages[end].levels) {
+    invariant start <= end <= stages.size and is_clear(stages, start, release, end)
+
+    end += 1
+  }
+
+  end
 }
 
 pub fn Outline.new(store: Store) -> Outline {

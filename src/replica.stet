@@ -27,7 +27,9 @@ pub type Replica {
   claim is_outline_of(@store, @log, @outline)
   claim if @foreseen is some(later) { adds_up_to(@store, @log, later) }
   claim every method { @store.position >= old @store.position }
-  claim every method except [accept, skip_to, take_copy] { @has_applied_from(old @store) }
+  claim every method except [accept, skip_to, take_copy, go_on_from] {
+    @has_applied_from(old @store)
+  }
 
 pub fn Replica.new(release: Release, take store: Store) -> Replica {
   require store.position == 0
@@ -398,6 +400,8 @@ fn Replica.skip_to(edit self, store: Store) {
 
 fn Replica.go_on_from(edit self, store: Store) {
   proved require @store.position <= store.position <= @committed
+  claim @has_applied_from(store) and @skipped_to == store.position
+  claim @log == old @log and @committed == old @committed and @release == old @release
 
   if Stage.of(store) != @outline.stages[store.position].value {
     panic("a copy has the levels and the members that the committed log gives it")
