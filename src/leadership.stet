@@ -466,10 +466,10 @@ pub fn Leadership.hear(edit self, member: Member, receipt: Receipt, edit replica
   progress.note(receipt)
   send_after = progress.send_after
   if send_after > before.matched { @advance_commit(edit replica) }
-  prove @accounts_for(old replica, replica) and @has_declared(replica)
   spec (led, held) = (self, replica)
   @record(member, receipt.declaration, edit replica)
-  prove @has_declared(replica)
+
+  // Recording takes no acknowledgement away, so what has just committed still has its majority.
   prove held.store.members.count(holder => led.acknowledged(holder) >= held.committed)
     <= held.store.members.count(holder => @acknowledged(holder) >= held.committed)
   prove @accounts_for(old replica, replica)

@@ -68,18 +68,7 @@ fn move_on(edit ends: List<Position>, stages: [Frozen<Stage>], start: Position) 
   claim ends.size == Release.all.size
   claim every release: Release { is_end(stages, start, release, ends[Int(release)]) }
 
-  for index, release in Release.all {
-    invariant ends.size == Release.all.size
-    invariant every other: Release {
-      if Int(other) < index {
-        is_end(stages, start, other, ends[Int(other)])
-      } else {
-        ends[Int(other)] == (old ends)[Int(other)]
-      }
-    }
-
-    ends[index] = end_from(stages, start, release, ends[index])
-  }
+  for index, release in Release.all { ends[index] = end_from(stages, start, release, ends[index]) }
 }
 
 fn end_from(
@@ -92,11 +81,7 @@ fn end_from(
   claim is_end(stages, start, release, result)
 
   var end = known.clamp(start, stages.size)
-  while end < stages.size and release.support.covers(stages[end].levels) {
-    invariant start <= end <= stages.size and is_clear(stages, start, release, end)
-
-    end += 1
-  }
+  while end < stages.size and release.support.covers(stages[end].levels) { end += 1 }
 
   end
 }
