@@ -44,7 +44,8 @@ None.
   partner crashes, nothing commits until they do.
 - A new node is sent the log at once, with a copy of the store in case it can't interpret it. Until
   it has caught up, it's shown as a follower, and an `install` that gives up a level waits. If it's
-  forced onto a release that can't run the log, it STOPS once its join has committed.
+  forced onto a release that can't run the log, it STOPS once its join has committed. Until it's
+  upgraded, it's sent at once only what's committed, or what it can run.
 - A leader that removes itself takes requests until that commits, and then steps down. A change to a
   level that it can't run waits for the next leader. Until it knows that its removal has committed,
   it may stand again, since the rest may need its log, but its own vote doesn't count.
@@ -60,11 +61,12 @@ None.
 - NOT SENT blames only members, including any whose join or removal is undecided. It blames a
   partition only if that keeps two of them apart. `status` goes by the committed members.
 - NOT SENT's last reason names those whose release lacks a level that `status` shows in force,
-  unless they're already listed as down, stopped or unable to run. One that's cut off is in both.
+  unless they're already listed as down, stopped or unable to run. Being cut off doesn't count.
 - `chaos` asks for a join or a removal in one step of 16, but only about two dozen times in a long
   run, since each node that it starts takes time from then on.
-- A planned change of release that gives up any level goes through the log first, so it can't race
-  with an activation. A forced one can: the leader goes by what's recorded, and the node then stops.
+- A running node's planned change of release that gives up any level goes through the log first, so
+  it can't race with an activation. A stopped node's can, and so can a forced one: the leader goes
+  by what's recorded, and the node then stops.
 - Acknowledging an entry is a vote. A node that can't support an entry's levels doesn't acknowledge
   it before it's committed. What it acknowledged before a forced rollback still counts.
 - A stopped node skips the entries that it can't interpret by taking a copy of the store, from any
@@ -83,8 +85,7 @@ None.
   million steps take about 500 MB, and time grows by the cube of the number of nodes, members or
   not. A name counts once, however often it comes back, but each join is sent the whole log.
 - Time grows in step with the number of requests, and with the wait, however much is uncommitted.
-  But an election copies the winner's store, unless that has led since its log last lost an entry or
-  committed a new one. So a large store makes a long storm slower.
+  But outside a stall, each election copies the store, so a large one makes a long storm slower.
 - A cluster starts at the lowest levels that all of its releases support, and is refused if they
   have none in common. It runs for a second before the first step.
 - A change of level may skip levels. Declarations have to allow a downgrade too, and only the

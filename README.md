@@ -84,6 +84,11 @@ steps race.
 | `status` | Shows each member as leader, candidate, follower, stopped or down, the nodes that aren't members, the records, and which downgrades are safe. |
 
 ## Limits
+- If the leader crashes just as a downgrade commits, a stopped node may stay stopped until that
+  leader is back, and so leave no majority. No other store in reach has the downgrade yet.
+- A stopped node decides an `install` at once, without the log. So that can race with an activation,
+  and stop the node again.
+- A removed node can delay an election by seconds, through a member that missed its removal.
 - A node that was removed, or whose join failed, can still cost the leader its term by an election
   that it began before the leader won, or while some member's log still had it. That takes a member
   who had already moved to its term, or who pledged to it and then neither voted for the leader nor
@@ -173,24 +178,27 @@ outsider never finds the backing to unseat a leader, and all other progress, suc
 does vote, acknowledge, commit, catch up and ask for a copy when it may.
 
 An audit checks the first three during every run, against a separate model of what's committed. It
-asks the node itself whether it has stopped at an uncommitted entry. It also checks that no member
-has been wiped, and that no leader gets a request once another has led a later term (12). Only `chaos` checks the next two. It fails if a member on a calm network stays stopped with a
-copy in reach for 2 seconds, plus 20 ms for each node. It waits that long before it heals the last
-partition, and again before it starts or upgrades the nodes. Then it puts them all on v3, which
-supports every level, and checks that the members recover. `chaos` never joins under a used name,
-so the tests add such joins to its scenarios.
+asks the node itself whether it has stopped at an uncommitted entry. Only `chaos` checks the next
+two. It fails if a member on a calm network stays stopped with a copy in reach for 2 seconds, plus
+20 ms for each node. It waits that long before it heals the last partition, and again before it
+starts or upgrades the nodes. Then it puts them all on v3, which supports every level, and checks
+that the members recover. `chaos` never joins under a used name, so the tests add such joins to its
+scenarios. The audit also checks that no member has been wiped, and that no leader gets a request
+once another has led a later term (12).
 
 Tests break each of these rules on purpose, to see that it's caught, and see that `chaos` makes
 every kind of fault. It's proved that the code which ticks a node, or delivers a message to it, goes
-on to call the audit, and that `run` and `chaos` give exit code 1 if playing a scenario fails. That
-every step is audited, that a broken rule always makes the scenario fail, and that a node does
-nothing while it's down, is only tested. So are the scenario reader, the network, which leader gets
-a request, `status` and the wording of the explanations.
+on to call the audit, that no leader is given a request before the audit has checked it, and that
+`run` and `chaos` give exit code 1 if playing a scenario fails. That every step is audited, that a
+broken rule always makes the scenario fail, and that a node does nothing while it's down, is only
+tested. So are the scenario reader, the network, which leader gets a request, whom NOT SENT blames,
+`status`, the wording of the explanations and how long a run takes.
 
 A step's writes to disk are taken to be all or nothing, and nodes don't lie.
 
 ## The code
 A node's rules are in src/node.stet, leadership.stet, replica.stet and store.stet, which use no
-clock and no network. outline.stet keeps what they'd otherwise search the log for. Their claims are stated in the terms of node_claims.stet, history.stet and
-meaning.stet. cluster.stet and network.stet simulate the clock and the network, audit.stet,
-model.stet and watchdog.stet check the result, and observer.stet and explain.stet tell it.
+clock and no network. outline.stet keeps what they'd otherwise search the log for. The claims are
+stated in the terms of node_claims.stet, history.stet and meaning.stet. cluster.stet and
+network.stet simulate the clock and the network, audit.stet, model.stet and watchdog.stet check the
+result, and observer.stet and explain.stet tell it.

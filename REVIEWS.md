@@ -1,4 +1,5 @@
 # Reviews
+The bugs below have been fixed since. README.md gives what the owner chose to keep as limits.
 
 ## 2027-01-07, at abc09b7
 

@@ -44,7 +44,7 @@ around_burst '' '' 'elect n1 &;put a 1 &' 20000
 around_burst '' '' 'force n1 v2 &;status' 20000
 around_burst '' 'activate format 3 &' 'join n4 v2 &' 100000
 
-# A stall, in which leaders come and go. Before it, the store and the uncommitted log are both large.
+# A stall, in which leaders come and go over a large store and a long uncommitted log.
 for weather in calm stormy; do
   {
     steps 'cluster v3 v3 v3 v3 v3 v3 v3;elect n1'
