@@ -1427,3 +1427,109 @@ test "nor does a leader that has removed itself" {
   told = transcript_of("cluster v2 v2 v2\n{race}")
   expect told.contains("n2    v2       leader    2 ") and told.count("leads term") == 2
 }
+
+test "one stopped node resumes by an upgrade, and another from a copy with no leader" {
+  transcript = """
+    > cluster v2 v2 v2 v2 v2
+       0.19s  n4 leads term 1
+       0.21s  #2 n4 declares format 1-2, overflow 1-2
+       0.23s  #3 n1 declares format 1-2, overflow 1-2
+       0.23s  #4 n2 declares format 1-2, overflow 1-2
+       0.23s  #5 n3 declares format 1-2, overflow 1-2
+       0.23s  #6 n5 declares format 1-2, overflow 1-2
+    > activate format 2
+       1.03s  #7 ACTIVATED format 1 -> 2
+                - n1 declared format 1-2 at #3
+                - n2 declared format 1-2 at #4
+                - n3 declared format 1-2 at #5
+                - n4 declared format 1-2 at #2
+                - n5 declared format 1-2 at #6
+    > force n1 v1 &
+       2.00s  n1 STOPS voting and applying at #7
+                - the log is at format 2, and v1 supports 1
+    > force n2 v1
+       2.00s  n2 STOPS voting and applying at #7
+                - the log is at format 2, and v1 supports 1
+       2.05s  #8 n1 declares format 1, overflow 1
+       2.05s  #9 n2 declares format 1, overflow 1
+    > install n1 v2
+       3.00s  n1 restarts on v2
+       3.00s  n1 RESUMES, and has applied #9
+       3.07s  #10 n1 declares format 1-2, overflow 1-2
+    > crash n2 &
+    > downgrade format 1
+       4.03s  #11 DOWNGRADED format 2 -> 1
+                - n1 declared format 1-2 at #10
+                - n2 declared format 1 at #9
+                - n3 declared format 1-2 at #5
+                - n4 declared format 1-2 at #2
+                - n5 declared format 1-2 at #6
+                - no record needs a level above format 1
+    > crash n4 &
+    > crash n5 &
+    > start n2
+       5.17s  n2 RESUMES, from a copy of n1's store at #11
+       5.30s  n1 leads term 3
+    > put a 1
+       6.03s  #13 put a 1: stored 1 in format 1
+    > status
+              node  release  state     term  log  applied  under
+              n1    v2       leader    3     #13  #13      format 1, overflow 1
+              n2    v1       follower  3     #13  #13      format 1, overflow 1
+              n3    v2       follower  3     #13  #13      format 1, overflow 1
+              n4    v2       down      1     #11  #11      format 1, overflow 1
+              n5    v2       down      1     #11  #11      format 1, overflow 1
+              in force at #13: format 1, overflow 1
+              record a = 1, in format 1
+    """
+
+  expect_transcript(transcript)
+}
+
+test "a planned rollback blocks an activation, and waits while its node is down" {
+  transcript = """
+    > cluster v2 v2 v2
+       0.19s  n1 leads term 1
+       0.21s  #2 n1 declares format 1-2, overflow 1-2
+       0.23s  #3 n2 declares format 1-2, overflow 1-2
+       0.23s  #4 n3 declares format 1-2, overflow 1-2
+    > install n1 v1 &
+    > activate format 2
+       1.00s  n1 REFUSES activate format 2
+                - n1 declared format 1-2 at #5, and is changing to a release with 1
+       1.03s  #5 n1 declares format 1-2, overflow 1-2, changing to format 1, overflow 1
+       1.03s  n1 restarts on v1
+       1.18s  n3 leads term 2
+       1.22s  #7 n1 declares format 1, overflow 1
+    > install n1 v2
+       2.00s  n1 restarts on v2
+       2.04s  #8 n1 declares format 1-2, overflow 1-2
+    > activate overflow 2 &
+    > activate overflow 2
+       3.00s  n3 REFUSES activate overflow 2
+                - overflow 2 isn't in force, but this leader's log ends in it already
+       3.03s  #9 ACTIVATED overflow 1 -> 2
+                - n1 declared overflow 1-2 at #8
+                - n2 declared overflow 1-2 at #3
+                - n3 declared overflow 1-2 at #4
+    > downgrade format 2
+       4.00s  n3 REFUSES downgrade format 2
+                - format 1 is in force, so that's an activation
+    > downgrade overflow 2
+       5.00s  n3 REFUSES downgrade overflow 2
+                - overflow 2 is in force already
+    > crash n3
+       6.14s  n2 leads term 3
+    > install n3 v1
+    > status
+              node  release   state     term  log  applied  under
+              n1    v2        follower  3     #10  #10      format 1, overflow 2
+              n2    v2        leader    3     #10  #10      format 1, overflow 2
+              n3    v2 -> v1  down      2     #9   #9       format 1, overflow 2
+              in force at #10: format 1, overflow 2
+              downgrade overflow 1 is safe
+       8.00s  UNDECIDED: n3 is waiting to install v1
+    """
+
+  expect_transcript(transcript)
+}
