@@ -1,6 +1,7 @@
 // Real nodes keep the rules, so these tests show the audit nodes that don't belong together.
 import ./command { Declaration }
 import ./features { Feature, Level, Release }
+import ./message { between }
 import ./replica { Batch, Need, StoreCopy }
 
 // A node that has led a cluster of one, and committed these commands.
@@ -57,7 +58,7 @@ test "a stopped node is caught if it wasn't forced, or if it votes" {
 
   audit.note_forced(0)
   audit.check([node], 0, [])
-  vote = Message { from: 0, to: 0, term: 1, body: :vote }
+  vote = between(from: 0, to: 0, term: 1, body: :vote)
   expect audit.check([node], 0, [vote]) fails Violation { rule: :stops, .. }
 }
 
@@ -65,7 +66,7 @@ test "a stopped node is caught if it wasn't forced, or if it votes" {
 fn elected(member: Member, voter: Member) -> Node {
   var node = Node(member, :v1, Store(3, Levels {}))
   _ = node.stand()
-  _ = node.receive(Message { from: voter, to: member, term: 1, body: :vote })
+  _ = node.receive(between(from: voter, to: member, term: 1, body: :vote))
   node
 }
 
@@ -84,7 +85,7 @@ test "a request to a leader is caught once another has led a later term, even if
   expect audit.check_asked(nodes[0]) succeeds
 
   _ = nodes[1].stand()
-  _ = nodes[1].receive(Message { from: 2, to: 1, term: 2, body: :vote })
+  _ = nodes[1].receive(between(from: 2, to: 1, term: 2, body: :vote))
   audit.check(nodes, 1, [])
   expect audit.check_asked(nodes[1]) succeeds
 
@@ -116,9 +117,10 @@ test "a stopped node is caught if it leads, or sends anything but a receipt or a
 
   batch = node.tick(false, 3)[0]
   ballot = node.stand()[0]
-  receipt = node.receive(Message { ..batch, from: 1, to: 0 }) else panic("a batch has a reply")
+  receipt = node.receive(between(from: 1, to: 0, term: batch.term, body: batch.body))
+    else panic("a batch has a reply")
   need = Need { stopped_at: 0, support: Release.v1.support, committed: 0 }
-  audit.check_role(node, [receipt, Message { ..receipt, body: :plea(need) }])
+  audit.check_role(node, [receipt, between(from: 0, to: 1, term: receipt.term, body: :plea(need))])
 
   given = StoreCopy { after: 0, entries: [], store: node.replica.store }
   store_copy = Message { ..receipt, body: :store_copy(given, false, 0) }
@@ -208,7 +210,7 @@ test "a record that no entry wrote is caught at the end of the run" {
 fn resumed(leader: Node, store: Store) -> Node {
   var node = Node(0, :v1, Store(1, Levels {}))
   batch = Batch { ..leader.replica.batch(0, 99), store }
-  _ = node.receive(Message { from: 1, to: 0, term: 1, body: :batch(batch) })
+  _ = node.receive(between(from: 1, to: 0, term: 1, body: :batch(batch)))
   node
 }
 
@@ -245,13 +247,13 @@ test "a copied store doesn't excuse what's applied after it" {
 test "a node that stops at an uncommitted entry is caught if it wasn't forced, or if it votes" {
   var node = Node(0, :v2, Store(1, Levels {})), audit = Audit(1, Levels {})
   batch = Batch { ..lone_node(:v2, [:activate(:format, 2)]).replica.batch(0, 9), committed: 0 }
-  _ = node.receive(Message { from: 1, to: 0, term: 1, body: :batch(batch) })
+  _ = node.receive(between(from: 1, to: 0, term: 1, body: :batch(batch)))
   node.force(:v1)
   expect audit.check([node], 0, []) fails Violation { rule: :keeps_going, .. }
 
   audit.note_forced(0)
   audit.check([node], 0, [])
-  vote = Message { from: 0, to: 0, term: 1, body: :vote }
+  vote = between(from: 0, to: 0, term: 1, body: :vote)
   expect audit.check([node], 0, [vote]) fails Violation { rule: :stops, .. }
 }
 
@@ -290,7 +292,7 @@ fn check_joiner(level: Level, sent: [Message]) {
 test "a joiner may be stopped before its time, if it can run what's in force and doesn't vote" {
   expect check_joiner(2, []) succeeds
   expect check_joiner(1, []) fails :keeps_going
-  expect check_joiner(2, [Message { from: 1, to: 0, term: 1, body: :vote }]) fails :stops
+  expect check_joiner(2, [between(from: 1, to: 0, term: 1, body: :vote)]) fails :stops
 }
 
 test "a member that has been wiped is caught, unless it has left or has joined again since" {

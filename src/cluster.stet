@@ -185,7 +185,7 @@ fn Cluster.standstill(self) -> Standstill {
 fn Cluster.tick(edit self) {
   @now += 1
   for message in @network.arrivals(@now) {
-    if not @down.has(message.to) { @deliver(message) }
+    if not @down.has(message.to.member()) { @deliver(message) }
   }
 
   for member in 0..@nodes.size {
@@ -194,10 +194,11 @@ fn Cluster.tick(edit self) {
 }
 
 fn Cluster.deliver(edit self, message: Message) {
-  claim after Node.receive returned _ { Cluster.finish_turn(member: message.to) called }
+  claim after Node.receive returned _ { Cluster.finish_turn(member: message.to.member()) called }
 
-  reply = @nodes[message.to].receive(message)
-  @finish_turn(message.to, if reply is some(sent) { [sent] } else { [] })
+  member = message.to.member()
+  reply = @nodes[member].receive(message)
+  @finish_turn(member, if reply is some(sent) { [sent] } else { [] })
 }
 
 fn Cluster.tick_node(edit self, member: Member) {

@@ -1,3 +1,4 @@
+import ./message { between }
 import ./audit { Violation }
 import ./chaos { Shape, generate }
 import ./command { name }
@@ -165,7 +166,7 @@ test "so does time, whether the node gets a message or only ticks" {
   cluster.network = Network(random.new(1))
   has_message = each(false, true)
   if has_message {
-    cluster.network.send(Message { from: 0, to: 2, term: 0, body: :vote }, cluster.now)
+    cluster.network.send(between(from: 0, to: 2, term: 0, body: :vote), cluster.now)
   }
 
   expect cluster.perform(:wait(1)) fails violation
@@ -180,7 +181,7 @@ test "a request that waits for a leader is audited meanwhile" {
 
 test "the audit sees what a node sends" {
   var cluster = after([:v2, :v2, :v2], [:request(:activate(:format, 2)), :force(2, :v1)], 1)
-  vote = Message { from: 2, to: 0, term: cluster.nodes[2].term, body: :vote }
+  vote = between(from: 2, to: 0, term: cluster.nodes[2].term, body: :vote)
   expect cluster.finish_turn(2, [vote]) fails Violation { member: 2, rule: :stops }
 }
 
@@ -289,7 +290,7 @@ test "a request is lost even if another leader commits the same command at its p
 
 fn drops_any_message(take network: Network, member_count: Size) -> Bool {
   for from in 0..member_count {
-    for to in 0..member_count { network.send(Message { from, to, term: 0, body: :vote }, 0) }
+    for to in 0..member_count { network.send(between(from, to, term: 0, body: :vote), 0) }
   }
 
   network.arrivals(1).size < member_count * member_count

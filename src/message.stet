@@ -1,19 +1,22 @@
 // What nodes send each other. The network may lose, delay, reorder or repeat any of it.
-import ./command { Declaration, Identity, Life, Member }
+import ./command { Declaration, Identity, Member }
 import ./features { Levels }
 import ./replica { Batch, Need, StoreCopy, Term }
 import ./store { Position }
 
-pub data Message {
-  from: Member,
-  from_life: Life = 0,
-  to: Member,
-  to_life: Life = 0,  // This means nothing in a plea, which is for whoever has the name.
-  term: Term,
-  body: Body,
-}
+pub data Message { from: Identity, to: Address, term: Term, body: Body }
+  where (to is :name(_)) == (body is :plea(_))
 
-pub fn Message.sender(self) -> Identity { Identity { member: @from, life: @from_life } }
+// A message is for one life of a name. But a stopped node may not know who has come back, so its
+// plea is for whichever node has the name now.
+pub type Address = node(Identity) | name(Member)
+
+pub fn Address.member(self) -> Member {
+  match self {
+    :node(identity) => identity.member
+    :name(member) => member
+  }
+}
 
 pub type Body =
   | ballot(Ballot)  // A candidate asks for a vote.

@@ -32,7 +32,7 @@ pub fn Network.partition(edit self, cut_off: [Member]) { @cut_off = Set.of(cut_o
 pub fn Network.reconnect(edit self, member: Member) {
   if not @cut_off.has(member) { return }
 
-  for _, edit messages in @in_flight { messages.retain(message => message.from != member) }
+  for _, edit messages in @in_flight { messages.retain(message => message.from.member != member) }
   @cut_off.swap_remove(member)
 }
 
@@ -47,9 +47,13 @@ fn Network.schedule(edit self, take message: Message, now: Time) {
   @in_flight.get_or_insert(arrival, []).push(message)
 }
 
+fn Network.connects(self, one: Member, other: Member) -> Bool {
+  @cut_off.has(one) == @cut_off.has(other)
+}
+
 // Removes and returns the messages that arrive now. A partition also drops those already under way.
 pub fn Network.arrivals(edit self, now: Time) -> List<Message> {
   var messages = @in_flight.swap_remove(now) else return []
-  messages.retain(message => @cut_off.has(message.from) == @cut_off.has(message.to))
+  messages.retain(message => @connects(message.from.member, message.to.member()))
   messages
 }

@@ -250,7 +250,9 @@ pub fn Node.settle_plan(edit self) -> Verdict? {
 }
 
 fn Node.message(self, to: Identity, take body: Body) -> Message {
-  Message { from: @id, from_life: @life, to: to.member, to_life: to.life, term: @term, body }
+  proved require body is not :plea(_)
+
+  Message { from: @identity(), to: :node(to), term: @term, body }
 }
 
 // `is_turn` should be true at random, now and then, so that nodes seldom stand at the same time.
@@ -319,7 +321,8 @@ fn Node.plead(edit self, need: Need, node_count: Size) -> List<Message> {
   member = @next_to_ask
   @next_to_ask = (member + 1) % node_count
   if @next_to_ask == 0 { @quiet_ticks = 0 }
-  if member == @id { [] } else { [@message(Identity { member, life: 0 }, :plea(need))] }
+  if member == @id { return [] }
+  [Message { from: @identity(), to: :name(member), term: @term, body: :plea(need) }]
 }
 
 fn Node.heartbeats(edit self) -> List<Message> {
@@ -406,11 +409,12 @@ pub fn Node.stand(edit self) -> List<Message> {
 // Handles a message, and returns the reply, if there's one.
 pub fn Node.receive(edit self, message: Message) -> Message? {
   // What was meant for another life of its name changes nothing, and gets no answer.
-  spec is_for_it = message.to_life == old @life or message.body is :plea(_)
+  spec is_for_it =
+    message.body is :plea(_) or (message.to is :node(meant) and meant.life == old @life)
   claim is_for_it or (identical(self, old self) and result is none)
 
   // An answer counts only in its own term, and from the life that the log gives the sender's name.
-  spec is_known = message.from_life == (old self).life_known(message.from)
+  spec is_known = message.from.life == (old self).life_known(message.from.member)
   spec counts = is_for_it and is_known and message.term == old @term
 
   claim @term
@@ -422,7 +426,8 @@ pub fn Node.receive(edit self, message: Message) -> Message? {
 
   // An outsider moves it to another term only by leading, with a majority's backing, or by telling
   // it of one that has had a leader.
-  claim if not ((old self).electorate().has(message.from) and is_known) and @term > old @term {
+  claim if not ((old self).electorate().has(message.from.member) and is_known)
+      and @term > old @term {
     message.body is :batch(_)
       or (message.body is :ballot(ballot) and ballot.is_backed)
       or (message.body is :store_copy(_, _, leader_term) and @term == leader_term)
@@ -440,10 +445,7 @@ pub fn Node.receive(edit self, message: Message) -> Message? {
 
   claim if result is some(reply) { @supports_log() or reply.body is :receipt(_) }
   claim if result is some(reply) {
-    reply.body is not :ballot(_)
-      and reply.to == message.from
-      and reply.to_life == message.from_life
-      and @stands_behind(reply)
+    reply.body is not :ballot(_) and reply.to == :node(message.from) and @stands_behind(reply)
   }
 
   // A message from an earlier term earns no vote or acknowledgement. It changes nothing, unless it
@@ -460,7 +462,7 @@ pub fn Node.receive(edit self, message: Message) -> Message? {
   }
 
   claim if message.body is :vote and counts {
-    counts_vote(old self, self, message.from)
+    counts_vote(old self, self, message.from.member)
   } else {
     gains_no_ground(old self, self)
   }
@@ -480,14 +482,15 @@ pub fn Node.receive(edit self, message: Message) -> Message? {
   }
 
   claim match message.body {
-    :receipt(receipt) if counts => appends_only(old self, self, message.from, receipt.declaration)
+    :receipt(receipt) if counts =>
+      appends_only(old self, self, message.from.member, receipt.declaration)
     :ballot(_) | :vote => appends_only(old self, self, @id, @declaration())
     :receipt(_) | :pledge | :plea(_) => @replica.log == old @replica.log
     :batch(_) | :store_copy(_, _, _) => true
   }
 
   claim if message.body is :receipt(receipt) and counts {
-    tallies(old self, self, message.from, (old self).credit(message.from, receipt))
+    tallies(old self, self, message.from.member, (old self).credit(message.from.member, receipt))
   } else {
     tallies(old self, self, @id, 0)
   }
@@ -518,17 +521,17 @@ pub fn Node.receive(edit self, message: Message) -> Message? {
       and (ballot.last_term > @replica.last_term()
         or (ballot.last_term == @replica.last_term() and ballot.last_position >= @replica.log.size))
       and reply.term == @term
-      and @voted_for == message.sender()
+      and @voted_for == message.from
   }
 
-  if message.to_life != @life and message.body is not :plea(_) { return none }
+  if message.to is :node(meant) and meant.life != @life { return none }
 
   if @is_loyal_against(message) {
     @put_off = message
     return none
   }
 
-  sender = message.sender()
+  sender = message.from
   if message.body is :ballot(ballot) and @is_out_of_step(message, ballot) {
     if not @would_follow(ballot) { return none }
     if message.term >= @term { @quiet_ticks = 0 }
@@ -563,11 +566,11 @@ pub fn Node.receive(edit self, message: Message) -> Message? {
       @message(sender, :vote)
     }
     :vote => {
-      @count_vote(message.from)
+      @count_vote(sender.member)
       none
     }
     :pledge => {
-      @pledges.add(message.from)
+      @pledges.add(sender.member)
       none
     }
     :batch(batch) => @follow(sender, batch)
@@ -575,7 +578,7 @@ pub fn Node.receive(edit self, message: Message) -> Message? {
     :plea(need) =>
       @message(sender, :store_copy(try @replica.copy_for(need), @is_leader(), @leader_term))
     :store_copy(given, is_from_leader, leader_term) => {
-      @take_copy(given, if is_from_leader { :leader } else { :peer(message.from) }, leader_term)
+      @take_copy(given, if is_from_leader { :leader } else { :peer(sender.member) }, leader_term)
       none
     }
   }
@@ -591,7 +594,7 @@ fn Node.heeds(self, message: Message) -> Bool {
   match message.body {
     :batch(_) => true
     :ballot(ballot) if ballot.is_backed => @would_follow(ballot)
-    else => @belongs() and @has_member(message.sender())
+    else => @belongs() and @has_member(message.from)
   }
 }
 
@@ -601,11 +604,11 @@ fn Node.heeds(self, message: Message) -> Bool {
 fn Node.is_loyal_against(self, message: Message) -> Bool {
   :ballot(ballot) = message.body else return false
   has_chosen = @leader_term == @term
-    or (@voted_for is some(chosen) and chosen != @identity() and chosen != message.sender())
+    or (@voted_for is some(chosen) and chosen != @identity() and chosen != message.from)
   has_chosen
     and @loyal_ticks < election_ticks
     and ballot.last_term < @term < message.term
-    and not (@belongs() and @has_member(message.sender()))
+    and not (@belongs() and @has_member(message.from))
 }
 
 // Returns the ballot that it put off, once it has waited for a leader in vain. Pass that to

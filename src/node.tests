@@ -1,5 +1,6 @@
 import sim
 import tasks
+import ./message { between }
 
 fn nodes_of(releases: [Release]) -> List<Node> {
   store = Store(releases.size, Levels {})
@@ -11,8 +12,8 @@ fn deliver(edit nodes: List<Node>, messages: [Message], reachable: [Member] = [0
   var queue = copy messages
   while not queue.is_empty() {
     message = queue.remove(0)
-    if not reachable.has(message.to) { continue }
-    if nodes[message.to].receive(message) is some(reply) { queue.push(reply) }
+    if not reachable.has(message.to.member()) { continue }
+    if nodes[message.to.member()].receive(message) is some(reply) { queue.push(reply) }
   }
 }
 
@@ -25,7 +26,7 @@ test "a node stands only after a quiet spell, and then on its turn" {
   var nodes = nodes_of([:v1, :v1, :v1])
   for _ in 1..election_ticks { expect nodes[0].tick(true, nodes.size).is_empty() }
   expect nodes[0].tick(false, nodes.size).is_empty()
-  expect nodes[0].tick(true, nodes.size).map(message => message.to) == [1, 2]
+  expect nodes[0].tick(true, nodes.size).map(message => message.to.member()) == [1, 2]
 }
 
 test "of two candidates in one term only one wins, even if the voter restarts in between" {
@@ -133,7 +134,7 @@ test "entries of an earlier term don't commit just because a majority has them" 
 
   var message = nodes[0].tick(false, nodes.size)[0]
   for _ in 0..4 {
-    message = nodes[message.to].receive(message) else panic("each has a reply")
+    message = nodes[message.to.member()].receive(message) else panic("each has a reply")
   }
 
   expect nodes[1].replica.log.size > committed
@@ -226,7 +227,7 @@ test "a leader or a candidate that's forced below its log gives up, and then onl
   var nodes = led_by_first([:v2, :v2, :v2])
   _ = nodes[0].propose(:activate(:format, 2))
   ballots = if each(false, true) { nodes[0].stand() } else { [] }
-  votes = ballots.filter_map(ballot => nodes[ballot.to].receive(ballot))
+  votes = ballots.filter_map(ballot => nodes[ballot.to.member()].receive(ballot))
   nodes[0].force(:v1)
   deliver(edit nodes, votes)
   for _ in 0..2 * election_ticks {
@@ -255,7 +256,7 @@ test "nobody can declare in another member's name" {
     entries: List<Entry> = [Entry { term: 1, command: :declare(0, forged) }]
     batch = Batch { after: 0, after_term: 0, entries, committed: 0 }
     var lone = Node(0, :v1, Store(1, Levels {}))
-    _ = lone.receive(Message { from: 1, to: 0, term: 1, body: :batch(batch) })
+    _ = lone.receive(between(from: 1, to: 0, term: 1, body: :batch(batch)))
     lone.stand()
   }) fails tasks.StopReport { .. }
 }
@@ -303,7 +304,7 @@ test "a stopped node that's far behind is sent the store only once it can take i
   var next: Message? = nodes[0].heartbeats()[1], copies = 0
   while next is some(message) {
     if message.body is :batch(batch) and batch.store is not none { copies += 1 }
-    next = nodes[message.to].receive(message)
+    next = nodes[message.to.member()].receive(message)
   }
 
   expect copies == 1 and not nodes[2].replica.is_stopped()
@@ -328,12 +329,12 @@ fn sent_in(edit node: Node, ticks: Size, node_count: Size = 3) -> List<Message> 
 
 test "a stopped node asks each member in turn, even if it hears of a leader, and then rests" {
   var nodes = with_third_stranded()
-  expect sent_in(edit nodes[2], election_ticks).map(plea => plea.to) == [0]
+  expect sent_in(edit nodes[2], election_ticks).map(plea => plea.to.member()) == [0]
 
   batch = nodes[2].replica.batch(5, 0)
-  _ = nodes[2].receive(Message { from: 0, to: 2, term: 1, body: :batch(batch) })
-  expect sent_in(edit nodes[2], election_ticks).map(plea => plea.to) == [1]
-  expect sent_in(edit nodes[2], election_ticks).map(plea => plea.to) == [0, 1]
+  _ = nodes[2].receive(between(from: 0, to: 2, term: 1, body: :batch(batch)))
+  expect sent_in(edit nodes[2], election_ticks).map(plea => plea.to.member()) == [1]
+  expect sent_in(edit nodes[2], election_ticks).map(plea => plea.to.member()) == [0, 1]
 }
 
 test "a plea and a copy count whatever their terms, and the taker then waits before it stands" {
@@ -395,8 +396,8 @@ test "the member that's being removed has no say in that, but has in what came b
 test "a removed member's vote doesn't count" {
   var nodes = led_by_first([:v1, :v1, :v1])
   _ = nodes[0].propose(:remove(2))
-  expect nodes[0].stand().map(ballot => ballot.to) == [1]
-  _ = nodes[0].receive(Message { from: 2, to: 0, term: nodes[0].term, body: :vote })
+  expect nodes[0].stand().map(ballot => ballot.to.member()) == [1]
+  _ = nodes[0].receive(between(from: 2, to: 0, term: nodes[0].term, body: :vote))
   expect not nodes[0].is_leader()
 }
 
@@ -435,10 +436,10 @@ test "no ballot, receipt, plea or copy from a removed node gives a member its te
   var nodes = with_second_removed()
   member = each(0, 2)
   need = Need { stopped_at: 4, support: Release.v1.support, committed: 3 }
-  to_removed = Message { from: member, to: 1, term: 1, body: :plea(need) }
+  to_removed = between(from: member, to: 1, term: 1, body: :plea(need))
   given = nodes[1].receive(to_removed) else panic("it gives its store")
   receipt = nodes[1].receipt(nodes[member].identity(), none, is_declining: false)
-  plea = nodes[1].message(nodes[member].identity(), :plea(need))
+  plea = between(from: 1, to: member, term: nodes[1].term, body: :plea(need))
   ballots = nodes[1].stand()
   deliver(edit nodes, ballots + [given, receipt, plea])
   expect nodes[0].is_leader() and nodes[member].term == 1
@@ -570,7 +571,13 @@ test "a node that has come back doesn't help to elect one that only knows its la
     lead(edit nodes, 1, reachable: [1, 2])
   }
 
-  vote = Message { from: 2, from_life: 1, to: 1, term: nodes[1].term, body: :vote }
+  vote = Message {
+    from: nodes[2].identity(),
+    to: :node(nodes[1].identity()),
+    term: nodes[1].term,
+    body: :vote,
+  }
+
   deliver(edit nodes, [vote])
   expect not nodes[1].is_leader() and nodes[2].term == 0
 }
@@ -585,7 +592,8 @@ test "a vote for a node's last life isn't a vote for its next, even in the same 
   ballot = nodes[0].stand()[0]
   _ = nodes[1].receive(ballot)
   :ballot(asked) = ballot.body else panic("a candidate sends ballots")
-  again = Message { ..ballot, from_life: 1, body: :ballot(Ballot { ..asked, is_backed: true }) }
+  next_life = Identity { member: 0, life: 1 }
+  again = Message { ..ballot, from: next_life, body: :ballot(Ballot { ..asked, is_backed: true }) }
   expect nodes[1].receive(again) is none
 }
 

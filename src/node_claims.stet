@@ -133,8 +133,8 @@ spec fn Node.could_vote_for(self, ballot: Ballot) -> Bool {
 
 // Whether its log has both it and the sender, each in its present life.
 spec fn Node.is_fellow_of(self, message: Message) -> Bool {
-  @electorate().has(message.from)
-    and message.from_life == @life_known(message.from)
+  @electorate().has(message.from.member)
+    and message.from.life == @life_known(message.from.member)
     and (@electorate().has(@id) or @replica.store.members.has(@id))
     and @life == @life_known(@id)
 }
@@ -148,7 +148,7 @@ spec fn Node.is_spoken_for(self, message: Message) -> Bool {
     and message.term > @term
     and @loyal_ticks < 15
     and (@leader_term == @term
-      or (@voted_for is some(chosen) and chosen != @identity() and chosen != message.sender()))
+      or (@voted_for is some(chosen) and chosen != @identity() and chosen != message.from))
 }
 
 // The term that it has to move up to, on getting this message.
@@ -173,9 +173,9 @@ spec fn Node.is_catching_up(self) -> Bool {
 
 // Whether this node may send the message, and all that it says is true of the node.
 spec fn Node.stands_behind(self, message: Message) -> Bool {
-  message.from == @id
-    and message.from_life == @life
-    and (message.body is not :ballot(_) | :batch(_) or message.to_life == @life_known(message.to))
+  message.from == @identity()
+    and (message.body is not :ballot(_) | :batch(_)
+      or (message.to is :node(meant) and meant.life == @life_known(meant.member)))
     and (message.term == @term or (message.body is :pledge and message.term > @term))
     and match message.body {
       :ballot(ballot) => @role is :candidate(_)
@@ -183,8 +183,7 @@ spec fn Node.stands_behind(self, message: Message) -> Bool {
         and ballot.last_term == @replica.last_term()
         and ballot.members == Frozen.of(@electorate())
         and ballot.levels == levels_at(@replica.store, @replica.log, @replica.log.size)
-      :vote => @supports_log()
-        and @voted_for == Identity { member: message.to, life: message.to_life }
+      :vote => @supports_log() and message.to is :node(chosen) and @voted_for == chosen
       :pledge => @supports_log()
       :batch(batch) => @is_leader() and @replica.is_source_of(batch)
       :receipt(receipt) => receipt.committed == @replica.committed

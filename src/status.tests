@@ -1,5 +1,5 @@
+import ./message { between }
 import ./chaos { Shape, generate }
-import ./message { Message }
 import ./play { play }
 import ./scenario { parse }
 
@@ -52,7 +52,7 @@ fn state_by_trial(take node: Node, is_down: Bool) -> Text {
   if node.is_leader() { return "leader" }
 
   for from in copy node.members() {
-    _ = node.receive(Message { from, to: node.id, term: node.term, body: :vote })
+    _ = node.receive(between(from, to: node.id, term: node.term, body: :vote))
   }
 
   if node.is_leader() { "candidate" } else { "follower" }
