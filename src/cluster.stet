@@ -137,7 +137,10 @@ fn Cluster.request(edit self, command: Command) {
     return
   }
 
-  if command is :join(member, release, life) and life > 0 { @wipe(member, release, life) }
+  // A used name joins in its next life, which begins only now. A new name's has begun already.
+  if command is :join(member, release, life) and life > @nodes[member].life {
+    @wipe(member, release, life)
+  }
 
   @observer.follow(Request { position, entry: Entry { term: @nodes[leader].term, command } })
   @finish_turn(leader, [])

@@ -114,7 +114,7 @@ fn Node.belongs(self) -> Bool {
 }
 
 // Whether its store has reached its own join.
-fn Node.has_joined(self) -> Bool { @replica.store.has_numbered(@id, @life) }
+fn Node.has_joined(self) -> Bool { @replica.store.has_admitted(@identity()) }
 
 // Why it has stopped, if it has.
 pub fn Node.obstacle(self) -> Obstacle? {

@@ -1,6 +1,6 @@
 // The replicated state: what the log adds up to at one position. Applying an entry depends on
 // nothing but this state, and so not on which release applies it.
-import ./command { Command, Declaration, Life, Lives, Member }
+import ./command { Command, Declaration, Identity, Lives, Member }
 import ./features { Feature, Level, Levels }
 import ./meaning { Content, content_after, declaration_after, life_after, members_after }
 import ./record { Record, Value, max_value }
@@ -116,15 +116,17 @@ fn blocked_by(take members: List<Objection>, take keys: List<Text>) -> Refusal? 
   if members.is_empty() and keys.is_empty() { none } else { :blocked(members, keys) }
 }
 
-// Whether this node in this life, or a later one, has been a member by now.
-pub fn Store.has_numbered(self, member: Member, life: Life) -> Bool {
-  member < @declarations.size and life <= @lives.get(member)
+// Whether this node, or a later life of its name, has been a member by now.
+pub fn Store.has_admitted(self, node: Identity) -> Bool {
+  node.member < @declarations.size and node.life <= @lives.get(node.member)
 }
 
 // Why this command can't be the next entry of the log, if it can't.
 pub fn Store.refusal(self, command: Command) -> Refusal? {
+  // A name comes back only in a new life, or the wiped node would be taken for the one that it was.
+  // The cluster picks the life, so no scenario can ask for an old one, and that has no refusal.
   require if command is :join(member, _, life) {
-    @members.has(member) or not @has_numbered(member, life)
+    @members.has(member) or not @has_admitted(Identity { member, life })
   }
 
   claim if command is :activate(feature, level) {
