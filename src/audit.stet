@@ -31,7 +31,7 @@ type Checked { model: Model, committed: Position = 0, was_forced: Bool = false }
 pub type Audit {
   log: List<Entry> = [],  // All that any node has committed.
   first: Model,           // What every node starts from.
-  latest: Model,          // What that adds up to.
+  latest: Model,          // What `log` adds up to.
   leaders: Map<Term, Identity> = Map(),
   last_led: Term = 0,  // The latest of those terms.
   checked: List<Checked>,

@@ -167,7 +167,7 @@ fn Cluster.standstill(self) -> Standstill {
   latest = @nodes[holder]
   members = Set.of(committed + latest.members()).keys().sorted()
   cut_off = members.filter(id => @network.cut_off.has(id))
-  levels = latest.replica.levels_after(latest.replica.log.size)
+  latest_levels = latest.replica.levels_after(latest.replica.log.size)
   var standstill = Standstill { cut_off: if cut_off == members { [] } else { cut_off } }
   for id in members {
     node = @nodes[id]
@@ -175,10 +175,10 @@ fn Cluster.standstill(self) -> Standstill {
       standstill.down.push(node.id)
     } else if node.is_stranded() {
       standstill.stopped.push(node.id)
-    } else if not node.replica.release.support.covers(levels) {
-      standstill.outdated.push(node.id)
+    } else if not node.replica.release.support.covers(latest_levels) {
+      standstill.lacking_latest_levels.push(node.id)
     } else if not node.replica.release.support.covers(@observer.store.levels) {
-      standstill.unfit.push(node.id)
+      standstill.lacking_levels_in_force.push(node.id)
     }
   }
 

@@ -47,8 +47,11 @@ fn standstill_reasons(standstill: Standstill) -> List<Text> {
   listed("down", standstill.down)
     + listed("cut off from the rest", standstill.cut_off)
     + listed("stopped", standstill.stopped)
-    + listed("unable to run the levels that the latest log ends in", standstill.outdated)
-    + listed("unable to run the levels in force", standstill.unfit)
+    + listed(
+      "unable to run the levels that the latest log ends in",
+      standstill.lacking_latest_levels,
+    )
+    + listed("unable to run the levels in force", standstill.lacking_levels_in_force)
 }
 
 fn names(members: [Member]) -> Text { members.map(name).join(", ") }

@@ -98,6 +98,8 @@ pub spec fn Leadership.may_change(self, command: Command, replica: Replica) -> B
   }
 }
 
+// Its 40 ticks are the 400 ms that NOTES.md promises. They're written out so that the proof fails
+// if `patience_ticks` changes.
 spec fn Leadership.has_heard_from(self, member: Member) -> Bool {
   member == @leader
     or (@progress.get(member) is some(progress)
@@ -124,7 +126,7 @@ pub spec fn Leadership.credit(self, sender: Member, receipt: Receipt) -> Positio
   if sender < @final_store.declarations.size { receipt.matched else 0 } else { 0 }
 }
 
-spec fn Leadership.is_backed(self, position: Int, members: [Member]) -> Bool {
+spec fn Leadership.majority_holds(self, position: Int, members: [Member]) -> Bool {
   members.count(member => @acknowledged(member) >= position) * 2 > members.size
 }
 
@@ -139,7 +141,7 @@ pub spec fn Leadership.accounts_for(self, before: Replica, after: Replica) -> Bo
     and if after.committed > before.committed {
       after.term_at(after.committed) == @term
         and after.store.position == after.committed
-        and @is_backed(after.committed, after.store.members)
+        and @majority_holds(after.committed, after.store.members)
     }
 }
 
@@ -386,7 +388,7 @@ fn Leadership.advance_commit(self, edit replica: Replica) {
 
 // How much of the log a majority of these members has.
 fn Leadership.held_by_majority(self, members: [Member]) -> Position {
-  claim result == 0 or @is_backed(result, members)
+  claim result == 0 or @majority_holds(result, members)
 
   var best: Position = 0
   for candidate in members {

@@ -140,7 +140,8 @@ spec fn Node.is_fellow_of(self, message: Message) -> Bool {
 }
 
 // Whether this is an outsider's ballot for a later term, with a log from before this one, in which
-// the node has lately followed a leader or voted for a third node.
+// the node has lately followed a leader or voted for a third node. The 15 ticks are the 150 ms that
+// README.md promises. They're written out so that the proof fails if `election_ticks` changes.
 spec fn Node.is_spoken_for(self, message: Message) -> Bool {
   message.body is :ballot(ballot)
     and not @is_fellow_of(message)

@@ -26,8 +26,10 @@ pub data Standstill {
   down: List<Member> = [],
   cut_off: List<Member> = [],
   stopped: List<Member> = [],
-  outdated: List<Member> = [],  // These haven't stopped, but can't vote for the latest log.
-  unfit: List<Member> = [],     // Any others that are up, and lack a level that's in force.
+  // These haven't stopped, but can't vote for the latest log.
+  // The rest are up and haven't stopped. Each is in the first of these that fits it.
+  lacking_latest_levels: List<Member> = [],    // The levels that the latest log ends in.
+  lacking_levels_in_force: List<Member> = [],  // The levels that are committed.
 }
 
 // What a committed entry did.

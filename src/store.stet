@@ -36,8 +36,10 @@ pub fn Store.new(member_count: Size, levels: Levels) -> Store {
 }
 
 pub type Refusal =
-  | not_higher(in_force: Level)
-  | not_lower(in_force: Level)
+  // These give the level that the store has. A leader's is ahead of what's committed, so that level
+  // may not be in force.
+  | not_higher(found: Level)
+  | not_lower(found: Level)
   | blocked(members: List<Objection>, keys: List<Text>)
   | stale_declaration
   | unsupported(Levels)
@@ -166,13 +168,13 @@ pub fn Store.refusal(self, command: Command) -> Refusal? {
 
   match command {
     :activate(feature, level) => {
-      in_force = @levels.level(feature)
-      if level <= in_force { return :not_higher(in_force) }
+      found = @levels.level(feature)
+      if level <= found { return :not_higher(found) }
       blocked_by(@objections(feature, level), [])
     }
     :downgrade(feature, level) => {
-      in_force = @levels.level(feature)
-      if level >= in_force { return :not_lower(in_force) }
+      found = @levels.level(feature)
+      if level >= found { return :not_lower(found) }
       blocked_by(@objections(feature, level), @keys_above(feature, level))
     }
     :declare(member, declaration) => {

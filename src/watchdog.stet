@@ -52,13 +52,13 @@ fn find_giver(cluster: Cluster, stopped: Node, position: Position) -> Member? {
       and stopped.replica.release.support.covers(node.replica.store.levels)
       and node.obstacle() is none
       and (cluster.observer.store.members.has(node.id)
-        or not is_outdated(node.replica, stopped.replica))
+        or not would_stop_again(node.replica, stopped.replica))
   })
 }
 
 // A node that isn't a member keeps the store that it left with. That's no help once the log has
 // gone on to levels that would stop the taker again.
-fn is_outdated(giver: Replica, taker: Replica) -> Bool {
+fn would_stop_again(giver: Replica, taker: Replica) -> Bool {
   giver.store.position <= taker.committed
     and not taker.release.support.covers(taker.levels_after(taker.committed))
 }
