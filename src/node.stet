@@ -37,7 +37,7 @@ pub type Node {
   role: Role = :follower,
   pledges: Set<Member> = Set(),  // While it stands, those who are waiting for a backed ballot.
   quiet_ticks: Size = 0,
-  loyal_ticks: Size = 0,                // Since it started, voted or heard from a leader.
+  loyal_ticks: Size = 0,                // Since it started, resigned, voted or heard from a leader.
   put_off: Message? = none,             // The latest ballot that it has put off.
   next_to_ask: Member = 0,              // This is 0 between its rounds of pleas.
   pub readonly giver: Giver = :leader,  // Who sent the last batch or copy that it took in.
@@ -140,6 +140,13 @@ pub fn Node.declaration(self) -> Declaration {
 
 // Starts again from what's on disk.
 pub fn Node.restart(edit self) {
+  @resign()
+  @pledges.clear()
+  @giver = :leader
+}
+
+// Steps down of its own accord, and begins every wait again.
+fn Node.resign(edit self) {
   @step_down()
   @quiet_ticks = 0
   @loyal_ticks = 0
@@ -160,7 +167,7 @@ pub fn Node.retire(edit self) -> Bool {
   claim if result { @role is :follower } else { identical(self, old self) }
 
   if not @is_leader() or @belongs() { return false }
-  @restart()
+  @resign()
   true
 }
 
@@ -275,7 +282,7 @@ pub fn Node.tick(edit self, is_turn: Bool, node_count: Size) -> List<Message> {
       return if is_due { @heartbeats() } else { [] }
     }
 
-    @restart()
+    @resign()
     return []
   }
 
