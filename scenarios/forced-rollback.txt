@@ -11,4 +11,4 @@ crash n2 &
 put pears 7          # n3 doesn't count, so this has no majority until n2 is back.
 start n2
 convert 1
-downgrade format 1   # n3 skips the entries that it can't interpret, and resumes.
+downgrade format 1   # n3 resumes, from a copy of the leader's store.

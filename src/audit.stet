@@ -132,16 +132,16 @@ fn Audit.check_applied(edit self, node: Node) {
   if store.position < model.position { fail Rule.one_log }
 
   entries = @log[model.position..store.position]
-  has_skipped = replica.skipped_to > model.position
+  has_taken_copy = replica.copied_at > model.position
   for entry in entries {
     could_run = model.can_run_on(replica.release.support)
     model.play(entry.command)
     can_run = model.can_run_on(replica.release.support)
-    if model.position > replica.skipped_to and not (could_run and can_run) { fail Rule.stops }
+    if model.position > replica.copied_at and not (could_run and can_run) { fail Rule.stops }
   }
 
   is_same = (store.levels.format, store.levels.overflow) == (model.format, model.overflow)
-    and if has_skipped {
+    and if has_taken_copy {
       is_same_store(store, model)
     } else {
       entries.all(entry => has_same_effect(store, model, entry.command))

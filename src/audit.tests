@@ -2,7 +2,7 @@
 import ./command { Declaration }
 import ./features { Feature, Level, Release }
 import ./message { between }
-import ./replica { Batch, Need, StoreCopy }
+import ./replica { Batch, Need, RequestedCopy }
 
 // A node that has led a cluster of one, and committed these commands.
 fn lone_node(release: Release, commands: [Command]) -> Node {
@@ -122,7 +122,7 @@ test "a stopped node is caught if it leads, or sends anything but a receipt or a
   need = Need { stopped_at: 0, support: Release.v1.support, committed: 0 }
   audit.check_role(node, [receipt, between(from: 0, to: 1, term: receipt.term, body: :plea(need))])
 
-  given = StoreCopy { after: 0, entries: [], store: node.replica.store }
+  given = RequestedCopy { after: 0, entries: [], store: node.replica.store }
   store_copy = Message { ..receipt, body: :store_copy(given, false, 0) }
   expect audit.check_role(node, [receipt, each(batch, ballot, store_copy)]) fails :stops
 }
@@ -209,7 +209,7 @@ test "a record that no entry wrote is caught at the end of the run" {
 // A node on v1 that has been sent the whole log of `leader`, with a copy of this store.
 fn resumed(leader: Node, store: Store) -> Node {
   var node = Node(0, :v1, Store(1, Levels {}))
-  batch = Batch { ..leader.replica.batch(0, 99), store }
+  batch = Batch { ..leader.replica.batch(0, 99), offered_copy: store }
   _ = node.receive(between(from: 1, to: 0, term: 1, body: :batch(batch)))
   node
 }

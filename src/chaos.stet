@@ -132,7 +132,7 @@ pub table Outcome   | label: Str {
   installed         | "releases installed"
   not_installed     | "releases refused"
   stopped           | "nodes stopped"
-  skipped           | "nodes resumed from a copy of the store"
+  resumed_from_copy | "nodes resumed from a copy of the store"
   joined            | "members joined"
   removed           | "members removed"
 }
@@ -149,7 +149,7 @@ fn outcome_of(event: Event) -> Outcome? {
     :settled(_, :installed(_)) => :installed
     :settled(_, :refused(_, _)) => :not_installed
     :stopped(_, _, _) => :stopped
-    :resumed(_, _, some(_)) => :skipped
+    :resumed(_, _, some(_)) => :resumed_from_copy
     else => none
   }
 }

@@ -128,7 +128,7 @@ test "however rollbacks race with downgrades and faults, no node stays stopped b
     try_scenario(Scenario { releases, levels: Levels {}, lines }, seed, edit counts)
   }
 
-  expect counts.has(:skipped)
+  expect counts.has(:resumed_from_copy)
 }
 
 test "before a scenario starts or upgrades its nodes, it gives the watchdog time to see a stall" {
@@ -151,7 +151,7 @@ const stranded = """
 test "a copy from a node that doesn't lead is counted too" {
   var counts = Map<Outcome, Int>()
   try_scenario(parse("{stranded}wait 1s\nstart n1\nput {last_key} 1"), 1, edit counts)
-  expect counts[:skipped] == 1
+  expect counts[:resumed_from_copy] == 1
 }
 
 // n3 is restarted so often that it never gets to ask.

@@ -20,10 +20,12 @@ const patience_ticks = 40
 type Progress {
   matched: Position = 0,  // The member has acknowledged the log up to here.
   send_after: Position,
-  quiet_ticks: Size = 0,          // Since it last kept up.
-  has_kept_up: Bool = false,      // Whether it ever has, in this term.
-  joining_with: Support? = none,  // Its software, until it has reached its join.
-  stopped_with: Support? = none,  // Its software, while it has stopped.
+  quiet_ticks: Size = 0,      // Since it last kept up.
+  has_kept_up: Bool = false,  // Whether it ever has, in this term.
+  // Its software, if it was last known to be short of its join, or to have stopped. Each earns it
+  // one large batch. So `batch_for` uses them up, and only another receipt sets them again.
+  joining_with: Support? = none,
+  stopped_with: Support? = none,
 }
 
 fn Progress.note(edit self, receipt: Receipt) {
@@ -47,7 +49,8 @@ pub type Leadership {
   pub readonly leader: Member,
   pub readonly term: Term,
   // The store at the end of the log, committed or not. An entry can only commit after all of those
-  // before it, so this is the store that the next entry will meet, whoever leads by then.
+  // before it, so this is the store that the next entry will meet, whoever leads by then. The
+  // replica keeps it between leaderships, as `kept_final_store`.
   final_store: Store,
   opened_at: Position,       // Its first entry.
   changed_at: Position = 0,  // Its latest change of members, if it has made one.
@@ -440,7 +443,7 @@ pub fn Leadership.batch_for(edit self, member: Member, replica: Replica) -> Batc
   var batch = replica.batch(progress.send_after, min(max_entries, end - progress.send_after))
   is_up_to_store = batch.after + batch.entries.size >= replica.store.position
   if progress.stopped_with.take() is some(support) and support.covers(replica.store.levels) {
-    if is_up_to_store { batch.store = replica.store }
+    if is_up_to_store { batch.offered_copy = replica.store }
   }
 
   batch

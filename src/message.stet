@@ -1,7 +1,7 @@
 // What nodes send each other. The network may lose, delay, reorder or repeat any of it.
 import ./command { Declaration, Identity, Member }
 import ./features { Levels }
-import ./replica { Batch, Need, StoreCopy, Term }
+import ./replica { Batch, Need, RequestedCopy, Term }
 import ./store { Position }
 
 pub data Message { from: Identity, to: Address, term: Term, body: Body }
@@ -25,7 +25,7 @@ pub type Body =
   | batch(Batch)
   | receipt(Receipt)
   | plea(Need)  // A stopped node asks for a copy of the store.
-  | store_copy(given: StoreCopy, is_from_leader: Bool, leader_term: Term)
+  | store_copy(given: RequestedCopy, is_from_leader: Bool, leader_term: Term)
 
 // Where a candidate's log ends, and the levels and members there.
 pub data Ballot {

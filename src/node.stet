@@ -11,7 +11,9 @@ import ./history {
 import ./leadership { Leadership }
 import ./meaning { is_join_of }
 import ./message { Ballot, Body, Message, Receipt, Standing }
-import ./replica { Batch, Entry, Need, Obstacle, Replica, StoreCopy, Term, has_taken, is_merge_of }
+import ./replica {
+  Batch, Entry, Need, Obstacle, Replica, RequestedCopy, Term, has_taken, is_merge_of,
+}
 import ./store { Position, Store }
 
 // How long a node waits to hear from a leader before it may stand for election, or, if it has
@@ -59,13 +61,13 @@ pub type Node {
   claim every method except [stand, tick, receive, count_vote] { gains_no_ground(old self, self) }
 
   // Only a batch or a copy changes a follower's log, and only a receipt adds to a leader's tally.
-  claim every method except [receive, follow, take_copy] {
+  claim every method except [receive, follow, take_requested_copy] {
     changes_log_only_by_leading(old self, self)
   }
   claim every method except [receive, hear, propose] { tallies(old self, self, @id, 0) }
 
   // Unasked, a leader appends only the start of its term, and what members declare for themselves.
-  claim every method except [propose, receive, follow, take_copy, hear] {
+  claim every method except [propose, receive, follow, take_requested_copy, hear] {
     appends_only(old self, self, @id, @declaration())
   }
 
@@ -585,7 +587,11 @@ pub fn Node.receive(edit self, message: Message) -> Message? {
     :plea(need) =>
       @message(sender, :store_copy(try @replica.copy_for(need), @is_leader(), @leader_term))
     :store_copy(given, is_from_leader, leader_term) => {
-      @take_copy(given, if is_from_leader { :leader } else { :peer(sender.member) }, leader_term)
+      @take_requested_copy(
+        given,
+        if is_from_leader { :leader } else { :peer(sender.member) },
+        leader_term,
+      )
       none
     }
   }
@@ -637,8 +643,8 @@ fn Node.term_told_by(self, message: Message) -> Term {
   if message.body is :store_copy(_, _, leader_term) { leader_term } else { 0 }
 }
 
-fn Node.take_copy(edit self, given: StoreCopy, giver: Giver, leader_term: Term) {
-  if @replica.take_copy(given) {
+fn Node.take_requested_copy(edit self, given: RequestedCopy, giver: Giver, leader_term: Term) {
+  if @replica.take_requested_copy(given) {
     @leader_term = max(@leader_term, leader_term)
     @giver = giver
     @quiet_ticks = 0  // If there's a leader, it mustn't stand before it has had time to hear that.

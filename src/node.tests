@@ -182,7 +182,7 @@ test "a stopped node that goes silent isn't sent the store again and again" {
   lead(edit nodes, 0, reachable: [0, 1])
   for _ in 0..10 {
     expect nodes[0].tick(false, nodes.size)
-      .all(sent => sent.body is :batch(batch) and batch.store is none)
+      .all(sent => sent.body is :batch(batch) and batch.offered_copy is none)
   }
 }
 
@@ -303,7 +303,7 @@ test "a stopped node that's far behind is sent the store only once it can take i
 
   var next: Message? = nodes[0].heartbeats()[1], copies = 0
   while next is some(message) {
-    if message.body is :batch(batch) and batch.store is not none { copies += 1 }
+    if message.body is :batch(batch) and batch.offered_copy is not none { copies += 1 }
     next = nodes[message.to.member()].receive(message)
   }
 

@@ -44,7 +44,7 @@ pub type Effect =
 pub data Request { position: Position, entry: Entry }
 
 // A node as it was last seen, or last told of.
-type Seen { led_term: Term = 0, is_stopped: Bool = false, skipped_to: Position = 0 }
+type Seen { led_term: Term = 0, is_stopped: Bool = false, copied_at: Position = 0 }
 
 pub type Observer {
   pub readonly log: List<Entry> = [],          // All that any node has committed.
@@ -104,14 +104,14 @@ pub fn Observer.look(edit self, now: Time, node: Node) {
 
   if obstacle is none and before.is_stopped and @store.members.has(node.id) {
     @seen[node.id].is_stopped = false
-    if replica.skipped_to > before.skipped_to {
-      @note(now, :resumed(node.id, replica.skipped_to, node.giver))
+    if replica.copied_at > before.copied_at {
+      @note(now, :resumed(node.id, replica.copied_at, node.giver))
     } else {
       @note(now, :resumed(node.id, replica.store.position, none))
     }
   }
 
-  @seen[node.id].skipped_to = replica.skipped_to
+  @seen[node.id].copied_at = replica.copied_at
 }
 
 fn Observer.commit(edit self, now: Time, entry: Entry) {

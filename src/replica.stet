@@ -17,17 +17,17 @@ pub type Replica {
   pub readonly log: List<Entry> = [],
   pub readonly committed: Position = 0,
   pub readonly store: Store,
-  pub readonly skipped_to: Position = 0,  // Where it last took a copy of another node's store.
+  pub readonly copied_at: Position = 0,  // Where it last took a copy of another node's store.
   outline: Outline,
-  // A store further on in the log, kept from when it last led so that it needn't be worked out
-  // again.
-  foreseen: Store? = none,
+  // The `final_store` of its last leadership, so that the next needn't work all of that out again.
+  // The log may have grown since.
+  kept_final_store: Store? = none,
 }
   claim @store.position <= @committed <= @log.size
   claim is_outline_of(@store, @log, @outline)
-  claim if @foreseen is some(later) { adds_up_to(@store, @log, later) }
+  claim if @kept_final_store is some(later) { adds_up_to(@store, @log, later) }
   claim every method { @store.position >= old @store.position }
-  claim every method except [accept, skip_to, take_copy, go_on_from] {
+  claim every method except [accept, take_offered_copy, take_requested_copy, go_on_from_copy] {
     @has_applied_from(old @store)
   }
 
@@ -162,7 +162,7 @@ pub spec fn Replica.is_same_as(self, other: Replica) -> Bool {
     and identical(@log, other.log)
     and @committed == other.committed
     and identical(@store, other.store)
-    and @skipped_to == other.skipped_to
+    and @copied_at == other.copied_at
 }
 
 // What the store will be if the whole log commits. A leader judges each request against this.
@@ -170,7 +170,7 @@ pub fn Replica.take_final_store(edit self) -> Store {
   require not @is_stopped()
   claim @ends_in(result) and @is_same_as(old self)
 
-  var store = @foreseen.take() else copy @store
+  var store = @kept_final_store.take() else copy @store
   while store.position < @log.size {
     invariant adds_up_to(@store, @log, store)
 
@@ -186,7 +186,7 @@ pub fn Replica.keep_final_store(edit self, take store: Store) {
   proved require @ends_in(store)
   claim @is_same_as(old self)
 
-  @foreseen = store
+  @kept_final_store = store
 }
 
 pub fn Replica.append(edit self, take entry: Entry) {
@@ -224,7 +224,10 @@ pub fn Replica.commit(edit self, position: Position) {
   }
 
   @outline.start_at(@store.position)
-  if @foreseen is some(later) and later.position < @store.position { @foreseen = none }
+  if @kept_final_store is some(later) and later.position < @store.position {
+    @kept_final_store = none
+  }
+
   proof applying_keeps_the_future(old @store, @log, @store, @log.size)
 }
 
@@ -248,7 +251,8 @@ pub data Batch {
   after_term: Term,
   entries: List<Entry>,
   committed: Position,
-  store: Store? = none,  // For a follower that has stopped, but supports the leader's levels now.
+  // The leader's store, for a follower that has stopped but supports the levels there.
+  offered_copy: Store? = none,
 }
 
 // Whether all that the batch says is true of this replica.
@@ -257,7 +261,7 @@ pub spec fn Replica.is_source_of(self, batch: Batch) -> Bool {
     and batch.after_term == @term_at(batch.after)
     and batch.entries.is_prefix_of(@log[batch.after..])
     and batch.committed == @committed
-    and if batch.store is some(store) { identical(store, @store) }
+    and if batch.offered_copy is some(store) { identical(store, @store) }
 }
 
 pub fn Replica.batch(self, after: Position, max_entries: Size) -> Batch {
@@ -314,7 +318,7 @@ pub fn Replica.accept(edit self, batch: Batch) -> Position? {
 
   claim if result is some(end) { @holds(batch, end) }
   claim @has_applied_from(old @store)
-    or (batch.store is some(store)
+    or (batch.offered_copy is some(store)
       and @release.support.covers(store.levels)
       and @has_applied_from(store))
 
@@ -326,13 +330,13 @@ pub fn Replica.accept(edit self, batch: Batch) -> Position? {
   end = batch.after + batch.entries.size
   already_held = @merge(batch.after, batch.entries)
   @commit(min(batch.committed, end))
-  if batch.store is some(store) { @skip_to(store) }
+  if batch.offered_copy is some(store) { @take_offered_copy(store) }
 
   // What it held before has to stay, since an earlier release may have acknowledged it.
   vouched = @vouched()
   spec longer = @log
   @forget_after(max(vouched, already_held))
-  proof appending_keeps_the_past(batch.store else @store, @log, longer, @log.size)
+  proof appending_keeps_the_past(batch.offered_copy else @store, @log, longer, @log.size)
   min(vouched, end)
 }
 
@@ -371,7 +375,7 @@ fn Replica.forget_after(edit self, position: Position) {
 
   @log.truncate(position)
   @outline.forget_after(position)
-  if @foreseen is some(later) and later.position > position { @foreseen = none }
+  if @kept_final_store is some(later) and later.position > position { @kept_final_store = none }
   proof appending_keeps_the_past(@store, @log, old @log, @log.size)
 }
 
@@ -383,9 +387,8 @@ fn Replica.vouched(self) -> Position {
   if @obstacle() is some(obstacle) { max(obstacle.position - 1, @committed) } else { @log.size }
 }
 
-// After a downgrade the log still has entries that an old release can't interpret. It gets past
-// them by taking the leader's store, which it can read.
-fn Replica.skip_to(edit self, store: Store) {
+// The batch that brought this copy has already brought the entries up to it, and committed them.
+fn Replica.take_offered_copy(edit self, store: Store) {
   claim identical(self, old self)
     or (not (old self).supports_through(@log.size)
       and @release.support.covers(store.levels)
@@ -395,12 +398,12 @@ fn Replica.skip_to(edit self, store: Store) {
   if not @is_stopped() or not @release.support.covers(store.levels) { return }
   if not (@store.position < store.position <= @committed) { return }
 
-  @go_on_from(store)
+  @go_on_from_copy(store)
 }
 
-fn Replica.go_on_from(edit self, store: Store) {
+fn Replica.go_on_from_copy(edit self, store: Store) {
   proved require @store.position <= store.position <= @committed
-  claim @has_applied_from(store) and @skipped_to == store.position
+  claim @has_applied_from(store) and @copied_at == store.position
   claim @log == old @log and @committed == old @committed and @release == old @release
 
   if Stage.of(store) != @outline.stages[store.position].value {
@@ -408,9 +411,9 @@ fn Replica.go_on_from(edit self, store: Store) {
   }
 
   @store = store
-  @skipped_to = store.position
+  @copied_at = store.position
   @outline.start_at(store.position)
-  @foreseen = none
+  @kept_final_store = none
   @commit(@committed)
 }
 
@@ -433,14 +436,14 @@ pub fn Replica.need(self) -> Need? {
 
 // A store, with the entries that lead up to it from what the taker had committed. The taker needs
 // those even if it can't interpret them, since it may have to pass them on as a leader.
-pub data StoreCopy { after: Position, entries: List<Entry>, store: Store }
+pub data RequestedCopy { after: Position, entries: List<Entry>, store: Store }
   where after + entries.size == store.position
 
-pub fn Replica.copy_for(self, need: Need) -> StoreCopy? {
+pub fn Replica.copy_for(self, need: Need) -> RequestedCopy? {
   if not need.is_met_by(@store) or @is_stopped() { return none }
 
   after = min(need.committed, @store.position)
-  StoreCopy { after, entries: copy @log[after..@store.position], store: @store }
+  RequestedCopy { after, entries: copy @log[after..@store.position], store: @store }
 }
 
 // Whether it has stopped by that store's position, and supports that store's levels.
@@ -449,9 +452,9 @@ pub spec fn Replica.can_use(self, store: Store) -> Bool {
 }
 
 // It goes on from the copy's store, and has committed up to there, and nothing more.
-pub spec fn has_taken(before: Replica, given: StoreCopy, after: Replica) -> Bool {
+pub spec fn has_taken(before: Replica, given: RequestedCopy, after: Replica) -> Bool {
   after.has_applied_from(given.store)
-    and after.skipped_to == given.store.position
+    and after.copied_at == given.store.position
     and after.committed == max(before.committed, given.store.position)
     and is_merge_of(before.log, given.after, given.entries, after.log)
     and every index, entry in given.entries {
@@ -461,7 +464,7 @@ pub spec fn has_taken(before: Replica, given: StoreCopy, after: Replica) -> Bool
 
 // Returns whether it took the copy. All that's in one is committed, so it doesn't matter who gave
 // it, or when.
-pub fn Replica.take_copy(edit self, given: StoreCopy) -> Bool {
+pub fn Replica.take_requested_copy(edit self, given: RequestedCopy) -> Bool {
   require given.after <= @committed  // It asked for this, and never forgets a commit.
   claim result == (old self).can_use(given.store)
   claim if result { has_taken(old self, given, self) } else { identical(self, old self) }
@@ -479,6 +482,6 @@ pub fn Replica.take_copy(edit self, given: StoreCopy) -> Bool {
 
   _ = @merge(given.after, given.entries)
   @committed = max(@committed, given.store.position)
-  @go_on_from(given.store)
+  @go_on_from_copy(given.store)
   true
 }

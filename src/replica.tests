@@ -85,14 +85,14 @@ test "a rollback keeps what was acknowledged, and goes on if a new leader replac
   expect not follower.is_stopped()
 }
 
-test "a stopped replica skips to the leader's store, but only to one that it can read" {
+test "a stopped replica takes the copy that a leader offers, but only one that it can read" {
   var leader = replica_of(:v2, entries(upgrade + [:convert(1, none), :downgrade(:format, 1)]), 5)
   var follower = replica_of(:v1, [], committed: 0)
-  _ = follower.accept(Batch { ..leader.batch(0, 9), store: leader.store })
+  _ = follower.accept(Batch { ..leader.batch(0, 9), offered_copy: leader.store })
   expect follower.store.position == 2
 
   leader.commit(6)
-  expect follower.accept(Batch { ..leader.batch(5, 9), store: leader.store }) == 6
+  expect follower.accept(Batch { ..leader.batch(5, 9), offered_copy: leader.store }) == 6
   expect follower.store == leader.store and not follower.is_stopped()
 }
 
@@ -107,8 +107,8 @@ test "a delayed copy of the store doesn't take a stopped replica back, or past i
   log = entries([:put("a", 1), :put("b", 1), :activate(:format, 2), :downgrade(:format, 1)])
   var follower = replica_of(:v1, log[..4], committed: 4)
   store = replica_of(:v2, log, committed: each(2, 5)).store
-  _ = follower.accept(Batch { ..follower.batch(4, 0), store })
-  expect follower.store.position == 3 and follower.skipped_to == 0
+  _ = follower.accept(Batch { ..follower.batch(4, 0), offered_copy: store })
+  expect follower.store.position == 3 and follower.copied_at == 0
 }
 
 const up_down_up: List<Command> = [
@@ -118,8 +118,8 @@ const up_down_up: List<Command> = [
   :activate(:format, 2),
 ]
 
-fn copy_at(log: [Entry], position: Position) -> StoreCopy {
-  StoreCopy { after: 0, entries: log[..position], store: replica_of(:v2, log, position).store }
+fn copy_at(log: [Entry], position: Position) -> RequestedCopy {
+  RequestedCopy { after: 0, entries: log[..position], store: replica_of(:v2, log, position).store }
 }
 
 test "a copy is given and taken only if it's readable, and reaches where the taker stopped" {
@@ -128,14 +128,14 @@ test "a copy is given and taken only if it's readable, and reaches where the tak
   need = taker.need() else panic("it has stopped")
   is_fit = position is 3 | 4
   expect (replica_of(:v2, log, committed: position).copy_for(need) is not none) == is_fit
-  expect taker.take_copy(copy_at(log, position)) == is_fit
+  expect taker.take_requested_copy(copy_at(log, position)) == is_fit
   expect taker.is_stopped() == not is_fit
 }
 
 test "the entries after a copy stay as they were, and one may stop the taker again" {
   (log, committed) = (entries(up_down_up), each(1..=5))
   var taker = replica_of(:v1, log, committed)
-  expect taker.take_copy(copy_at(log, 3))
+  expect taker.take_requested_copy(copy_at(log, 3))
   expect taker.log == log and taker.committed == max(committed, 3)
   expect taker.store.position == committed.clamp(3, 4) and taker.obstacle()?.position == 5
 }
@@ -143,9 +143,9 @@ test "the entries after a copy stay as they were, and one may stop the taker aga
 test "a late or repeated copy changes nothing, whether the taker has resumed or stopped again" {
   log = entries(up_down_up)
   var taker = replica_of(:v1, log[..each(2, 5)], committed: 2)
-  expect taker.take_copy(copy_at(log, 4))
+  expect taker.take_requested_copy(copy_at(log, 4))
 
   before = copy taker
-  expect not taker.take_copy(copy_at(log, each(3, 4)))
+  expect not taker.take_requested_copy(copy_at(log, each(3, 4)))
   expect taker == before
 }

@@ -2,7 +2,7 @@
 # Runs the built program, $PROGRAM, on large inputs. It runs in an empty folder.
 set -eu
 
-# A node misses 50,000 writes in a format that it can't read, and then skips them.
+# A node misses 50,000 writes in a format that it can't read, and resumes from a copy of the store.
 {
   printf 'cluster v2 v2 v2\nactivate format 2\nforce n3 v1\n'
   seq 50000 | sed 's/.*/put key& &/'
