@@ -60,17 +60,13 @@ pub spec fn Replica.ends_in(self, store: Store) -> Bool {
   store.position == @log.size and adds_up_to(@store, @log, store)
 }
 
-// Whether the release supports the levels at every position from its store's up to `end`.
-pub spec fn Replica.supports_through(self, end: Int) -> Bool {
-  every position in @store.position..=end {
-    @release.support.covers(levels_at(@store, @log, position))
-  }
-}
-
-// The same for any software.
+// Whether software with this support can run the levels at every position from the store's up to
+// `end`.
 pub spec fn Replica.suits(self, support: Support, end: Int) -> Bool {
   every position in @store.position..=end { support.covers(levels_at(@store, @log, position)) }
 }
+
+pub spec fn Replica.supports_through(self, end: Int) -> Bool { @suits(@release.support, end) }
 
 pub spec fn Replica.stops_at(self, position: Int) -> Bool {
   @supports_through(position - 1) and not @supports_through(position)
