@@ -1,6 +1,6 @@
 // The rules that each node follows: Raft, with feature levels. A node uses no clock and no network.
 // It's given ticks and messages, and returns the messages to send once its state is on disk.
-part node_claims
+part node_claims, node_listening
 
 import ./command { Command, Declaration, Identity, Life, Member }
 import ./features { Levels, Release }
@@ -96,23 +96,9 @@ pub fn Node.members(self) -> [Member] {
   @replica.members()
 }
 
-// Whether this is the node that its log means by that name.
-fn Node.knows(self, other: Identity) -> Bool {
-  claim result == (other.life == @life_known(other.member))
-
-  other.life == @replica.life_of(other.member)
-}
-
 // The node that its log means by this name.
 fn Node.named(self, member: Member) -> Identity {
   Identity { member, life: @replica.life_of(member) }
-}
-
-fn Node.has_member(self, other: Identity) -> Bool { @members().has(other.member) and @knows(other) }
-
-// Whether it's a member, as far as it knows, or its removal may not have committed.
-fn Node.belongs(self) -> Bool {
-  (@replica.store.members.has(@id) or @members().has(@id)) and @knows(@identity())
 }
 
 // Whether its store has reached its own join.
@@ -533,47 +519,20 @@ pub fn Node.receive(edit self, message: Message) -> Message? {
       and @voted_for == message.from
   }
 
-  if message.to is :node(meant) and meant.life != @life { return none }
-
-  if @is_loyal_against(message) {
-    @put_off = message
-    return none
-  }
-
   sender = message.from
-  if message.body is :ballot(ballot) and @is_out_of_step(message, ballot) {
-    if not @would_follow(ballot) { return none }
-    if message.term >= @term { @quiet_ticks = 0 }
-    return Message { ..@message(sender, :pledge), term: max(@term, message.term) }
+  match @reception(message) {
+    :ignore => return none
+    :put_off => {
+      @put_off = message
+      return none
+    }
+    :pledge => return @pledge(sender, message.term)
+    :tell_term => return @receipt(sender, none, is_declining: false)
+    :heed(term) => @learn_term(term, message)
   }
-
-  if message.term > @term and @term_told_by(message) > @term {
-    term = @term_told_by(message)
-    @step_down()
-    @term = term
-    @voted_for = none
-
-    // It has to try again before a node that it doesn't heed raises the term once more.
-    if message.body is :pledge { @quiet_ticks = election_ticks }
-  }
-
-  // What's committed is the same in every term, so a plea or a copy is never out of date.
-  if message.term != @term and message.body is not :plea(_) | :store_copy(_, _, _) {
-    // This tells a deposed leader the term.
-    if message.body is :batch(_) { return @receipt(sender, none, is_declining: false) }
-    return none
-  }
-
-  if message.body is :vote | :pledge | :receipt(_) and not @knows(sender) { return none }
 
   match message.body {
-    :ballot(ballot) => {
-      if not @may_vote(sender, ballot) { return none }
-      @voted_for = sender
-      @quiet_ticks = 0
-      @loyal_ticks = 0
-      @message(sender, :vote)
-    }
+    :ballot(ballot) => @vote(sender, ballot)
     :vote => {
       @count_vote(sender.member)
       none
@@ -597,50 +556,32 @@ pub fn Node.receive(edit self, message: Message) -> Message? {
   }
 }
 
-// A node that has been removed may never learn so, and stand again and again. Its terms mustn't
-// reach the members, or they'd unseat the leader. Nor may they come by way of a node that's
-// joining.
-//
-// But a candidate that its log leaves out may have joined since, and need its vote. Pledges tell
-// the two apart, since no majority backs a node once the log has committed without it.
-fn Node.heeds(self, message: Message) -> Bool {
-  match message.body {
-    :batch(_) => true
-    :ballot(ballot) if ballot.is_backed => @would_follow(ballot)
-    else => @belongs() and @has_member(message.from)
-  }
+// Moves up to the term that a message has told it of, if that's a later one.
+fn Node.learn_term(edit self, term: Term, message: Message) {
+  if term <= @term { return }
+
+  @step_down()
+  @term = term
+  @voted_for = none
+
+  // It has to try again before a node that it doesn't heed raises the term once more.
+  if message.body is :pledge { @quiet_ticks = election_ticks }
 }
 
-// An outsider's log is out of date as soon as a later term has a leader, but this node's own log
-// won't show that until it has that leader's first entry. Till then, it goes by whom it has just
-// followed or voted for.
-fn Node.is_loyal_against(self, message: Message) -> Bool {
-  :ballot(ballot) = message.body else return false
-  has_chosen = @leader_term == @term
-    or (@voted_for is some(chosen) and chosen != @identity() and chosen != message.from)
-  has_chosen
-    and @loyal_ticks < election_ticks
-    and ballot.last_term < @term < message.term
-    and not (@belongs() and @has_member(message.from))
+// The pledge has the later of their terms, but the node stays in its own.
+fn Node.pledge(edit self, candidate: Identity, term: Term) -> Message {
+  if term >= @term { @quiet_ticks = 0 }
+  Message { ..@message(candidate, :pledge), term: max(@term, term) }
 }
 
-// Returns the ballot that it put off, once it has waited for a leader in vain. Pass that to
-// `receive` again, since it may be from a joiner that has to take over.
-pub fn Node.take_put_off(edit self) -> Message? {
-  if @loyal_ticks < election_ticks { none } else { @put_off.take() }
-}
+fn Node.vote(edit self, candidate: Identity, ballot: Ballot) -> Message? {
+  if @voted_for is some(chosen) and chosen != candidate { return none }
+  if not @would_follow(ballot) { return none }
 
-// Nodes that differ on the members heed different terms, so a candidate may have no way to learn
-// that its own is out of date, except from a pledge.
-fn Node.is_out_of_step(self, message: Message, ballot: Ballot) -> Bool {
-  not @heeds(message) or (message.term < @term and ballot.members.value != @members())
-}
-
-fn Node.term_told_by(self, message: Message) -> Term {
-  if @heeds(message) { return message.term }
-
-  // This much it has to know, or a deposed leader could still overwrite what the copy commits.
-  if message.body is :store_copy(_, _, leader_term) { leader_term } else { 0 }
+  @voted_for = candidate
+  @quiet_ticks = 0
+  @loyal_ticks = 0
+  @message(candidate, :vote)
 }
 
 fn Node.take_requested_copy(edit self, given: RequestedCopy, giver: Giver, leader_term: Term) {
@@ -707,16 +648,6 @@ fn Node.hear(edit self, follower: Identity, receipt: Receipt) -> Message? {
   }
 
   none
-}
-
-fn Node.may_vote(self, candidate: Identity, ballot: Ballot) -> Bool {
-  (@voted_for is none or @voted_for == candidate) and @would_follow(ballot)
-}
-
-fn Node.would_follow(self, ballot: Ballot) -> Bool {
-  (ballot.last_term, ballot.last_position) >= (@replica.last_term(), @replica.log.size)
-    and @replica.release.support.covers(ballot.levels)
-    and not @replica.is_stopped()
 }
 
 fn Node.count_vote(edit self, voter: Member) {

@@ -132,7 +132,7 @@ spec fn Node.could_vote_for(self, ballot: Ballot) -> Bool {
 }
 
 // Whether its log has both it and the sender, each in its present life.
-spec fn Node.is_fellow_of(self, message: Message) -> Bool {
+spec fn Node.is_fellow_of_spec(self, message: Message) -> Bool {
   @electorate().has(message.from.member)
     and message.from.life == @life_known(message.from.member)
     and (@electorate().has(@id) or @replica.store.members.has(@id))
@@ -144,7 +144,7 @@ spec fn Node.is_fellow_of(self, message: Message) -> Bool {
 // README.md promises. They're written out so that the proof fails if `election_ticks` changes.
 spec fn Node.is_spoken_for(self, message: Message) -> Bool {
   message.body is :ballot(ballot)
-    and not @is_fellow_of(message)
+    and not @is_fellow_of_spec(message)
     and ballot.last_term < @term
     and message.term > @term
     and @loyal_ticks < 15
@@ -154,7 +154,7 @@ spec fn Node.is_spoken_for(self, message: Message) -> Bool {
 
 // The term that it has to move up to, on getting this message.
 spec fn Node.term_due(self, message: Message) -> Int {
-  are_members = @is_fellow_of(message)
+  are_members = @is_fellow_of_spec(message)
   match message.body {
     :batch(_) => message.term
     :ballot(_) if @is_spoken_for(message) => 0
