@@ -95,7 +95,7 @@ pub spec fn Leadership.may_change(self, command: Command, replica: Replica) -> B
     :join(_, release, _) => is_settled and replica.suits(release.support, replica.log.size)
     :remove(leaver) => {
       rest = @final_store.members.filter(member => member != leaver)
-      is_settled and rest.count(member => not @has_heard_from(member)) * 2 < rest.size
+      is_settled and rest.count(member => not @is_keeping_up_spec(member)) * 2 < rest.size
     }
     else => true
   }
@@ -103,7 +103,7 @@ pub spec fn Leadership.may_change(self, command: Command, replica: Replica) -> B
 
 // Its 40 ticks are the 400 ms that NOTES.md promises. They're written out so that the proof fails
 // if `patience_ticks` changes.
-spec fn Leadership.has_heard_from(self, member: Member) -> Bool {
+spec fn Leadership.is_keeping_up_spec(self, member: Member) -> Bool {
   member == @leader
     or (@progress.get(member) is some(progress)
       and progress.has_kept_up
@@ -246,7 +246,7 @@ fn Leadership.refusal(self, command: Command, replica: Replica) -> Refusal? {
   if command is :remove(leaver) {
     rest = @members().filter(member => member != leaver)
     missing = rest.filter(member => not @is_keeping_up(member))
-    prove missing.size == rest.count(member => not @has_heard_from(member))
+    prove missing.size == rest.count(member => not @is_keeping_up_spec(member))
     if missing.size * 2 >= rest.size { return :no_majority(missing) }
   }
 
@@ -254,7 +254,7 @@ fn Leadership.refusal(self, command: Command, replica: Replica) -> Refusal? {
 }
 
 fn Leadership.is_keeping_up(self, member: Member) -> Bool {
-  claim result == @has_heard_from(member)
+  claim result == @is_keeping_up_spec(member)
 
   progress = @progress[member]
   member == @leader or (progress.has_kept_up and progress.quiet_ticks < patience_ticks)

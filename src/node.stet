@@ -1,6 +1,6 @@
 // The rules that each node follows: Raft, with feature levels. A node uses no clock and no network.
 // It's given ticks and messages, and returns the messages to send once its state is on disk.
-part node_claims, node_listening
+part node_claims, node_listening, node_receive_claims
 
 import ./command { Command, Declaration, Identity, Life, Member }
 import ./features { Levels, Release }
@@ -401,122 +401,35 @@ pub fn Node.stand(edit self) -> List<Message> {
   ballots
 }
 
-// Handles a message, and returns the reply, if there's one.
+// Handles a message, and returns the reply, if there's one. node_receive_claims.stet spells out
+// each of its claims.
 pub fn Node.receive(edit self, message: Message) -> Message? {
-  // What was meant for another life of its name changes nothing, and gets no answer.
-  spec is_for_it =
-    message.body is :plea(_) or (message.to is :node(meant) and meant.life == old @life)
-  claim is_for_it or (identical(self, old self) and result is none)
+  spec before = old self
 
-  // An answer counts only in its own term, and from the life that the log gives the sender's name.
-  spec is_known = message.from.life == (old self).life_known(message.from.member)
-  spec counts = is_for_it and is_known and message.term == old @term
+  // Whom it listens to.
+  claim before.is_addressee_of(message) or (identical(self, before) and result is none)
+  claim @term == max(before.term, before.term_due(message))
+  claim resists_outsider(before, self, message)
+  claim if before.is_loyal_against_spec(message) { @term == before.term and result is none }
+  claim if message.term < before.term { disregards_earlier_term(before, self, message, result) }
 
-  claim @term
-    == if is_for_it and message.term > old @term {
-      max(old @term, (old self).term_due(message))
-    } else {
-      old @term
-    }
+  // What changes.
+  claim counts_only_this_vote(before, self, message)
+  claim changes_log_as_told(before, self, message)
+  claim appends_as_told(before, self, message)
+  claim tallies_only_this_receipt(before, self, message)
 
-  // An outsider moves it to another term only by leading, with a majority's backing, or by telling
-  // it of one that has had a leader.
-  claim if not ((old self).electorate().has(message.from.member) and is_known)
-      and @term > old @term {
-    message.body is :batch(_)
-      or (message.body is :ballot(ballot) and ballot.is_backed)
-      or (message.body is :store_copy(_, _, leader_term) and @term == leader_term)
-  }
-
-  // It gives an outsider no term, vote or pledge while it has a leader, or is waiting for one.
-  claim if (old self).is_spoken_for(message) { @term == old @term and result is none }
-
-  claim if result is some(reply) and reply.body is :pledge {
-    message.body is :ballot(ballot)
-      and (old self).could_vote_for(ballot)
-      and @term == old @term
-      and @voted_for == old @voted_for
-  }
-
+  // What it answers.
   claim if result is some(reply) { @supports_log() or reply.body is :receipt(_) }
-  claim if result is some(reply) {
-    reply.body is not :ballot(_) and reply.to == :node(message.from) and @stands_behind(reply)
+  claim if result is some(reply) { @answers_truly(message, reply) }
+  claim if result is some(reply) and reply.body is :pledge { may_pledge(before, self, message) }
+  claim if result is some(reply) and reply.body is :vote { @has_voted_on(message, reply) }
+  claim if result is some(reply) and reply.body is :receipt(receipt) {
+    @may_acknowledge(message, receipt)
   }
 
-  // A message from an earlier term earns no vote or acknowledgement. It changes nothing, unless it
-  // brings a stopped node a copy.
-  claim if message.term < old @term {
-    identical(self, old self)
-      or (message.body is :store_copy(_, _, _) and not (old self).supports_log())
-  }
-
-  claim if message.term < old @term and result is some(reply) {
-    (reply.body is :receipt(receipt) and receipt.matched is none)
-      or (message.body is :ballot(_) and reply.body is :pledge)
-      or (message.body is :plea(_) and reply.body is :store_copy(_, _, _))
-  }
-
-  claim if message.body is :vote and counts {
-    counts_vote(old self, self, message.from.member)
-  } else {
-    gains_no_ground(old self, self)
-  }
-
-  claim if message.body is :batch(batch) {
-    is_merge_of(old @replica.log, batch.after, batch.entries, @replica.log)
-      and @replica.committed
-        <= max(old @replica.committed, min(batch.committed, batch.after + batch.entries.size))
-  } else if message.body is :store_copy(given, _, _) {
-    if is_for_it and (old @replica).can_use(given.store) {
-      has_taken(old @replica, given, @replica)
-    } else {
-      @replica.is_same_as(old @replica)
-    }
-  } else {
-    changes_log_only_by_leading(old self, self)
-  }
-
-  claim match message.body {
-    :receipt(receipt) if counts =>
-      appends_only(old self, self, message.from.member, receipt.declaration)
-    :ballot(_) | :vote => appends_only(old self, self, @id, @declaration())
-    :receipt(_) | :pledge | :plea(_) => @replica.log == old @replica.log
-    :batch(_) | :store_copy(_, _, _) => true
-  }
-
-  claim if message.body is :receipt(receipt) and counts {
-    tallies(old self, self, message.from.member, (old self).credit(message.from.member, receipt))
-  } else {
-    tallies(old self, self, @id, 0)
-  }
-
-  // Whatever its role or term, a running node gives its store to one that can use it.
   claim if message.body is :plea(need) {
-    (result is some(reply) and reply.body is :store_copy(_, _, _))
-      == (@supports_log()
-        and @replica.store.position >= need.stopped_at
-        and need.support.covers(@replica.store.levels))
-  }
-
-  // It acknowledges only entries that it holds. If they aren't committed yet, it also supports the
-  // levels up to there.
-  claim if result is some(reply)
-      and reply.body is :receipt(receipt)
-      and receipt.matched is some(end) {
-    (end <= @replica.committed or @replica.supports_through(end))
-      and message.body is :batch(batch)
-      and @replica.holds(batch, end)
-  }
-
-  // It votes only if it supports the levels in its own log, and those that the candidate's ends in.
-  claim if result is some(reply) and reply.body is :vote {
-    @supports_log()
-      and message.body is :ballot(ballot)
-      and @replica.release.support.covers(ballot.levels)
-      and (ballot.last_term > @replica.last_term()
-        or (ballot.last_term == @replica.last_term() and ballot.last_position >= @replica.log.size))
-      and reply.term == @term
-      and @voted_for == message.from
+    (result is some(reply) and reply.body is :store_copy(_, _, _)) == @can_meet(need)
   }
 
   sender = message.from

@@ -124,46 +124,6 @@ spec fn Node.may_change(self, command: Command) -> Bool {
   @role is :leader(leadership) and leadership.may_change(command, @replica)
 }
 
-spec fn Node.could_vote_for(self, ballot: Ballot) -> Bool {
-  @supports_log()
-    and @replica.release.support.covers(ballot.levels)
-    and (ballot.last_term > @replica.last_term()
-      or (ballot.last_term == @replica.last_term() and ballot.last_position >= @replica.log.size))
-}
-
-// Whether its log has both it and the sender, each in its present life.
-spec fn Node.is_fellow_of_spec(self, message: Message) -> Bool {
-  @electorate().has(message.from.member)
-    and message.from.life == @life_known(message.from.member)
-    and (@electorate().has(@id) or @replica.store.members.has(@id))
-    and @life == @life_known(@id)
-}
-
-// Whether this is an outsider's ballot for a later term, with a log from before this one, in which
-// the node has lately followed a leader or voted for a third node. The 15 ticks are the 150 ms that
-// README.md promises. They're written out so that the proof fails if `election_ticks` changes.
-spec fn Node.is_spoken_for(self, message: Message) -> Bool {
-  message.body is :ballot(ballot)
-    and not @is_fellow_of_spec(message)
-    and ballot.last_term < @term
-    and message.term > @term
-    and @loyal_ticks < 15
-    and (@leader_term == @term
-      or (@voted_for is some(chosen) and chosen != @identity() and chosen != message.from))
-}
-
-// The term that it has to move up to, on getting this message.
-spec fn Node.term_due(self, message: Message) -> Int {
-  are_members = @is_fellow_of_spec(message)
-  match message.body {
-    :batch(_) => message.term
-    :ballot(_) if @is_spoken_for(message) => 0
-    :ballot(ballot) if ballot.is_backed => if @could_vote_for(ballot) { message.term } else { 0 }
-    :store_copy(_, _, leader_term) if not are_members => leader_term
-    else => if are_members { message.term } else { 0 }
-  }
-}
-
 // Its store is from before its join, and nothing says that it can't run the levels since.
 spec fn Node.is_catching_up(self) -> Bool {
   (@id >= @replica.store.declarations.size or @life > @replica.store.lives.get(@id))

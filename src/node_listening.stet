@@ -41,12 +41,11 @@ fn Node.reception(self, message: Message) -> Reception {
 }
 
 fn Node.reception_of_ballot(self, message: Message, ballot: Ballot) -> Reception {
-  is_outsider = not @is_fellow_of(message.from)
-  if is_outsider and @is_loyal_against(message, ballot) { return :put_off }
+  if @is_loyal_against(message, ballot) { return :put_off }
 
   // An outsider may have joined since this node's log ends, and need its vote. Pledges tell it from
   // one that has left, since no majority backs a node once the log has committed without it.
-  if is_outsider and not ballot.is_backed { return @pledge_or_ignore(ballot) }
+  if not ballot.is_backed and not @is_fellow_of(message.from) { return @pledge_or_ignore(ballot) }
 
   // Nodes that differ on the members heed different terms, so a candidate may have no way to learn
   // that its own is out of date, except from a pledge.
@@ -75,7 +74,10 @@ fn Node.would_follow(self, ballot: Ballot) -> Bool {
 fn Node.is_loyal_against(self, message: Message, ballot: Ballot) -> Bool {
   has_chosen = @leader_term == @term
     or (@voted_for is some(chosen) and chosen != @identity() and chosen != message.from)
-  has_chosen and @loyal_ticks < election_ticks and ballot.last_term < @term < message.term
+  has_chosen
+    and @loyal_ticks < election_ticks
+    and ballot.last_term < @term < message.term
+    and not @is_fellow_of(message.from)
 }
 
 // Returns the ballot that it put off, once it has waited for a leader in vain. Pass that to
