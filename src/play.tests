@@ -1,32 +1,14 @@
 import ./audit { Violation }
 import ./chaos { Shape, generate }
 import ./features { Levels }
-import ./scenario { parse }
+import ./transcripts/helpers { expect_told, expect_transcript, transcript_of }
 
-const upgrade: [u8] = embed "../scenarios/upgrade.txt"
-const forced_rollback: [u8] = embed "../scenarios/forced-rollback.txt"
-const lost_activation: [u8] = embed "../scenarios/lost-activation.txt"
-const rejoin: [u8] = embed "../scenarios/rejoin.txt"
-const replace_node: [u8] = embed "../scenarios/replace.txt"
-const replay: [u8] = embed "../scenarios/replay.txt"
-
-// Expects the transcript to have these phrases in this order.
-fn expect_told(scenario: [u8], seed: Int, phrases: [Str]) {
-  var transcript = ""
-  narrate(parse(scenario.utf8_lossy()), seed, line => transcript.add("{line}\n"))
-  var rest = transcript[..]
-  for phrase in phrases {
-    rest = rest.cut_text(phrase).1 else panic("no \"{phrase}\" in its place in:\n{transcript}")
-  }
-}
-
-// Plays the steps that the transcript shows, and expects exactly that transcript.
-fn expect_transcript(expected: Str) {
-  scenario = expected.lines().filter_map(line => line.strip_prefix("> ")).join("\n")
-  var told = List<Text>()
-  narrate(parse(scenario), 1, line => told.push(line))
-  expect told.join("\n") == expected
-}
+const upgrade: Str = embed "../scenarios/upgrade.txt"
+const forced_rollback: Str = embed "../scenarios/forced-rollback.txt"
+const lost_activation: Str = embed "../scenarios/lost-activation.txt"
+const rejoin: Str = embed "../scenarios/rejoin.txt"
+const replace_node: Str = embed "../scenarios/replace.txt"
+const replay: Str = embed "../scenarios/replay.txt"
 
 test "the upgrade example" {
   expect_told(upgrade, each(1..=20), [
@@ -566,12 +548,6 @@ test "a removed node that's never told so doesn't unseat the leader" {
     """
 
   expect_transcript(transcript)
-}
-
-fn transcript_of(scenario: Str, seed: Int = 1) -> Text {
-  var transcript = ""
-  narrate(parse(scenario), seed, line => transcript.add("{line}\n"))
-  transcript
 }
 
 test "a removed node takes every step, but nothing is told of its declarations, or its stopping" {
