@@ -266,10 +266,6 @@ test "a leader answers a plea too, so a node that's far behind needn't wait for 
 test "a node stays stopped while the only store in reach is beyond its release" {
   transcript = """
     > cluster v2 v2 v2
-       0.19s  n1 leads term 1
-       0.21s  #2 n1 declares format 1-2, overflow 1-2
-       0.23s  #3 n2 declares format 1-2, overflow 1-2
-       0.23s  #4 n3 declares format 1-2, overflow 1-2
     > activate format 2
        1.03s  #5 ACTIVATED format 1 -> 2
                 - n1 declared format 1-2 at #2
@@ -292,10 +288,6 @@ test "a node stays stopped while the only store in reach is beyond its release" 
 test "it stays stopped after a downgrade that doesn't go far enough" {
   transcript = """
     > cluster v3 v3 v3
-       0.19s  n1 leads term 1
-       0.21s  #2 n1 declares format 1-3, overflow 1-2
-       0.23s  #3 n2 declares format 1-3, overflow 1-2
-       0.23s  #4 n3 declares format 1-3, overflow 1-2
     > activate format 3
        1.03s  #5 ACTIVATED format 1 -> 3
                 - n1 declared format 1-3 at #2
@@ -326,10 +318,6 @@ test "it stays stopped after a downgrade that doesn't go far enough" {
 test "a node is a candidate until it wins" {
   transcript = """
     > cluster v2 v2 v2
-       0.19s  n1 leads term 1
-       0.21s  #2 n1 declares format 1-2, overflow 1-2
-       0.23s  #3 n2 declares format 1-2, overflow 1-2
-       0.23s  #4 n3 declares format 1-2, overflow 1-2
     > elect n2 &
     > status
               node  release  state      term  log  applied  under
@@ -353,10 +341,6 @@ test "a node is a candidate until it wins" {
 test "a node that's cut off is a candidate until it goes down" {
   transcript = """
     > cluster v2 v2 v2
-       0.19s  n1 leads term 1
-       0.21s  #2 n1 declares format 1-2, overflow 1-2
-       0.23s  #3 n2 declares format 1-2, overflow 1-2
-       0.23s  #4 n3 declares format 1-2, overflow 1-2
     > partition n2
     > status
               node  release  state      term  log  applied  under
@@ -379,10 +363,6 @@ test "a node that's cut off is a candidate until it goes down" {
 test "a partition that names every node isn't blamed for an outage" {
   transcript = """
     > cluster v2 v2 v2
-       0.19s  n1 leads term 1
-       0.21s  #2 n1 declares format 1-2, overflow 1-2
-       0.23s  #3 n2 declares format 1-2, overflow 1-2
-       0.23s  #4 n3 declares format 1-2, overflow 1-2
     > partition n3 n1 n2
     > crash n1 &
     > crash n2
@@ -397,10 +377,6 @@ test "a partition that names every node isn't blamed for an outage" {
 test "a partition that names a node twice, and leaves one out, is blamed" {
   transcript = """
     > cluster v2 v2 v2
-       0.19s  n1 leads term 1
-       0.21s  #2 n1 declares format 1-2, overflow 1-2
-       0.23s  #3 n2 declares format 1-2, overflow 1-2
-       0.23s  #4 n3 declares format 1-2, overflow 1-2
     > partition n1 n2 n1 &
     > crash n1
     > put a 1
@@ -415,12 +391,6 @@ test "a partition that names a node twice, and leaves one out, is blamed" {
 test "removing the dead members restores the margin that they took" {
   transcript = """
     > cluster v2 v2 v2 v2 v2
-       0.19s  n4 leads term 1
-       0.21s  #2 n4 declares format 1-2, overflow 1-2
-       0.23s  #3 n1 declares format 1-2, overflow 1-2
-       0.23s  #4 n2 declares format 1-2, overflow 1-2
-       0.23s  #5 n3 declares format 1-2, overflow 1-2
-       0.23s  #6 n5 declares format 1-2, overflow 1-2
     > crash n1 &
     > crash n2
     > remove n5
@@ -443,8 +413,6 @@ test "removing the dead members restores the margin that they took" {
 test "the last member stays" {
   transcript = """
     > cluster v2
-       0.35s  n1 leads term 1
-       0.35s  #2 n1 declares format 1-2, overflow 1-2
     > remove n1
        1.00s  n1 REFUSES remove n1
                 - n1 is the last member
@@ -521,10 +489,6 @@ test "a leader that crashes with the only copy of its removal is elected again, 
 test "a removed node that's never told so doesn't unseat the leader" {
   transcript = """
     > cluster v2 v2 v1
-       0.19s  n1 leads term 1
-       0.21s  #2 n1 declares format 1-2, overflow 1-2
-       0.23s  #3 n2 declares format 1-2, overflow 1-2
-       0.23s  #4 n3 declares format 1, overflow 1
     > partition n3
     > remove n3
        2.03s  #5 REMOVED n3
@@ -572,10 +536,6 @@ test "a removed node isn't blamed for an outage, and nor is a partition that onl
 test "a dead node that blocks an activation is replaced" {
   transcript = """
     > cluster v2 v2 v1
-       0.19s  n1 leads term 1
-       0.21s  #2 n1 declares format 1-2, overflow 1-2
-       0.23s  #3 n2 declares format 1-2, overflow 1-2
-       0.23s  #4 n3 declares format 1, overflow 1
     > crash n3
     > activate format 2
        2.00s  n1 REFUSES activate format 2
@@ -611,10 +571,6 @@ test "a dead node that blocks an activation is replaced" {
 test "of a join and an activation that race, the first one wins" {
   transcript = """
     > cluster v2 v2 v2
-       0.19s  n1 leads term 1
-       0.21s  #2 n1 declares format 1-2, overflow 1-2
-       0.23s  #3 n2 declares format 1-2, overflow 1-2
-       0.23s  #4 n3 declares format 1-2, overflow 1-2
     > join n4 v1 &
     > activate format 2
        1.00s  n1 REFUSES activate format 2
@@ -648,10 +604,6 @@ test "of a join and an activation that race, the first one wins" {
 test "a change of members is refused for the first reason that applies" {
   transcript = """
     > cluster v2 v2 v2
-       0.19s  n1 leads term 1
-       0.21s  #2 n1 declares format 1-2, overflow 1-2
-       0.23s  #3 n2 declares format 1-2, overflow 1-2
-       0.23s  #4 n3 declares format 1-2, overflow 1-2
     > crash n3
     > remove n2
        2.00s  n1 REFUSES remove n2
@@ -694,10 +646,6 @@ test "a joiner has to support every level from the one in force to the end of th
 test "v4 joins a cluster that began at level 1, and catches up without a word" {
   transcript = """
     > cluster v3 v3 v3
-       0.19s  n1 leads term 1
-       0.21s  #2 n1 declares format 1-3, overflow 1-2
-       0.23s  #3 n2 declares format 1-3, overflow 1-2
-       0.23s  #4 n3 declares format 1-3, overflow 1-2
     > put a 65535
        1.03s  #5 put a 65535: stored 65535 in format 1
     > join n4 v4
@@ -873,10 +821,6 @@ test "a write from before a join commits with a majority of the old members" {
 test "a joiner that has been removed joins again" {
   transcript = """
     > cluster v2 v2 v2
-       0.19s  n1 leads term 1
-       0.21s  #2 n1 declares format 1-2, overflow 1-2
-       0.23s  #3 n2 declares format 1-2, overflow 1-2
-       0.23s  #4 n3 declares format 1-2, overflow 1-2
     > join n4 v2
        1.03s  #5 JOINED n4 on v2
                 - members: n1, n2, n3, n4
@@ -894,10 +838,6 @@ test "a joiner that has been removed joins again" {
 test "a stopped node is removed, comes back without a word, and then counts toward a majority" {
   transcript = """
     > cluster v2 v2 v2
-       0.19s  n1 leads term 1
-       0.21s  #2 n1 declares format 1-2, overflow 1-2
-       0.23s  #3 n2 declares format 1-2, overflow 1-2
-       0.23s  #4 n3 declares format 1-2, overflow 1-2
     > put a 1
        1.03s  #5 put a 1: stored 1 in format 1
     > activate format 2
@@ -935,10 +875,6 @@ test "a stopped node is removed, comes back without a word, and then counts towa
 test "a refused join is tried again under the same name" {
   transcript = """
     > cluster v2 v2 v2
-       0.19s  n1 leads term 1
-       0.21s  #2 n1 declares format 1-2, overflow 1-2
-       0.23s  #3 n2 declares format 1-2, overflow 1-2
-       0.23s  #4 n3 declares format 1-2, overflow 1-2
     > activate format 2
        1.03s  #5 ACTIVATED format 1 -> 2
                 - n1 declared format 1-2 at #2
@@ -970,10 +906,6 @@ test "a refused join is tried again under the same name" {
 test "a refused join leaves the node of that name as it was" {
   transcript = """
     > cluster v2 v2 v2
-       0.19s  n1 leads term 1
-       0.21s  #2 n1 declares format 1-2, overflow 1-2
-       0.23s  #3 n2 declares format 1-2, overflow 1-2
-       0.23s  #4 n3 declares format 1-2, overflow 1-2
     > activate format 2
        1.03s  #5 ACTIVATED format 1 -> 2
                 - n1 declared format 1-2 at #2
@@ -1014,10 +946,6 @@ test "a refused join leaves the node of that name as it was" {
 test "a node that has come back is judged by its join, and by what it declares after that" {
   transcript = """
     > cluster v2 v2 v2
-       0.19s  n1 leads term 1
-       0.21s  #2 n1 declares format 1-2, overflow 1-2
-       0.23s  #3 n2 declares format 1-2, overflow 1-2
-       0.23s  #4 n3 declares format 1-2, overflow 1-2
     > install n3 v3
        1.00s  n3 restarts on v3
        1.05s  #5 n3 declares format 1-3, overflow 1-2
@@ -1046,10 +974,6 @@ test "a node that has come back is judged by its join, and by what it declares a
 test "a name comes back any number of times, running and not cut off" {
   transcript = """
     > cluster v2 v2 v2
-       0.19s  n1 leads term 1
-       0.21s  #2 n1 declares format 1-2, overflow 1-2
-       0.23s  #3 n2 declares format 1-2, overflow 1-2
-       0.23s  #4 n3 declares format 1-2, overflow 1-2
     > partition n2 &
     > crash n2
     > remove n2
@@ -1085,12 +1009,6 @@ test "a name comes back any number of times, running and not cut off" {
 test "a waiting install is dropped by a join that's accepted, and not by one that's refused" {
   transcript = """
     > cluster v2 v2 v2 v2 v2
-       0.19s  n4 leads term 1
-       0.21s  #2 n4 declares format 1-2, overflow 1-2
-       0.23s  #3 n1 declares format 1-2, overflow 1-2
-       0.23s  #4 n2 declares format 1-2, overflow 1-2
-       0.23s  #5 n3 declares format 1-2, overflow 1-2
-       0.23s  #6 n5 declares format 1-2, overflow 1-2
     > remove n1
        1.03s  #7 REMOVED n1
                 - members: n2, n3, n4, n5
@@ -1123,10 +1041,6 @@ test "a waiting install is dropped by a join that's accepted, and not by one tha
 test "a join that isn't sent leaves the node of that name down" {
   transcript = """
     > cluster v2 v2 v2
-       0.19s  n1 leads term 1
-       0.21s  #2 n1 declares format 1-2, overflow 1-2
-       0.23s  #3 n2 declares format 1-2, overflow 1-2
-       0.23s  #4 n3 declares format 1-2, overflow 1-2
     > crash n1 &
     > crash n2
     > join n2 v3
@@ -1210,12 +1124,6 @@ test "the members carry on when a node whose join was lost answers a late batch"
 test "a leader that has been replaced doesn't refuse an activation for an old declaration" {
   transcript = """
     > cluster v2 v2 v2 v2 v1
-       0.19s  n4 leads term 1
-       0.21s  #2 n4 declares format 1-2, overflow 1-2
-       0.23s  #3 n1 declares format 1-2, overflow 1-2
-       0.23s  #4 n2 declares format 1-2, overflow 1-2
-       0.23s  #5 n3 declares format 1-2, overflow 1-2
-       0.23s  #6 n5 declares format 1, overflow 1
     > partition n4 &
     > elect n1 &
     > wait 50ms
@@ -1246,12 +1154,6 @@ test "a leader that has been replaced doesn't refuse an activation for an old de
 test "a request waits for the next leader, though the one before the last still leads" {
   transcript = """
     > cluster v2 v2 v2 v2 v2
-       0.19s  n4 leads term 1
-       0.21s  #2 n4 declares format 1-2, overflow 1-2
-       0.23s  #3 n1 declares format 1-2, overflow 1-2
-       0.23s  #4 n2 declares format 1-2, overflow 1-2
-       0.23s  #5 n3 declares format 1-2, overflow 1-2
-       0.23s  #6 n5 declares format 1-2, overflow 1-2
     > partition n4 &
     > elect n1 &
     > wait 50ms
@@ -1269,10 +1171,6 @@ test "a request waits for the next leader, though the one before the last still 
 test "it isn't sent if there's no next leader" {
   transcript = """
     > cluster v2 v2 v2
-       0.19s  n1 leads term 1
-       0.21s  #2 n1 declares format 1-2, overflow 1-2
-       0.23s  #3 n2 declares format 1-2, overflow 1-2
-       0.23s  #4 n3 declares format 1-2, overflow 1-2
     > partition n1 &
     > elect n2 &
     > wait 50ms
@@ -1291,10 +1189,6 @@ test "it isn't sent if there's no next leader" {
 test "a leader that's cut off takes requests until another has led" {
   transcript = """
     > cluster v2 v2 v1
-       0.19s  n1 leads term 1
-       0.21s  #2 n1 declares format 1-2, overflow 1-2
-       0.23s  #3 n2 declares format 1-2, overflow 1-2
-       0.23s  #4 n3 declares format 1, overflow 1
     > partition n1 &
     > activate format 2 &
        1.00s  n1 REFUSES activate format 2
@@ -1311,8 +1205,6 @@ test "a leader that's cut off takes requests until another has led" {
 test "NOT SENT names a joiner that can't run the levels in force" {
   transcript = """
     > cluster v2
-       0.35s  n1 leads term 1
-       0.35s  #2 n1 declares format 1-2, overflow 1-2
     > activate format 2
        1.00s  #3 ACTIVATED format 1 -> 2
                 - n1 declared format 1-2 at #2
@@ -1333,9 +1225,6 @@ test "NOT SENT names a joiner that can't run the levels in force" {
 test "it does so after the other reasons" {
   transcript = """
     > cluster v2 v2
-       0.20s  n1 leads term 1
-       0.22s  #2 n1 declares format 1-2, overflow 1-2
-       0.24s  #3 n2 declares format 1-2, overflow 1-2
     > activate format 2
        1.03s  #4 ACTIVATED format 1 -> 2
                 - n1 declared format 1-2 at #2
@@ -1359,12 +1248,6 @@ test "it does so after the other reasons" {
 test "a node whose join failed doesn't unseat a leader that has just been elected" {
   transcript = """
     > cluster v2 v2 v2 v2 v2
-       0.19s  n4 leads term 1
-       0.21s  #2 n4 declares format 1-2, overflow 1-2
-       0.23s  #3 n1 declares format 1-2, overflow 1-2
-       0.23s  #4 n2 declares format 1-2, overflow 1-2
-       0.23s  #5 n3 declares format 1-2, overflow 1-2
-       0.23s  #6 n5 declares format 1-2, overflow 1-2
     > partition n1 n2 n3 n5 &
     > join n6 v2 &
     > wait 20ms
@@ -1407,12 +1290,6 @@ test "nor does a leader that has removed itself" {
 test "one stopped node resumes by an upgrade, and another from a copy with no leader" {
   transcript = """
     > cluster v2 v2 v2 v2 v2
-       0.19s  n4 leads term 1
-       0.21s  #2 n4 declares format 1-2, overflow 1-2
-       0.23s  #3 n1 declares format 1-2, overflow 1-2
-       0.23s  #4 n2 declares format 1-2, overflow 1-2
-       0.23s  #5 n3 declares format 1-2, overflow 1-2
-       0.23s  #6 n5 declares format 1-2, overflow 1-2
     > activate format 2
        1.03s  #7 ACTIVATED format 1 -> 2
                 - n1 declared format 1-2 at #3
@@ -1465,10 +1342,6 @@ test "one stopped node resumes by an upgrade, and another from a copy with no le
 test "a planned rollback blocks an activation, and waits while its node is down" {
   transcript = """
     > cluster v2 v2 v2
-       0.19s  n1 leads term 1
-       0.21s  #2 n1 declares format 1-2, overflow 1-2
-       0.23s  #3 n2 declares format 1-2, overflow 1-2
-       0.23s  #4 n3 declares format 1-2, overflow 1-2
     > install n1 v1 &
     > activate format 2
        1.00s  n1 REFUSES activate format 2
