@@ -160,7 +160,7 @@ test "each step that has a node act shows that node to the audit, and fails if i
 }
 
 // Messages arrive before any node ticks, so n3 comes before n2 only if it gets one.
-test "so does time, whether the node gets a message or only ticks" {
+test "a wait shows each node to the audit, whether it gets a message or only ticks" {
   var cluster = under_suspicion()
   cluster.perform(:crash(0))
   cluster.network = Network(random.new(1))
@@ -435,7 +435,7 @@ test "however changes of members race, no node stops, and no outsider unseats th
 }
 
 // An undecided change needs a majority of the old members and of the new, so those are left out.
-test "after that, any bare majority of the members can go on alone" {
+test "however changes of members have raced, any bare majority of the members can go on alone" {
   has_returns = each(false, true)
   var tried = 0
   for seed in churn_seeds() {

@@ -381,7 +381,7 @@ test "a removal counts on a member for 400 ms after it last kept up" {
   expect nodes[0].propose(:remove(1)) fails :no_majority([2])
 }
 
-test "the member that's being removed has no say in that, but has in what came before" {
+test "a member has no say in its own removal, but has in what came before" {
   var nodes = led_by_first([:v1, :v1, :v1])
   write = nodes[0].propose(:put("a", 1))
   batches = nodes[0].tick(false, nodes.size)
@@ -515,7 +515,7 @@ test "a node that has just voted puts an outsider's ballot off for 150 ms, and t
   expect nodes[2].receive(ballot)?.body == :pledge
 }
 
-test "a member's join is refused as that, after an uncommitted change and before its levels" {
+test "a member's join is refused for an uncommitted change, else as a member's, and not for levels" {
   var nodes = led_by_first([:v2, :v2, :v2])
   expect nodes[0].propose(:join(each(0, 1), each(:v2, :v4), 1)) fails :already_member(_)
 

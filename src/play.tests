@@ -205,7 +205,7 @@ test "a stopped node resumes with no leader, however far behind it is, and helps
   ])
 }
 
-test "so does one that stopped at an entry which it didn't know to be committed" {
+test "a node that stopped at an entry which it didn't know to be committed resumes with no leader" {
   scenario = """
     cluster v2 v2 v2
     activate format 2 &
@@ -225,7 +225,7 @@ test "so does one that stopped at an entry which it didn't know to be committed"
   ])
 }
 
-test "so does one that stopped at an entry which the others have replaced" {
+test "a node that stopped at an entry which the others have replaced resumes with no leader" {
   scenario = """
     cluster v2 v2 v2
     partition n1 &
@@ -285,7 +285,7 @@ test "a node stays stopped while the only store in reach is beyond its release" 
   expect_transcript(transcript)
 }
 
-test "it stays stopped after a downgrade that doesn't go far enough" {
+test "a node stays stopped after a downgrade that doesn't go far enough" {
   transcript = """
     > cluster v3 v3 v3
     > activate format 3
@@ -522,7 +522,7 @@ test "a removed node takes every step, but nothing is told of its declarations, 
   )
 }
 
-test "nor of its resuming, if it had stopped as a member" {
+test "nothing is told of a removed node's resuming, though it had stopped as a member" {
   told = transcript_of("cluster v2 v2 v2\nactivate format 2\nforce n3 v1\nremove n3\nforce n3 v2")
   expect told.contains("n3 STOPS") and told.ends_with("> force n3 v2\n")
 }
@@ -743,7 +743,7 @@ test "a member that missed the joins still helps to elect a joiner, whatever its
 }
 
 // n4 and n5 missed the joins, and keep voting for each other. A joiner needs both of them.
-test "so do two that missed them, without much delay" {
+test "two members that missed the joins help to elect a joiner, without much delay" {
   absence = "cluster v2 v2 v2 v2 v2\nelect n1\ncrash n4 &\ncrash n5\njoin n6 v2\njoin n7 v2\n"
   swap = "crash n1 &\ncrash n2 &\ncrash n3\nstart n4 &\nstart n5 &\nwait 1s"
   expect_told("{absence}{swap}", each(1..=50), ["> wait 1s\n", "leads term"])
@@ -763,7 +763,7 @@ test "a node that isn't a member can't unseat the leader by way of one that's be
   expect ending.contains("not members: n6\n") and not ending.contains("leads term")
 }
 
-test "nor by way of a joiner whose log is still empty" {
+test "a removed node can't unseat the leader by way of a joiner whose log is still empty" {
   steps = "join n4 v2 &\ncrash n4\npartition n3 n4 &\nremove n3\nstart n4\nwait 5s\nheal\nstatus"
   told = transcript_of("cluster v2 v2 v2\n{steps}")
   expect told.contains("REMOVED n3") and told.count("leads term") == 1
@@ -1168,7 +1168,7 @@ test "a request waits for the next leader, though the one before the last still 
   expect_transcript(transcript)
 }
 
-test "it isn't sent if there's no next leader" {
+test "a request isn't sent if the latest leader has crashed and there's no next one" {
   transcript = """
     > cluster v2 v2 v2
     > partition n1 &
@@ -1222,7 +1222,7 @@ test "NOT SENT names a joiner that can't run the levels in force" {
   expect_transcript(transcript)
 }
 
-test "it does so after the other reasons" {
+test "NOT SENT names those that can't run the levels in force after its other reasons" {
   transcript = """
     > cluster v2 v2
     > activate format 2
@@ -1281,7 +1281,7 @@ test "a node whose join failed doesn't unseat a leader that has just been electe
   expect_transcript(transcript)
 }
 
-test "nor does a leader that has removed itself" {
+test "a leader that has removed itself doesn't unseat one that has just been elected" {
   race = "remove n1 &\nwait 20ms\nelect n2 &\nelect n1 &\nelect n1\nstatus"
   told = transcript_of("cluster v2 v2 v2\n{race}")
   expect told.contains("n2    v2       leader    2 ") and told.count("leads term") == 2
