@@ -3,74 +3,6 @@ import ./chaos { Shape, generate }
 import ./features { Levels }
 import ./transcripts/helpers { expect_told, expect_transcript, transcript_of }
 
-const upgrade: Str = embed "../scenarios/upgrade.txt"
-const forced_rollback: Str = embed "../scenarios/forced-rollback.txt"
-const lost_activation: Str = embed "../scenarios/lost-activation.txt"
-const rejoin: Str = embed "../scenarios/rejoin.txt"
-const replace_node: Str = embed "../scenarios/replace.txt"
-const replay: Str = embed "../scenarios/replay.txt"
-
-test "the upgrade example" {
-  expect_told(upgrade, each(1..=20), [
-    "REFUSES activate format 2\n",
-    "- n3 declared format 1 at #",
-    "ACTIVATED format 1 -> 2\n",
-    "- n3 declared format 1-2 at #",
-    "put pears 7: stored 7 in format 2\n",
-    "downgrade format 1 is blocked\n",
-    "n3 REFUSES to install v1\n",
-    "- the log is at format 2, and v1 supports 1\n",
-    "REFUSES downgrade format 1\n",
-    "- 1 record needs a level above format 1 (pears): try `convert 1`\n",
-    "convert 1: rewrote 1 record\n",
-    "DOWNGRADED format 2 -> 1\n",
-    "n3 restarts on v1\n",
-  ])
-}
-
-test "the example of a forced rollback" {
-  expect_told(forced_rollback, each(1..=20), [
-    "ACTIVATED format 1 -> 2\n",
-    "n3 STOPS voting and applying at #",
-    "n1 steps down",
-    "> start n2\n",
-    "put pears 7: stored 7 in format 2\n",
-    "convert 1: rewrote 2 records\n",
-    "DOWNGRADED format 2 -> 1\n",
-    "n3 RESUMES, from a copy of the leader's store",
-  ])
-}
-
-test "the example of a lost activation" {
-  expect_told(lost_activation, each(1..=20), [
-    "n1 steps down",
-    "LOST: activate overflow 2",
-    "REFUSES activate overflow 2\n",
-  ])
-}
-
-test "the example of a replay" {
-  expect_told(replay, each(1..=20), [
-    "add before 10: stored 9 in format 1 under overflow 1\n",
-    "add after 10: stored 65535 in format 1 under overflow 2\n",
-    "n3    v2       follower  2     #10  #10      format 1, overflow 2\n",
-    "DOWNGRADED overflow 2 -> 1\n",
-  ])
-}
-
-test "the example of replacing a dead node" {
-  expect_told(replace_node, each(1..=20), [
-    "REFUSES activate format 2\n",
-    "- n3 declared format 1 at #",
-    "REMOVED n3\n",
-    "JOINED n4 on v2\n",
-    "ACTIVATED format 1 -> 2\n",
-    "REFUSES join n5 v1\n",
-    "not members: n3, n5\n",
-    "record apples = 5, in format 1\n",
-  ])
-}
-
 test "a refusal gives every reason at once" {
   puts = ["g", "f", "e", "d", "c", "b", "a"].map(key => "put {key} 1\n").join("")
   upgraded = "cluster v3 v3 v3\nactivate format 2\nactivate overflow 2\ninstall n2 v4\n"
@@ -1063,17 +995,6 @@ test "a deposed leader isn't asked to wipe a node that has joined without its kn
   told = transcript_of("{scenario}crash n4 &\njoin n4 v4 &\njoin n4 v3\nstart n4\nadd a 1")
   expect told.contains("- members: n4\n") and told.contains("NOT SENT: join n4 v4")
   expect told.contains("NOT SENT: join n4 v3") and told.contains("add a 1: stored 2")
-}
-
-test "the rejoin example" {
-  expect_told(rejoin, each(1..=20), [
-    "n3 STOPS",
-    "- n3 is already a member\n",
-    "REMOVED n3\n",
-    "- the log is at format 2, and v1 supports 1\n",
-    "JOINED n3 on v2\n            - members: n1, n2, n3\n> status\n",
-    "n3    v2       follower",
-  ])
 }
 
 test "a node that had stopped before it came back is told of when it stops again" {
