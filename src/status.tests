@@ -2,6 +2,7 @@ import ./message { between }
 import ./chaos { Shape, generate }
 import ./play { play }
 import ./scenario { parse }
+import ./transcripts/helpers { expect_transcript, transcript_of }
 
 test "status shows each node, each record, and which downgrades are safe" {
   scenario = """
@@ -32,6 +33,58 @@ test "status shows each node, each record, and which downgrades are safe" {
     """
 
   expect status(play(parse(scenario), 1, (_, _) => {})).join("\n") == expected
+}
+
+test "a node is a candidate until it wins" {
+  transcript = """
+    > cluster v2 v2 v2
+    > elect n2 &
+    > status
+              node  release  state      term  log  applied  under
+              n1    v2       leader     1     #4   #4       format 1, overflow 1
+              n2    v2       candidate  2     #4   #4       format 1, overflow 1
+              n3    v2       follower   1     #4   #4       format 1, overflow 1
+              in force at #4: format 1, overflow 1
+    > wait 1s
+       1.02s  n2 leads term 2
+    > status
+              node  release  state     term  log  applied  under
+              n1    v2       follower  2     #5   #5       format 1, overflow 1
+              n2    v2       leader    2     #5   #5       format 1, overflow 1
+              n3    v2       follower  2     #5   #5       format 1, overflow 1
+              in force at #5: format 1, overflow 1
+    """
+
+  expect_transcript(transcript)
+}
+
+test "a node that's cut off is a candidate until it goes down" {
+  transcript = """
+    > cluster v2 v2 v2
+    > partition n2
+    > status
+              node  release  state      term  log  applied  under
+              n1    v2       leader     1     #4   #4       format 1, overflow 1
+              n2    v2       candidate  4     #4   #4       format 1, overflow 1
+              n3    v2       follower   1     #4   #4       format 1, overflow 1
+              in force at #4: format 1, overflow 1
+    > crash n2
+    > status
+              node  release  state     term  log  applied  under
+              n1    v2       leader    1     #4   #4       format 1, overflow 1
+              n2    v2       down      4     #4   #4       format 1, overflow 1
+              n3    v2       follower  1     #4   #4       format 1, overflow 1
+              in force at #4: format 1, overflow 1
+    """
+
+  expect_transcript(transcript)
+}
+
+test "nodes are listed in order of number" {
+  joins = List.filled_by(9, index => "join n{index + 3} {if index == 0 { "v4" } else { "v1" }}\n")
+  told = transcript_of("cluster v1 v1\n{joins.join("")}remove n10\nremove n2\nstatus")
+  expect told.contains("- members: n1, n4, n5, n6, n7, n8, n9, n11\n")
+  expect told.contains("not members: n2, n3, n10\n")
 }
 
 // Its store has never had it as a member, and its log doesn't go on to make it one that can't run.
