@@ -7,15 +7,16 @@ import ./features { Feature }
 import ./network { Weather }
 import ./replica { Term }
 
+// Performs the steps with no time between them.
+fn Cluster.perform_all(edit self, steps: [Step]) {
+  for step in steps { @perform(step) }
+}
+
 // Gives the cluster two seconds before the steps, and after each of them.
 fn after(releases: [Release], steps: [Step], seed: Int) -> Cluster {
   var cluster = Cluster(releases, Levels {}, seed)
   cluster.perform(:wait(200))
-  for step in steps {
-    cluster.perform(step)
-    cluster.perform(:wait(200))
-  }
-
+  for step in steps { cluster.perform_all([step, :wait(200)]) }
   cluster
 }
 
@@ -59,7 +60,7 @@ fn events_of(steps: [Step], seed: Int) -> List<Event> {
   cluster.perform(:elect(0))
   cluster.perform(:wait(100))
   _ = cluster.take_events()
-  for step in steps { cluster.perform(step) }
+  cluster.perform_all(steps)
   cluster.finish()
   cluster.take_events().map(((_, event)) => event)
 }
@@ -104,8 +105,7 @@ test "a lone leader's plan commits, and is carried out, in the same turn" {
 // n1 has the longer log, so n2 can't lead, and n2 can't vote for levels that it doesn't support.
 test "an upgrade needs no leader, since it may be what lets the cluster elect one" (seed: u8) {
   var cluster = after([:v2, :v2], [:elect(0)], seed)
-  steps: List<Step> = [:force(1, :v1), :request(:activate(:format, 2)), :wait(300)]
-  for step in steps { cluster.perform(step) }
+  cluster.perform_all([:force(1, :v1), :request(:activate(:format, 2)), :wait(300)])
   expect cluster.leader() is none
 
   cluster.perform(:install(1, :v2))
@@ -214,8 +214,7 @@ test "the weather reaches the network" {
 test "a node that's down does nothing, and installs a release only once it's started" {
   var cluster = after([:v2, :v2, :v2], [:elect(0), :crash(2)], 1)
   before = copy cluster.nodes[2]
-  steps: List<Step> = [:install(2, :v3), :elect(2), :request(:put("a", 1)), :wait(200)]
-  for step in steps { cluster.perform(step) }
+  cluster.perform_all([:install(2, :v3), :elect(2), :request(:put("a", 1)), :wait(200)])
   expect (cluster.nodes[2].term, cluster.nodes[2].replica) == (before.term, before.replica)
 
   cluster.perform(:start(2))
@@ -226,8 +225,7 @@ test "a node that's down does nothing, and installs a release only once it's sta
 test "a request goes to the leader of the latest term" {
   (deposed, latest): (Member, Member) = each((0, 2), (2, 0))
   var cluster = after([:v2, :v2, :v2], [:elect(deposed)], 1)
-  steps: List<Step> = [:partition([deposed]), :elect(latest), :wait(5)]
-  for step in steps { cluster.perform(step) }
+  cluster.perform_all([:partition([deposed]), :elect(latest), :wait(5)])
   expect cluster.nodes[deposed].is_leader() and cluster.leader() == latest
 }
 
@@ -310,16 +308,14 @@ test "a partition replaces the last, and is blamed exactly if it keeps two nodes
 
 test "a member that has never declared can be removed, and then blocks nothing" (seed: u8) {
   var cluster = Cluster([:v2, :v2, :v1], Levels {}, seed)
-  steps: List<Step> = [:crash(2), :request(:remove(2)), :request(:activate(:format, 2)), :wait(10)]
-  for step in steps { cluster.perform(step) }
+  cluster.perform_all([:crash(2), :request(:remove(2)), :request(:activate(:format, 2)), :wait(10)])
   store = cluster.observer.store
   expect store.declarations[2] is none and store.members == [0, 1] and store.levels.format == 2
 }
 
 test "a change of members waits two seconds for a leader that has committed" {
   var cluster = after([:v2, :v2], [:elect(0)], 1)
-  steps: List<Step> = [:elect(1), :wait(2), :crash(0)]
-  for step in steps { cluster.perform(step) }
+  cluster.perform_all([:elect(1), :wait(2), :crash(0)])
   expect cluster.leader() == 1
 
   asked = cluster.now
@@ -480,14 +476,13 @@ test "whatever the old node was doing, a return commits in three ticks, under th
   (release, is_standing) = (each(Release.v2, :v4), each(false, true))
   levels: List<Step> = [:request(:activate(:format, 2)), :request(:activate(:overflow, 2))]
   var cluster = after([:v2, :v2, :v2], [:elect(0)] + levels + [:request(:remove(2))], 1)
-  for step in state { cluster.perform(step) }
+  cluster.perform_all(state)
   for _ in 0..30 {
     cluster.perform(:wait(1))
     var trial = copy cluster
     _ = trial.take_events()
     if is_standing { trial.perform(:elect(2)) }
-    steps: List<Step> = [:join(2, release), :crash(1), :wait(3)]
-    for step in steps { trial.perform(step) }
+    trial.perform_all([:join(2, release), :crash(1), :wait(3)])
     expect trial.take_events() is [(_, :committed(_, :join(2, _, _), _))]
 
     trial.perform(:wait(100))
@@ -502,8 +497,7 @@ test "a ballot that a partition was holding back doesn't get out when its sender
   steps: List<Step> = [:elect(0), :crash(4), :partition([2]), :request(:remove(2))]
   var cluster = after(List.filled(5, Release.v2), steps, 1)
   term = cluster.nodes[0].term
-  race: List<Step> = [:start(4), :elect(2), :join(2, :v2), :wait(100)]
-  for step in race { cluster.perform(step) }
+  cluster.perform_all([:start(4), :elect(2), :join(2, :v2), :wait(100)])
   expect cluster.nodes.all(node => node.term == term) and cluster.observer.store.members.has(2)
 }
 
@@ -534,7 +528,7 @@ test "whenever a message turns up again, and whoever has left by then, no node p
         else => [churning_step(edit rng, cluster)]
       }
 
-      for step in steps { cluster.perform(step) }
+      cluster.perform_all(steps)
       for _ in 0..rng.below(20) { tick_with_echoes(edit cluster, edit past, edit rng) }
     }
 
@@ -561,7 +555,7 @@ test "however the latest leader goes, no request of any kind reaches the one tha
 
   var cluster = after(List.filled(5, Release.v2), [:elect(0)], 1)
   replacement: List<Step> = [:partition([0]), :elect(1), :wait(5)]
-  for step in replacement + departure { cluster.perform(step) }
+  cluster.perform_all(replacement + departure)
   expect cluster.nodes[0].is_leader() and not cluster.nodes[1].is_leader()
 
   log_size = cluster.nodes[0].replica.log.size
@@ -633,7 +627,7 @@ fn with_outsider(size: Size, is_joiner: Bool, behind: Size, seed: Int) -> (Clust
     [:request(:remove(0)), :wait(2), :crash(0), :start(0)]
   }
 
-  for step in steps { cluster.perform(step) }
+  cluster.perform_all(steps)
   (cluster, if is_joiner { size } else { 0 })
 }
 
@@ -651,7 +645,7 @@ test "whenever an outsider stands, a leader that all the members have just voted
       // A follower may be down for a tick, and so miss a batch.
       steps.extend(cluster.down.filter(id => id > 0).map(id => Step.start(id)))
       if led_term is not none and rng.below(3) == 0 { steps.push(:crash(rng.between(2, size - 1))) }
-      for step in steps + [:wait(1)] { cluster.perform(step) }
+      cluster.perform_all(steps + [:wait(1)])
 
       leader = cluster.nodes[1]
       if led_term is some(term) { expect leader.is_leader() and leader.term == term }
@@ -668,8 +662,7 @@ test "whenever an outsider stands, a leader that all the members have just voted
 test "an outsider that stands later doesn't unseat a leader whose voters hear from it in time" {
   (size, silence, stands_at) = (each(5, 6), each(0..=10), each(0..=12))
   var (cluster, outsider) = with_outsider(size, is_joiner: false, behind: 0, seed: 1)
-  election: List<Step> = [:crash(2), :elect(1), :wait(2), :start(2), :partition([1])]
-  for step in election { cluster.perform(step) }
+  cluster.perform_all([:crash(2), :elect(1), :wait(2), :start(2), :partition([1])])
   term = cluster.nodes[1].term
   for tick in 0..30 {
     if tick == silence { cluster.perform(:heal) }

@@ -481,10 +481,15 @@ test "a candidate whose term is out of date learns so from a pledge, and stands 
   expect nodes[1].is_leader()
 }
 
+// Starts n4 beside three nodes, and has the first of them, which leads, append its join.
+fn join_fourth(edit nodes: List<Node>, release: Release) {
+  nodes.push(Node(3, release, Store(3, Levels {})))
+  _ = nodes[0].propose(:join(3, release, 0))
+}
+
 test "a pledge gives away no term or vote, and is called in only once a majority backs the ballot" {
   var nodes = led_by_first([:v1, :v1, :v1])
-  nodes.push(Node(3, :v1, Store(3, Levels {})))
-  _ = nodes[0].propose(:join(3, :v1, 0))
+  join_fourth(edit nodes, :v1)
   lead(edit nodes, 0, reachable: [0, 3])
   ballots = nodes[3].stand()
   deliver(edit nodes, ballots, reachable: [1, 3])
@@ -499,8 +504,7 @@ test "a pledge gives away no term or vote, and is called in only once a majority
 // Only n1 and n4 have n4's join. n3 has just voted for n2, which hasn't heard that yet.
 test "a node that has just voted puts an outsider's ballot off for 150 ms, and then answers it" {
   var nodes = led_by_first([:v1, :v1, :v1])
-  nodes.push(Node(3, :v1, Store(3, Levels {})))
-  _ = nodes[0].propose(:join(3, :v1, 0))
+  join_fourth(edit nodes, :v1)
   lead(edit nodes, 0, reachable: [0, 3])
   elect(edit nodes, 1, reachable: [2])
   _ = nodes[3].stand()
@@ -560,8 +564,7 @@ test "a late ballot from a node's last life doesn't unseat the leader" {
 // n2 has missed all of this, and takes itself and n3 for a majority.
 test "a node that has come back doesn't help to elect one that only knows its last life" {
   var nodes = led_by_first([:v2, :v2, :v2])
-  nodes.push(Node(3, :v2, Store(3, Levels {})))
-  _ = nodes[0].propose(:join(3, :v2, 0))
+  join_fourth(edit nodes, :v2)
   lead(edit nodes, 0, reachable: [0, 2, 3])
   _ = nodes[0].propose(:remove(2))
   lead(edit nodes, 0, reachable: [0, 2, 3])
@@ -607,8 +610,7 @@ test "a copy that a node asked for in its last life isn't taken in the next" {
 
 test "a stopped node gets a copy from one whose return it has missed" {
   var nodes = with_third_stranded()
-  _ = nodes[0].propose(:join(3, :v2, 0))
-  nodes.push(Node(3, :v2, Store(3, Levels {})))
+  join_fourth(edit nodes, :v2)
   lead(edit nodes, 0, reachable: [0, 1, 3])
   _ = nodes[0].propose(:remove(1))
   lead(edit nodes, 0, reachable: [0, 1, 3])
