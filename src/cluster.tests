@@ -20,6 +20,62 @@ fn after(releases: [Release], steps: [Step], seed: Int) -> Cluster {
   cluster
 }
 
+// Runs the steps with no time between them, on three nodes of v2 that n1 leads.
+fn events_of(steps: [Step], seed: Int) -> List<Event> {
+  var cluster = Cluster([:v2, :v2, :v2], Levels {}, seed)
+  cluster.perform(:elect(0))
+  cluster.perform(:wait(100))
+  _ = cluster.take_events()
+  cluster.perform_all(steps)
+  cluster.finish()
+  cluster.take_events().map(((_, event)) => event)
+}
+
+// `chaos` has few changes of members, and can't see who the members are. This has one in every few
+// steps, and aims at the leader.
+fn churning_step(edit rng: random.Rng, cluster: Cluster) -> Step {
+  members = cluster.observer.store.members
+  member = members[rng.below(members.size)]
+  (anyone, leader) = (rng.below(cluster.nodes.size), cluster.leader() else member)
+  release = Release.all[rng.below(4)]
+  feature = Feature.all[rng.below(2)]
+  steps: List<Step> = [
+    :join(cluster.nodes.size, release),
+    :join(cluster.nodes.size, :v3),
+    :request(:remove(member)),
+    :request(:remove(leader)),
+    :request(:activate(feature, 2)),
+    :request(:downgrade(feature, 1)),
+    :install(cluster.nodes.size - 1, release),
+    :install(member, release),
+    :elect(anyone),
+    :crash(leader),
+    :crash(cluster.nodes.size - 1),
+    :start(anyone),
+    :start(member),
+    :start(member),
+    :partition([leader, anyone]),
+    :heal,
+    :heal,
+    :network(Weather.all[rng.below(3)]),
+  ]
+
+  steps[rng.below(steps.size)]
+}
+
+// This prefers a name that's free to join again.
+fn returning_step(edit rng: random.Rng, cluster: Cluster) -> Step {
+  anyone = rng.below(cluster.nodes.size)
+  outsiders =
+    cluster.nodes.map(node => node.id).filter(id => not cluster.observer.store.members.has(id))
+  :join(
+    if rng.below(4) == 0 { anyone } else { rng.choice(outsiders) else anyone },
+    Release.all[rng.below(4)],
+  )
+}
+
+// ---- Upgrades and rollbacks
+
 test "a rolling upgrade and a rolling rollback keep the data, in any size of cluster" (seed: u8) {
   size = 1 + Int(seed) % 5
   upgrade = List.filled_by(size, member => Step.install(member, :v2))
@@ -52,46 +108,6 @@ test "a node that slept through an activation gives each entry its own meaning" 
 
   store = after([:v2, :v2, :v2], steps, seed).nodes[2].replica.store
   expect (store.value("a"), store.value("b")) == (9, 65535)
-}
-
-// Runs the steps with no time between them, on three nodes of v2 that n1 leads.
-fn events_of(steps: [Step], seed: Int) -> List<Event> {
-  var cluster = Cluster([:v2, :v2, :v2], Levels {}, seed)
-  cluster.perform(:elect(0))
-  cluster.perform(:wait(100))
-  _ = cluster.take_events()
-  cluster.perform_all(steps)
-  cluster.finish()
-  cluster.take_events().map(((_, event)) => event)
-}
-
-test "an activation on a leader that's cut off is undecided, until the others move on" (seed: u8) {
-  steps: List<Step> = [:partition([0]), :request(:activate(:format, 2))]
-  expect events_of(steps + [:wait(10)], seed) is [:undecided(_)]
-
-  events = events_of(steps + [:wait(200), :heal, :wait(200)], seed)
-  expect events.has(:resigned(0))
-  expect events.count(event => event is :lost(_)) == 1
-  expect not events.any(event => event is :undecided(_) | :committed(_, :activate(_, _), _))
-}
-
-test "an activation that reached the others commits after its leader crashes" (seed: u8) {
-  events = events_of([:request(:activate(:format, 2)), :wait(2), :crash(0), :wait(200)], seed)
-  expect events.count(event => event is :committed(_, :activate(_, _), _)) == 1
-  expect not events.any(event => event is :undecided(_) | :lost(_))
-}
-
-test "with a majority stopped or down there's no leader to ask" (seed: u8) {
-  steps: List<Step> = [
-    :request(:activate(:format, 2)),
-    :wait(100),
-    :force(0, :v1),
-    :crash(1),
-    :request(:put("a", 1)),
-  ]
-
-  expect events_of(steps, seed).last()
-    == :unsent(:put("a", 1), Standstill { down: [1], stopped: [0] })
 }
 
 // The audit once missed that commit, and later blamed it on the forced release.
@@ -137,6 +153,186 @@ test "however its plans race with changes of level, a node never stops" {
     expect not events.any(event => event is :stopped(_, _, _))
   }
 }
+
+test "a stopped node catches up as soon as it runs a newer release, with no leader's help" {
+  stop: List<Step> = [:request(:activate(:format, 2)), :force(2, :v1), :request(:put("a", 1))]
+  upgrade: List<Step> =
+    each([:force(2, :v2)], [:install(2, :v2)], [:crash(2), :force(2, :v2), :start(2)])
+  cluster = after([:v2, :v2, :v2], stop + [:partition([2])] + upgrade, 1)
+  expect cluster.nodes[2].replica.store.value("a") == 1
+}
+
+// ---- What becomes of a request
+
+test "an activation on a leader that's cut off is undecided, until the others move on" (seed: u8) {
+  steps: List<Step> = [:partition([0]), :request(:activate(:format, 2))]
+  expect events_of(steps + [:wait(10)], seed) is [:undecided(_)]
+
+  events = events_of(steps + [:wait(200), :heal, :wait(200)], seed)
+  expect events.has(:resigned(0))
+  expect events.count(event => event is :lost(_)) == 1
+  expect not events.any(event => event is :undecided(_) | :committed(_, :activate(_, _), _))
+}
+
+test "an activation that reached the others commits after its leader crashes" (seed: u8) {
+  events = events_of([:request(:activate(:format, 2)), :wait(2), :crash(0), :wait(200)], seed)
+  expect events.count(event => event is :committed(_, :activate(_, _), _)) == 1
+  expect not events.any(event => event is :undecided(_) | :lost(_))
+}
+
+test "a request is lost once a later term commits, even if the log ends before its position" {
+  puts = List.filled(5, Step.request(:put("a", 1)))
+  events = events_of([:partition([0])] + puts + [:wait(200)], 1)
+  expect events.count(event => event is :lost(_)) == 5
+}
+
+test "a request is lost even if another leader commits the same command at its position" {
+  add: Step = :request(:add("a", 1))
+  depose: List<Step> = [:partition([0]), add, add, :elect(1), :wait(2)]
+
+  // n3 misses the first batch, so the new term's first entry commits together with the add.
+  events = events_of(depose + [:crash(2), add, :wait(2), :start(2), :wait(200)], 1)
+  expect events.count(event => event is :lost(_)) == 2
+  expect events.count(event => event is :committed(_, :add(_, _), _)) == 1
+}
+
+test "a request goes to the leader of the latest term" {
+  (deposed, latest): (Member, Member) = each((0, 2), (2, 0))
+  var cluster = after([:v2, :v2, :v2], [:elect(deposed)], 1)
+  cluster.perform_all([:partition([deposed]), :elect(latest), :wait(5)])
+  expect cluster.nodes[deposed].is_leader() and cluster.leader() == latest
+}
+
+test "however the latest leader goes, no request of any kind reaches the one that it replaced" {
+  departure: List<Step> = each(
+    [:crash(1)],
+    [:force(1, :v3)],
+    [:elect(1)],
+    [:request(:remove(1)), :wait(4)],
+    [:request(:remove(1)), :wait(4), :elect(2), :wait(5), :join(1, :v2), :crash(2)],
+  )
+
+  request: Step = each(
+    :request(:put("a", 1)),
+    :request(:activate(:format, 1)),
+    :request(:remove(3)),
+    :join(3, :v2),
+    :join(5, :v2),
+  )
+
+  var cluster = after(List.filled(5, Release.v2), [:elect(0)], 1)
+  replacement: List<Step> = [:partition([0]), :elect(1), :wait(5)]
+  cluster.perform_all(replacement + departure)
+  expect cluster.nodes[0].is_leader() and not cluster.nodes[1].is_leader()
+
+  log_size = cluster.nodes[0].replica.log.size
+  cluster.perform(request)
+  expect cluster.nodes[0].replica.log.size == log_size
+  expect not cluster.take_events().any(((_, event)) => event is :refused(0, _, _, _))
+}
+
+test "a request waits two seconds for a leader" {
+  var cluster = after([:v2], [:crash(0)], 1)
+  asked = cluster.now
+  cluster.perform(:request(:put("a", 1)))
+  expect cluster.now - asked == 200
+}
+
+test "a change of members waits two seconds for a leader that has committed" {
+  var cluster = after([:v2, :v2], [:elect(0)], 1)
+  cluster.perform_all([:elect(1), :wait(2), :crash(0)])
+  expect cluster.leader() == 1
+
+  asked = cluster.now
+  cluster.perform(:request(:remove(0)))
+  expect cluster.now - asked == 200 and cluster.take_events().last()?.1 is some(:unsent(_, _))
+}
+
+// ---- NOT SENT
+
+test "with a majority stopped or down there's no leader to ask" (seed: u8) {
+  steps: List<Step> = [
+    :request(:activate(:format, 2)),
+    :wait(100),
+    :force(0, :v1),
+    :crash(1),
+    :request(:put("a", 1)),
+  ]
+
+  expect events_of(steps, seed).last()
+    == :unsent(:put("a", 1), Standstill { down: [1], stopped: [0] })
+}
+
+fn drops_any_message(take network: Network, member_count: Size) -> Bool {
+  for from in 0..member_count {
+    for to in 0..member_count { network.send(between(from, to, term: 0, body: :vote), 0) }
+  }
+
+  network.arrivals(1).size < member_count * member_count
+}
+
+test "a partition replaces the last, and is blamed exactly if it keeps two nodes apart" {
+  size = each(1..=3)
+  members = List.filled_by(each(1..=4), _ => Member(each(0..size)))
+  var cluster = Cluster(List.filled(size, Release.v1), Levels {}, 1)
+  cluster.perform(:partition([0]))
+  cluster.perform(:partition(members))
+
+  is_split = drops_any_message(cluster.network, size)
+  expect is_split == cluster.nodes.any(node => not members.has(node.id))
+  expect cluster.standstill().cut_off == if is_split { Set.of(members).keys().sorted() } else { [] }
+}
+
+// What NOT SENT would say of this node, apart from its being cut off.
+fn reasons_naming(cluster: Cluster, member: Member) -> List<Text> {
+  explain(:unsent(:delete("a"), cluster.standstill())).filter(line => {
+    line.cut(':').1 is some(names)
+      and names.split(',').any(named => named.trim() == name(member))
+      and not line.starts_with("cut off")
+  })
+}
+
+// Whether NOT SENT would blame this node for being down.
+fn may_be_blamed(take cluster: Cluster, member: Member) -> Bool {
+  cluster.down.add(member)
+  cluster.standstill().down.has(member)
+}
+
+test "NOT SENT gives one reason for each node that it may blame, and that can't run what's in force" {
+  var unable = 0
+  for seed in 0..200 {
+    var rng = random.new(seed)
+    var cluster = after(List.filled(1 + seed % 4, Release.v2), [:request(:activate(:format, 2))], 1)
+    for _ in 0..12 {
+      anyone = rng.below(cluster.nodes.size)
+      steps: List<Step> = [
+        :force(anyone, Release.all[rng.below(4)]),
+        :force(cluster.nodes.size - 1, :v1),
+        :join(cluster.nodes.size, :v2),
+        :request(:downgrade(:format, 1)),
+        churning_step(edit rng, cluster),
+      ]
+
+      cluster.perform(steps[rng.below(steps.size)])
+      cluster.perform(:wait(rng.below(3)))
+      for node in cluster.nodes {
+        reasons = reasons_naming(cluster, node.id)
+        if not may_be_blamed(cluster, node.id) {
+          expect reasons == []
+        } else if node.replica.release.support.covers(cluster.observer.store.levels) {
+          expect reasons.size <= 1 and not reasons.any(reason => reason.contains("in force"))
+        } else {
+          expect reasons.size == 1
+          unable += 1
+        }
+      }
+    }
+  }
+
+  expect unable > 100
+}
+
+// ---- The audit is shown everything
 
 // Three nodes that n1 leads, under an audit that finds fault with whichever it's shown, because it
 // thinks that they began at another level.
@@ -198,18 +394,7 @@ test "the end of a run is audited" {
   expect cluster.finish() fails Violation { member: 0, rule: :one_log }
 }
 
-// In how many of 20 runs a write commits within three ticks.
-fn quick_commits(weather: Weather) -> Int {
-  steps: List<Step> = [:network(weather), :request(:put("a", 1)), :wait(3)]
-  List
-    .filled_by(20, seed => events_of(steps, seed))
-    .count(events => events is [:committed(_, _, _)])
-}
-
-test "the weather reaches the network" {
-  expect quick_commits(:calm) == 20
-  expect quick_commits(:stormy) < 10
-}
+// ---- Crashes and the network
 
 test "a node that's down does nothing, and installs a release only once it's started" {
   var cluster = after([:v2, :v2, :v2], [:elect(0), :crash(2)], 1)
@@ -220,26 +405,6 @@ test "a node that's down does nothing, and installs a release only once it's sta
   cluster.perform(:start(2))
   cluster.perform(:wait(1))
   expect cluster.nodes[2].replica.release == :v3
-}
-
-test "a request goes to the leader of the latest term" {
-  (deposed, latest): (Member, Member) = each((0, 2), (2, 0))
-  var cluster = after([:v2, :v2, :v2], [:elect(deposed)], 1)
-  cluster.perform_all([:partition([deposed]), :elect(latest), :wait(5)])
-  expect cluster.nodes[deposed].is_leader() and cluster.leader() == latest
-}
-
-test "a request waits two seconds for a leader" {
-  var cluster = after([:v2], [:crash(0)], 1)
-  asked = cluster.now
-  cluster.perform(:request(:put("a", 1)))
-  expect cluster.now - asked == 200
-}
-
-test "a request is lost once a later term commits, even if the log ends before its position" {
-  puts = List.filled(5, Step.request(:put("a", 1)))
-  events = events_of([:partition([0])] + puts + [:wait(200)], 1)
-  expect events.count(event => event is :lost(_)) == 5
 }
 
 fn actor(event: Event) -> Member? {
@@ -268,102 +433,61 @@ test "no step moves the term, log or store of a node that's down, or tells of it
   }
 }
 
-test "a stopped node catches up as soon as it runs a newer release, with no leader's help" {
-  stop: List<Step> = [:request(:activate(:format, 2)), :force(2, :v1), :request(:put("a", 1))]
-  upgrade: List<Step> =
-    each([:force(2, :v2)], [:install(2, :v2)], [:crash(2), :force(2, :v2), :start(2)])
-  cluster = after([:v2, :v2, :v2], stop + [:partition([2])] + upgrade, 1)
-  expect cluster.nodes[2].replica.store.value("a") == 1
+// In how many of 20 runs a write commits within three ticks.
+fn quick_commits(weather: Weather) -> Int {
+  steps: List<Step> = [:network(weather), :request(:put("a", 1)), :wait(3)]
+  List
+    .filled_by(20, seed => events_of(steps, seed))
+    .count(events => events is [:committed(_, _, _)])
 }
 
-test "a request is lost even if another leader commits the same command at its position" {
-  add: Step = :request(:add("a", 1))
-  depose: List<Step> = [:partition([0]), add, add, :elect(1), :wait(2)]
-
-  // n3 misses the first batch, so the new term's first entry commits together with the add.
-  events = events_of(depose + [:crash(2), add, :wait(2), :start(2), :wait(200)], 1)
-  expect events.count(event => event is :lost(_)) == 2
-  expect events.count(event => event is :committed(_, :add(_, _), _)) == 1
+test "the weather reaches the network" {
+  expect quick_commits(:calm) == 20
+  expect quick_commits(:stormy) < 10
 }
 
-fn drops_any_message(take network: Network, member_count: Size) -> Bool {
-  for from in 0..member_count {
-    for to in 0..member_count { network.send(between(from, to, term: 0, body: :vote), 0) }
+// Lets a tick pass, adds what arrives in it to `past`, and sends a few of those again.
+fn tick_with_echoes(edit cluster: Cluster, edit past: List<Message>, edit rng: random.Rng) {
+  var network = copy cluster.network
+  past.append(network.arrivals(cluster.now + 1))
+  for _ in 0..3 {
+    if rng.choice(past) is some(message) { cluster.network.send(message, cluster.now) }
   }
 
-  network.arrivals(1).size < member_count * member_count
+  cluster.perform(:wait(1))
 }
 
-test "a partition replaces the last, and is blamed exactly if it keeps two nodes apart" {
-  size = each(1..=3)
-  members = List.filled_by(each(1..=4), _ => Member(each(0..size)))
-  var cluster = Cluster(List.filled(size, Release.v1), Levels {}, 1)
-  cluster.perform(:partition([0]))
-  cluster.perform(:partition(members))
+// The network holds a message back for 150 ms at most, and so few are answered in a later term.
+test "whenever a message turns up again, and whoever has left by then, no node panics" {
+  first = each(0..4) * 50
+  for seed in first..first + 50 {
+    var rng = random.new(seed), past = List<Message>()
+    var cluster = after(List.filled(1 + seed % 5, Release.v2), [], seed)
+    for _ in 0..30 {
+      anyone = rng.below(cluster.nodes.size)
+      steps: List<Step> = match rng.below(8) {
+        0 => [:partition([cluster.leader() else anyone]), :join(cluster.nodes.size, :v3)]
+        1 => [:force(anyone, Release.all[rng.below(4)])]
+        2 => [returning_step(edit rng, cluster)]
+        3 => [:heal, :elect(anyone)]
+        else => [churning_step(edit rng, cluster)]
+      }
 
-  is_split = drops_any_message(cluster.network, size)
-  expect is_split == cluster.nodes.any(node => not members.has(node.id))
-  expect cluster.standstill().cut_off == if is_split { Set.of(members).keys().sorted() } else { [] }
+      cluster.perform_all(steps)
+      for _ in 0..rng.below(20) { tick_with_echoes(edit cluster, edit past, edit rng) }
+    }
+
+    expect cluster.finish() succeeds
+  }
 }
+
+// ---- Changes of members
 
 test "a member that has never declared can be removed, and then blocks nothing" (seed: u8) {
   var cluster = Cluster([:v2, :v2, :v1], Levels {}, seed)
   cluster.perform_all([:crash(2), :request(:remove(2)), :request(:activate(:format, 2)), :wait(10)])
   store = cluster.observer.store
   expect store.declarations[2] is none and store.members == [0, 1] and store.levels.format == 2
-}
-
-test "a change of members waits two seconds for a leader that has committed" {
-  var cluster = after([:v2, :v2], [:elect(0)], 1)
-  cluster.perform_all([:elect(1), :wait(2), :crash(0)])
-  expect cluster.leader() == 1
-
-  asked = cluster.now
-  cluster.perform(:request(:remove(0)))
-  expect cluster.now - asked == 200 and cluster.take_events().last()?.1 is some(:unsent(_, _))
-}
-
-// `chaos` has few changes of members, and can't see who the members are. This has one in every few
-// steps, and aims at the leader.
-fn churning_step(edit rng: random.Rng, cluster: Cluster) -> Step {
-  members = cluster.observer.store.members
-  member = members[rng.below(members.size)]
-  (anyone, leader) = (rng.below(cluster.nodes.size), cluster.leader() else member)
-  release = Release.all[rng.below(4)]
-  feature = Feature.all[rng.below(2)]
-  steps: List<Step> = [
-    :join(cluster.nodes.size, release),
-    :join(cluster.nodes.size, :v3),
-    :request(:remove(member)),
-    :request(:remove(leader)),
-    :request(:activate(feature, 2)),
-    :request(:downgrade(feature, 1)),
-    :install(cluster.nodes.size - 1, release),
-    :install(member, release),
-    :elect(anyone),
-    :crash(leader),
-    :crash(cluster.nodes.size - 1),
-    :start(anyone),
-    :start(member),
-    :start(member),
-    :partition([leader, anyone]),
-    :heal,
-    :heal,
-    :network(Weather.all[rng.below(3)]),
-  ]
-
-  steps[rng.below(steps.size)]
-}
-
-// This prefers a name that's free to join again.
-fn returning_step(edit rng: random.Rng, cluster: Cluster) -> Step {
-  anyone = rng.below(cluster.nodes.size)
-  outsiders =
-    cluster.nodes.map(node => node.id).filter(id => not cluster.observer.store.members.has(id))
-  :join(
-    if rng.below(4) == 0 { anyone } else { rng.choice(outsiders) else anyone },
-    Release.all[rng.below(4)],
-  )
 }
 
 // What's recorded of each member is what the node of that name says now, or has said since it
@@ -501,117 +625,7 @@ test "a ballot that a partition was holding back doesn't get out when its sender
   expect cluster.nodes.all(node => node.term == term) and cluster.observer.store.members.has(2)
 }
 
-// Lets a tick pass, adds what arrives in it to `past`, and sends a few of those again.
-fn tick_with_echoes(edit cluster: Cluster, edit past: List<Message>, edit rng: random.Rng) {
-  var network = copy cluster.network
-  past.append(network.arrivals(cluster.now + 1))
-  for _ in 0..3 {
-    if rng.choice(past) is some(message) { cluster.network.send(message, cluster.now) }
-  }
-
-  cluster.perform(:wait(1))
-}
-
-// The network holds a message back for 150 ms at most, and so few are answered in a later term.
-test "whenever a message turns up again, and whoever has left by then, no node panics" {
-  first = each(0..4) * 50
-  for seed in first..first + 50 {
-    var rng = random.new(seed), past = List<Message>()
-    var cluster = after(List.filled(1 + seed % 5, Release.v2), [], seed)
-    for _ in 0..30 {
-      anyone = rng.below(cluster.nodes.size)
-      steps: List<Step> = match rng.below(8) {
-        0 => [:partition([cluster.leader() else anyone]), :join(cluster.nodes.size, :v3)]
-        1 => [:force(anyone, Release.all[rng.below(4)])]
-        2 => [returning_step(edit rng, cluster)]
-        3 => [:heal, :elect(anyone)]
-        else => [churning_step(edit rng, cluster)]
-      }
-
-      cluster.perform_all(steps)
-      for _ in 0..rng.below(20) { tick_with_echoes(edit cluster, edit past, edit rng) }
-    }
-
-    expect cluster.finish() succeeds
-  }
-}
-
-test "however the latest leader goes, no request of any kind reaches the one that it replaced" {
-  departure: List<Step> = each(
-    [:crash(1)],
-    [:force(1, :v3)],
-    [:elect(1)],
-    [:request(:remove(1)), :wait(4)],
-    [:request(:remove(1)), :wait(4), :elect(2), :wait(5), :join(1, :v2), :crash(2)],
-  )
-
-  request: Step = each(
-    :request(:put("a", 1)),
-    :request(:activate(:format, 1)),
-    :request(:remove(3)),
-    :join(3, :v2),
-    :join(5, :v2),
-  )
-
-  var cluster = after(List.filled(5, Release.v2), [:elect(0)], 1)
-  replacement: List<Step> = [:partition([0]), :elect(1), :wait(5)]
-  cluster.perform_all(replacement + departure)
-  expect cluster.nodes[0].is_leader() and not cluster.nodes[1].is_leader()
-
-  log_size = cluster.nodes[0].replica.log.size
-  cluster.perform(request)
-  expect cluster.nodes[0].replica.log.size == log_size
-  expect not cluster.take_events().any(((_, event)) => event is :refused(0, _, _, _))
-}
-
-// What NOT SENT would say of this node, apart from its being cut off.
-fn reasons_naming(cluster: Cluster, member: Member) -> List<Text> {
-  explain(:unsent(:delete("a"), cluster.standstill())).filter(line => {
-    line.cut(':').1 is some(names)
-      and names.split(',').any(named => named.trim() == name(member))
-      and not line.starts_with("cut off")
-  })
-}
-
-// Whether NOT SENT would blame this node for being down.
-fn may_be_blamed(take cluster: Cluster, member: Member) -> Bool {
-  cluster.down.add(member)
-  cluster.standstill().down.has(member)
-}
-
-test "NOT SENT gives one reason for each node that it may blame, and that can't run what's in force" {
-  var unable = 0
-  for seed in 0..200 {
-    var rng = random.new(seed)
-    var cluster = after(List.filled(1 + seed % 4, Release.v2), [:request(:activate(:format, 2))], 1)
-    for _ in 0..12 {
-      anyone = rng.below(cluster.nodes.size)
-      steps: List<Step> = [
-        :force(anyone, Release.all[rng.below(4)]),
-        :force(cluster.nodes.size - 1, :v1),
-        :join(cluster.nodes.size, :v2),
-        :request(:downgrade(:format, 1)),
-        churning_step(edit rng, cluster),
-      ]
-
-      cluster.perform(steps[rng.below(steps.size)])
-      cluster.perform(:wait(rng.below(3)))
-      for node in cluster.nodes {
-        reasons = reasons_naming(cluster, node.id)
-        if not may_be_blamed(cluster, node.id) {
-          expect reasons == []
-        } else if node.replica.release.support.covers(cluster.observer.store.levels) {
-          expect reasons.size <= 1 and not reasons.any(reason => reason.contains("in force"))
-        } else {
-          expect reasons.size == 1
-          unable += 1
-        }
-      }
-    }
-  }
-
-  expect unable > 100
-}
+// ---- Outsiders
 
 // Returns a cluster that n2 can lead, and an outsider whose log is at least as recent as any that's
 // up. Either n1 has removed itself and restarted, or it has crashed with a join that only the
