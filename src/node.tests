@@ -22,6 +22,55 @@ fn elect(edit nodes: List<Node>, candidate: Member, reachable: [Member] = [0, 1,
   deliver(edit nodes, ballots, reachable)
 }
 
+// Lets time pass for the leader alone, so that nobody else stands.
+fn lead(edit nodes: List<Node>, leader: Member, reachable: [Member] = [0, 1, 2], ticks: Size = 20) {
+  for _ in 0..ticks {
+    batches = nodes[leader].tick(false, nodes.size)
+    deliver(edit nodes, batches, reachable)
+  }
+}
+
+fn led_by_first(releases: [Release]) -> List<Node> {
+  var nodes = nodes_of(releases)
+  elect(edit nodes, 0)
+  lead(edit nodes, 0)
+  nodes
+}
+
+// n3 has stopped at #5, and missed the downgrade at #6.
+fn with_third_stranded() -> List<Node> {
+  var nodes = led_by_first([:v2, :v2, :v2])
+  _ = nodes[0].propose(:activate(:format, 2))
+  lead(edit nodes, 0)
+  nodes[2].force(:v1)
+  _ = nodes[0].propose(:downgrade(:format, 1))
+  lead(edit nodes, 0, reachable: [0, 1])
+  nodes
+}
+
+fn sent_in(edit node: Node, ticks: Size, node_count: Size = 3) -> List<Message> {
+  var sent = List<Message>()
+  for _ in 0..ticks { sent.append(node.tick(true, node_count)) }
+  sent
+}
+
+// n2 was never sent its own removal, and has stood again and again.
+fn with_second_removed() -> List<Node> {
+  var nodes = led_by_first([:v2, :v2, :v2])
+  _ = nodes[0].propose(:remove(1))
+  lead(edit nodes, 0)
+  for _ in 0..5 { _ = nodes[1].stand() }
+  nodes
+}
+
+// Starts n4 beside three nodes, and has the first of them, which leads, append its join.
+fn join_fourth(edit nodes: List<Node>, release: Release) {
+  nodes.push(Node(3, release, Store(3, Levels {})))
+  _ = nodes[0].propose(:join(3, release, 0))
+}
+
+// ---- Elections
+
 test "a node stands only after a quiet spell, and then on its turn" {
   var nodes = nodes_of([:v1, :v1, :v1])
   for _ in 1..election_ticks { expect nodes[0].tick(true, nodes.size).is_empty() }
@@ -46,44 +95,21 @@ test "a repeated vote counts once, and half of the members aren't a majority" {
   expect not nodes[0].is_leader()
 }
 
-test "a node that doesn't support the levels neither votes nor stands" {
-  var nodes = nodes_of([:v1, :v4, :v4])
-  elect(edit nodes, each(0, 1))
-  expect not nodes.any(node => node.is_leader())
-  expect nodes[1].voted_for is none
+test "a repeated ballot gets the vote again, in case the first was lost" {
+  var nodes = nodes_of([:v1, :v1, :v1])
+  ballot = nodes[0].stand()[0]
+  _ = nodes[1].receive(ballot)
+  deliver(edit nodes, [ballot])
+  expect nodes[0].is_leader()
 }
 
-// Lets time pass for the leader alone, so that nobody else stands.
-fn lead(edit nodes: List<Node>, leader: Member, reachable: [Member] = [0, 1, 2], ticks: Size = 20) {
-  for _ in 0..ticks {
-    batches = nodes[leader].tick(false, nodes.size)
-    deliver(edit nodes, batches, reachable)
-  }
-}
-
-fn led_by_first(releases: [Release]) -> List<Node> {
-  var nodes = nodes_of(releases)
-  elect(edit nodes, 0)
-  lead(edit nodes, 0)
-  nodes
-}
-
-test "an activation is refused until the last member's upgrade is recorded" {
-  var nodes = led_by_first([:v2, :v2, :v1])
-  nodes[2].force(:v2)
-  expect nodes[0].propose(:activate(:format, 2)) fails :blocked([_], [])
-
-  lead(edit nodes, 0)
-  _ = nodes[0].propose(:activate(:format, 2))
-  lead(edit nodes, 0)
-  expect nodes.all(node => node.replica.store.levels.format == 2)
-}
-
-test "a downgrade is refused because of a write that isn't committed yet" {
-  var nodes = led_by_first([:v2, :v2, :v2])
-  _ = nodes[0].propose(:activate(:format, 2))
-  _ = nodes[0].propose(:put("a", 1))
-  expect nodes[0].propose(:downgrade(:format, 1)) fails :blocked([], ["a"])
+test "a vote from an earlier term doesn't count" {
+  var nodes = nodes_of([:v1, :v1, :v1])
+  ballot = nodes[0].stand()[0]
+  late_vote = nodes[1].receive(ballot) else panic("it votes")
+  _ = nodes[0].stand()
+  deliver(edit nodes, [late_vote])
+  expect not nodes[0].is_leader()
 }
 
 test "a node that lacks a committed entry can't be elected" {
@@ -94,35 +120,14 @@ test "a node that lacks a committed entry can't be elected" {
   expect not nodes[2].is_leader()
 }
 
-test "an activation that a majority can't run never commits, and they elect another leader" {
-  var nodes = led_by_first([:v2, :v2, :v2])
-  nodes[1].force(:v1)
-  nodes[2].force(:v1)
-  position = nodes[0].propose(:activate(:format, 2))
-  lead(edit nodes, 0, ticks: 50)
-  expect nodes[0].replica.committed < position and not nodes[0].is_leader()
-
-  elect(edit nodes, 0)
-  expect not nodes[0].is_leader()
-
-  elect(edit nodes, 1)
-  lead(edit nodes, 1)
-  expect nodes.all(node => node.replica.log[position - 1].command == :open_term)
+test "a node that doesn't support the levels neither votes nor stands" {
+  var nodes = nodes_of([:v1, :v4, :v4])
+  elect(edit nodes, each(0, 1))
+  expect not nodes.any(node => node.is_leader())
+  expect nodes[1].voted_for is none
 }
 
-test "a stopped node's acknowledgements commit nothing, and a downgrade brings it back" {
-  var nodes = led_by_first([:v2, :v2, :v2])
-  _ = nodes[0].propose(:activate(:format, 2))
-  lead(edit nodes, 0)
-  nodes[2].force(:v1)
-  position = nodes[0].propose(:downgrade(:format, 1))
-  lead(edit nodes, 0, reachable: [0, 2])
-  expect nodes[0].replica.committed < position and nodes[2].replica.is_stopped()
-
-  lead(edit nodes, 0)
-  expect not nodes[2].replica.is_stopped()
-  expect nodes[2].replica.store == nodes[0].replica.store
-}
+// ---- The log
 
 // This is figure 8 of the Raft paper. The old entries fill whole batches, so they arrive without
 // the new leader's own.
@@ -139,51 +144,6 @@ test "entries of an earlier term don't commit just because a majority has them" 
 
   expect nodes[1].replica.log.size > committed
   expect nodes[0].replica.committed == committed
-}
-
-test "a planned rollback waits for its declaration, which then holds back an activation" {
-  var nodes = led_by_first([:v2, :v2, :v2])
-  member = each(0, 2)
-  nodes[member].install(:v1)
-  expect nodes[member].settle_plan() is none
-
-  lead(edit nodes, 0)
-  expect nodes[0].propose(:activate(:format, 2)) fails :blocked([_], [])
-  expect nodes[member].settle_plan() == :installed(:v1)
-  expect nodes[member].replica.release == :v1
-}
-
-test "a planned rollback is refused if an activation reaches the log first" {
-  var nodes = led_by_first([:v2, :v2, :v2])
-  nodes[2].install(:v1)
-  _ = nodes[0].propose(:activate(:format, 2))
-  lead(edit nodes, 0)
-  expect nodes[2].settle_plan() == :refused(:v1, Levels { format: 2 })
-  expect nodes[2].replica.release == :v2
-
-  // It withdraws the plan, which would otherwise go on blocking activations.
-  lead(edit nodes, 0)
-  _ = nodes[0].propose(:activate(:overflow, 2))
-}
-
-test "a stopped node installs a release at once" {
-  var nodes = nodes_of([:v4])
-  nodes[0].install(:v3)
-  expect nodes[0].settle_plan() == :installed(:v3)
-}
-
-test "a stopped node that goes silent isn't sent the store again and again" {
-  var nodes = led_by_first([:v2, :v2, :v2])
-  _ = nodes[0].propose(:activate(:format, 2))
-  lead(edit nodes, 0)
-  nodes[2].force(:v1)
-  lead(edit nodes, 0)
-  _ = nodes[0].propose(:downgrade(:format, 1))
-  lead(edit nodes, 0, reachable: [0, 1])
-  for _ in 0..10 {
-    expect nodes[0].tick(false, nodes.size)
-      .all(sent => sent.body is :batch(batch) and batch.offered_copy is none)
-  }
 }
 
 // n2 acknowledges n1's entries of term 1. By the time n1 hears that, n3 has had them replaced, and
@@ -206,15 +166,6 @@ test "a receipt from an earlier term doesn't count toward a commit" {
   expect nodes[0].is_leader() and nodes[0].replica.committed < position
 }
 
-test "a vote from an earlier term doesn't count" {
-  var nodes = nodes_of([:v1, :v1, :v1])
-  ballot = nodes[0].stand()[0]
-  late_vote = nodes[1].receive(ballot) else panic("it votes")
-  _ = nodes[0].stand()
-  deliver(edit nodes, [late_vote])
-  expect not nodes[0].is_leader()
-}
-
 test "a deposed leader's batch isn't taken, and the answer makes it step down" {
   var nodes = led_by_first([:v1, :v1, :v1])
   elect(edit nodes, 1, reachable: [1, 2])
@@ -223,18 +174,40 @@ test "a deposed leader's batch isn't taken, and the answer makes it step down" {
   expect nodes[2].replica.log.size < position and not nodes[0].is_leader()
 }
 
-test "a leader or a candidate that's forced below its log gives up, and then only pleads" {
+// ---- Changes of level
+
+test "an activation is refused until the last member's upgrade is recorded" {
+  var nodes = led_by_first([:v2, :v2, :v1])
+  nodes[2].force(:v2)
+  expect nodes[0].propose(:activate(:format, 2)) fails :blocked([_], [])
+
+  lead(edit nodes, 0)
+  _ = nodes[0].propose(:activate(:format, 2))
+  lead(edit nodes, 0)
+  expect nodes.all(node => node.replica.store.levels.format == 2)
+}
+
+test "a downgrade is refused because of a write that isn't committed yet" {
   var nodes = led_by_first([:v2, :v2, :v2])
   _ = nodes[0].propose(:activate(:format, 2))
-  ballots = if each(false, true) { nodes[0].stand() } else { [] }
-  votes = ballots.filter_map(ballot => nodes[ballot.to.member()].receive(ballot))
-  nodes[0].force(:v1)
-  deliver(edit nodes, votes)
-  for _ in 0..2 * election_ticks {
-    expect nodes[0].tick(true, nodes.size).all(sent => sent.body is :plea(_))
-  }
+  _ = nodes[0].propose(:put("a", 1))
+  expect nodes[0].propose(:downgrade(:format, 1)) fails :blocked([], ["a"])
+}
 
+test "an activation that a majority can't run never commits, and they elect another leader" {
+  var nodes = led_by_first([:v2, :v2, :v2])
+  nodes[1].force(:v1)
+  nodes[2].force(:v1)
+  position = nodes[0].propose(:activate(:format, 2))
+  lead(edit nodes, 0, ticks: 50)
+  expect nodes[0].replica.committed < position and not nodes[0].is_leader()
+
+  elect(edit nodes, 0)
   expect not nodes[0].is_leader()
+
+  elect(edit nodes, 1)
+  lead(edit nodes, 1)
+  expect nodes.all(node => node.replica.log[position - 1].command == :open_term)
 }
 
 test "a new leader goes by what it runs now, and not by what it had declared" {
@@ -261,6 +234,33 @@ test "nobody can declare in another member's name" {
   }) fails tasks.StopReport { .. }
 }
 
+// ---- Planned rollbacks
+
+test "a planned rollback waits for its declaration, which then holds back an activation" {
+  var nodes = led_by_first([:v2, :v2, :v2])
+  member = each(0, 2)
+  nodes[member].install(:v1)
+  expect nodes[member].settle_plan() is none
+
+  lead(edit nodes, 0)
+  expect nodes[0].propose(:activate(:format, 2)) fails :blocked([_], [])
+  expect nodes[member].settle_plan() == :installed(:v1)
+  expect nodes[member].replica.release == :v1
+}
+
+test "a planned rollback is refused if an activation reaches the log first" {
+  var nodes = led_by_first([:v2, :v2, :v2])
+  nodes[2].install(:v1)
+  _ = nodes[0].propose(:activate(:format, 2))
+  lead(edit nodes, 0)
+  expect nodes[2].settle_plan() == :refused(:v1, Levels { format: 2 })
+  expect nodes[2].replica.release == :v2
+
+  // It withdraws the plan, which would otherwise go on blocking activations.
+  lead(edit nodes, 0)
+  _ = nodes[0].propose(:activate(:overflow, 2))
+}
+
 test "a leader whose own plan is refused withdraws it, and so holds nothing back" {
   var nodes = led_by_first([:v2, :v2, :v2])
   _ = nodes[0].propose(:activate(:format, 2))
@@ -268,6 +268,12 @@ test "a leader whose own plan is refused withdraws it, and so holds nothing back
   lead(edit nodes, 0)
   expect nodes[0].settle_plan() is some(:refused(:v1, _))
   expect nodes[0].propose(:activate(:overflow, 2)) succeeds
+}
+
+test "a stopped node installs a release at once" {
+  var nodes = nodes_of([:v4])
+  nodes[0].install(:v3)
+  expect nodes[0].settle_plan() == :installed(:v3)
 }
 
 // Its own store is still at level 1, which v4 lacks, so it resumes from a copy.
@@ -284,12 +290,48 @@ test "a stopped node judges a release by what's committed, and not by where it s
   expect not nodes[2].replica.is_stopped()
 }
 
-test "a repeated ballot gets the vote again, in case the first was lost" {
-  var nodes = nodes_of([:v1, :v1, :v1])
-  ballot = nodes[0].stand()[0]
-  _ = nodes[1].receive(ballot)
-  deliver(edit nodes, [ballot])
-  expect nodes[0].is_leader()
+// ---- Stopped nodes, and copies of the store
+
+test "a stopped node's acknowledgements commit nothing, and a downgrade brings it back" {
+  var nodes = led_by_first([:v2, :v2, :v2])
+  _ = nodes[0].propose(:activate(:format, 2))
+  lead(edit nodes, 0)
+  nodes[2].force(:v1)
+  position = nodes[0].propose(:downgrade(:format, 1))
+  lead(edit nodes, 0, reachable: [0, 2])
+  expect nodes[0].replica.committed < position and nodes[2].replica.is_stopped()
+
+  lead(edit nodes, 0)
+  expect not nodes[2].replica.is_stopped()
+  expect nodes[2].replica.store == nodes[0].replica.store
+}
+
+test "a leader or a candidate that's forced below its log gives up, and then only pleads" {
+  var nodes = led_by_first([:v2, :v2, :v2])
+  _ = nodes[0].propose(:activate(:format, 2))
+  ballots = if each(false, true) { nodes[0].stand() } else { [] }
+  votes = ballots.filter_map(ballot => nodes[ballot.to.member()].receive(ballot))
+  nodes[0].force(:v1)
+  deliver(edit nodes, votes)
+  for _ in 0..2 * election_ticks {
+    expect nodes[0].tick(true, nodes.size).all(sent => sent.body is :plea(_))
+  }
+
+  expect not nodes[0].is_leader()
+}
+
+test "a stopped node that goes silent isn't sent the store again and again" {
+  var nodes = led_by_first([:v2, :v2, :v2])
+  _ = nodes[0].propose(:activate(:format, 2))
+  lead(edit nodes, 0)
+  nodes[2].force(:v1)
+  lead(edit nodes, 0)
+  _ = nodes[0].propose(:downgrade(:format, 1))
+  lead(edit nodes, 0, reachable: [0, 1])
+  for _ in 0..10 {
+    expect nodes[0].tick(false, nodes.size)
+      .all(sent => sent.body is :batch(batch) and batch.offered_copy is none)
+  }
 }
 
 test "a stopped node that's far behind is sent the store only once it can take it" {
@@ -308,23 +350,6 @@ test "a stopped node that's far behind is sent the store only once it can take i
   }
 
   expect copies == 1 and not nodes[2].replica.is_stopped()
-}
-
-// n3 has stopped at #5, and missed the downgrade at #6.
-fn with_third_stranded() -> List<Node> {
-  var nodes = led_by_first([:v2, :v2, :v2])
-  _ = nodes[0].propose(:activate(:format, 2))
-  lead(edit nodes, 0)
-  nodes[2].force(:v1)
-  _ = nodes[0].propose(:downgrade(:format, 1))
-  lead(edit nodes, 0, reachable: [0, 1])
-  nodes
-}
-
-fn sent_in(edit node: Node, ticks: Size, node_count: Size = 3) -> List<Message> {
-  var sent = List<Message>()
-  for _ in 0..ticks { sent.append(node.tick(true, node_count)) }
-  sent
 }
 
 test "a stopped node asks each member in turn, even if it hears of a leader, and then rests" {
@@ -353,6 +378,8 @@ test "a plea and a copy count whatever their terms, and the taker then waits bef
   expect nodes[1].is_leader()
 }
 
+// ---- Changes of members
+
 test "a new leader is ready for a change of members only once its own entry has committed" {
   var nodes = led_by_first([:v1, :v1, :v1])
   elect(edit nodes, 1)
@@ -360,6 +387,17 @@ test "a new leader is ready for a change of members only once its own entry has 
 
   lead(edit nodes, 1)
   expect nodes[1].is_ready_for(:remove(2))
+}
+
+test "a member's join is refused for an uncommitted change, else as a member's, and not for levels" {
+  var nodes = led_by_first([:v2, :v2, :v2])
+  expect nodes[0].propose(:join(each(0, 1), each(:v2, :v4), 1)) fails :already_member(_)
+
+  _ = nodes[0].propose(:remove(2))
+  expect nodes[0].propose(:join(each(1, 2), :v4, 1)) fails :change_pending(5)
+
+  lead(edit nodes, 0)
+  expect nodes[0].propose(:join(2, :v4, 1)) fails :unsupported(_)
 }
 
 test "a removal doesn't count on a member that this leader has never heard from" {
@@ -423,14 +461,7 @@ test "a departing leader doesn't roll back under what it has appended since" {
   expect nodes[0].settle_plan() is none
 }
 
-// n2 was never sent its own removal, and has stood again and again.
-fn with_second_removed() -> List<Node> {
-  var nodes = led_by_first([:v2, :v2, :v2])
-  _ = nodes[0].propose(:remove(1))
-  lead(edit nodes, 0)
-  for _ in 0..5 { _ = nodes[1].stand() }
-  nodes
-}
+// ---- Outsiders
 
 test "no ballot, receipt, plea or copy from a removed node gives a member its term" {
   var nodes = with_second_removed()
@@ -481,12 +512,6 @@ test "a candidate whose term is out of date learns so from a pledge, and stands 
   expect nodes[1].is_leader()
 }
 
-// Starts n4 beside three nodes, and has the first of them, which leads, append its join.
-fn join_fourth(edit nodes: List<Node>, release: Release) {
-  nodes.push(Node(3, release, Store(3, Levels {})))
-  _ = nodes[0].propose(:join(3, release, 0))
-}
-
 test "a pledge gives away no term or vote, and is called in only once a majority backs the ballot" {
   var nodes = led_by_first([:v1, :v1, :v1])
   join_fourth(edit nodes, :v1)
@@ -519,16 +544,7 @@ test "a node that has just voted puts an outsider's ballot off for 150 ms, and t
   expect nodes[2].receive(ballot)?.body == :pledge
 }
 
-test "a member's join is refused for an uncommitted change, else as a member's, and not for levels" {
-  var nodes = led_by_first([:v2, :v2, :v2])
-  expect nodes[0].propose(:join(each(0, 1), each(:v2, :v4), 1)) fails :already_member(_)
-
-  _ = nodes[0].propose(:remove(2))
-  expect nodes[0].propose(:join(each(1, 2), :v4, 1)) fails :change_pending(5)
-
-  lead(edit nodes, 0)
-  expect nodes[0].propose(:join(2, :v4, 1)) fails :unsupported(_)
-}
+// ---- Coming back under a used name
 
 // The first node leads, and has this one wiped to join again.
 fn bring_back(edit nodes: List<Node>, member: Member, release: Release) {
