@@ -1,66 +1,48 @@
 #!/bin/sh
-# Runs the built program, $PROGRAM, on long bursts of requests with no time between them. A burst
-# takes seconds, or else minutes if each request costs as much as all those before it.
-set -eu
+# Checks that each request gets the right answer in a long burst, with no time between requests.
+. "$(dirname "$0")/helpers.sh"
 
-{
-  echo 'cluster v2 v2 v2'
-  seq 200000 | sed 's/.*/put a 1 \&/'
-  echo 'wait 100s'
-} | timeout 40 "$PROGRAM" run - > out
-test "$(grep -c 'stored 1' out)" = 200000
+begin 'a burst of writes'
+steps 'cluster v2 v2 v2'
+repeat 200000 'put a 1 &'
+steps 'wait 100s'
+play
+expect_count 200000 'stored 1'
 
-# Every kind of request, of which the first downgrade is refused.
-mixed_burst() {
-  yes 'activate format 2 &
-put a 1 &
-add b 1 &
-downgrade format 1 &
-delete b &
-convert 1 a &
-convert 1 &
-downgrade format 1 &' | head -n "$((8 * $1))"
-}
+# The first downgrade is refused, and the second isn't.
+every_kind='activate format 2 &;put a 1 &;add b 1 &;downgrade format 1 &'
+every_kind="$every_kind;delete b &;convert 1 a &;convert 1 &;downgrade format 1 &"
 
-# These all commit.
-{
-  echo 'cluster v2 v2 v2'
-  mixed_burst 70000
-  echo 'wait 200s'
-} | timeout 40 "$PROGRAM" run - > out
-test "$(grep -c 'DOWNGRADED' out)" = 70000
-test "$(grep -c 'REFUSES' out)" = 70000
+begin 'a burst of every kind of request, which commits'
+steps 'cluster v2 v2 v2'
+repeat 70000 "$every_kind"
+steps 'wait 200s'
+play
+expect_count 70000 'DOWNGRADED'
+expect_count 70000 'REFUSES'
 
-# These are all lost.
-{
-  printf 'cluster v2 v2 v2\nelect n1\npartition n1 &\n'
-  mixed_burst 30000
-  printf 'wait 1s\nheal\n'
-} | timeout 40 "$PROGRAM" run - > out
-test "$(grep -c 'LOST' out)" = 210000
+begin 'a burst of every kind of request, which is lost'
+steps 'cluster v2 v2 v2;elect n1;partition n1 &'
+repeat 30000 "$every_kind"
+steps 'wait 1s;heal'
+play
+expect_count 210000 'LOST'
 
-# A refused change of members doesn't search the log.
-{
-  echo 'cluster v2 v2 v2'
-  seq 100000 | sed 's/.*/put a 1 \&/'
-  echo 'remove n3 &'
-  seq 100000 | sed 's/.*/put a 1 \&\nremove n2 \&/'
-  echo 'wait 100s'
-} | timeout 40 "$PROGRAM" run - > out
-test "$(grep -c "at #100005 hasn't committed" out)" = 100000
-test "$(grep -c 'stored 1' out)" = 200000
+begin 'a burst of removals, which are refused without a search of the log'
+steps 'cluster v2 v2 v2'
+repeat 100000 'put a 1 &'
+steps 'remove n3 &'
+repeat 100000 'put a 1 &;remove n2 &'
+steps 'wait 100s'
+play
+expect_count 100000 "at #100005 hasn't committed"
+expect_count 200000 'stored 1'
 
-# The whole burst is still uncommitted when this step comes.
 for step in 'elect n1' 'join n4 v2'; do
-  {
-    echo 'cluster v2 v2 v2'
-    seq 500000 | sed 's/.*/put a 1 \&/'
-    printf '%s\nwait 200s\n' "$step"
-  } | timeout 40 "$PROGRAM" run - > out
-  test "$(grep -c 'stored 1' out)" = 500000
+  begin "a burst of writes that's still uncommitted at '$step'"
+  steps 'cluster v2 v2 v2'
+  repeat 500000 'put a 1 &'
+  steps "$step;wait 200s"
+  play
+  expect_count 500000 'stored 1'
 done
-
-# Nothing commits for four hours, and each leader adds an entry.
-printf '%s\n' 'cluster v3 v3 v3 v3' 'force n3 v1 &' 'activate format 2 &' 'crash n2 &' \
-  'downgrade format 1 &' 'wait 14400s' | timeout 40 "$PROGRAM" run - > out
-test "$(grep -c 'UNDECIDED' out)" = 2

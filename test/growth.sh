@@ -1,60 +1,96 @@
 #!/bin/sh
 # Checks that time grows in step with the length of a run, whatever keeps a long log from being
-# committed or applied. Each scenario takes a second or two, or else minutes if anything that's done
-# for each tick, step or election has to go through that log.
-set -eu
+# committed or applied. A scenario is too slow if anything that's done for each tick, step or
+# election has to go through that log.
+. "$(dirname "$0")/helpers.sh"
 
-failures=0
+# Each of these takes its turn in a burst of 400,000 requests.
+writes='put a 1 &;put a 1 &;put a 1 &;put a 1 &'
+changes_of_level='downgrade format 1 &;delete a &;activate format 2 &;delete a &'
 
-# Prints these steps, which are separated by ;, this many times.
-steps() { yes "$1" | head -n "${2:-1}" | tr ';' '\n'; }
-
-# Plays what's in the file `scenario`, in 15 seconds of the processor's time at most.
-play() {
-  (ulimit -t 15 && exec "$PROGRAM" run scenario > out) || {
-    echo "failed or too slow: $1"
-    failures=$((failures + 1))
-  }
+begin_cluster() {
+  begin "$1, with a burst that begins '${requests%%;*}'"
+  steps 'cluster v3 v3 v3;elect n1'
 }
 
-# Plays a step, a burst of 400,000 requests, and then some steps, of which the last may be repeated.
-# It does so for a burst of writes, and for one that keeps changing the level.
-around_burst() {
-  for burst in 'put a 1 &;put a 1 &;put a 1 &;put a 1 &' \
-    'downgrade format 1 &;delete a &;activate format 2 &;delete a &'; do
-    {
-      steps "cluster v3 v3 v3;elect n1;$1;activate format 2 &"
-      steps "$burst" 100000
-      steps "$2"
-      steps "${3:-}" "${4:-1}"
-      steps 'wait 300s'
-    } > scenario
-    play "$* (${burst%% *})"
-  done
+burst() {
+  steps 'activate format 2 &'
+  repeat 100000 "$requests"
 }
 
-around_burst '' 'join n4 v2 &;force n4 v1'
-around_burst '' 'join n4 v2;force n4 v1'
-around_burst '' 'partition n1;wait 600s'
-around_burst '' 'crash n2 &;crash n3;wait 600s'
-around_burst '' 'network stormy;elect n1'
-around_burst 'force n3 v1 &' 'wait 200s;install n3 v1'
-around_burst 'install n1 v2 &' 'remove n1'
-around_burst '' '' 'elect n1 &;put a 1 &' 20000
-around_burst '' '' 'force n1 v2 &;status' 20000
-around_burst '' 'activate format 3 &' 'join n4 v2 &' 100000
+wait_and_play() {
+  steps 'wait 300s'
+  play
+}
 
-# A stall, in which leaders come and go over a large store and a long uncommitted log.
-for weather in calm stormy; do
-  {
-    steps 'cluster v3 v3 v3 v3 v3 v3 v3;elect n1'
-    seq 50000 | sed 's/.*/put key& 1 \&/'
-    steps 'wait 20s;crash n4 &;force n5 v1 &;force n6 v1 &;force n7 v1 &'
-    steps 'activate format 2 &;downgrade format 1 &'
-    steps 'put a 1 &' 100000
-    steps "wait 60s;network $weather;wait 7200s"
-  } > scenario
-  play "a stall on a $weather network"
+for requests in "$writes" "$changes_of_level"; do
+  begin_cluster 'a joiner is forced back at once'
+  burst
+  steps 'join n4 v2 &;force n4 v1'
+  wait_and_play
+
+  begin_cluster 'a joiner is forced back a second later'
+  burst
+  steps 'join n4 v2;force n4 v1'
+  wait_and_play
+
+  begin_cluster 'the leader is cut off'
+  burst
+  steps 'partition n1;wait 600s'
+  wait_and_play
+
+  begin_cluster 'the followers crash'
+  burst
+  steps 'crash n2 &;crash n3;wait 600s'
+  wait_and_play
+
+  begin_cluster 'an election in a storm'
+  burst
+  steps 'network stormy;elect n1'
+  wait_and_play
+
+  begin_cluster 'a node has stopped'
+  steps 'force n3 v1 &'
+  burst
+  steps 'wait 200s;install n3 v1'
+  wait_and_play
+
+  begin_cluster 'the leader plans a rollback, and is removed'
+  steps 'install n1 v2 &'
+  burst
+  steps 'remove n1'
+  wait_and_play
+
+  begin_cluster 'one election after another'
+  burst
+  repeat 20000 'elect n1 &;put a 1 &'
+  wait_and_play
+
+  begin_cluster 'one force and status after another'
+  burst
+  repeat 20000 'force n1 v2 &;status'
+  wait_and_play
+
+  begin_cluster 'one refused join after another'
+  burst
+  steps 'activate format 3 &'
+  repeat 100000 'join n4 v2 &'
+  wait_and_play
 done
 
-test "$failures" = 0
+begin 'a stall of four hours, in which each leader adds an entry'
+steps 'cluster v3 v3 v3 v3;force n3 v1 &;activate format 2 &;crash n2 &;downgrade format 1 &'
+steps 'wait 14400s'
+play
+expect_count 2 'UNDECIDED'
+
+for weather in calm stormy; do
+  begin "a stall on a $weather network, over a large store and a long uncommitted log"
+  steps 'cluster v3 v3 v3 v3 v3 v3 v3;elect n1'
+  for_each 1 50000 'put keyN 1 &'
+  steps 'wait 20s;crash n4 &;force n5 v1 &;force n6 v1 &;force n7 v1 &'
+  steps 'activate format 2 &;downgrade format 1 &'
+  repeat 100000 'put a 1 &'
+  steps "wait 60s;network $weather;wait 7200s"
+  play
+done
