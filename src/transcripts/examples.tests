@@ -1,12 +1,25 @@
-// The scenarios in scenarios/ do what their comments say.
-import ./helpers { expect_told }
+// The scenarios in scenarios/ do what their comments say, and README.md's prints what it shows.
+import ./helpers { expect_told, transcript_of }
 
+const readme: Str = embed "../../README.md"
 const upgrade: Str = embed "../../scenarios/upgrade.txt"
 const forced_rollback: Str = embed "../../scenarios/forced-rollback.txt"
 const lost_activation: Str = embed "../../scenarios/lost-activation.txt"
 const rejoin: Str = embed "../../scenarios/rejoin.txt"
 const replace_node: Str = embed "../../scenarios/replace.txt"
 const replay: Str = embed "../../scenarios/replay.txt"
+
+// The indented lines of README.md that come next after this text.
+fn block_after(text: Str) -> Text {
+  rest = readme.cut_text(text).1 else panic("README.md has no \"{text}\"")
+  block = rest.cut_text("\n\n").0
+  block.lines().map(line => "{line.trim_prefix("    ")}\n").join("")
+}
+
+test "the scenario in README.md prints all that's shown there, and nothing else" {
+  scenario = block_after("<<'END'\n")
+  expect transcript_of(scenario.trim_suffix("END\n")) == block_after("an election.\n\n")
+}
 
 test "the upgrade example" {
   expect_told(upgrade, each(1..=20), [
