@@ -23,7 +23,7 @@ spec fn Node.would_follow_spec(self, ballot: Ballot) -> Bool {
 
 // Whether this is an outsider's ballot for a later term, with a log from before this one, in which
 // the node has lately followed a leader or voted for a third node. The 15 ticks are the 150 ms that
-// README.md promises. They're written out so that the proof fails if `election_ticks` changes.
+// NOTES.md promises. They're written out so that the proof fails if `election_ticks` changes.
 spec fn Node.is_loyal_against_spec(self, message: Message) -> Bool {
   message.body is :ballot(ballot)
     and not @is_fellow_of_spec(message.from)
