@@ -459,11 +459,8 @@ pub fn Node.receive(edit self, message: Message) -> Message? {
     :plea(need) =>
       @message(sender, :store_copy(try @replica.copy_for(need), @is_leader(), @leader_term))
     :store_copy(given, is_from_leader, leader_term) => {
-      @take_requested_copy(
-        given,
-        if is_from_leader { :leader } else { :peer(sender.member) },
-        leader_term,
-      )
+      giver: Giver = if is_from_leader { :leader } else { :peer(sender.member) }
+      @take_requested_copy(given, giver, leader_term)
       none
     }
   }
