@@ -16,8 +16,9 @@ repeat() { yes "$2" | head -n "$1" | tr ';' '\n' >> scenario; }
 
 # Adds the steps once for each number from the first to the last, which takes the place of each N.
 for_each() {
-  seq "$1" "$2" | awk -v steps="$3" '{ line = steps; gsub("N", $0, line); print line }' |
-    tr ';' '\n' >> scenario
+  # In sed's replacement, & is the number and \& is an ampersand.
+  replacement=$(echo "$3" | sed 's/&/\\&/g; s/N/\&/g')
+  seq "$1" "$2" | sed "s/.*/$replacement/" | tr ';' '\n' >> scenario
 }
 
 fail() {
